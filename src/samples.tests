@@ -1,0 +1,29 @@
+// Ground for the other tests to stand on.
+import ./raster { Layout, Raster }
+import ./terrain { Point, Terrain }
+
+pub fn at(column: Int, row: Int) -> Point { Point { column, row } }
+
+// A grid of 1 m cells, whose southwest point is at easting 1000 and northing 2000.
+pub fn grid_of(columns: Int, rows: Int, value: fn(Int, Int) -> F64?) -> Raster {
+  Raster {
+    layout: Layout { columns, rows, west: 1000.0, south: 2000.0, cell_size: 1.0 },
+    values: List.filled_by(columns * rows, index => value(index % columns, index / columns)),
+  }
+}
+
+// `height` gives the millimeters at a column and row, so 80 more in each column is a grade of 8%.
+pub fn ground(columns: Int, rows: Int, height: fn(Int, Int) -> Int?) -> Terrain {
+  grid = grid_of(columns, rows, (column, row) => height(column, row).map(mm => F64(mm) / 1000.0))
+  Terrain.new(grid, :meters) catch e { panic("{e.message}") }
+}
+
+pub fn fenced(take land: Terrain, is_permitted: fn(Int, Int) -> Bool) -> Terrain {
+  var restricted = land
+  map = grid_of(restricted.columns(), restricted.rows(), (column, row) => {
+    if is_permitted(column, row) { 1.0 } else { 0.0 }
+  })
+
+  restricted.restrict_to(map) catch e { panic("{e.message}") }
+  restricted
+}

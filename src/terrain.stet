@@ -1,0 +1,124 @@
+// The ground: a height at each point of a grid, and which points are on permitted land.
+//
+// Between the points the ground is made of flat triangles, called facets, two to each square of the
+// grid. So along a straight line the slope changes only where the line enters another facet, and
+// looking at each of those facets misses nothing.
+import ./raster { GridError, Layout, Raster, Side, max_side }
+import ./units { Unit }
+
+// These are in millimeters. No ground is 20 km from sea level, so such a value is a mark for
+// missing data that the header didn't declare. A grid in degrees has cells far below 10 cm.
+pub type Height = i32 where -20_000_000 <= it <= 20_000_000
+pub type CellSize = Int where 100 <= it <= 1_000_000
+
+pub type Coordinate = Int where 0 <= it < max_side
+
+// A point of the grid. Columns run east and rows run south.
+pub data Point { column: Coordinate, row: Coordinate }
+
+// Half of the square whose northwest corner is at this column and row. It may be off the grid.
+pub data Facet { column: Int, row: Int, is_southeast: Bool }
+
+// How far a facet rises across one cell, in millimeters.
+pub type Rise = Int where -40_000_000 <= it <= 40_000_000
+pub data Gradient { east: Rise, south: Rise }
+
+pub type Terrain {
+  pub readonly layout: Layout,
+  // The unit of the grid's file, and so of its coordinates.
+  pub readonly unit: Unit,
+  pub readonly cell_size: CellSize,
+  // Without a land map, every point is permitted.
+  pub readonly has_land_map: Bool = false,
+  heights: List<Height?>,
+  permitted: List<Bool>,
+}
+
+pub fn Terrain.new(grid: Raster, unit: Unit) -> Terrain {
+  some(some(cell_size)) = unit.to_millimeters(grid.layout.cell_size).map(mm => CellSize.of(mm))
+    else fail GridError {
+      message: "its cells have to be 10 cm to 1 km wide. If it's in degrees, reproject it",
+    }
+
+  heights = grid.values.map(value => value.map(number => to_height(number, unit)))
+  permitted = List.filled(heights.size, true)
+  Terrain { layout: grid.layout, unit, cell_size, heights, permitted }
+}
+
+fn to_height(number: F64, unit: Unit) -> Height {
+  if unit.to_millimeters(number) is some(mm) and Height.of(mm) is some(height) { return height }
+  fail GridError { message: "{number} isn't a height. If it marks a gap, set NODATA_value to it" }
+}
+
+// Permits only the cells that have a 1 in `land`.
+pub fn Terrain.restrict_to(edit self, land: Raster) {
+  if not land.layout.lines_up_with(@layout) {
+    fail GridError { message: "it has to have the same cells as the height grid" }
+  }
+
+  if land.values.any(value => value is some(number) and number != 0.0 and number != 1.0) {
+    fail GridError { message: "it may only hold 1 for permitted land, and 0 or no data" }
+  }
+
+  @permitted = land.values.map(value => value == 1.0)
+  @has_land_map = true
+}
+
+pub fn Terrain.columns(self) -> Side { @layout.columns }
+pub fn Terrain.rows(self) -> Side { @layout.rows }
+
+fn Terrain.index(self, column: Int, row: Int) -> Size? {
+  if 0 <= column < @columns() and 0 <= row < @rows() { row * @columns() + column } else { none }
+}
+
+// This is none off the grid, and where the grid has no data.
+pub fn Terrain.height(self, column: Int, row: Int) -> Height? { @heights[try @index(column, row)] }
+
+pub fn Terrain.is_permitted(self, column: Int, row: Int) -> Bool {
+  @index(column, row) is some(index) and @permitted[index]
+}
+
+// Returns the lowest and highest heights, or none if the grid has no data at all.
+pub fn Terrain.height_range(self) -> (Height, Height)? {
+  known = @heights.filter_map(height => height)
+  (try known.min(), try known.max())
+}
+
+// This is none unless all three of the facet's corners have heights.
+pub fn Terrain.gradient(self, facet: Facet) -> Gradient? {
+  northeast = Int(try @height(facet.column + 1, facet.row))
+  southwest = Int(try @height(facet.column, facet.row + 1))
+  if facet.is_southeast {
+    southeast = Int(try @height(facet.column + 1, facet.row + 1))
+    Gradient { east: southeast - southwest, south: southeast - northeast }
+  } else {
+    northwest = Int(try @height(facet.column, facet.row))
+    Gradient { east: northeast - northwest, south: southwest - northwest }
+  }
+}
+
+// A facet overlaps the cells around its three corners, so all of those have to be permitted.
+pub fn Terrain.permits(self, facet: Facet) -> Bool {
+  corner = if facet.is_southeast { 1 } else { 0 }
+  @is_permitted(facet.column + 1, facet.row)
+    and @is_permitted(facet.column, facet.row + 1)
+    and @is_permitted(facet.column + corner, facet.row + corner)
+}
+
+// Returns a point's easting and northing, in the grid's own coordinates.
+pub fn Terrain.coordinates(self, point: Point) -> (F64, F64) {
+  (
+    @layout.west + F64(point.column) * @layout.cell_size,
+    @layout.south + F64(@rows() - 1 - point.row) * @layout.cell_size,
+  )
+}
+
+// Returns the point whose cell holds these coordinates, or none if they're off the grid.
+pub fn Terrain.point_at(self, easting: F64, northing: F64) -> Point? {
+  cells_east = ((easting - @layout.west) / @layout.cell_size).round()
+  cells_north = ((northing - @layout.south) / @layout.cell_size).round()
+  Point {
+    column: try cells_east.to_int(0, @columns() - 1),
+    row: @rows() - 1 - (try cells_north.to_int(0, @rows() - 1)),
+  }
+}
