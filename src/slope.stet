@@ -1,0 +1,84 @@
+// How steep a facet is along a line, and how much it tilts across it.
+import ./line { Crossing, Line }
+import ./terrain { CellSize, Facet, Terrain }
+import ./units { Slope }
+
+// These are rounded up, so one is over a limit exactly when the true slope is.
+pub data Slopes { grade: Slope, tilt: Slope }
+
+// Whether ground that rises this much over the line's length has a slope of at most `limit`. Both
+// sides are squared, since the length is a square root.
+pub spec fn rises_within(rise: Int, line: Line, cell_size: Int, limit: Int) -> Bool {
+  east = line.to.column - line.from.column
+  south = line.to.row - line.from.row
+  (1000 * rise) * (1000 * rise)
+    <= (limit * limit) * (cell_size * cell_size * (east * east + south * south))
+}
+
+// Whether the facet has heights, and its true grade along the line is at most `limit`.
+pub spec fn is_grade_within(land: Terrain, facet: Facet, line: Line, limit: Int) -> Bool {
+  rise = land.gradient(facet) else return false
+  along =
+    rise.east * (line.to.column - line.from.column) + rise.south * (line.to.row - line.from.row)
+  rises_within(along, line, land.cell_size, limit)
+}
+
+// Whether the facet has heights, and its true tilt across the line is at most `limit`.
+pub spec fn is_tilt_within(land: Terrain, facet: Facet, line: Line, limit: Int) -> Bool {
+  rise = land.gradient(facet) else return false
+  across =
+    rise.east * (line.to.row - line.from.row) - rise.south * (line.to.column - line.from.column)
+  rises_within(across, line, land.cell_size, limit)
+}
+
+// Along an edge, this is the worse of the two sides. It's none if either has no heights.
+pub fn slopes_at(land: Terrain, line: Line, crossing: Crossing) -> Slopes? {
+  claim every limit: Slope {
+    (result is some(slopes) and slopes.grade <= limit)
+      == (is_grade_within(land, crossing.facet, line, limit)
+        and is_grade_within(land, crossing.other_side, line, limit))
+  }
+
+  claim every limit: Slope {
+    (result is some(slopes) and slopes.tilt <= limit)
+      == (is_tilt_within(land, crossing.facet, line, limit)
+        and is_tilt_within(land, crossing.other_side, line, limit))
+  }
+
+  one = try facet_slopes(land, line, crossing.facet)
+  other = try facet_slopes(land, line, crossing.other_side)
+  Slopes { grade: max(one.grade, other.grade), tilt: max(one.tilt, other.tilt) }
+}
+
+fn facet_slopes(land: Terrain, line: Line, facet: Facet) -> Slopes? {
+  rise = try land.gradient(facet)
+  Slopes {
+    grade: slope_of(rise.east * line.east() + rise.south * line.south(), line, land.cell_size),
+    tilt: slope_of(rise.east * line.south() - rise.south * line.east(), line, land.cell_size),
+  }
+}
+
+fn slope_of(rise: Int, line: Line, cell_size: CellSize) -> Slope {
+  claim every limit: Slope {
+    (result <= limit) == rises_within(rise, line, cell_size, limit)
+  }
+
+  cells_squared = line.east() * line.east() + line.south() * line.south()
+  run_squared = i128(cell_size * cell_size) * cells_squared
+  rise_squared = i128(1000 * rise) * (1000 * rise)
+  root_rounded_up(quotient_rounded_up(rise_squared, run_squared))
+}
+
+fn quotient_rounded_up(dividend: i128, divisor: i128) -> Int {
+  require dividend >= 0 and divisor > 0
+  claim every bound: Int { (result <= bound) == (dividend <= bound * divisor) }
+
+  Int((dividend + divisor - 1) / divisor)
+}
+
+fn root_rounded_up(square: Int) -> Slope {
+  claim every bound: Slope { (result <= bound) == (square <= bound * bound) }
+
+  root = square.isqrt()
+  if root * root == square { root } else { root + 1 }
+}
