@@ -1,6 +1,7 @@
 // Ground for the other tests to stand on.
 import ./raster { Layout, Raster }
 import ./terrain { Point, Terrain }
+import ./trail { Trail, Waypoint }
 
 pub fn at(column: Int, row: Int) -> Point { Point { column, row } }
 
@@ -26,4 +27,8 @@ pub fn fenced(take land: Terrain, is_permitted: fn(Int, Int) -> Bool) -> Terrain
 
   restricted.restrict_to(map) catch e { panic("{e.message}") }
   restricted
+}
+
+pub fn through(stops: [(Int, Int)]) -> Trail {
+  Trail { waypoints: stops.map(((column, row)) => Waypoint { point: at(column, row) }) }
 }

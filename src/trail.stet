@@ -1,0 +1,67 @@
+// The trail that the user draws, and the CSV file that it's saved in. Stretch n is the straight
+// line from waypoint n to the next.
+import csv
+import ./line { Line }
+import ./terrain { Point, Terrain }
+
+pub data Waypoint {
+  point: Point,
+  // A level pad is to be built here.
+  has_rest_pad: Bool = false,
+  // The stretch that starts here is to be cut into the hillside, so that its tread is nearly level
+  // from side to side.
+  is_benched: Bool = false,
+}
+
+pub data Trail { waypoints: List<Waypoint> = [] }
+
+pub type OffTheGrid { pub waypoint_number: Int }
+
+// The file has map coordinates, so that it still fits a grid that's been cropped or resampled.
+data Row is csv.Csv { easting: F64, northing: F64, rest_pad: Bool = false, benched: Bool = false }
+
+pub fn Trail.stretch_count(self) -> Size { max(@waypoints.size - 1, 0) }
+
+// This is none if both ends of the stretch are at the same point.
+pub fn Trail.line(self, stretch: Size) -> Line? {
+  (from, to) = (@waypoints[stretch].point, @waypoints[stretch + 1].point)
+  if from == to { none } else { Line { from, to } }
+}
+
+// Both halves of a stretch that's split are built as it was. An extension is natural ground.
+pub fn Trail.insert(edit self, index: Size, point: Point) {
+  is_benched = 0 < index < @waypoints.size and @waypoints[index - 1].is_benched
+  if index > 0 { @waypoints[index - 1].is_benched = is_benched }
+  @waypoints.insert(index, Waypoint { point, is_benched })
+}
+
+// Two stretches that are joined stay benched only if both were.
+pub fn Trail.remove(edit self, index: Size) {
+  removed = @waypoints.remove(index)
+  if index > 0 and not removed.is_benched { @waypoints[index - 1].is_benched = false }
+}
+
+pub fn Trail.to_csv(self, land: Terrain) -> Text {
+  var writer = csv.Writer.for_programs(',', line_ending: :lf)
+  writer.write_header<Row>()
+  for waypoint in @waypoints {
+    (easting, northing) = land.coordinates(waypoint.point)
+    row = Row { easting, northing, rest_pad: waypoint.has_rest_pad, benched: waypoint.is_benched }
+    writer.write_record(row) catch e { panic("a grid's coordinates are finite, but {e}") }
+  }
+
+  writer.take_text()
+}
+
+// Each waypoint goes to the nearest point of the grid.
+pub fn Trail.from_csv(text: Str, land: Terrain) -> Trail {
+  options = csv.RecordOptions { allow_missing: ["rest_pad", "benched"], trim_cells: true }
+  var waypoints = List<Waypoint>()
+  for index, row in csv.decode<Row>(text, ',', options) {
+    point = land.point_at(row.easting, row.northing)
+      else fail OffTheGrid { waypoint_number: index + 1 }
+    waypoints.push(Waypoint { point, has_rest_pad: row.rest_pad, is_benched: row.benched })
+  }
+
+  Trail { waypoints }
+}
