@@ -32,3 +32,8 @@ pub fn fenced(take land: Terrain, is_permitted: fn(Int, Int) -> Bool) -> Terrain
 pub fn through(stops: [(Int, Int)]) -> Trail {
   Trail { waypoints: stops.map(((column, row)) => Waypoint { point: at(column, row) }) }
 }
+
+// Three rows that rise to the east by each of these steps in turn. Row 1 is the one to walk along.
+pub fn ramp(steps: [Int]) -> Terrain {
+  ground(steps.size + 1, 3, (column, _) => steps[..column].sum())
+}

@@ -16,6 +16,9 @@ pub type Coordinate = Int where 0 <= it < max_side
 // A point of the grid. Columns run east and rows run south.
 pub data Point { column: Coordinate, row: Coordinate }
 
+// Any place on the map, in cells east and south of the grid's first point.
+pub data Spot { x: F64, y: F64 }
+
 // Half of the square whose northwest corner is at this column and row. It may be off the grid.
 pub data Facet { column: Int, row: Int, is_southeast: Bool }
 
@@ -32,6 +35,12 @@ pub type Terrain {
   pub readonly has_land_map: Bool = false,
   heights: List<Height?>,
   permitted: List<Bool>,
+}
+
+pub fn Point.spot(self) -> Spot { Spot { x: F64(@column), y: F64(@row) } }
+
+pub fn Spot.toward(self, other: Spot, fraction: F64) -> Spot {
+  Spot { x: @x + (other.x - @x) * fraction, y: @y + (other.y - @y) * fraction }
 }
 
 pub fn Terrain.new(grid: Raster, unit: Unit) -> Terrain {
@@ -95,6 +104,15 @@ pub fn Terrain.gradient(self, facet: Facet) -> Gradient? {
     northwest = Int(try @height(facet.column, facet.row))
     Gradient { east: northeast - northwest, south: southwest - northwest }
   }
+}
+
+// Returns the height at a spot that's on this facet.
+pub fn Terrain.height_on(self, facet: Facet, spot: Spot) -> F64? {
+  rise = try @gradient(facet)
+  northeast = try @height(facet.column + 1, facet.row)
+  F64(northeast)
+    + F64(rise.east) * (spot.x - F64(facet.column + 1))
+    + F64(rise.south) * (spot.y - F64(facet.row))
 }
 
 // A facet overlaps the cells around its three corners, so all of those have to be permitted.

@@ -1,0 +1,160 @@
+// Measures a trail on the ground: the slopes of each piece of it, and how far apart its rests are.
+import ./line { Crossing, Line }
+import ./slope { Slopes, slopes_at }
+import ./terrain { Spot, Terrain }
+import ./trail { Trail }
+import ./units { Slope }
+
+// A level rest is at least this many millimeters long, and slopes no more than this in either way.
+pub const rest_length = 1500
+pub const level_slope: Slope = 30
+
+// A bench leans outward this much, so that it drains.
+pub const bench_tilt: Slope = 20
+
+// A part of the trail, in millimeters along the ground from its first waypoint.
+pub data Span { start: Int, end: Int }
+
+// The part of a stretch that's on one facet, so that its slopes are the same all along it.
+pub data Piece {
+  span: Span,
+  from: Spot,
+  to: Spot,
+  // The natural ground's slopes, and its heights at both ends. They're none if it isn't mapped.
+  ground: Slopes?,
+  heights: (F64, F64)?,
+  is_benched: Bool,
+  is_permitted: Bool,
+}
+
+pub data Stretch { span: Span, pieces: List<Piece> }
+
+pub data Survey {
+  stretches: List<Stretch>,
+  length: Int,
+  // In order. A pad is a rest with no length.
+  rests: List<Span>,
+  // The parts of the trail between one rest and the next. Both of its ends count as rests.
+  hauls: List<Span>,
+}
+
+pub fn Span.length(self) -> Int { @end - @start }
+
+// The slopes that a wheel meets, once the trail is built.
+pub fn Piece.tread(self) -> Slopes? {
+  natural = try @ground
+  if @is_benched { Slopes { ..natural, tilt: bench_tilt } } else { natural }
+}
+
+fn Piece.is_level(self) -> Bool {
+  @tread() is some(slopes) and slopes.grade <= level_slope and slopes.tilt <= level_slope
+}
+
+// Whether there's a piece for each facet under the line, with that facet's own slopes.
+pub spec fn describes(pieces: [Piece], land: Terrain, line: Line, is_benched: Bool) -> Bool {
+  crossings = line.crossings()
+  pieces.size == crossings.size and every i in 0..pieces.size {
+    pieces[i].ground == slopes_at(land, line, crossings[i]) and pieces[i].is_benched == is_benched
+  }
+}
+
+pub fn Survey.new(land: Terrain, trail: Trail) -> Survey {
+  claim result.stretches.size == trail.stretch_count()
+  claim every i in 0..trail.stretch_count() {
+    if trail.line(i) is some(line) {
+      describes(result.stretches[i].pieces, land, line, trail.waypoints[i].is_benched)
+    }
+  }
+
+  var stretches = List<Stretch>(), length = 0
+  for index in 0..trail.stretch_count() {
+    pieces = if trail.line(index) is some(line) {
+      measure(land, line, trail.waypoints[index].is_benched, length)
+    } else {
+      List<Piece>()
+    }
+
+    span = Span { start: length, end: pieces.last()?.span.end else length }
+    stretches.push(Stretch { span, pieces })
+    length = span.end
+  }
+
+  rests = find_rests(trail, stretches, length)
+  Survey { stretches, length, hauls: hauls_between(rests, length), rests }
+}
+
+fn measure(land: Terrain, line: Line, is_benched: Bool, start: Int) -> List<Piece> {
+  claim describes(result, land, line, is_benched)
+
+  // The distance is added up before it's rounded, so that many small pieces don't drift.
+  var pieces = List<Piece>(), distance = F64(start)
+  for crossing in line.crossings() {
+    (from, to) = (spot_at(line, crossing.start), spot_at(line, crossing.end))
+    heights = end_heights(land, crossing, from, to)
+    run = (to.x - from.x).hypot(to.y - from.y) * F64(land.cell_size)
+    farther = distance + run.hypot(if heights is some((first, last)) { last - first } else { 0.0 })
+    pieces.push(Piece {
+      span: Span { start: whole_millimeters(distance), end: whole_millimeters(farther) },
+      from,
+      to,
+      ground: slopes_at(land, line, crossing),
+      heights,
+      is_benched,
+      is_permitted: land.permits(crossing.facet) and land.permits(crossing.other_side),
+    })
+
+    distance = farther
+  }
+
+  pieces
+}
+
+fn spot_at(line: Line, position: Int) -> Spot {
+  line.from.spot().toward(line.to.spot(), F64(position) / F64(line.last_position()))
+}
+
+fn end_heights(land: Terrain, crossing: Crossing, from: Spot, to: Spot) -> (F64, F64)? {
+  (try land.height_on(crossing.facet, from), try land.height_on(crossing.facet, to))
+}
+
+fn whole_millimeters(distance: F64) -> Int {
+  distance.round().to_int() else panic("a trail that fits in memory is shorter than this")
+}
+
+fn find_rests(trail: Trail, stretches: [Stretch], length: Int) -> List<Span> {
+  var rests = level_runs(stretches).filter(run => run.length() >= rest_length)
+  for index, waypoint in trail.waypoints {
+    distance = if index < stretches.size { stretches[index].span.start } else { length }
+    if waypoint.has_rest_pad { rests.push(Span { start: distance, end: distance }) }
+  }
+
+  rests.sorted_by(rest => rest.start)
+}
+
+// A run carries on past a waypoint.
+fn level_runs(stretches: [Stretch]) -> List<Span> {
+  var runs = List<Span>(), is_in_run = false
+  for stretch in stretches {
+    for piece in stretch.pieces {
+      if piece.is_level() {
+        if is_in_run { runs[runs.size - 1].end = piece.span.end } else { runs.push(piece.span) }
+      }
+
+      is_in_run = piece.is_level()
+    }
+  }
+
+  runs
+}
+
+// The rests are in order of their starts, and a pad may be inside another rest.
+fn hauls_between(rests: [Span], length: Int) -> List<Span> {
+  var hauls = List<Span>(), rested_until = 0
+  for rest in rests {
+    if rest.start > rested_until { hauls.push(Span { start: rested_until, end: rest.start }) }
+    rested_until = max(rested_until, rest.end)
+  }
+
+  if length > rested_until { hauls.push(Span { start: rested_until, end: length }) }
+  hauls
+}
