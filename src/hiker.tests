@@ -1,0 +1,31 @@
+const header = "name,steepness,tilt,rest_every,direction\n"
+
+fn refusal(text: Str) -> Text {
+  _ = parse(text) catch e { return e.message }
+  "accepted"
+}
+
+test "each row is a hiker" {
+  expect parse("{header}Ana, 8.3%, 3%, 60 m,\n\"Lee, Jr.\",12,5,200 ft,Back\n") == [
+    Hiker { name: "Ana", max_grade: 83, max_tilt: 30, max_haul: 60_000 },
+    Hiker { name: "Lee, Jr.", max_grade: 120, max_tilt: 50, max_haul: 60_960, direction: :back },
+  ]
+}
+
+test "the direction can be left out, but no limit can" {
+  expect parse("name,steepness,tilt,rest_every\nAna,8,3,60m\n")[0].direction == :out
+  expect refusal("name,steepness,rest_every\nAna,8,60m\n").contains("tilt")
+  expect refusal("{header}Ana,,3,60m,\n") == "Ana's steepness has to be a percentage, such as 8.3%"
+}
+
+test "a mistake is refused, with whose it is" {
+  expect refusal("{header}Ana,8,-3,60m,\n") == "Ana's tilt has to be a percentage, such as 5%"
+  expect refusal("{header}Ana,8,3,60,\n") == "Ana's rest_every has to be like 60 m or 200 ft"
+  expect refusal("{header}Ana,8,3,60m,up\n") == "Ana's direction has to be out or back"
+  expect refusal("{header},8,3,60m,\n") == "a hiker has no name"
+  expect refusal(header) == "it lists no hikers"
+}
+
+test "a name can't send commands to the terminal" {
+  expect parse("{header}A\x1b[2J,8,3,60m,\n")[0].name == "A\u{fffd}[2J"
+}
