@@ -58,13 +58,16 @@ pub spec fn describes(pieces: [Piece], land: Terrain, line: Line, is_benched: Bo
   }
 }
 
-pub fn Survey.new(land: Terrain, trail: Trail) -> Survey {
-  claim result.stretches.size == trail.stretch_count()
-  claim every i in 0..trail.stretch_count() {
+pub spec fn Survey.is_of(self, land: Terrain, trail: Trail) -> Bool {
+  @stretches.size == trail.stretch_count() and every i in 0..trail.stretch_count() {
     if trail.line(i) is some(line) {
-      describes(result.stretches[i].pieces, land, line, trail.waypoints[i].is_benched)
+      describes(@stretches[i].pieces, land, line, trail.waypoints[i].is_benched)
     }
   }
+}
+
+pub fn Survey.new(land: Terrain, trail: Trail) -> Survey {
+  claim result.is_of(land, trail)
 
   var stretches = List<Stretch>(), length = 0
   for index in 0..trail.stretch_count() {

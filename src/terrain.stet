@@ -35,7 +35,7 @@ pub type Terrain {
   pub readonly has_land_map: Bool = false,
   heights: List<Height?>,
   permitted: List<Bool>,
-}
+} where heights.size == layout.columns * layout.rows and permitted.size == heights.size
 
 pub fn Point.spot(self) -> Spot { Spot { x: F64(@column), y: F64(@row) } }
 

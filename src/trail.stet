@@ -24,6 +24,8 @@ pub fn Trail.stretch_count(self) -> Size { max(@waypoints.size - 1, 0) }
 
 // This is none if both ends of the stretch are at the same point.
 pub fn Trail.line(self, stretch: Size) -> Line? {
+  require stretch < @stretch_count()
+
   (from, to) = (@waypoints[stretch].point, @waypoints[stretch + 1].point)
   if from == to { none } else { Line { from, to } }
 }

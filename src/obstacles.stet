@@ -1,0 +1,184 @@
+// Which parts of a trail don't suit a hiker, and which of those they'd come to first.
+import ./hiker { Direction, Hiker }
+import ./line { Line }
+import ./slope { is_grade_within, is_tilt_within, slopes_at }
+import ./survey { Piece, Span, Survey, describes }
+import ./terrain { Terrain }
+import ./trail { Trail }
+import ./units { Slope }
+
+// Where several apply, the earliest of these is the one that's drawn.
+pub table Problem | mark: Str | label: Str {
+  unmapped        | "?"       | "no height data"
+  steep           | "^"       | "too steep"
+  tilted          | "/"       | "too tilted"
+  no_rest         | "~"       | "needs a rest"
+}
+
+// `slope` is the grade or the tilt that's over the limit.
+pub data Trouble { problem: Problem, span: Span, slope: Slope? = none }
+
+// `distance` is how far the hiker has come, from their own end of the trail.
+pub data Obstacle { trouble: Trouble, distance: Int }
+
+// How far a hiker goes before they reach this span.
+fn approach(survey: Survey, span: Span, direction: Direction) -> Int {
+  if direction is :out { span.start } else { survey.length - span.end }
+}
+
+pub fn piece_troubles(piece: Piece, hiker: Hiker) -> List<Trouble> {
+  tread = piece.tread() else return [Trouble { problem: :unmapped, span: piece.span }]
+  var found = List<Trouble>()
+  if tread.grade > hiker.max_grade {
+    found.push(Trouble { problem: :steep, span: piece.span, slope: tread.grade })
+  }
+
+  if tread.tilt > hiker.max_tilt {
+    found.push(Trouble { problem: :tilted, span: piece.span, slope: tread.tilt })
+  }
+
+  found
+}
+
+// Returns the part of a haul that's beyond the hiker's range.
+pub fn haul_trouble(haul: Span, hiker: Hiker) -> Trouble? {
+  if haul.length() <= hiker.max_haul { return none }
+  span = match hiker.direction {
+    :out => Span { start: haul.start + hiker.max_haul, end: haul.end }
+    :back => Span { start: haul.start, end: haul.end - hiker.max_haul }
+  }
+
+  Trouble { problem: :no_rest, span }
+}
+
+// Returns everything that doesn't suit the hiker, including what's past their first obstacle.
+pub fn troubles(survey: Survey, hiker: Hiker) -> List<Trouble> {
+  survey.stretches.flat_map(
+    stretch => stretch.pieces.flat_map(piece => piece_troubles(piece, hiker))
+  ) + survey.hauls.filter_map(haul => haul_trouble(haul, hiker))
+}
+
+spec fn suits(piece: Piece, hiker: Hiker) -> Bool {
+  piece.tread() is some(tread) and tread.grade <= hiker.max_grade and tread.tilt <= hiker.max_tilt
+}
+
+spec fn reached_after(survey: Survey, span: Span, hiker: Hiker) -> Int {
+  match hiker.direction {
+    :out => span.start
+    :back => survey.length - span.end
+  }
+}
+
+// This is none if the hiker gets through.
+pub fn first_obstacle(survey: Survey, hiker: Hiker) -> Obstacle? {
+  // They're stopped no later than any piece that's over a limit, however short it is.
+  claim every stretch in survey.stretches {
+    every piece in stretch.pieces {
+      suits(piece, hiker)
+        or result is some(first) and first.distance <= reached_after(survey, piece.span, hiker)
+    }
+  }
+
+  // They're stopped no later than where they run out of range after any rest.
+  claim every haul in survey.hauls {
+    haul.end - haul.start <= hiker.max_haul
+      or result is some(first)
+        and first.distance <= reached_after(survey, haul, hiker) + hiker.max_haul
+  }
+
+  // And they're only stopped at one of those places.
+  claim if result is some(first) {
+    (any stretch in survey.stretches {
+      any piece in stretch.pieces {
+        not suits(piece, hiker) and first.distance == reached_after(survey, piece.span, hiker)
+      }
+    })
+      or (any haul in survey.hauls {
+        haul.end - haul.start > hiker.max_haul
+          and first.distance == reached_after(survey, haul, hiker) + hiker.max_haul
+      })
+  }
+
+  all = troubles(survey, hiker)
+  trouble = try all.min_by(each => approach(survey, each.span, hiker.direction))
+  Obstacle { trouble, distance: approach(survey, trouble.span, hiker.direction) }
+}
+
+// A trail's survey, and each hiker's first obstacle on it.
+pub data Assessment { survey: Survey, obstacles: List<Obstacle?> }
+
+// Whether every facet under the trail is mapped, and its true slopes are within the hiker's limits.
+spec fn is_safe(land: Terrain, trail: Trail, hiker: Hiker) -> Bool {
+  every stretch in 0..trail.stretch_count() {
+    if trail.line(stretch) is some(line) {
+      is_line_safe(land, line, trail.waypoints[stretch].is_benched, hiker)
+    }
+  }
+}
+
+spec fn is_line_safe(land: Terrain, line: Line, is_benched: Bool, hiker: Hiker) -> Bool {
+  every crossing in line.crossings() {
+    is_grade_within(land, crossing.facet, line, hiker.max_grade)
+      and (is_benched or is_tilt_within(land, crossing.facet, line, hiker.max_tilt))
+  }
+}
+
+proof fn suitable_line_is_safe(
+  pieces: [Piece],
+  land: Terrain,
+  line: Line,
+  is_benched: Bool,
+  hiker: Hiker,
+) {
+  require describes(pieces, land, line, is_benched)
+  require every piece in pieces { suits(piece, hiker) }
+  claim is_line_safe(land, line, is_benched, hiker)
+}
+
+proof fn suitable_is_safe(survey: Survey, land: Terrain, trail: Trail, hiker: Hiker) {
+  require survey.is_of(land, trail)
+  claim if every stretch in survey.stretches {
+    every piece in stretch.pieces { suits(piece, hiker) }
+  } {
+    is_safe(land, trail, hiker)
+  }
+
+  if every stretch in survey.stretches {
+    every piece in stretch.pieces { suits(piece, hiker) }
+  } {
+    prove every i in 0..trail.stretch_count() {
+      if trail.line(i) is some(line) {
+        is_line_safe(land, line, trail.waypoints[i].is_benched, hiker)
+      }
+    } by {
+      if trail.line(i) is some(line) {
+        suitable_line_is_safe(
+          survey.stretches[i].pieces,
+          land,
+          line,
+          trail.waypoints[i].is_benched,
+          hiker,
+        )
+      }
+    }
+  }
+}
+
+pub fn assess(land: Terrain, trail: Trail, hikers: [Hiker]) -> Assessment {
+  claim result.obstacles == hikers.map(hiker => first_obstacle(result.survey, hiker))
+
+  // The harm that must never happen, in terms of the ground and not of the survey: someone is told
+  // that they get through, and then meets a slope that's over their limit.
+  claim every who in 0..hikers.size {
+    if result.obstacles[who] is none { is_safe(land, trail, hikers[who]) }
+  }
+
+  survey = Survey.new(land, trail)
+  var obstacles = List<Obstacle?>()
+  for hiker in hikers {
+    obstacles.push(first_obstacle(survey, hiker))
+    proof suitable_is_safe(survey, land, trail, hiker)
+  }
+
+  Assessment { survey, obstacles }
+}

@@ -1,0 +1,152 @@
+import ./samples { ground, ramp, through }
+
+const ana = Hiker { name: "Ana", max_grade: 80, max_tilt: 50, max_haul: 100_000 }
+
+fn stop(land: Terrain, trail: Trail, hiker: Hiker) -> (Problem, Int)? {
+  first = try first_obstacle(Survey.new(land, trail), hiker)
+  (first.trouble.problem, first.distance)
+}
+
+fn stop_on_ramp(steps: [Int], hiker: Hiker) -> (Problem, Int)? {
+  stop(ramp(steps), through([(0, 1), (steps.size, 1)]), hiker)
+}
+
+test "one steep meter in a level kilometer stops a hiker" {
+  var steps = List.filled(1000, 0)
+  steps[700] = 81
+  expect stop_on_ramp(steps, ana) == (:steep, 700_000)
+  expect stop_on_ramp(steps, Hiker { ..ana, direction: :back }) == (:steep, 299_000)
+}
+
+test "a slope that's exactly at the limit suits" {
+  expect stop_on_ramp([80, -80], ana) is none
+  expect stop(ground(4, 3, (_, row) => 50 * row), through([(0, 1), (3, 1)]), ana) is none
+}
+
+test "a sliver of a steep facet is an obstacle" {
+  land = ground(102, 4, (column, row) => if (column, row) == (1, 2) { 9000 } else { 0 })
+  expect stop(land, through([(1, 1), (1, 0)]), ana) is none
+  expect stop(land, through([(0, 1), (101, 0)]), ana) is none
+  expect stop(land, through([(0, 1), (101, 2)]), ana) == (:steep, 990)
+}
+
+test "each direction meets its own obstacle first" {
+  land = ground(9, 3, (column, row) => if column < 2 {
+    0
+  } else if column == 6 {
+    300 + 60 * row
+  } else {
+    300
+  })
+
+  trail = through([(0, 1), (8, 1)])
+  expect stop(land, trail, ana) == (:steep, 1000)
+  expect stop(land, trail, Hiker { ..ana, direction: :back }) == (:tilted, 1000)
+}
+
+test "range runs out a set distance after the last rest, in the direction of travel" {
+  steps = [40, 0, 0, 40, 40, 40, 0, 0, 0]
+  expect stop_on_ramp(steps, Hiker { ..ana, max_haul: 2500 }) == (:no_rest, 5501)
+  expect stop_on_ramp(steps, Hiker { ..ana, max_haul: 2500, direction: :back }) == (:no_rest, 5500)
+  expect stop_on_ramp(steps, Hiker { ..ana, max_haul: 3002 }) is none
+}
+
+test "a bench takes away the tilt, but not the grade" {
+  hill = ground(9, 9, (column, _) => 300 * column)
+  var across = through([(1, 1), (1, 7)]), up = through([(1, 1), (7, 1)])
+  expect stop(hill, across, ana) == (:tilted, 0)
+  across.waypoints[0].is_benched = true
+  up.waypoints[0].is_benched = true
+  expect stop(hill, across, ana) is none and stop(hill, up, ana) == (:steep, 0)
+}
+
+test "nobody gets through a gap in the data, even on a bench" {
+  var trail = through([(0, 1), (4, 1)])
+  trail.waypoints[0].is_benched = each(false, true)
+  holed = ground(5, 3, (column, _) => if column == 2 { none } else { 0 })
+  expect stop(holed, trail, ana) == (:unmapped, 1000)
+}
+
+type Step = level | gentle | steep
+
+// Rolls along a meter at a time. Two level meters in a row are a rest.
+fn meters_until_stopped(steps: [Step], range: Int) -> Int? {
+  var since_rest = 0
+  for meter, step in steps {
+    is_rest = step is :level and (steps.get(meter - 1) == :level or steps.get(meter + 1) == :level)
+    since_rest = if is_rest { 0 } else { since_rest + 1 }
+    if step is :steep or since_rest > range { return meter }
+  }
+
+  none
+}
+
+test "the first obstacle is where a hiker rolling along would stop" (
+  steps: List<Step>,
+  range: u8,
+  direction: Direction,
+) {
+  if steps.is_empty() { return }
+  rises = steps.map(step => match step {
+    :level => 10
+    :gentle => -40
+    :steep => 90
+  })
+
+  hiker = Hiker { ..ana, max_haul: 1000 * (Int(range) % 6) + 100, direction }
+  found = stop_on_ramp(rises, hiker).map(((_, distance)) => (distance + 10) / 1000)
+  in_order = if direction is :out { steps } else { steps.reversed() }
+  expect found == meters_until_stopped(in_order, range % 6)
+}
+
+type Coordinate = Int where 0 <= it <= 5
+
+// The height anywhere, as a weighted mean of the three corners around it.
+fn model_height(heights: [u8; 36], x: F64, y: F64) -> F64 {
+  (column, row) = (x.floor().to_int_clamped(0, 4), y.floor().to_int_clamped(0, 4))
+  (east, south, first) = (x - F64(column), y - F64(row), row * 6 + column)
+  (nw, ne) = (F64(heights[first]), F64(heights[first + 1]))
+  (sw, se) = (F64(heights[first + 6]), F64(heights[first + 7]))
+  if east + south <= 1.0 { return nw * (1.0 - east - south) + ne * east + sw * south }
+  se * (east + south - 1.0) + ne * (1.0 - south) + sw * (1.0 - east)
+}
+
+test "the slopes that stop a hiker are those that a level would show" (
+  heights: [u8; 36],
+  from: (Coordinate, Coordinate),
+  to: (Coordinate, Coordinate),
+) {
+  if from == to { return }
+  land = ground(6, 6, (column, row) => Int(heights[row * 6 + column]))
+  trail = through([from, to])
+  is_on_rim = (from.0 == to.0 and from.0 is 0 | 5) or (from.1 == to.1 and from.1 is 0 | 5)
+  if is_on_rim {
+    expect stop(land, trail, ana) == (:unmapped, 0)
+    return
+  }
+
+  (east, south) = (F64(to.0 - from.0), F64(to.1 - from.1))
+  (dx, dy) = (east / east.hypot(south) * 1e-5, south / east.hypot(south) * 1e-5)
+  var grade = 0.0, tilt = 0.0
+  for step in 0..1009 {
+    fraction = (F64(step) + 0.37) / 1009.0
+    (x, y) = (F64(from.0) + east * fraction, F64(from.1) + south * fraction)
+    here = model_height(heights, x, y)
+    grade = max(grade, (model_height(heights, x + dx, y + dy) - here).abs() * 1e5)
+    for side in [-1.0, 1.0] {
+      tilt = max(tilt, (model_height(heights, x + side * dy, y - side * dx) - here).abs() * 1e5)
+    }
+  }
+
+  max_grade = (grade - 1e-5).ceil().to_int_clamped(0, 1000)
+  max_tilt = (tilt - 1e-5).ceil().to_int_clamped(0, 1000)
+  just_able = Hiker { ..ana, max_grade, max_tilt }
+  expect stop(land, trail, just_able) is none
+  if max_grade > 0 {
+    expect stop(land, trail, Hiker { ..just_able, max_grade: max_grade - 1 }) is some((:steep, _))
+  }
+
+  if max_tilt > 0 {
+    expect stop(land, trail, Hiker { ..just_able, max_tilt: max_tilt - 1 }) is some((:tilted, _))
+  }
+}
