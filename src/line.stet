@@ -8,6 +8,10 @@ pub data Line { from: Point, to: Point } where from != to
 // edge has a facet on each side. Otherwise the two are the same.
 pub data Crossing { start: Int, end: Int, facet: Facet, other_side: Facet }
 
+pub fn Line.between(from: Point, to: Point) -> Line? {
+  if from == to { none } else { Line { from, to } }
+}
+
 pub fn Line.east(self) -> Int { @to.column - @from.column }
 pub fn Line.south(self) -> Int { @to.row - @from.row }
 

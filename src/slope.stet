@@ -3,6 +3,9 @@ import ./line { Crossing, Line }
 import ./terrain { CellSize, Facet, Terrain }
 import ./units { Slope }
 
+// A grade that a trail could be built to.
+pub type Grade = Slope where it <= 1000
+
 // These are rounded up, so one is over a limit exactly when the true slope is.
 pub data Slopes { grade: Slope, tilt: Slope }
 
@@ -50,6 +53,15 @@ pub fn slopes_at(land: Terrain, line: Line, crossing: Crossing) -> Slopes? {
   Slopes { grade: max(one.grade, other.grade), tilt: max(one.tilt, other.tilt) }
 }
 
+// A quicker test than `slopes_at`, for a search, since it takes no root.
+pub fn is_gentle(land: Terrain, facet: Facet, line: Line, limit: Grade) -> Bool {
+  claim result == is_grade_within(land, facet, line, limit)
+
+  gradient = land.gradient(facet) else return false
+  rise = 1000 * (gradient.east * line.east() + gradient.south * line.south())
+  i128(rise) * rise <= limit * limit * run_squared(line, land.cell_size)
+}
+
 fn facet_slopes(land: Terrain, line: Line, facet: Facet) -> Slopes? {
   rise = try land.gradient(facet)
   Slopes {
@@ -63,10 +75,13 @@ fn slope_of(rise: Int, line: Line, cell_size: CellSize) -> Slope {
     (result <= limit) == rises_within(rise, line, cell_size, limit)
   }
 
-  cells_squared = line.east() * line.east() + line.south() * line.south()
-  run_squared = i128(cell_size * cell_size) * cells_squared
-  rise_squared = i128(1000 * rise) * (1000 * rise)
-  root_rounded_up(quotient_rounded_up(rise_squared, run_squared))
+  root_rounded_up(
+    quotient_rounded_up(i128(1000 * rise) * (1000 * rise), run_squared(line, cell_size))
+  )
+}
+
+fn run_squared(line: Line, cell_size: CellSize) -> i128 {
+  i128(cell_size * cell_size) * (line.east() * line.east() + line.south() * line.south())
 }
 
 fn quotient_rounded_up(dividend: i128, divisor: i128) -> Int {

@@ -26,8 +26,7 @@ pub fn Trail.stretch_count(self) -> Size { max(@waypoints.size - 1, 0) }
 pub fn Trail.line(self, stretch: Size) -> Line? {
   require stretch < @stretch_count()
 
-  (from, to) = (@waypoints[stretch].point, @waypoints[stretch + 1].point)
-  if from == to { none } else { Line { from, to } }
+  Line.between(@waypoints[stretch].point, @waypoints[stretch + 1].point)
 }
 
 // Both halves of a stretch that's split are built as it was. An extension is natural ground.

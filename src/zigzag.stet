@@ -1,0 +1,227 @@
+// Searches for switchbacks between two points. The search only proposes a route, and `is_sound`
+// decides whether it may be shown.
+import graph
+import ./line { Line }
+import ./slope { Grade, is_gentle, is_grade_within }
+import ./terrain { Facet, Point, Terrain }
+
+// A move goes at most this many cells each way. That gives 96 headings, which are close enough
+// together to find a gentle line across a steep hillside.
+const reach = 6
+
+// A hairpin is avoided if that takes no more than this many millimeters of extra trail.
+const hairpin_cost = 30_000.0
+
+// Costs are in these fractions of a cell.
+const cost_per_cell = 64.0
+
+// How many more corners to try cutting, after one that can't be cut.
+const shortcut_patience = 12
+
+// `line` starts at column and row `reach`. `facets` are those under it, relative to its start.
+data Move { line: Line, facets: List<Facet>, cells: F64 }
+
+const moves: List<Move> = all_moves()
+
+pub type Progress = searching | found(List<Point>) | no_route
+
+// A search that's done a little at a time, so that the screen stays alive. It has two nodes for
+// each point, one for arriving with the hill on each hand, so that it can count the cost of a
+// hairpin.
+pub type Search {
+  pub readonly ends: Line,
+  pub readonly grade: Grade,
+  pub readonly nodes_tried: Int = 0,
+  frontier: graph.Search,
+}
+
+// Whether all of the ground under the line is permitted, mapped and within the grade.
+spec fn keeps_the_rules(land: Terrain, line: Line, grade: Grade) -> Bool {
+  every crossing in line.crossings() {
+    land.permits(crossing.facet)
+      and land.permits(crossing.other_side)
+      and is_grade_within(land, crossing.facet, line, grade)
+      and is_grade_within(land, crossing.other_side, line, grade)
+  }
+}
+
+pub fn is_clear(land: Terrain, line: Line, grade: Grade) -> Bool {
+  claim result == keeps_the_rules(land, line, grade)
+
+  line.crossings().all(crossing => {
+    is_open(land, crossing.facet, line, grade) and is_open(land, crossing.other_side, line, grade)
+  })
+}
+
+fn is_open(land: Terrain, facet: Facet, heading: Line, grade: Grade) -> Bool {
+  is_gentle(land, facet, heading, grade) and land.permits(facet)
+}
+
+spec fn is_good_route(land: Terrain, route: [Point], ends: Line, grade: Grade) -> Bool {
+  route.size >= 2
+    and route[0] == ends.from
+    and route[route.size - 1] == ends.to
+    and every i in 1..route.size {
+      Line.between(route[i - 1], route[i]) is some(line) and keeps_the_rules(land, line, grade)
+    }
+}
+
+fn is_sound(land: Terrain, route: [Point], ends: Line, grade: Grade) -> Bool {
+  claim if result { is_good_route(land, route, ends, grade) }
+
+  if route.size < 2 or route[0] != ends.from or route[route.size - 1] != ends.to { return false }
+  for i in 1..route.size {
+    line = Line.between(route[i - 1], route[i]) else return false
+    if not is_clear(land, line, grade) { return false }
+  }
+
+  true
+}
+
+// Both ends have to be on the grid.
+pub fn Search.new(land: Terrain, ends: Line, grade: Grade) -> Search {
+  var frontier = graph.Search.new(2 * land.columns() * land.rows())
+
+  // allow(slow-guard): it loops over one start.
+  frontier.start([graph.Step { to: node_of(land, ends.from, false), cost: 0 }])
+  Search { ends, grade, frontier }
+}
+
+// Tries up to `budget` more nodes.
+pub fn Search.advance(edit self, land: Terrain, budget: Size) -> Progress {
+  claim @ends == old @ends and @grade == old @grade
+  claim if result is :found(route) { is_good_route(land, route, @ends, @grade) }
+
+  progress = @explore(land, budget)
+  if progress is :found(route) and not is_sound(land, route, @ends, @grade) {
+    panic("the search only makes moves that are clear")
+  }
+
+  progress
+}
+
+fn Search.explore(edit self, land: Terrain, budget: Size) -> Progress {
+  claim @ends == old @ends and @grade == old @grade
+
+  if @nodes_tried == 0 {
+    if is_clear(land, @ends, @grade) { return :found([@ends.from, @ends.to]) }
+
+    // Without this, it would try the whole grid before it gave up on a goal that's out of bounds.
+    if not moves.any(move => move.end_from(land, @ends.to, @grade) is not none) { return :no_route }
+  }
+
+  for _ in 0..budget {
+    (node, _) = @frontier.next() else return :no_route
+    @nodes_tried += 1
+    if point_of(land, node) == @ends.to {
+      path = @frontier.paths.path(node) else panic("a node that was reached has a path")
+      return :found(straighten(land, path.nodes.map(each => point_of(land, each)), @grade))
+    }
+
+    @try_moves_from(land, node)
+  }
+
+  :searching
+}
+
+fn Search.try_moves_from(edit self, land: Terrain, node: Size) {
+  here = point_of(land, node)
+  arrival = @frontier.paths.last_step(node)
+  hairpin_cells = hairpin_cost / F64(land.cell_size)
+  for index, move in moves {
+    there = move.end_from(land, here, @grade) else continue
+    turn = if arrival is some((_, previous)) { sharpness(moves[previous], move) } else { 0.0 }
+    _ = @frontier.relax(graph.Step {
+      to: node_of(land, there, move.has_hill_on_left(land, here)),
+      cost: to_cost(move.cells + turn * hairpin_cells),
+      edge: u32(index),
+      heuristic: to_cost(least_cells_between(land, there, @ends.to, @grade)),
+    })
+  }
+}
+
+// Returns where the move ends, if it's clear.
+fn Move.end_from(self, land: Terrain, start: Point, grade: Grade) -> Point? {
+  for facet in @facets {
+    if not is_open(land, shifted(facet, start.column, start.row), @line, grade) { return none }
+  }
+
+  Point { column: start.column + @line.east(), row: start.row + @line.south() }
+}
+
+fn Move.has_hill_on_left(self, land: Terrain, start: Point) -> Bool {
+  rise = land.gradient(shifted(@facets[0], start.column, start.row))
+    else panic("a move that's clear is on mapped ground")
+  rise.east * @line.south() > rise.south * @line.east()
+}
+
+// From 0 for going straight on, to 1 for turning right back.
+fn sharpness(before: Move, after: Move) -> F64 {
+  dot = before.line.east() * after.line.east() + before.line.south() * after.line.south()
+  (1.0 - F64(dot) / (before.cells * after.cells)) / 2.0
+}
+
+// No route is shorter than the straight line, or than what it takes to climb at the full grade.
+fn least_cells_between(land: Terrain, a: Point, b: Point, grade: Grade) -> F64 {
+  (some(height_a), some(height_b)) = (land.height(a.column, a.row), land.height(b.column, b.row))
+    else panic("a move that's clear ends on mapped ground")
+  (east, south) = (a.column - b.column, a.row - b.row)
+  climb = F64((height_a - height_b).abs()) * 1000.0 / F64(max(grade, 1) * land.cell_size)
+  max(F64(east * east + south * south).sqrt(), climb)
+}
+
+// Only an estimate can be too large for this, and a lower one does no harm.
+fn to_cost(cells: F64) -> u32 {
+  u32((cells * cost_per_cell).to_int_clamped(0, u32.max_value()))
+}
+
+fn node_of(land: Terrain, point: Point, has_hill_on_left: Bool) -> Size {
+  2 * (point.row * land.columns() + point.column) + (if has_hill_on_left { 1 } else { 0 })
+}
+
+fn point_of(land: Terrain, node: Size) -> Point {
+  Point { column: node / 2 % land.columns(), row: node / 2 / land.columns() }
+}
+
+// Leaves out the corners that a clear line can cut, so that there are fewer waypoints to stake.
+fn straighten(land: Terrain, route: [Point], grade: Grade) -> List<Point> {
+  var kept: List<Point> = [route[0]], start = 0
+  while start < route.size - 1 {
+    var end = start + 1, candidate = start + 2
+    while candidate < route.size and candidate <= end + shortcut_patience {
+      (from, to) = (route[start], route[candidate])
+      if from == to or is_clear(land, Line { from, to }, grade) { end = candidate }
+      candidate += 1
+    }
+
+    if route[end] != route[start] { kept.push(route[end]) }
+    start = end
+  }
+
+  kept
+}
+
+fn all_moves() -> List<Move> {
+  var found = List<Move>()
+  from = Point { column: reach, row: reach }
+  for row in 0..=2 * reach {
+    for column in 0..=2 * reach {
+      // A longer move on the same heading is the same as several short ones.
+      if (column - reach).abs().gcd((row - reach).abs()) != 1 { continue }
+      line = Line { from, to: Point { column, row } }
+      var facets = List<Facet>()
+      for crossing in line.crossings() {
+        facets.push_unique(shifted(crossing.facet, -reach, -reach))
+        facets.push_unique(shifted(crossing.other_side, -reach, -reach))
+      }
+
+      found.push(Move { line, facets, cells: line.cells() })
+    }
+  }
+
+  found
+}
+
+fn shifted(facet: Facet, east: Int, south: Int) -> Facet {
+  Facet { ..facet, column: facet.column + east, row: facet.row + south }
+}

@@ -1,0 +1,115 @@
+import ./samples { at, fenced, ground, through }
+import ./survey { Survey }
+
+fn route(land: Terrain, from: Point, to: Point, grade: Grade) -> List<Point>? {
+  var search = Search.new(land, Line { from, to }, grade)
+  loop {
+    match search.advance(land, 50) {
+      :searching => {}
+      :found(points) => return points
+      :no_route => return none
+    }
+  }
+}
+
+fn survey_of(land: Terrain, points: [Point]) -> Survey {
+  Survey.new(land, through(points.map(point => (Int(point.column), Int(point.row)))))
+}
+
+fn is_buildable(land: Terrain, points: [Point], grade: Grade) -> Bool {
+  survey_of(land, points).stretches.all(stretch => stretch.pieces.all(piece => {
+    piece.is_permitted and piece.ground is some(slopes) and slopes.grade <= grade
+  }))
+}
+
+// It rises to the north at 25%.
+fn hillside() -> Terrain { ground(60, 30, (_, row) => -250 * row) }
+
+test "a hillside is climbed in a few long legs" {
+  points = route(hillside(), at(30, 27), at(30, 2), 80) else panic("there's a route")
+  expect is_buildable(hillside(), points, 80)
+  expect points.size <= 6
+
+  // It climbs 6.25 m, which takes 78 m at 8%.
+  expect 78_000 <= survey_of(hillside(), points).length <= 90_000
+}
+
+test "a narrow easement takes more turns" {
+  strip = fenced(hillside(), (column, _) => 24 <= column <= 36)
+  points = route(strip, at(30, 27), at(30, 2), 80) else panic("there's a route")
+  expect is_buildable(strip, points, 80) and points.size >= 8
+  expect points.all(point => 24 <= point.column <= 36)
+}
+
+test "a line that's already clear is left straight" {
+  expect route(hillside(), at(2, 9), at(55, 3), 80) == [at(2, 9), at(55, 3)]
+}
+
+type Barrier = fence | gap | ledge
+
+test "it doesn't jump a thin fence, a gap in the data or a ledge, but finds the way through" {
+  gate = each(false, true)
+  barrier = each(Barrier.all)
+  blocked = ground(20, 20, (column, row) => {
+    in_gate = gate and column >= 15
+    if barrier is :gap and row == 10 and not in_gate { return none }
+    if barrier is :ledge and row == 10 and not in_gate { 400 } else { 0 }
+  })
+
+  land =
+    fenced(blocked, (column, row) => barrier is not :fence or row != 10 or (gate and column >= 15))
+  found = route(land, at(3, 3), at(3, 17), 30)
+  expect (found is not none) == gate
+  if found is some(points) { expect is_buildable(land, points, 30) }
+}
+
+test "a fence of cells that touch only at their corners still holds" {
+  rising = each(false, true)
+  land = fenced(ground(12, 12, (_, _) => 0), (column, row) => {
+    if rising { column + row != 11 } else { column != row }
+  })
+
+  expect route(land, at(2, 6), at(9, 5), 80) is none
+}
+
+test "an end that's off limits is refused at once" {
+  land = fenced(hillside(), (_, row) => row > 5)
+  var search = Search.new(land, Line { from: at(30, 27), to: at(30, 2) }, 80)
+  expect search.advance(land, 1) is :no_route
+  expect route(land, at(30, 2), at(30, 27), 80) is none
+}
+
+test "the check rejects a route that's steep, off limits or doesn't join the ends" {
+  ends = Line { from: at(10, 9), to: at(10, 5) }
+  zigzag = [at(10, 9), at(20, 7), at(10, 5)]
+  expect is_sound(hillside(), zigzag, ends, 50)
+  expect not is_sound(hillside(), zigzag, ends, 49)
+  expect not is_sound(fenced(hillside(), (column, _) => column != 15), zigzag, ends, 50)
+  expect not is_sound(hillside(), zigzag[..each(0..3)], ends, 50)
+}
+
+type Coordinate = Int where 0 <= it <= 7
+
+test "on rough ground, a route keeps the rules and is found if one turn would do" (
+  heights: [u8; 64],
+  closed: (Coordinate, Coordinate),
+  from: (Coordinate, Coordinate),
+  to: (Coordinate, Coordinate),
+  grade: u8,
+) {
+  if from == to { return }
+  rough = ground(8, 8, (column, row) => Int(heights[row * 8 + column]))
+  land = fenced(rough, (column, row) => (column, row) != closed)
+  (start, end) = (at(from.0, from.1), at(to.0, to.1))
+  if route(land, start, end, grade) is some(points) {
+    expect is_buildable(land, points, grade) and points.first() == start and points.last() == end
+    return
+  }
+
+  // A move from one of these turns is never longer than the search's reach.
+  for column in 1..7 {
+    for row in 1..7 {
+      expect not is_buildable(land, [start, at(column, row), end], grade)
+    }
+  }
+}
