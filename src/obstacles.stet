@@ -2,10 +2,10 @@
 import ./hiker { Direction, Hiker }
 import ./line { Line }
 import ./slope { is_grade_within, is_tilt_within, slopes_at }
-import ./survey { Piece, Span, Survey, describes }
+import ./survey { Piece, Span, Stretch, Survey, describes }
 import ./terrain { Terrain }
 import ./trail { Trail }
-import ./units { Slope }
+import ./units { Slope, percent }
 
 // Where several apply, the earliest of these is the one that's drawn.
 pub table Problem | mark: Str | label: Str {
@@ -56,6 +56,43 @@ pub fn troubles(survey: Survey, hiker: Hiker) -> List<Trouble> {
   survey.stretches.flat_map(
     stretch => stretch.pieces.flat_map(piece => piece_troubles(piece, hiker))
   ) + survey.hauls.filter_map(haul => haul_trouble(haul, hiker))
+}
+
+// Returns the troubles in one stretch, with those of a kind that touch each other joined.
+pub fn troubles_in(survey: Survey, stretch: Stretch, hiker: Hiker) -> List<Trouble> {
+  var found = stretch.pieces.flat_map(piece => piece_troubles(piece, hiker))
+  for haul in survey.hauls {
+    trouble = haul_trouble(haul, hiker) else continue
+    if trouble.span.overlap(stretch.span) is some(span) { found.push(Trouble { ..trouble, span }) }
+  }
+
+  var joined = List<Trouble>()
+  for trouble in found.sorted_by(each => Int(each.problem)) {
+    if joined.last() is some(last)
+        and last.problem == trouble.problem
+        and last.span.end == trouble.span.start {
+      joined[joined.size - 1] = last.extended_by(trouble)
+    } else {
+      joined.push(trouble)
+    }
+  }
+
+  joined
+}
+
+fn Trouble.extended_by(self, next: Trouble) -> Trouble {
+  slope = if (@slope, next.slope) is (some(a), some(b)) { max(a, b) } else { none }
+  Trouble { ..self, span: Span { start: @span.start, end: next.span.end }, slope }
+}
+
+// Where the obstacle is, measured from the first waypoint.
+pub fn Obstacle.mark(self, direction: Direction) -> Int {
+  if direction is :out { @trouble.span.start } else { @trouble.span.end }
+}
+
+pub fn Obstacle.reason(self) -> Text {
+  label = @trouble.problem.label
+  if @trouble.slope is some(slope) { "{label} ({percent(slope)})" } else { label }
 }
 
 spec fn suits(piece: Piece, hiker: Hiker) -> Bool {

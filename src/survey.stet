@@ -40,6 +40,18 @@ pub data Survey {
 
 pub fn Span.length(self) -> Int { @end - @start }
 
+pub fn Span.overlap(self, other: Span) -> Span? {
+  common = Span { start: max(@start, other.start), end: min(@end, other.end) }
+  if common.start < common.end { common } else { none }
+}
+
+// How far along the piece a distance is, from 0 to 1.
+pub fn Piece.fraction_at(self, distance: Int) -> F64 {
+  if @span.length() == 0 { 0.0 } else { F64(distance - @span.start) / F64(@span.length()) }
+}
+
+pub fn Piece.spot_at(self, distance: Int) -> Spot { @from.toward(@to, @fraction_at(distance)) }
+
 // The slopes that a wheel meets, once the trail is built.
 pub fn Piece.tread(self) -> Slopes? {
   natural = try @ground
@@ -86,6 +98,26 @@ pub fn Survey.new(land: Terrain, trail: Trail) -> Survey {
   Survey { stretches, length, hauls: hauls_between(rests, length), rests }
 }
 
+// Returns the place that's this far along the trail, or none if the trail doesn't reach it.
+pub fn Survey.spot_at(self, distance: Int) -> Spot? {
+  stretch =
+    try @stretches.first_where(each => not each.pieces.is_empty() and distance <= each.span.end)
+  piece = try stretch.pieces.first_where(each => distance <= each.span.end)
+  piece.spot_at(distance)
+}
+
+pub fn Stretch.is_permitted(self) -> Bool { @pieces.all(piece => piece.is_permitted) }
+
+// Returns the worst grade and the worst tilt of the natural ground, or none if none of it is
+// mapped.
+pub fn Stretch.worst_slopes(self) -> Slopes? {
+  mapped = @pieces.filter_map(piece => piece.ground)
+  Slopes {
+    grade: try mapped.map(slopes => slopes.grade).max(),
+    tilt: try mapped.map(slopes => slopes.tilt).max(),
+  }
+}
+
 fn measure(land: Terrain, line: Line, is_benched: Bool, start: Int) -> List<Piece> {
   claim describes(result, land, line, is_benched)
 
@@ -125,7 +157,8 @@ fn whole_millimeters(distance: F64) -> Int {
 }
 
 fn find_rests(trail: Trail, stretches: [Stretch], length: Int) -> List<Span> {
-  var rests = level_runs(stretches).filter(run => run.length() >= rest_length)
+  level = runs_where(stretches.flat_map(stretch => stretch.pieces), piece => piece.is_level())
+  var rests = level.filter(run => run.length() >= rest_length)
   for index, waypoint in trail.waypoints {
     distance = if index < stretches.size { stretches[index].span.start } else { length }
     if waypoint.has_rest_pad { rests.push(Span { start: distance, end: distance }) }
@@ -134,17 +167,13 @@ fn find_rests(trail: Trail, stretches: [Stretch], length: Int) -> List<Span> {
   rests.sorted_by(rest => rest.start)
 }
 
-// A run carries on past a waypoint.
-fn level_runs(stretches: [Stretch]) -> List<Span> {
+// Returns the span of each unbroken run of pieces that are wanted.
+pub fn runs_where(pieces: [Piece], is_wanted: fn(Piece) -> Bool) -> List<Span> {
   var runs = List<Span>(), is_in_run = false
-  for stretch in stretches {
-    for piece in stretch.pieces {
-      if piece.is_level() {
-        if is_in_run { runs[runs.size - 1].end = piece.span.end } else { runs.push(piece.span) }
-      }
-
-      is_in_run = piece.is_level()
-    }
+  for piece in pieces {
+    was_in_run = replace(edit is_in_run, is_wanted(piece))
+    if not is_in_run { continue }
+    if was_in_run { runs[runs.size - 1].end = piece.span.end } else { runs.push(piece.span) }
   }
 
   runs

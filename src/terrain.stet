@@ -123,11 +123,11 @@ pub fn Terrain.permits(self, facet: Facet) -> Bool {
     and @is_permitted(facet.column + corner, facet.row + corner)
 }
 
-// Returns a point's easting and northing, in the grid's own coordinates.
-pub fn Terrain.coordinates(self, point: Point) -> (F64, F64) {
+// Returns a spot's easting and northing, in the grid's own coordinates.
+pub fn Terrain.coordinates(self, spot: Spot) -> (F64, F64) {
   (
-    @layout.west + F64(point.column) * @layout.cell_size,
-    @layout.south + F64(@rows() - 1 - point.row) * @layout.cell_size,
+    @layout.west + spot.x * @layout.cell_size,
+    @layout.south + (F64(@rows() - 1) - spot.y) * @layout.cell_size,
   )
 }
 

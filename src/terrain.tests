@@ -45,7 +45,7 @@ test "a grid in degrees, or with an undeclared mark for gaps, is refused" {
 
 test "the first row is the northernmost" {
   land = ground(4, 3, (_, _) => 0)
-  expect land.coordinates(at(1, 0)) == (1001.0, 2002.0)
+  expect land.coordinates(at(1, 0).spot()) == (1001.0, 2002.0)
   expect land.point_at(1001.4, 2001.6) == at(1, 0)
   expect land.point_at(999.4, 2000.0) is none and land.point_at(1000.0, 2002.6) is none
 }

@@ -46,7 +46,7 @@ pub fn Trail.to_csv(self, land: Terrain) -> Text {
   var writer = csv.Writer.for_programs(',', line_ending: :lf)
   writer.write_header<Row>()
   for waypoint in @waypoints {
-    (easting, northing) = land.coordinates(waypoint.point)
+    (easting, northing) = land.coordinates(waypoint.point.spot())
     row = Row { easting, northing, rest_pad: waypoint.has_rest_pad, benched: waypoint.is_benched }
     writer.write_record(row) catch e { panic("a grid's coordinates are finite, but {e}") }
   }

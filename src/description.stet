@@ -1,0 +1,148 @@
+// The stretch-by-stretch description, to take out and check on the ground.
+import ./hiker { Hiker }
+import ./line { Line }
+import ./obstacles { Assessment, Obstacle, assess, troubles_in }
+import ./survey { Piece, Span, Stretch, Survey, bench_tilt, runs_where }
+import ./terrain { Spot, Terrain }
+import ./trail { Trail, Waypoint }
+import ./units { Unit, percent }
+
+pub fn describe(land: Terrain, trail: Trail, hikers: [Hiker], unit: Unit) -> List<Text> {
+  Assessment { survey, obstacles } = assess(land, trail, hikers)
+  if survey.length == 0 {
+    return ["There's no trail yet. It needs two different waypoints."]
+  }
+
+  var page = Page { land, survey, unit }
+  page.add_summary()
+  page.add_heading("HIKERS")
+  for index, hiker in hikers { page.add_verdict(hiker, obstacles[index]) }
+
+  page.add_heading("STRETCH BY STRETCH")
+  for index, waypoint in trail.waypoints {
+    page.add_waypoint(index, waypoint)
+    if index < trail.stretch_count() and trail.line(index) is some(line) {
+      page.add_ground(index, line, waypoint.is_benched)
+      page.add_who_it_suits(survey.stretches[index], hikers)
+      page.add("")
+    }
+  }
+
+  page.lines
+}
+
+// Says whether the trail keeps to permitted land.
+pub fn permission(land: Terrain, survey: Survey) -> Text {
+  if not land.has_land_map { return "No land map, so permission isn't checked" }
+  outside = survey.stretches.count(stretch => not stretch.is_permitted())
+  if outside == 0 { return "All on permitted land" }
+  "{outside.with_noun("stretch leaves", "stretches leave")} permitted land"
+}
+
+type Page { land: read Terrain, survey: read Survey, unit: Unit, lines: List<Text> = [] }
+
+fn Page.add(edit self, line: Str) { @lines.push(line) }
+
+fn Page.add_heading(edit self, title: Str) { @lines.extend(["", title]) }
+
+fn Page.add_summary(edit self) {
+  stretches = @survey.stretches.size.with_noun("stretch", "stretches")
+  @add("TRAIL DESCRIPTION")
+  @add("{@unit.show(@survey.length)} in {stretches}. {permission(@land, @survey)}.")
+  @add("Marks are distances along the ground from waypoint 1. Bearings are from grid north.")
+  @add(
+    "The grid has a height every {@unit.show(@land.cell_size)}. Look for smaller steps and ruts on foot."
+  )
+}
+
+fn Page.add_verdict(edit self, hiker: Hiker, obstacle: Obstacle?) {
+  start = if hiker.direction is :out { 1 } else { @survey.stretches.size + 1 }
+  slopes = "grade {percent(hiker.max_grade)}, tilt {percent(hiker.max_tilt)}"
+  @add("{hiker.name}, from waypoint {start} ({slopes}, a rest every {@unit.show(hiker.max_haul)})")
+  first = obstacle else return @add("  Gets through.")
+  mark = first.mark(hiker.direction)
+  spot = @survey.spot_at(mark) else panic("an obstacle is on the trail")
+  @add("  Turns back after {@unit.show(first.distance)}: {first.reason()}.")
+  @add("  That's at the {@unit.show(mark)} mark, {@place(spot)}.")
+}
+
+fn Page.add_waypoint(edit self, index: Size, waypoint: Waypoint) {
+  height = @land.height(waypoint.point.column, waypoint.point.row)
+  height_text = if height is some(known) { @unit.show(known) } else { "unknown" }
+  @add("Waypoint {index + 1}: {@place(waypoint.point.spot())}, height {height_text}")
+  if waypoint.has_rest_pad { @add("  Build a level rest pad here.") }
+}
+
+fn Page.add_ground(edit self, index: Size, line: Line, is_benched: Bool) {
+  stretch = @survey.stretches[index]
+  length = @unit.show(stretch.span.length())
+  @add("  Stretch {index + 1}, {@marks(stretch.span)}: go {length} on bearing {bearing(line)}")
+  @add_rise(line)
+  if stretch.worst_slopes() is some(worst) {
+    steepest = @marks_where(stretch, piece => piece.ground?.grade == worst.grade)
+    most_tilted = @marks_where(stretch, piece => piece.ground?.tilt == worst.tilt)
+    @add("    Steepest grade: {percent(worst.grade)}, {steepest[0]}")
+    @add("    Worst tilt of the ground: {percent(worst.tilt)}, {most_tilted[0]}")
+  }
+
+  if is_benched {
+    @add("    Cut a bench, so that the tread tilts {percent(bench_tilt)}.")
+  }
+
+  @add_list(
+    "Level rests",
+    @survey.rests.filter_map(rest => rest.overlap(stretch.span)).map(span => @marks(span)),
+  )
+  if @land.has_land_map {
+    @add_list("OFF PERMITTED LAND", @marks_where(stretch, piece => not piece.is_permitted))
+  }
+}
+
+fn Page.add_rise(edit self, line: Line) {
+  from = @land.height(line.from.column, line.from.row) else return
+  to = @land.height(line.to.column, line.to.row) else return
+  rise = Int(to - from).abs()
+  average = F64(rise) * 100.0 / (line.cells() * F64(@land.cell_size))
+  verb = if to < from { "Drops" } else { "Climbs" }
+  @add("    {verb} {@unit.show(rise)} overall, an average of {average.to_fixed(1)}%")
+}
+
+fn Page.add_who_it_suits(edit self, stretch: Stretch, hikers: [Hiker]) {
+  troubles = hikers.map(hiker => troubles_in(@survey, stretch, hiker))
+  var suited = List<Text>()
+  for index, hiker in hikers {
+    if troubles[index].is_empty() { suited.push(hiker.name) }
+  }
+
+  @add("    Suits: {if suited.is_empty() { "nobody" } else { suited.join(", ") }}")
+  for index, hiker in hikers {
+    for trouble in troubles[index] {
+      worst = if trouble.slope is some(slope) { " (up to {percent(slope)})" } else { "" }
+      @add("    {hiker.name}: {trouble.problem.label}{worst}, {@marks(trouble.span)}")
+    }
+  }
+}
+
+fn Page.add_list(edit self, title: Str, items: [Text]) {
+  if not items.is_empty() { @add("    {title}: {items.join(", ")}") }
+}
+
+// Returns the marks of each run of pieces that pass the test.
+fn Page.marks_where(self, stretch: Stretch, is_wanted: fn(Piece) -> Bool) -> List<Text> {
+  runs_where(stretch.pieces, is_wanted).map(run => @marks(run))
+}
+
+fn Page.marks(self, span: Span) -> Text {
+  (start, end) = (@unit.number(span.start), @unit.number(span.end))
+  if start == end { "at {end} {@unit.symbol}" } else { "{start} to {end} {@unit.symbol}" }
+}
+
+fn Page.place(self, spot: Spot) -> Text {
+  (easting, northing) = @land.coordinates(spot)
+  "E {easting.to_fixed(1)} N {northing.to_fixed(1)}"
+}
+
+fn bearing(line: Line) -> Text {
+  degrees = F64(line.east()).atan2(F64(-line.south())).to_degrees().round()
+  "{degrees.to_int_clamped(-180, 180).floor_mod(360).zero_pad(3)}°"
+}
