@@ -115,6 +115,14 @@ pub fn Terrain.height_on(self, facet: Facet, spot: Spot) -> F64? {
     + F64(rise.south) * (spot.y - F64(facet.row))
 }
 
+// This is none off the grid, and on a facet with no data.
+pub fn Terrain.height_at(self, spot: Spot) -> F64? {
+  column = try spot.x.floor().to_int(0, @columns() - 1)
+  row = try spot.y.floor().to_int(0, @rows() - 1)
+  is_southeast = spot.x - F64(column) + spot.y - F64(row) > 1.0
+  @height_on(Facet { column, row, is_southeast }, spot)
+}
+
 // A facet overlaps the cells around its three corners, so all of those have to be permitted.
 pub fn Terrain.permits(self, facet: Facet) -> Bool {
   corner = if facet.is_southeast { 1 } else { 0 }
@@ -129,6 +137,13 @@ pub fn Terrain.coordinates(self, spot: Spot) -> (F64, F64) {
     @layout.west + spot.x * @layout.cell_size,
     @layout.south + (F64(@rows() - 1) - spot.y) * @layout.cell_size,
   )
+}
+
+pub fn Terrain.nearest_point(self, spot: Spot) -> Point {
+  Point {
+    column: spot.x.round().to_int_clamped(0, @columns() - 1),
+    row: spot.y.round().to_int_clamped(0, @rows() - 1),
+  }
 }
 
 // Returns the point whose cell holds these coordinates, or none if they're off the grid.

@@ -15,7 +15,7 @@ pub data Waypoint {
 
 pub data Trail { waypoints: List<Waypoint> = [] }
 
-pub type OffTheGrid { pub waypoint_number: Int }
+pub type TrailError { pub message: Text }
 
 // The file has map coordinates, so that it still fits a grid that's been cropped or resampled.
 data Row is csv.Csv { easting: F64, northing: F64, rest_pad: Bool = false, benched: Bool = false }
@@ -57,10 +57,11 @@ pub fn Trail.to_csv(self, land: Terrain) -> Text {
 // Each waypoint goes to the nearest point of the grid.
 pub fn Trail.from_csv(text: Str, land: Terrain) -> Trail {
   options = csv.RecordOptions { allow_missing: ["rest_pad", "benched"], trim_cells: true }
+  rows = csv.decode<Row>(text, ',', options) catch e { fail TrailError { message: "{e}" } }
   var waypoints = List<Waypoint>()
-  for index, row in csv.decode<Row>(text, ',', options) {
+  for index, row in rows {
     point = land.point_at(row.easting, row.northing)
-      else fail OffTheGrid { waypoint_number: index + 1 }
+      else fail TrailError { message: "waypoint {index + 1} is off the height grid" }
     waypoints.push(Waypoint { point, has_rest_pad: row.rest_pad, is_benched: row.benched })
   }
 

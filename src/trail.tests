@@ -24,8 +24,8 @@ test "a saved trail reads back the same" (stops: List<(u8, u8, Bool, Bool)>) {
 test "a file needs only coordinates, and they have to be on the grid" {
   land = ground(4, 3, (_, _) => 0)
   expect Trail.from_csv("easting,northing\n1001.2, 2001.9\n", land) == through([(1, 0)])
-  expect Trail.from_csv("easting,northing\n1001,2001\n5,5\n", land) fails OffTheGrid {
-    waypoint_number: 2,
+  expect Trail.from_csv("easting,northing\n1001,2001\n5,5\n", land) fails TrailError {
+    message: "waypoint 2 is off the height grid",
   }
 }
 

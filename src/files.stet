@@ -1,0 +1,44 @@
+// Loads the group's files, and words what's wrong with one.
+import io
+import ./hiker { Hiker }
+import ./raster
+import ./terrain { Terrain }
+import ./trail { Trail }
+import ./units { Unit }
+
+pub type BadFile { pub message: Text }
+
+pub fn load_terrain(heights: Path, land_map: Path?, unit: Unit) -> Terrain {
+  text = read(heights)
+  var land = Terrain.new(raster.parse(text), unit) catch e { fail bad_file(heights, e.message) }
+  if land.height_range() is none { fail bad_file(heights, "it has no heights") }
+  if land_map is some(path) {
+    map_text = read(path)
+    land.restrict_to(raster.parse(map_text)) catch e { fail bad_file(path, e.message) }
+  }
+
+  land
+}
+
+pub fn load_hikers(path: Path) -> List<Hiker> {
+  text = read(path)
+  hiker.parse(text) catch e { fail bad_file(path, e.message) }
+}
+
+// This is none if there's no such file.
+pub fn load_trail(path: Path, land: Terrain) -> Trail? {
+  text = io.read_text(path) catch e {
+    if e.reason is :missing { return none }
+    fail BadFile { message: e.unquoted() }
+  }
+
+  Trail.from_csv(text, land) catch e { fail bad_file(path, e.message) }
+}
+
+fn read(path: Path) -> Text {
+  io.read_text(path) catch e { fail BadFile { message: e.unquoted() } }
+}
+
+pub fn bad_file(path: Path, reason: Str) -> BadFile {
+  BadFile { message: "{path.display()}: {reason}" }
+}
