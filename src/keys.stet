@@ -34,4 +34,9 @@ fn cursor_keys(edit app: App) {
 fn viewing_keys(edit app: App) {
   if is_typed('+') or is_typed('=') { app.viewport.zoom_in(app.cursor.spot()) }
   if is_typed('-') { app.viewport.zoom_out(app.cursor.spot()) }
+  if is_typed('w') { app.choose_hiker((app.chosen_hiker + 1) % app.hikers.size) }
+  if is_typed('d') { app.turn_hiker_around() }
+  for index, digit in "123456789".char_list() {
+    if is_typed(digit) { app.choose_hiker(index) }
+  }
 }

@@ -10,6 +10,7 @@ import extra/term_ui as ui
 import ./app { App }
 import ./description { describe }
 import ./files
+import ./trail { Trail }
 import ./units { Unit }
 import ./view
 
@@ -57,7 +58,7 @@ fn run(options: Options) -> u8 {
     return 0
   }
 
-  var app = App.new(land, feet_if(options.feet))
+  var app = App.new(land, hikers, saved else Trail {}, feet_if(options.feet))
   ending = run_on_screen(edit app) catch e {
     return io.report(1, "trailgrade: can't use the terminal: {e}")
   }

@@ -1,15 +1,23 @@
-// The map: the ground, and what's drawn over it.
+// The map: the ground, and the trail that's drawn over it.
 import extra/term_ui as ui
-import extra/tui { Frame, Style }
+import extra/tui { Color, Frame, Style }
 import ./app { App }
 import ./contours
+import ./obstacles { Problem, troubles }
+import ./palette
+import ./survey { Span, runs_where }
 
-const cursor_style = Style {
-  color: :rgb(255, 255, 255),
-  background: :black,
-  bold: true,
-  reverse: true,
-}
+const cursor_style = Style { color: palette.bright, background: :black, bold: true, reverse: true }
+
+// A glyph for each set of quarters, whose bits go left to right and then down.
+const quarter_blocks = " ▘▝▀▖▌▞▛▗▚▐▜▄▙▟█".char_list()
+
+// Where a hiker's flag may stand, from the place where they turn back.
+const flag_offsets = [(0, -1), (1, 0), (-1, 0), (0, 1), (1, -1), (-1, -1), (0, -2), (0, 2), (0, -3)]
+
+// What the trail puts in one character. It shows the worst that's there, so that zooming out hides
+// no short stretch.
+data Ink { quarters: Size = 0, problem: Problem? = none, is_trespass: Bool = false }
 
 pub fn show(edit app: App) {
   ui.with_size((columns, rows) => {
@@ -20,6 +28,93 @@ pub fn show(edit app: App) {
 
 fn draw(edit frame: Frame, app: App) {
   contours.draw(edit frame, app.land, app.relief, app.viewport, app.unit)
-  (column, row) = app.viewport.character_at(app.cursor.spot())
-  frame.put(column, row, "+", cursor_style)
+  inks = trace_trail(app)
+  var glyphs = Map<(Int, Int), (Text, Color)>()
+  for place, ink in inks {
+    glyphs[place] = (ink.glyph(), ink.color() else palette.suits)
+  }
+
+  for waypoint in app.trail.waypoints {
+    place = app.viewport.character_at(waypoint.point.spot())
+    color = inks.get(place)?.color() else palette.bright
+    glyphs[place] = (if waypoint.has_rest_pad { "R" } else { "●" }, color)
+  }
+
+  for (column, row), (glyph, color) in glyphs {
+    background = app.relief.tint(app.land.height_at(app.viewport.middle_of(column, row)))
+    frame.put(column, row, glyph, Style { color, background, bold: true })
+  }
+
+  draw_flags(edit frame, app, Set.of(glyphs.keys()))
+  cursor = app.viewport.character_at(app.cursor.spot())
+  (under_cursor, color) = glyphs.get(cursor) else ("+", palette.bright)
+  frame.put(cursor.0, cursor.1, under_cursor, Style { ..cursor_style, color })
+}
+
+fn Ink.glyph(self) -> Text {
+  if @is_trespass { return "!" }
+  if @problem is some(problem) { problem.mark } else { "{quarter_blocks[@quarters]}" }
+}
+
+// This is none if nothing is wrong here.
+fn Ink.color(self) -> Color? {
+  if @is_trespass { palette.trespass } else { @problem.map(problem => palette.color_of(problem)) }
+}
+
+fn trace_trail(app: App) -> Map<(Int, Int), Ink> {
+  survey = app.assessment.survey
+  var inks = Map<(Int, Int), Ink>()
+  for stretch in survey.stretches {
+    if stretch.pieces.is_empty() { continue }
+    paint(edit inks, app, stretch.span, (edit ink, quarter) => ink.quarters |= quarter)
+    for span in runs_where(stretch.pieces, piece => not piece.is_permitted) {
+      paint(edit inks, app, span, (edit ink, _) => ink.is_trespass = true)
+    }
+  }
+
+  for trouble in troubles(survey, app.hiker()) {
+    paint(
+      edit inks,
+      app,
+      trouble.span,
+      (edit ink, _) => ink.problem = trouble.problem.worse(ink.problem),
+    )
+  }
+
+  inks
+}
+
+// Calls `mark` for each quarter of a character that the span passes through, and at least once.
+fn paint(edit inks: Map<(Int, Int), Ink>, app: App, span: Span, mark: fn(edit Ink, Size)) {
+  dots = F64(span.length()) / (app.viewport.cells_per_dot() * F64(app.land.cell_size))
+  steps = dots.to_int_clamped(0, span.length()) + 1
+  for step in 0..=steps {
+    spot = app.assessment.survey.spot_at(span.start + span.length() * step / steps)
+      else panic("the span is on the trail")
+    (x, y) = app.viewport.dot_at(spot)
+    if not (0 <= x < 2 * app.viewport.columns and 0 <= y < 4 * app.viewport.rows) { continue }
+    mark(edit inks.get_or_insert((x / 2, y / 4), Ink {}), 1 << (x % 2 + y % 4 / 2 * 2))
+  }
+}
+
+// Puts each hiker's number beside the place where they turn back.
+fn draw_flags(edit frame: Frame, app: App, take occupied: Set<(Int, Int)>) {
+  var taken = occupied
+  for index, obstacle in app.assessment.obstacles {
+    first = obstacle else continue
+    spot = app.assessment.survey.spot_at(first.mark(app.hikers[index].direction))
+      else panic("an obstacle is on the trail")
+    (column, row) = app.viewport.character_at(spot)
+    if not is_on_screen(frame, (column, row)) { continue }
+    places = flag_offsets.map(((across, down)) => (column + across, row + down))
+    place =
+      places.first_where(each => is_on_screen(frame, each) and not taken.has(each)) else continue
+    taken.add(place)
+    color = palette.color_of(first.trouble.problem)
+    frame.put(place.0, place.1, "{index + 1}", Style { ..palette.turn_back, color })
+  }
+}
+
+fn is_on_screen(frame: Frame, place: (Int, Int)) -> Bool {
+  0 <= place.0 < frame.columns and 0 <= place.1 < frame.rows
 }

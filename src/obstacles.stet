@@ -8,11 +8,11 @@ import ./trail { Trail }
 import ./units { Slope, percent }
 
 // Where several apply, the earliest of these is the one that's drawn.
-pub table Problem | mark: Str | label: Str {
-  unmapped        | "?"       | "no height data"
-  steep           | "^"       | "too steep"
-  tilted          | "/"       | "too tilted"
-  no_rest         | "~"       | "needs a rest"
+pub table Problem | mark: Str | label: Str       | short_label: Str {
+  unmapped        | "?"       | "no height data" | "no data"
+  steep           | "^"       | "too steep"      | "steep"
+  tilted          | "/"       | "too tilted"     | "tilted"
+  no_rest         | "~"       | "needs a rest"   | "no rest"
 }
 
 // `slope` is the grade or the tilt that's over the limit.
@@ -20,6 +20,10 @@ pub data Trouble { problem: Problem, span: Span, slope: Slope? = none }
 
 // `distance` is how far the hiker has come, from their own end of the trail.
 pub data Obstacle { trouble: Trouble, distance: Int }
+
+pub fn Problem.worse(self, other: Problem?) -> Problem {
+  if other is some(rival) and Int(rival) < Int(self) { rival } else { self }
+}
 
 // How far a hiker goes before they reach this span.
 fn approach(survey: Survey, span: Span, direction: Direction) -> Int {

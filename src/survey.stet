@@ -99,11 +99,12 @@ pub fn Survey.new(land: Terrain, trail: Trail) -> Survey {
 }
 
 // Returns the place that's this far along the trail, or none if the trail doesn't reach it.
-pub fn Survey.spot_at(self, distance: Int) -> Spot? {
-  stretch =
-    try @stretches.first_where(each => not each.pieces.is_empty() and distance <= each.span.end)
-  piece = try stretch.pieces.first_where(each => distance <= each.span.end)
-  piece.spot_at(distance)
+pub fn Survey.spot_at(self, distance: Int) -> Spot? { @piece_at(distance)?.spot_at(distance) }
+
+pub fn Survey.piece_at(self, distance: Int) -> Piece? {
+  passed = @stretches.partition_point(each => each.span.end < distance)
+  stretch = try @stretches[passed..].first_where(each => not each.pieces.is_empty())
+  stretch.pieces.get(stretch.pieces.partition_point(each => each.span.end < distance))
 }
 
 pub fn Stretch.is_permitted(self) -> Bool { @pieces.all(piece => piece.is_permitted) }

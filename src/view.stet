@@ -2,15 +2,28 @@
 import extra/term_ui as ui
 import extra/tui { Style }
 import ./app { App }
+import ./description { permission }
 import ./keys
 import ./map_view
+import ./verdicts
 
 // This runs again after every key or timer, so it changes the state only inside a handler.
 pub fn show(edit app: App) {
   keys.handle(edit app)
-  map_view.show(edit app)
+  ui.label(title_line(app), style: Style { bold: true })
+  ui.row(height: :fill, gap: 1, () => {
+    map_view.show(edit app)
+    verdicts.show(app)
+  })
+
   ui.label(cursor_line(app))
-  ui.label("arrows move  + - zoom  q quit", style: Style { dim: true })
+  ui.label("arrows move  + - zoom  w next hiker  d direction  q quit", style: Style { dim: true })
+}
+
+fn title_line(app: App) -> Text {
+  survey = app.assessment.survey
+  if survey.length == 0 { return "Trail Grade Sketcher" }
+  "Trail Grade Sketcher  {app.unit.show(survey.length)}. {permission(app.land, survey)}."
 }
 
 fn cursor_line(app: App) -> Text {

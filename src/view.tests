@@ -1,5 +1,6 @@
 // A Session runs the view with no terminal.
-import ./samples { at, fenced, ground }
+import ./hiker { Hiker }
+import ./samples { at, fenced, ground, through }
 import ./terrain { Terrain }
 
 const up = "\x1b[A"
@@ -7,8 +8,15 @@ const shift_left = "\x1b[1;2D"
 
 type Rig { app: App, session: ui.Session }
 
-fn Rig.new(land: Terrain) -> Rig {
-  var rig = Rig { app: App.new(land, :meters), session: ui.Session.new((80, 24)) }
+const ana = Hiker { name: "Ana", max_grade: 80, max_tilt: 30, max_haul: 60_000 }
+const ben = Hiker { name: "Ben", max_grade: 250, max_tilt: 250, max_haul: 200_000 }
+
+fn Rig.new(land: Terrain, stops: [(Int, Int)] = [], hikers: [Hiker] = [ana, ben]) -> Rig {
+  var rig = Rig {
+    app: App.new(land, hikers, through(stops), :meters),
+    session: ui.Session.new((80, 24)),
+  }
+
   _ = rig.screen()
   rig
 }
@@ -31,7 +39,7 @@ fn is_braille(char: Char) -> Bool { char is '\u{2801}'..='\u{28ff}' }
 test "contours are drawn on the slope, and not on the meadow" {
   var rig = Rig.new(hill())
   screen = rig.screen()
-  expect screen.lines()[..6].any(line => line.char_list().count(is_braille) > 40)
+  expect screen.lines()[..10].any(line => line.char_list().count(is_braille) > 40)
   expect not screen.lines()[16..].any(line => line.char_list().any(is_braille))
 }
 
@@ -44,7 +52,7 @@ test "arrows move the cursor by a character, and with Shift by one point" {
 
 test "zooming in draws finer contours" {
   var rig = Rig.new(hill())
-  expect rig.screen().contains("Contours 1 m") and rig.press("++").contains("Contours 0.2 m")
+  expect rig.screen().contains("Contours 1 m") and rig.press("++").contains("Contours 0.5 m")
 }
 
 test "a strip of closed land shows, however narrow" {
@@ -52,4 +60,44 @@ test "a strip of closed land shows, however narrow" {
   var open = Rig.new(fenced(wide, (_, _) => true))
   var closed = Rig.new(fenced(wide, (column, _) => column != 123))
   expect closed.screen().count("░") > open.screen().count("░")
+}
+
+// The part of the screen that's left of the hikers' panel.
+fn Rig.map(edit self) -> Text {
+  rows = @screen().lines()[1..1 + @app.viewport.rows].map(line => line.char_list())
+  rows.flat_map(row => row.first_items(@app.viewport.columns).map(char => "{char}")).join("")
+}
+
+test "each hiker's verdict is listed, and flagged on the map" {
+  var rig = Rig.new(hill(), [(50, 45), (50, 5)])
+  screen = rig.screen()
+  expect screen.contains("turns back at 15.0 m") and screen.contains("too steep (20.0%)")
+  expect screen.contains("gets through")
+  expect rig.map().count("1") == 1 and rig.map().count("2") == 0
+}
+
+test "the line is marked for the chosen hiker, who can be turned around" {
+  var rig = Rig.new(hill(), [(50, 45), (50, 5)])
+  expect rig.map().contains("^")
+  expect rig.press("d").contains("turns back at 0.0 m")
+  rig.press(each("2", "w", "29"))
+  expect not rig.map().contains("^")
+}
+
+test "one steep meter shows on the map of a long trail" {
+  step = each(300, 450, 451, 777)
+  long = ground(900, 9, (column, _) => if column > step { 90 } else { 0 })
+  var rig = Rig.new(long, [(1, 4), (898, 4)])
+  expect rig.map().contains("^")
+}
+
+test "a trail on closed land is marked" {
+  var rig = Rig.new(fenced(hill(), (column, _) => column != 50), [(10, 40), (90, 40)])
+  expect rig.screen().contains("1 stretch leaves permitted land") and rig.map().contains("!")
+}
+
+test "the chosen hiker is in view in a large group" {
+  var rig =
+    Rig.new(hill(), [(50, 45), (50, 5)], List.filled_by(30, i => Hiker { ..ana, name: "H{i}." }))
+  expect rig.press("w".repeat(25)).contains("26 H25.")
 }

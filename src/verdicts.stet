@@ -1,0 +1,51 @@
+// The panel beside the map, which says how far each hiker gets.
+import extra/term_ui as ui
+import extra/tui { Run, Style }
+import ./app { App }
+import ./obstacles { Problem }
+import ./palette
+
+const width = 27
+const legend_rows = 3
+
+pub fn show(app: App) {
+  ui.with_size(width: :fixed(width), (_, rows) => {
+    // The legend gives way to the hikers.
+    has_legend = rows >= 3 * app.hikers.size + legend_rows
+    (first, end) = app.hikers_in_view(rows / 3)
+    for index in first..end { verdict(app, index) }
+    if has_legend { legend() }
+  })
+}
+
+// Such as "→ 1 Ana", where the arrow is their direction along the profile.
+pub fn tag(app: App, index: Size) -> Text {
+  hiker = app.hikers[index]
+  "{if hiker.direction is :out { "→" } else { "←" }} {index + 1} {hiker.name}"
+}
+
+fn verdict(app: App, index: Size) {
+  ui.label(tag(app, index), style: Style { bold: true, reverse: index == app.chosen_hiker })
+  if app.assessment.obstacles[index] is some(first) {
+    ui.label("  turns back at {app.unit.show(first.distance)}")
+    ui.label("  {first.reason()}", style: Style { color: palette.color_of(first.trouble.problem) })
+  } else if app.assessment.survey.length > 0 {
+    ui.label("  gets through", style: Style { color: palette.suits })
+    ui.label("")
+  }
+}
+
+fn legend() {
+  ui.spacer()
+  for problems in Problem.all.chunks(2) {
+    ui.styled_text(
+      problems.map(problem => Run {
+        text: "{problem.mark} {problem.short_label}".pad_end(11),
+        style: Style { color: palette.color_of(problem) },
+      }),
+      wraps: false,
+    )
+  }
+
+  ui.label("░ closed   ! trail on it", style: Style { color: palette.trespass })
+}
