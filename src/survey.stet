@@ -101,6 +101,10 @@ pub fn Survey.new(land: Terrain, trail: Trail) -> Survey {
 // Returns the place that's this far along the trail, or none if the trail doesn't reach it.
 pub fn Survey.spot_at(self, distance: Int) -> Spot? { @piece_at(distance)?.spot_at(distance) }
 
+pub fn Survey.distance_to(self, waypoint: Size) -> Int {
+  @stretches.get(waypoint)?.span.start else @length
+}
+
 pub fn Survey.piece_at(self, distance: Int) -> Piece? {
   passed = @stretches.partition_point(each => each.span.end < distance)
   stretch = try @stretches[passed..].first_where(each => not each.pieces.is_empty())

@@ -5,15 +5,20 @@ import ./app { App }
 import ./description { permission }
 import ./keys
 import ./map_view
+import ./profile_view
 import ./verdicts
 
 // This runs again after every key or timer, so it changes the state only inside a handler.
 pub fn show(edit app: App) {
   keys.handle(edit app)
   ui.label(title_line(app), style: Style { bold: true })
-  ui.row(height: :fill, gap: 1, () => {
-    map_view.show(edit app)
-    verdicts.show(app)
+  ui.with_size((_, rows) => {
+    ui.row(height: :fill, gap: 1, () => {
+      map_view.show(edit app)
+      verdicts.show(app)
+    })
+
+    profile_view.show(app, rows)
   })
 
   ui.label(cursor_line(app))

@@ -88,7 +88,7 @@ test "one steep meter shows on the map of a long trail" {
   step = each(300, 450, 451, 777)
   long = ground(900, 9, (column, _) => if column > step { 90 } else { 0 })
   var rig = Rig.new(long, [(1, 4), (898, 4)])
-  expect rig.map().contains("^")
+  expect rig.map().contains("^") and rig.strip("Ana").contains("X")
 }
 
 test "a trail on closed land is marked" {
@@ -100,4 +100,28 @@ test "the chosen hiker is in view in a large group" {
   var rig =
     Rig.new(hill(), [(50, 45), (50, 5)], List.filled_by(30, i => Hiker { ..ana, name: "H{i}." }))
   expect rig.press("w".repeat(25)).contains("26 H25.")
+}
+
+// The hiker's strip under the profile, without their name.
+fn Rig.strip(edit self, name: Str) -> Text {
+  screen = @screen()
+  line = screen.lines().last_where(each => each.contains(name)) else panic("it isn't shown")
+  (line.cut_text(name).1 else "").trim()
+}
+
+test "a hiker's strip is solid until they turn back, from their own end" {
+  // Each side of the bump is a little longer than a column, and reaches into both of its neighbors.
+  bump = ground(69, 9, (column, _) => if column is 11..=40 { 200 } else { 0 })
+  var rig = Rig.new(bump, [(0, 4), (68, 4)])
+  expect rig.strip("Ana") == "{"━".repeat(9)}X^^{"┄".repeat(27)}^^^{"┄".repeat(26)}"
+  expect rig.strip("Ben") == "━".repeat(68)
+  rig.press("d")
+  expect rig.strip("Ana") == "{"┄".repeat(9)}^^^{"┄".repeat(27)}^^X{"━".repeat(26)}"
+}
+
+test "the profile rises with the trail" {
+  var rig = Rig.new(hill(), [(50, 45), (50, 5)])
+  expect rig.screen()
+    .lines()
+    .any(line => line.starts_with("0.0 m       ▁▁▁") and line.ends_with("██"))
 }
