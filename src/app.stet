@@ -1,11 +1,15 @@
 // The state of the interface, and what the user can do to it. There are no ports here.
 import ./contours { Relief }
 import ./hiker { Hiker }
+import ./history { History }
 import ./obstacles { Assessment, assess }
 import ./terrain { Point, Terrain }
 import ./trail { Trail }
 import ./units { Unit }
 import ./viewport { Viewport }
+
+// While a waypoint is dragged, the trail on the screen is a draft that Escape throws away.
+pub type Mode = browsing | dragging
 
 pub type App {
   pub readonly land: Terrain,
@@ -19,6 +23,10 @@ pub type App {
   // The trail on the screen, and what was last worked out for it by `show`.
   pub readonly trail: Trail,
   pub readonly assessment: Assessment,
+  pub readonly history: History,
+  pub readonly mode: Mode = :browsing,
+  // A waypoint, or 0 if there are none.
+  pub readonly selected: Size = 0,
 }
 
 pub fn App.new(take land: Terrain, take hikers: List<Hiker>, take trail: Trail, unit: Unit) -> App {
@@ -28,12 +36,44 @@ pub fn App.new(take land: Terrain, take hikers: List<Hiker>, take trail: Trail, 
   cursor = trail.waypoints.first()?.point else middle
   (relief, viewport) = (Relief.new(land), Viewport.new(land))
   assessment = assess(land, trail, hikers)
-  App { land, relief, unit, viewport, cursor, hikers, trail, assessment }
+  history = History.new(trail)
+  App { land, relief, unit, viewport, cursor, hikers, trail, assessment, history }
 }
 
 fn App.show(edit self, take trail: Trail) {
   @assessment = assess(@land, trail, @hikers)
   @trail = trail
+  @selected = min(@selected, @trail.stretch_count())
+}
+
+// Accepts the trail that's on the screen.
+pub fn App.keep(edit self) {
+  @history.record(@trail)
+  @mode = :browsing
+}
+
+// Goes back to the trail that was last accepted.
+pub fn App.discard(edit self) {
+  @show(@history.current)
+  @mode = :browsing
+  @select(@selected)
+}
+
+fn App.change_trail(edit self, change: fn(edit Trail)) {
+  var changed = @trail
+  change(edit changed)
+  @show(changed)
+  @keep()
+}
+
+pub fn App.undo(edit self) {
+  @history.undo()
+  @discard()
+}
+
+pub fn App.redo(edit self) {
+  @history.redo()
+  @discard()
 }
 
 pub fn App.hiker(self) -> read Hiker { @hikers[@chosen_hiker] }
@@ -56,10 +96,75 @@ pub fn App.turn_hiker_around(edit self) {
 
 // The cursor stops at the edge of the grid.
 pub fn App.move_cursor(edit self, east: Int, south: Int) {
-  @cursor = Point {
+  @put_cursor(Point {
     column: (@cursor.column + east).clamp(0, @land.columns() - 1),
     row: (@cursor.row + south).clamp(0, @land.rows() - 1),
-  }
+  })
 
   @viewport.follow(@cursor.spot())
+}
+
+pub fn App.put_cursor(edit self, point: Point) {
+  @cursor = point
+  if @mode is :dragging {
+    var draft = @trail
+    draft.waypoints[@selected].point = point
+    @show(draft)
+  }
+}
+
+// Selects a waypoint and moves the cursor to it. The count wraps around at both ends.
+pub fn App.select(edit self, index: Int) {
+  if @trail.waypoints.is_empty() { return }
+  @selected = index.floor_mod(@trail.waypoints.size)
+  @cursor = @trail.waypoints[@selected].point
+  @viewport.follow(@cursor.spot())
+}
+
+// The stretch that starts at the selected waypoint, or ends there if that's the last.
+pub fn App.selected_stretch(self) -> Size? {
+  if @trail.stretch_count() == 0 { none } else { min(@selected, @trail.stretch_count() - 1) }
+}
+
+// Of waypoints that are equally near the cursor, this prefers the selected one.
+pub fn App.nearest_waypoint(self) -> Size? {
+  indexes = List.filled_by(@trail.waypoints.size, index => index)
+  indexes.find_min_by(index => {
+    point = @trail.waypoints[index].point
+    (east, south) = (point.column - @cursor.column, point.row - @cursor.row)
+    (east * east + south * south, index != @selected)
+  })
+}
+
+pub fn App.pick_up(edit self) {
+  @select(@nearest_waypoint() else return)
+  @mode = :dragging
+}
+
+pub fn App.add_waypoint(edit self) {
+  (index, point) = (min(@selected + 1, @trail.waypoints.size), @cursor)
+  @change_trail((edit trail) => trail.insert(index, point))
+  @selected = index
+}
+
+pub fn App.remove_waypoint(edit self) {
+  if @trail.waypoints.is_empty() { return }
+  index = @selected
+  @change_trail((edit trail) => trail.remove(index))
+  @select(max(index - 1, 0))
+}
+
+pub fn App.toggle_rest_pad(edit self) {
+  if @trail.waypoints.is_empty() { return }
+  index = @selected
+  @change_trail((edit trail) => {
+    trail.waypoints[index].has_rest_pad = not trail.waypoints[index].has_rest_pad
+  })
+}
+
+pub fn App.toggle_bench(edit self) {
+  stretch = @selected_stretch() else return
+  @change_trail((edit trail) => {
+    trail.waypoints[stretch].is_benched = not trail.waypoints[stretch].is_benched
+  })
 }

@@ -5,7 +5,7 @@ import ./units { Unit }
 import ./viewport { Viewport }
 
 // On ground of average steepness, contours are at least this many dots apart.
-const contour_spacing = 8.0
+const contour_spacing = 6.0
 
 const braille_bits = [[0x01, 0x08], [0x02, 0x10], [0x04, 0x20], [0x40, 0x80]]
 

@@ -13,7 +13,20 @@ table Heading | arrow: Key | letter: Char | capital: Char | across: Int | down: 
 pub fn handle(edit app: App) {
   cursor_keys(edit app)
   viewing_keys(edit app)
+  match app.mode {
+    :browsing => editing_keys(edit app)
+    :dragging => draft_keys(edit app)
+  }
+
   if is_typed('q') { ui.quit() }
+}
+
+// The keys that matter most just now.
+pub fn hints(app: App) -> Str {
+  match app.mode {
+    :browsing => "Tab select  Space drag  a add  x delete  w next hiker  u undo  q quit"
+    :dragging => "arrows drag  Shift-arrows nudge  Space drop  Esc put back"
+  }
 }
 
 fn is_typed(letter: Char) -> Bool { ui.is_pressed(:char(letter)) }
@@ -39,4 +52,21 @@ fn viewing_keys(edit app: App) {
   for index, digit in "123456789".char_list() {
     if is_typed(digit) { app.choose_hiker(index) }
   }
+}
+
+fn editing_keys(edit app: App) {
+  if ui.is_pressed(:tab) or is_typed('n') { app.select(app.selected + 1) }
+  if ui.is_pressed(:tab, mods: :shift) or is_typed('N') { app.select(app.selected - 1) }
+  if is_typed(' ') or ui.is_pressed(:enter) { app.pick_up() }
+  if is_typed('a') { app.add_waypoint() }
+  if is_typed('x') or ui.is_pressed(:delete) { app.remove_waypoint() }
+  if is_typed('r') { app.toggle_rest_pad() }
+  if is_typed('b') { app.toggle_bench() }
+  if is_typed('u') { app.undo() }
+  if is_typed('U') { app.redo() }
+}
+
+fn draft_keys(edit app: App) {
+  if is_typed(' ') or ui.is_pressed(:enter) { app.keep() }
+  if ui.is_pressed(:escape) { app.discard() }
 }

@@ -34,10 +34,10 @@ fn draw(edit frame: Frame, app: App) {
     glyphs[place] = (ink.glyph(), ink.color() else palette.suits)
   }
 
-  for waypoint in app.trail.waypoints {
+  for index, waypoint in app.trail.waypoints {
     place = app.viewport.character_at(waypoint.point.spot())
     color = inks.get(place)?.color() else palette.bright
-    glyphs[place] = (if waypoint.has_rest_pad { "R" } else { "●" }, color)
+    glyphs[place] = (palette.waypoint_mark(waypoint.has_rest_pad, index == app.selected), color)
   }
 
   for (column, row), (glyph, color) in glyphs {

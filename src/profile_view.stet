@@ -77,7 +77,9 @@ fn draw_waypoints(edit frame: Frame, app: App, scale: Scale, row: Size) {
   frame.put(margin, row, "─".repeat(scale.columns), palette.muted)
   for index, waypoint in app.trail.waypoints {
     column = margin + scale.column(app.assessment.survey.distance_to(index))
-    frame.put(column, row, if waypoint.has_rest_pad { "R" } else { "●" }, Style {})
+    is_selected = index == app.selected
+    mark = palette.waypoint_mark(waypoint.has_rest_pad, is_selected)
+    frame.put(column, row, mark, Style { reverse: is_selected })
   }
 }
 

@@ -5,7 +5,7 @@ import ./app { App }
 import ./obstacles { Problem }
 import ./palette
 
-const width = 27
+const width = 28
 const legend_rows = 3
 
 pub fn show(app: App) {
@@ -27,7 +27,7 @@ pub fn tag(app: App, index: Size) -> Text {
 fn verdict(app: App, index: Size) {
   ui.label(tag(app, index), style: Style { bold: true, reverse: index == app.chosen_hiker })
   if app.assessment.obstacles[index] is some(first) {
-    ui.label("  turns back at {app.unit.show(first.distance)}")
+    ui.label("  turns back after {app.unit.show(first.distance)}")
     ui.label("  {first.reason()}", style: Style { color: palette.color_of(first.trouble.problem) })
   } else if app.assessment.survey.length > 0 {
     ui.label("  gets through", style: Style { color: palette.suits })

@@ -5,7 +5,9 @@ import ./app { App }
 import ./description { permission }
 import ./keys
 import ./map_view
+import ./palette
 import ./profile_view
+import ./units { percent }
 import ./verdicts
 
 // This runs again after every key or timer, so it changes the state only inside a handler.
@@ -21,8 +23,28 @@ pub fn show(edit app: App) {
     profile_view.show(app, rows)
   })
 
+  ui.label(selection_line(app))
   ui.label(cursor_line(app))
-  ui.label("arrows move  + - zoom  w next hiker  d direction  q quit", style: Style { dim: true })
+  ui.label(keys.hints(app), style: palette.muted)
+}
+
+fn selection_line(app: App) -> Text {
+  index = app.selected_stretch()
+    else return "Move the cursor with the arrows, and press a to add a waypoint there."
+  stretch = app.assessment.survey.stretches[index]
+  var line =
+    "Waypoint {app.selected + 1}. Stretch {index + 1}: {app.unit.show(stretch.span.length())}"
+  if stretch.worst_slopes() is some(worst) {
+    tilt = if app.trail.waypoints[index].is_benched {
+      "benched"
+    } else {
+      "tilt up to {percent(worst.tilt)}"
+    }
+
+    line.add(", grade up to {percent(worst.grade)}, {tilt}")
+  }
+
+  line
 }
 
 fn title_line(app: App) -> Text {

@@ -1,5 +1,6 @@
 // A Session runs the view with no terminal.
 import ./hiker { Hiker }
+import ./obstacles { assess }
 import ./samples { at, fenced, ground, through }
 import ./terrain { Terrain }
 
@@ -52,7 +53,7 @@ test "arrows move the cursor by a character, and with Shift by one point" {
 
 test "zooming in draws finer contours" {
   var rig = Rig.new(hill())
-  expect rig.screen().contains("Contours 1 m") and rig.press("++").contains("Contours 0.5 m")
+  expect rig.screen().contains("Contours 1 m") and rig.press("++").contains("Contours 0.2 m")
 }
 
 test "a strip of closed land shows, however narrow" {
@@ -71,7 +72,7 @@ fn Rig.map(edit self) -> Text {
 test "each hiker's verdict is listed, and flagged on the map" {
   var rig = Rig.new(hill(), [(50, 45), (50, 5)])
   screen = rig.screen()
-  expect screen.contains("turns back at 15.0 m") and screen.contains("too steep (20.0%)")
+  expect screen.contains("turns back after 15.0 m") and screen.contains("too steep (20.0%)")
   expect screen.contains("gets through")
   expect rig.map().count("1") == 1 and rig.map().count("2") == 0
 }
@@ -79,7 +80,7 @@ test "each hiker's verdict is listed, and flagged on the map" {
 test "the line is marked for the chosen hiker, who can be turned around" {
   var rig = Rig.new(hill(), [(50, 45), (50, 5)])
   expect rig.map().contains("^")
-  expect rig.press("d").contains("turns back at 0.0 m")
+  expect rig.press("d").contains("turns back after 0.0 m")
   rig.press(each("2", "w", "29"))
   expect not rig.map().contains("^")
 }
@@ -124,4 +125,63 @@ test "the profile rises with the trail" {
   expect rig.screen()
     .lines()
     .any(line => line.starts_with("0.0 m       ▁▁▁") and line.ends_with("██"))
+}
+
+const escape = "\x1b"
+
+test "a trail is drawn from nothing, a waypoint at a time" {
+  var rig = Rig.new(hill())
+  expect not rig.press("xrb \tuU").contains("gets through")
+  expect rig.press("aLLLaLLa").contains("Stretch 2: 2.0 m, grade up to 0.0%, tilt up to 20.0%")
+  expect rig.app.trail == through([(50, 24), (53, 24), (55, 24)])
+  rig.press("\x1b[ZJa\tx")
+  expect rig.app.trail == through([(50, 24), (53, 24), (53, 25)])
+}
+
+test "the verdicts follow a waypoint as it's dragged, and Escape puts it back" {
+  var rig = Rig.new(hill(), [(50, 45), (50, 30)])
+  expect not rig.press("\t ").contains("turns back")
+  expect rig.press("K").contains("turns back after 15.0 m")
+  expect rig.app.history.current == through([(50, 45), (50, 30)])
+  expect not rig.press(escape).contains("turns back") and rig.app.cursor == at(50, 30)
+}
+
+test "a whole drag is one step to undo and redo" {
+  var rig = Rig.new(hill(), [(50, 45), (50, 30)])
+  rig.press("\t KKK u")
+  expect rig.app.trail == through([(50, 45), (50, 30)])
+  rig.press("U")
+  expect rig.app.trail == through([(50, 45), (50, 27)])
+}
+
+test "a bench and a rest pad each clear their own obstacle" {
+  var rig =
+    Rig.new(ground(100, 9, (column, row) => 50 * column + 100 * row), [(1, 4), (50, 4), (98, 4)])
+  expect rig.screen().contains("too tilted (10.0%)")
+  expect rig.press("b\tb").contains("needs a rest")
+  expect not rig.press("r").contains("turns back")
+}
+
+test "whatever is pressed, the screen's verdicts are current and undo gets the first trail back" (
+  choices: List<u8>,
+  size: (u8, u8),
+) {
+  stops = [(2, 10), (6, 1), (9, 9)]
+  land = fenced(
+    ground(12, 12, (column, row) => if column == 11 { none } else { 150 * max(6 - row, 0) }),
+    (column, _) => column > 0,
+  )
+  var rig = Rig.new(land, stops)
+  rig.session.resize((size.0 % 50, size.1 % 20))
+  steps = choices.first_items(25)
+  for choice in steps {
+    events = rig.session.active_events().filter(event => event is not :key(:char('q'), _))
+    rig.session.send_event(events[choice % events.size])
+    _ = rig.screen()
+    expect rig.app.assessment == assess(land, rig.app.trail, rig.app.hikers)
+    if rig.app.mode is :browsing { expect rig.app.trail == rig.app.history.current }
+  }
+
+  for _ in steps { rig.app.undo() }
+  expect rig.app.trail == through(stops)
 }
