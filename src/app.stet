@@ -27,6 +27,8 @@ pub type App {
   pub readonly mode: Mode = :browsing,
   // A waypoint, or 0 if there are none.
   pub readonly selected: Size = 0,
+  // Why the trail couldn't be saved, for as long as that's so.
+  pub save_error: Text? = none,
 }
 
 pub fn App.new(take land: Terrain, take hikers: List<Hiker>, take trail: Trail, unit: Unit) -> App {

@@ -9,7 +9,7 @@ import terminal
 import extra/term_ui as ui
 import ./app { App }
 import ./description { describe }
-import ./files
+import ./files { TrailFile }
 import ./trail { Trail }
 import ./units { Unit }
 import ./view
@@ -31,16 +31,49 @@ Options is cli.Cli { heights as "HEIGHTS", hikers as "HIKERS", trail as "TRAIL" 
 // How long the program has to finish after a signal such as SIGTERM.
 const time_to_stop = 5s
 
+const save_interval = 250ms
+
+// After a failure the user can keep working, and the save is tried again.
+fn autosave(edit app: App, edit file: TrailFile) {
+  is_due = not file.holds(app.history.current) or app.save_error is not none
+  if is_due and ui.every("save", save_interval) {
+    app.save_error = none
+    file.save(app.history.current, app.land) catch e { app.save_error = e.unquoted() }
+  }
+}
+
 // Takes over the terminal, runs the view until it ends, and then puts the terminal back. `ui.run`
 // would copy the whole height grid at every key.
-fn run_on_screen(edit app: App) -> ui.Ending {
+fn run_on_screen(edit app: App, edit file: TrailFile) -> ui.Ending {
   (ending, received) = terminal.full_screen(time_to_stop, screen => with ScreenIo = screen.io() {
-    ui.run_without_undo((edit provider) => with ui.View = edit provider { view.show(edit app) })
+    ui.run_without_undo((edit provider) => with ui.View = edit provider {
+      view.show(edit app)
+      autosave(edit app, edit file)
+    })
   })
 
   // If a signal stopped the program, it exits by that signal once main has returned.
   if received is some(signal) { Signals.exit_with_signal(signal) }
   ending
+}
+
+fn sketch(edit app: App, path: Path) -> u8 {
+  var file = TrailFile.new(path, app.trail)
+  status: u8 = exit_code(run_on_screen(edit app, edit file)) catch e {
+    io.report(1, "trailgrade: can't use the terminal: {e}")
+  }
+
+  file.save(app.history.current, app.land) catch e {
+    Console.print(app.history.current.to_csv(app.land))
+    return io.report(1, "trailgrade: can't save the trail, so it's printed above: {e}")
+  }
+
+  status
+}
+
+table exit_code(ending: ui.Ending) -> u8 {
+  :quit        => 0
+  :interrupted => 130  // as a shell reports Ctrl-C
 }
 
 fn feet_if(is_feet: Bool) -> Unit {
@@ -59,14 +92,7 @@ fn run(options: Options) -> u8 {
   }
 
   var app = App.new(land, hikers, saved else Trail {}, feet_if(options.feet))
-  ending = run_on_screen(edit app) catch e {
-    return io.report(1, "trailgrade: can't use the terminal: {e}")
-  }
-
-  match ending {
-    :quit => 0
-    :interrupted => 130  // as a shell reports Ctrl-C
-  }
+  sketch(edit app, options.trail.path())
 }
 
 fn main() -> u8 {

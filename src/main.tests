@@ -86,3 +86,42 @@ test "a missing file is named" {
   Env.arguments.push("--print")
   expect main() == 1 and Log.lines.any(line => line.contains("{name}: no such file"))
 }
+
+const with_pad = trail_csv.replace("\n0,10,false", "\n0,10,true")
+
+test "a change is saved however the program ends" {
+  run_as_written()
+  Stdin.after(1s, "r")
+  match each(0..3) {
+    0 => Stdin.after(1001ms, "q")
+    1 => Stdin.after(1001ms, "\x03")
+    else => Signals.after(1001ms, :term)
+  }
+
+  _ = main()
+  expect Fs.files["trail.csv"] == with_pad
+}
+
+test "a waypoint that was never dropped isn't saved" {
+  run_as_written()
+  Fs.files["trail.csv"] = copy "easting,northing\n1,11\n39,9\n".bytes
+  Stdin.after(1s, " LL")
+  Stdin.after(3s, "q")
+  expect main() == 0 and Fs.files["trail.csv"] == "easting,northing\n1,11\n39,9\n"
+}
+
+test "a new trail gets a new file" {
+  run_as_written()
+  _ = Fs.files.swap_remove("trail.csv")
+  Stdin.after(1s, "HHHaLLLLaq")
+  expect main() == 0 and Fs.files["trail.csv"] == trail_csv
+}
+
+test "a trail that can't be saved is reported, and printed at the end" {
+  run_as_written()
+  Fs.free_bytes = 0
+  Stdin.after(1s, "r")
+  Stdin.after(3s, "q")
+  expect main() == 1 and Fs.files["trail.csv"] == trail_csv
+  expect Stdout.out.contains("NOT SAVED") and Stdout.out.contains(with_pad)
+}

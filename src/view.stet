@@ -13,7 +13,12 @@ import ./verdicts
 // This runs again after every key or timer, so it changes the state only inside a handler.
 pub fn show(edit app: App) {
   keys.handle(edit app)
-  ui.label(title_line(app), style: Style { bold: true })
+  if app.save_error is some(reason) {
+    ui.label("NOT SAVED: {reason}", style: palette.turn_back)
+  } else {
+    ui.label(title_line(app), style: Style { bold: true })
+  }
+
   ui.with_size((_, rows) => {
     ui.row(height: :fill, gap: 1, () => {
       map_view.show(edit app)
