@@ -138,8 +138,9 @@ pub fn App.nearest_waypoint(self) -> Size? {
   })
 }
 
-pub fn App.pick_up(edit self) {
-  @select(@nearest_waypoint() else return)
+pub fn App.pick_up(edit self, index: Size) {
+  @selected = index
+  @cursor = @trail.waypoints[index].point
   @mode = :dragging
 }
 

@@ -57,7 +57,11 @@ fn viewing_keys(edit app: App) {
 fn editing_keys(edit app: App) {
   if ui.is_pressed(:tab) or is_typed('n') { app.select(app.selected + 1) }
   if ui.is_pressed(:tab, mods: :shift) or is_typed('N') { app.select(app.selected - 1) }
-  if is_typed(' ') or ui.is_pressed(:enter) { app.pick_up() }
+  if (is_typed(' ') or ui.is_pressed(:enter)) and app.nearest_waypoint() is some(index) {
+    app.select(index)
+    app.pick_up(index)
+  }
+
   if is_typed('a') { app.add_waypoint() }
   if is_typed('x') or ui.is_pressed(:delete) { app.remove_waypoint() }
   if is_typed('r') { app.toggle_rest_pad() }

@@ -1,6 +1,6 @@
 // The map: the ground, and the trail that's drawn over it.
 import extra/term_ui as ui
-import extra/tui { Color, Frame, Style }
+import extra/tui { Color, Frame, MouseEvent, Style }
 import ./app { App }
 import ./contours
 import ./obstacles { Problem, troubles }
@@ -22,8 +22,33 @@ data Ink { quarters: Size = 0, problem: Problem? = none, is_trespass: Bool = fal
 pub fn show(edit app: App) {
   ui.with_size((columns, rows) => {
     app.viewport.resize(columns, rows, app.cursor.spot())
+    ui.on_event(event => event is :mouse(mouse) and handle_mouse(edit app, mouse))
     ui.canvas((edit frame) => draw(edit frame, app))
   })
+}
+
+// Returns whether the event was used.
+fn handle_mouse(edit app: App, mouse: MouseEvent) -> Bool {
+  point = app.land.nearest_point(app.viewport.middle_of(mouse.column, mouse.row))
+  match (mouse.act, app.mode) {
+    (:press(:left), :browsing) => {
+      app.put_cursor(point)
+      if waypoint_in(app, (mouse.column, mouse.row)) is some(index) { app.pick_up(index) }
+    }
+    (:press(:left) | :drag(:left), :dragging) => app.put_cursor(point)
+    (:release(_), :dragging) => app.keep()
+    (:scroll_up, _) => app.viewport.zoom_in(app.cursor.spot())
+    (:scroll_down, _) => app.viewport.zoom_out(app.cursor.spot())
+    else => return false
+  }
+
+  true
+}
+
+fn waypoint_in(app: App, character: (Int, Int)) -> Size? {
+  app.trail.waypoints.find_where(
+    waypoint => app.viewport.character_at(waypoint.point.spot()) == character
+  )
 }
 
 fn draw(edit frame: Frame, app: App) {

@@ -1,8 +1,9 @@
 // A Session runs the view with no terminal.
+import extra/tui
 import ./hiker { Hiker }
 import ./obstacles { assess }
 import ./samples { at, fenced, ground, through }
-import ./terrain { Terrain }
+import ./terrain { Point, Terrain }
 
 const up = "\x1b[A"
 const shift_left = "\x1b[1;2D"
@@ -184,4 +185,28 @@ test "whatever is pressed, the screen's verdicts are current and undo gets the f
 
   for _ in steps { rig.app.undo() }
   expect rig.app.trail == through(stops)
+}
+
+// Does something with the mouse over a point of the grid.
+fn Rig.mouse(edit self, act: tui.MouseAction, point: Point) {
+  (column, row) = @app.viewport.character_at(point.spot())
+  @session.send_event(:mouse(tui.MouseEvent { act, column, row: row + 1, mods: :plain }))
+  _ = @screen()
+}
+
+test "the mouse drags a waypoint, and a click alone moves none" {
+  var rig = Rig.new(hill(), [(50, 45), (50, 35)])
+  for point in [at(10, 10), at(50, 35)] {
+    rig.mouse(:press(:left), point)
+    rig.mouse(:release(:left), point)
+  }
+
+  expect rig.app.trail == through([(50, 45), (50, 35)]) and rig.app.selected == 1
+  rig.mouse(:press(:left), at(50, 35))
+  rig.mouse(:drag(:left), at(20, 10))
+  expect rig.screen().contains("turns back")
+  rig.mouse(:release(:left), at(20, 10))
+  dropped = rig.app.history.current.waypoints[1].point
+  expect rig.app.viewport.character_at(dropped.spot())
+    == rig.app.viewport.character_at(at(20, 10).spot())
 }
