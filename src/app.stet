@@ -2,14 +2,22 @@
 import ./contours { Relief }
 import ./hiker { Hiker }
 import ./history { History }
+import ./line { Line }
 import ./obstacles { Assessment, assess }
+import ./slope { Grade, steepest_grade }
+import ./suggestion { reroute }
 import ./terrain { Point, Terrain }
 import ./trail { Trail }
-import ./units { Unit }
+import ./units { Slope, Unit, percent }
 import ./viewport { Viewport }
+import ./zigzag { Search }
 
-// While a waypoint is dragged, the trail on the screen is a draft that Escape throws away.
-pub type Mode = browsing | dragging
+// Few enough that a key is answered promptly during a search.
+const nodes_per_step = 2000
+
+// While a waypoint is dragged or a suggestion is shown, the trail on the screen is a draft that
+// Escape throws away. A search and its suggestion are for the selected stretch.
+pub type Mode = browsing | dragging | searching(Search) | suggesting(Line)
 
 pub type App {
   pub readonly land: Terrain,
@@ -27,6 +35,10 @@ pub type App {
   pub readonly mode: Mode = :browsing,
   // A waypoint, or 0 if there are none.
   pub readonly selected: Size = 0,
+  // The steepest that suggested switchbacks may be.
+  pub readonly grade: Grade,
+  // A message that's shown until the next key.
+  pub notice: Text? = none,
   // Why the trail couldn't be saved, for as long as that's so.
   pub save_error: Text? = none,
 }
@@ -39,7 +51,12 @@ pub fn App.new(take land: Terrain, take hikers: List<Hiker>, take trail: Trail, 
   (relief, viewport) = (Relief.new(land), Viewport.new(land))
   assessment = assess(land, trail, hikers)
   history = History.new(trail)
-  App { land, relief, unit, viewport, cursor, hikers, trail, assessment, history }
+  grade = min(strictest(hikers, hiker => hiker.max_grade), steepest_grade)
+  App { land, relief, unit, viewport, cursor, hikers, trail, assessment, history, grade }
+}
+
+fn strictest(hikers: [Hiker], limit: fn(Hiker) -> Slope) -> Slope {
+  hikers.map(limit).min() else panic("there's always a hiker")
 }
 
 fn App.show(edit self, take trail: Trail) {
@@ -170,4 +187,54 @@ pub fn App.toggle_bench(edit self) {
   @change_trail((edit trail) => {
     trail.waypoints[stretch].is_benched = not trail.waypoints[stretch].is_benched
   })
+}
+
+pub fn App.adjust_grade(edit self, change: Int) {
+  @grade = (@grade + change).clamp(0, steepest_grade)
+}
+
+// Searches for switchbacks on the next stretch that's steeper than the chosen grade.
+pub fn App.suggest_for_next_steep(edit self) {
+  first = @selected_stretch() else return @start_search()
+  count = @trail.stretch_count()
+  for offset in 0..count {
+    index = (first + offset) % count
+    if @assessment.survey.stretches[index].worst_slopes() is some(worst) and worst.grade > @grade {
+      @select(index)
+      return @start_search()
+    }
+  }
+
+  @notice = "No stretch is steeper than {percent(@grade)}."
+}
+
+pub fn App.start_search(edit self) {
+  if @selected_stretch() is some(stretch) and @trail.line(stretch) is some(ends) {
+    @select(stretch)
+    @mode = :searching(Search.new(@land, ends, @grade))
+  } else {
+    @notice = "A zigzag needs two different waypoints to join."
+  }
+}
+
+pub fn App.continue_search(edit self) {
+  :searching(search) = edit @mode else return
+  ends = search.ends
+  match search.advance(@land, nodes_per_step) {
+    :searching => {}
+    :no_route => @end_search(
+      "Found no way within {percent(@grade)} on permitted land. Move a waypoint, or press ]."
+    )
+    :found([_, _]) =>
+      @end_search("This stretch is already within {percent(@grade)}, on permitted land.")
+    :found(route) => {
+      @show(reroute(@land, @trail, @selected, route, strictest(@hikers, hiker => hiker.max_tilt)))
+      @mode = :suggesting(ends)
+    }
+  }
+}
+
+fn App.end_search(edit self, outcome: Str) {
+  @mode = :browsing
+  @notice = outcome
 }

@@ -3,6 +3,9 @@ import extra/term_ui as ui
 import extra/tui { Key }
 import ./app { App }
 
+// Half of one percent.
+const grade_step = 5
+
 table Heading | arrow: Key | letter: Char | capital: Char | across: Int | down: Int {
   west        | :left      | 'h'          | 'H'           | -1          | 0
   south       | :down      | 'j'          | 'J'           | 0           | 1
@@ -11,11 +14,17 @@ table Heading | arrow: Key | letter: Char | capital: Char | across: Int | down: 
 }
 
 pub fn handle(edit app: App) {
+  ui.intercept_keys(_ => {
+    app.notice = none
+    false
+  })
+
   cursor_keys(edit app)
   viewing_keys(edit app)
   match app.mode {
     :browsing => editing_keys(edit app)
-    :dragging => draft_keys(edit app)
+    :dragging | :suggesting(_) => draft_keys(edit app)
+    :searching(_) => if ui.is_pressed(:escape) { app.discard() }
   }
 
   if is_typed('q') { ui.quit() }
@@ -24,8 +33,10 @@ pub fn handle(edit app: App) {
 // The keys that matter most just now.
 pub fn hints(app: App) -> Str {
   match app.mode {
-    :browsing => "Tab select  Space drag  a add  x delete  w next hiker  u undo  q quit"
+    :browsing => "Tab select  Space drag  a add  x delete  s switchbacks  w next hiker  q quit"
     :dragging => "arrows drag  Shift-arrows nudge  Space drop  Esc put back"
+    :searching(_) => "Esc stop"
+    :suggesting(_) => "Enter accept  Esc discard  w next hiker  + - zoom"
   }
 }
 
@@ -66,6 +77,10 @@ fn editing_keys(edit app: App) {
   if is_typed('x') or ui.is_pressed(:delete) { app.remove_waypoint() }
   if is_typed('r') { app.toggle_rest_pad() }
   if is_typed('b') { app.toggle_bench() }
+  if is_typed('s') { app.suggest_for_next_steep() }
+  if is_typed('z') { app.start_search() }
+  if is_typed('[') { app.adjust_grade(-grade_step) }
+  if is_typed(']') { app.adjust_grade(grade_step) }
   if is_typed('u') { app.undo() }
   if is_typed('U') { app.redo() }
 }

@@ -3,6 +3,7 @@ import extra/term_ui as ui
 import extra/tui { Color, Frame, MouseEvent, Style }
 import ./app { App }
 import ./contours
+import ./line { Line }
 import ./obstacles { Problem, troubles }
 import ./palette
 import ./survey { Span, runs_where }
@@ -55,6 +56,10 @@ fn draw(edit frame: Frame, app: App) {
   contours.draw(edit frame, app.land, app.relief, app.viewport, app.unit)
   inks = trace_trail(app)
   var glyphs = Map<(Int, Int), (Text, Color)>()
+  if app.mode is :suggesting(replaced) {
+    for place in characters_along(app, replaced) { glyphs[place] = ("·", palette.bright) }
+  }
+
   for place, ink in inks {
     glyphs[place] = (ink.glyph(), ink.color() else palette.suits)
   }
@@ -74,6 +79,13 @@ fn draw(edit frame: Frame, app: App) {
   cursor = app.viewport.character_at(app.cursor.spot())
   (under_cursor, color) = glyphs.get(cursor) else ("+", palette.bright)
   frame.put(cursor.0, cursor.1, under_cursor, Style { ..cursor_style, color })
+}
+
+fn characters_along(app: App, line: Line) -> List<(Int, Int)> {
+  steps = (line.cells() / app.viewport.cells_per_dot()).to_int_clamped(1, 10_000)
+  List.filled_by(steps, step => {
+    app.viewport.character_at(line.from.spot().toward(line.to.spot(), F64(step) / F64(steps)))
+  })
 }
 
 fn Ink.glyph(self) -> Text {

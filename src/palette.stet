@@ -6,6 +6,7 @@ import ./obstacles { Problem }
 pub const suits: Color = :rgb(110, 230, 130)
 pub const trespass: Color = :rgb(255, 130, 255)
 pub const bright: Color = :rgb(255, 255, 255)
+pub const announcement = Style { color: :cyan, bold: true }
 pub const muted = Style { dim: true }
 pub const turn_back = Style { color: :rgb(255, 95, 85), bold: true, reverse: true }
 

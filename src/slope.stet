@@ -4,7 +4,8 @@ import ./terrain { CellSize, Facet, Terrain }
 import ./units { Slope }
 
 // A grade that a trail could be built to.
-pub type Grade = Slope where it <= 1000
+pub const steepest_grade = 1000
+pub type Grade = Slope where it <= steepest_grade
 
 // These are rounded up, so one is over a limit exactly when the true slope is.
 pub data Slopes { grade: Slope, tilt: Slope }

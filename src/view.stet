@@ -13,6 +13,7 @@ import ./verdicts
 // This runs again after every key or timer, so it changes the state only inside a handler.
 pub fn show(edit app: App) {
   keys.handle(edit app)
+  if app.mode is :searching(_) and ui.every("search", 1ms) { app.continue_search() }
   if app.save_error is some(reason) {
     ui.label("NOT SAVED: {reason}", style: palette.turn_back)
   } else {
@@ -28,9 +29,25 @@ pub fn show(edit app: App) {
     profile_view.show(app, rows)
   })
 
-  ui.label(selection_line(app))
+  if announcement(app) is some(text) {
+    ui.label(text, style: palette.announcement)
+  } else {
+    ui.label(selection_line(app))
+  }
+
   ui.label(cursor_line(app))
   ui.label(keys.hints(app), style: palette.muted)
+}
+
+fn announcement(app: App) -> Text? {
+  match app.mode {
+    :browsing | :dragging => app.notice
+    :searching(search) => "Searching for switchbacks within {percent(search.grade)}: {search.nodes_tried.with_commas()} places tried"
+    :suggesting(_) => {
+      added = app.trail.waypoints.size - app.history.current.waypoints.size
+      "Suggested: {added.with_noun("turn", "turns")} within {percent(app.grade)}, with benches where tilted and pads at hairpins"
+    }
+  }
 }
 
 fn selection_line(app: App) -> Text {
@@ -63,5 +80,6 @@ fn cursor_line(app: App) -> Text {
   height = app.land.height(app.cursor.column, app.cursor.row)
   height_text = if height is some(known) { "height {app.unit.show(known)}" } else { "no height" }
   interval = app.relief.interval(app.viewport, app.unit)
-  "E {easting.to_fixed(1)} N {northing.to_fixed(1)}, {height_text}. Contours {interval} {app.unit.symbol}"
+  place = "E {easting.to_fixed(1)} N {northing.to_fixed(1)}, {height_text}"
+  "{place}. Contours {interval} {app.unit.symbol}. Zigzag [{percent(app.grade)}]"
 }

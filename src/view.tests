@@ -178,6 +178,7 @@ test "whatever is pressed, the screen's verdicts are current and undo gets the f
   for choice in steps {
     events = rig.session.active_events().filter(event => event is not :key(:char('q'), _))
     rig.session.send_event(events[choice % events.size])
+    rig.session.advance(1ms)
     _ = rig.screen()
     expect rig.app.assessment == assess(land, rig.app.trail, rig.app.hikers)
     if rig.app.mode is :browsing { expect rig.app.trail == rig.app.history.current }
@@ -209,4 +210,53 @@ test "the mouse drags a waypoint, and a click alone moves none" {
   dropped = rig.app.history.current.waypoints[1].point
   expect rig.app.viewport.character_at(dropped.spot())
     == rig.app.viewport.character_at(at(20, 10).spot())
+}
+
+// Presses the keys, and returns the screen once the search that they start has ended.
+fn Rig.search(edit self, typed: Str) -> ignorable Text {
+  @press(typed)
+  while @app.mode is :searching(_) {
+    @session.advance(1ms)
+    _ = @screen()
+  }
+
+  @screen()
+}
+
+test "switchbacks are suggested for the steep stretch, and change the trail only if accepted" {
+  stops = [(20, 45), (50, 35), (50, 10)]
+  var rig = Rig.new(fenced(hill(), (column, _) => column < 62), stops)
+  screen = rig.search("s")
+  expect screen.contains("Suggested:") and not screen.contains("turns back")
+  expect screen.contains("All on permitted land")
+  suggested = rig.app.trail
+  expect rig.app.history.current == through(stops)
+  expect rig.press(escape).contains("turns back") and rig.app.trail == through(stops)
+
+  rig.search("s")
+  expect rig.press("\rs").contains("No stretch is steeper than 8.0%.")
+  expect rig.app.history.current == suggested
+  expect not rig.press("u").contains("No stretch") and rig.app.trail == through(stops)
+}
+
+test "the grade of the switchbacks can be chosen" {
+  var rig = Rig.new(hill(), [(50, 35), (50, 10)])
+  expect rig.search("[[[[[[[]z").contains("within 5.0%")
+  expect rig.app.assessment.survey.stretches.all(
+    each => each.worst_slopes() is some(worst) and worst.grade <= 50
+  )
+}
+
+test "it says when there's nothing to suggest" {
+  var fenced_in = Rig.new(fenced(hill(), (_, row) => row != 20), [(50, 45), (50, 35), (50, 10)])
+  expect fenced_in.search("z").contains("already within 8.0%")
+  expect fenced_in.search("s").contains("Found no way within 8.0%")
+  var empty = Rig.new(hill())
+  expect empty.search(each("s", "z", "aaz")).contains("needs two different waypoints")
+}
+
+test "a search can be stopped" {
+  var rig = Rig.new(hill(), [(50, 35), (50, 10)])
+  expect rig.press("z").contains("Searching") and not rig.press(escape).contains("Searching")
+  expect rig.app.trail == through([(50, 35), (50, 10)])
 }
