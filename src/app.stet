@@ -1,5 +1,6 @@
 // The state of the interface, and what the user can do to it. There are no ports here.
 import ./contours { Relief }
+import ./description { describe }
 import ./hiker { Hiker }
 import ./history { History }
 import ./line { Line }
@@ -18,6 +19,9 @@ const nodes_per_step = 2000
 // While a waypoint is dragged or a suggestion is shown, the trail on the screen is a draft that
 // Escape throws away. A search and its suggestion are for the selected stretch.
 pub type Mode = browsing | dragging | searching(Search) | suggesting(Line)
+
+// Text that covers the map until it's closed.
+pub type Page = help | description(List<Text>)
 
 pub type App {
   pub readonly land: Terrain,
@@ -39,6 +43,8 @@ pub type App {
   pub readonly grade: Grade,
   // A message that's shown until the next key.
   pub notice: Text? = none,
+  pub page: Page? = none,
+  pub prints_on_exit: Bool = false,
   // Why the trail couldn't be saved, for as long as that's so.
   pub save_error: Text? = none,
 }
@@ -94,6 +100,8 @@ pub fn App.redo(edit self) {
   @history.redo()
   @discard()
 }
+
+pub fn App.description(self) -> List<Text> { describe(@land, @trail, @hikers, @unit) }
 
 pub fn App.hiker(self) -> read Hiker { @hikers[@chosen_hiker] }
 

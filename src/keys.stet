@@ -1,7 +1,33 @@
 // What each key does.
 import extra/term_ui as ui
 import extra/tui { Key }
-import ./app { App }
+import ./app { App, Page }
+
+pub const help = """
+  DRAWING
+    arrows, h j k l   move the cursor. With Shift, move one grid point
+    a                 add a waypoint at the cursor, after the selected one
+    Tab, Shift-Tab    select the next or the previous waypoint (also n, N)
+    Space             pick up the nearest waypoint, or drop it. Or use the mouse
+    x                 delete the selected waypoint
+    r                 plan a level rest pad at it
+    b                 plan a bench for its stretch, which takes the tilt to 2%
+    u, U              undo, redo. Changes are saved as you go
+  SWITCHBACKS
+    s                 suggest them for the next stretch that's too steep
+    z                 search for a zigzag from the selected waypoint to the next
+    [ ]               lower or raise their grade
+  LOOKING
+    w, 1 to 9         choose the hiker that the line is marked for
+    d                 reverse that hiker's direction of travel
+    + -               zoom
+    p                 read and print the description
+  MARKS
+    ^ too steep   / too tilted   ~ needs a rest   ? no height data
+    ● waypoint    ◆ selected     R rest pad       ░ closed land   ! trail on it
+    A hiker turns back beside their number on the map, and at X on their strip.
+  """.lines()
+  .map(line => copy line)
 
 // Half of one percent.
 const grade_step = 5
@@ -33,7 +59,7 @@ pub fn handle(edit app: App) {
 // The keys that matter most just now.
 pub fn hints(app: App) -> Str {
   match app.mode {
-    :browsing => "Tab select  Space drag  a add  x delete  s switchbacks  w next hiker  q quit"
+    :browsing => "Tab select  Space drag  a add  s switchbacks  w hiker  p print  ? help  q quit"
     :dragging => "arrows drag  Shift-arrows nudge  Space drop  Esc put back"
     :searching(_) => "Esc stop"
     :suggesting(_) => "Enter accept  Esc discard  w next hiker  + - zoom"
@@ -81,6 +107,8 @@ fn editing_keys(edit app: App) {
   if is_typed('z') { app.start_search() }
   if is_typed('[') { app.adjust_grade(-grade_step) }
   if is_typed(']') { app.adjust_grade(grade_step) }
+  if is_typed('p') { app.page = :description(app.description()) }
+  if is_typed('?') { app.page = :help }
   if is_typed('u') { app.undo() }
   if is_typed('U') { app.redo() }
 }
@@ -88,4 +116,12 @@ fn editing_keys(edit app: App) {
 fn draft_keys(edit app: App) {
   if is_typed(' ') or ui.is_pressed(:enter) { app.keep() }
   if ui.is_pressed(:escape) { app.discard() }
+}
+
+pub fn handle_page(edit app: App, page: Page) {
+  if ui.is_pressed(:escape, help: "back to the map") or is_typed('q') { app.page = none }
+  if page is :description(_) and ui.is_pressed(:char('p'), help: "quit and print it") {
+    app.prints_on_exit = true
+    ui.quit()
+  }
 }

@@ -63,6 +63,7 @@ fn sketch(edit app: App, path: Path) -> u8 {
     io.report(1, "trailgrade: can't use the terminal: {e}")
   }
 
+  if app.prints_on_exit { print_lines(app.description()) }
   file.save(app.history.current, app.land) catch e {
     Console.print(app.history.current.to_csv(app.land))
     return io.report(1, "trailgrade: can't save the trail, so it's printed above: {e}")
@@ -76,6 +77,8 @@ table exit_code(ending: ui.Ending) -> u8 {
   :interrupted => 130  // as a shell reports Ctrl-C
 }
 
+fn print_lines(lines: [Text]) { Console.print(lines.join("\n")) }
+
 fn feet_if(is_feet: Bool) -> Unit {
   if is_feet { :feet } else { :meters }
 }
@@ -87,7 +90,7 @@ fn run(options: Options) -> u8 {
   saved = files.load_trail(options.trail.path(), land)
   if options.print {
     trail = saved else fail files.bad_file(options.trail.path(), "no such file or folder")
-    for line in describe(land, trail, hikers, feet_if(options.feet)) { Console.print(line) }
+    print_lines(describe(land, trail, hikers, feet_if(options.feet)))
     return 0
   }
 

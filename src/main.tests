@@ -125,3 +125,10 @@ test "a trail that can't be saved is reported, and printed at the end" {
   expect main() == 1 and Fs.files["trail.csv"] == trail_csv
   expect Stdout.out.contains("NOT SAVED") and Stdout.out.contains(with_pad)
 }
+
+test "p and p again leave the description on the terminal" {
+  run_as_written()
+  Stdin.after(1s, "pp")
+  expect main() == 0
+  expect Stdout.out.ends_with("\n\nWaypoint 2: E 40.0 N 10.0, height 1.0 m\n")
+}

@@ -1,7 +1,7 @@
 // Lays out the screen.
 import extra/term_ui as ui
 import extra/tui { Style }
-import ./app { App }
+import ./app { App, Page }
 import ./description { permission }
 import ./keys
 import ./map_view
@@ -12,6 +12,21 @@ import ./verdicts
 
 // This runs again after every key or timer, so it changes the state only inside a handler.
 pub fn show(edit app: App) {
+  if app.page is some(page) { show_page(edit app, page) } else { show_sketch(edit app) }
+}
+
+fn show_page(edit app: App, page: Page) {
+  lines = match page {
+    :help => keys.help
+    :description(text) => text
+  }
+
+  ui.scroll_list("page", lines.size, index => ui.text(lines[index]))
+  keys.handle_page(edit app, page)
+  ui.key_help()
+}
+
+fn show_sketch(edit app: App) {
   keys.handle(edit app)
   if app.mode is :searching(_) and ui.every("search", 1ms) { app.continue_search() }
   if app.save_error is some(reason) {

@@ -260,3 +260,12 @@ test "a search can be stopped" {
   expect rig.press("z").contains("Searching") and not rig.press(escape).contains("Searching")
   expect rig.app.trail == through([(50, 35), (50, 10)])
 }
+
+test "the description and the help cover the map until Escape" {
+  var rig = Rig.new(hill(), [(50, 45), (50, 5)])
+  expect rig.press("dp").contains("Ana, from waypoint 2")
+  expect rig.press("x\x1b[F").contains("Waypoint 2: E 1050.0")
+  expect rig.press(escape).contains("turns back after") and rig.app.trail.waypoints.size == 2
+  screen = rig.press("?")
+  expect screen.contains("DRAWING") and screen.contains("at X on their strip")
+}
