@@ -146,9 +146,12 @@ fn draw_flags(edit frame: Frame, app: App, take occupied: Set<(Int, Int)>) {
     places = flag_offsets.map(((across, down)) => (column + across, row + down))
     place =
       places.first_where(each => is_on_screen(frame, each) and not taken.has(each)) else continue
-    taken.add(place)
+
+    // The blank on each side keeps flags 1 and 4 from reading as 14.
+    number = "{index + 1}"
+    for column_taken in place.0 - 1..=place.0 + number.size { taken.add((column_taken, place.1)) }
     color = palette.color_of(first.trouble.problem)
-    frame.put(place.0, place.1, "{index + 1}", Style { ..palette.turn_back, color })
+    frame.put(place.0, place.1, number, Style { ..palette.turn_back, color })
   }
 }
 

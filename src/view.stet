@@ -60,7 +60,7 @@ fn announcement(app: App) -> Text? {
     :searching(search) => "Searching for switchbacks within {percent(search.grade)}: {search.nodes_tried.with_commas()} places tried"
     :suggesting(_) => {
       added = app.trail.waypoints.size - app.history.current.waypoints.size
-      "Suggested: {added.with_noun("turn", "turns")} within {percent(app.grade)}, with benches where tilted and pads at hairpins"
+      "Suggested: {added.with_noun("bend", "bends")} within {percent(app.grade)}, benched where tilted, with pads at hairpins"
     }
   }
 }

@@ -269,3 +269,10 @@ test "the description and the help cover the map until Escape" {
   screen = rig.press("?")
   expect screen.contains("DRAWING") and screen.contains("at X on their strip")
 }
+
+test "the flags of hikers who turn back together don't run into one number" {
+  var rig = Rig.new(hill(), [(50, 45), (50, 5)], [ana, ana, ana])
+  map = rig.map()
+  expect ["1", "2", "3"].all(flag => map.count(flag) == 1)
+  expect not ["12", "21", "13", "31", "23", "32"].any(pair => map.contains(pair))
+}
