@@ -1,5 +1,5 @@
 // The state of the interface, and what the user can do to it. There are no ports here.
-import ./contours { Relief }
+import ./contours { Backdrop, Relief }
 import ./description { describe }
 import ./hiker { Hiker }
 import ./history { History }
@@ -14,7 +14,7 @@ import ./viewport { Viewport }
 import ./zigzag { Search }
 
 // Few enough that a key is answered promptly during a search.
-const nodes_per_step = 2000
+const nodes_per_step = 20_000
 
 // While a waypoint is dragged or a suggestion is shown, the trail on the screen is a draft that
 // Escape throws away. A search and its suggestion are for the selected stretch.
@@ -28,6 +28,7 @@ pub type App {
   pub readonly relief: Relief,
   pub readonly unit: Unit,
   pub viewport: Viewport,
+  pub readonly backdrop: Backdrop? = none,
   pub readonly cursor: Point,
   pub readonly hikers: List<Hiker>,
   // The hiker for whom the line and the profile are colored.
@@ -99,6 +100,12 @@ pub fn App.undo(edit self) {
 pub fn App.redo(edit self) {
   @history.redo()
   @discard()
+}
+
+// Call this before drawing a map of this size.
+pub fn App.fit_map(edit self, columns: Size, rows: Size) {
+  @viewport.resize(columns, rows, @cursor.spot())
+  if @backdrop?.viewport != @viewport { @backdrop = Backdrop.new(@land, @relief, @viewport, @unit) }
 }
 
 pub fn App.description(self) -> List<Text> { describe(@land, @trail, @hikers, @unit) }

@@ -53,7 +53,17 @@ pub fn Relief.tint(self, height: F64?) -> Color {
   :rgb(u8(14 + 5 * level), u8(36 + 2 * level), u8(24 + level))
 }
 
-pub fn draw(edit frame: Frame, land: Terrain, relief: Relief, viewport: Viewport, unit: Unit) {
+// The ground as it looks through one viewport. It's kept until that moves, since drawing it can
+// take a look at every point of the grid.
+pub data Backdrop { viewport: Viewport, frame: Frame }
+
+pub fn Backdrop.new(land: Terrain, relief: Relief, viewport: Viewport, unit: Unit) -> Backdrop {
+  var frame = Frame.new((viewport.columns, viewport.rows))
+  draw(edit frame, land, relief, viewport, unit)
+  Backdrop { viewport, frame }
+}
+
+fn draw(edit frame: Frame, land: Terrain, relief: Relief, viewport: Viewport, unit: Unit) {
   interval = relief.interval(viewport, unit) * unit.millimeters
   width = 2 * viewport.columns + 1
   bands = List.filled_by(width * (4 * viewport.rows + 1), index => {

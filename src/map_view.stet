@@ -2,7 +2,6 @@
 import extra/term_ui as ui
 import extra/tui { Color, Frame, MouseEvent, Style }
 import ./app { App }
-import ./contours
 import ./line { Line }
 import ./obstacles { Problem, troubles }
 import ./palette
@@ -22,7 +21,7 @@ data Ink { quarters: Size = 0, problem: Problem? = none, is_trespass: Bool = fal
 
 pub fn show(edit app: App) {
   ui.with_size((columns, rows) => {
-    app.viewport.resize(columns, rows, app.cursor.spot())
+    app.fit_map(columns, rows)
     ui.on_event(event => event is :mouse(mouse) and handle_mouse(edit app, mouse))
     ui.canvas((edit frame) => draw(edit frame, app))
   })
@@ -53,7 +52,7 @@ fn waypoint_in(app: App, character: (Int, Int)) -> Size? {
 }
 
 fn draw(edit frame: Frame, app: App) {
-  contours.draw(edit frame, app.land, app.relief, app.viewport, app.unit)
+  if app.backdrop is some(ground) { frame.put_frame(0, 0, ground.frame) }
   inks = trace_trail(app)
   var glyphs = Map<(Int, Int), (Text, Color)>()
   if app.mode is :suggesting(replaced) {

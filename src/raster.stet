@@ -43,7 +43,11 @@ pub fn parse(text: Str) -> Raster {
   }
 
   no_data = header.get("nodata_value") else usual_no_data
-  Raster { layout, values: values.map(value => if value == no_data { none } else { value }) }
+  for edit value in values {
+    if value == no_data { value = none }
+  }
+
+  Raster { layout, values }
 }
 
 fn parse_number(word: Str) -> F64? {
