@@ -1,6 +1,4 @@
 // Types into the built program, PROGRAM, on a terminal of its own, and checks what it draws.
-//
-// Keep this to starting, a key or two and quitting. Test whole screens with a ui.Session.
 import exec
 import io
 import net
@@ -10,6 +8,7 @@ import extra/tui
 
 const hill: [u8] = embed "../demo/hill.asc"
 const hikers: [u8] = embed "../demo/hikers.csv"
+const trail: [u8] = embed "../demo/trail.csv"
 
 // Plays the program's output on `screen`, which is a terminal emulator, until that shows `text`.
 fn wait_for(terminal: net.Conn, edit screen: tui.Pane, text: Str) {
@@ -31,16 +30,18 @@ fn main() {
 
   io.save("hill.asc", hill)
   io.save("hikers.csv", hikers)
+  io.save("trail.csv", trail)
   :started(child) =
     exec.start("{program} hill.asc hikers.csv trail.csv", options) else panic("it didn't start")
   terminal = Exec.stream(child, :input) else panic("it has no terminal")
   var screen = tui.Pane.new(80, 24, 0)
-  wait_for(terminal, edit screen, "Contours")
-  terminal.add("L".bytes)
-  wait_for(terminal, edit screen, "E 468198.0")
-  terminal.add("q".bytes)
+  wait_for(terminal, edit screen, "turns back after 49.2 m")
+  terminal.add("s".bytes)
+  wait_for(terminal, edit screen, "Suggested")
+  terminal.add("\rq".bytes)
 
   // Read to the end, since it can't end while the terminal's buffer is full.
   while tasks.limit_waits(10s, () => terminal.next()) is not none {}
   if not exec.wait_for_end(child) is :exited(0) { panic("it didn't end cleanly") }
+  if io.read("trail.csv").size <= trail.size { panic("it didn't save the suggestion") }
 }

@@ -1,0 +1,29 @@
+#!/bin/sh
+# Runs the built program on a 2 km square at 1 m, and on the widest grid that it takes. Each is
+# level but for one step, which the description has to find.
+set -e
+
+grid() {
+  awk -v columns="$1" -v rows="$2" -v step="$3" 'BEGIN {
+    printf "ncols %d\nnrows %d\nxllcenter 0\nyllcenter 0\ncellsize 1\n", columns, rows
+    for (c = 0; c < columns; c++) line = line (c > step ? "2400.09 " : "2400.00 ")
+    for (r = 0; r < rows; r++) print line
+  }' > hill.asc
+}
+
+printf 'name,steepness,tilt,rest_every,direction\nAna,8,3,60 m,out\nDev,8,3,60 m,back\n' > hikers.csv
+
+grid 2000 2000 1500
+awk 'BEGIN {
+  print "easting,northing"
+  for (i = 0; i < 100; i++) print (i % 4 == 1 || i % 4 == 2 ? 1999 : 1) "," (int(i / 2) * 30 + 5)
+}' > trail.csv
+"$PROGRAM" hill.asc hikers.csv trail.csv --print > description.txt
+grep -q 'Turns back after 1499.0 m: too steep (9.0%)' description.txt
+test "$(grep -c 'Ana: too steep' description.txt)" = 50
+
+grid 32768 3 30000
+printf 'easting,northing\n0,1\n32767,1\n' > trail.csv
+"$PROGRAM" hill.asc hikers.csv trail.csv --print > description.txt
+grep -q 'Turns back after 30000.0 m: too steep (9.0%)' description.txt
+grep -q 'Turns back after 2766.0 m: too steep (9.0%)' description.txt
