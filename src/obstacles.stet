@@ -1,9 +1,9 @@
 // Which parts of a trail don't suit a hiker, and which of those they'd come to first.
 import ./hiker { Direction, Hiker }
 import ./line { Line }
-import ./slope { is_grade_within, is_tilt_within, slopes_at }
-import ./survey { Piece, Span, Stretch, Survey, describes }
-import ./terrain { Terrain }
+import ./slope { is_grade_within, is_tilt_within }
+import ./survey { Piece, Span, Stretch, Survey, bench_tilt, describes }
+import ./terrain { Facet, Terrain }
 import ./trail { Trail }
 import ./units { Slope, percent }
 
@@ -159,9 +159,24 @@ spec fn is_safe(land: Terrain, trail: Trail, hiker: Hiker) -> Bool {
 
 spec fn is_line_safe(land: Terrain, line: Line, is_benched: Bool, hiker: Hiker) -> Bool {
   every crossing in line.crossings() {
-    is_grade_within(land, crossing.facet, line, hiker.max_grade)
-      and (is_benched or is_tilt_within(land, crossing.facet, line, hiker.max_tilt))
+    is_facet_safe(land, crossing.facet, line, is_benched, hiker)
+      and is_facet_safe(land, crossing.other_side, line, is_benched, hiker)
   }
+}
+
+spec fn is_facet_safe(
+  land: Terrain,
+  facet: Facet,
+  line: Line,
+  is_benched: Bool,
+  hiker: Hiker,
+) -> Bool {
+  is_grade_within(land, facet, line, hiker.max_grade)
+    and if is_benched {
+      bench_tilt <= hiker.max_tilt
+    } else {
+      is_tilt_within(land, facet, line, hiker.max_tilt)
+    }
 }
 
 proof fn suitable_line_is_safe(

@@ -60,6 +60,12 @@ test "a bench takes away the tilt, but not the grade" {
   expect stop(hill, across, ana) is none and stop(hill, up, ana) == (:steep, 0)
 }
 
+test "a bench's own tilt counts" {
+  var trail = through([(0, 1), (2, 1)])
+  trail.waypoints[0].is_benched = true
+  expect stop(ramp([0, 0]), trail, Hiker { ..ana, max_tilt: 19 }) == (:tilted, 0)
+}
+
 test "nobody gets through a gap in the data, even on a bench" {
   var trail = through([(0, 1), (4, 1)])
   trail.waypoints[0].is_benched = each(false, true)
