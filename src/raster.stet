@@ -4,6 +4,9 @@
 // This keeps the exact arithmetic on a line across the grid within 64 bits.
 pub const max_side = 32_768
 
+// The search for switchbacks has two nodes for each cell, and room for 2^30.
+const max_cells = 1 << 29
+
 pub type Side = Int where 2 <= it <= max_side
 
 // Where a grid lies, in the units of its file. `west` and `south` are those of the center of the
@@ -36,6 +39,10 @@ pub fn parse(text: Str) -> Raster {
   }
 
   layout = parse_layout(header)
+  if layout.columns * layout.rows > max_cells {
+    fail GridError { message: "it has over {max_cells.with_commas()} cells, so crop it" }
+  }
+
   if values.size != layout.columns * layout.rows {
     fail GridError {
       message: "it has {values.size} values, but its header says {layout.columns} by {layout.rows}",

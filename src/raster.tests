@@ -33,6 +33,11 @@ test "a damaged grid is refused, with the reason" {
     == "ncols has to be a whole number from 2 to 32768"
 }
 
+test "a grid that's too large to search is refused" {
+  expect refusal(header.replace("ncols 3", "ncols 32768").replace("nrows 2", "nrows 16385"))
+    == "it has over 536,870,912 cells, so crop it"
+}
+
 test "grids line up only if all of their cells do" {
   layout = parse("{header}1 2 3 4 5 6").layout
   expect layout.lines_up_with(Layout { ..layout, west: 105.001 })
