@@ -12,3 +12,19 @@
 4. Ground that the grid has no heights for is never called suitable.
 5. Suggested switchbacks stay on permitted land and within the chosen grade, all along the line.
 6. The trail that we drew isn't lost, and a suggestion changes it only once we accept it.
+
+## Other rules
+- A waypoint is on a grid point. One in a trail file goes to the nearest, and one that's off the grid is refused.
+- Heights and the cell size are rounded to a millimeter. A slope is rounded up to 0.1%, a limit is rounded down, and a slope that equals a limit suits.
+- A line along the edge between two triangles takes the worse of them. So one along the rim of the grid has no height data.
+- A triangle is permitted only if all three of its corners are. Closed land is marked and reported, but isn't a hiker's obstacle.
+- Only straight stretches are judged. Turning at a waypoint isn't.
+- Distances are along the ground. Both ends of the trail count as rests.
+- Whether a stretch suits someone counts all of the trail since their last rest, and is given even past their first obstacle.
+- The switchbacks' grade starts at the strictest hiker's limit, and can be 0% to 100%.
+- A suggestion benches each leg that's too tilted for anyone, and has a rest pad at each turn of 90° or more. It doesn't add pads for anyone's range, or avoid crossing the rest of the trail.
+- The search tries 96 headings and prefers few hairpins, so it can miss a very narrow way. It has no time limit, and Escape stops it.
+- A waypoint that's still being dragged, a suggestion that isn't accepted, a reversed direction and the chosen grade aren't saved.
+- The trail file is rewritten whole, with just its own four columns, a quarter of a second after a change and at exit. If two copies of the program edit one file, the last to save wins. If it can't be saved at exit, it's printed.
+- A grid has 2 to 32,768 cells on a side and at most 2^29 in all, and its cells are 10 cm to 1 km wide.
+- The exit code is 1 for a bad file or a failed save, 2 for a bad command line and 130 after Ctrl-C.
