@@ -31,8 +31,27 @@ pub fn describe(land: Terrain, trail: Trail, hikers: [Hiker], unit: Unit) -> Lis
   page.lines
 }
 
+// Whether every facet under the trail is permitted.
+spec fn is_on_permitted_land(land: Terrain, trail: Trail) -> Bool {
+  every stretch in 0..trail.stretch_count() {
+    if trail.line(stretch) is some(line) {
+      every crossing in line.crossings() {
+        land.permits(crossing.facet) and land.permits(crossing.other_side)
+      }
+    }
+  }
+}
+
 // Says whether the trail keeps to permitted land.
 pub fn permission(land: Terrain, survey: Survey) -> Text {
+  // The landowner reads these words exactly when they're true of the ground.
+  claim every trail: Trail {
+    if survey.is_of(land, trail) {
+      (result == "All on permitted land")
+        == (land.has_land_map and is_on_permitted_land(land, trail))
+    }
+  }
+
   if not land.has_land_map { return "No land map, so permission isn't checked" }
   outside = survey.stretches.count(stretch => not stretch.is_permitted())
   if outside == 0 { return "All on permitted land" }

@@ -62,11 +62,15 @@ fn Piece.is_level(self) -> Bool {
   @tread() is some(slopes) and slopes.grade <= level_slope and slopes.tilt <= level_slope
 }
 
-// Whether there's a piece for each facet under the line, with that facet's own slopes.
+// Whether there's a piece for each facet under the line, with that facet's own slopes and
+// permission.
 pub spec fn describes(pieces: [Piece], land: Terrain, line: Line, is_benched: Bool) -> Bool {
   crossings = line.crossings()
   pieces.size == crossings.size and every i in 0..pieces.size {
-    pieces[i].ground == slopes_at(land, line, crossings[i]) and pieces[i].is_benched == is_benched
+    pieces[i].ground == slopes_at(land, line, crossings[i])
+      and pieces[i].is_benched == is_benched
+      and pieces[i].is_permitted
+        == (land.permits(crossings[i].facet) and land.permits(crossings[i].other_side))
   }
 }
 
@@ -74,6 +78,8 @@ pub spec fn Survey.is_of(self, land: Terrain, trail: Trail) -> Bool {
   @stretches.size == trail.stretch_count() and every i in 0..trail.stretch_count() {
     if trail.line(i) is some(line) {
       describes(@stretches[i].pieces, land, line, trail.waypoints[i].is_benched)
+    } else {
+      @stretches[i].pieces.size == 0
     }
   }
 }

@@ -37,6 +37,38 @@ pub type Terrain {
   permitted: List<Bool>,
 } where heights.size == layout.columns * layout.rows and permitted.size == heights.size
 
+// The facet's three corners, which may be off the grid.
+spec data Corner { column: Int, row: Int }
+
+spec fn Facet.corners(self) -> (Corner, Corner, Corner) {
+  (west, east, north, south) = (@column, @column + 1, @row, @row + 1)
+  third = if @is_southeast {
+    Corner { column: east, row: south }
+  } else {
+    Corner { column: west, row: north }
+  }
+
+  (Corner { column: east, row: north }, Corner { column: west, row: south }, third)
+}
+
+spec fn Terrain.has(self, corner: Corner) -> Bool {
+  0 <= corner.column < @layout.columns and 0 <= corner.row < @layout.rows
+}
+
+spec fn Terrain.height_of(self, corner: Corner) -> Height? {
+  if @has(corner) { @heights[corner.row * @layout.columns + corner.column] } else { none }
+}
+
+spec fn Terrain.is_open_at(self, corner: Corner) -> Bool {
+  @has(corner) and @is_permitted(corner.column, corner.row)
+}
+
+// Whether a plane with this gradient goes through the ground at both corners.
+spec fn Terrain.fits(self, rise: Gradient, a: Corner, b: Corner) -> Bool {
+  (@height_of(a), @height_of(b)) is (some(from), some(to))
+    and to - from == rise.east * (b.column - a.column) + rise.south * (b.row - a.row)
+}
+
 pub fn Point.spot(self) -> Spot { Spot { x: F64(@column), y: F64(@row) } }
 
 pub fn Spot.toward(self, other: Spot, fraction: F64) -> Spot {
@@ -61,6 +93,14 @@ fn to_height(number: F64, unit: Unit) -> Height {
 
 // Permits only the cells that have a 1 in `land`.
 pub fn Terrain.restrict_to(edit self, land: Raster) {
+  claim if succeeds {
+    @has_land_map and every row in 0..@rows() {
+      every column in 0..@columns() {
+        @is_permitted(column, row) == (land.values[row * land.layout.columns + column] == 1.0)
+      }
+    }
+  }
+
   if not land.layout.lines_up_with(@layout) {
     fail GridError { message: "it has to have the same cells as the height grid" }
   }
@@ -81,7 +121,11 @@ fn Terrain.index(self, column: Int, row: Int) -> Size? {
 }
 
 // This is none off the grid, and where the grid has no data.
-pub fn Terrain.height(self, column: Int, row: Int) -> Height? { @heights[try @index(column, row)] }
+pub fn Terrain.height(self, column: Int, row: Int) -> Height? {
+  claim result == @height_of(Corner { column, row })
+
+  @heights[try @index(column, row)]
+}
 
 pub fn Terrain.is_permitted(self, column: Int, row: Int) -> Bool {
   @index(column, row) is some(index) and @permitted[index]
@@ -95,6 +139,11 @@ pub fn Terrain.height_range(self) -> (Height, Height)? {
 
 // This is none unless all three of the facet's corners have heights.
 pub fn Terrain.gradient(self, facet: Facet) -> Gradient? {
+  claim facet.corners() is (a, b, c) and match result {
+    some(rise) => @fits(rise, a, b) and @fits(rise, a, c)
+    none => @height_of(a) is none or @height_of(b) is none or @height_of(c) is none
+  }
+
   northeast = Int(try @height(facet.column + 1, facet.row))
   southwest = Int(try @height(facet.column, facet.row + 1))
   if facet.is_southeast {
@@ -125,6 +174,9 @@ pub fn Terrain.height_at(self, spot: Spot) -> F64? {
 
 // A facet overlaps the cells around its three corners, so all of those have to be permitted.
 pub fn Terrain.permits(self, facet: Facet) -> Bool {
+  claim facet.corners() is (a, b, c)
+    and result == (@is_open_at(a) and @is_open_at(b) and @is_open_at(c))
+
   corner = if facet.is_southeast { 1 } else { 0 }
   @is_permitted(facet.column + 1, facet.row)
     and @is_permitted(facet.column, facet.row + 1)
