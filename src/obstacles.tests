@@ -117,6 +117,30 @@ fn model_height(heights: [u8; 36], x: F64, y: F64) -> F64 {
   se * (east + south - 1.0) + ne * (1.0 - south) + sw * (1.0 - east)
 }
 
+test "a stretch is as long as a wheel would measure it" (
+  heights: [u8; 36],
+  from: (Coordinate, Coordinate),
+  to: (Coordinate, Coordinate),
+) {
+  // Along the rim there are no heights to measure by.
+  if (from.0 == to.0 and from.0 is 0 | 5) or (from.1 == to.1 and from.1 is 0 | 5) { return }
+  land = ground(6, 6, (column, row) => 10 * Int(heights[row * 6 + column]))
+
+  // No line on this grid meets an edge between two of these steps.
+  steps = 2520
+  (east, south) = (F64(to.0 - from.0) / F64(steps), F64(to.1 - from.1) / F64(steps))
+  profile = List.filled_by(steps + 1, step => {
+    10.0 * model_height(heights, F64(from.0) + east * F64(step), F64(from.1) + south * F64(step))
+  })
+
+  var rolled = 0.0
+  for step in 0..steps {
+    rolled += (1000.0 * east.hypot(south)).hypot(profile[step + 1] - profile[step])
+  }
+
+  expect (F64(Survey.new(land, through([from, to])).length) - rolled).abs() <= 0.501
+}
+
 test "the slopes that stop a hiker are those that a level would show" (
   heights: [u8; 36],
   from: (Coordinate, Coordinate),

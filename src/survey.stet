@@ -29,13 +29,35 @@ pub data Piece {
 
 pub data Stretch { span: Span, pieces: List<Piece> }
 
-pub data Survey {
-  stretches: List<Stretch>,
-  length: Int,
+pub type Survey {
+  pub readonly stretches: List<Stretch>,
+  pub readonly length: Int,
   // In order. A pad is a rest with no length.
-  rests: List<Span>,
+  pub readonly rests: List<Span>,
   // The parts of the trail between one rest and the next. Both of its ends count as rests.
-  hauls: List<Span>,
+  pub readonly hauls: List<Span>,
+}
+  claim is_laid_out(@stretches, @length)
+
+// Whether the pieces follow one another from `start` to `end`, with no gap and no overlap. A sliver
+// may round to no length.
+pub spec fn is_chain(pieces: [Piece], start: Int, end: Int) -> Bool {
+  end == (if pieces.size == 0 { start } else { pieces[pieces.size - 1].span.end })
+    and every i in 0..pieces.size {
+      pieces[i].span.start == (if i == 0 { start } else { pieces[i - 1].span.end })
+        and start <= pieces[i].span.start <= pieces[i].span.end <= end
+    }
+}
+
+// Whether the stretches follow one another in the same way, and each is a chain of its pieces.
+pub spec fn is_laid_out(stretches: [Stretch], length: Int) -> Bool {
+  length == (if stretches.size == 0 { 0 } else { stretches[stretches.size - 1].span.end })
+    and every i in 0..stretches.size {
+      span = stretches[i].span
+      span.start == (if i == 0 { 0 } else { stretches[i - 1].span.end })
+        and 0 <= span.start <= span.end <= length
+        and is_chain(stretches[i].pieces, span.start, span.end)
+    }
 }
 
 pub fn Span.length(self) -> Int { @end - @start }
@@ -89,6 +111,8 @@ pub fn Survey.new(land: Terrain, trail: Trail) -> Survey {
 
   var stretches = List<Stretch>(), length = 0
   for index in 0..trail.stretch_count() {
+    invariant is_laid_out(stretches, length)
+
     pieces = if trail.line(index) is some(line) {
       measure(land, line, trail.waypoints[index].is_benched, length)
     } else {
@@ -131,16 +155,23 @@ pub fn Stretch.worst_slopes(self) -> Slopes? {
 
 fn measure(land: Terrain, line: Line, is_benched: Bool, start: Int) -> List<Piece> {
   claim describes(result, land, line, is_benched)
+  claim is_chain(result, start, result.last()?.span.end else start)
 
   // The distance is added up before it's rounded, so that many small pieces don't drift.
-  var pieces = List<Piece>(), distance = F64(start)
+  var pieces = List<Piece>(), nanometers = 0
   for crossing in line.crossings() {
+    invariant nanometers >= 0 and is_chain(pieces, start, start + to_millimeters(nanometers))
+
     (from, to) = (spot_at(line, crossing.start), spot_at(line, crossing.end))
     heights = end_heights(land, crossing, from, to)
     run = (to.x - from.x).hypot(to.y - from.y) * F64(land.cell_size)
-    farther = distance + run.hypot(if heights is some((first, last)) { last - first } else { 0.0 })
+    rise = if heights is some((first, last)) { last - first } else { 0.0 }
+    farther = nanometers + to_nanometers(run.hypot(rise))
     pieces.push(Piece {
-      span: Span { start: whole_millimeters(distance), end: whole_millimeters(farther) },
+      span: Span {
+        start: start + to_millimeters(nanometers),
+        end: start + to_millimeters(farther),
+      },
       from,
       to,
       ground: slopes_at(land, line, crossing),
@@ -149,7 +180,7 @@ fn measure(land: Terrain, line: Line, is_benched: Bool, start: Int) -> List<Piec
       is_permitted: land.permits(crossing.facet) and land.permits(crossing.other_side),
     })
 
-    distance = farther
+    nanometers = farther
   }
 
   pieces
@@ -163,9 +194,13 @@ fn end_heights(land: Terrain, crossing: Crossing, from: Spot, to: Spot) -> (F64,
   (try land.height_on(crossing.facet, from), try land.height_on(crossing.facet, to))
 }
 
-fn whole_millimeters(distance: F64) -> Int {
-  distance.round().to_int() else panic("a trail that fits in memory is shorter than this")
+fn to_nanometers(millimeters: F64) -> Int {
+  claim result >= 0
+
+  (millimeters * 1e6).round().to_int(low: 0) else panic("a piece lies within one cell")
 }
+
+fn to_millimeters(nanometers: Int) -> Int { (nanometers + 500_000) / 1_000_000 }
 
 fn find_rests(trail: Trail, stretches: [Stretch], length: Int) -> List<Span> {
   level = runs_where(stretches.flat_map(stretch => stretch.pieces), piece => piece.is_level())

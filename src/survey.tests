@@ -15,6 +15,14 @@ test "distance is measured along the ground, as a wheel would" {
   expect Survey.new(ramp([750, 750]), through([(0, 1), (2, 1), (1, 1)])).length == 3750
 }
 
+test "many small pieces don't drift, and the longest stretch can be measured" {
+  long = through([(0, 1), (32_767, 1)])
+  gentle = ground(32_768, 3, (column, _) => 25 * column)
+  expect Survey.new(gentle, long).length == 32_777_238  // 32,767 times 1000.31245 mm
+  cliffs = ground(32_768, 3, (column, _) => if column % 2 == 0 { -20_000_000 } else { 20_000_000 })
+  expect Survey.new(cliffs, long).length == 1_310_680_000_410
+}
+
 test "a trail with no length has nothing to measure" {
   stops: List<(Int, Int)> = [(1, 1), (1, 1)]
   survey = Survey.new(ramp([50, 50]), through(stops[..each(0..3)]))
