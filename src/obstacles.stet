@@ -31,6 +31,9 @@ fn approach(survey: Survey, span: Span, direction: Direction) -> Int {
 }
 
 pub fn piece_troubles(piece: Piece, hiker: Hiker) -> List<Trouble> {
+  claim (result.size == 0) == suits(piece, hiker)
+  claim every trouble in result { trouble.is_true_of(piece, hiker) }
+
   tread = piece.tread() else return [Trouble { problem: :unmapped, span: piece.span }]
   var found = List<Trouble>()
   if tread.grade > hiker.max_grade {
@@ -57,6 +60,17 @@ pub fn haul_trouble(haul: Span, hiker: Hiker) -> Trouble? {
 
 // Returns everything that doesn't suit the hiker, including what's past their first obstacle.
 pub fn troubles(survey: Survey, hiker: Hiker) -> List<Trouble> {
+  claim every stretch in survey.stretches {
+    every piece in stretch.pieces {
+      suits(piece, hiker) or any trouble in result { trouble.is_true_of(piece, hiker) }
+    }
+  }
+
+  claim every haul in survey.hauls {
+    haul.end - haul.start <= hiker.max_haul
+      or any trouble in result { trouble.is_end_of(haul, hiker) }
+  }
+
   survey.stretches.flat_map(
     stretch => stretch.pieces.flat_map(piece => piece_troubles(piece, hiker))
   ) + survey.hauls.filter_map(haul => haul_trouble(haul, hiker))
@@ -110,6 +124,71 @@ spec fn reached_after(survey: Survey, span: Span, hiker: Hiker) -> Int {
   }
 }
 
+// Whether the hiker comes to item `a` of the trail's stretches or pieces before item `b`.
+spec fn comes_before(a: Int, b: Int, hiker: Hiker) -> Bool {
+  match hiker.direction {
+    :out => a < b
+    :back => a > b
+  }
+}
+
+// Whether this piece is the first that doesn't suit the hiker. It goes by their order, since two
+// slivers can be at the same distance.
+spec fn is_first_unsuitable(survey: Survey, stretch: Int, piece: Int, hiker: Hiker) -> Bool {
+  0 <= stretch < survey.stretches.size
+    and 0 <= piece < survey.stretches[stretch].pieces.size
+    and not suits(survey.stretches[stretch].pieces[piece], hiker)
+    and every i, each_stretch in survey.stretches {
+      every j, each_piece in each_stretch.pieces {
+        if comes_before(i, stretch, hiker) or (i == stretch and comes_before(j, piece, hiker)) {
+          suits(each_piece, hiker)
+        }
+      }
+    }
+}
+
+// Whether the trouble's place, reason and slope are all true of this piece.
+spec fn Trouble.is_true_of(self, piece: Piece, hiker: Hiker) -> Bool {
+  ground = piece.ground else return @span == piece.span and @problem is :unmapped and @slope is none
+  tilt = if piece.is_benched { bench_tilt } else { ground.tilt }
+  @span == piece.span and match @problem {
+    :steep => ground.grade > hiker.max_grade and @slope == ground.grade
+    :tilted => tilt > hiker.max_tilt and @slope == tilt
+    :unmapped | :no_rest => false
+  }
+}
+
+// Whether the trouble is all of this haul that's beyond the hiker's range.
+spec fn Trouble.is_end_of(self, haul: Span, hiker: Hiker) -> Bool {
+  @problem is :no_rest and @slope is none and @span.start < @span.end and match hiker.direction {
+    :out => @span.start == haul.start + hiker.max_haul and @span.end == haul.end
+    :back => @span.start == haul.start and @span.end == haul.end - hiker.max_haul
+  }
+}
+
+fn first_met<T>(items: [T], direction: Direction, is_wanted: fn(T) -> Bool) -> Size? {
+  if direction is :out { items.find_where(is_wanted) } else { items.find_last_where(is_wanted) }
+}
+
+// Returns the indexes of a stretch and of a piece in it.
+fn first_unsuitable(survey: Survey, hiker: Hiker) -> (Size, Size)? {
+  claim match result {
+    some((stretch, piece)) => is_first_unsuitable(survey, stretch, piece, hiker)
+    none => every stretch in survey.stretches {
+      every piece in stretch.pieces { suits(piece, hiker) }
+    }
+  }
+
+  index = try first_met(survey.stretches, hiker.direction, stretch => {
+    stretch.pieces.any(piece => is_unsuitable(piece, hiker))
+  })
+
+  pieces = survey.stretches[index].pieces
+  (index, try first_met(pieces, hiker.direction, piece => is_unsuitable(piece, hiker)))
+}
+
+fn is_unsuitable(piece: Piece, hiker: Hiker) -> Bool { not piece_troubles(piece, hiker).is_empty() }
+
 // This is none if the hiker gets through.
 pub fn first_obstacle(survey: Survey, hiker: Hiker) -> Obstacle? {
   // They're stopped no later than any piece that's over a limit, however short it is.
@@ -140,7 +219,31 @@ pub fn first_obstacle(survey: Survey, hiker: Hiker) -> Obstacle? {
       })
   }
 
-  all = troubles(survey, hiker)
+  // The reason and the slope that they're given are true of that place.
+  claim if result is some(first) {
+    (any i, stretch in survey.stretches {
+      any j, piece in stretch.pieces {
+        is_first_unsuitable(survey, i, j, hiker) and first.trouble.is_true_of(piece, hiker)
+      }
+    }) or (any haul in survey.hauls { first.trouble.is_end_of(haul, hiker) })
+  }
+
+  // The mark is that same place, measured from the first waypoint.
+  claim if result is some(first) {
+    first.distance == reached_after(survey, first.trouble.span, hiker)
+      and first.mark(hiker.direction) == match hiker.direction {
+        :out => first.distance
+        :back => survey.length - first.distance
+      }
+  }
+
+  on_ground = if first_unsuitable(survey, hiker) is some((stretch, piece)) {
+    piece_troubles(survey.stretches[stretch].pieces[piece], hiker)
+  } else {
+    List<Trouble>()
+  }
+
+  all = on_ground + survey.hauls.filter_map(haul => haul_trouble(haul, hiker))
   trouble = try all.min_by(each => approach(survey, each.span, hiker.direction))
   Obstacle { trouble, distance: approach(survey, trouble.span, hiker.direction) }
 }
@@ -221,6 +324,7 @@ proof fn suitable_is_safe(survey: Survey, land: Terrain, trail: Trail, hiker: Hi
 }
 
 pub fn assess(land: Terrain, trail: Trail, hikers: [Hiker]) -> Assessment {
+  claim result.survey.is_of(land, trail)
   claim result.obstacles == hikers.map(hiker => first_obstacle(result.survey, hiker))
 
   // The harm that must never happen, in terms of the ground and not of the survey: someone is told

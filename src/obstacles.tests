@@ -44,6 +44,15 @@ test "each direction meets its own obstacle first" {
   expect stop(land, trail, Hiker { ..ana, direction: :back }) == (:tilted, 1000)
 }
 
+test "a sliver that rounds to no length is still met in its turn" {
+  // The first meter is tilted, except for its last third of a millimeter, which is steep.
+  land = ground(3001, 4, (column, row) => if (column, row) == (0, 2) { 200 } else { 0 })
+  (there, back_again) = (through([(0, 1), (3000, 2)]), through([(3000, 2), (0, 1)]))
+  expect stop(land, there, ana) == (:tilted, 0)
+  expect stop(land, back_again, ana) == (:steep, 2_999_000)
+  expect stop(land, there, Hiker { ..ana, direction: :back }) == (:steep, 2_999_000)
+}
+
 test "range runs out a set distance after the last rest, in the direction of travel" {
   steps = [40, 0, 0, 40, 40, 40, 0, 0, 0]
   expect stop_on_ramp(steps, Hiker { ..ana, max_haul: 2500 }) == (:no_rest, 5501)

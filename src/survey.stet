@@ -46,6 +46,7 @@ pub spec fn is_chain(pieces: [Piece], start: Int, end: Int) -> Bool {
     and every i in 0..pieces.size {
       pieces[i].span.start == (if i == 0 { start } else { pieces[i - 1].span.end })
         and start <= pieces[i].span.start <= pieces[i].span.end <= end
+        and every earlier in 0..i { pieces[earlier].span.end <= pieces[i].span.start }
     }
 }
 
@@ -57,6 +58,7 @@ pub spec fn is_laid_out(stretches: [Stretch], length: Int) -> Bool {
       span.start == (if i == 0 { 0 } else { stretches[i - 1].span.end })
         and 0 <= span.start <= span.end <= length
         and is_chain(stretches[i].pieces, span.start, span.end)
+        and every earlier in 0..i { stretches[earlier].span.end <= span.start }
     }
 }
 
