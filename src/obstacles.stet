@@ -323,6 +323,36 @@ proof fn suitable_is_safe(survey: Survey, land: Terrain, trail: Trail, hiker: Hi
   }
 }
 
+// Whether, in this much of the hiker's way, every part that's longer than their range has a rest.
+spec fn is_rested(survey: Survey, trail: Trail, hiker: Hiker, distance: Int) -> Bool {
+  every part: Span {
+    if 0 <= part.start
+        and part.start + hiker.max_haul < part.end <= survey.length
+        and reached_after(survey, part, hiker) + (part.end - part.start) <= distance {
+      survey.has_rest_in(part, trail)
+    }
+  }
+}
+
+// Whether going any farther than this distance would take the hiker beyond their range.
+spec fn is_out_of_range(survey: Survey, trail: Trail, hiker: Hiker, distance: Int) -> Bool {
+  any part: Span {
+    0 <= part.start
+      and part.start + hiker.max_haul < part.end <= survey.length
+      and reached_after(survey, part, hiker) + hiker.max_haul == distance
+      and not survey.has_rest_in(part, trail)
+  }
+}
+
+proof fn range_is_kept(survey: Survey, trail: Trail, hiker: Hiker, obstacle: Obstacle?) {
+  require survey.has_true_hauls(trail)
+  require first_obstacle(survey, hiker) returns _ and obstacle == first_obstacle(survey, hiker)
+  claim is_rested(survey, trail, hiker, obstacle?.distance else survey.length)
+  claim if obstacle is some(first) and first.trouble.problem is :no_rest {
+    is_out_of_range(survey, trail, hiker, first.distance)
+  }
+}
+
 pub fn assess(land: Terrain, trail: Trail, hikers: [Hiker]) -> Assessment {
   claim result.survey.is_of(land, trail)
   claim result.obstacles == hikers.map(hiker => first_obstacle(result.survey, hiker))
@@ -333,11 +363,30 @@ pub fn assess(land: Terrain, trail: Trail, hikers: [Hiker]) -> Assessment {
     if result.obstacles[who] is none { is_safe(land, trail, hikers[who]) }
   }
 
+  // Nor does anyone have to go beyond their range without a real rest, as far as they're told that
+  // they get.
+  claim every who in 0..hikers.size {
+    is_rested(
+      result.survey,
+      trail,
+      hikers[who],
+      result.obstacles[who]?.distance else result.survey.length,
+    )
+  }
+
+  // And nobody is turned back for want of a rest when there's one in reach.
+  claim every who in 0..hikers.size {
+    if result.obstacles[who] is some(first) and first.trouble.problem is :no_rest {
+      is_out_of_range(result.survey, trail, hikers[who], first.distance)
+    }
+  }
+
   survey = Survey.new(land, trail)
   var obstacles = List<Obstacle?>()
   for hiker in hikers {
     obstacles.push(first_obstacle(survey, hiker))
     proof suitable_is_safe(survey, land, trail, hiker)
+    proof range_is_kept(survey, trail, hiker, obstacles[obstacles.size - 1])
   }
 
   Assessment { survey, obstacles }

@@ -64,6 +64,11 @@ pub spec fn is_laid_out(stretches: [Stretch], length: Int) -> Bool {
 
 pub fn Span.length(self) -> Int { @end - @start }
 
+// Whether the two share more than an end. A span with no length meets one that it's inside.
+pub spec fn Span.meets(self, other: Span) -> Bool { @start < other.end and other.start < @end }
+
+pub spec fn Span.covers(self, part: Span) -> Bool { @start <= part.start and part.end <= @end }
+
 pub fn Span.overlap(self, other: Span) -> Span? {
   common = Span { start: max(@start, other.start), end: min(@end, other.end) }
   if common.start < common.end { common } else { none }
@@ -108,8 +113,53 @@ pub spec fn Survey.is_of(self, land: Terrain, trail: Trail) -> Bool {
   }
 }
 
+pub spec fn is_rest(span: Span, trail: Trail, stretches: [Stretch], length: Int) -> Bool {
+  is_pad(span, trail, stretches) or is_level_rest(span, stretches, length)
+}
+
+spec fn is_pad(span: Span, trail: Trail, stretches: [Stretch]) -> Bool {
+  any i, waypoint in trail.waypoints {
+    waypoint.has_rest_pad
+      and i <= stretches.size
+      and span.start == span.end
+      and span.start == if i == 0 { 0 } else { stretches[i - 1].span.end }
+  }
+}
+
+// Whether the span is at least 1.5 m of trail that's level all along. The numbers are those in
+// NOTES.md, and are repeated here so that a slip in the code's constants is caught.
+spec fn is_level_rest(span: Span, stretches: [Stretch], length: Int) -> Bool {
+  0 <= span.start and span.start + 1500 <= span.end <= length and every stretch in stretches {
+    every piece in stretch.pieces {
+      if piece.span.meets(span) {
+        piece.ground is some(slopes)
+          and slopes.grade <= 30
+          and (piece.is_benched or slopes.tilt <= 30)
+      }
+    }
+  }
+}
+
+// Whether there's anywhere to rest between the two ends of this part of the trail.
+pub spec fn Survey.has_rest_in(self, part: Span, trail: Trail) -> Bool {
+  any rest: Span {
+    rest.meets(part) and is_rest(rest, trail, @stretches, @length)
+  }
+}
+
+// Whether the hauls are all of the trail that has no rest in it, and nothing else.
+pub spec fn Survey.has_true_hauls(self, trail: Trail) -> Bool {
+  (every haul in @hauls { 0 <= haul.start < haul.end <= @length }) and every part: Span {
+    if 0 <= part.start < part.end <= @length {
+      (any haul in @hauls { haul.covers(part) }) == not @has_rest_in(part, trail)
+    }
+  }
+}
+
 pub fn Survey.new(land: Terrain, trail: Trail) -> Survey {
   claim result.is_of(land, trail)
+  claim result.has_true_hauls(trail)
+  claim every rest in result.rests { is_rest(rest, trail, result.stretches, result.length) }
 
   var stretches = List<Stretch>(), length = 0
   for index in 0..trail.stretch_count() {
@@ -205,21 +255,140 @@ fn to_nanometers(millimeters: F64) -> Int {
 fn to_millimeters(nanometers: Int) -> Int { (nanometers + 500_000) / 1_000_000 }
 
 fn find_rests(trail: Trail, stretches: [Stretch], length: Int) -> List<Span> {
-  level = runs_where(stretches.flat_map(stretch => stretch.pieces), piece => piece.is_level())
-  var rests = level.filter(run => run.length() >= rest_length)
-  for index, waypoint in trail.waypoints {
-    distance = if index < stretches.size { stretches[index].span.start } else { length }
-    if waypoint.has_rest_pad { rests.push(Span { start: distance, end: distance }) }
+  proved require is_laid_out(stretches, length) and stretches.size == trail.stretch_count()
+  claim are_in_order(result, length)
+  claim every rest in result { is_rest(rest, trail, stretches, length) }
+  claim every span: Span {
+    if is_rest(span, trail, stretches, length) {
+      any rest in result { rest.covers(span) }
+    }
   }
 
-  rests.sorted_by(rest => rest.start)
+  (level_rests(stretches, proof_only(length)) + pads(trail, stretches, length)).sorted_by(
+    rest => rest.start
+  )
+}
+
+fn level_rests(stretches: [Stretch], length: ProofOnly<Int>) -> List<Span> {
+  proved require is_laid_out(stretches, length)
+  claim every rest in result { is_level_rest(rest, stretches, length) }
+  claim every span: Span {
+    if is_level_rest(span, stretches, length) {
+      any rest in result { rest.covers(span) }
+    }
+  }
+
+  pieces = stretches.flat_map(stretch => stretch.pieces)
+  proof pieces_are_chained(stretches, length)
+  prove every stretch in stretches {
+    every piece in stretch.pieces {
+      any other in pieces { identical(piece, other) }
+    }
+  }
+
+  prove every span: Span {
+    if is_level_rest(span, stretches, length) {
+      every piece in pieces {
+        if piece.span.meets(span) { piece.is_level() }
+      }
+    }
+  }
+
+  runs_where(pieces, piece => piece.is_level()).filter(run => run.length() >= rest_length)
+}
+
+fn pads(trail: Trail, stretches: [Stretch], length: Int) -> List<Span> {
+  proved require is_laid_out(stretches, length) and stretches.size == trail.stretch_count()
+  claim every pad in result { is_pad(pad, trail, stretches) and 0 <= pad.start <= length }
+  claim every span: Span {
+    if is_pad(span, trail, stretches) { result.has(span) }
+  }
+
+  var found = List<Span>()
+  for index, waypoint in trail.waypoints {
+    distance = if index < stretches.size { stretches[index].span.start } else { length }
+    if waypoint.has_rest_pad { found.push(Span { start: distance, end: distance }) }
+  }
+
+  found
+}
+
+proof fn pieces_are_chained(stretches: [Stretch], length: Int) {
+  require is_laid_out(stretches, length)
+  claim is_chain(stretches.flat_map(stretch => stretch.pieces), 0, length)
+
+  if stretches.last() is some(last) {
+    pieces_are_chained(stretches[..stretches.size - 1], last.span.start)
+    chains_join(
+      stretches[..stretches.size - 1].flat_map(stretch => stretch.pieces),
+      last.pieces,
+      last.span.start,
+      length,
+    )
+  }
+}
+
+proof fn chains_join(first: [Piece], second: [Piece], middle: Int, end: Int) {
+  require is_chain(first, 0, middle) and is_chain(second, middle, end)
+  claim is_chain(first + second, 0, end)
 }
 
 // Returns the span of each unbroken run of pieces that are wanted.
 pub fn runs_where(pieces: [Piece], is_wanted: fn(Piece) -> Bool) -> List<Span> {
+  spec start = pieces.first()?.span.start else 0
+  spec end = pieces.last()?.span.end else 0
+  spec is_in_order = is_chain(pieces, start, end)
+
+  // A run holds nothing that isn't wanted.
+  claim if is_in_order {
+    every run in result {
+      start <= run.start <= run.end <= end and every piece in pieces {
+        if piece.span.meets(run) { is_wanted(piece) }
+      }
+    }
+  }
+
+  // Whatever is wanted all along is in one run.
+  claim every part: Span {
+    if is_in_order and start <= part.start < part.end <= end and every piece in pieces {
+      if piece.span.meets(part) { is_wanted(piece) }
+    } {
+      any run in result { run.covers(part) }
+    }
+  }
+
   var runs = List<Span>(), is_in_run = false
-  for piece in pieces {
+  spec var last_unwanted = -1
+  for at, piece in pieces {
+    spec reached = if at == 0 { start } else { pieces[at - 1].span.end }
+
+    invariant -1 <= last_unwanted < at and is_in_run == (last_unwanted < at - 1)
+    invariant last_unwanted < 0 or not is_wanted(pieces[last_unwanted])
+    invariant every i in last_unwanted + 1..at { is_wanted(pieces[i]) }
+    invariant if is_in_run {
+      runs.size > 0
+        and runs[runs.size - 1].start == pieces[last_unwanted + 1].span.start
+        and runs[runs.size - 1].end == reached
+    }
+
+    invariant if is_in_order {
+      every run in runs {
+        start <= run.start <= run.end <= reached and every each_piece in pieces {
+          if each_piece.span.meets(run) { is_wanted(each_piece) }
+        }
+      }
+    }
+
+    invariant every part: Span {
+      if is_in_order and start <= part.start < part.end <= reached and every each_piece in pieces {
+        if each_piece.span.meets(part) { is_wanted(each_piece) }
+      } {
+        any run in runs { run.covers(part) }
+      }
+    }
+
     was_in_run = replace(edit is_in_run, is_wanted(piece))
+    spec last_unwanted = if is_in_run { last_unwanted } else { at }
     if not is_in_run { continue }
     if was_in_run { runs[runs.size - 1].end = piece.span.end } else { runs.push(piece.span) }
   }
@@ -227,10 +396,42 @@ pub fn runs_where(pieces: [Piece], is_wanted: fn(Piece) -> Bool) -> List<Span> {
   runs
 }
 
-// The rests are in order of their starts, and a pad may be inside another rest.
+// Whether the rests are on the trail, in order of their starts. A pad may be inside another rest.
+spec fn are_in_order(rests: [Span], length: Int) -> Bool {
+  every i, rest in rests {
+    0 <= rest.start <= rest.end <= length
+      and every earlier in 0..i { rests[earlier].start <= rest.start }
+  }
+}
+
 fn hauls_between(rests: [Span], length: Int) -> List<Span> {
+  proved require are_in_order(rests, length)
+  claim every haul in result {
+    0 <= haul.start < haul.end <= length and every rest in rests { not rest.meets(haul) }
+  }
+
+  claim every part: Span {
+    if 0 <= part.start < part.end <= length and every rest in rests { not rest.meets(part) } {
+      any haul in result { haul.covers(part) }
+    }
+  }
+
   var hauls = List<Span>(), rested_until = 0
-  for rest in rests {
+  for at, rest in rests {
+    invariant rested_until >= 0
+    invariant every i in 0..at { rests[i].end <= rested_until }
+    invariant every haul in hauls {
+      0 <= haul.start < haul.end <= length and every other in rests { not other.meets(haul) }
+    }
+
+    invariant every part: Span {
+      if 0 <= part.start < part.end
+          and part.start < rested_until
+          and every other in rests { not other.meets(part) } {
+        any haul in hauls { haul.covers(part) }
+      }
+    }
+
     if rest.start > rested_until { hauls.push(Span { start: rested_until, end: rest.start }) }
     rested_until = max(rested_until, rest.end)
   }
