@@ -78,14 +78,25 @@ pub fn troubles(survey: Survey, hiker: Hiker) -> List<Trouble> {
 
 // Returns the troubles in one stretch, with those of a kind that touch each other joined.
 pub fn troubles_in(survey: Survey, stretch: Stretch, hiker: Hiker) -> List<Trouble> {
+  // The description says that a stretch suits someone when this is empty.
+  claim (result.size == 0)
+    == ((every piece in stretch.pieces { suits(piece, hiker) })
+      and every haul in survey.hauls { not is_overrun_in(stretch.span, haul, hiker) })
+
   var found = stretch.pieces.flat_map(piece => piece_troubles(piece, hiker))
-  for haul in survey.hauls {
+  for at, haul in survey.hauls {
+    invariant (found.size == 0)
+      == ((every piece in stretch.pieces { suits(piece, hiker) })
+        and every i in 0..at { not is_overrun_in(stretch.span, survey.hauls[i], hiker) })
+
     trouble = haul_trouble(haul, hiker) else continue
     if trouble.span.overlap(stretch.span) is some(span) { found.push(Trouble { ..trouble, span }) }
   }
 
   var joined = List<Trouble>()
-  for trouble in found.sorted_by(each => Int(each.problem)) {
+  for at, trouble in found.sorted_by(each => Int(each.problem)) {
+    invariant (joined.size == 0) == (at == 0)
+
     if joined.last() is some(last)
         and last.problem == trouble.problem
         and last.span.end == trouble.span.start {
@@ -121,6 +132,15 @@ spec fn reached_after(survey: Survey, span: Span, hiker: Hiker) -> Int {
   match hiker.direction {
     :out => span.start
     :back => survey.length - span.end
+  }
+}
+
+// Whether some of this part of the trail is in the haul, and beyond the hiker's range.
+spec fn is_overrun_in(part: Span, haul: Span, hiker: Hiker) -> Bool {
+  (start, end) = (max(part.start, haul.start), min(part.end, haul.end))
+  start < end and match hiker.direction {
+    :out => end - haul.start > hiker.max_haul
+    :back => haul.end - start > hiker.max_haul
   }
 }
 
