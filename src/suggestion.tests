@@ -15,3 +15,13 @@ test "a suggestion replaces one stretch, with pads at its hairpins and benches o
     Waypoint { point: at(1, 1) },
   ]
 }
+
+test "a turn gets a pad from a right angle on, and a leg gets a bench only past the limit" {
+  land = ground(30, 30, (_, row) => 30 * row)
+  trail = through([(5, 5), (5, 20)])
+  (lean, max_tilt) = (each(-1, 0, 1), each(29, 30))
+  route = [at(5, 5), at(15, 5), at(15 + lean, 20), at(5, 20)]
+  waypoints = reroute(land, trail, 0, route, max_tilt).waypoints
+  expect waypoints[1].has_rest_pad == (lean <= 0)
+  expect waypoints[0].is_benched == (max_tilt < 30) and not waypoints[1].is_benched
+}

@@ -198,6 +198,16 @@ pub fn Stretch.is_permitted(self) -> Bool { @pieces.all(piece => piece.is_permit
 // Returns the worst grade and the worst tilt of the natural ground, or none if none of it is
 // mapped.
 pub fn Stretch.worst_slopes(self) -> Slopes? {
+  claim every limit: Slope {
+    (result is some(worst) and worst.grade > limit)
+      == any piece in @pieces { piece.ground is some(slopes) and slopes.grade > limit }
+  }
+
+  claim every limit: Slope {
+    (result is some(worst) and worst.tilt > limit)
+      == any piece in @pieces { piece.ground is some(slopes) and slopes.tilt > limit }
+  }
+
   mapped = @pieces.filter_map(piece => piece.ground)
   Slopes {
     grade: try mapped.map(slopes => slopes.grade).max(),

@@ -36,7 +36,7 @@ pub type Search {
 }
 
 // Whether all of the ground under the line is permitted, mapped and within the grade.
-spec fn keeps_the_rules(land: Terrain, line: Line, grade: Grade) -> Bool {
+pub spec fn keeps_the_rules(land: Terrain, line: Line, grade: Grade) -> Bool {
   every crossing in line.crossings() {
     land.permits(crossing.facet)
       and land.permits(crossing.other_side)
@@ -57,7 +57,7 @@ fn is_open(land: Terrain, facet: Facet, heading: Line, grade: Grade) -> Bool {
   is_gentle(land, facet, heading, grade) and land.permits(facet)
 }
 
-spec fn is_good_route(land: Terrain, route: [Point], ends: Line, grade: Grade) -> Bool {
+pub spec fn is_good_route(land: Terrain, route: [Point], ends: Line, grade: Grade) -> Bool {
   route.size >= 2
     and route[0] == ends.from
     and route[route.size - 1] == ends.to
