@@ -6,7 +6,7 @@ import ./history { History }
 import ./line { Line }
 import ./obstacles { Assessment, assess }
 import ./slope { Grade, steepest_grade }
-import ./suggestion { reroute }
+import ./suggestion { is_sound_suggestion, reroute }
 import ./terrain { Point, Terrain }
 import ./trail { Trail }
 import ./units { Slope, Unit, percent }
@@ -33,7 +33,7 @@ pub type App {
   pub readonly hikers: List<Hiker>,
   // The hiker for whom the line and the profile are colored.
   pub readonly chosen_hiker: Size = 0,
-  // The trail on the screen, and what was last worked out for it by `show`.
+  // The trail on the screen, and its verdicts.
   pub readonly trail: Trail,
   pub readonly assessment: Assessment,
   pub readonly history: History,
@@ -48,6 +48,37 @@ pub type App {
   pub prints_on_exit: Bool = false,
   // Why the trail couldn't be saved, for as long as that's so.
   pub save_error: Text? = none,
+}
+  // The verdicts are never stale.
+  claim identical(@assessment, assess(@land, @trail, @hikers))
+  claim @selected <= @trail.stretch_count()
+  claim @mode.allows(@trail, @history.current, @land, @selected, @grade)
+  // During a drag, a search or a suggestion, only `keep` changes the accepted trail.
+  claim every method except [keep] {
+    (old @mode is :browsing and @mode is :browsing) or @history == old @history
+  }
+
+// Whether `shown` may be on the screen in this mode.
+spec fn Mode.allows(
+  self,
+  shown: Trail,
+  accepted: Trail,
+  land: Terrain,
+  selected: Size,
+  grade: Grade,
+) -> Bool {
+  match self {
+    :browsing => shown == accepted
+    :dragging => shown.waypoints.size == accepted.waypoints.size
+      and every i in 0..shown.waypoints.size {
+        i == selected or shown.waypoints[i] == accepted.waypoints[i]
+      }
+    :searching(search) => shown == accepted
+      and selected < shown.stretch_count()
+      and shown.line(selected) == search.ends
+      and search.grade == grade
+    :suggesting(_) => is_sound_suggestion(land, accepted, shown, selected, grade)
+  }
 }
 
 pub fn App.new(take land: Terrain, take hikers: List<Hiker>, take trail: Trail, unit: Unit) -> App {
@@ -66,40 +97,55 @@ fn strictest(hikers: [Hiker], limit: fn(Hiker) -> Slope) -> Slope {
   hikers.map(limit).min() else panic("there's always a hiker")
 }
 
-fn App.show(edit self, take trail: Trail) {
+fn App.show(edit self, take trail: Trail, take mode: Mode) {
+  proved require mode.allows(trail, @history.current, @land, @selected, @grade)
+
   @assessment = assess(@land, trail, @hikers)
   @trail = trail
+  @mode = mode
   @selected = min(@selected, @trail.stretch_count())
 }
 
 // Accepts the trail that's on the screen.
 pub fn App.keep(edit self) {
+  claim @trail == old @trail and @history.current == @trail
+
   @history.record(@trail)
   @mode = :browsing
 }
 
 // Goes back to the trail that was last accepted.
 pub fn App.discard(edit self) {
-  @show(@history.current)
-  @mode = :browsing
+  claim @trail == old @history.current and @history == old @history
+
+  @show(@history.current, :browsing)
   @select(@selected)
 }
 
+// Every edit, undo and redo goes through here.
+fn App.change_history(edit self, change: fn(edit History)) {
+  require @mode is :browsing
+
+  change(edit @history)
+  @trail = @history.current
+  @assessment = assess(@land, @trail, @hikers)
+  @selected = min(@selected, @trail.stretch_count())
+}
+
 fn App.change_trail(edit self, change: fn(edit Trail)) {
-  var changed = @trail
+  var changed = copy @trail
   change(edit changed)
-  @show(changed)
-  @keep()
+  @change_history((edit history) => history.record(changed))
 }
 
 pub fn App.undo(edit self) {
-  @history.undo()
-  @discard()
+  @change_history((edit history) => history.undo())
+  @select(@selected)
 }
 
 pub fn App.redo(edit self) {
-  @history.redo()
-  @discard()
+  @change_history((edit history) => history.redo())
+  @select(@selected)
 }
 
 // Call this before drawing a map of this size.
@@ -125,7 +171,7 @@ pub fn App.choose_hiker(edit self, index: Size) {
 
 pub fn App.turn_hiker_around(edit self) {
   @hikers[@chosen_hiker].direction = @hiker().direction.opposite()
-  @show(@trail)
+  @assessment = assess(@land, @trail, @hikers)
 }
 
 // The cursor stops at the edge of the grid.
@@ -143,12 +189,14 @@ pub fn App.put_cursor(edit self, point: Point) {
   if @mode is :dragging {
     var draft = @trail
     draft.waypoints[@selected].point = point
-    @show(draft)
+    @show(draft, :dragging)
   }
 }
 
 // Selects a waypoint and moves the cursor to it. The count wraps around at both ends.
 pub fn App.select(edit self, index: Int) {
+  require @mode is :browsing
+
   if @trail.waypoints.is_empty() { return }
   @selected = index.floor_mod(@trail.waypoints.size)
   @cursor = @trail.waypoints[@selected].point
@@ -171,6 +219,8 @@ pub fn App.nearest_waypoint(self) -> Size? {
 }
 
 pub fn App.pick_up(edit self, index: Size) {
+  require @mode is :browsing
+
   @selected = index
   @cursor = @trail.waypoints[index].point
   @mode = :dragging
@@ -205,6 +255,8 @@ pub fn App.toggle_bench(edit self) {
 }
 
 pub fn App.adjust_grade(edit self, change: Int) {
+  require @mode is :browsing
+
   @grade = (@grade + change).clamp(0, steepest_grade)
 }
 
@@ -224,6 +276,8 @@ pub fn App.suggest_for_next_steep(edit self) {
 }
 
 pub fn App.start_search(edit self) {
+  require @mode is :browsing
+
   if @selected_stretch() is some(stretch) and @trail.line(stretch) is some(ends) {
     @select(stretch)
     @mode = :searching(Search.new(@land, ends, @grade))
@@ -243,13 +297,15 @@ pub fn App.continue_search(edit self) {
     :found([_, _]) =>
       @end_search("This stretch is already within {percent(@grade)}, on permitted land.")
     :found(route) => {
-      @show(reroute(@land, @trail, @selected, route, strictest(@hikers, hiker => hiker.max_tilt)))
-      @mode = :suggesting(ends)
+      max_tilt = strictest(@hikers, hiker => hiker.max_tilt)
+      @show(reroute(@land, @trail, @selected, route, max_tilt), :suggesting(ends))
     }
   }
 }
 
 fn App.end_search(edit self, outcome: Str) {
+  require @mode is :searching(_)
+
   @mode = :browsing
   @notice = outcome
 }
