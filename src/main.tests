@@ -110,6 +110,20 @@ test "a waypoint that was never dropped isn't saved" {
   expect main() == 0 and Fs.files["trail.csv"] == "easting,northing\n1,11\n39,9\n"
 }
 
+test "a suggestion is saved only if it's accepted" {
+  run_as_written()
+  is_accepted = each(false, true)
+  rows = List.filled_by(9, row => "{"{row} ".repeat(30)}\n")
+  Fs.files["hill.asc"] =
+    concat(["ncols 30 nrows 9 xllcenter 0 yllcenter 0 cellsize 5\n", rows.join("")])
+  drawn = "easting,northing\n70,5\n70,35\n"
+  Fs.files["trail.csv"] = copy drawn.bytes
+  Stdin.after(1s, "s")
+  Stdin.after(3s, if is_accepted { "\rq" } else { "q" })
+  expect main() == 0 and Stdout.out.contains("bend within 8.0%")
+  expect (Fs.files["trail.csv"] != drawn) == is_accepted
+}
+
 test "a new trail gets a new file" {
   run_as_written()
   _ = Fs.files.swap_remove("trail.csv")

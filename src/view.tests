@@ -8,7 +8,7 @@ import ./terrain { Point, Terrain }
 const up = "\x1b[A"
 const shift_left = "\x1b[1;2D"
 
-type Rig { app: App, session: ui.Session }
+type Rig { app: App, session: ui.Session, map_has_button: Bool = false }
 
 const ana = Hiker { name: "Ana", max_grade: 80, max_tilt: 30, max_haul: 60_000 }
 const ben = Hiker { name: "Ben", max_grade: 250, max_tilt: 250, max_haul: 200_000 }
@@ -163,27 +163,72 @@ test "a bench and a rest pad each clear their own obstacle" {
   expect not rig.press("r").contains("turns back")
 }
 
+// A small hill, with closed land on one side and a gap in the data on the other.
+fn knoll() -> Terrain {
+  fenced(
+    ground(12, 12, (column, row) => if column == 11 { none } else { 150 * max(6 - row, 0) }),
+    (column, _) => column > 0,
+  )
+}
+
+// The map hears of a release that's over it, or that follows a press which it took.
+fn Rig.releases_on_map(edit self, mouse: tui.MouseEvent) -> Bool {
+  is_over = 0 <= mouse.column < @app.viewport.columns and 1 <= mouse.row <= @app.viewport.rows
+  if mouse.act is :press(_) {
+    @map_has_button = is_over and @app.mode is :browsing | :dragging
+  }
+
+  mouse.act is :release(_) and (replace(edit @map_has_button, false) or is_over)
+}
+
+// Sends an event. During a drag, a search or a suggestion, it may change the accepted trail only by
+// accepting what's on the screen.
+fn Rig.send(edit self, event: tui.Event) {
+  (history, shown) = (@app.history, @app.trail)
+  was_browsing = @app.mode is :browsing
+  is_accept_key = event is :key(:enter | :char(' '), _)
+  is_drop = event is :mouse(mouse) and @releases_on_map(mouse)
+  accepts = match @app.mode {
+    :browsing | :searching(_) => false
+    :dragging => is_accept_key or is_drop
+    :suggesting(_) => is_accept_key
+  }
+
+  @session.send_event(event)
+  _ = @screen()
+  if accepts {
+    expect @app.mode is :browsing and @app.history.current == shown
+  } else if not was_browsing or @app.mode is not :browsing {
+    expect @app.history == history
+  }
+}
+
+// Lets a search go on, which never changes the accepted trail.
+fn Rig.wait(edit self) {
+  history = @app.history
+  @session.advance(1ms)
+  _ = @screen()
+  expect @app.history == history
+}
+
 test "whatever is pressed, the screen's verdicts are current and undo gets the first trail back" (
   choices: List<u8>,
   size: (u8, u8),
 ) {
   stops = [(2, 10), (6, 1), (9, 9)]
-  land = fenced(
-    ground(12, 12, (column, row) => if column == 11 { none } else { 150 * max(6 - row, 0) }),
-    (column, _) => column > 0,
-  )
+  land = knoll()
   var rig = Rig.new(land, stops)
   rig.session.resize((size.0 % 50, size.1 % 20))
   steps = choices.first_items(25)
   for choice in steps {
     events = rig.session.active_events().filter(event => event is not :key(:char('q'), _))
-    rig.session.send_event(events[choice % events.size])
-    rig.session.advance(1ms)
-    _ = rig.screen()
+    rig.send(events[choice % events.size])
+    rig.wait()
     expect rig.app.assessment == assess(land, rig.app.trail, rig.app.hikers)
     if rig.app.mode is :browsing { expect rig.app.trail == rig.app.history.current }
   }
 
+  rig.app.discard()
   for _ in steps { rig.app.undo() }
   expect rig.app.trail == through(stops)
 }
@@ -191,8 +236,7 @@ test "whatever is pressed, the screen's verdicts are current and undo gets the f
 // Does something with the mouse over a point of the grid.
 fn Rig.mouse(edit self, act: tui.MouseAction, point: Point) {
   (column, row) = @app.viewport.character_at(point.spot())
-  @session.send_event(:mouse(tui.MouseEvent { act, column, row: row + 1, mods: :plain }))
-  _ = @screen()
+  @send(:mouse(tui.MouseEvent { act, column, row: row + 1, mods: :plain }))
 }
 
 test "the mouse drags a waypoint, and a click alone moves none" {
@@ -237,6 +281,67 @@ test "switchbacks are suggested for the steep stretch, and change the trail only
   expect rig.press("\rs").contains("No stretch is steeper than 8.0%.")
   expect rig.app.history.current == suggested
   expect not rig.press("u").contains("No stretch") and rig.app.trail == through(stops)
+}
+
+type Draft = drag | search | suggestion
+
+fn Rig.in_the_middle_of(draft: Draft) -> Rig {
+  // The pad gives undo something to take back.
+  var rig = Rig.new(knoll(), [(2, 10), (6, 1), (9, 9)])
+  rig.press("r")
+  match draft {
+    :drag => expect rig.press(" L").contains("Space drop")
+    :search => expect rig.press("z").contains("Searching")
+    :suggestion => expect rig.search("z").contains("Suggested")
+  }
+
+  rig
+}
+
+// Every key but q, whether or not the screen is listening for it.
+fn all_keys() -> List<tui.Event> {
+  named: List<tui.Key> = [:enter, :escape, :tab, :delete, :left, :right, :up, :down]
+  typed = List.filled_by(95, index => tui.Key.char(Char(u8(32 + index))))
+  (named + typed).filter(key => key is not :char('q')).map(key => tui.Event.key(key, :plain))
+}
+
+const mouse_actions: List<tui.MouseAction> = [
+  :press(:left),
+  :drag(:left),
+  :release(:left),
+  :scroll_up,
+]
+
+test "no key or click changes the accepted trail during a draft, unless it accepts that" {
+  draft = each(Draft.all)
+  for event in all_keys() {
+    var rig = Rig.in_the_middle_of(draft)
+    rig.send(event)
+    rig.wait()
+  }
+
+  for act in mouse_actions {
+    var rig = Rig.in_the_middle_of(draft)
+    rig.mouse(act, at(6, 1))
+    rig.wait()
+  }
+}
+
+type Input = key(u8) | mouse(act: u8, column: u8, row: u8) | wait
+
+test "nor does any run of keys, clicks and waits" (draft: Draft, inputs: List<Input>) {
+  var rig = Rig.in_the_middle_of(draft)
+  for input in inputs.first_items(25) {
+    match input {
+      :key(choice) => {
+        events = rig.session.active_events().filter(event => event is not :key(:char('q'), _))
+        rig.send(events[choice % events.size])
+      }
+      :mouse(act, column, row) =>
+        rig.mouse(mouse_actions[act % mouse_actions.size], at(column % 12, row % 12))
+      :wait => rig.wait()
+    }
+  }
 }
 
 test "the grade of the switchbacks can be chosen" {
