@@ -43,8 +43,8 @@ pub fn bad_file(path: Path, reason: Str) -> BadFile {
   BadFile { message: "{path.display()}: {reason}" }
 }
 
-// The file that the trail is kept in, and the trail that it's known to hold.
-pub type TrailFile { path: Path, saved: Trail }
+// The file that the trail is kept in, and the trail that it's known to hold, if any.
+pub type TrailFile { path: Path, saved: Trail? }
 
 pub fn TrailFile.new(take path: Path, take saved: Trail) -> TrailFile { TrailFile { path, saved } }
 
@@ -53,6 +53,9 @@ pub fn TrailFile.holds(self, trail: Trail) -> Bool { @saved == trail }
 // A trail that hasn't changed isn't written, so that looking at a file leaves it as it was.
 pub fn TrailFile.save(edit self, trail: Trail, land: Terrain) {
   if @holds(trail) { return }
+
+  // A save that fails may still have replaced the file.
+  @saved = none
   io.save(@path, trail.to_csv(land))
   @saved = trail
 }

@@ -35,8 +35,7 @@ const save_interval = 250ms
 
 // After a failure the user can keep working, and the save is tried again.
 fn autosave(edit app: App, edit file: TrailFile) {
-  is_due = not file.holds(app.history.current) or app.save_error is not none
-  if is_due and ui.every("save", save_interval) {
+  if not file.holds(app.history.current) and ui.every("save", save_interval) {
     app.save_error = none
     file.save(app.history.current, app.land) catch e { app.save_error = e.unquoted() }
   }

@@ -140,6 +140,17 @@ test "a trail that can't be saved is reported, and printed at the end" {
   expect Stdout.out.contains("NOT SAVED") and Stdout.out.contains(with_pad)
 }
 
+test "a save that failed is still owed after an undo" {
+  run_as_written()
+  Fs.free_bytes = 0
+  Stdin.after(1s, "r")
+  Stdin.after(2s, "u")
+  Stdin.after(3s, "q")
+
+  // It can't tell what a failed save left in the file, so an undo doesn't end the trouble.
+  expect main() == 1 and Stdout.out.contains(trail_csv)
+}
+
 test "p and p again leave the description on the terminal" {
   run_as_written()
   Stdin.after(1s, "pp")
