@@ -1,4 +1,5 @@
-import ./samples { at, ground, through }
+import ./raster { Layout, Raster }
+import ./samples { at, grid_of, ground, through }
 
 fn Trail.benches(self) -> List<Bool> {
   @waypoints[..@stretch_count()].map(waypoint => waypoint.is_benched)
@@ -19,6 +20,25 @@ test "a saved trail reads back the same" (stops: List<(u8, u8, Bool, Bool)>) {
   })
 
   expect Trail.from_csv(Trail { waypoints }.to_csv(land), land) == Trail { waypoints }
+}
+
+test "it reads back the same on a survey's grid, whose coordinates aren't round" (
+  west: i32,
+  south: i32,
+  cell: u16,
+  stop: (u8, u8),
+) {
+  layout = Layout {
+    columns: 40,
+    rows: 30,
+    west: F64(west) / 97.0,
+    south: F64(south) / 97.0,
+    cell_size: 0.1 + F64(cell) / 997.0,
+  }
+
+  land = Terrain.new(Raster { ..grid_of(40, 30, (_, _) => 0.0), layout }, :meters)
+  trail = through([(0, 0), (stop.0 % 40, stop.1 % 30), (39, 29)])
+  expect Trail.from_csv(trail.to_csv(land), land) == trail
 }
 
 test "a file needs only coordinates, and they have to be on the grid" {
