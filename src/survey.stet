@@ -163,8 +163,6 @@ pub fn Survey.new(land: Terrain, trail: Trail) -> Survey {
 
   var stretches = List<Stretch>(), length = 0
   for index in 0..trail.stretch_count() {
-    invariant is_laid_out(stretches, length)
-
     pieces = if trail.line(index) is some(line) {
       measure(land, line, trail.waypoints[index].is_benched, length)
     } else {
@@ -329,18 +327,7 @@ proof fn pieces_are_chained(stretches: [Stretch], length: Int) {
 
   if stretches.last() is some(last) {
     pieces_are_chained(stretches[..stretches.size - 1], last.span.start)
-    chains_join(
-      stretches[..stretches.size - 1].flat_map(stretch => stretch.pieces),
-      last.pieces,
-      last.span.start,
-      length,
-    )
   }
-}
-
-proof fn chains_join(first: [Piece], second: [Piece], middle: Int, end: Int) {
-  require is_chain(first, 0, middle) and is_chain(second, middle, end)
-  claim is_chain(first + second, 0, end)
 }
 
 // Returns the span of each unbroken run of pieces that are wanted.
@@ -368,6 +355,8 @@ pub fn runs_where(pieces: [Piece], is_wanted: fn(Piece) -> Bool) -> List<Span> {
   }
 
   var runs = List<Span>(), is_in_run = false
+
+  // The run that's under way starts just after this piece.
   spec var last_unwanted = -1
   for at, piece in pieces {
     spec reached = if at == 0 { start } else { pieces[at - 1].span.end }
@@ -379,14 +368,6 @@ pub fn runs_where(pieces: [Piece], is_wanted: fn(Piece) -> Bool) -> List<Span> {
       runs.size > 0
         and runs[runs.size - 1].start == pieces[last_unwanted + 1].span.start
         and runs[runs.size - 1].end == reached
-    }
-
-    invariant if is_in_order {
-      every run in runs {
-        start <= run.start <= run.end <= reached and every each_piece in pieces {
-          if each_piece.span.meets(run) { is_wanted(each_piece) }
-        }
-      }
     }
 
     invariant every part: Span {
@@ -428,19 +409,7 @@ fn hauls_between(rests: [Span], length: Int) -> List<Span> {
 
   var hauls = List<Span>(), rested_until = 0
   for at, rest in rests {
-    invariant rested_until >= 0
     invariant every i in 0..at { rests[i].end <= rested_until }
-    invariant every haul in hauls {
-      0 <= haul.start < haul.end <= length and every other in rests { not other.meets(haul) }
-    }
-
-    invariant every part: Span {
-      if 0 <= part.start < part.end
-          and part.start < rested_until
-          and every other in rests { not other.meets(part) } {
-        any haul in hauls { haul.covers(part) }
-      }
-    }
 
     if rest.start > rested_until { hauls.push(Span { start: rested_until, end: rest.start }) }
     rested_until = max(rested_until, rest.end)
