@@ -47,11 +47,21 @@ pub spec fn Line.passes_over(self, crossing: Crossing) -> Bool {
     and @is_on(crossing.other_side, crossing.end)
 }
 
+// Whether no other facet is under the crossing, so that one along an edge has both of its sides.
+pub spec fn Line.misses_no_facet(self, crossing: Crossing) -> Bool {
+  every facet: Facet {
+    if @is_on(facet, crossing.start) and @is_on(facet, crossing.end) {
+      facet == crossing.facet or facet == crossing.other_side
+    }
+  }
+}
+
 pub fn Line.crossings(self) -> List<Crossing> {
   // The crossings run from one end to the other with no gap, and each names the ground under it.
   claim result.size > 0 and result[0].start == 0 and result[result.size - 1].end == @last_position()
   claim every i in 1..result.size { result[i].start == result[i - 1].end }
   claim every crossing in result { crossing.start < crossing.end and @passes_over(crossing) }
+  claim every crossing in result { @misses_no_facet(crossing) }
 
   var found = List<Crossing>(), position = 0
   while position < @last_position() {
@@ -66,7 +76,7 @@ pub fn Line.crossings(self) -> List<Crossing> {
 fn Line.crossing_from(self, start: Int) -> Crossing {
   require 0 <= start < @last_position()
   claim result.start == start and start < result.end <= @last_position()
-  claim @passes_over(result)
+  claim @passes_over(result) and @misses_no_facet(result)
 
   (east, south, last) = (@east(), @south(), @last_position())
   column = band_at(@from.column, east, bands(south) * bands(east + south), start, last)
@@ -80,6 +90,13 @@ fn Line.crossing_from(self, start: Int) -> Crossing {
   proof on_facet(self, column.low, row.low, diagonal.low, end)
   proof on_facet(self, column.high, row.high, diagonal.high, start)
   proof on_facet(self, column.high, row.high, diagonal.high, end)
+  prove every other: Facet {
+    if @is_on(other, start) and @is_on(other, end) { other == facet or other == other_side }
+  } by {
+    in_bands(self, other, start)
+    in_bands(self, other, end)
+  }
+
   Crossing { start, end, facet, other_side }
 }
 
@@ -99,6 +116,17 @@ fn band_at(first: Int, change: Int, width: Int, position: Int, last: Int) -> Ban
     is_in_band(result.low, first, change, later, last)
       and is_in_band(result.high, first, change, later, last)
   }
+
+  claim every number: Int {
+    every later in position + 1..=result.end {
+      if is_in_band(number, first, change, position, last)
+          and is_in_band(number, first, change, later, last) {
+        number == result.low or number == result.high
+      }
+    }
+  }
+
+  claim result.high == result.low + if change == 0 { 1 } else { 0 }
 
   if change == 0 { return Band { low: first - 1, high: first, end: last } }
   crossed = position / width
@@ -122,4 +150,18 @@ proof fn on_facet(line: Line, column: Int, row: Int, diagonal: Int, position: In
     line.last_position(),
   )
   claim line.is_on(Facet { column, row, is_southeast: diagonal > column + row }, position)
+}
+
+// And a facet lies in those three bands.
+proof fn in_bands(line: Line, facet: Facet, position: Int) {
+  require line.is_on(facet, position)
+  claim is_in_band(facet.column, line.from.column, line.east(), position, line.last_position())
+  claim is_in_band(facet.row, line.from.row, line.south(), position, line.last_position())
+  claim is_in_band(
+    facet.column + facet.row + if facet.is_southeast { 1 } else { 0 },
+    line.from.column + line.from.row,
+    line.east() + line.south(),
+    position,
+    line.last_position(),
+  )
 }
