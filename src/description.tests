@@ -54,6 +54,25 @@ test "the description gives each hiker's first obstacle, and then each stretch" 
     """
 }
 
+test "the printed reason, mark and place are the obstacle's, wherever the waypoints are" {
+  // Column 4 spoils the ground from 3 m to 5 m along row 1.
+  (beside, middle, reason) = each(
+    (some(90), some(90), "too steep (9.0%)"),
+    (some(40), some(0), "too tilted (4.0%)"),
+    (none, none, "no height data"),
+  )
+  land =
+    ground(10, 3, (column, row) => if column != 4 { 0 } else if row != 1 { beside } else { middle })
+  stop = (each(0..10), 1)
+  trail = through([(0, 1), stop, stop, (9, 1)])
+  hiker = Hiker { ..ana, direction: each(:out, :back) }
+  (distance, mark) = if hiker.direction is :out { (3, 3) } else { (4, 5) }
+  expect describe(land, trail, [hiker], :meters)[7..9] == [
+    "  Turns back after {distance}.0 m: {reason}.",
+    "  That's at the {mark}.0 m mark, E 100{mark}.0 N 2001.0.",
+  ]
+}
+
 test "it says what isn't known" {
   holed = ground(5, 3, (column, _) => if column > 1 { none } else { 0 })
   text = describe(holed, through([(0, 1), (3, 1), (3, 1), (4, 1)]), [ana], :feet).join("\n")
