@@ -9,6 +9,8 @@ pub data Line { from: Point, to: Point } where from != to
 pub data Crossing { start: Int, end: Int, facet: Facet, other_side: Facet }
 
 pub fn Line.between(from: Point, to: Point) -> Line? {
+  claim if result is some(line) { line.from == from and line.to == to } else { from == to }
+
   if from == to { none } else { Line { from, to } }
 }
 

@@ -20,11 +20,18 @@ pub type TrailError { pub message: Text }
 // The file has map coordinates, so that it still fits a grid that's been cropped or resampled.
 data Row is csv.Csv { easting: F64, northing: F64, rest_pad: Bool = false, benched: Bool = false }
 
-pub fn Trail.stretch_count(self) -> Size { max(@waypoints.size - 1, 0) }
+pub fn Trail.stretch_count(self) -> Size {
+  claim @waypoints.size == result + 1 or (@waypoints.size == 0 and result == 0)
+
+  max(@waypoints.size - 1, 0)
+}
 
 // This is none if both ends of the stretch are at the same point.
 pub fn Trail.line(self, stretch: Size) -> Line? {
   require stretch < @stretch_count()
+  spec from = @waypoints[stretch].point
+  spec to = @waypoints[stretch + 1].point
+  claim if result is some(line) { line.from == from and line.to == to } else { from == to }
 
   Line.between(@waypoints[stretch].point, @waypoints[stretch + 1].point)
 }
