@@ -20,6 +20,7 @@
 - A triangle is permitted only if all three of its corners are. Closed land is marked and reported, but isn't a hiker's obstacle.
 - Only straight stretches are judged. Turning at a waypoint isn't.
 - Distances are along the ground. Both ends of the trail count as rests.
+- Where obstacles start at one place, the report names steepness before tilt, and either before a missing rest.
 - Whether a stretch suits someone counts all of the trail since their last rest, and is given even past their first obstacle.
 - The switchbacks' grade starts at the strictest hiker's limit, and can be 0% to 100%.
 - A suggestion benches each leg that's too tilted for anyone, and has a rest pad at each turn of 90° or more. It doesn't add pads for anyone's range, or avoid crossing the rest of the trail.

@@ -60,6 +60,13 @@ test "range runs out a set distance after the last rest, in the direction of tra
   expect stop_on_ramp(steps, Hiker { ..ana, max_haul: 3002 }) is none
 }
 
+test "at one place, steepness is named before tilt, and either before a missing rest" {
+  trail = through([(0, 1), (3, 1)])
+  tired = Hiker { ..ana, max_haul: 0, direction: each(:out, :back) }
+  expect stop(ground(4, 3, (column, row) => 90 * (column + row)), trail, tired) == (:steep, 0)
+  expect stop(ground(4, 3, (_, row) => 90 * row), trail, tired) == (:tilted, 0)
+}
+
 test "a bench takes away the tilt, but not the grade" {
   hill = ground(9, 9, (column, _) => 300 * column)
   var across = through([(1, 1), (1, 7)]), up = through([(1, 1), (7, 1)])

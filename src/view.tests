@@ -344,6 +344,13 @@ test "nor does any run of keys, clicks and waits" (draft: Draft, inputs: List<In
   }
 }
 
+test "a suggestion is benched for the strictest hiker, wherever they're listed" {
+  var rig =
+    Rig.new(hill(), [(50, 28), (50, 10)], if each(false, true) { [ana, ben] } else { [ben, ana] })
+  expect rig.search("z").contains("Suggested")
+  expect rig.app.trail.waypoints[..rig.app.trail.stretch_count()].all(each => each.is_benched)
+}
+
 test "the grade of the switchbacks can be chosen" {
   var rig = Rig.new(hill(), [(50, 35), (50, 10)])
   expect rig.search("[[[[[[[]z").contains("within 5.0%")
