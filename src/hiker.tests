@@ -29,3 +29,8 @@ test "a mistake is refused, with whose it is" {
 test "a name can't send commands to the terminal" {
   expect parse("{header}A\x1b[2J,8,3,60m,\n")[0].name == "A\u{fffd}[2J"
 }
+
+test "someone who's listed as going back isn't sent out because the heading has a capital" {
+  expect refusal("name,steepness,tilt,rest_every,Direction\nDev,10,5,90 m,back\n")
+    == `it has a column "Direction", but none named direction. Rename it, or add one`
+}
