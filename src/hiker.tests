@@ -34,3 +34,24 @@ test "someone who's listed as going back isn't sent out because the heading has 
   expect refusal("name,steepness,tilt,rest_every,Direction\nDev,10,5,90 m,back\n")
     == `it has a column "Direction", but none named direction. Rename it, or add one`
 }
+
+test "whatever a column is called, the directions in it are followed or the file is refused" (
+  heading: Text,
+  position: u8,
+  directions: List<Direction>,
+) {
+  var writer = csv.Writer.for_programs(',', line_ending: :lf)
+  for index, cell in [heading] + directions.map(direction => "{direction.name}") {
+    var row: List<Text> = if index == 0 {
+      ["name", "steepness", "tilt", "rest_every"]
+    } else {
+      ["Ana", "8", "3", "60m"]
+    }
+
+    row.insert(position % 5, cell)
+    writer.write_row(row)
+  }
+
+  hikers = parse(writer.take_text()) catch _ { return }
+  expect hikers.map(hiker => hiker.direction) == directions
+}
