@@ -1,6 +1,7 @@
 // The members' own limits, and the CSV file that they're read from.
 import csv
 import printf
+import ./headings { Headings }
 import ./units { Slope, parse_length, parse_percent }
 
 // `out` goes from the first waypoint to the last.
@@ -20,6 +21,8 @@ pub type HikerError { pub message: Text }
 
 data Row is csv.Csv { name: Text, steepness: Text, tilt: Text, rest_every: Text, direction: Text? }
 
+const required_columns: List<Text> = ["name", "steepness", "tilt", "rest_every"]
+
 pub fn Direction.opposite(self) -> Direction {
   if self is :out { :back } else { :out }
 }
@@ -29,6 +32,15 @@ pub fn parse(text: Str) -> List<Hiker> {
   options = csv.RecordOptions { allow_missing: ["direction"], trim_cells: true }
   rows = csv.decode<Row>(text, ',', options) catch e { fail HikerError { message: "{e}" } }
   if rows.is_empty() { fail HikerError { message: "it lists no hikers" } }
+
+  // Any other column could be the directions, under a heading that's spelled differently.
+  headings = Headings.read(text) catch e { fail HikerError { message: "{e}" } }
+  if not headings.has("direction") and headings.other_than(required_columns) is some(other) {
+    fail HikerError {
+      message: "it has a column \"{other}\", but none named direction. Rename it, or add one",
+    }
+  }
+
   rows.map(row => row.to_hiker())
 }
 

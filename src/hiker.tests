@@ -36,10 +36,11 @@ test "someone who's listed as going back isn't sent out because the heading has 
 }
 
 test "whatever a column is called, the directions in it are followed or the file is refused" (
-  heading: Text,
+  other_heading: Text?,
   position: u8,
   directions: List<Direction>,
 ) {
+  heading = other_heading else "direction"
   var writer = csv.Writer.for_programs(',', line_ending: :lf)
   for index, cell in [heading] + directions.map(direction => "{direction.name}") {
     var row: List<Text> = if index == 0 {
@@ -52,6 +53,18 @@ test "whatever a column is called, the directions in it are followed or the file
     writer.write_row(row)
   }
 
-  hikers = parse(writer.take_text()) catch _ { return }
+  hikers = parse(writer.take_text()) catch _ {
+    expect heading != "direction" or directions.is_empty()
+    return
+  }
+
   expect hikers.map(hiker => hiker.direction) == directions
+}
+
+test "the group's own columns can stand beside direction, and empty ones anywhere" {
+  text = each(
+    "name,steepness,tilt,rest_every,chair, direction\nAna,8,3,60m,manual,\n",
+    "name,steepness,tilt,rest_every,notes,,\nAna,8,3,60m,,,\n",
+  )
+  expect parse(text) == [Hiker { name: "Ana", max_grade: 80, max_tilt: 30, max_haul: 60_000 }]
 }
