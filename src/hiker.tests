@@ -68,3 +68,8 @@ test "the group's own columns can stand beside direction, and empty ones anywher
   )
   expect parse(text) == [Hiker { name: "Ana", max_grade: 80, max_tilt: 30, max_haul: 60_000 }]
 }
+
+test "a row that was cleared in a spreadsheet isn't a hiker" {
+  expect parse("{header}Ana,8,3,60m,\n,,,,\nBen,9,3,60m,\n,,,,\n").map(hiker => hiker.name)
+    == ["Ana", "Ben"]
+}
