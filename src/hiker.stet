@@ -30,7 +30,15 @@ pub fn Direction.opposite(self) -> Direction {
 // Returns at least one hiker.
 pub fn parse(text: Str) -> List<Hiker> {
   options = csv.RecordOptions { allow_missing: ["direction"], trim_cells: true }
-  rows = csv.decode<Row>(text, ',', options) catch e { fail HikerError { message: "{e}" } }
+  rows = csv.decode_with<Row>(
+    text,
+    csv.Options {},
+    skip_empty_rows: true,
+    records: options,
+  ) catch e {
+    fail HikerError { message: "{e}" }
+  }
+
   if rows.is_empty() { fail HikerError { message: "it lists no hikers" } }
 
   // Any other column could be the directions, under a heading that's spelled differently.
