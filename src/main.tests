@@ -157,3 +157,12 @@ test "p and p again leave the description on the terminal" {
   expect main() == 0
   expect Stdout.out.ends_with("\n\nWaypoint 2: E 40.0 N 10.0, height 1.0 m\n")
 }
+
+test "nobody gets through a gap whose mark the header doesn't declare" {
+  (declared, mark, flags) =
+    each(("", "-32768", "--grid-feet"), ("NODATA_value 0", "-9999", "--feet"))
+  Fs.files["hill.asc"] = concat([header, declared, " {mark}".repeat(18)])
+  Env.arguments.extend(["--print", flags])
+  expect main() == 1 and not Stdout.out.contains("Gets through")
+  expect Log.lines.any(line => line.contains("set NODATA_value"))
+}
