@@ -49,3 +49,19 @@ test "the first row is the northernmost" {
   expect land.point_at(1001.4, 2001.6) == at(1, 0)
   expect land.point_at(999.4, 2000.0) is none and land.point_at(1000.0, 2002.6) is none
 }
+
+test "a value is a height exactly when there's ground that high, in either unit" (
+  drawn: i16,
+  unit: Unit,
+) {
+  // The Dead Sea's shore is at -440 m and Everest is at 8,849 m.
+  for value in [Int(drawn), -32_768, -9999, -501, -500, 9000, 9001, 32_767, 65_535] {
+    meters = F64(value) * if unit is :feet { 0.3048 } else { 1.0 }
+    grid = grid_of(2, 2, (_, _) => F64(value))
+    if -500.0 <= meters <= 9000.0 {
+      expect Terrain.new(grid, unit).height(0, 0) is not none
+    } else {
+      expect Terrain.new(grid, unit) fails GridError { .. }
+    }
+  }
+}
