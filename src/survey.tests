@@ -19,8 +19,8 @@ test "many small pieces don't drift, and the longest stretch can be measured" {
   long = through([(0, 1), (32_767, 1)])
   gentle = ground(32_768, 3, (column, _) => 25 * column)
   expect Survey.new(gentle, long).length == 32_777_238  // 32,767 times 1000.31245 mm
-  cliffs = ground(32_768, 3, (column, _) => if column % 2 == 0 { -20_000_000 } else { 20_000_000 })
-  expect Survey.new(cliffs, long).length == 1_310_680_000_410
+  cliffs = ground(32_768, 3, (column, _) => if column % 2 == 0 { -500_000 } else { 9_000_000 })
+  expect Survey.new(cliffs, long).length == 311_286_501_725  // 32,767 times 9,500,000.05263 mm
 }
 
 test "a trail with no length has nothing to measure" {

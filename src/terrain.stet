@@ -6,9 +6,9 @@
 import ./raster { GridError, Layout, Raster, Side, max_side }
 import ./units { Unit }
 
-// These are in millimeters. No ground is 20 km from sea level, so such a value is a mark for
-// missing data that the header didn't declare. A grid in degrees has cells far below 10 cm.
-pub type Height = i32 where -20_000_000 <= it <= 20_000_000
+// These are in millimeters. All dry land is in this range of heights, so any other value is a mark
+// for missing data that the header didn't declare. A grid in degrees has cells far below 10 cm.
+pub type Height = i32 where -500_000 <= it <= 9_000_000
 pub type CellSize = Int where 100 <= it <= 1_000_000
 
 pub type Coordinate = Int where 0 <= it < max_side
@@ -23,7 +23,7 @@ pub data Spot { x: F64, y: F64 }
 pub data Facet { column: Int, row: Int, is_southeast: Bool }
 
 // How far a facet rises across one cell, in millimeters.
-pub type Rise = Int where -40_000_000 <= it <= 40_000_000
+pub type Rise = Int where -9_500_000 <= it <= 9_500_000
 pub data Gradient { east: Rise, south: Rise }
 
 pub type Terrain {
@@ -88,7 +88,9 @@ pub fn Terrain.new(grid: Raster, unit: Unit) -> Terrain {
 
 fn to_height(number: F64, unit: Unit) -> Height {
   if unit.to_millimeters(number) is some(mm) and Height.of(mm) is some(height) { return height }
-  fail GridError { message: "{number} isn't a height. If it marks a gap, set NODATA_value to it" }
+  fail GridError {
+    message: "no ground is at {number} {unit.symbol}. If that marks a gap, set NODATA_value to it",
+  }
 }
 
 // Permits only the cells that have a 1 in `land`.
