@@ -166,3 +166,14 @@ test "nobody gets through a gap whose mark the header doesn't declare" {
   expect main() == 1 and not Stdout.out.contains("Gets through")
   expect Log.lines.any(line => line.contains("set NODATA_value"))
 }
+
+test "the notes in a trail file aren't erased by an edit" {
+  run_as_written()
+  noted = "easting,northing,notes\n0,10,gate by the barn\n40,10,\n"
+  Fs.files["trail.csv"] = copy noted.bytes
+  Stdin.after(1s, "r")
+  Stdin.after(2s, "uq")
+  code = main()
+  expect Fs.files["trail.csv"] == noted
+  expect code == 1 and Log.lines.any(line => line.contains("saving would erase its column"))
+}
