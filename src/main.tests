@@ -177,3 +177,22 @@ test "the notes in a trail file aren't erased by an edit" {
   expect Fs.files["trail.csv"] == noted
   expect code == 1 and Log.lines.any(line => line.contains("saving would erase its column"))
 }
+
+test "whatever other column a trail file has, it can be printed, and an edit loses nothing in it" (
+  letters: List<u8>,
+  position: u8,
+  is_first_noted: Bool,
+) {
+  run_as_written()
+  heading = letters.map(letter => "{Char('A' + letter % 26)}").join("")
+  var rows: List<List<Text>> = [["easting", "northing"], ["0", "10"], ["40", "10"]]
+  cells: List<Text> = if is_first_noted { [heading, "ford", ""] } else { [heading, "", "ford"] }
+  for index, cell in cells { rows[index].insert(position % 3, cell) }
+  Fs.files["trail.csv"] = copy rows.map(each => each.join(",")).join("\n").bytes
+  Stdin.after(1s, "rq")
+  _ = main()
+  expect Fs.files["trail.csv"].contains("ford")
+
+  Env.arguments.push("--print")
+  expect main() == 0 and Stdout.out.contains("40.0 m in 1 stretch")
+}
