@@ -3,7 +3,7 @@ import io
 import ./hiker { Hiker }
 import ./raster
 import ./terrain { Terrain }
-import ./trail { Trail }
+import ./trail { Trail, require_no_other_columns }
 import ./units { Unit }
 
 pub type BadFile { pub message: Text }
@@ -25,13 +25,8 @@ pub fn load_hikers(path: Path) -> List<Hiker> {
   hiker.parse(text) catch e { fail bad_file(path, e.message) }
 }
 
-// This is none if there's no such file.
-pub fn load_trail(path: Path, land: Terrain) -> Trail? {
-  text = io.read_text(path) catch e {
-    if e.reason is :missing { return none }
-    fail BadFile { message: e.unquoted() }
-  }
-
+pub fn load_trail(path: Path, land: Terrain) -> Trail {
+  text = read(path)
   Trail.from_csv(text, land) catch e { fail bad_file(path, e.message) }
 }
 
@@ -39,14 +34,24 @@ fn read(path: Path) -> Text {
   io.read_text(path) catch e { fail BadFile { message: e.unquoted() } }
 }
 
-pub fn bad_file(path: Path, reason: Str) -> BadFile {
+fn bad_file(path: Path, reason: Str) -> BadFile {
   BadFile { message: "{path.display()}: {reason}" }
 }
 
 // The file that the trail is kept in, and the trail that it's known to hold, if any.
 pub type TrailFile { path: Path, saved: Trail? }
 
-pub fn TrailFile.new(take path: Path, take saved: Trail) -> TrailFile { TrailFile { path, saved } }
+// Loads a trail that's to be edited. It starts empty if there's no such file.
+pub fn TrailFile.open(take path: Path, land: Terrain) -> (TrailFile, Trail) {
+  text = io.read_text(path) catch e {
+    if e.reason is :missing { return (TrailFile { path, saved: Trail {} }, Trail {}) }
+    fail BadFile { message: e.unquoted() }
+  }
+
+  trail = Trail.from_csv(text, land) catch e { fail bad_file(path, e.message) }
+  require_no_other_columns(text) catch e { fail bad_file(path, e.message) }
+  (TrailFile { path, saved: trail }, trail)
+}
 
 pub fn TrailFile.holds(self, trail: Trail) -> Bool { @saved == trail }
 

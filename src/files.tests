@@ -7,7 +7,7 @@ test "after a save that failed, the next one that succeeds leaves its own trail 
   land = ground(4, 4, (_, _) => 0)
   (first, second) = (through([(0, 0), (3, 3)]), through([(0, 0), (1, 2), (3, 3)]))
   Fs.files["trail.csv"] = copy first.to_csv(land).bytes
-  var file = TrailFile.new("trail.csv", first)
+  var file = TrailFile.open("trail.csv", land).0
   simulate(() => file.save(second, land) catch _ {})
 
   // The user undoes the change.

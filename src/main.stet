@@ -10,7 +10,6 @@ import extra/term_ui as ui
 import ./app { App }
 import ./description { describe }
 import ./files { TrailFile }
-import ./trail { Trail }
 import ./units { Unit }
 import ./view
 
@@ -56,8 +55,7 @@ fn run_on_screen(edit app: App, edit file: TrailFile) -> ui.Ending {
   ending
 }
 
-fn sketch(edit app: App, path: Path) -> u8 {
-  var file = TrailFile.new(path, app.trail)
+fn sketch(edit app: App, edit file: TrailFile) -> u8 {
   status: u8 = exit_code(run_on_screen(edit app, edit file)) catch e {
     io.report(1, "trailgrade: can't use the terminal: {e}")
   }
@@ -86,15 +84,15 @@ fn run(options: Options) -> u8 {
   land =
     files.load_terrain(options.heights.path(), options.land?.path(), feet_if(options.grid_feet))
   hikers = files.load_hikers(options.hikers.path())
-  saved = files.load_trail(options.trail.path(), land)
   if options.print {
-    trail = saved else fail files.bad_file(options.trail.path(), "no such file or folder")
+    trail = files.load_trail(options.trail.path(), land)
     print_lines(describe(land, trail, hikers, feet_if(options.feet)))
     return 0
   }
 
-  var app = App.new(land, hikers, saved else Trail {}, feet_if(options.feet))
-  sketch(edit app, options.trail.path())
+  var (file, trail) = TrailFile.open(options.trail.path(), land)
+  var app = App.new(land, hikers, trail, feet_if(options.feet))
+  sketch(edit app, edit file)
 }
 
 fn main() -> u8 {

@@ -1,6 +1,7 @@
 // The trail that the user draws, and the CSV file that it's saved in. Stretch n is the straight
 // line from waypoint n to the next.
 import csv
+import ./headings { Headings }
 import ./line { Line }
 import ./terrain { Point, Terrain }
 
@@ -19,6 +20,8 @@ pub type TrailError { pub message: Text }
 
 // The file has map coordinates, so that it still fits a grid that's been cropped or resampled.
 data Row is csv.Csv { easting: F64, northing: F64, rest_pad: Bool = false, benched: Bool = false }
+
+const columns: List<Text> = ["easting", "northing", "rest_pad", "benched"]
 
 pub fn Trail.stretch_count(self) -> Size {
   claim @waypoints.size == result + 1 or (@waypoints.size == 0 and result == 0)
@@ -73,4 +76,14 @@ pub fn Trail.from_csv(text: Str, land: Terrain) -> Trail {
   }
 
   Trail { waypoints }
+}
+
+// Fails if the file has something in a column that `to_csv` wouldn't write back.
+pub fn require_no_other_columns(text: Str) {
+  headings = Headings.read(text) catch e { fail TrailError { message: "{e}" } }
+  if headings.other_than(columns) is some(other) {
+    fail TrailError {
+      message: "saving would erase its column \"{other}\". Edit a copy with only {columns.join(", ")}",
+    }
+  }
 }
