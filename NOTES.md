@@ -26,7 +26,7 @@
 - A suggestion benches each leg that's too tilted for anyone, and has a rest pad at each turn of 90° or more. It doesn't add pads for anyone's range, or avoid crossing the rest of the trail.
 - The search tries 96 headings and prefers few hairpins, so it can miss a very narrow way. It has no time limit, and Escape stops it.
 - A waypoint that's still being dragged, a suggestion that isn't accepted, a reversed direction and the chosen grade aren't saved.
-- The trail file is rewritten whole, a quarter of a second after a change and at exit. If two copies of the program edit one file, the last to save wins. A save that fails is tried again, even if the change is undone. If it can't be saved at exit, it's printed.
+- The trail file is rewritten whole, a quarter of a second after a change and at exit. If anything else has changed the file meanwhile, the save fails, until that file is moved away. A save that fails is tried again, even if the change is undone. If it can't be saved at exit, it's printed.
 - A grid is refused if it has a height below -500 m or above 9,000 m, which is taken for an undeclared mark for a gap. A mark that could be a height, such as 0, has to be declared as NODATA_value.
 - A grid has 2 to 32,768 cells on a side and at most 2^29 in all, and its cells are 10 cm to 1 km wide.
 - The exit code is 1 for a bad file or a failed save, 2 for a bad command line and 130 after Ctrl-C.

@@ -1,4 +1,5 @@
 // Loads the group's files, and words what's wrong with one.
+import file_changes
 import io
 import ./hiker { Hiker }
 import ./raster
@@ -38,29 +39,41 @@ fn bad_file(path: Path, reason: Str) -> BadFile {
   BadFile { message: "{path.display()}: {reason}" }
 }
 
-// The file that the trail is kept in, and the trail that it's known to hold, if any.
-pub type TrailFile { path: Path, saved: Trail? }
+// The file that the trail is kept in.
+pub type TrailFile {
+  path: Path,
+  // The trail that it's known to hold, if any.
+  saved: Trail?,
+  // What it may hold if nobody else has written to it.
+  own_contents: List<List<u8>> = [],
+}
 
 // Loads a trail that's to be edited. It starts empty if there's no such file.
 pub fn TrailFile.open(take path: Path, land: Terrain) -> (TrailFile, Trail) {
-  text = io.read_text(path) catch e {
-    if e.reason is :missing { return (TrailFile { path, saved: Trail {} }, Trail {}) }
-    fail BadFile { message: e.unquoted() }
-  }
-
+  found = file_changes.snapshot(path) catch e { fail BadFile { message: e.unquoted() } }
+  contents = found.bytes else return (TrailFile { path, saved: Trail {} }, Trail {})
+  text = contents.utf8() else fail bad_file(path, "it isn't UTF-8 text")
   trail = Trail.from_csv(text, land) catch e { fail bad_file(path, e.message) }
   require_no_other_columns(text) catch e { fail bad_file(path, e.message) }
-  (TrailFile { path, saved: trail }, trail)
+  (TrailFile { path, saved: trail, own_contents: [contents] }, trail)
 }
 
 pub fn TrailFile.holds(self, trail: Trail) -> Bool { @saved == trail }
 
-// A trail that hasn't changed isn't written, so that looking at a file leaves it as it was.
+// A trail that hasn't changed isn't written, so that looking at a file leaves it as it was. This
+// fails with `changed` if it would replace someone else's work.
 pub fn TrailFile.save(edit self, trail: Trail, land: Terrain) {
   if @holds(trail) { return }
 
-  // A save that fails may still have replaced the file.
   @saved = none
-  io.save(@path, trail.to_csv(land))
-  @saved = trail
+  contents = trail.to_csv(land).into_bytes()
+  found = file_changes.snapshot(@path)
+  if found.bytes is some(other) and other != contents and not @own_contents.has(other) {
+    fail io.error(@path, :changed)
+  }
+
+  // A save that fails may still have replaced the file.
+  @own_contents.push_unique(contents)
+  found.replace_if_unchanged(@path, contents)
+  (@saved, @own_contents) = (trail, [contents])
 }

@@ -196,3 +196,13 @@ test "whatever other column a trail file has, it can be printed, and an edit los
   Env.arguments.push("--print")
   expect main() == 0 and Stdout.out.contains("40.0 m in 1 stretch")
 }
+
+test "files that a spreadsheet saved can be opened and edited" {
+  run_as_written()
+  for name in ["hikers.csv", "trail.csv"] {
+    Fs.files[name] = concat(["\u{feff}", Fs.files[name].replace("\n", "\r\n"), ",,,\r\n"])
+  }
+
+  Stdin.after(1s, "rq")
+  expect main() == 0 and Fs.files["trail.csv"] == with_pad
+}
