@@ -388,3 +388,13 @@ test "the flags of hikers who turn back together don't run into one number" {
   expect ["1", "2", "3"].all(flag => map.count(flag) == 1)
   expect not ["12", "21", "13", "31", "23", "32"].any(pair => map.contains(pair))
 }
+
+test "a stretch isn't still called gentle once the mouse has dragged it up the hill" {
+  var rig = Rig.new(hill(), [(20, 45), (50, 45), (50, 35)])
+  expect rig.search("z").contains("already within 8.0%")
+  rig.mouse(:press(:left), at(50, 45))
+  expect not rig.screen().contains("already within")
+  rig.mouse(:drag(:left), at(20, 10))
+  rig.mouse(:release(:left), at(20, 10))
+  expect rig.screen().contains("turns back") and not rig.screen().contains("already within")
+}
