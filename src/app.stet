@@ -43,7 +43,7 @@ pub type App {
   // The steepest that suggested switchbacks may be.
   pub readonly grade: Grade,
   // A message that's shown until the next key.
-  pub notice: Text? = none,
+  pub readonly notice: Text? = none,
   pub page: Page? = none,
   pub prints_on_exit: Bool = false,
   // Why the trail couldn't be saved, for as long as that's so.
@@ -51,6 +51,8 @@ pub type App {
 }
   // The verdicts are never stale.
   claim identical(@assessment, assess(@land, @trail, @hikers))
+  // Nor is a message, which may be about the trail.
+  claim every method { @trail == old @trail or @notice is none }
   claim @selected <= @trail.stretch_count()
   claim @mode.allows(@trail, @history.current, @land, @selected, @grade)
   // During a drag, a search or a suggestion, only `keep` changes the accepted trail.
@@ -105,6 +107,8 @@ fn App.show(edit self, take trail: Trail, take mode: Mode) {
   @mode = mode
   @selected = min(@selected, @trail.stretch_count())
 }
+
+pub fn App.clear_notice(edit self) { @notice = none }
 
 // Accepts the trail that's on the screen.
 pub fn App.keep(edit self) {

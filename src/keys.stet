@@ -41,7 +41,7 @@ table Heading | arrow: Key | letter: Char | capital: Char | across: Int | down: 
 
 pub fn handle(edit app: App) {
   ui.intercept_keys(_ => {
-    app.notice = none
+    app.clear_notice()
     false
   })
 
