@@ -42,7 +42,7 @@ pub type App {
   pub readonly selected: Size = 0,
   // The steepest that suggested switchbacks may be.
   pub readonly grade: Grade,
-  // A message that's shown until the next key.
+  // A message that's shown until the next key or drag.
   pub readonly notice: Text? = none,
   pub page: Page? = none,
   pub prints_on_exit: Bool = false,
@@ -105,6 +105,7 @@ fn App.show(edit self, take trail: Trail, take mode: Mode) {
   @assessment = assess(@land, trail, @hikers)
   @trail = trail
   @mode = mode
+  @notice = none
   @selected = min(@selected, @trail.stretch_count())
 }
 
@@ -132,6 +133,7 @@ fn App.change_history(edit self, change: fn(edit History)) {
 
   change(edit @history)
   @trail = @history.current
+  @notice = none
   @assessment = assess(@land, @trail, @hikers)
   @selected = min(@selected, @trail.stretch_count())
 }
@@ -228,6 +230,7 @@ pub fn App.pick_up(edit self, index: Size) {
   @selected = index
   @cursor = @trail.waypoints[index].point
   @mode = :dragging
+  @notice = none
 }
 
 pub fn App.add_waypoint(edit self) {
