@@ -398,3 +398,14 @@ test "a stretch isn't still called gentle once the mouse has dragged it up the h
   rig.mouse(:release(:left), at(20, 10))
   expect rig.screen().contains("turns back") and not rig.screen().contains("already within")
 }
+
+test "the panel doesn't say only that people get through when a fifth hiker turns back" {
+  var rig = Rig.new(hill(), [(50, 45), (50, 5)], [ben, ben, ben, ben, ana])
+  expect rig.screen().contains("1 more: 1 turns back")
+}
+
+test "the chosen hiker has a flag when a large group turns back together" {
+  var rig = Rig.new(hill(), [(50, 45), (50, 5)], List.filled(12, ana))
+  rig.press("w".repeat(11))
+  expect rig.map().contains("12")
+}
