@@ -66,7 +66,8 @@ test "a strip of closed land shows, however narrow" {
 
 // The part of the screen that's left of the hikers' panel.
 fn Rig.map(edit self) -> Text {
-  rows = @screen().lines()[1..1 + @app.viewport.rows].map(line => line.char_list())
+  lines = @screen().lines()[1..1 + @app.viewport.rows].map(line => copy line)
+  rows = lines.map(line => line.pad_end(@app.viewport.columns).char_list())
   rows.flat_map(row => row.first_items(@app.viewport.columns).map(char => "{char}")).join("")
 }
 
@@ -408,4 +409,34 @@ test "the chosen hiker has a flag when a large group turns back together" {
   var rig = Rig.new(hill(), [(50, 45), (50, 5)], List.filled(12, ana))
   rig.press("w".repeat(11))
   expect rig.map().contains("12")
+}
+
+test "whatever the group and the screen, everyone who turns back is listed or counted" (
+  are_stopped: List<Bool>,
+  copies: u8,
+  chosen: u8,
+  rows: u8,
+) {
+  group = are_stopped.first_items(5).map(is_stopped => if is_stopped { ana } else { ben }) + [ana]
+  hikers = List.filled(1 + copies % 4, group).flat_map(each => each)
+  var rig = Rig.new(hill(), [(50, 45), (50, 5)], hikers)
+  rig.session.resize((80, 16 + rows % 40))
+  rig.app.choose_hiker(chosen % hikers.size)
+  screen = rig.screen()
+  counted = screen.cut_text(" more: ").1?.words().first()?.to_int() else 0
+  expect screen.count("turns back after") + counted == hikers.count(hiker => hiker == ana)
+  if rig.app.hiker() == ana {
+    flags = rig.map().split_in(ascii_set_where(byte => not byte.is_digit()))
+    expect flags.has("{rig.app.chosen_hiker + 1}")
+  }
+}
+
+test "a flag covers none of the trail" (stops: [(u8, u8); 3], crowd: u8) {
+  points = stops.map(((column, row)) => (Int(column) % 100, Int(row) % 48))
+  hikers = List.filled(10, ben) + List.filled(1 + crowd % 8, ana)
+  var (alone, flagged) = (Rig.new(hill(), points, hikers[..10]), Rig.new(hill(), points, hikers))
+  (bare, marked) = (alone.map().char_list(), flagged.map().char_list())
+  for index, char in bare {
+    if char != ' ' and not is_braille(char) and not char.is_digit() { expect marked[index] == char }
+  }
 }
