@@ -22,6 +22,7 @@
 - Distances are along the ground. Both ends of the trail count as rests.
 - Where obstacles start at one place, the report names steepness before tilt, and either before a missing rest.
 - Whether a stretch suits someone counts all of the trail since their last rest, and is given even past their first obstacle.
+- Hikers who don't fit on the screen are counted below the others, with how many of them turn back. Where flags crowd the map, the chosen hiker's is placed first.
 - The switchbacks' grade starts at the strictest hiker's limit, and can be 0% to 100%.
 - A suggestion benches each leg that's too tilted for anyone, and has a rest pad at each turn of 90° or more. It doesn't add pads for anyone's range, or avoid crossing the rest of the trail.
 - The search tries 96 headings and prefers few hairpins, so it can miss a very narrow way. It has no time limit, and Escape stops it.

@@ -133,25 +133,31 @@ fn paint(edit inks: Map<(Int, Int), Ink>, app: App, span: Span, mark: fn(edit In
   }
 }
 
-// Puts each hiker's number beside the place where they turn back.
+// Puts each hiker's number beside the place where they turn back. There may not be room for all of
+// them, so the chosen hiker goes first.
 fn draw_flags(edit frame: Frame, app: App, take occupied: Set<(Int, Int)>) {
   var taken = occupied
-  for index, obstacle in app.assessment.obstacles {
-    first = obstacle else continue
+  indexes = List.filled_by(app.hikers.size, index => index)
+  for index in indexes.sorted_by(each => each != app.chosen_hiker) {
+    first = app.assessment.obstacles[index] else continue
     spot = app.assessment.survey.spot_at(first.mark(app.hikers[index].direction))
       else panic("an obstacle is on the trail")
     (column, row) = app.viewport.character_at(spot)
     if not is_on_screen(frame, (column, row)) { continue }
+    number = "{index + 1}"
     places = flag_offsets.map(((across, down)) => (column + across, row + down))
-    place =
-      places.first_where(each => is_on_screen(frame, each) and not taken.has(each)) else continue
+    place = places.first_where(each => has_room(frame, taken, each, number.size)) else continue
 
     // The blank on each side keeps flags 1 and 4 from reading as 14.
-    number = "{index + 1}"
     for column_taken in place.0 - 1..=place.0 + number.size { taken.add((column_taken, place.1)) }
     color = palette.color_of(first.trouble.problem)
     frame.put(place.0, place.1, number, Style { ..palette.turn_back, color })
   }
+}
+
+fn has_room(frame: Frame, taken: Set<(Int, Int)>, start: (Int, Int), width: Size) -> Bool {
+  places = List.filled_by(width, offset => (start.0 + offset, start.1))
+  places.all(place => is_on_screen(frame, place) and not taken.has(place))
 }
 
 fn is_on_screen(frame: Frame, place: (Int, Int)) -> Bool {

@@ -12,10 +12,24 @@ pub fn show(app: App) {
   ui.with_size(width: :fixed(width), (_, rows) => {
     // The legend gives way to the hikers.
     has_legend = rows >= 3 * app.hikers.size + legend_rows
-    (first, end) = app.hikers_in_view(rows / 3)
+    has_everyone = rows >= 3 * app.hikers.size
+    (first, end) =
+      app.hikers_in_view(if has_everyone { app.hikers.size } else { max(rows - 1, 0) / 3 })
     for index in first..end { verdict(app, index) }
+    if end - first < app.hikers.size { count_unlisted(app, first, end) }
     if has_legend { legend() }
   })
+}
+
+// Sums up the hikers outside this range, so that nobody who turns back goes unnoticed.
+fn count_unlisted(app: App, first: Size, end: Size) {
+  unlisted = app.assessment.obstacles[..first] + app.assessment.obstacles[end..]
+  stopped = unlisted.count(obstacle => obstacle is not none)
+  if stopped == 0 { return ui.label("{unlisted.size} more") }
+  ui.label(
+    "{unlisted.size} more: {stopped.with_noun("turns back", "turn back")}",
+    style: palette.turn_back,
+  )
 }
 
 // Such as "→ 1 Ana", where the arrow is their direction along the profile.
