@@ -113,3 +113,10 @@ test "on rough ground, a route keeps the rules and is found if one turn would do
     }
   }
 }
+
+test "an open hillside of 35% is climbed at 5%" {
+  steep = ground(100, 30, (_, row) => -350 * row)
+  expect is_buildable(steep, [at(50, 20), at(90, 15), at(50, 10)], 50)
+  points = route(steep, at(50, 20), at(50, 10), 50) else panic("there's a route")
+  expect is_buildable(steep, points, 50)
+}
