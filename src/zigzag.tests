@@ -120,3 +120,21 @@ test "an open hillside of 35% is climbed at 5%" {
   points = route(steep, at(50, 20), at(50, 10), 50) else panic("there's a route")
   expect is_buildable(steep, points, 50)
 }
+
+test "any open hillside is climbed, if it's at most 25 times as steep as the grade" (
+  aspect: u16,
+  steepness: u8,
+  goal: (u8, u8),
+) {
+  // The headings are farthest apart beside the rows, the columns and the diagonals.
+  degrees = F64(45 * (aspect % 8)) + F64(Int(aspect) / 8 % 91 - 45) / 2.0
+  rise = F64(1000 - 3 * Int(steepness))
+  (east, south) = (
+    (rise * degrees.to_radians().sin()).to_int_clamped(-1000, 1000),
+    (rise * degrees.to_radians().cos()).to_int_clamped(-1000, 1000),
+  )
+  land = ground(81, 81, (column, row) => east * column + south * row)
+  end = at(41 + goal.0 % 3, 38 + goal.1 % 5)
+  points = route(land, at(40, 40), end, 41) else panic("there's a route")
+  expect is_buildable(land, points, 41)
+}
