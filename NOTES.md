@@ -25,7 +25,7 @@
 - Hikers who don't fit on the screen are counted below the others, with how many of them turn back. Where flags crowd the map, the chosen hiker's is placed first.
 - The switchbacks' grade starts at the strictest hiker's limit, and can be 0% to 100%.
 - A suggestion benches each leg that's too tilted for anyone, and has a rest pad at each turn of 90° or more. It doesn't add pads for anyone's range, or avoid crossing the rest of the trail.
-- The search tries 96 headings and prefers few hairpins, so it can miss a very narrow way. It has no time limit, and Escape stops it.
+- The search prefers few hairpins. Its headings are at most 2.25° apart, and a leg on the finest of them takes up to 26 cells. So it can miss a narrow way, or one up a hillside that's over 25 times as steep as the grade. It has no time limit, and Escape stops it.
 - A waypoint that's still being dragged, a suggestion that isn't accepted, a reversed direction and the chosen grade aren't saved.
 - The trail file is rewritten whole, a quarter of a second after a change and at exit. If anything else has changed the file meanwhile, the save fails, until that file is moved away. A save that fails is tried again, even if the change is undone. If it can't be saved at exit, it's printed.
 - A grid is refused if it has a height below -500 m or above 9,000 m, which is taken for an undeclared mark for a gap. A mark that could be a height, such as 0, has to be declared as NODATA_value.

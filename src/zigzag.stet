@@ -5,9 +5,20 @@ import ./line { Line }
 import ./slope { Grade, is_gentle, is_grade_within }
 import ./terrain { Facet, Point, Terrain }
 
-// A move goes at most this many cells each way. That gives 96 headings, which are close enough
-// together to find a gentle line across a steep hillside.
-const reach = 6
+// A short move goes at most this many cells each way, which gives 96 headings.
+const short_reach = 6
+
+// Long moves fill in between those, until no two headings are more than this many degrees apart.
+// That leaves two within the grade on a hillside that's 25 times as steep, and two neighboring
+// headings can reach any point.
+const max_gap = 2.25
+
+// Long moves are slow to check, so they're left out where this many short ones are clear. That's
+// three headings, each in both directions.
+const enough_moves = 6
+
+// The column and row that each move's line starts at, so that it stays on the map.
+const origin = 100
 
 // A hairpin is avoided if that takes no more than this many millimeters of extra trail.
 const hairpin_cost = 30_000.0
@@ -18,9 +29,10 @@ const cost_per_cell = 64.0
 // How many more corners to try cutting, after one that can't be cut.
 const shortcut_patience = 12
 
-// `line` starts at column and row `reach`. `facets` are those under it, relative to its start.
-data Move { line: Line, facets: List<Facet>, cells: F64 }
+// `facets` are those under the line, relative to its start.
+data Move { line: Line, facets: List<Facet>, cells: F64, is_long: Bool }
 
+// The short moves come first.
 const moves: List<Move> = all_moves()
 
 pub type Progress = searching | found(List<Point>) | no_route
@@ -128,8 +140,11 @@ fn Search.try_moves_from(edit self, land: Terrain, node: Size) {
   here = point_of(land, node)
   arrival = @frontier.paths.last_step(node)
   hairpin_cells = hairpin_cost / F64(land.cell_size)
+  var clear_moves = 0
   for index, move in moves {
+    if clear_moves >= enough_moves and move.is_long { break }
     there = move.end_from(land, here, @grade) else continue
+    if not move.is_long { clear_moves += 1 }
     turn = if arrival is some((_, previous)) { sharpness(moves[previous], move) } else { 0.0 }
     _ = @frontier.relax(graph.Step {
       to: node_of(land, there, move.has_hill_on_left(land, here)),
@@ -156,9 +171,11 @@ fn Move.has_hill_on_left(self, land: Terrain, start: Point) -> Bool {
 }
 
 // From 0 for going straight on, to 1 for turning right back.
-fn sharpness(before: Move, after: Move) -> F64 {
-  dot = before.line.east() * after.line.east() + before.line.south() * after.line.south()
-  (1.0 - F64(dot) / (before.cells * after.cells)) / 2.0
+fn sharpness(before: Move, after: Move) -> F64 { (1.0 - cosine(before, after)) / 2.0 }
+
+// The cosine of the angle between two headings.
+fn cosine(a: Move, b: Move) -> F64 {
+  F64(a.line.east() * b.line.east() + a.line.south() * b.line.south()) / (a.cells * b.cells)
 }
 
 // No route is shorter than the straight line, or than what it takes to climb at the full grade.
@@ -203,23 +220,36 @@ fn straighten(land: Terrain, route: [Point], grade: Grade) -> List<Point> {
 
 fn all_moves() -> List<Move> {
   var found = List<Move>()
-  from = Point { column: reach, row: reach }
-  for row in 0..=2 * reach {
-    for column in 0..=2 * reach {
-      // A longer move on the same heading is the same as several short ones.
-      if (column - reach).abs().gcd((row - reach).abs()) != 1 { continue }
-      line = Line { from, to: Point { column, row } }
-      var facets = List<Facet>()
-      for crossing in line.crossings() {
-        facets.push_unique(shifted(crossing.facet, -reach, -reach))
-        facets.push_unique(shifted(crossing.other_side, -reach, -reach))
-      }
-
-      found.push(Move { line, facets, cells: line.cells() })
-    }
+  for (east, south) in [(1, 0), (0, 1), (-1, 0), (0, -1)] {
+    found.push(Move.new(east, south))
+    add_moves_between(edit found, Move.new(east, south), Move.new(-south, east))
   }
 
-  found
+  found.sorted_by(move => move.is_long)
+}
+
+// The sum of two neighboring moves is the shortest move whose heading is between theirs.
+fn add_moves_between(edit found: List<Move>, left: Move, right: Move) {
+  middle = Move.new(left.line.east() + right.line.east(), left.line.south() + right.line.south())
+  if middle.is_long and cosine(left, right) >= max_gap.to_radians().cos() { return }
+  add_moves_between(edit found, left, middle)
+  add_moves_between(edit found, middle, right)
+  found.push(middle)
+}
+
+fn Move.new(east: Int, south: Int) -> Move {
+  line = Line {
+    from: Point { column: origin, row: origin },
+    to: Point { column: origin + east, row: origin + south },
+  }
+
+  var facets = List<Facet>()
+  for crossing in line.crossings() {
+    facets.push_unique(shifted(crossing.facet, -origin, -origin))
+    facets.push_unique(shifted(crossing.other_side, -origin, -origin))
+  }
+
+  Move { line, facets, cells: line.cells(), is_long: max(east.abs(), south.abs()) > short_reach }
 }
 
 fn shifted(facet: Facet, east: Int, south: Int) -> Facet {
