@@ -138,3 +138,23 @@ test "any open hillside is climbed, if it's at most 25 times as steep as the gra
   points = route(land, at(40, 40), end, 41) else panic("there's a route")
   expect is_buildable(land, points, 41)
 }
+
+// Returns how many nodes it takes to find that there's no route.
+fn nodes_to_give_up(land: Terrain, from: Point, to: Point) -> Int {
+  var search = Search.new(land, Line { from, to }, 80)
+  loop {
+    match search.advance(land, 10) {
+      :searching => {}
+      :found(_) => panic("there's no route")
+      :no_route => return search.nodes_tried
+    }
+  }
+}
+
+test "it doesn't search the whole map for a goal that's fenced in" {
+  land = fenced(ground(100, 100, (_, _) => 0), (column, row) => {
+    max((column - 80).abs(), (row - 80).abs()) != 4
+  })
+
+  expect nodes_to_give_up(land, at(10, 10), at(80, 80)) < 1000
+}
