@@ -158,3 +158,27 @@ test "it doesn't search the whole map for a goal that's fenced in" {
 
   expect nodes_to_give_up(land, at(10, 10), at(80, 80)) < 1000
 }
+
+test "whichever end is shut in, giving up takes work in step with the room that it has" (
+  barrier: Barrier,
+  reach: (u8, u8),
+  is_goal_inside: Bool,
+) {
+  (across, down) = (1 + Int(reach.0) % 5, 1 + Int(reach.1) % 5)
+  walled = ground(60, 60, (column, row) => {
+    is_wall = is_on_wall(column, row, across, down)
+    if is_wall and barrier is :gap { return none }
+    if is_wall and barrier is :ledge { 40_000 } else { 0 }
+  })
+
+  land = fenced(
+    walled,
+    (column, row) => barrier is not :fence or not is_on_wall(column, row, across, down),
+  )
+  (from, to) = if is_goal_inside { (at(5, 5), at(40, 40)) } else { (at(40, 40), at(5, 5)) }
+  expect nodes_to_give_up(land, from, to) <= 20 * (2 * across - 1) * (2 * down - 1)
+}
+
+fn is_on_wall(column: Int, row: Int, across: Int, down: Int) -> Bool {
+  max((column - 40).abs() - across, (row - 40).abs() - down) == 0
+}
