@@ -26,6 +26,9 @@ const hairpin_cost = 30_000.0
 // Costs are in these fractions of a cell.
 const cost_per_cell = 64.0
 
+// The flood from the goal takes one step for this many of the search's.
+const nodes_per_flood_step = 16
+
 // How many more corners to try cutting, after one that can't be cut.
 const shortcut_patience = 12
 
@@ -45,7 +48,12 @@ pub type Search {
   pub readonly grade: Grade,
   pub readonly nodes_tried: Int = 0,
   frontier: graph.Search,
+  flood: Flood,
 }
+
+// Spreads out from the goal. Every move can be made in reverse, so if this runs out before it gets
+// to the start there's no route, and the search needn't try the rest of the grid.
+type Flood { reached: Set<Point>, unvisited: Deque<Point> }
 
 // Whether all of the ground under the line is permitted, mapped and within the grade.
 pub spec fn keeps_the_rules(land: Terrain, line: Line, grade: Grade) -> Bool {
@@ -96,7 +104,7 @@ pub fn Search.new(land: Terrain, ends: Line, grade: Grade) -> Search {
 
   // allow(slow-guard): it loops over one start.
   frontier.start([graph.Step { to: node_of(land, ends.from, false), cost: 0 }])
-  Search { ends, grade, frontier }
+  Search { ends, grade, frontier, flood: Flood.new(ends.to) }
 }
 
 // Tries up to `budget` more nodes.
@@ -115,14 +123,12 @@ pub fn Search.advance(edit self, land: Terrain, budget: Size) -> Progress {
 fn Search.explore(edit self, land: Terrain, budget: Size) -> Progress {
   claim @ends == old @ends and @grade == old @grade
 
-  if @nodes_tried == 0 {
-    if is_clear(land, @ends, @grade) { return :found([@ends.from, @ends.to]) }
-
-    // Without this, it would try the whole grid before it gave up on a goal that's out of bounds.
-    if not moves.any(move => move.end_from(land, @ends.to, @grade) is not none) { return :no_route }
-  }
-
+  if @nodes_tried == 0 and is_clear(land, @ends, @grade) { return :found([@ends.from, @ends.to]) }
   for _ in 0..budget {
+    if @nodes_tried % nodes_per_flood_step == 0 and not @flood.reached.has(@ends.from) {
+      if not @flood.spread(land, @grade) { return :no_route }
+    }
+
     (node, _) = @frontier.next() else return :no_route
     @nodes_tried += 1
     if point_of(land, node) == @ends.to {
@@ -153,6 +159,23 @@ fn Search.try_moves_from(edit self, land: Terrain, node: Size) {
       heuristic: to_cost(least_cells_between(land, there, @ends.to, @grade)),
     })
   }
+}
+
+fn Flood.new(goal: Point) -> Flood {
+  var flood = Flood { reached: Set.of([goal]), unvisited: Deque() }
+  flood.unvisited.push_back(goal)
+  flood
+}
+
+// Visits one more point, and returns whether there are any left.
+fn Flood.spread(edit self, land: Terrain, grade: Grade) -> Bool {
+  here = @unvisited.pop_front() else return false
+  for move in moves {
+    there = move.end_from(land, here, grade) else continue
+    if @reached.add(there) { @unvisited.push_back(there) }
+  }
+
+  not @unvisited.is_empty()
 }
 
 // Returns where the move ends, if it's clear.
