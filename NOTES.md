@@ -1,9 +1,14 @@
 # Notes
 
 ## Open questions about the spec
-- **Is the tread cut into the hill?** A path that climbs a 25% hillside at 8% tilts sideways by about 24%, which suits no wheelchair, so real switchbacks are built on a bench. A stretch is judged as natural ground until the user marks it as benched, and then its tilt counts as 2%. Its grade is still the ground's.
+- **Is the tread cut into the hill?** A path that climbs a 25% hillside at 8% tilts sideways by about 24%, which suits no wheelchair, so real switchbacks are built on a bench. A stretch is judged as natural ground until the user marks it as benched, and then its tilt counts as 2%. Its grade is still the ground's. There's no limit on the hillside, so a bench across a 300% cliff suits everyone and counts as a rest. Should there be one?
 - **What is a level rest?** Here it's at least 1.5 m of trail whose grade and tilt are both 3% or less, or a rest pad that the user plans at a waypoint. The group should confirm those two numbers.
 - **Is steepness the same up and down?** Each hiker has one limit for both, so that nobody is sent down a slope that they can't climb back up.
+- **Should turns be judged?** Only straight stretches are. So a hiker gets through a hairpin with no pad on a 35% hillside, and one whose tilt limit is 3% gets through a U-turn on an 8% slope, though they'd be side-on to it halfway round. The alternative is to stop them at a turn with no pad where the ground is over their limits.
+- **Should a suggestion be ready to build?** It keeps to the land and the grade, but it can cross the rest of the trail, and can leave someone short of a rest, which their verdict shows. It could add pads for the shortest range.
+- **Should a file's own coordinates be kept?** A waypoint goes to the nearest grid point, up to 7 m away on a 10 m grid. That's the trail that's judged and printed, and the first edit saves it over the original. The alternative is to refuse to edit such a file.
+- **Should closed land stop a hiker?** It's reported for the whole trail, and a hiker can "get through" a trail that leaves permitted land.
+- **Is a millimeter fine enough?** Rounding the heights can move a slope either way by 0.1% on 1 m cells, 0.3% on 1 ft cells and 1% on 10 cm cells, where a step of 8.8% can read as 8.0%. A margin would be safer, but would turn people back at exactly their limit.
 
 ## Rules that must always hold
 1. A gentle average never hides a short stretch that's over my limit for steepness or sideways tilt.
@@ -14,17 +19,17 @@
 6. The trail that we drew isn't lost, and a suggestion changes it only once we accept it.
 
 ## Other rules
-- A waypoint is on a grid point. One in a trail file goes to the nearest, and one that's off the grid is refused.
+- A waypoint is on a grid point, and one in a trail file that's off the grid is refused.
+- A heading in a CSV file has to be spelled exactly, so `--print` passes over a trail's column called `Benched`. Blank rows are skipped.
 - Heights and the cell size are rounded to a millimeter. A slope is rounded up to 0.1%, a limit is rounded down, and a slope that equals a limit suits.
 - A line along the edge between two triangles takes the worse of them. So one along the rim of the grid has no height data.
-- A triangle is permitted only if all three of its corners are. Closed land is marked and reported, but isn't a hiker's obstacle.
-- Only straight stretches are judged. Turning at a waypoint isn't.
+- A triangle is permitted only if all three of its corners are.
 - Distances are along the ground. Both ends of the trail count as rests.
 - Where obstacles start at one place, the report names steepness before tilt, and either before a missing rest.
 - Whether a stretch suits someone counts all of the trail since their last rest, and is given even past their first obstacle.
 - Hikers who don't fit on the screen are counted below the others, with how many of them turn back. Where flags crowd the map, the chosen hiker's is placed first.
 - The switchbacks' grade starts at the strictest hiker's limit, and can be 0% to 100%.
-- A suggestion benches each leg that's too tilted for anyone, and has a rest pad at each turn of 90° or more. It doesn't add pads for anyone's range, or avoid crossing the rest of the trail.
+- A suggestion benches each leg that's too tilted for anyone, and has a rest pad at each turn of 90° or more.
 - The search prefers few hairpins. Its headings are at most 2.25° apart, and a leg on the finest of them takes up to 26 cells. So it can miss a narrow way, or one up a hillside that's over 25 times as steep as the grade. It has no time limit, and Escape stops it.
 - A waypoint that's still being dragged, a suggestion that isn't accepted, a reversed direction and the chosen grade aren't saved.
 - The trail file is rewritten whole, a quarter of a second after a change and at exit. If anything else has changed the file meanwhile, the save fails, until that file is moved away. A save that fails is tried again, even if the change is undone. If it can't be saved at exit, it's printed.
