@@ -37,3 +37,11 @@ pub fn through(stops: [(Int, Int)]) -> Trail {
 pub fn ramp(steps: [Int]) -> Terrain {
   ground(steps.size + 1, 3, (column, _) => steps[..column].sum())
 }
+
+// 41 points square, and rising to the east by this many millimeters in each meter.
+pub fn plane(rise: Int) -> Terrain { ground(41, 41, (column, _) => rise * column) }
+
+// A trail on a grid of the plane's size, whose stops are east and north of its southwest point.
+pub fn plotted(stops: [(Int, Int)], is_benched: Bool = false) -> Trail {
+  Trail { waypoints: stops.map(((x, y)) => Waypoint { point: at(x, 40 - y), is_benched }) }
+}
