@@ -1,7 +1,7 @@
 // Which parts of a trail don't suit a hiker, and which of those they'd come to first.
 import ./hiker { Direction, Hiker }
 import ./line { Line }
-import ./slope { is_grade_within, is_tilt_within }
+import ./slope { is_all_around_within, is_grade_within, is_tilt_within }
 import ./survey { Piece, Span, Stretch, Survey, bench_tilt, describes }
 import ./terrain { Facet, Terrain }
 import ./trail { Trail }
@@ -373,6 +373,21 @@ proof fn range_is_kept(survey: Survey, trail: Trail, hiker: Hiker, obstacle: Obs
   }
 }
 
+// Whether a sharp turn with no pad starts at this waypoint, on ground that's over either of the
+// hiker's limits or has no heights.
+spec fn is_unsafe_turn(land: Terrain, trail: Trail, waypoint: Int, hiker: Hiker) -> Bool {
+  0 <= waypoint < trail.waypoints.size
+    and (any last: Int { trail.is_bare_turn(waypoint, last) })
+    and not (is_all_around_within(land, trail.waypoints[waypoint].point, hiker.max_grade)
+      and is_all_around_within(land, trail.waypoints[waypoint].point, hiker.max_tilt))
+}
+
+// How far the hiker goes before they reach this waypoint.
+spec fn way_to(survey: Survey, waypoint: Size, hiker: Hiker) -> Int {
+  mark = survey.distance_to(waypoint)
+  reached_after(survey, Span { start: mark, end: mark }, hiker)
+}
+
 pub fn assess(land: Terrain, trail: Trail, hikers: [Hiker]) -> Assessment {
   claim result.survey.is_of(land, trail)
   claim result.obstacles == hikers.map(hiker => first_obstacle(result.survey, hiker))
@@ -381,6 +396,16 @@ pub fn assess(land: Terrain, trail: Trail, hikers: [Hiker]) -> Assessment {
   // that they get through, and then meets a slope that's over their limit.
   claim every who in 0..hikers.size {
     if result.obstacles[who] is none { is_safe(land, trail, hikers[who]) }
+  }
+
+  // Nor is anyone told that they get past a turn where they could tip over.
+  claim every who in 0..hikers.size {
+    every waypoint in 0..trail.waypoints.size {
+      if is_unsafe_turn(land, trail, waypoint, hikers[who]) {
+        result.obstacles[who] is some(first)
+          and first.distance <= way_to(result.survey, waypoint, hikers[who])
+      }
+    }
   }
 
   // Nor does anyone have to go beyond their range without a real rest, as far as they're told that

@@ -1,6 +1,6 @@
 // How steep a facet is along a line, and how much it tilts across it.
 import ./line { Crossing, Line }
-import ./terrain { CellSize, Facet, Terrain }
+import ./terrain { CellSize, Facet, Point, Terrain }
 import ./units { Slope }
 
 // A grade that a trail could be built to.
@@ -33,6 +33,20 @@ pub spec fn is_tilt_within(land: Terrain, facet: Facet, line: Line, limit: Int) 
   across =
     rise.east * (line.to.row - line.from.row) - rise.south * (line.to.column - line.from.column)
   rises_within(across, line, land.cell_size, limit)
+}
+
+// Whether the facet has heights, and its true slope straight downhill is at most `limit`.
+spec fn is_fall_within(land: Terrain, facet: Facet, limit: Int) -> Bool {
+  rise = land.gradient(facet) else return false
+  1_000_000 * (rise.east * rise.east + rise.south * rise.south)
+    <= (limit * limit) * (land.cell_size * land.cell_size)
+}
+
+// Whether that's so of every facet that touches the point.
+pub spec fn is_all_around_within(land: Terrain, point: Point, limit: Int) -> Bool {
+  every facet: Facet {
+    if facet.touches(point) { is_fall_within(land, facet, limit) }
+  }
 }
 
 // Along an edge, this is the worse of the two sides. It's none if either has no heights.

@@ -51,6 +51,11 @@ spec fn Facet.corners(self) -> (Corner, Corner, Corner) {
   (Corner { column: east, row: north }, Corner { column: west, row: south }, third)
 }
 
+pub spec fn Facet.touches(self, point: Point) -> Bool {
+  corner = Corner { column: point.column, row: point.row }
+  @corners() is (a, b, c) and (corner == a or corner == b or corner == c)
+}
+
 spec fn Terrain.has(self, corner: Corner) -> Bool {
   0 <= corner.column < @layout.columns and 0 <= corner.row < @layout.rows
 }

@@ -39,6 +39,19 @@ pub fn Trail.line(self, stretch: Size) -> Line? {
   Line.between(@waypoints[stretch].point, @waypoints[stretch + 1].point)
 }
 
+// Whether the trail comes to waypoint `first` from elsewhere, stays at that point until `last`, and
+// leaves it by a turn of 90° or more, with no pad on any of those waypoints.
+pub spec fn Trail.is_bare_turn(self, first: Int, last: Int) -> Bool {
+  if not (0 < first <= last < @waypoints.size - 1) { return false }
+  (from, corner, to) =
+    (@waypoints[first - 1].point, @waypoints[first].point, @waypoints[last + 1].point)
+  from != corner
+    and to != corner
+    and (every i in first..=last { @waypoints[i].point == corner and not @waypoints[i].has_rest_pad })
+    and (from.column - corner.column) * (to.column - corner.column)
+      + (from.row - corner.row) * (to.row - corner.row) >= 0
+}
+
 // Both halves of a stretch that's split are built as it was. An extension is natural ground.
 pub fn Trail.insert(edit self, index: Size, point: Point) {
   is_benched = 0 < index < @waypoints.size and @waypoints[index - 1].is_benched

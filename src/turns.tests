@@ -1,9 +1,11 @@
 // Sharp turns, from the ground to the words that a hiker reads.
 import ./description { describe }
 import ./hiker { Direction, Hiker }
-import ./samples { ground, plane, plotted }
-import ./terrain { Terrain }
-import ./trail { Trail }
+import ./obstacles { assess }
+import ./samples { at, ground, plane, plotted }
+import ./terrain { Point, Terrain }
+import ./trail { Trail, Waypoint }
+import ./units { percent }
 
 const ana = Hiker { name: "Ana", max_grade: 80, max_tilt: 30, max_haul: 60_000 }
 const ben = Hiker { name: "Ben", max_grade: 200, max_tilt: 80, max_haul: 250_000 }
@@ -82,4 +84,93 @@ test "a turn beside a gap in the data, or on the rim of the grid, needs a pad" {
   hiker = each(ana, ben)
   expect verdict(land, trail, hiker) == "Turns back after 20.0 m: no height data."
   expect verdict(land, padded(trail, 1), hiker) == "Gets through."
+}
+
+// The steepest way down any triangle that has a corner at the point. It's none if one is unmapped.
+fn model_slope(land: Terrain, point: Point) -> Int? {
+  var steepest = 0.0
+  for y in -1..land.rows() {
+    for x in -1..land.columns() {
+      for square_corner in [(x, y), (x + 1, y + 1)] {
+        corners = [square_corner, (x + 1, y), (x, y + 1)]
+        if not corners.has((point.column, point.row)) { continue }
+        [a, b, c] = corners.filter_map(((column, row)) => land.height(column, row)) else return none
+        steepest = max(steepest, F64(b - a).hypot(F64(c - a)))
+      }
+    }
+  }
+
+  (steepest - 1e-9).ceil().to_int()
+}
+
+fn model_degrees(from: Point, corner: Point, to: Point) -> F64 {
+  before = F64(corner.column - from.column).atan2(F64(corner.row - from.row))
+  after = F64(to.column - corner.column).atan2(F64(to.row - corner.row))
+  change = (after - before).to_degrees().abs()
+  min(change, 360.0 - change)
+}
+
+// Rides from point to point, and returns how far the hiker gets and why. The straight stretches
+// have tests of their own, so the real code judges those, one at a time.
+fn model_ride(land: Terrain, trail: Trail, hiker: Hiker) -> (Int, Text)? {
+  in_order = if hiker.direction is :out { trail.waypoints } else { trail.waypoints.reversed() }
+  var stops = List<Waypoint>(), distance = 0
+  for waypoint in in_order {
+    if stops.last()?.point != waypoint.point { stops.push(waypoint) }
+    if waypoint.has_rest_pad { stops[stops.size - 1].has_rest_pad = true }
+  }
+
+  for index in 1..stops.size {
+    (here, next) = (stops[index - 1], stops[index])
+    if index > 1
+        and not here.has_rest_pad
+        and model_degrees(stops[index - 2].point, here.point, next.point) > 89.999 {
+      slope = model_slope(land, here.point) else return (distance, "no height data")
+      if slope > hiker.max_grade or slope > hiker.max_tilt {
+        return (distance, "turn needs a pad ({percent(slope)})")
+      }
+    }
+
+    ends: List<Waypoint> = if hiker.direction is :out { [here, next] } else { [next, here] }
+    leg = assess(land, Trail { waypoints: ends }, [hiker])
+    if leg.obstacles[0] is some(first) { return (distance + first.distance, first.reason()) }
+    distance += leg.survey.length
+  }
+
+  none
+}
+
+type Inland = Int where 1 <= it <= 4
+type Lump = Int where 0 <= it <= 40
+data Stop { column: Inland, row: Inland, has_rest_pad: Bool, is_repeated: Bool }
+
+test "whatever the ground and the trail, a hiker is stopped where one riding it would be" (
+  heights: [Lump; 36],
+  gap: u8,
+  stops: [Stop; 6],
+  is_benched: Bool,
+) {
+  land = ground(6, 6, (column, row) => {
+    if row * 6 + column == gap { none } else { heights[row * 6 + column] }
+  })
+
+  var trail = Trail {}
+  for stop in stops {
+    drawn = at(stop.column, stop.row)
+    point = if stop.is_repeated { trail.waypoints.last()?.point else drawn } else { drawn }
+    trail.waypoints.push(Waypoint { point, has_rest_pad: stop.has_rest_pad, is_benched })
+  }
+
+  for direction in Direction.all {
+    for limit in 0..60 by 4 {
+      for hiker in [
+        Hiker { ..ben, max_grade: limit, direction },
+        Hiker { ..ben, max_tilt: limit, direction },
+      ] {
+        found = assess(land, trail, [hiker]).obstacles[0]
+        expect found.map(first => (first.distance, first.reason()))
+          == model_ride(land, trail, hiker)
+      }
+    }
+  }
 }
