@@ -4,7 +4,6 @@
 - **Is the tread cut into the hill?** A path that climbs a 25% hillside at 8% tilts sideways by about 24%, which suits no wheelchair, so real switchbacks are built on a bench. A stretch is judged as natural ground until the user marks it as benched, and then its tilt counts as 2%. Its grade is still the ground's. There's no limit on the hillside, so a bench across a 300% cliff suits everyone and counts as a rest. Should there be one?
 - **What is a level rest?** Here it's at least 1.5 m of trail whose grade and tilt are both 3% or less, or a rest pad that the user plans at a waypoint. The group should confirm those two numbers.
 - **Is steepness the same up and down?** Each hiker has one limit for both, so that nobody is sent down a slope that they can't climb back up.
-- **Should turns be judged?** Only straight stretches are. So a hiker gets through a hairpin with no pad on a 35% hillside, and one whose tilt limit is 3% gets through a U-turn on an 8% slope, though they'd be side-on to it halfway round. The alternative is to stop them at a turn with no pad where the ground is over their limits.
 - **Should a suggestion be ready to build?** It keeps to the land and the grade, but it can cross the rest of the trail, and can leave someone short of a rest, which their verdict shows. It could add pads for the shortest range.
 - **Should a file's own coordinates be kept?** A waypoint goes to the nearest grid point, up to 7 m away on a 10 m grid. That's the trail that's judged and printed, and the first edit saves it over the original. The alternative is to refuse to edit such a file.
 - **Should closed land stop a hiker?** It's reported for the whole trail, and a hiker can "get through" a trail that leaves permitted land.
@@ -12,11 +11,12 @@
 
 ## Rules that must always hold
 1. A gentle average never hides a short stretch that's over my limit for steepness or sideways tilt.
-2. My report names the first obstacle in my direction of travel, and says that I get through only if there's none.
+2. My report names the first obstacle in my direction of travel, turns included, and says that I get through only if there's none.
 3. I'm never told that I get through if I'd have to go farther than I can without a level rest.
 4. Ground that the grid has no heights for is never called suitable.
 5. Suggested switchbacks stay on permitted land and within the chosen grade, all along the line.
 6. The trail that we drew isn't lost, and a suggestion changes it only once we accept it.
+7. I'm never told that I get through a sharp turn with no pad where the ground is over one of my limits or has no heights.
 
 ## Other rules
 - A waypoint is on a grid point, and one in a trail file that's off the grid is refused.
@@ -25,8 +25,10 @@
 - A line along the edge between two triangles takes the worse of them. So one along the rim of the grid has no height data.
 - A triangle is permitted only if all three of its corners are.
 - Distances are along the ground. Both ends of the trail count as rests.
-- Where obstacles start at one place, the report names steepness before tilt, and either before a missing rest.
-- Whether a stretch suits someone counts all of the trail since their last rest, and is given even past their first obstacle.
+- A turn of 90° or more with no pad has the slope of the steepest triangle that touches its waypoint, taken straight downhill, bench or no bench. If that's over either of a hiker's limits, it stops them in both directions. If a touching triangle has no heights, as on the rim of the grid, it stops everyone with "no height data".
+- The trail's ends aren't turns. Consecutive waypoints at one point make one turn, and a pad on any of them serves.
+- Where obstacles start at one place, the report names a turn first, then steepness, then tilt, then a missing rest.
+- Whether a stretch suits someone counts all of the trail since their last rest, and is given even past their first obstacle. It doesn't count the turns at its ends.
 - Hikers who don't fit on the screen are counted below the others, with how many of them turn back. Where flags crowd the map, the chosen hiker's is placed first.
 - The switchbacks' grade starts at the strictest hiker's limit, and can be 0% to 100%.
 - A suggestion benches each leg that's too tilted for anyone, and has a rest pad at each turn of 90° or more.

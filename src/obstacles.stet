@@ -2,20 +2,21 @@
 import ./hiker { Direction, Hiker }
 import ./line { Line }
 import ./slope { is_all_around_within, is_grade_within, is_tilt_within }
-import ./survey { Piece, Span, Stretch, Survey, bench_tilt, describes }
+import ./survey { Piece, Span, Stretch, Survey, Turn, are_turns_of, bench_tilt, describes }
 import ./terrain { Facet, Terrain }
 import ./trail { Trail }
 import ./units { Slope, percent }
 
 // Where several apply, the earliest of these is the one that's drawn.
-pub table Problem | mark: Str | label: Str       | short_label: Str {
-  unmapped        | "?"       | "no height data" | "no data"
-  steep           | "^"       | "too steep"      | "steep"
-  tilted          | "/"       | "too tilted"     | "tilted"
-  no_rest         | "~"       | "needs a rest"   | "no rest"
+pub table Problem | mark: Str | label: Str         | short_label: Str {
+  no_pad          | "@"       | "turn needs a pad" | "turn needs pad"
+  unmapped        | "?"       | "no height data"   | "no data"
+  steep           | "^"       | "too steep"        | "steep"
+  tilted          | "/"       | "too tilted"       | "tilted"
+  no_rest         | "~"       | "needs a rest"     | "no rest"
 }
 
-// `slope` is the grade or the tilt that's over the limit.
+// `slope` is the grade, the tilt or the turn's slope that's over the limit.
 pub data Trouble { problem: Problem, span: Span, slope: Slope? = none }
 
 // `distance` is how far the hiker has come, from their own end of the trail.
@@ -47,6 +48,13 @@ pub fn piece_troubles(piece: Piece, hiker: Hiker) -> List<Trouble> {
   found
 }
 
+// A chair may face any way in a turn, so its slope is held to both limits.
+pub fn turn_trouble(turn: Turn, hiker: Hiker) -> Trouble? {
+  slope = turn.slope else return Trouble { problem: :unmapped, span: turn.span() }
+  if slope <= min(hiker.max_grade, hiker.max_tilt) { return none }
+  Trouble { problem: :no_pad, span: turn.span(), slope }
+}
+
 // Returns the part of a haul that's beyond the hiker's range.
 pub fn haul_trouble(haul: Span, hiker: Hiker) -> Trouble? {
   if haul.length() <= hiker.max_haul { return none }
@@ -71,12 +79,19 @@ pub fn troubles(survey: Survey, hiker: Hiker) -> List<Trouble> {
       or any trouble in result { trouble.is_end_of(haul, hiker) }
   }
 
+  claim every turn in survey.turns {
+    can_take(turn, hiker) or any trouble in result { trouble.is_true_of_turn(turn, hiker) }
+  }
+
   survey.stretches.flat_map(
     stretch => stretch.pieces.flat_map(piece => piece_troubles(piece, hiker))
-  ) + survey.hauls.filter_map(haul => haul_trouble(haul, hiker))
+  )
+    + survey.hauls.filter_map(haul => haul_trouble(haul, hiker))
+    + survey.turns.filter_map(turn => turn_trouble(turn, hiker))
 }
 
-// Returns the troubles in one stretch, with those of a kind that touch each other joined.
+// Returns the troubles in one stretch, with those of a kind that touch each other joined. A turn
+// isn't part of a stretch.
 pub fn troubles_in(survey: Survey, stretch: Stretch, hiker: Hiker) -> List<Trouble> {
   // The description says that a stretch suits someone when this is empty.
   claim (result.size == 0)
@@ -128,6 +143,10 @@ spec fn suits(piece: Piece, hiker: Hiker) -> Bool {
   piece.tread() is some(tread) and tread.grade <= hiker.max_grade and tread.tilt <= hiker.max_tilt
 }
 
+spec fn can_take(turn: Turn, hiker: Hiker) -> Bool {
+  turn.slope is some(slope) and slope <= hiker.max_grade and slope <= hiker.max_tilt
+}
+
 spec fn reached_after(survey: Survey, span: Span, hiker: Hiker) -> Int {
   match hiker.direction {
     :out => span.start
@@ -174,8 +193,21 @@ spec fn Trouble.is_true_of(self, piece: Piece, hiker: Hiker) -> Bool {
   @span == piece.span and match @problem {
     :steep => ground.grade > hiker.max_grade and @slope == ground.grade
     :tilted => tilt > hiker.max_tilt and @slope == tilt
-    :unmapped | :no_rest => false
+    :no_pad | :unmapped | :no_rest => false
   }
+}
+
+// Whether the turn stops the hiker, and the trouble has its place, reason and slope.
+spec fn Trouble.is_true_of_turn(self, turn: Turn, hiker: Hiker) -> Bool {
+  not can_take(turn, hiker)
+    and @span.start == turn.distance
+    and @span.end == turn.distance
+    and @slope == turn.slope
+    and if turn.slope is none { @problem is :unmapped } else { @problem is :no_pad }
+}
+
+spec fn Obstacle.is_at_turn(self, survey: Survey, hiker: Hiker) -> Bool {
+  any turn in survey.turns { @trouble.is_true_of_turn(turn, hiker) }
 }
 
 // Whether the trouble is all of this haul that's beyond the hiker's range.
@@ -226,6 +258,16 @@ pub fn first_obstacle(survey: Survey, hiker: Hiker) -> Obstacle? {
         and first.distance <= reached_after(survey, haul, hiker) + hiker.max_haul
   }
 
+  // They're stopped no later than any turn that they can't take, and if it's there, a turn is
+  // named.
+  claim every turn in survey.turns {
+    can_take(turn, hiker)
+      or result is some(first)
+        and (first.distance < reached_after(survey, turn.span(), hiker)
+          or first.is_at_turn(survey, hiker)
+            and first.distance == reached_after(survey, turn.span(), hiker))
+  }
+
   // And they're only stopped at one of those places.
   claim if result is some(first) {
     (any stretch in survey.stretches {
@@ -237,6 +279,7 @@ pub fn first_obstacle(survey: Survey, hiker: Hiker) -> Obstacle? {
         haul.end - haul.start > hiker.max_haul
           and first.distance == reached_after(survey, haul, hiker) + hiker.max_haul
       })
+      or first.is_at_turn(survey, hiker)
   }
 
   // The reason and the slope that they're given are true of that place.
@@ -245,7 +288,9 @@ pub fn first_obstacle(survey: Survey, hiker: Hiker) -> Obstacle? {
       any j, piece in stretch.pieces {
         is_first_unsuitable(survey, i, j, hiker) and first.trouble.is_true_of(piece, hiker)
       }
-    }) or (any haul in survey.hauls { first.trouble.is_end_of(haul, hiker) })
+    })
+      or (any haul in survey.hauls { first.trouble.is_end_of(haul, hiker) })
+      or first.is_at_turn(survey, hiker)
   }
 
   // The mark is that same place, measured from the first waypoint.
@@ -263,7 +308,10 @@ pub fn first_obstacle(survey: Survey, hiker: Hiker) -> Obstacle? {
     List<Trouble>()
   }
 
-  all = on_ground + survey.hauls.filter_map(haul => haul_trouble(haul, hiker))
+  // Of those at one place, the earliest in this list is named.
+  all = survey.turns.filter_map(turn => turn_trouble(turn, hiker))
+    + on_ground
+    + survey.hauls.filter_map(haul => haul_trouble(haul, hiker))
   trouble = try all.min_by(each => approach(survey, each.span, hiker.direction))
   Obstacle { trouble, distance: approach(survey, trouble.span, hiker.direction) }
 }
@@ -390,6 +438,7 @@ spec fn way_to(survey: Survey, waypoint: Size, hiker: Hiker) -> Int {
 
 pub fn assess(land: Terrain, trail: Trail, hikers: [Hiker]) -> Assessment {
   claim result.survey.is_of(land, trail)
+  claim are_turns_of(result.survey.turns, land, trail, result.survey.stretches)
   claim result.obstacles == hikers.map(hiker => first_obstacle(result.survey, hiker))
 
   // The harm that must never happen, in terms of the ground and not of the survey: someone is told

@@ -11,6 +11,7 @@ pub const muted = Style { dim: true }
 pub const turn_back = Style { color: :rgb(255, 95, 85), bold: true, reverse: true }
 
 pub table color_of(problem: Problem) -> Color {
+  :no_pad   => :rgb(255, 240, 90)
   :unmapped => :rgb(190, 190, 190)
   :steep    => :rgb(255, 95, 85)
   :tilted   => :rgb(255, 185, 60)

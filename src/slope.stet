@@ -1,4 +1,4 @@
-// How steep a facet is along a line, and how much it tilts across it.
+// How steep a facet is along a line or straight downhill, and how much it tilts across a line.
 import ./line { Crossing, Line }
 import ./terrain { CellSize, Facet, Point, Terrain }
 import ./units { Slope }
@@ -66,6 +66,28 @@ pub fn slopes_at(land: Terrain, line: Line, crossing: Crossing) -> Slopes? {
   one = try facet_slopes(land, line, crossing.facet)
   other = try facet_slopes(land, line, crossing.other_side)
   Slopes { grade: max(one.grade, other.grade), tilt: max(one.tilt, other.tilt) }
+}
+
+// The worst that a chair meets if it faces every way at this point. It's rounded up, and is none if
+// any facet that touches the point has no heights.
+pub fn steepest_around(land: Terrain, point: Point) -> Slope? {
+  claim every limit: Slope {
+    (result is some(slope) and slope <= limit) == is_all_around_within(land, point, limit)
+  }
+
+  var steepest: Slope = 0
+  for facet in point.facets() { steepest = max(steepest, try fall_of(land, facet)) }
+  steepest
+}
+
+fn fall_of(land: Terrain, facet: Facet) -> Slope? {
+  claim every limit: Slope {
+    (result is some(slope) and slope <= limit) == is_fall_within(land, facet, limit)
+  }
+
+  rise = try land.gradient(facet)
+  fall_squared = i128(rise.east * rise.east + rise.south * rise.south)
+  root_rounded_up(quotient_rounded_up(1_000_000 * fall_squared, land.cell_size * land.cell_size))
 }
 
 // A quicker test than `slopes_at`, for a search, since it takes no root.

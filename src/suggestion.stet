@@ -3,7 +3,7 @@ import ./line { Line }
 import ./slope { Grade, is_tilt_within, slopes_at }
 import ./survey { Stretch, Survey, describes }
 import ./terrain { Point, Terrain }
-import ./trail { Trail, Waypoint }
+import ./trail { Trail, Waypoint, is_hairpin }
 import ./units { Slope }
 import ./zigzag { is_good_route, keeps_the_rules }
 
@@ -108,11 +108,4 @@ proof fn worst_tilt_is_true(leg: Stretch, land: Terrain, line: Line, max_tilt: S
       not (piece.ground is some(slopes) and slopes.tilt > max_tilt)
     }
   }
-}
-
-// Whether the trail turns by a right angle or more.
-fn is_hairpin(before: Point, corner: Point, after: Point) -> Bool {
-  (corner.column - before.column) * (after.column - corner.column)
-      + (corner.row - before.row) * (after.row - corner.row)
-    <= 0
 }

@@ -1,6 +1,7 @@
-// Measures a trail on the ground: the slopes of each piece of it, and how far apart its rests are.
+// Measures a trail on the ground: the slopes of its pieces and turns, and how far apart its rests
+// are.
 import ./line { Crossing, Line }
-import ./slope { Slopes, slopes_at }
+import ./slope { Slopes, slopes_at, steepest_around }
 import ./terrain { Spot, Terrain }
 import ./trail { Trail }
 import ./units { Slope }
@@ -29,6 +30,9 @@ pub data Piece {
 
 pub data Stretch { span: Span, pieces: List<Piece> }
 
+// A turn of 90° or more with no pad. `slope` is none if the ground around it isn't all mapped.
+pub data Turn { waypoint: Size, distance: Int, slope: Slope? }
+
 pub type Survey {
   pub readonly stretches: List<Stretch>,
   pub readonly length: Int,
@@ -36,6 +40,8 @@ pub type Survey {
   pub readonly rests: List<Span>,
   // The parts of the trail between one rest and the next. Both of its ends count as rests.
   pub readonly hauls: List<Span>,
+  // In order.
+  pub readonly turns: List<Turn>,
 }
   claim is_laid_out(@stretches, @length)
 
@@ -73,6 +79,8 @@ pub fn Span.overlap(self, other: Span) -> Span? {
   common = Span { start: max(@start, other.start), end: min(@end, other.end) }
   if common.start < common.end { common } else { none }
 }
+
+pub fn Turn.span(self) -> Span { Span { start: @distance, end: @distance } }
 
 // How far along the piece a distance is, from 0 to 1.
 pub fn Piece.fraction_at(self, distance: Int) -> F64 {
@@ -156,9 +164,26 @@ pub spec fn Survey.has_true_hauls(self, trail: Trail) -> Bool {
   }
 }
 
+// Whether these are the trail's sharp turns with no pad, each with its own place and slope.
+pub spec fn are_turns_of(turns: [Turn], land: Terrain, trail: Trail, stretches: [Stretch]) -> Bool {
+  stretches.size == trail.stretch_count()
+    and (every turn in turns {
+      turn.waypoint < stretches.size
+        and trail.has_bare_turn_at(turn.waypoint)
+        and turn.distance == stretches[turn.waypoint].span.start
+        and turn.slope == steepest_around(land, trail.waypoints[turn.waypoint].point)
+    })
+    and every i in 0..stretches.size {
+      if trail.has_bare_turn_at(i) {
+        any turn in turns { turn.waypoint == i }
+      }
+    }
+}
+
 pub fn Survey.new(land: Terrain, trail: Trail) -> Survey {
   claim result.is_of(land, trail)
   claim result.has_true_hauls(trail)
+  claim are_turns_of(result.turns, land, trail, result.stretches)
   claim every rest in result.rests { is_rest(rest, trail, result.stretches, result.length) }
 
   var stretches = List<Stretch>(), length = 0
@@ -175,7 +200,8 @@ pub fn Survey.new(land: Terrain, trail: Trail) -> Survey {
   }
 
   rests = find_rests(trail, stretches, length)
-  Survey { stretches, length, hauls: hauls_between(rests, length), rests }
+  turns = find_turns(land, trail, stretches)
+  Survey { stretches, length, hauls: hauls_between(rests, length), rests, turns }
 }
 
 // Returns the place that's this far along the trail, or none if the trail doesn't reach it.
@@ -261,6 +287,20 @@ fn to_nanometers(millimeters: F64) -> Int {
 }
 
 fn to_millimeters(nanometers: Int) -> Int { (nanometers + 500_000) / 1_000_000 }
+
+fn find_turns(land: Terrain, trail: Trail, stretches: [Stretch]) -> List<Turn> {
+  proved require stretches.size == trail.stretch_count()
+  claim are_turns_of(result, land, trail, stretches)
+
+  var turns = List<Turn>()
+  for waypoint, stretch in stretches {
+    if not trail.has_bare_turn_at(waypoint) { continue }
+    slope = steepest_around(land, trail.waypoints[waypoint].point)
+    turns.push(Turn { waypoint, distance: stretch.span.start, slope })
+  }
+
+  turns
+}
 
 fn find_rests(trail: Trail, stretches: [Stretch], length: Int) -> List<Span> {
   proved require is_laid_out(stretches, length) and stretches.size == trail.stretch_count()

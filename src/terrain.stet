@@ -53,7 +53,8 @@ spec fn Facet.corners(self) -> (Corner, Corner, Corner) {
 
 pub spec fn Facet.touches(self, point: Point) -> Bool {
   corner = Corner { column: point.column, row: point.row }
-  @corners() is (a, b, c) and (corner == a or corner == b or corner == c)
+  (a, b, c) = @corners()
+  corner == a or corner == b or corner == c
 }
 
 spec fn Terrain.has(self, corner: Corner) -> Bool {
@@ -75,6 +76,20 @@ spec fn Terrain.fits(self, rise: Gradient, a: Corner, b: Corner) -> Bool {
 }
 
 pub fn Point.spot(self) -> Spot { Spot { x: F64(@column), y: F64(@row) } }
+
+// The six facets that meet at the point. On the rim of the grid, some are off it.
+pub fn Point.facets(self) -> [Facet; 6] {
+  claim every facet: Facet { facet.touches(self) == result.has(facet) }
+
+  [
+    Facet { column: @column, row: @row, is_southeast: false },
+    Facet { column: @column - 1, row: @row, is_southeast: false },
+    Facet { column: @column - 1, row: @row, is_southeast: true },
+    Facet { column: @column, row: @row - 1, is_southeast: false },
+    Facet { column: @column, row: @row - 1, is_southeast: true },
+    Facet { column: @column - 1, row: @row - 1, is_southeast: true },
+  ]
+}
 
 pub fn Spot.toward(self, other: Spot, fraction: F64) -> Spot {
   Spot { x: @x + (other.x - @x) * fraction, y: @y + (other.y - @y) * fraction }

@@ -47,9 +47,38 @@ pub spec fn Trail.is_bare_turn(self, first: Int, last: Int) -> Bool {
     (@waypoints[first - 1].point, @waypoints[first].point, @waypoints[last + 1].point)
   from != corner
     and to != corner
-    and (every i in first..=last { @waypoints[i].point == corner and not @waypoints[i].has_rest_pad })
+    and (every i in first..=last {
+      @waypoints[i].point == corner and not @waypoints[i].has_rest_pad
+    })
     and (from.column - corner.column) * (to.column - corner.column)
-      + (from.row - corner.row) * (to.row - corner.row) >= 0
+        + (from.row - corner.row) * (to.row - corner.row)
+      >= 0
+}
+
+// Consecutive waypoints at one point make one turn, which is at the first of them.
+pub fn Trail.has_bare_turn_at(self, first: Size) -> Bool {
+  require first < @waypoints.size
+  claim result == any last: Int { @is_bare_turn(first, last) }
+
+  corner = @waypoints[first].point
+  if first == 0 or @waypoints[first - 1].point == corner { return false }
+  for index in first..@waypoints.size {
+    next = @waypoints[index]
+    if next.point != corner {
+      return is_hairpin(@waypoints[first - 1].point, corner, next.point)
+    }
+
+    if next.has_rest_pad { return false }
+  }
+
+  false
+}
+
+// Whether the trail turns by a right angle or more.
+pub fn is_hairpin(before: Point, corner: Point, after: Point) -> Bool {
+  (corner.column - before.column) * (after.column - corner.column)
+      + (corner.row - before.row) * (after.row - corner.row)
+    <= 0
 }
 
 // Both halves of a stretch that's split are built as it was. An extension is natural ground.

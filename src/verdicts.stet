@@ -51,10 +51,10 @@ fn verdict(app: App, index: Size) {
 
 fn legend() {
   ui.spacer()
-  for problems in Problem.all.chunks(2) {
+  for problems in [Problem.all[..2], Problem.all[2..]] {
     ui.styled_text(
       problems.map(problem => Run {
-        text: "{problem.mark} {problem.short_label}".pad_end(11),
+        text: "{if problem == problems[0] { "" } else { "  " }}{problem.mark} {problem.short_label}",
         style: Style { color: palette.color_of(problem) },
       }),
       wraps: false,
