@@ -1,8 +1,8 @@
 // The stretch-by-stretch description, to take out and check on the ground.
 import ./hiker { Hiker }
 import ./line { Line }
-import ./obstacles { Assessment, Obstacle, assess, troubles_in }
-import ./survey { Piece, Span, Stretch, Survey, bench_tilt, runs_where }
+import ./obstacles { Assessment, Obstacle, assess, troubles_in, turn_trouble }
+import ./survey { Piece, Span, Stretch, Survey, Turn, bench_tilt, runs_where }
 import ./terrain { Spot, Terrain }
 import ./trail { Trail, Waypoint }
 import ./units { Unit, percent }
@@ -21,6 +21,7 @@ pub fn describe(land: Terrain, trail: Trail, hikers: [Hiker], unit: Unit) -> Lis
   page.add_heading("STRETCH BY STRETCH")
   for index, waypoint in trail.waypoints {
     page.add_waypoint(index, waypoint)
+    if survey.turn_at(index) is some(turn) { page.add_who_it_stops(turn, hikers) }
     if index < trail.stretch_count() and trail.line(index) is some(line) {
       page.add_ground(index, line, waypoint.is_benched)
       page.add_who_it_suits(survey.stretches[index], hikers)
@@ -90,6 +91,12 @@ fn Page.add_waypoint(edit self, index: Size, waypoint: Waypoint) {
   height_text = if height is some(known) { @unit.show(known) } else { "unknown" }
   @add("Waypoint {index + 1}: {@place(waypoint.point.spot())}, height {height_text}")
   if waypoint.has_rest_pad { @add("  Build a level rest pad here.") }
+}
+
+fn Page.add_who_it_stops(edit self, turn: Turn, hikers: [Hiker]) {
+  for hiker in hikers {
+    if turn_trouble(turn, hiker) is some(trouble) { @add("  {hiker.name}: {trouble.reason()}") }
+  }
 }
 
 fn Page.add_ground(edit self, index: Size, line: Line, is_benched: Bool) {

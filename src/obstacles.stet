@@ -134,9 +134,11 @@ pub fn Obstacle.mark(self, direction: Direction) -> Int {
   if direction is :out { @trouble.span.start } else { @trouble.span.end }
 }
 
-pub fn Obstacle.reason(self) -> Text {
-  label = @trouble.problem.label
-  if @trouble.slope is some(slope) { "{label} ({percent(slope)})" } else { label }
+pub fn Obstacle.reason(self) -> Text { @trouble.reason() }
+
+pub fn Trouble.reason(self) -> Text {
+  label = @problem.label
+  if @slope is some(slope) { "{label} ({percent(slope)})" } else { label }
 }
 
 spec fn suits(piece: Piece, hiker: Hiker) -> Bool {

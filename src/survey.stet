@@ -211,6 +211,11 @@ pub fn Survey.distance_to(self, waypoint: Size) -> Int {
   @stretches.get(waypoint)?.span.start else @length
 }
 
+pub fn Survey.turn_at(self, waypoint: Size) -> Turn? {
+  turn = try @turns.get(@turns.partition_point(each => each.waypoint < waypoint))
+  if turn.waypoint == waypoint { turn } else { none }
+}
+
 pub fn Survey.piece_at(self, distance: Int) -> Piece? {
   passed = @stretches.partition_point(each => each.span.end < distance)
   stretch = try @stretches[passed..].first_where(each => not each.pieces.is_empty())

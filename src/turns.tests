@@ -86,6 +86,31 @@ test "a turn beside a gap in the data, or on the rim of the grid, needs a pad" {
   expect verdict(land, padded(trail, 1), hiker) == "Gets through."
 }
 
+// The lines of the description between this waypoint's own and the next stretch or waypoint.
+fn lines_under(page: [Text], waypoint: Int) -> List<Text> {
+  heading = page.find_where(line => line.starts_with("Waypoint {waypoint}:")) else panic("no such")
+  rest = page[heading + 1..]
+  end = rest.find_where(line => line.starts_with("  Stretch") or line.starts_with("Waypoint"))
+  copy rest[..end else rest.size]
+}
+
+test "a turn has a line under its waypoint, and the stretches on both sides still suit" {
+  page = describe(plane(350), hairpin, [ana], :meters)
+  expect lines_under(page, 2) == ["  Ana: turn needs a pad (35.0%)"]
+  expect page.count(line => line == "    Suits: Ana") == 2
+  expect page.count(line => line.contains("Ana: ")) == 1
+  expect lines_under(describe(flat_but(none), spur, [ana, ben], :meters), 2)
+    == ["  Ana: no height data", "  Ben: no height data"]
+}
+
+test "each turn is listed once for whoever it would stop, even past their first obstacle" {
+  trail = padded(plotted([(10, 20), (30, 20), (30, 20), (10, 20), (20, 20), (15, 20)]), 3)
+  page = describe(plane(80), trail, [ben, Hiker { ..ana, direction: each(:out, :back) }], :meters)
+  stops_ana: List<Text> = ["  Ana: turn needs a pad (8.0%)"]
+  expect List.filled_by(6, index => lines_under(page, index + 1))
+    == [[], stops_ana, [], ["  Build a level rest pad here."], stops_ana, []]
+}
+
 // The steepest way down any triangle that has a corner at the point. It's none if one is unmapped.
 fn model_slope(land: Terrain, point: Point) -> Int? {
   var steepest = 0.0
