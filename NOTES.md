@@ -27,7 +27,7 @@
 - Distances are along the ground. Both ends of the trail count as rests.
 - A turn of 90° or more with no pad has the slope of the steepest triangle that touches its waypoint, taken straight downhill, bench or no bench. If that's over either of a hiker's limits, it stops them in both directions. If a touching triangle has no heights, as on the rim of the grid, it stops everyone with "no height data".
 - The trail's ends aren't turns. Consecutive waypoints at one point make one turn, and a pad on any of them serves.
-- The description lists everyone whom a turn would stop, even past their first obstacle, under the first of its waypoints.
+- The description lists everyone whom a turn would stop, even past their first obstacle, under the first of its waypoints. The map and the profile show a turn that stops the chosen hiker in place of its waypoint: `@`, or `?` if it has no height data.
 - Where obstacles start at one place, the report names a turn first, then steepness, then tilt, then a missing rest.
 - Whether a stretch suits someone counts all of the trail since their last rest, and is given even past their first obstacle. It doesn't count the turns at its ends.
 - Hikers who don't fit on the screen are counted below the others, with how many of them turn back. Where flags crowd the map, the chosen hiker's is placed first.

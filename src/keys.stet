@@ -24,6 +24,7 @@ pub const help = """
     p                 read and print the description
   MARKS
     ^ too steep   / too tilted   ~ needs a rest   ? no height data
+    @ a turn of 90° or more needs a pad. Press r at its waypoint
     ● waypoint    ◆ selected     R rest pad       ░ closed land   ! trail on it
     A hiker turns back beside their number on the map, and at X on their strip.
   """.lines()

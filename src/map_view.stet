@@ -3,7 +3,7 @@ import extra/term_ui as ui
 import extra/tui { Color, Frame, MouseEvent, Style }
 import ./app { App }
 import ./line { Line }
-import ./obstacles { Problem, troubles }
+import ./obstacles { Problem, troubles, turn_trouble }
 import ./palette
 import ./survey { Span, runs_where }
 
@@ -67,6 +67,13 @@ fn draw(edit frame: Frame, app: App) {
     place = app.viewport.character_at(waypoint.point.spot())
     color = inks.get(place)?.color() else palette.bright
     glyphs[place] = (palette.waypoint_mark(waypoint.has_rest_pad, index == app.selected), color)
+  }
+
+  // These come last, so that no waypoint in the same character hides one.
+  for turn in app.assessment.survey.turns {
+    trouble = turn_trouble(turn, app.hiker()) else continue
+    place = app.viewport.character_at(app.trail.waypoints[turn.waypoint].point.spot())
+    glyphs[place].0 = trouble.problem.mark
   }
 
   for (column, row), (glyph, color) in glyphs {

@@ -2,7 +2,7 @@
 import extra/term_ui as ui
 import extra/tui { Frame, Style }
 import ./app { App }
-import ./obstacles { Problem, troubles }
+import ./obstacles { Problem, troubles, turn_trouble }
 import ./palette
 import ./survey { Survey }
 import ./verdicts
@@ -80,6 +80,15 @@ fn draw_waypoints(edit frame: Frame, app: App, scale: Scale, row: Size) {
     is_selected = index == app.selected
     mark = palette.waypoint_mark(waypoint.has_rest_pad, is_selected)
     frame.put(column, row, mark, Style { reverse: is_selected })
+  }
+
+  // These come last, so that no waypoint in the same column hides one.
+  selected_column = scale.column(app.assessment.survey.distance_to(app.selected))
+  for turn in app.assessment.survey.turns {
+    problem = turn_trouble(turn, app.hiker())?.problem else continue
+    column = scale.column(turn.distance)
+    style = Style { color: palette.color_of(problem), reverse: column == selected_column }
+    frame.put(margin + column, row, problem.mark, style)
   }
 }
 

@@ -2,7 +2,7 @@
 import extra/tui
 import ./hiker { Hiker }
 import ./obstacles { assess }
-import ./samples { at, fenced, ground, through }
+import ./samples { at, fenced, ground, plane, through }
 import ./terrain { Point, Terrain }
 
 const up = "\x1b[A"
@@ -439,4 +439,39 @@ test "a flag covers none of the trail" (stops: [(u8, u8); 3], crowd: u8) {
   for index, char in bare {
     if char != ' ' and not is_braille(char) and not char.is_digit() { expect marked[index] == char }
   }
+}
+
+// The row of the profile that has the waypoints.
+fn Rig.waypoint_row(edit self) -> Text {
+  screen = @screen()
+  screen.lines().last_where(line => line.contains("────")) else panic("it isn't shown")
+}
+
+test "a turn that needs a pad is marked until it has one, and undo brings the mark back" {
+  var rig = Rig.new(plane(350), [(10, 30), (14, 10), (16, 20)], [ana])
+  screen = rig.press("b\tb")
+  expect screen.contains("turns back after 20.4 m") and screen.contains("turn needs a pad (35.0%)")
+  expect screen.contains("@ turn needs pad  ? no data")
+  expect screen.contains("^ steep  / tilted  ~ no rest")
+  expect rig.map().count("@") == 1 and rig.waypoint_row().count("@") == 1
+  expect rig.press("r").contains("gets through")
+  expect not rig.map().contains("@") and not rig.waypoint_row().contains("@")
+  expect rig.press("u").contains("turn needs a pad (35.0%)") and rig.map().contains("@")
+  expect rig.press("?").contains("@ a turn of 90° or more needs a pad")
+}
+
+test "turns are marked for the chosen hiker, past their first obstacle too" {
+  var rig = Rig.new(plane(80), [(10, 10), (30, 10), (10, 12), (30, 30)])
+  expect rig.map().count("@") == 2 and rig.waypoint_row().count("@") == 2
+  expect rig.strip("Ana").count("@") == 1 and not rig.strip("Ben").contains("@")
+  rig.press("w")
+  expect not rig.map().contains("@") and not rig.waypoint_row().contains("@")
+}
+
+test "a turn's mark isn't hidden by a pad that shares its character" {
+  (beyond, mark) = each((some(100), "@"), (none, "?"))
+  land = ground(900, 9, (column, row) => if (column, row) == (801, 4) { beyond } else { 0 })
+  var rig = Rig.new(land, [(1, 4), (800, 4), (799, 4), (1, 5)])
+  rig.press("\t\tr")
+  expect rig.map().count(mark) == 1 and rig.waypoint_row().count(mark) == 1
 }
