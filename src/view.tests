@@ -475,3 +475,9 @@ test "a turn's mark isn't hidden by a pad that shares its character" {
   rig.press("\t\tr")
   expect rig.map().count(mark) == 1 and rig.waypoint_row().count(mark) == 1
 }
+
+test "the selected stretch isn't called benched where it's too steep for that" {
+  (rise, ending) = each((700, "0.0%, benched\n"), (701, "0.0%, too steep to bench\n"))
+  var rig = Rig.new(plane(rise), [(20, 35), (20, 5)])
+  expect rig.press("b").contains(ending)
+}
