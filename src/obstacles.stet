@@ -191,7 +191,7 @@ spec fn is_first_unsuitable(survey: Survey, stretch: Int, piece: Int, hiker: Hik
 // Whether the trouble's place, reason and slope are all true of this piece.
 spec fn Trouble.is_true_of(self, piece: Piece, hiker: Hiker) -> Bool {
   ground = piece.ground else return @span == piece.span and @problem is :unmapped and @slope is none
-  tilt = if piece.is_benched { bench_tilt } else { ground.tilt }
+  tilt = if piece.is_benched and ground.tilt <= 700 { bench_tilt } else { ground.tilt }
   @span == piece.span and match @problem {
     :steep => ground.grade > hiker.max_grade and @slope == ground.grade
     :tilted => tilt > hiker.max_tilt and @slope == tilt
@@ -337,6 +337,8 @@ spec fn is_line_safe(land: Terrain, line: Line, is_benched: Bool, hiker: Hiker) 
   }
 }
 
+// A bench holds only where the ground tilts 70% or less. The claims repeat that number from
+// NOTES.md, so that a slip in the code's constant is caught.
 spec fn is_facet_safe(
   land: Terrain,
   facet: Facet,
@@ -345,7 +347,7 @@ spec fn is_facet_safe(
   hiker: Hiker,
 ) -> Bool {
   is_grade_within(land, facet, line, hiker.max_grade)
-    and if is_benched {
+    and if is_benched and is_tilt_within(land, facet, line, 700) {
       bench_tilt <= hiker.max_tilt
     } else {
       is_tilt_within(land, facet, line, hiker.max_tilt)

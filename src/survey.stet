@@ -142,7 +142,7 @@ spec fn is_level_rest(span: Span, stretches: [Stretch], length: Int) -> Bool {
       if piece.span.meets(span) {
         piece.ground is some(slopes)
           and slopes.grade <= 30
-          and (piece.is_benched or slopes.tilt <= 30)
+          and slopes.tilt <= if piece.is_benched { 700 } else { 30 }
       }
     }
   }
