@@ -1,7 +1,6 @@
 # Notes
 
 ## Open questions about the spec
-- **Is the tread cut into the hill?** A path that climbs a 25% hillside at 8% tilts sideways by about 24%, which suits no wheelchair, so real switchbacks are built on a bench. A stretch is judged as natural ground until the user marks it as benched, and then its tilt counts as 2%. Its grade is still the ground's. There's no limit on the hillside, so a bench across a 300% cliff suits everyone and counts as a rest. Should there be one?
 - **What is a level rest?** Here it's at least 1.5 m of trail whose grade and tilt are both 3% or less, or a rest pad that the user plans at a waypoint. The group should confirm those two numbers.
 - **Is steepness the same up and down?** Each hiker has one limit for both, so that nobody is sent down a slope that they can't climb back up.
 - **Should a suggestion be ready to build?** It keeps to the land and the grade, but it can cross the rest of the trail, and can leave someone short of a rest, which their verdict shows. It could add pads for the shortest range.
@@ -17,6 +16,7 @@
 5. Suggested switchbacks stay on permitted land and within the chosen grade, all along the line.
 6. The trail that we drew isn't lost, and a suggestion changes it only once we accept it.
 7. I'm never told that I get through a sharp turn with no pad where the ground is over one of my limits or has no heights.
+8. A bench never hides ground that's too steep to bench, however short the piece.
 
 ## Other rules
 - A waypoint is on a grid point, and one in a trail file that's off the grid is refused.
@@ -25,6 +25,8 @@
 - A line along the edge between two triangles takes the worse of them. So one along the rim of the grid has no height data.
 - A triangle is permitted only if all three of its corners are.
 - Distances are along the ground. Both ends of the trail count as rests.
+- A stretch is natural ground until it's marked as benched. A bench tilts 2%, and keeps the ground's grade.
+- A bench holds only where the ground tilts 70% or less. On any part that tilts more, the ground's own tilt counts, for hikers and for rests. The description lists those parts as "TOO STEEP TO BENCH", and the screen says so of the selected stretch.
 - A turn of 90° or more with no pad has the slope of the steepest triangle that touches its waypoint, taken straight downhill, bench or no bench. If that's over either of a hiker's limits, it stops them in both directions. If a touching triangle has no heights, as on the rim of the grid, it stops everyone with "no height data".
 - The trail's ends aren't turns. Consecutive waypoints at one point make one turn, and a pad on any of them serves.
 - The description lists everyone whom a turn would stop, even past their first obstacle, under the first of its waypoints. The map and the profile show a turn that stops the chosen hiker in place of its waypoint: `@`, or `?` if it has no height data.

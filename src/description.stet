@@ -113,6 +113,7 @@ fn Page.add_ground(edit self, index: Size, line: Line, is_benched: Bool) {
 
   if is_benched {
     @add("    Cut a bench, so that the tread tilts {percent(bench_tilt)}.")
+    @add_list("TOO STEEP TO BENCH", @marks_where(stretch, piece => piece.is_too_steep_to_bench()))
   }
 
   @add_list(

@@ -11,7 +11,7 @@ pub const help = """
     Space             pick up the nearest waypoint, or drop it. Or use the mouse
     x                 delete the selected waypoint
     r                 plan a level rest pad at it
-    b                 plan a bench for its stretch, which takes the tilt to 2%
+    b                 bench its stretch, which takes a tilt of up to 70% to 2%
     u, U              undo, redo. Changes are saved as you go
   SWITCHBACKS
     s                 suggest them for the next stretch that's too steep

@@ -13,6 +13,9 @@ pub const level_slope: Slope = 30
 // A bench leans outward this much, so that it drains.
 pub const bench_tilt: Slope = 20
 
+// A bench holds only where the ground tilts this much or less.
+const max_tilt_to_bench: Slope = 700
+
 // A part of the trail, in millimeters along the ground from its first waypoint.
 pub data Span { start: Int, end: Int }
 
@@ -89,10 +92,19 @@ pub fn Piece.fraction_at(self, distance: Int) -> F64 {
 
 pub fn Piece.spot_at(self, distance: Int) -> Spot { @from.toward(@to, @fraction_at(distance)) }
 
+// Whether a bench is planned here that wouldn't hold.
+pub fn Piece.is_too_steep_to_bench(self) -> Bool {
+  @is_benched and @ground is some(natural) and natural.tilt > max_tilt_to_bench
+}
+
 // The slopes that a wheel meets, once the trail is built.
 pub fn Piece.tread(self) -> Slopes? {
   natural = try @ground
-  if @is_benched { Slopes { ..natural, tilt: bench_tilt } } else { natural }
+  if @is_benched and not @is_too_steep_to_bench() {
+    Slopes { ..natural, tilt: bench_tilt }
+  } else {
+    natural
+  }
 }
 
 fn Piece.is_level(self) -> Bool {

@@ -72,7 +72,9 @@ fn selection_line(app: App) -> Text {
   var line =
     "Waypoint {app.selected + 1}. Stretch {index + 1}: {app.unit.show(stretch.span.length())}"
   if stretch.worst_slopes() is some(worst) {
-    tilt = if app.trail.waypoints[index].is_benched {
+    tilt = if stretch.pieces.any(piece => piece.is_too_steep_to_bench()) {
+      "too steep to bench"
+    } else if app.trail.waypoints[index].is_benched {
       "benched"
     } else {
       "tilt up to {percent(worst.tilt)}"
