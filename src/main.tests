@@ -206,3 +206,22 @@ test "files that a spreadsheet saved can be opened and edited" {
   Stdin.after(1s, "rq")
   expect main() == 0 and Fs.files["trail.csv"] == with_pad
 }
+
+test "--print doesn't leave out the pads and benches because their headings are misspelled" {
+  Fs.files["trail.csv"] =
+    copy "easting,northing,rest pad,Benched\n0,10,true,true\n40,10,false,false\n".bytes
+  Env.arguments.push("--print")
+  expect main() == 1 and Stdout.out.is_empty()
+  expect Log.lines.any(line => line.contains("trail.csv") and line.contains("rest pad"))
+}
+
+test "--print takes a file with no filled column of its own, or with both rest_pad and benched" {
+  text = each(
+    "easting,northing\n0,10\n40,10\n",
+    "easting,northing,rest_pad,notes,\n0,10,false,,\n40,10,false, ,\n",
+    "easting,northing,rest_pad, benched,notes\n0,10,false,false,gate\n40,10,false,false,\n",
+  )
+  Fs.files["trail.csv"] = copy text.bytes
+  Env.arguments.push("--print")
+  expect main() == 0 and Stdout.out.contains("40.0 m in 1 stretch")
+}
