@@ -1,4 +1,5 @@
 // These tests run the real main on a fake terminal. Time is simulated, so waiting takes no time.
+import csv
 import sockets { FakeSignals }
 import system { FakeDisk, FakeEnv, FakeLog, FakeStdin, FakeStdout }
 import unix { FakeTerminal }
@@ -224,4 +225,27 @@ test "--print takes a file with no filled column of its own, or with both rest_p
   Fs.files["trail.csv"] = copy text.bytes
   Env.arguments.push("--print")
   expect main() == 0 and Stdout.out.contains("40.0 m in 1 stretch")
+}
+
+test "whatever the pads' and benches' columns are called, both are printed or the file is refused" (
+  other_headings: (Text?, Text?),
+  position: u8,
+) {
+  (pads, benches) = (other_headings.0 else "rest_pad", other_headings.1 else "benched")
+  rows: List<List<Text>> = [
+    ["easting", "northing", pads, benches],
+    ["0", "10", "false", "true"],
+    ["40", "10", "true", "false"],
+  ]
+
+  var writer = csv.Writer.for_programs(',', line_ending: :lf)
+  for row in rows { writer.write_row(row[position % 4..] + row[..position % 4]) }
+  Fs.files["trail.csv"] = writer.take_text().into_bytes()
+  Env.arguments.push("--print")
+  code = main()
+  if code == 0 {
+    expect Stdout.out.contains("Build a level rest pad") and Stdout.out.contains("Cut a bench")
+  } else {
+    expect code == 1 and Stdout.out.is_empty() and (pads, benches) != ("rest_pad", "benched")
+  }
 }
