@@ -20,7 +20,7 @@
 
 ## Other rules
 - A waypoint is on a grid point, and one in a trail file that's off the grid is refused.
-- A heading in a CSV file has to be spelled exactly, so `--print` passes over a trail's column called `Benched`. Blank rows are skipped.
+- A heading in a CSV file has to be spelled exactly. So a trail file with a filled column of its own is refused unless it has both `rest_pad` and `benched`, and the message names that column. Blank rows are skipped.
 - Heights and the cell size are rounded to a millimeter. A slope is rounded up to 0.1%, a limit is rounded down, and a slope that equals a limit suits.
 - A line along the edge between two triangles takes the worse of them. So one along the rim of the grid has no height data.
 - A triangle is permitted only if all three of its corners are.

@@ -30,7 +30,7 @@ To print the description without opening the map, here in feet:
 - **The heights** are an Esri ASCII grid, which QGIS and GDAL export. It has to be in meters, as UTM is, or wholly in feet with `--grid-feet`. Don't use Web Mercator, whose stretched meters make Colorado's slopes look a fifth gentler than they are. The program can't see a step or a rut that's smaller than the grid's cells.
 - **The land map** (`--land`) is a grid with the same cells, and 1 where the trail may go. Without one, all land counts as permitted, and the screen and the description say so.
 - **The hikers** are a CSV file like the one below. A `direction` of `back` starts at the last waypoint. That column can be left out, unless you add columns of your own.
-- **The trail** is a CSV file of eastings and northings. It's created if it's missing, and saved as you work. One with columns of your own can be printed but not edited, since saving would erase them.
+- **The trail** is a CSV file of eastings and northings. It's created if it's missing, and saved as you work. One with columns of your own can't be edited, since saving would erase them. It can be printed if it has both the `rest_pad` and the `benched` column.
 
 ```
 name,steepness,tilt,rest_every,direction

@@ -4,7 +4,7 @@ import io
 import ./hiker { Hiker }
 import ./raster
 import ./terrain { Terrain }
-import ./trail { Trail, require_no_other_columns }
+import ./trail { Trail, require_no_other_columns, require_plan_columns }
 import ./units { Unit }
 
 pub type BadFile { pub message: Text }
@@ -28,7 +28,9 @@ pub fn load_hikers(path: Path) -> List<Hiker> {
 
 pub fn load_trail(path: Path, land: Terrain) -> Trail {
   text = read(path)
-  Trail.from_csv(text, land) catch e { fail bad_file(path, e.message) }
+  trail = Trail.from_csv(text, land) catch e { fail bad_file(path, e.message) }
+  require_plan_columns(text) catch e { fail bad_file(path, e.message) }
+  trail
 }
 
 fn read(path: Path) -> Text {

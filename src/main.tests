@@ -179,14 +179,19 @@ test "the notes in a trail file aren't erased by an edit" {
   expect code == 1 and Log.lines.any(line => line.contains("saving would erase its column"))
 }
 
-test "whatever other column a trail file has, it can be printed, and an edit loses nothing in it" (
+test "no edit loses a trail file's other column, and it prints only beside rest_pad and benched" (
   letters: List<u8>,
   position: u8,
   is_first_noted: Bool,
+  has_plan: Bool,
 ) {
   run_as_written()
   heading = letters.map(letter => "{Char('A' + letter % 26)}").join("")
   var rows: List<List<Text>> = [["easting", "northing"], ["0", "10"], ["40", "10"]]
+  if has_plan {
+    rows = [rows[0] + ["rest_pad", "benched"], rows[1] + ["no", "no"], rows[2] + ["no", "no"]]
+  }
+
   cells: List<Text> = if is_first_noted { [heading, "ford", ""] } else { [heading, "", "ford"] }
   for index, cell in cells { rows[index].insert(position % 3, cell) }
   Fs.files["trail.csv"] = copy rows.map(each => each.join(",")).join("\n").bytes
@@ -195,7 +200,11 @@ test "whatever other column a trail file has, it can be printed, and an edit los
   expect Fs.files["trail.csv"].contains("ford")
 
   Env.arguments.push("--print")
-  expect main() == 0 and Stdout.out.contains("40.0 m in 1 stretch")
+  if has_plan {
+    expect main() == 0 and Stdout.out.contains("40.0 m in 1 stretch")
+  } else {
+    expect main() == 1 and Log.lines.any(line => line.contains("not both rest_pad and benched"))
+  }
 }
 
 test "files that a spreadsheet saved can be opened and edited" {

@@ -120,6 +120,18 @@ pub fn Trail.from_csv(text: Str, land: Terrain) -> Trail {
   Trail { waypoints }
 }
 
+// Fails if a column that `from_csv` passes over could be the pads or the benches, under a heading
+// that's spelled differently.
+pub fn require_plan_columns(text: Str) {
+  headings = Headings.read(text) catch e { fail TrailError { message: "{e}" } }
+  if headings.has("rest_pad") and headings.has("benched") { return }
+  if headings.other_than(columns) is some(other) {
+    fail TrailError {
+      message: "it has a column \"{other}\", but not both rest_pad and benched. Rename it, or add them",
+    }
+  }
+}
+
 // Fails if the file has something in a column that `to_csv` wouldn't write back.
 pub fn require_no_other_columns(text: Str) {
   headings = Headings.read(text) catch e { fail TrailError { message: "{e}" } }
