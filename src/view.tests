@@ -2,8 +2,10 @@
 import extra/tui
 import ./hiker { Hiker }
 import ./obstacles { assess }
-import ./samples { at, fenced, ground, plane, through }
+import ./raster { Layout, Raster }
+import ./samples { at, fenced, grid_of, ground, plane, through }
 import ./terrain { Point, Terrain }
+import ./units { Unit }
 
 const up = "\x1b[A"
 const shift_left = "\x1b[1;2D"
@@ -13,9 +15,14 @@ type Rig { app: App, session: ui.Session, map_has_button: Bool = false }
 const ana = Hiker { name: "Ana", max_grade: 80, max_tilt: 30, max_haul: 60_000 }
 const ben = Hiker { name: "Ben", max_grade: 250, max_tilt: 250, max_haul: 200_000 }
 
-fn Rig.new(land: Terrain, stops: [(Int, Int)] = [], hikers: [Hiker] = [ana, ben]) -> Rig {
+fn Rig.new(
+  land: Terrain,
+  stops: [(Int, Int)] = [],
+  hikers: [Hiker] = [ana, ben],
+  unit: Unit = :meters,
+) -> Rig {
   var rig = Rig {
-    app: App.new(land, hikers, through(stops), :meters),
+    app: App.new(land, hikers, through(stops), unit),
     session: ui.Session.new((80, 24)),
   }
 
@@ -480,4 +487,19 @@ test "the selected stretch isn't called benched where it's too steep for that" {
   (rise, ending) = each((700, "0.0%, benched\n"), (701, "0.0%, too steep to bench\n"))
   var rig = Rig.new(plane(rise), [(20, 35), (20, 5)])
   expect rig.press("b").contains(ending)
+}
+
+// Five rows of cells of this many meters. `height` gives the meters at a column.
+fn wide_ground(columns: Int, cell_size: F64, height: fn(Int) -> F64) -> Terrain {
+  grid = grid_of(columns, 5, (column, _) => height(column))
+  Terrain.new(Raster { ..grid, layout: Layout { ..grid.layout, cell_size } }, :meters) catch e {
+    panic("{e.message}")
+  }
+}
+
+test "the panel shows a distance of over 10,000 ft with its unit" {
+  land = wide_ground(420, 10.0, column => 2.0 * F64(max(column - 400, 0)))
+  var rig = Rig.new(land, [(1, 2), (410, 2)], [ana], :feet)
+  screen = rig.screen()
+  expect screen.contains("turns back after 13090.6 ft") and screen.contains("too steep (20.0%)")
 }
