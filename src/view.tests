@@ -503,3 +503,17 @@ test "the panel shows a distance of over 10,000 ft with its unit" {
   screen = rig.screen()
   expect screen.contains("turns back after 13090.6 ft") and screen.contains("too steep (20.0%)")
 }
+
+test "the panel shows the whole verdict, at a distance of any width up to 999999.9 of either unit" {
+  (unit, digits) = (each(Unit.all), each(1..=6))
+
+  // The level cells before the bank come to 9, 90, 900, 9900, 99900 or 999900 of the unit.
+  (cells, cell_units) = (10.pow(max(digits - 2, 1)) - 1, 10.pow(min(digits - 1, 2)))
+  cell_size = F64(cell_units) * unit.millimeters / 1000.0
+  land = wide_ground(cells + 2, cell_size, column => if column > cells { cell_size } else { 0.0 })
+  var rig = Rig.new(land, [(0, 2), (cells + 1, 2)], [ana], unit)
+  (distance, screen) = (unit.show(cells * land.cell_size), rig.screen())
+  expect distance.find('.') == digits
+  expect screen.contains("turns back after {distance}\n")
+    and screen.contains("too steep (100.0%)\n")
+}
