@@ -32,6 +32,7 @@
 - The description lists everyone whom a turn would stop, even past their first obstacle, under the first of its waypoints. The map and the profile show a turn that stops the chosen hiker in place of its waypoint: `@`, or `?` if it has no height data.
 - Where obstacles start at one place, the report names a turn first, then steepness, then tilt, then a missing rest.
 - Whether a stretch suits someone counts all of the trail since their last rest, and is given even past their first obstacle. It doesn't count the turns at its ends.
+- The panel shows a hiker's whole distance and its unit, up to 999999.9 of either unit.
 - Hikers who don't fit on the screen are counted below the others, with how many of them turn back. Where flags crowd the map, the chosen hiker's is placed first.
 - The switchbacks' grade starts at the strictest hiker's limit, and can be 0% to 100%.
 - A suggestion benches each leg that's too tilted for anyone, and has a rest pad at each turn of 90° or more.

@@ -41,13 +41,18 @@ pub fn tag(app: App, index: Size) -> Text {
 fn verdict(app: App, index: Size) {
   ui.label(tag(app, index), style: Style { bold: true, reverse: index == app.chosen_hiker })
   if app.assessment.obstacles[index] is some(first) {
-    ui.label("  turns back after {app.unit.show(first.distance)}")
-    ui.label("  {first.reason()}", style: Style { color: palette.color_of(first.trouble.problem) })
+    ui.label(indented("turns back after {app.unit.show(first.distance)}"))
+    ui.label(indented(first.reason()), style: Style {
+      color: palette.color_of(first.trouble.problem),
+    })
   } else if app.assessment.survey.length > 0 {
     ui.label("  gets through", style: Style { color: palette.suits })
     ui.label("")
   }
 }
+
+// The indent gives way to a long number, as "turns back after 999999.9 ft" takes the whole width.
+fn indented(line: Str) -> Text { line.pad_start(min(line.size + 2, width)) }
 
 fn legend() {
   ui.spacer()
