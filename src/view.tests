@@ -517,3 +517,17 @@ test "the panel shows the whole verdict, at a distance of any width up to 999999
   expect screen.contains("turns back after {distance}\n")
     and screen.contains("too steep (100.0%)\n")
 }
+
+test "a suggestion's verdicts show a turn that it leaves without a pad" {
+  // The trail comes south to the second waypoint, so any way up from there turns sharply.
+  var rig = Rig.new(hill(), [(50, 20), (50, 28), (50, 10)], [Hiker { ..ana, max_grade: 200 }])
+  screen = rig.search("\t[[[[[[[[[[z")
+  expect screen.contains("Suggested") and screen.contains("turn needs a pad (20.0%)")
+}
+
+test "a suggestion's verdicts show a bench that wouldn't hold" {
+  var rig = Rig.new(plane(800), [(20, 35), (22, 35)], [ana])
+  screen = rig.search("z")
+  expect screen.contains("Suggested") and screen.contains("too tilted")
+  expect rig.app.description().any(line => line.contains("TOO STEEP TO BENCH"))
+}

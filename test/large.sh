@@ -22,6 +22,9 @@ awk 'BEGIN {
 grep -q 'Turns back after 1499.0 m: too steep (9.0%)' description.txt
 test "$(grep -c 'Ana: too steep' description.txt)" = 50
 
+# Half of that trail's corners are on the rim of the grid.
+test "$(grep -cx '  Ana: no height data' description.txt)" = 50
+
 grid 32768 3 30000
 printf 'easting,northing\n0,1\n32767,1\n' > trail.csv
 "$PROGRAM" hill.asc hikers.csv trail.csv --print > description.txt
