@@ -1,12 +1,7 @@
 # Notes
 
 ## Open questions about the spec
-- **What is a level rest?** Here it's at least 1.5 m of trail whose grade and tilt are both 3% or less, or a rest pad that the user plans at a waypoint. The group should confirm those two numbers.
-- **Is steepness the same up and down?** Each hiker has one limit for both, so that nobody is sent down a slope that they can't climb back up.
-- **Should a suggestion be ready to build?** It keeps to the land and the grade, but it can cross the rest of the trail, and can leave someone short of a rest, which their verdict shows. It could add pads for the shortest range.
-- **Should a file's own coordinates be kept?** A waypoint goes to the nearest grid point, up to 7 m away on a 10 m grid. That's the trail that's judged and printed, and the first edit saves it over the original. The alternative is to refuse to edit such a file.
-- **Should closed land stop a hiker?** It's reported for the whole trail, and a hiker can "get through" a trail that leaves permitted land.
-- **Is a millimeter fine enough?** Rounding the heights can move a slope either way by 0.1% on 1 m cells, 0.3% on 1 ft cells and 1% on 10 cm cells, where a step of 8.8% can read as 8.0%. A margin would be safer, but would turn people back at exactly their limit.
+- **Can a pad be built anywhere?** A bench has a limit of 70%, but a pad has none. So a pad on a 300% cliff serves for a turn and counts as a rest.
 
 ## Rules that must always hold
 1. A gentle average never hides a short stretch that's over my limit for steepness or sideways tilt.
@@ -19,12 +14,13 @@
 8. A bench never hides ground that's too steep to bench, however short the piece.
 
 ## Other rules
-- A waypoint is on a grid point, and one in a trail file that's off the grid is refused.
+- A waypoint in a trail file goes to the nearest grid point, and one that's off the grid is refused. The trail that's printed and saved is the one that was judged, on grid points.
 - A heading in a CSV file has to be spelled exactly. So a trail file with a filled column of its own is refused unless it has both `rest_pad` and `benched`, and the message names that column. Blank rows are skipped.
-- Heights and the cell size are rounded to a millimeter. A slope is rounded up to 0.1%, a limit is rounded down, and a slope that equals a limit suits.
+- Heights and the cell size are rounded to a millimeter. A slope is rounded up to 0.1%, a limit is rounded down, and a slope that equals a limit suits. There's no margin for the rounding of heights.
+- A hiker's one limit for steepness serves for up and down.
 - A line along the edge between two triangles takes the worse of them. So one along the rim of the grid has no height data.
-- A triangle is permitted only if all three of its corners are.
-- Distances are along the ground. Both ends of the trail count as rests.
+- A triangle is permitted only if all three of its corners are. Closed land is reported for the whole trail, and doesn't stop a hiker.
+- Distances are along the ground. A level rest is a pad, or at least 1.5 m of trail whose grade and tilt are both 3% or less. Both ends of the trail count as rests.
 - A stretch is natural ground until it's marked as benched. A bench tilts 2%, and keeps the ground's grade.
 - A bench holds only where the ground tilts 70% or less. On any part that tilts more, the ground's own tilt counts, for hikers and for rests. The description lists those parts as "TOO STEEP TO BENCH", and the screen says so of the selected stretch.
 - A turn of 90° or more with no pad has the slope of the steepest triangle that touches its waypoint, taken straight downhill, bench or no bench. If that's over either of a hiker's limits, it stops them in both directions. If a touching triangle has no heights, as on the rim of the grid, it stops everyone with "no height data".
@@ -35,10 +31,10 @@
 - The panel shows a hiker's whole distance and its unit, up to 999999.9 of either unit.
 - Hikers who don't fit on the screen are counted below the others, with how many of them turn back. Where flags crowd the map, the chosen hiker's is placed first.
 - The switchbacks' grade starts at the strictest hiker's limit, and can be 0% to 100%.
-- A suggestion benches each leg that's too tilted for anyone, and has a rest pad at each turn of 90° or more.
+- A suggestion benches each leg that's too tilted for anyone, and has a rest pad at each new waypoint where it turns by 90° or more. It can cross the rest of the trail. It can also leave someone short of a rest, a sharp turn with no pad at either of its ends, or a bench on ground that's too steep, and its verdicts show those.
 - The search prefers few hairpins. Its headings are at most 2.25° apart, and a leg on the finest of them takes up to 26 cells. So it can miss a narrow way, or one up a hillside that's over 25 times as steep as the grade. It has no time limit, and Escape stops it.
 - A waypoint that's still being dragged, a suggestion that isn't accepted, a reversed direction and the chosen grade aren't saved.
 - The trail file is rewritten whole, a quarter of a second after a change and at exit. If anything else has changed the file meanwhile, the save fails, until that file is moved away. A save that fails is tried again, even if the change is undone. If it can't be saved at exit, it's printed.
 - A grid is refused if it has a height below -500 m or above 9,000 m, which is taken for an undeclared mark for a gap. A mark that could be a height, such as 0, has to be declared as NODATA_value.
 - A grid has 2 to 32,768 cells on a side and at most 2^29 in all, and its cells are 10 cm to 1 km wide.
-- The exit code is 1 for a bad file or a failed save, 2 for a bad command line and 130 after Ctrl-C.
+- The exit code is 1 for a bad file or a failed save, 2 for a bad command line, 101 for output that can't be written and 130 after Ctrl-C.

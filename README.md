@@ -26,11 +26,13 @@ To print the description without opening the map, here in feet:
 
     tmp/main demo/hill.asc demo/hikers.csv tmp/trail.csv --land demo/land.asc --feet --print
 
+A turn of 90° or more needs a pad wherever the ground around it is over either of a hiker's limits, and is marked `@` until it has one. Gentler bends aren't judged, even where several close together make a hairpin, so check those on the ground. A bench holds only where the ground tilts 70% or less.
+
 ## The files
 - **The heights** are an Esri ASCII grid, which QGIS and GDAL export. It has to be in meters, as UTM is, or wholly in feet with `--grid-feet`. Don't use Web Mercator, whose stretched meters make Colorado's slopes look a fifth gentler than they are. The program can't see a step or a rut that's smaller than the grid's cells.
 - **The land map** (`--land`) is a grid with the same cells, and 1 where the trail may go. Without one, all land counts as permitted, and the screen and the description say so.
 - **The hikers** are a CSV file like the one below. A `direction` of `back` starts at the last waypoint. That column can be left out, unless you add columns of your own.
-- **The trail** is a CSV file of eastings and northings. It's created if it's missing, and saved as you work. One with columns of your own can't be edited, since saving would erase them. It can be printed if it has both the `rest_pad` and the `benched` column.
+- **The trail** is a CSV file of eastings and northings. It's created if it's missing, and saved as you work. Saving moves every waypoint to the nearest grid point, up to 7 m away on a 10 m grid, so **keep a copy of a surveyed file before you edit it**. One with columns of your own can't be edited, since saving would erase them. It can be printed if it has both the `rest_pad` and the `benched` column.
 
 ```
 name,steepness,tilt,rest_every,direction
@@ -40,12 +42,13 @@ Dev,10%,5%,300 ft,back
 
 ## What's proved
 The ground is taken to be flat triangles between the grid's points. The proofs start from the heights, limits and waypoints once they've been read, which rounds heights to a millimeter and moves waypoints to the nearest grid point. They're about the answers that the program gives, and don't show that it never crashes.
-- **Slopes and gaps.** If a hiker has no obstacle, then every triangle under the trail has heights and is within their limits for steepness and tilt, however little of it the trail crosses. Along an edge, that's both triangles. On a benched stretch, the tilt is the bench's, however steep the hillside. Turning at a waypoint isn't judged at all.
+- **Slopes and gaps.** If a hiker has no obstacle, then every triangle under the trail has heights and is within their limits for steepness and tilt, however little of it the trail crosses. Along an edge, that's both triangles. On a benched stretch, the tilt is the bench's only on triangles that tilt 70% or less. On any other, it's the ground's own, for rests too.
+- **Turns.** Nobody is told that they get past a turn of 90° or more with no pad, if a triangle that touches it has no heights, or is over either of their limits straight downhill. No other turn stops anyone.
 - **Rests.** As far as a hiker is told that they get, every part of the trail that's longer than their range has a rest in it: a planned pad, or 1.5 m of trail that's level all along. Nobody is turned back for want of a rest that's in reach. Measuring the length of each piece of trail is only tested.
-- **The first obstacle.** The pieces of the trail are in order, with no gap. A hiker's obstacle is the first place in their direction that has no heights, is over one of their limits or is beyond their range. Its reason, slope, distance and mark are those of that place. Putting them into words, and finding the mark's coordinates, are only tested.
-- **Each stretch.** No trouble is found in a stretch exactly when all of it suits the hiker, and the list that the map and the profile are drawn from leaves out no unsuitable part. Drawing and printing those are only tested.
+- **The first obstacle.** The pieces of the trail are in order, with no gap. A hiker's obstacle is the first place in their direction that has no heights, is over one of their limits, is such a turn or is beyond their range. Its reason, slope, distance and mark are those of that place, and a turn is named before anything else there. Putting them into words, and finding the mark's coordinates, are only tested.
+- **Each stretch.** No trouble is found in a stretch exactly when all of it suits the hiker, and the list that the map and the profile are drawn from leaves out no unsuitable part. Drawing and printing those are only tested, as are a turn's mark and its lines in the description, and the list of what's too steep to bench.
 - **Permission.** The words "All on permitted land" are chosen exactly when there's a land map, and it permits all three corners of every triangle under the trail.
-- **Suggestions.** The trail that's shown as a suggestion differs from the accepted one only in the selected stretch. Every triangle under its new legs is permitted and within the chosen grade, and accepting it keeps that very trail. That rests on a check of the search's route, described below. A leg is benched exactly when it's too tilted, though choosing the strictest hiker's limit for that is only tested.
+- **Suggestions.** The trail that's shown as a suggestion differs from the accepted one only in the selected stretch. Every triangle under its new legs is permitted and within the chosen grade, and accepting it keeps that very trail. That rests on a check of the search's route, described below. A leg is marked as benched exactly when it's too tilted, though choosing the strictest hiker's limit for that is only tested.
 - **The accepted trail.** Starting, continuing or discarding a drag, a search or a suggestion leaves the accepted trail and its undo history as they were. Only accepting changes them then. Which keys and clicks accept is only tested. A step of undo or redo loses no version.
 - **The verdicts** that the screen is drawn from are always those of the trail and the hikers that it shows. No message stays up once the trail has changed.
 
@@ -56,4 +59,4 @@ The ground is taken to be flat triangles between the grid's points. The proofs s
 If either check failed, the program would stop, and the file would keep the trail that was last saved.
 
 ## What's only tested
-Besides the jobs named above: reading the files, finding a route when there is one, the pads that a suggestion plans, what each edit does, the screen, the description's text and saving. Lengths and slopes are compared with a separate model of the ground. Saving is tested with a kill, a full disk, a failing one and two copies of the program on one file.
+Besides the jobs named above: reading the files, finding a route when there is one, the pads that a suggestion plans, what each edit does, the screen, the description's text and saving. Lengths, slopes and turns are compared with a separate model of the ground. Saving is tested with a kill, a full disk, a failing one and two copies of the program on one file.
