@@ -1,7 +1,7 @@
 # Notes
 
 ## Open questions about the spec
-- **Can a pad be built anywhere?** A bench has a limit of 70%, but a pad has none. So a pad on a 300% cliff serves for a turn and counts as a rest.
+- **Does a pad hold beside ground that has no heights?** `f` never plans one there. But one that we place by hand, or that switchbacks bring, is judged only by the triangles that do have heights. So it still clears a turn on the rim of the grid or beside a gap.
 
 ## Rules that must always hold
 1. A gentle average never hides a short stretch that's over my limit for steepness or sideways tilt.
@@ -12,6 +12,9 @@
 6. The trail that we drew isn't lost, and a suggestion changes it only once we accept it.
 7. I'm never told that I get through a sharp turn with no pad where the ground is over one of my limits or has no heights.
 8. A bench never hides ground that's too steep to bench, however short the piece.
+9. A pad that doesn't hold never gets me through.
+10. Once we accept the pads from `f`, and if my range is at least 2 m, I lack a rest or a pad to turn on only where barred ground leaves no way to give me one.
+11. Saving the trail and opening it again changes no pad and no verdict.
 
 ## Other rules
 - A waypoint in a trail file goes to the nearest grid point, and one that's off the grid is refused. The trail that's printed and saved is the one that was judged, on grid points.
@@ -20,10 +23,21 @@
 - A hiker's one limit for steepness serves for up and down.
 - A line along the edge between two triangles takes the worse of them. So one along the rim of the grid has no height data.
 - A triangle is permitted only if all three of its corners are. Closed land is reported for the whole trail, and doesn't stop a hiker.
-- Distances are along the ground. A level rest is a pad, or at least 1.5 m of trail whose grade and tilt are both 3% or less. Both ends of the trail count as rests.
+- Distances are along the ground. A level rest is a pad that holds, or at least 1.5 m of trail whose grade and tilt are both 3% or less. Both ends of the trail count as rests.
 - A stretch is natural ground until it's marked as benched. A bench tilts 2%, and keeps the ground's grade.
 - A bench holds only where the ground tilts 70% or less. On any part that tilts more, the ground's own tilt counts, for hikers and for rests. The description lists those parts as "TOO STEEP TO BENCH", and the screen says so of the selected stretch.
-- A turn of 90° or more with no pad has the slope of the steepest triangle that touches its waypoint, taken straight downhill, bench or no bench. If that's over either of a hiker's limits, it stops them in both directions. If a touching triangle has no heights, as on the rim of the grid, it stops everyone with "no height data".
+- A pad holds unless a triangle that touches its point is steeper than 70%, straight downhill. One that doesn't hold is no rest and serves no turn, and the description follows its line with "TOO STEEP FOR A PAD" and the steepest slope.
+- A pad can lie along a stretch, where it's a rest in both directions and serves no turn. Its place is rounded to a millimeter along the ground, so one that's that near an edge touches both sides. One that falls on a waypoint is that waypoint's pad.
+- `R` adds a pad at the selected stretch's nearest point to the cursor. If there's one there, `R` removes it. Failing that, it removes the nearest pad that's in the cursor's character on the map, of any stretch or waypoint.
+- Whatever moves, splits, joins, deletes or replaces a stretch removes the pads along it, and says how many once that's accepted. A waypoint that's dropped where it was picked up moves nothing.
+- In the trail file, a pad along a stretch is a row between its waypoints, with `along` under `rest_pad` and a blank `benched`. It goes to the stretch's nearest point. Such rows are put in order, and two at one place are one pad. The file is refused if one has no stretch, is over one cell from it or is marked as benched. The message names the row, counting the headings as row 1.
+- The description's totals count every pad that it lists and the whole length of every benched stretch, whether or not they hold.
+- `f` plans pads for the whole trail, whatever other obstacles it has. It moves no waypoint, changes no bench and removes no pad. A place is barred unless every triangle that touches it has heights, is permitted and would hold a pad. It plans for the shortest of the hikers' ranges, or 2 m if that's longer, in this order:
+  1. Each sharp turn that would stop someone gets a pad, unless it's barred.
+  2. Where a run of barred ground with no rest is too long to cross within the range, a pad goes as near to each end of it as it can, unless a rest is there.
+  3. Every other gap between rests gets the fewest pads that bring it within the range, spaced so that its longest part is as short as it can be.
+- The message from `f` names whoever would still lack a rest or a pad to turn on anywhere on the trail, even past their first obstacle, or counts them if the names don't fit. It answers within a second on a 10 km trail.
+- A turn of 90° or more with no pad that holds has the slope of the steepest triangle that touches its waypoint, taken straight downhill, bench or no bench. If that's over either of a hiker's limits, it stops them in both directions. If a touching triangle has no heights, as on the rim of the grid, it stops everyone with "no height data".
 - The trail's ends aren't turns. Consecutive waypoints at one point make one turn, and a pad on any of them serves.
 - The description lists everyone whom a turn would stop, even past their first obstacle, under the first of its waypoints. The map and the profile show a turn that stops the chosen hiker in place of its waypoint: `@`, or `?` if it has no height data.
 - Where obstacles start at one place, the report names a turn first, then steepness, then tilt, then a missing rest.
@@ -31,9 +45,10 @@
 - The panel shows a hiker's whole distance and its unit, up to 999999.9 of either unit.
 - Hikers who don't fit on the screen are counted below the others, with how many of them turn back. Where flags crowd the map, the chosen hiker's is placed first.
 - The switchbacks' grade starts at the strictest hiker's limit, and can be 0% to 100%.
-- A suggestion benches each leg that's too tilted for anyone, and has a rest pad at each new waypoint where it turns by 90° or more. It can cross the rest of the trail. It can also leave someone short of a rest, a sharp turn with no pad at either of its ends, or a bench on ground that's too steep, and its verdicts show those.
+- A suggestion benches each leg that's too tilted for anyone, and has a rest pad at each new waypoint where it turns by 90° or more. It can cross the rest of the trail. It can also leave someone short of a rest, or a sharp turn with no pad at either of its ends, and its verdicts show those.
+- A suggestion crosses no ground that's too steep to bench, and adds no turn of 90° or more where a pad wouldn't hold. That includes its two ends, unless the trail already turned that sharply there.
 - The search prefers few hairpins. Its headings are at most 2.25° apart, and a leg on the finest of them takes up to 26 cells. So it can miss a narrow way, or one up a hillside that's over 25 times as steep as the grade. It has no time limit, and Escape stops it.
-- A waypoint that's still being dragged, a suggestion that isn't accepted, a reversed direction and the chosen grade aren't saved.
+- A waypoint that's still being dragged, a suggestion or a plan of pads that isn't accepted, a reversed direction and the chosen grade aren't saved.
 - The trail file is rewritten whole, a quarter of a second after a change and at exit. If anything else has changed the file meanwhile, the save fails, until that file is moved away. A save that fails is tried again, even if the change is undone. If it can't be saved at exit, it's printed.
 - A grid is refused if it has a height below -500 m or above 9,000 m, which is taken for an undeclared mark for a gap. A mark that could be a height, such as 0, has to be declared as NODATA_value.
 - A grid has 2 to 32,768 cells on a side and at most 2^29 in all, and its cells are 10 cm to 1 km wide.
