@@ -2,6 +2,7 @@
 import ./hiker { Hiker }
 import ./line { Line }
 import ./obstacles { Assessment, Obstacle, assess, troubles_in, turn_trouble }
+import ./pads { too_steep_for_pad }
 import ./survey { Piece, Span, Stretch, Survey, Turn, bench_tilt, runs_where }
 import ./terrain { Spot, Terrain }
 import ./trail { Trail, Waypoint }
@@ -90,7 +91,11 @@ fn Page.add_waypoint(edit self, index: Size, waypoint: Waypoint) {
   height = @land.height(waypoint.point.column, waypoint.point.row)
   height_text = if height is some(known) { @unit.show(known) } else { "unknown" }
   @add("Waypoint {index + 1}: {@place(waypoint.point.spot())}, height {height_text}")
-  if waypoint.has_rest_pad { @add("  Build a level rest pad here.") }
+  if not waypoint.has_rest_pad { return }
+  @add("  Build a level rest pad here.")
+  if too_steep_for_pad(@land, waypoint.point.facets()) is some(slope) {
+    @add("  TOO STEEP FOR A PAD ({percent(slope)})")
+  }
 }
 
 fn Page.add_who_it_stops(edit self, turn: Turn, hikers: [Hiker]) {

@@ -396,40 +396,58 @@ proof fn suitable_is_safe(survey: Survey, land: Terrain, trail: Trail, hiker: Hi
 }
 
 // Whether, in this much of the hiker's way, every part that's longer than their range has a rest.
-spec fn is_rested(survey: Survey, trail: Trail, hiker: Hiker, distance: Int) -> Bool {
+spec fn is_rested(
+  survey: Survey,
+  land: Terrain,
+  trail: Trail,
+  hiker: Hiker,
+  distance: Int,
+) -> Bool {
   every part: Span {
     if 0 <= part.start
         and part.start + hiker.max_haul < part.end <= survey.length
         and reached_after(survey, part, hiker) + (part.end - part.start) <= distance {
-      survey.has_rest_in(part, trail)
+      survey.has_rest_in(part, land, trail)
     }
   }
 }
 
 // Whether going any farther than this distance would take the hiker beyond their range.
-spec fn is_out_of_range(survey: Survey, trail: Trail, hiker: Hiker, distance: Int) -> Bool {
+spec fn is_out_of_range(
+  survey: Survey,
+  land: Terrain,
+  trail: Trail,
+  hiker: Hiker,
+  distance: Int,
+) -> Bool {
   any part: Span {
     0 <= part.start
       and part.start + hiker.max_haul < part.end <= survey.length
       and reached_after(survey, part, hiker) + hiker.max_haul == distance
-      and not survey.has_rest_in(part, trail)
+      and not survey.has_rest_in(part, land, trail)
   }
 }
 
-proof fn range_is_kept(survey: Survey, trail: Trail, hiker: Hiker, obstacle: Obstacle?) {
-  require survey.has_true_hauls(trail)
+proof fn range_is_kept(
+  survey: Survey,
+  land: Terrain,
+  trail: Trail,
+  hiker: Hiker,
+  obstacle: Obstacle?,
+) {
+  require survey.has_true_hauls(land, trail)
   require first_obstacle(survey, hiker) returns _ and obstacle == first_obstacle(survey, hiker)
-  claim is_rested(survey, trail, hiker, obstacle?.distance else survey.length)
+  claim is_rested(survey, land, trail, hiker, obstacle?.distance else survey.length)
   claim if obstacle is some(first) and first.trouble.problem is :no_rest {
-    is_out_of_range(survey, trail, hiker, first.distance)
+    is_out_of_range(survey, land, trail, hiker, first.distance)
   }
 }
 
-// Whether a sharp turn with no pad starts at this waypoint, on ground that's over either of the
-// hiker's limits or has no heights.
+// Whether a sharp turn with no pad that holds starts at this waypoint, on ground that's over either
+// of the hiker's limits or has no heights.
 spec fn is_unsafe_turn(land: Terrain, trail: Trail, waypoint: Int, hiker: Hiker) -> Bool {
   0 <= waypoint < trail.waypoints.size
-    and (any last: Int { trail.is_bare_turn(waypoint, last) })
+    and (any last: Int { trail.is_bare_turn(land, waypoint, last) })
     and not (is_all_around_within(land, trail.waypoints[waypoint].point, hiker.max_grade)
       and is_all_around_within(land, trail.waypoints[waypoint].point, hiker.max_tilt))
 }
@@ -466,6 +484,7 @@ pub fn assess(land: Terrain, trail: Trail, hikers: [Hiker]) -> Assessment {
   claim every who in 0..hikers.size {
     is_rested(
       result.survey,
+      land,
       trail,
       hikers[who],
       result.obstacles[who]?.distance else result.survey.length,
@@ -475,7 +494,7 @@ pub fn assess(land: Terrain, trail: Trail, hikers: [Hiker]) -> Assessment {
   // And nobody is turned back for want of a rest when there's one in reach.
   claim every who in 0..hikers.size {
     if result.obstacles[who] is some(first) and first.trouble.problem is :no_rest {
-      is_out_of_range(result.survey, trail, hikers[who], first.distance)
+      is_out_of_range(result.survey, land, trail, hikers[who], first.distance)
     }
   }
 
@@ -484,7 +503,7 @@ pub fn assess(land: Terrain, trail: Trail, hikers: [Hiker]) -> Assessment {
   for hiker in hikers {
     obstacles.push(first_obstacle(survey, hiker))
     proof suitable_is_safe(survey, land, trail, hiker)
-    proof range_is_kept(survey, trail, hiker, obstacles[obstacles.size - 1])
+    proof range_is_kept(survey, land, trail, hiker, obstacles[obstacles.size - 1])
   }
 
   Assessment { survey, obstacles }

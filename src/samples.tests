@@ -1,4 +1,5 @@
 // Ground for the other tests to stand on.
+import ./hiker { Hiker }
 import ./raster { Layout, Raster }
 import ./terrain { Point, Terrain }
 import ./trail { Trail, Waypoint }
@@ -44,4 +45,29 @@ pub fn plane(rise: Int) -> Terrain { ground(41, 41, (column, _) => rise * column
 // A trail on a grid of the plane's size, whose stops are east and north of its southwest point.
 pub fn plotted(stops: [(Int, Int)], is_benched: Bool = false) -> Trail {
   Trail { waypoints: stops.map(((x, y)) => Waypoint { point: at(x, 40 - y), is_benched }) }
+}
+
+pub const ana = Hiker { name: "Ana", max_grade: 80, max_tilt: 30, max_haul: 60_000 }
+
+pub const dev = Hiker {
+  name: "Dev",
+  max_grade: 100,
+  max_tilt: 50,
+  max_haul: 90_000,
+  direction: :back,
+}
+
+// 241 points square, from E 468000 N 4398000. `height` gives the millimeters at a point that's this
+// far east and north of there.
+pub fn field(height: fn(Int, Int) -> Int?) -> Terrain {
+  grid = grid_of(241, 241, (x, row) => height(x, 240 - row).map(mm => F64(mm) / 1000.0))
+  layout = Layout { ..grid.layout, west: 468_000.0, south: 4_398_000.0 }
+  Terrain.new(Raster { ..grid, layout }, :meters) catch e { panic("{e.message}") }
+}
+
+pub fn in_field(x: Int, y: Int) -> Point { at(x, 240 - y) }
+
+// A trail in the field.
+pub fn route(stops: [(Int, Int)]) -> Trail {
+  Trail { waypoints: stops.map(((x, y)) => Waypoint { point: in_field(x, y) }) }
 }

@@ -36,7 +36,7 @@ pub spec fn is_tilt_within(land: Terrain, facet: Facet, line: Line, limit: Int) 
 }
 
 // Whether the facet has heights, and its true slope straight downhill is at most `limit`.
-spec fn is_fall_within(land: Terrain, facet: Facet, limit: Int) -> Bool {
+pub spec fn is_fall_within(land: Terrain, facet: Facet, limit: Int) -> Bool {
   rise = land.gradient(facet) else return false
   1_000_000 * (rise.east * rise.east + rise.south * rise.south)
     <= (limit * limit) * (land.cell_size * land.cell_size)
@@ -80,7 +80,8 @@ pub fn steepest_around(land: Terrain, point: Point) -> Slope? {
   steepest
 }
 
-fn fall_of(land: Terrain, facet: Facet) -> Slope? {
+// The slope straight downhill, rounded up. It's none if the facet has no heights.
+pub fn fall_of(land: Terrain, facet: Facet) -> Slope? {
   claim every limit: Slope {
     (result is some(slope) and slope <= limit) == is_fall_within(land, facet, limit)
   }

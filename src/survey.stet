@@ -1,6 +1,7 @@
 // Measures a trail on the ground: the slopes of its pieces and turns, and how far apart its rests
 // are.
 import ./line { Crossing, Line }
+import ./pads { holds_at, would_hold }
 import ./slope { Slopes, slopes_at, steepest_around }
 import ./terrain { Spot, Terrain }
 import ./trail { Trail }
@@ -33,13 +34,14 @@ pub data Piece {
 
 pub data Stretch { span: Span, pieces: List<Piece> }
 
-// A turn of 90° or more with no pad. `slope` is none if the ground around it isn't all mapped.
+// A turn of 90° or more with no pad that holds. `slope` is none if the ground around it isn't all
+// mapped.
 pub data Turn { waypoint: Size, distance: Int, slope: Slope? }
 
 pub type Survey {
   pub readonly stretches: List<Stretch>,
   pub readonly length: Int,
-  // In order. A pad is a rest with no length.
+  // In order. A pad that holds is a rest with no length.
   pub readonly rests: List<Span>,
   // The parts of the trail between one rest and the next. Both of its ends count as rests.
   pub readonly hauls: List<Span>,
@@ -133,13 +135,20 @@ pub spec fn Survey.is_of(self, land: Terrain, trail: Trail) -> Bool {
   }
 }
 
-pub spec fn is_rest(span: Span, trail: Trail, stretches: [Stretch], length: Int) -> Bool {
-  is_pad(span, trail, stretches) or is_level_rest(span, stretches, length)
+pub spec fn is_rest(
+  span: Span,
+  land: Terrain,
+  trail: Trail,
+  stretches: [Stretch],
+  length: Int,
+) -> Bool {
+  is_pad(span, land, trail, stretches) or is_level_rest(span, stretches, length)
 }
 
-spec fn is_pad(span: Span, trail: Trail, stretches: [Stretch]) -> Bool {
+spec fn is_pad(span: Span, land: Terrain, trail: Trail, stretches: [Stretch]) -> Bool {
   any i, waypoint in trail.waypoints {
     waypoint.has_rest_pad
+      and holds_at(land, waypoint.point)
       and i <= stretches.size
       and span.start == span.end
       and span.start == if i == 0 { 0 } else { stretches[i - 1].span.end }
@@ -161,32 +170,33 @@ spec fn is_level_rest(span: Span, stretches: [Stretch], length: Int) -> Bool {
 }
 
 // Whether there's anywhere to rest between the two ends of this part of the trail.
-pub spec fn Survey.has_rest_in(self, part: Span, trail: Trail) -> Bool {
+pub spec fn Survey.has_rest_in(self, part: Span, land: Terrain, trail: Trail) -> Bool {
   any rest: Span {
-    rest.meets(part) and is_rest(rest, trail, @stretches, @length)
+    rest.meets(part) and is_rest(rest, land, trail, @stretches, @length)
   }
 }
 
 // Whether the hauls are all of the trail that has no rest in it, and nothing else.
-pub spec fn Survey.has_true_hauls(self, trail: Trail) -> Bool {
+pub spec fn Survey.has_true_hauls(self, land: Terrain, trail: Trail) -> Bool {
   (every haul in @hauls { 0 <= haul.start < haul.end <= @length }) and every part: Span {
     if 0 <= part.start < part.end <= @length {
-      (any haul in @hauls { haul.covers(part) }) == not @has_rest_in(part, trail)
+      (any haul in @hauls { haul.covers(part) }) == not @has_rest_in(part, land, trail)
     }
   }
 }
 
-// Whether these are the trail's sharp turns with no pad, each with its own place and slope.
+// Whether these are the trail's sharp turns with no pad that holds, each with its own place and
+// slope.
 pub spec fn are_turns_of(turns: [Turn], land: Terrain, trail: Trail, stretches: [Stretch]) -> Bool {
   stretches.size == trail.stretch_count()
     and (every turn in turns {
       turn.waypoint < stretches.size
-        and trail.has_bare_turn_at(turn.waypoint)
+        and trail.has_bare_turn_at(land, turn.waypoint)
         and turn.distance == stretches[turn.waypoint].span.start
         and turn.slope == steepest_around(land, trail.waypoints[turn.waypoint].point)
     })
     and every i in 0..stretches.size {
-      if trail.has_bare_turn_at(i) {
+      if trail.has_bare_turn_at(land, i) {
         any turn in turns { turn.waypoint == i }
       }
     }
@@ -194,9 +204,9 @@ pub spec fn are_turns_of(turns: [Turn], land: Terrain, trail: Trail, stretches: 
 
 pub fn Survey.new(land: Terrain, trail: Trail) -> Survey {
   claim result.is_of(land, trail)
-  claim result.has_true_hauls(trail)
+  claim result.has_true_hauls(land, trail)
   claim are_turns_of(result.turns, land, trail, result.stretches)
-  claim every rest in result.rests { is_rest(rest, trail, result.stretches, result.length) }
+  claim every rest in result.rests { is_rest(rest, land, trail, result.stretches, result.length) }
 
   var stretches = List<Stretch>(), length = 0
   for index in 0..trail.stretch_count() {
@@ -211,7 +221,7 @@ pub fn Survey.new(land: Terrain, trail: Trail) -> Survey {
     length = span.end
   }
 
-  rests = find_rests(trail, stretches, length)
+  rests = find_rests(land, trail, stretches, length)
   turns = find_turns(land, trail, stretches)
   Survey { stretches, length, hauls: hauls_between(rests, length), rests, turns }
 }
@@ -311,7 +321,7 @@ fn find_turns(land: Terrain, trail: Trail, stretches: [Stretch]) -> List<Turn> {
 
   var turns = List<Turn>()
   for waypoint, stretch in stretches {
-    if not trail.has_bare_turn_at(waypoint) { continue }
+    if not trail.has_bare_turn_at(land, waypoint) { continue }
     slope = steepest_around(land, trail.waypoints[waypoint].point)
     turns.push(Turn { waypoint, distance: stretch.span.start, slope })
   }
@@ -319,19 +329,19 @@ fn find_turns(land: Terrain, trail: Trail, stretches: [Stretch]) -> List<Turn> {
   turns
 }
 
-fn find_rests(trail: Trail, stretches: [Stretch], length: Int) -> List<Span> {
+fn find_rests(land: Terrain, trail: Trail, stretches: [Stretch], length: Int) -> List<Span> {
   proved require is_laid_out(stretches, length) and stretches.size == trail.stretch_count()
   claim are_in_order(result, length)
-  claim every rest in result { is_rest(rest, trail, stretches, length) }
+  claim every rest in result { is_rest(rest, land, trail, stretches, length) }
   claim every span: Span {
-    if is_rest(span, trail, stretches, length) {
+    if is_rest(span, land, trail, stretches, length) {
       any rest in result { rest.covers(span) }
     }
   }
 
-  (level_rests(stretches, proof_only(length)) + pads(trail, stretches, length)).sorted_by(
-    rest => rest.start
-  )
+  (
+    level_rests(stretches, proof_only(length)) + pad_rests(land, trail, stretches, length)
+  ).sorted_by(rest => rest.start)
 }
 
 fn level_rests(stretches: [Stretch], length: ProofOnly<Int>) -> List<Span> {
@@ -362,17 +372,22 @@ fn level_rests(stretches: [Stretch], length: ProofOnly<Int>) -> List<Span> {
   runs_where(pieces, piece => piece.is_level()).filter(run => run.length() >= rest_length)
 }
 
-fn pads(trail: Trail, stretches: [Stretch], length: Int) -> List<Span> {
+fn pad_rests(land: Terrain, trail: Trail, stretches: [Stretch], length: Int) -> List<Span> {
   proved require is_laid_out(stretches, length) and stretches.size == trail.stretch_count()
-  claim every pad in result { is_pad(pad, trail, stretches) and 0 <= pad.start <= length }
+  claim every pad in result {
+    is_pad(pad, land, trail, stretches) and 0 <= pad.start <= length
+  }
+
   claim every span: Span {
-    if is_pad(span, trail, stretches) { result.has(span) }
+    if is_pad(span, land, trail, stretches) { result.has(span) }
   }
 
   var found = List<Span>()
   for index, waypoint in trail.waypoints {
     distance = if index < stretches.size { stretches[index].span.start } else { length }
-    if waypoint.has_rest_pad { found.push(Span { start: distance, end: distance }) }
+    if waypoint.has_rest_pad and would_hold(land, waypoint.point) {
+      found.push(Span { start: distance, end: distance })
+    }
   }
 
   found

@@ -47,8 +47,8 @@ test "a pad ends a haul, and one inside a rest doesn't shorten that" {
   var trail = through([(0, 1), (1, 1), (3, 1), (5, 1)])
   trail.waypoints[1].has_rest_pad = true
   trail.waypoints[2].has_rest_pad = true
-  expect Survey.new(ramp([750, 750, 0, 0, 750]), trail).hauls
-    == spans([(0, 1250), (1250, 2500), (4500, 5750)])
+  expect Survey.new(ramp([225, 225, 0, 0, 225]), trail).hauls
+    == spans([(0, 1025), (1025, 2050), (4050, 5075)])
 }
 
 test "ground with no heights has no slopes, and is no rest" {

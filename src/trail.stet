@@ -3,6 +3,7 @@
 import csv
 import ./headings { Headings }
 import ./line { Line }
+import ./pads { holds_at, would_hold }
 import ./terrain { Point, Terrain }
 
 pub data Waypoint {
@@ -40,15 +41,15 @@ pub fn Trail.line(self, stretch: Size) -> Line? {
 }
 
 // Whether the trail comes to waypoint `first` from elsewhere, stays at that point until `last`, and
-// leaves it by a turn of 90° or more, with no pad on any of those waypoints.
-pub spec fn Trail.is_bare_turn(self, first: Int, last: Int) -> Bool {
+// leaves it by a turn of 90° or more, with no pad that holds on any of those waypoints.
+pub spec fn Trail.is_bare_turn(self, land: Terrain, first: Int, last: Int) -> Bool {
   if not (0 < first <= last < @waypoints.size - 1) { return false }
   (from, corner, to) =
     (@waypoints[first - 1].point, @waypoints[first].point, @waypoints[last + 1].point)
   from != corner
     and to != corner
     and (every i in first..=last {
-      @waypoints[i].point == corner and not @waypoints[i].has_rest_pad
+      @waypoints[i].point == corner and not (@waypoints[i].has_rest_pad and holds_at(land, corner))
     })
     and (from.column - corner.column) * (to.column - corner.column)
         + (from.row - corner.row) * (to.row - corner.row)
@@ -56,9 +57,9 @@ pub spec fn Trail.is_bare_turn(self, first: Int, last: Int) -> Bool {
 }
 
 // Consecutive waypoints at one point make one turn, which is at the first of them.
-pub fn Trail.has_bare_turn_at(self, first: Size) -> Bool {
+pub fn Trail.has_bare_turn_at(self, land: Terrain, first: Size) -> Bool {
   require first < @waypoints.size
-  claim result == any last: Int { @is_bare_turn(first, last) }
+  claim result == any last: Int { @is_bare_turn(land, first, last) }
 
   corner = @waypoints[first].point
   if first == 0 or @waypoints[first - 1].point == corner { return false }
@@ -68,7 +69,7 @@ pub fn Trail.has_bare_turn_at(self, first: Size) -> Bool {
       return is_hairpin(@waypoints[first - 1].point, corner, next.point)
     }
 
-    if next.has_rest_pad { return false }
+    if next.has_rest_pad and would_hold(land, corner) { return false }
   }
 
   false

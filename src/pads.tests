@@ -1,0 +1,48 @@
+// Rest pads, from the ground to the words that a hiker reads.
+import ./description { describe }
+import ./hiker { Hiker }
+import ./samples { ana, dev, field, route }
+import ./trail { Trail }
+
+fn page(land: Terrain, trail: Trail, hikers: [Hiker] = [ana, dev]) -> Text {
+  describe(land, trail, hikers, :meters).join("\n")
+}
+
+fn padded(stops: [(Int, Int)], waypoint: Size) -> Trail {
+  var trail = route(stops)
+  trail.waypoints[waypoint].has_rest_pad = true
+  trail
+}
+
+const spur = padded([(10, 20), (30, 20), (10, 21)], 1)
+
+test "a pad serves a turn only if no triangle that touches it is over 70%" {
+  text = page(field((x, y) => if (x, y) == (31, 20) { 490 } else { 0 }), spur)
+  expect text.count("Gets through.") == 2 and not text.contains("TOO STEEP")
+
+  steeper = page(field((x, y) => if (x, y) == (31, 20) { 500 } else { 0 }), spur)
+  expect steeper.count("Turns back after 20.0 m: turn needs a pad (70.8%).") == 2
+  expect steeper.contains(
+    "N 4398020.0, height 0.0 m\n  Build a level rest pad here.\n  TOO STEEP FOR A PAD (70.8%)\n"
+  )
+}
+
+test "a pad is a rest on 70%, and not on anything steeper" {
+  climber = Hiker { ..ana, max_grade: 800, direction: each(:out, :back) }
+  trail = padded([(10, 20), (50, 20), (90, 20)], 1)
+  expect page(field((x, _) => 700 * x), trail, [climber]).contains("Gets through.")
+  text = page(field((x, _) => 701 * x), trail, [climber])
+  expect text.contains("after 60.0 m: needs a rest.") and text.contains("FOR A PAD (70.1%)")
+}
+
+test "a gap in the data doesn't hide a cliff beside a pad" {
+  land = field((x, y) => match (x, y) {
+    (31, 20) => 500
+    (30, 19) => none
+    else => 0
+  })
+
+  text = page(land, spur)
+  expect text.count("Turns back after 20.0 m: no height data.") == 2
+  expect text.contains("TOO STEEP FOR A PAD (70.8%)")
+}
