@@ -7,6 +7,9 @@ import ./units { Slope }
 pub const steepest_grade = 1000
 pub type Grade = Slope where it <= steepest_grade
 
+// A bench holds only where the ground tilts this much or less.
+pub const max_tilt_to_bench: Slope = 700
+
 // These are rounded up, so one is over a limit exactly when the true slope is.
 pub data Slopes { grade: Slope, tilt: Slope }
 
@@ -91,13 +94,18 @@ pub fn fall_of(land: Terrain, facet: Facet) -> Slope? {
   root_rounded_up(quotient_rounded_up(1_000_000 * fall_squared, land.cell_size * land.cell_size))
 }
 
-// A quicker test than `slopes_at`, for a search, since it takes no root.
+// Whether the facet is within the grade, and could be benched. It's a quicker test than
+// `slopes_at`, for a search, since it takes no root.
 pub fn is_gentle(land: Terrain, facet: Facet, line: Line, limit: Grade) -> Bool {
-  claim result == is_grade_within(land, facet, line, limit)
+  claim result
+    == (is_grade_within(land, facet, line, limit) and is_tilt_within(land, facet, line, 700))
 
   gradient = land.gradient(facet) else return false
   rise = 1000 * (gradient.east * line.east() + gradient.south * line.south())
-  i128(rise) * rise <= limit * limit * run_squared(line, land.cell_size)
+  run = run_squared(line, land.cell_size)
+  if i128(rise) * rise > limit * limit * run { return false }
+  lean = 1000 * (gradient.east * line.south() - gradient.south * line.east())
+  i128(lean) * lean <= max_tilt_to_bench * max_tilt_to_bench * run
 }
 
 fn facet_slopes(land: Terrain, line: Line, facet: Facet) -> Slopes? {

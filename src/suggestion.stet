@@ -18,7 +18,8 @@ spec fn is_bent(before: Trail, after: Trail, stretch: Int) -> Bool {
     and after.waypoints[stretch + bends + 1..] == before.waypoints[stretch + 1..]
 }
 
-// Whether that's so, and every new leg is on permitted land and within the grade.
+// Whether that's so, and every new leg is on permitted land, within the grade and on ground that
+// can be benched.
 pub spec fn is_sound_suggestion(
   land: Terrain,
   before: Trail,

@@ -2,7 +2,7 @@
 // are.
 import ./line { Crossing, Line }
 import ./pads { holds_at, would_hold }
-import ./slope { Slopes, slopes_at, steepest_around }
+import ./slope { Slopes, max_tilt_to_bench, slopes_at, steepest_around }
 import ./terrain { Spot, Terrain }
 import ./trail { Trail }
 import ./units { Slope }
@@ -13,9 +13,6 @@ pub const level_slope: Slope = 30
 
 // A bench leans outward this much, so that it drains.
 pub const bench_tilt: Slope = 20
-
-// A bench holds only where the ground tilts this much or less.
-const max_tilt_to_bench: Slope = 700
 
 // A part of the trail, in millimeters along the ground from its first waypoint.
 pub data Span { start: Int, end: Int }

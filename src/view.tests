@@ -3,7 +3,7 @@ import extra/tui
 import ./hiker { Hiker }
 import ./obstacles { assess }
 import ./raster { Layout, Raster }
-import ./samples { at, fenced, grid_of, ground, plane, through }
+import ./samples { at, fenced, field, grid_of, ground, plane, through }
 import ./terrain { Point, Terrain }
 import ./units { Unit }
 
@@ -525,9 +525,28 @@ test "a suggestion's verdicts show a turn that it leaves without a pad" {
   expect screen.contains("Suggested") and screen.contains("turn needs a pad (20.0%)")
 }
 
-test "a suggestion's verdicts show a bench that wouldn't hold" {
-  var rig = Rig.new(plane(800), [(20, 35), (22, 35)], [ana])
-  screen = rig.search("z")
-  expect screen.contains("Suggested") and screen.contains("too tilted")
-  expect rig.app.description().any(line => line.contains("TOO STEEP TO BENCH"))
+// The stops are east and north of the field's southwest point.
+fn Rig.in_field(land: Terrain, stops: [(Int, Int)], hikers: [Hiker]) -> Rig {
+  Rig.new(land, stops.map(((x, y)) => (x, 240 - y)), hikers)
+}
+
+test "switchbacks climb a hillside of 70%, but none that's too steep to bench" {
+  var steep = Rig.in_field(field((x, _) => 700 * x), [(20, 5), (24, 35)], [ana])
+  screen = steep.search("s")
+  expect screen.contains("Suggested") and screen.contains("gets through")
+  var steeper = Rig.in_field(field((x, _) => 800 * x), [(20, 5), (24, 35)], [ana])
+  expect steeper.search("s").contains("Found no way")
+  var short = Rig.new(plane(800), [(20, 35), (22, 35)], [ana])
+  expect short.search("z").contains("Found no way")
+}
+
+test "switchbacks go around a step that's too steep to bench" {
+  land =
+    field((x, y) => 200 * x + (if y <= 60 { 600 * (x - 20) } else { 60 * (x - 20) }).clamp(0, 600))
+  rider = Hiker { ..ben, max_grade: 200, max_tilt: 80, max_haul: 250_000 }
+  var rig = Rig.in_field(land, [(15, 10), (35, 10)], [rider])
+  screen = rig.search("s")
+  expect screen.contains("Suggested") and screen.contains("gets through")
+  expect rig.app.trail.waypoints.any(waypoint => waypoint.point.row < 240 - 60)
+  expect not rig.app.description().any(line => line.contains("TOO STEEP"))
 }

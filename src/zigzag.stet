@@ -2,7 +2,7 @@
 // decides whether it may be shown.
 import graph
 import ./line { Line }
-import ./slope { Grade, is_gentle, is_grade_within }
+import ./slope { Grade, is_gentle, is_grade_within, is_tilt_within }
 import ./terrain { Facet, Point, Terrain }
 
 // A short move goes at most this many cells each way, which gives 96 headings.
@@ -55,13 +55,16 @@ pub type Search {
 // to the start there's no route, and the search needn't try the rest of the grid.
 type Flood { reached: Set<Point>, unvisited: Deque<Point> }
 
-// Whether all of the ground under the line is permitted, mapped and within the grade.
+// Whether all of the ground under the line is permitted, mapped, within the grade and not too
+// steep to bench.
 pub spec fn keeps_the_rules(land: Terrain, line: Line, grade: Grade) -> Bool {
   every crossing in line.crossings() {
     land.permits(crossing.facet)
       and land.permits(crossing.other_side)
       and is_grade_within(land, crossing.facet, line, grade)
       and is_grade_within(land, crossing.other_side, line, grade)
+      and is_tilt_within(land, crossing.facet, line, 700)
+      and is_tilt_within(land, crossing.other_side, line, 700)
   }
 }
 

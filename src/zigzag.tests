@@ -18,7 +18,10 @@ fn survey_of(land: Terrain, points: [Point]) -> Survey {
 
 fn is_buildable(land: Terrain, points: [Point], grade: Grade) -> Bool {
   survey_of(land, points).stretches.all(stretch => stretch.pieces.all(piece => {
-    piece.is_permitted and piece.ground is some(slopes) and slopes.grade <= grade
+    piece.is_permitted
+      and piece.ground is some(slopes)
+      and slopes.grade <= grade
+      and slopes.tilt <= 700
   }))
 }
 
@@ -121,22 +124,22 @@ test "an open hillside of 35% is climbed at 5%" {
   expect is_buildable(steep, points, 50)
 }
 
-test "any open hillside is climbed, if it's at most 25 times as steep as the grade" (
+test "any open hillside of up to 70% is climbed, if it's at most 25 times as steep as the grade" (
   aspect: u16,
   steepness: u8,
   goal: (u8, u8),
 ) {
   // The headings are farthest apart beside the rows, the columns and the diagonals.
   degrees = F64(45 * (aspect % 8)) + F64(Int(aspect) / 8 % 91 - 45) / 2.0
-  rise = F64(1000 - 3 * Int(steepness))
+  rise = F64(700 - 2 * Int(steepness))
   (east, south) = (
     (rise * degrees.to_radians().sin()).to_int_clamped(-1000, 1000),
     (rise * degrees.to_radians().cos()).to_int_clamped(-1000, 1000),
   )
   land = ground(81, 81, (column, row) => east * column + south * row)
   end = at(41 + goal.0 % 3, 38 + goal.1 % 5)
-  points = route(land, at(40, 40), end, 41) else panic("there's a route")
-  expect is_buildable(land, points, 41)
+  points = route(land, at(40, 40), end, 29) else panic("there's a route")
+  expect is_buildable(land, points, 29)
 }
 
 // Returns how many nodes it takes to find that there's no route.
