@@ -287,7 +287,7 @@ pub fn App.start_search(edit self) {
 
   if @selected_stretch() is some(stretch) and @trail.line(stretch) is some(ends) {
     @select(stretch)
-    @mode = :searching(Search.new(@land, ends, @grade))
+    @mode = :searching(Search.new(@land, ends, @grade, @trail.points_beside(stretch)))
   } else {
     @notice = "A zigzag needs two different waypoints to join."
   }

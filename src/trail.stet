@@ -82,6 +82,15 @@ pub fn is_hairpin(before: Point, corner: Point, after: Point) -> Bool {
     <= 0
 }
 
+// Returns the points that the trail comes from before this stretch and goes to after it.
+pub fn Trail.points_beside(self, stretch: Size) -> (Point?, Point?) {
+  (from, to) = (@waypoints[stretch].point, @waypoints[stretch + 1].point)
+  (
+    @waypoints[..stretch].last_where(each => each.point != from)?.point,
+    @waypoints[stretch + 1..].first_where(each => each.point != to)?.point,
+  )
+}
+
 // Both halves of a stretch that's split are built as it was. An extension is natural ground.
 pub fn Trail.insert(edit self, index: Size, point: Point) {
   is_benched = 0 < index < @waypoints.size and @waypoints[index - 1].is_benched

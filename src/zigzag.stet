@@ -2,8 +2,10 @@
 // decides whether it may be shown.
 import graph
 import ./line { Line }
+import ./pads { holds_at, would_hold }
 import ./slope { Grade, is_gentle, is_grade_within, is_tilt_within }
 import ./terrain { Facet, Point, Terrain }
+import ./trail { is_hairpin }
 
 // A short move goes at most this many cells each way, which gives 96 headings.
 const short_reach = 6
@@ -47,8 +49,15 @@ pub type Search {
   pub readonly ends: Line,
   pub readonly grade: Grade,
   pub readonly nodes_tried: Int = 0,
+  // Where the rest of the trail comes from and goes to. Each is none if a route may meet it at any
+  // angle.
+  before: Point?,
+  after: Point?,
   frontier: graph.Search,
   flood: Flood,
+  // The nodes that have been tried where a pad wouldn't hold. The moves from one depend on how it
+  // was reached, so a cheaper way there mustn't replace that.
+  pinned: Set<Size> = Set(),
 }
 
 // Spreads out from the goal. Every move can be made in reverse, so if this runs out before it gets
@@ -84,6 +93,9 @@ pub spec fn is_good_route(land: Terrain, route: [Point], ends: Line, grade: Grad
   route.size >= 2
     and route[0] == ends.from
     and route[route.size - 1] == ends.to
+    and (every i in 1..route.size - 1 {
+      if is_hairpin(route[i - 1], route[i], route[i + 1]) { holds_at(land, route[i]) }
+    })
     and every i in 1..route.size {
       Line.between(route[i - 1], route[i]) is some(line) and keeps_the_rules(land, line, grade)
     }
@@ -98,16 +110,34 @@ fn is_sound(land: Terrain, route: [Point], ends: Line, grade: Grade) -> Bool {
     if not is_clear(land, line, grade) { return false }
   }
 
+  for i in 1..route.size - 1 {
+    if not can_turn(land, route[i - 1], route[i], route[i + 1]) { return false }
+  }
+
   true
 }
 
-// Both ends have to be on the grid.
-pub fn Search.new(land: Terrain, ends: Line, grade: Grade) -> Search {
+// A hairpin needs ground that would hold a pad. With nothing on one side, there's no turn.
+fn can_turn(land: Terrain, from: Point?, corner: Point, to: Point?) -> Bool {
+  (some(before), some(after)) = (from, to) else return true
+  not is_hairpin(before, corner, after) or would_hold(land, corner)
+}
+
+// Both ends have to be on the grid. `beside` has the trail's points before and after them.
+pub fn Search.new(
+  land: Terrain,
+  ends: Line,
+  grade: Grade,
+  beside: (Point?, Point?) = (none, none),
+) -> Search {
+  // If the trail has such a hairpin already, a route doesn't add it.
+  before = if can_turn(land, beside.0, ends.from, ends.to) { beside.0 } else { none }
+  after = if can_turn(land, ends.from, ends.to, beside.1) { beside.1 } else { none }
   var frontier = graph.Search.new(2 * land.columns() * land.rows())
 
   // allow(slow-guard): it loops over one start.
   frontier.start([graph.Step { to: node_of(land, ends.from, false), cost: 0 }])
-  Search { ends, grade, frontier, flood: Flood.new(ends.to) }
+  Search { ends, grade, before, after, frontier, flood: Flood.new(ends.to) }
 }
 
 // Tries up to `budget` more nodes.
@@ -136,7 +166,7 @@ fn Search.explore(edit self, land: Terrain, budget: Size) -> Progress {
     @nodes_tried += 1
     if point_of(land, node) == @ends.to {
       path = @frontier.paths.path(node) else panic("a node that was reached has a path")
-      return :found(straighten(land, path.nodes.map(each => point_of(land, each)), @grade))
+      return :found(@straighten(land, path.nodes.map(each => point_of(land, each))))
     }
 
     @try_moves_from(land, node)
@@ -148,15 +178,22 @@ fn Search.explore(edit self, land: Terrain, budget: Size) -> Progress {
 fn Search.try_moves_from(edit self, land: Terrain, node: Size) {
   here = point_of(land, node)
   arrival = @frontier.paths.last_step(node)
+  came_from: Point? = if arrival is some((parent, _)) { point_of(land, parent) } else { @before }
+  holds_pad = would_hold(land, here)
+  if not holds_pad { _ = @pinned.add(node) }
   hairpin_cells = hairpin_cost / F64(land.cell_size)
   var clear_moves = 0
   for index, move in moves {
     if clear_moves >= enough_moves and move.is_long { break }
     there = move.end_from(land, here, @grade) else continue
     if not move.is_long { clear_moves += 1 }
+    if not holds_pad and not can_turn(land, came_from, here, there) { continue }
+    if there == @ends.to and not can_turn(land, here, there, @after) { continue }
+    next = node_of(land, there, move.has_hill_on_left(land, here))
+    if @pinned.has(next) { continue }
     turn = if arrival is some((_, previous)) { sharpness(moves[previous], move) } else { 0.0 }
     _ = @frontier.relax(graph.Step {
-      to: node_of(land, there, move.has_hill_on_left(land, here)),
+      to: next,
       cost: to_cost(move.cells + turn * hairpin_cells),
       edge: u32(index),
       heuristic: to_cost(least_cells_between(land, there, @ends.to, @grade)),
@@ -227,13 +264,23 @@ fn point_of(land: Terrain, node: Size) -> Point {
 }
 
 // Leaves out the corners that a clear line can cut, so that there are fewer waypoints to stake.
-fn straighten(land: Terrain, route: [Point], grade: Grade) -> List<Point> {
+fn Search.straighten(self, land: Terrain, route: [Point]) -> List<Point> {
   var kept: List<Point> = [route[0]], start = 0
   while start < route.size - 1 {
+    came_from: Point? = if kept.size > 1 { kept[kept.size - 2] } else { @before }
     var end = start + 1, candidate = start + 2
     while candidate < route.size and candidate <= end + shortcut_patience {
       (from, to) = (route[start], route[candidate])
-      if from == to or is_clear(land, Line { from, to }, grade) { end = candidate }
+      onward: Point? = route.get(candidate + 1) else @after
+      can_cut = if from == to {
+        can_turn(land, came_from, from, onward)
+      } else {
+        can_turn(land, came_from, from, to)
+          and can_turn(land, from, to, onward)
+          and is_clear(land, Line { from, to }, @grade)
+      }
+
+      if can_cut { end = candidate }
       candidate += 1
     }
 

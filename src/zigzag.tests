@@ -1,8 +1,15 @@
 import ./samples { at, fenced, ground, through }
+import ./slope { steepest_around }
 import ./survey { Survey }
 
-fn route(land: Terrain, from: Point, to: Point, grade: Grade) -> List<Point>? {
-  var search = Search.new(land, Line { from, to }, grade)
+fn route(
+  land: Terrain,
+  from: Point,
+  to: Point,
+  grade: Grade,
+  beside: (Point?, Point?) = (none, none),
+) -> List<Point>? {
+  var search = Search.new(land, Line { from, to }, grade, beside)
   loop {
     match search.advance(land, 50) {
       :searching => {}
@@ -184,4 +191,75 @@ test "whichever end is shut in, giving up takes work in step with the room that 
 
 fn is_on_wall(column: Int, row: Int, across: Int, down: Int) -> Bool {
   max((column - 40).abs() - across, (row - 40).abs() - down) == 0
+}
+
+// The corners of 90° or more that touch a triangle of over 70%.
+fn hairpins_on_cliffs(land: Terrain, points: [Point]) -> List<Point> {
+  var found = List<Point>()
+  for index in 1..points.size - 1 {
+    corner = points[index]
+    is_cliff = steepest_around(land, corner) is some(slope) and slope > 700
+    if is_cliff and is_hairpin(points[index - 1], corner, points[index + 1]) { found.push(corner) }
+  }
+
+  found
+}
+
+test "hairpins keep away from the walls of a gully" {
+  gully = ground(60, 30, (column, row) => -250 * row + if 24 <= column <= 36 { 0 } else { 5000 })
+  points = route(gully, at(30, 27), at(30, 2), 80) else panic("there's a route")
+  expect is_buildable(gully, points, 80) and hairpins_on_cliffs(gully, points).is_empty()
+  expect not is_sound(
+    gully,
+    [at(30, 9), at(36, 8), at(30, 7)],
+    Line { from: at(30, 9), to: at(30, 7) },
+    80,
+  )
+  expect is_sound(
+    gully,
+    [at(30, 9), at(35, 8), at(30, 7)],
+    Line { from: at(30, 9), to: at(30, 7) },
+    80,
+  )
+}
+
+test "a hillside that's too steep for a pad gets no hairpin, even where its legs could be benched" {
+  (rise, has_route) = each((700, true), (701, false))
+  land = ground(20, 20, (_, row) => -rise * row)
+  expect (route(land, at(10, 15), at(10, 5), 300) is not none) == has_route
+}
+
+test "a route makes no hairpin beside a cliff at either end, unless the trail had one there" {
+  // A fence lies between the ends, and the short way around leaves (10, 10) to the north.
+  crag = ground(30, 30, (column, row) => if (column, row) == (10, 11) { 2000 } else { 0 })
+  land = fenced(crag, (column, row) => column != 12 or row < 4)
+  (near, far, is_reversed) = (at(10, 10), at(20, 10), each(false, true))
+  (neighbor, was_sharp) = each((at(9, 5), false), (at(11, 5), true))
+  found = if is_reversed {
+    route(land, far, near, 80, (none, neighbor))?.reversed()
+  } else {
+    route(land, near, far, 80, (neighbor, none))
+  }
+
+  points = found else panic("there's a route")
+  expect is_hairpin(neighbor, near, points[1]) == was_sharp
+}
+
+type Inland = Int where 1 <= it <= 10
+
+test "among crags, no route adds a hairpin where a pad wouldn't hold" (
+  crags: [(Inland, Inland); 8],
+  stops: [(Inland, Inland); 4],
+  grade: u8,
+) {
+  peaks = crags.map(((column, row)) => at(column, row))
+  land =
+    ground(12, 12, (column, row) => 200 * row + if peaks.has(at(column, row)) { 900 } else { 0 })
+  drawn = stops.map(((column, row)) => at(column, row))
+  [before, from, to, after] = drawn else panic("there are four")
+  if before == from or from == to or to == after { return }
+  points = route(land, from, to, 40 + Int(grade), (before, after)) else return
+  expect is_buildable(land, points, 40 + Int(grade))
+  expect hairpins_on_cliffs(land, [before] + points + [after])
+    .all(corner => hairpins_on_cliffs(land, drawn).has(corner))
 }
