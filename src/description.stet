@@ -2,7 +2,7 @@
 import ./hiker { Hiker }
 import ./line { Line }
 import ./obstacles { Assessment, Obstacle, assess, troubles_in, turn_trouble }
-import ./pads { too_steep_for_pad }
+import ./pads { Pad }
 import ./survey { Piece, Span, Stretch, Survey, Turn, bench_tilt, runs_where }
 import ./terrain { Spot, Terrain }
 import ./trail { Trail, Waypoint }
@@ -91,11 +91,12 @@ fn Page.add_waypoint(edit self, index: Size, waypoint: Waypoint) {
   height = @land.height(waypoint.point.column, waypoint.point.row)
   height_text = if height is some(known) { @unit.show(known) } else { "unknown" }
   @add("Waypoint {index + 1}: {@place(waypoint.point.spot())}, height {height_text}")
-  if not waypoint.has_rest_pad { return }
-  @add("  Build a level rest pad here.")
-  if too_steep_for_pad(@land, waypoint.point.facets()) is some(slope) {
-    @add("  TOO STEEP FOR A PAD ({percent(slope)})")
-  }
+  if waypoint.has_rest_pad { @add_pad(@survey.pads_from(index)[0], "  ", "here.") }
+}
+
+fn Page.add_pad(edit self, pad: Pad, indent: Str, location: Str) {
+  @add("{indent}Build a level rest pad {location}")
+  if pad.too_steep is some(slope) { @add("{indent}TOO STEEP FOR A PAD ({percent(slope)})") }
 }
 
 fn Page.add_who_it_stops(edit self, turn: Turn, hikers: [Hiker]) {
@@ -119,6 +120,10 @@ fn Page.add_ground(edit self, index: Size, line: Line, is_benched: Bool) {
   if is_benched {
     @add("    Cut a bench, so that the tread tilts {percent(bench_tilt)}.")
     @add_list("TOO STEEP TO BENCH", @marks_where(stretch, piece => piece.is_too_steep_to_bench()))
+  }
+
+  for pad in @survey.pads_from(index).filter(pad => pad.site.offset > 0) {
+    @add_pad(pad, "    ", "at {@unit.show(pad.distance)}: {@place(@survey.spot_of(pad))}")
   }
 
   @add_list(

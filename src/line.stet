@@ -75,6 +75,36 @@ pub fn Line.crossings(self) -> List<Crossing> {
   found
 }
 
+// Returns the facets that touch the line's point at this position: two on an edge, and six at a
+// point of the grid.
+pub fn Line.facets_at(self, position: Int) -> List<Facet> {
+  require 0 <= position <= @last_position()
+  claim every facet: Facet { result.has(facet) == @is_on(facet, position) }
+
+  last = @last_position()
+  var found = List<Facet>()
+  for column in bands_at(@from.column, @east(), position, last) {
+    for row in bands_at(@from.row, @south(), position, last) {
+      beyond_diagonal =
+        (@from.column + @from.row - column - row - 1) * last + (@east() + @south()) * position
+      if beyond_diagonal <= 0 { found.push(Facet { column, row, is_southeast: false }) }
+      if beyond_diagonal >= 0 { found.push(Facet { column, row, is_southeast: true }) }
+    }
+  }
+
+  found
+}
+
+fn bands_at(first: Int, change: Int, position: Int, last: Int) -> List<Int> {
+  require last > 0
+  claim every number: Int {
+    result.has(number) == is_in_band(number, first, change, position, last)
+  }
+
+  number = first + (change * position).floor_div(last)
+  if (change * position).floor_mod(last) == 0 { [number - 1, number] } else { [number] }
+}
+
 fn Line.crossing_from(self, start: Int) -> Crossing {
   require 0 <= start < @last_position()
   claim result.start == start and start < result.end <= @last_position()

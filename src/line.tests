@@ -32,3 +32,11 @@ test "the longest line doesn't overflow" {
   crossings = Line { from: at(0, 0), to: at(32_767, 32_766) }.crossings()
   expect crossings.last()?.facet == southeast(32_766, 32_765)
 }
+
+test "a point of a line touches one facet, two on an edge and six at a corner" {
+  line = Line { from: at(0, 0), to: at(2, 1) }
+  expect line.facets_at(1) == [northwest(0, 0)]
+  expect line.facets_at(2) == [northwest(0, 0), southeast(0, 0)]
+  expect line.facets_at(3) == [southeast(0, 0), northwest(1, 0)]
+  expect Set.of(line.facets_at(6)) == Set.of(at(2, 1).facets())
+}

@@ -1,7 +1,7 @@
 // Rest pads, from the ground to the words that a hiker reads.
 import ./description { describe }
 import ./hiker { Hiker }
-import ./samples { ana, dev, field, route }
+import ./samples { ana, dev, field, gentle_field, route }
 import ./trail { Trail }
 
 fn page(land: Terrain, trail: Trail, hikers: [Hiker] = [ana, dev]) -> Text {
@@ -45,4 +45,36 @@ test "a gap in the data doesn't hide a cliff beside a pad" {
   text = page(land, spur)
   expect text.count("Turns back after 20.0 m: no height data.") == 2
   expect text.contains("TOO STEEP FOR A PAD (70.8%)")
+}
+
+fn with_pads_along(stops: [(Int, Int)], offsets: [Size]) -> Trail {
+  var trail = route(stops)
+  trail.waypoints[0].pads_along = offsets
+  trail
+}
+
+test "a pad along a stretch is a rest in both directions, and is listed under it" {
+  text = page(gentle_field(), with_pads_along([(10, 20), (210, 20)], [59_074, 130_000]))
+  expect text.contains(" m in 1 stretch.")
+  expect text.contains("after 119.1 m: needs a rest.") and text.count("Gets through.") == 1
+  expect text.contains("""
+        Build a level rest pad at 59.1 m: E 468069.0 N 4398020.0
+        Build a level rest pad at 130.0 m: E 468139.8 N 4398020.0
+        Suits: Dev
+    """)
+}
+
+test "a pad along a stretch serves no turn, however near it is" {
+  text = page(gentle_field(), with_pads_along([(10, 20), (30, 20), (10, 21)], [20_024]))
+  expect text.contains("Turns back after 20.0 m: turn needs a pad (5.0%).")
+}
+
+test "a pad along a stretch is judged by every triangle that touches it, crossed or not" {
+  // The crag's triangles touch the trail only at (30, 30), which is 28.284 m along it.
+  land = field((x, y) => 40 * (x + y) + if (x, y) == (31, 31) { 900 } else { 0 })
+  (offset, holds) = each((28_283, true), (28_284, false), (28_285, true))
+  tired = Hiker { ..ana, max_tilt: 60, max_haul: 30_000, direction: each(:out, :back) }
+  text = page(land, with_pads_along([(10, 50), (50, 10)], [offset]), [tired])
+  expect text.contains(if holds { "Gets through." } else { "after 30.0 m: needs a rest." })
+  expect text.contains("N 4398030.0\n    TOO STEEP FOR A PAD (") == not holds
 }

@@ -65,6 +65,9 @@ pub fn field(height: fn(Int, Int) -> Int?) -> Terrain {
   Terrain.new(Raster { ..grid, layout }, :meters) catch e { panic("{e.message}") }
 }
 
+// It rises 5% to the east.
+pub fn gentle_field() -> Terrain { field((x, _) => 50 * x) }
+
 pub fn in_field(x: Int, y: Int) -> Point { at(x, 240 - y) }
 
 // A trail in the field.

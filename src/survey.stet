@@ -1,7 +1,7 @@
 // Measures a trail on the ground: the slopes of its pieces and turns, and how far apart its rests
 // are.
 import ./line { Crossing, Line }
-import ./pads { holds_at, would_hold }
+import ./pads { Pad, find_pads, has_pad_at }
 import ./slope { Slopes, max_tilt_to_bench, slopes_at, steepest_around }
 import ./terrain { Spot, Terrain }
 import ./trail { Trail }
@@ -38,6 +38,8 @@ pub data Turn { waypoint: Size, distance: Int, slope: Slope? }
 pub type Survey {
   pub readonly stretches: List<Stretch>,
   pub readonly length: Int,
+  // In order, whether or not they hold.
+  pub readonly pads: List<Pad>,
   // In order. A pad that holds is a rest with no length.
   pub readonly rests: List<Span>,
   // The parts of the trail between one rest and the next. Both of its ends count as rests.
@@ -139,17 +141,8 @@ pub spec fn is_rest(
   stretches: [Stretch],
   length: Int,
 ) -> Bool {
-  is_pad(span, land, trail, stretches) or is_level_rest(span, stretches, length)
-}
-
-spec fn is_pad(span: Span, land: Terrain, trail: Trail, stretches: [Stretch]) -> Bool {
-  any i, waypoint in trail.waypoints {
-    waypoint.has_rest_pad
-      and holds_at(land, waypoint.point)
-      and i <= stretches.size
-      and span.start == span.end
-      and span.start == if i == 0 { 0 } else { stretches[i - 1].span.end }
-  }
+  (span.start == span.end and has_pad_at(span.start, land, trail, stretches))
+    or is_level_rest(span, stretches, length)
 }
 
 // Whether the span is at least 1.5 m of trail that's level all along. The numbers are those in
@@ -218,9 +211,10 @@ pub fn Survey.new(land: Terrain, trail: Trail) -> Survey {
     length = span.end
   }
 
-  rests = find_rests(land, trail, stretches, length)
+  pads = find_pads(land, trail, stretches, length)
+  rests = find_rests(pads, stretches, length)
   turns = find_turns(land, trail, stretches)
-  Survey { stretches, length, hauls: hauls_between(rests, length), rests, turns }
+  Survey { stretches, length, hauls: hauls_between(rests, length), pads, rests, turns }
 }
 
 // Returns the place that's this far along the trail, or none if the trail doesn't reach it.
@@ -233,6 +227,16 @@ pub fn Survey.distance_to(self, waypoint: Size) -> Int {
 pub fn Survey.turn_at(self, waypoint: Size) -> Turn? {
   turn = try @turns.get(@turns.partition_point(each => each.waypoint < waypoint))
   if turn.waypoint == waypoint { turn } else { none }
+}
+
+// Returns the waypoint's own pad, and those along the stretch that starts there.
+pub fn Survey.pads_from(self, waypoint: Size) -> [Pad] {
+  later = @pads[@pads.partition_point(pad => pad.site.waypoint < waypoint)..]
+  later[..later.partition_point(pad => pad.site.waypoint == waypoint)]
+}
+
+pub fn Survey.spot_of(self, pad: Pad) -> Spot {
+  @spot_at(pad.distance) else panic("a pad is on the trail")
 }
 
 pub fn Survey.piece_at(self, distance: Int) -> Piece? {
@@ -326,19 +330,13 @@ fn find_turns(land: Terrain, trail: Trail, stretches: [Stretch]) -> List<Turn> {
   turns
 }
 
-fn find_rests(land: Terrain, trail: Trail, stretches: [Stretch], length: Int) -> List<Span> {
-  proved require is_laid_out(stretches, length) and stretches.size == trail.stretch_count()
-  claim are_in_order(result, length)
-  claim every rest in result { is_rest(rest, land, trail, stretches, length) }
-  claim every span: Span {
-    if is_rest(span, land, trail, stretches, length) {
-      any rest in result { rest.covers(span) }
-    }
-  }
+fn find_rests(pads: [Pad], stretches: [Stretch], length: Int) -> List<Span> {
+  proved require is_laid_out(stretches, length)
 
-  (
-    level_rests(stretches, proof_only(length)) + pad_rests(land, trail, stretches, length)
-  ).sorted_by(rest => rest.start)
+  on_pads = pads
+    .filter(pad => pad.too_steep is none)
+    .map(pad => Span { start: pad.distance, end: pad.distance })
+  (level_rests(stretches, proof_only(length)) + on_pads).sorted_by(rest => rest.start)
 }
 
 fn level_rests(stretches: [Stretch], length: ProofOnly<Int>) -> List<Span> {
@@ -367,27 +365,6 @@ fn level_rests(stretches: [Stretch], length: ProofOnly<Int>) -> List<Span> {
   }
 
   runs_where(pieces, piece => piece.is_level()).filter(run => run.length() >= rest_length)
-}
-
-fn pad_rests(land: Terrain, trail: Trail, stretches: [Stretch], length: Int) -> List<Span> {
-  proved require is_laid_out(stretches, length) and stretches.size == trail.stretch_count()
-  claim every pad in result {
-    is_pad(pad, land, trail, stretches) and 0 <= pad.start <= length
-  }
-
-  claim every span: Span {
-    if is_pad(span, land, trail, stretches) { result.has(span) }
-  }
-
-  var found = List<Span>()
-  for index, waypoint in trail.waypoints {
-    distance = if index < stretches.size { stretches[index].span.start } else { length }
-    if waypoint.has_rest_pad and would_hold(land, waypoint.point) {
-      found.push(Span { start: distance, end: distance })
-    }
-  }
-
-  found
 }
 
 proof fn pieces_are_chained(stretches: [Stretch], length: Int) {

@@ -13,7 +13,13 @@ pub data Waypoint {
   // The stretch that starts here is to be cut into the hillside, so that its tread is nearly level
   // from side to side.
   is_benched: Bool = false,
+  // The pads along that stretch, in order, in millimeters along the ground from here. None is at
+  // either of its ends.
+  pads_along: List<Size> = [],
 }
+
+// A place for a pad, in millimeters along the ground past a waypoint. At 0 it's the waypoint's own.
+pub data Site { waypoint: Size, offset: Size }
 
 pub data Trail { waypoints: List<Waypoint> = [] }
 
