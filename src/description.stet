@@ -15,7 +15,7 @@ pub fn describe(land: Terrain, trail: Trail, hikers: [Hiker], unit: Unit) -> Lis
   }
 
   var page = Page { land, survey, unit }
-  page.add_summary()
+  page.add_summary(trail)
   page.add_heading("HIKERS")
   for index, hiker in hikers { page.add_verdict(hiker, obstacles[index]) }
 
@@ -66,14 +66,24 @@ fn Page.add(edit self, line: Str) { @lines.push(line) }
 
 fn Page.add_heading(edit self, title: Str) { @lines.extend(["", title]) }
 
-fn Page.add_summary(edit self) {
+fn Page.add_summary(edit self, trail: Trail) {
   stretches = @survey.stretches.size.with_noun("stretch", "stretches")
   @add("TRAIL DESCRIPTION")
   @add("{@unit.show(@survey.length)} in {stretches}. {permission(@land, @survey)}.")
+  @add("Pads: {@survey.pads.size}. Bench: {@unit.show(benched_length(trail, @survey))}.")
   @add("Marks are distances along the ground from waypoint 1. Bearings are from grid north.")
   @add(
     "The grid has a height every {@unit.show(@land.cell_size)}. Look for smaller steps and ruts on foot."
   )
+}
+
+fn benched_length(trail: Trail, survey: Survey) -> Int {
+  var total = 0
+  for index, stretch in survey.stretches {
+    if trail.waypoints[index].is_benched { total += stretch.span.length() }
+  }
+
+  total
 }
 
 fn Page.add_verdict(edit self, hiker: Hiker, obstacle: Obstacle?) {

@@ -12,6 +12,7 @@ test "the description gives each hiker's first obstacle, and then each stretch" 
   expect describe(land, trail, [ana, ben, cy], :meters).join("\n") == """
     TRAIL DESCRIPTION
     8.0 m in 2 stretches. 1 stretch leaves permitted land.
+    Pads: 1. Bench: 3.0 m.
     Marks are distances along the ground from waypoint 1. Bearings are from grid north.
     The grid has a height every 1.0 m. Look for smaller steps and ruts on foot.
 
@@ -67,7 +68,7 @@ test "the printed reason, mark and place are the obstacle's, wherever the waypoi
   trail = through([(0, 1), stop, stop, (9, 1)])
   hiker = Hiker { ..ana, direction: each(:out, :back) }
   (distance, mark) = if hiker.direction is :out { (3, 3) } else { (4, 5) }
-  expect describe(land, trail, [hiker], :meters)[7..9] == [
+  expect describe(land, trail, [hiker], :meters)[8..10] == [
     "  Turns back after {distance}.0 m: {reason}.",
     "  That's at the {mark}.0 m mark, E 100{mark}.0 N 2001.0.",
   ]
@@ -90,4 +91,15 @@ test "bearings go clockwise from north" {
   ends = [at(5, 0), at(9, 1), at(5, 9), at(0, 5), at(4, 0)]
   expect ends.map(to => bearing(Line { from: at(5, 5), to }))
     == ["000°", "045°", "180°", "270°", "349°"]
+}
+
+test "the totals have all that's planned, whether or not it holds" {
+  var trail = through([(1, 1), (1, 4), (1, 8), (1, 9)])
+  for index in [0, 2, 3] { trail.waypoints[index].is_benched = true }
+  trail.waypoints[1].has_rest_pad = true
+  trail.waypoints[1].pads_along = [1000, 2000]
+  rise = each(0, 900)
+  land = ground(3, 10, (column, _) => rise * column)
+  expect describe(land, trail, [ana], :meters)[2] == "Pads: 3. Bench: 4.0 m."
+  expect describe(land, trail, [ana], :feet)[2] == "Pads: 3. Bench: 13.1 ft."
 }

@@ -11,7 +11,7 @@ const ana = Hiker { name: "Ana", max_grade: 80, max_tilt: 30, max_haul: 60_000 }
 const ben = Hiker { name: "Ben", max_grade: 200, max_tilt: 80, max_haul: 250_000 }
 
 fn verdict(land: Terrain, trail: Trail, hiker: Hiker) -> Text {
-  describe(land, trail, [hiker], :meters)[7].trim()
+  describe(land, trail, [hiker], :meters)[8].trim()
 }
 
 fn padded(take trail: Trail, waypoint: Size) -> Trail {
@@ -24,7 +24,7 @@ const hairpin = plotted([(10, 10), (14, 30), (16, 20)], is_benched: true)
 
 test "a hairpin on a hillside needs a pad, from either side, even on a bench" {
   expect verdict(plane(350), hairpin, ana) == "Turns back after 20.4 m: turn needs a pad (35.0%)."
-  expect describe(plane(350), hairpin, [Hiker { ..ana, direction: :back }], :meters)[7..9] == [
+  expect describe(plane(350), hairpin, [Hiker { ..ana, direction: :back }], :meters)[8..10] == [
     "  Turns back after 10.2 m: turn needs a pad (35.0%).",
     "  That's at the 20.4 m mark, E 1014.0 N 2030.0.",
   ]
