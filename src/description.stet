@@ -132,7 +132,7 @@ fn Page.add_ground(edit self, index: Size, line: Line, is_benched: Bool) {
     @add_list("TOO STEEP TO BENCH", @marks_where(stretch, piece => piece.is_too_steep_to_bench()))
   }
 
-  for pad in @survey.pads_from(index).filter(pad => pad.site.offset > 0) {
+  for pad in @survey.pads_along(index) {
     @add_pad(pad, "    ", "at {@unit.show(pad.distance)}: {@place(@survey.spot_of(pad))}")
   }
 

@@ -258,3 +258,15 @@ test "whatever the pads' and benches' columns are called, both are printed or th
     expect code == 1 and Stdout.out.is_empty() and (pads, benches) != ("rest_pad", "benched")
   }
 }
+
+test "a pad with no stretch, or over one cell from it, is refused by its row" {
+  (rows, reason) = each(
+    ("20,10,along,\n0,10,no,no\n40,10,no,no", "row 2, at 20,10, isn't between two waypoints"),
+    ("0,10,no,no\n40,10,no,no\n20,10,along,", "row 4, at 20,10, isn't between two waypoints"),
+    ("0,10,no,no\n20,21,along,\n40,10,no,no", "row 3, at 20,21, is over one cell from its stretch"),
+  )
+  Fs.files["trail.csv"] = copy "easting,northing,rest_pad,benched\n{rows}\n".bytes
+  if each(true, false) { Env.arguments.push("--print") }
+  expect main() == 1 and Stdout.out.is_empty()
+  expect Log.lines.any(line => line.contains("trail.csv: the pad in {reason}"))
+}

@@ -4,7 +4,7 @@ import ./line { Crossing, Line }
 import ./pads { Pad, find_pads, has_pad_at }
 import ./slope { Slopes, max_tilt_to_bench, slopes_at, steepest_around }
 import ./terrain { Spot, Terrain }
-import ./trail { Trail }
+import ./trail { Site, Trail }
 import ./units { Slope }
 
 // A level rest is at least this many millimeters long, and slopes no more than this in either way.
@@ -235,6 +235,18 @@ pub fn Survey.pads_from(self, waypoint: Size) -> [Pad] {
   later[..later.partition_point(pad => pad.site.waypoint == waypoint)]
 }
 
+pub fn Survey.pads_along(self, stretch: Size) -> List<Pad> {
+  @pads_from(stretch).filter(pad => pad.site.offset > 0)
+}
+
+// Returns the stretch's nearest point to the spot. At either end, that's its own waypoint.
+pub fn Survey.site_on(self, stretch: Size, spot: Spot) -> Site {
+  span = @stretches[stretch].span
+  offset = @stretches[stretch].nearest_to(spot) - span.start
+  if offset > 0 and offset == span.length() { return Site { waypoint: stretch + 1, offset: 0 } }
+  Site { waypoint: stretch, offset }
+}
+
 pub fn Survey.spot_of(self, pad: Pad) -> Spot {
   @spot_at(pad.distance) else panic("a pad is on the trail")
 }
@@ -243,6 +255,16 @@ pub fn Survey.piece_at(self, distance: Int) -> Piece? {
   passed = @stretches.partition_point(each => each.span.end < distance)
   stretch = try @stretches[passed..].first_where(each => not each.pieces.is_empty())
   stretch.pieces.get(stretch.pieces.partition_point(each => each.span.end < distance))
+}
+
+// Returns how far along the trail this stretch's nearest point to the spot is.
+fn Stretch.nearest_to(self, spot: Spot) -> Int {
+  (some(from), some(to)) = (@pieces.first()?.from, @pieces.last()?.to) else return @span.start
+  wanted = spot.fraction_between(from, to)
+  piece = @pieces[@pieces.partition_point(each => each.to.fraction_between(from, to) < wanted)]
+  fraction = from.toward(to, wanted).fraction_between(piece.from, piece.to)
+  offset = (fraction * F64(piece.span.length())).round().to_int() else panic("it's on the piece")
+  piece.span.start + offset
 }
 
 pub fn Stretch.is_permitted(self) -> Bool { @pieces.all(piece => piece.is_permitted) }

@@ -95,6 +95,16 @@ pub fn Spot.toward(self, other: Spot, fraction: F64) -> Spot {
   Spot { x: @x + (other.x - @x) * fraction, y: @y + (other.y - @y) * fraction }
 }
 
+// In cells.
+pub fn Spot.distance_to(self, other: Spot) -> F64 { (other.x - @x).hypot(other.y - @y) }
+
+// Where the straight line between two spots comes nearest to this one, from 0 to 1.
+pub fn Spot.fraction_between(self, from: Spot, to: Spot) -> F64 {
+  if from == to { return 0.0 }
+  (east, south) = (to.x - from.x, to.y - from.y)
+  (((@x - from.x) * east + (@y - from.y) * south) / (east * east + south * south)).clamp(0.0, 1.0)
+}
+
 pub fn Terrain.new(grid: Raster, unit: Unit) -> Terrain {
   some(some(cell_size)) = unit.to_millimeters(grid.layout.cell_size).map(mm => CellSize.of(mm))
     else fail GridError {
@@ -211,6 +221,14 @@ pub fn Terrain.coordinates(self, spot: Spot) -> (F64, F64) {
     @layout.west + spot.x * @layout.cell_size,
     @layout.south + (F64(@rows() - 1) - spot.y) * @layout.cell_size,
   )
+}
+
+// The reverse of `coordinates`. The spot may be off the grid.
+pub fn Terrain.spot_at(self, easting: F64, northing: F64) -> Spot {
+  Spot {
+    x: (easting - @layout.west) / @layout.cell_size,
+    y: F64(@rows() - 1) - (northing - @layout.south) / @layout.cell_size,
+  }
 }
 
 pub fn Terrain.nearest_point(self, spot: Spot) -> Point {

@@ -4,7 +4,8 @@ import csv
 import ./headings { Headings }
 import ./line { Line }
 import ./pads { holds_at, would_hold }
-import ./terrain { Point, Terrain }
+import ./survey { Survey }
+import ./terrain { Point, Spot, Terrain }
 
 pub data Waypoint {
   point: Point,
@@ -27,6 +28,17 @@ pub type TrailError { pub message: Text }
 
 // The file has map coordinates, so that it still fits a grid that's been cropped or resampled.
 data Row is csv.Csv { easting: F64, northing: F64, rest_pad: Bool = false, benched: Bool = false }
+
+// The row of a pad along a stretch.
+data PadRow is csv.Csv { easting: F64, northing: F64, rest_pad: Text, benched: Bool? = none }
+
+const along = "along"
+
+// Such a row once it's been read. `passed` is how many waypoints came before it.
+data UnplacedPad { row: PadRow, row_number: Size, passed: Size }
+
+// In cells. The excess is for the rounding of coordinates.
+const max_pad_stray = 1.000001
 
 const columns: List<Text> = ["easting", "northing", "rest_pad", "benched"]
 
@@ -110,30 +122,90 @@ pub fn Trail.remove(edit self, index: Size) {
   if index > 0 and not removed.is_benched { @waypoints[index - 1].is_benched = false }
 }
 
+pub fn Trail.add_pad(edit self, site: Site) {
+  edit waypoint = @waypoints[site.waypoint]
+  if site.offset == 0 {
+    waypoint.has_rest_pad = true
+  } else {
+    index = waypoint.pads_along.partition_point(offset => offset < site.offset)
+    if waypoint.pads_along.get(index) != site.offset {
+      waypoint.pads_along.insert(index, site.offset)
+    }
+  }
+}
+
+pub fn Trail.count_pads_along(self) -> Int { @waypoints.sum(waypoint => waypoint.pads_along.size) }
+
+// A pad's coordinates aren't rounded, so that it's read back at the same millimeter.
 pub fn Trail.to_csv(self, land: Terrain) -> Text {
+  survey: Survey? = if @count_pads_along() > 0 { Survey.new(land, self) } else { none }
   var writer = csv.Writer.for_programs(',', line_ending: :lf)
   writer.write_header<Row>()
-  for waypoint in @waypoints {
+  for index, waypoint in @waypoints {
     (easting, northing) = land.coordinates(waypoint.point.spot())
     row = Row { easting, northing, rest_pad: waypoint.has_rest_pad, benched: waypoint.is_benched }
     writer.write_record(row) catch e { panic("a grid's coordinates are finite, but {e}") }
+    measured = survey else continue
+    for pad in measured.pads_along(index) {
+      (east, north) = land.coordinates(measured.spot_of(pad))
+      writer.write_record(PadRow { easting: east, northing: north, rest_pad: along }) catch e {
+        panic("a grid's coordinates are finite, but {e}")
+      }
+    }
   }
 
   writer.take_text()
 }
 
-// Each waypoint goes to the nearest point of the grid.
+// Each waypoint goes to the nearest point of the grid, and each pad to that of its stretch.
 pub fn Trail.from_csv(text: Str, land: Terrain) -> Trail {
-  options = csv.RecordOptions { allow_missing: ["rest_pad", "benched"], trim_cells: true }
-  rows = csv.decode<Row>(text, ',', options) catch e { fail TrailError { message: "{e}" } }
-  var waypoints = List<Waypoint>()
+  (rows, pads) = read_rows(text) catch e { fail TrailError { message: "{e}" } }
+  var trail = Trail {}
   for index, row in rows {
     point = land.point_at(row.easting, row.northing)
       else fail TrailError { message: "waypoint {index + 1} is off the height grid" }
-    waypoints.push(Waypoint { point, has_rest_pad: row.rest_pad, is_benched: row.benched })
+    trail.waypoints.push(Waypoint { point, has_rest_pad: row.rest_pad, is_benched: row.benched })
   }
 
-  Trail { waypoints }
+  if pads.is_empty() { return trail }
+  survey = Survey.new(land, trail)
+  for pad in pads { trail.add_pad(pad.site(land, trail, survey)) }
+  trail
+}
+
+fn read_rows(text: Str) -> (List<Row>, List<UnplacedPad>) {
+  options = csv.RecordOptions { allow_missing: ["rest_pad", "benched"], trim_cells: true }
+  var reader = csv.named_reader(text, ',')
+  pad_column = reader.names.find_where(name => name.trim() == "rest_pad")
+  var rows = List<Row>(), pads = List<UnplacedPad>()
+  while reader.next() {
+    if pad_column is some(column) and reader.row[column].trim().equals_no_case_ascii(along) {
+      row = reader.decode<PadRow>(options)
+      pads.push(UnplacedPad { row, row_number: reader.row_number, passed: rows.size })
+    } else if not reader.row.all(cell => cell.is_empty()) {
+      rows.push(reader.decode<Row>(options))
+    }
+  }
+
+  // The headings have to be right even if there's nothing under them.
+  if rows.is_empty() and pads.is_empty() { _ = csv.decode<Row>(text, ',', options) }
+  (rows, pads)
+}
+
+fn UnplacedPad.site(self, land: Terrain, trail: Trail, survey: Survey) -> Site {
+  if not (0 < @passed < trail.waypoints.size) { fail @error("isn't between two waypoints") }
+  if @row.benched == true { fail @error("has to leave benched blank") }
+  spot = land.spot_at(@row.easting, @row.northing)
+  (from, to) = (trail.waypoints[@passed - 1].point.spot(), trail.waypoints[@passed].point.spot())
+  stray = spot.distance_to(from.toward(to, spot.fraction_between(from, to)))
+  if stray.is_nan() or stray > max_pad_stray { fail @error("is over one cell from its stretch") }
+  survey.site_on(@passed - 1, spot)
+}
+
+fn UnplacedPad.error(self, reason: Str) -> TrailError {
+  TrailError {
+    message: "the pad in row {@row_number}, at {@row.easting},{@row.northing}, {reason}",
+  }
 }
 
 // Fails if a column that `from_csv` passes over could be the pads or the benches, under a heading
