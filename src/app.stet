@@ -8,7 +8,7 @@ import ./obstacles { Assessment, assess }
 import ./slope { Grade, steepest_grade }
 import ./suggestion { is_sound_suggestion, reroute }
 import ./terrain { Point, Terrain }
-import ./trail { Trail }
+import ./trail { Trail, Waypoint }
 import ./units { Slope, Unit, percent }
 import ./viewport { Viewport }
 import ./zigzag { Search }
@@ -22,6 +22,8 @@ pub type Mode = browsing | dragging | searching(Search) | suggesting(Line)
 
 // Text that covers the map until it's closed.
 pub type Page = help | description(List<Text>)
+
+pub type Notice = said(Text) | pads_removed(Size)
 
 pub type App {
   pub readonly land: Terrain,
@@ -43,7 +45,7 @@ pub type App {
   // The steepest that suggested switchbacks may be.
   pub readonly grade: Grade,
   // A message that's shown until the next key or drag.
-  pub readonly notice: Text? = none,
+  pub readonly notice: Notice? = none,
   pub page: Page? = none,
   pub prints_on_exit: Bool = false,
   // Why the trail couldn't be saved, for as long as that's so.
@@ -51,8 +53,14 @@ pub type App {
 }
   // The verdicts are never stale.
   claim identical(@assessment, assess(@land, @trail, @hikers))
-  // Nor is a message, which may be about the trail.
-  claim every method { @trail == old @trail or @notice is none }
+  // Nor is a message, which may be about the trail. A change leaves none but its own count of the
+  // pads that it removed.
+  claim every method {
+    @trail == old @trail
+      or @notice is none
+      or @notice is some(:pads_removed(count))
+        and count == (old @trail).count_pads_along() - @trail.count_pads_along()
+  }
   claim @selected <= @trail.stretch_count()
   claim @mode.allows(@trail, @history.current, @land, @selected, @grade)
   // During a drag, a search or a suggestion, only `keep` changes the accepted trail.
@@ -73,7 +81,10 @@ spec fn Mode.allows(
     :browsing => shown == accepted
     :dragging => shown.waypoints.size == accepted.waypoints.size
       and every i in 0..shown.waypoints.size {
-        i == selected or shown.waypoints[i] == accepted.waypoints[i]
+        i == selected
+          or shown.waypoints[i] == accepted.waypoints[i]
+          or i == selected - 1
+            and shown.waypoints[i] == Waypoint { ..accepted.waypoints[i], pads_along: [] }
       }
     :searching(search) => shown == accepted
       and selected < shown.stretch_count()
@@ -115,8 +126,15 @@ pub fn App.clear_notice(edit self) { @notice = none }
 pub fn App.keep(edit self) {
   claim @trail == old @trail and @history.current == @trail
 
+  had = @history.current.count_pads_along()
   @history.record(@trail)
   @mode = :browsing
+  @report_lost_pads(had)
+}
+
+fn App.report_lost_pads(edit self, had: Int) {
+  lost = had - @trail.count_pads_along()
+  if lost > 0 { @notice = :pads_removed(lost) }
 }
 
 // Goes back to the trail that was last accepted.
@@ -139,9 +157,11 @@ fn App.change_history(edit self, change: fn(edit History)) {
 }
 
 fn App.change_trail(edit self, change: fn(edit Trail)) {
+  had = @trail.count_pads_along()
   var changed = copy @trail
   change(edit changed)
   @change_history((edit history) => history.record(changed))
+  @report_lost_pads(had)
 }
 
 pub fn App.undo(edit self) {
@@ -193,8 +213,9 @@ pub fn App.move_cursor(edit self, east: Int, south: Int) {
 pub fn App.put_cursor(edit self, point: Point) {
   @cursor = point
   if @mode is :dragging {
-    var draft = @trail
-    draft.waypoints[@selected].point = point
+    // Starting from the accepted trail brings its pads back if the waypoint comes back.
+    var draft = @history.current
+    draft.move(@selected, point)
     @show(draft, :dragging)
   }
 }
@@ -279,7 +300,7 @@ pub fn App.suggest_for_next_steep(edit self) {
     }
   }
 
-  @notice = "No stretch is steeper than {percent(@grade)}."
+  @notice = :said("No stretch is steeper than {percent(@grade)}.")
 }
 
 pub fn App.start_search(edit self) {
@@ -289,7 +310,7 @@ pub fn App.start_search(edit self) {
     @select(stretch)
     @mode = :searching(Search.new(@land, ends, @grade, @trail.points_beside(stretch)))
   } else {
-    @notice = "A zigzag needs two different waypoints to join."
+    @notice = :said("A zigzag needs two different waypoints to join.")
   }
 }
 
@@ -314,5 +335,5 @@ fn App.end_search(edit self, outcome: Str) {
   require @mode is :searching(_)
 
   @mode = :browsing
-  @notice = outcome
+  @notice = :said(outcome)
 }

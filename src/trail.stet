@@ -113,6 +113,7 @@ pub fn Trail.points_beside(self, stretch: Size) -> (Point?, Point?) {
 pub fn Trail.insert(edit self, index: Size, point: Point) {
   is_benched = 0 < index < @waypoints.size and @waypoints[index - 1].is_benched
   if index > 0 { @waypoints[index - 1].is_benched = is_benched }
+  @clear_pads_before(index)
   @waypoints.insert(index, Waypoint { point, is_benched })
 }
 
@@ -120,6 +121,19 @@ pub fn Trail.insert(edit self, index: Size, point: Point) {
 pub fn Trail.remove(edit self, index: Size) {
   removed = @waypoints.remove(index)
   if index > 0 and not removed.is_benched { @waypoints[index - 1].is_benched = false }
+  @clear_pads_before(index)
+}
+
+pub fn Trail.move(edit self, index: Size, point: Point) {
+  if @waypoints[index].point == point { return }
+  @waypoints[index].point = point
+  @waypoints[index].pads_along = []
+  @clear_pads_before(index)
+}
+
+// A stretch loses the pads along it when its line changes.
+fn Trail.clear_pads_before(edit self, index: Size) {
+  if index > 0 { @waypoints[index - 1].pads_along = [] }
 }
 
 pub fn Trail.add_pad(edit self, site: Site) {

@@ -56,7 +56,11 @@ fn show_sketch(edit app: App) {
 
 fn announcement(app: App) -> Text? {
   match app.mode {
-    :browsing | :dragging => app.notice
+    :browsing | :dragging => match try app.notice {
+      :said(text) => text
+      :pads_removed(count) =>
+        "Removed {count.with_noun("pad", "pads")} along the trail. Press u to undo."
+    }
     :searching(search) => "Searching for switchbacks within {percent(search.grade)}: {search.nodes_tried.with_commas()} places tried"
     :suggesting(_) => {
       added = app.trail.waypoints.size - app.history.current.waypoints.size

@@ -3,8 +3,11 @@ import extra/tui
 import ./hiker { Hiker }
 import ./obstacles { assess }
 import ./raster { Layout, Raster }
-import ./samples { at, fenced, field, grid_of, ground, plane, through }
+import ./samples {
+  at, fenced, dev, field, gentle_field, grid_of, ground, in_field, plane, route, through,
+}
 import ./terrain { Point, Terrain }
+import ./trail { Trail }
 import ./units { Unit }
 
 const up = "\x1b[A"
@@ -21,11 +24,11 @@ fn Rig.new(
   hikers: [Hiker] = [ana, ben],
   unit: Unit = :meters,
 ) -> Rig {
-  var rig = Rig {
-    app: App.new(land, hikers, through(stops), unit),
-    session: ui.Session.new((80, 24)),
-  }
+  Rig.on(land, through(stops), hikers, unit)
+}
 
+fn Rig.on(land: Terrain, trail: Trail, hikers: [Hiker] = [ana, dev], unit: Unit = :meters) -> Rig {
+  var rig = Rig { app: App.new(land, hikers, trail, unit), session: ui.Session.new((80, 24)) }
   _ = rig.screen()
   rig
 }
@@ -525,16 +528,11 @@ test "a suggestion's verdicts show a turn that it leaves without a pad" {
   expect screen.contains("Suggested") and screen.contains("turn needs a pad (20.0%)")
 }
 
-// The stops are east and north of the field's southwest point.
-fn Rig.in_field(land: Terrain, stops: [(Int, Int)], hikers: [Hiker]) -> Rig {
-  Rig.new(land, stops.map(((x, y)) => (x, 240 - y)), hikers)
-}
-
 test "switchbacks climb a hillside of 70%, but none that's too steep to bench" {
-  var steep = Rig.in_field(field((x, _) => 700 * x), [(20, 5), (24, 35)], [ana])
+  var steep = Rig.on(field((x, _) => 700 * x), route([(20, 5), (24, 35)]), [ana])
   screen = steep.search("s")
   expect screen.contains("Suggested") and screen.contains("gets through")
-  var steeper = Rig.in_field(field((x, _) => 800 * x), [(20, 5), (24, 35)], [ana])
+  var steeper = Rig.on(field((x, _) => 800 * x), route([(20, 5), (24, 35)]), [ana])
   expect steeper.search("s").contains("Found no way")
   var short = Rig.new(plane(800), [(20, 35), (22, 35)], [ana])
   expect short.search("z").contains("Found no way")
@@ -544,9 +542,61 @@ test "switchbacks go around a step that's too steep to bench" {
   land =
     field((x, y) => 200 * x + (if y <= 60 { 600 * (x - 20) } else { 60 * (x - 20) }).clamp(0, 600))
   rider = Hiker { ..ben, max_grade: 200, max_tilt: 80, max_haul: 250_000 }
-  var rig = Rig.in_field(land, [(15, 10), (35, 10)], [rider])
+  var rig = Rig.on(land, route([(15, 10), (35, 10)]), [rider])
   screen = rig.search("s")
   expect screen.contains("Suggested") and screen.contains("gets through")
   expect rig.app.trail.waypoints.any(waypoint => waypoint.point.row < 240 - 60)
   expect not rig.app.description().any(line => line.contains("TOO STEEP"))
+}
+
+fn Rig.pad_counts(self) -> List<Size> { @app.trail.waypoints.map(each => each.pads_along.size) }
+
+// Three stretches, with one, two and three pads along them.
+fn trail_with_pads() -> Trail {
+  var trail = route([(10, 20), (60, 20), (110, 20), (160, 20)])
+  for index in 0..3 {
+    trail.waypoints[index].pads_along = List.filled_by(index + 1, each => 10_000 * (each + 1))
+  }
+
+  trail
+}
+
+test "whatever changes a stretch removes its pads and says how many, and undo brings them back" {
+  cases: List<(Str, List<Size>, Str)> = [
+    (" K ", [0, 2, 3, 0], "1 pad "),
+    ("\t K\r", [0, 0, 3, 0], "3 pads"),
+    ("\tKa", [1, 0, 0, 3, 0], "2 pads"),
+    ("\t\tx", [1, 0, 0], "5 pads"),
+    ("x", [2, 3, 0], "1 pad "),
+    ("Nx", [1, 2, 0], "3 pads"),
+  ]
+
+  (typed, left, count) = cases[each(0..6)]
+  var rig = Rig.on(gentle_field(), trail_with_pads())
+  expect rig.press(typed).contains("Removed {count}") and rig.pad_counts() == left
+  expect not rig.press("u").contains("Removed") and rig.app.trail == trail_with_pads()
+}
+
+test "pads stay through whatever leaves their stretch where it was" {
+  var rig = Rig.on(gentle_field(), trail_with_pads())
+  typed = each("b", "\tr", "\t KK{escape}", "\t KJ ", "\t  ", "NLa")
+  expect not rig.press(typed).contains("Removed") and rig.pad_counts()[..4] == [1, 2, 3, 0]
+}
+
+test "dropping a waypoint with the mouse says how many pads went" {
+  var rig = Rig.on(gentle_field(), trail_with_pads())
+  rig.mouse(:press(:left), in_field(160, 20))
+  rig.mouse(:drag(:left), in_field(160, 80))
+  rig.mouse(:release(:left), in_field(160, 80))
+  expect rig.screen().contains("Removed 3 pads") and rig.pad_counts() == [1, 2, 0, 0]
+}
+
+test "switchbacks take the place of their stretch's pads, once they're accepted" {
+  var rig = Rig.on(field((x, _) => 100 * x), trail_with_pads())
+  rig.search("\tz")
+  expect not rig.press(escape).contains("Removed") and rig.app.trail == trail_with_pads()
+  rig.search("z")
+  expect rig.press("\r").contains("Removed 2 pads") and rig.app.trail.count_pads_along() == 4
+  rig.press("u")
+  expect rig.app.trail == trail_with_pads()
 }
