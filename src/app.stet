@@ -5,6 +5,7 @@ import ./hiker { Hiker }
 import ./history { History }
 import ./line { Line }
 import ./obstacles { Assessment, assess }
+import ./pads { Pad }
 import ./slope { Grade, steepest_grade }
 import ./suggestion { is_sound_suggestion, reroute }
 import ./terrain { Point, Terrain }
@@ -273,6 +274,26 @@ pub fn App.toggle_rest_pad(edit self) {
   @change_trail((edit trail) => {
     trail.waypoints[index].has_rest_pad = not trail.waypoints[index].has_rest_pad
   })
+}
+
+// Adds a pad at the selected stretch's nearest point to the cursor. If there's one there or under
+// the cursor, it removes that instead.
+pub fn App.toggle_pad_along(edit self) {
+  stretch = @selected_stretch() else return
+  site = @assessment.survey.site_on(stretch, @cursor.spot())
+  distance = @assessment.survey.distance_to(site.waypoint) + site.offset
+  there: Pad? = @assessment.survey.pads.first_where(pad => pad.distance == distance)
+  unwanted = (there else @pad_under_cursor())?.site
+  @change_trail((edit trail) => {
+    if unwanted is some(taken) { trail.remove_pad(taken) } else { trail.add_pad(site) }
+  })
+}
+
+// Of the pads that the map draws in the cursor's character, this is the nearest.
+fn App.pad_under_cursor(self) -> Pad? {
+  character = @viewport.character_at(@cursor.spot())
+  drawn = @assessment.survey.pads.filter(pad => @viewport.character_at(pad.spot) == character)
+  drawn.min_by(pad => pad.spot.distance_to(@cursor.spot()))
 }
 
 pub fn App.toggle_bench(edit self) {

@@ -133,7 +133,7 @@ fn Page.add_ground(edit self, index: Size, line: Line, is_benched: Bool) {
   }
 
   for pad in @survey.pads_along(index) {
-    @add_pad(pad, "    ", "at {@unit.show(pad.distance)}: {@place(@survey.spot_of(pad))}")
+    @add_pad(pad, "    ", "at {@unit.show(pad.distance)}: {@place(pad.spot)}")
   }
 
   @add_list(

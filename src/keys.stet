@@ -10,7 +10,7 @@ pub const help = """
     Tab, Shift-Tab    select the next or the previous waypoint (also n, N)
     Space             pick up the nearest waypoint, or drop it. Or use the mouse
     x                 delete the selected waypoint
-    r                 plan a level rest pad at it
+    r, R              plan a level rest pad at it, or along its stretch
     b                 bench its stretch, which takes a tilt of up to 70% to 2%
     u, U              undo, redo. Changes are saved as you go
   SWITCHBACKS
@@ -103,6 +103,7 @@ fn editing_keys(edit app: App) {
   if is_typed('a') { app.add_waypoint() }
   if is_typed('x') or ui.is_pressed(:delete) { app.remove_waypoint() }
   if is_typed('r') { app.toggle_rest_pad() }
+  if is_typed('R') { app.toggle_pad_along() }
   if is_typed('b') { app.toggle_bench() }
   if is_typed('s') { app.suggest_for_next_steep() }
   if is_typed('z') { app.start_search() }

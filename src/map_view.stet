@@ -69,6 +69,11 @@ fn draw(edit frame: Frame, app: App) {
     glyphs[place] = (palette.waypoint_mark(waypoint.has_rest_pad, index == app.selected), color)
   }
 
+  for pad in app.assessment.survey.pads {
+    place = app.viewport.character_at(pad.spot)
+    glyphs[place] = (palette.pad_mark, inks.get(place)?.color() else palette.bright)
+  }
+
   // These come last, so that no waypoint in the same character hides one.
   for turn in app.assessment.survey.turns {
     trouble = turn_trouble(turn, app.hiker()) else continue

@@ -2,7 +2,7 @@
 import ./line { Crossing, Line }
 import ./slope { fall_of, is_fall_within }
 import ./survey { Piece, Stretch, is_chain }
-import ./terrain { Facet, Point, Terrain }
+import ./terrain { Facet, Point, Spot, Terrain }
 import ./trail { Site, Trail }
 import ./units { Slope }
 
@@ -11,7 +11,7 @@ const max_fall_for_pad: Slope = 700
 
 // `distance` is from the first waypoint. `too_steep` is the ground's slope, if the pad doesn't
 // hold.
-pub data Pad { site: Site, distance: Int, too_steep: Slope? }
+pub data Pad { site: Site, distance: Int, spot: Spot, too_steep: Slope? }
 
 // Whether the facet isn't known to be too steep for a pad. The number is the one in NOTES.md, and
 // is repeated here so that a slip in the code's constant is caught.
@@ -62,19 +62,27 @@ pub fn find_pads(land: Terrain, trail: Trail, stretches: [Stretch], length: Int)
   for index, waypoint in trail.waypoints {
     start = if index < stretches.size { stretches[index].span.start } else { length }
     if waypoint.has_rest_pad {
-      too_steep = too_steep_for_pad(land, waypoint.point.facets())
-      found.push(Pad { site: Site { waypoint: index, offset: 0 }, distance: start, too_steep })
+      found.push(Pad {
+        site: Site { waypoint: index, offset: 0 },
+        distance: start,
+        spot: waypoint.point.spot(),
+        too_steep: too_steep_for_pad(land, waypoint.point.facets()),
+      })
     }
 
     if waypoint.pads_along.is_empty() { continue }
     line = trail.line(index) else panic("a stretch with no length has no pads along it")
+    stretch = stretches[index]
     crossings = line.crossings()
     for offset in waypoint.pads_along {
       distance = start + offset
-      if not (start < distance < stretches[index].span.end) { panic("a pad is on its stretch") }
-      facets = facets_under(line, crossings, stretches[index].pieces, distance)
-      too_steep = too_steep_for_pad(land, facets)
-      found.push(Pad { site: Site { waypoint: index, offset }, distance, too_steep })
+      if not (start < distance < stretch.span.end) { panic("a pad is between its stretch's ends") }
+      found.push(Pad {
+        site: Site { waypoint: index, offset },
+        distance,
+        spot: stretch.piece_at(distance)?.spot_at(distance) else panic("it's on a piece"),
+        too_steep: too_steep_for_pad(land, facets_under(line, crossings, stretch.pieces, distance)),
+      })
     }
   }
 

@@ -18,8 +18,10 @@ pub table color_of(problem: Problem) -> Color {
   :no_rest  => :rgb(110, 180, 255)
 }
 
+pub const pad_mark = "R"
+
 pub table waypoint_mark(has_rest_pad: Bool, is_selected: Bool) -> Str {
-  true  | _     => "R"
+  true  | _     => pad_mark
   false | true  => "◆"
   false | false => "●"
 }

@@ -82,8 +82,13 @@ fn draw_waypoints(edit frame: Frame, app: App, scale: Scale, row: Size) {
     frame.put(column, row, mark, Style { reverse: is_selected })
   }
 
-  // These come last, so that no waypoint in the same column hides one.
   selected_column = scale.column(app.assessment.survey.distance_to(app.selected))
+  for pad in app.assessment.survey.pads {
+    column = scale.column(pad.distance)
+    frame.put(margin + column, row, palette.pad_mark, Style { reverse: column == selected_column })
+  }
+
+  // These come last, so that no waypoint in the same column hides one.
   for turn in app.assessment.survey.turns {
     problem = turn_trouble(turn, app.hiker())?.problem else continue
     column = scale.column(turn.distance)

@@ -247,14 +247,14 @@ pub fn Survey.site_on(self, stretch: Size, spot: Spot) -> Site {
   Site { waypoint: stretch, offset }
 }
 
-pub fn Survey.spot_of(self, pad: Pad) -> Spot {
-  @spot_at(pad.distance) else panic("a pad is on the trail")
-}
-
 pub fn Survey.piece_at(self, distance: Int) -> Piece? {
   passed = @stretches.partition_point(each => each.span.end < distance)
   stretch = try @stretches[passed..].first_where(each => not each.pieces.is_empty())
-  stretch.pieces.get(stretch.pieces.partition_point(each => each.span.end < distance))
+  stretch.piece_at(distance)
+}
+
+pub fn Stretch.piece_at(self, distance: Int) -> Piece? {
+  @pieces.get(@pieces.partition_point(each => each.span.end < distance))
 }
 
 // Returns how far along the trail this stretch's nearest point to the spot is.

@@ -148,6 +148,12 @@ pub fn Trail.add_pad(edit self, site: Site) {
   }
 }
 
+pub fn Trail.remove_pad(edit self, site: Site) {
+  edit waypoint = @waypoints[site.waypoint]
+  if site.offset == 0 { waypoint.has_rest_pad = false }
+  waypoint.pads_along.retain(offset => offset != site.offset)
+}
+
 pub fn Trail.count_pads_along(self) -> Int { @waypoints.sum(waypoint => waypoint.pads_along.size) }
 
 // A pad's coordinates aren't rounded, so that it's read back at the same millimeter.
@@ -161,7 +167,7 @@ pub fn Trail.to_csv(self, land: Terrain) -> Text {
     writer.write_record(row) catch e { panic("a grid's coordinates are finite, but {e}") }
     measured = survey else continue
     for pad in measured.pads_along(index) {
-      (east, north) = land.coordinates(measured.spot_of(pad))
+      (east, north) = land.coordinates(pad.spot)
       writer.write_record(PadRow { easting: east, northing: north, rest_pad: along }) catch e {
         panic("a grid's coordinates are finite, but {e}")
       }

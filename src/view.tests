@@ -600,3 +600,57 @@ test "switchbacks take the place of their stretch's pads, once they're accepted"
   rig.press("u")
   expect rig.app.trail == trail_with_pads()
 }
+
+const straight = route([(10, 20), (210, 20)])
+
+fn Rig.press_at(edit self, x: Int, y: Int, typed: Str) -> ignorable Text {
+  @app.put_cursor(in_field(x, y))
+  @press(typed)
+}
+
+test "R adds a pad at the stretch's nearest point to the cursor, or takes it away" {
+  var rig = Rig.on(gentle_field(), straight)
+  expect rig.press_at(69, 25, "R").contains("turns back after 119.1 m")
+  expect rig.app.description().has("    Build a level rest pad at 59.1 m: E 468069.0 N 4398020.0")
+  expect rig.map().count("R") == 1 and rig.waypoint_row().char_list().find('R') == 12 + 20
+  padded = rig.app.trail
+  rig.press("R")
+  expect rig.app.trail == straight and not rig.map().contains("R")
+  rig.press("u")
+  expect rig.app.trail == padded
+
+  rig.press("b\t {up}{escape}")
+  expect rig.pad_counts() == [1, 0]
+  benched = rig.app.trail
+  expect rig.press(" {"K".repeat(10)} ").contains("Removed 1 pad") and rig.pad_counts() == [0, 0]
+  expect rig.app.trail.waypoints[1].point == in_field(210, 30)
+  rig.press("u")
+  expect rig.app.trail == benched
+}
+
+test "R removes the pad that's drawn under the cursor, whichever stretch is selected" {
+  var rig = Rig.on(gentle_field(), trail_with_pads())
+  character = rig.app.viewport.character_at(in_field(120, 20).spot())
+  beside =
+    [119, 121].first_where(x => rig.app.viewport.character_at(in_field(x, 20).spot()) == character)
+  rig.press_at(beside else panic("a character is several points wide"), 20, "R")
+  expect rig.app.trail.waypoints[2].pads_along == [20_000, 30_000]
+    and rig.pad_counts() == [1, 2, 2, 0]
+}
+
+test "from beyond the end of a stretch, R works on that waypoint's pad" {
+  var rig = Rig.on(gentle_field(), straight)
+  (x, waypoint) = each((2, 0), (210, 1), (230, 1))
+  rig.press_at(x, 90, "R")
+  expect rig.app.trail.waypoints[waypoint].has_rest_pad and rig.pad_counts() == [0, 0]
+  rig.press("R")
+  expect rig.app.trail == straight
+}
+
+test "R needs a stretch, but not one with any length" {
+  var rig = Rig.new(hill())
+  rig.press("RaR")
+  expect rig.app.assessment.survey.pads.is_empty()
+  rig.press("aR")
+  expect rig.app.assessment.survey.pads.size == 1
+}
