@@ -26,7 +26,10 @@ pub fn fenced(take land: Terrain, is_permitted: fn(Int, Int) -> Bool) -> Terrain
     if is_permitted(column, row) { 1.0 } else { 0.0 }
   })
 
-  restricted.restrict_to(map) catch e { panic("{e.message}") }
+  restricted.restrict_to(Raster { ..map, layout: restricted.layout }) catch e {
+    panic("{e.message}")
+  }
+
   restricted
 }
 

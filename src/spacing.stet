@@ -8,6 +8,8 @@ pub type Barred { pub readonly runs: List<Span> = [] }
     run.start < run.end and every earlier in 0..i { @runs[earlier].end <= run.start }
   }
 
+pub fn Barred.new() -> Barred { Barred {} }
+
 // Bars the places from `first` to `last`, which come after all those that are barred so far.
 pub fn Barred.add(edit self, first: Int, last: Int) {
   require first <= last and (@runs.is_empty() or @runs[@runs.size - 1].end <= first)

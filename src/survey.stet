@@ -239,6 +239,15 @@ pub fn Survey.pads_along(self, stretch: Size) -> List<Pad> {
   @pads_from(stretch).filter(pad => pad.site.offset > 0)
 }
 
+// A place that's on a waypoint is that waypoint's, or the first's if several are at one point.
+pub fn Survey.site_at(self, distance: Int) -> Site {
+  require 0 <= distance <= @length
+
+  waypoint = @stretches.partition_point(stretch => stretch.span.start < distance)
+  if @distance_to(waypoint) == distance { return Site { waypoint, offset: 0 } }
+  Site { waypoint: waypoint - 1, offset: distance - @distance_to(waypoint - 1) }
+}
+
 // Returns the stretch's nearest point to the spot. At either end, that's its own waypoint.
 pub fn Survey.site_on(self, stretch: Size, spot: Spot) -> Site {
   span = @stretches[stretch].span

@@ -136,7 +136,20 @@ fn Trail.clear_pads_before(edit self, index: Size) {
   if index > 0 { @waypoints[index - 1].pads_along = [] }
 }
 
+// Whether this has the other's waypoints and benches, and all of its pads.
+pub spec fn Trail.only_adds_pads_to(self, other: Trail) -> Bool {
+  @waypoints.size == other.waypoints.size and every i in 0..@waypoints.size {
+    (now, was) = (@waypoints[i], other.waypoints[i])
+    now.point == was.point
+      and now.is_benched == was.is_benched
+      and (now.has_rest_pad or not was.has_rest_pad)
+      and every offset in was.pads_along { now.pads_along.has(offset) }
+  }
+}
+
 pub fn Trail.add_pad(edit self, site: Site) {
+  claim @only_adds_pads_to(old self)
+
   edit waypoint = @waypoints[site.waypoint]
   if site.offset == 0 {
     waypoint.has_rest_pad = true
