@@ -6,6 +6,7 @@ import ./history { History }
 import ./line { Line }
 import ./obstacles { Assessment, assess }
 import ./pads { Pad }
+import ./plan { plan_pads }
 import ./slope { Grade, steepest_grade }
 import ./suggestion { is_sound_suggestion, reroute }
 import ./terrain { Point, Terrain }
@@ -18,13 +19,13 @@ import ./zigzag { Search }
 const nodes_per_step = 20_000
 
 // While a waypoint is dragged or a suggestion is shown, the trail on the screen is a draft that
-// Escape throws away. A search and its suggestion are for the selected stretch.
-pub type Mode = browsing | dragging | searching(Search) | suggesting(Line)
+// Escape throws away. A search and its switchbacks are for the selected stretch.
+pub type Mode = browsing | dragging | searching(Search) | suggesting(Line) | suggesting_pads
 
 // Text that covers the map until it's closed.
 pub type Page = help | description(List<Text>)
 
-pub type Notice = said(Text) | pads_removed(Size)
+pub type Notice = said(Text) | pads_removed(Size) | no_pads_to_add
 
 pub type App {
   pub readonly land: Terrain,
@@ -92,6 +93,7 @@ spec fn Mode.allows(
       and shown.line(selected) == search.ends
       and search.grade == grade
     :suggesting(_) => is_sound_suggestion(land, accepted, shown, selected, grade)
+    :suggesting_pads => shown.only_adds_pads_to(accepted)
   }
 }
 
@@ -301,6 +303,13 @@ pub fn App.toggle_bench(edit self) {
   @change_trail((edit trail) => {
     trail.waypoints[stretch].is_benched = not trail.waypoints[stretch].is_benched
   })
+}
+
+pub fn App.suggest_pads(edit self) {
+  require @mode is :browsing
+
+  planned = plan_pads(@land, @trail, @hikers)
+  if planned == @trail { @notice = :no_pads_to_add } else { @show(planned, :suggesting_pads) }
 }
 
 pub fn App.adjust_grade(edit self, change: Int) {

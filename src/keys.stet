@@ -11,6 +11,7 @@ pub const help = """
     Space             pick up the nearest waypoint, or drop it. Or use the mouse
     x                 delete the selected waypoint
     r, R              plan a level rest pad at it, or along its stretch
+    f                 suggest the missing pads for the whole trail
     b                 bench its stretch, which takes a tilt of up to 70% to 2%
     u, U              undo, redo. Changes are saved as you go
   SWITCHBACKS
@@ -20,8 +21,7 @@ pub const help = """
   LOOKING
     w, 1 to 9         choose the hiker that the line is marked for
     d                 reverse that hiker's direction of travel
-    + -               zoom
-    p                 read and print the description
+    + -, p            zoom, or read and print the description
   MARKS
     ^ too steep   / too tilted   ~ needs a rest   ? no height data
     @ a turn of 90° or more needs a pad. Press r at its waypoint
@@ -50,7 +50,7 @@ pub fn handle(edit app: App) {
   viewing_keys(edit app)
   match app.mode {
     :browsing => editing_keys(edit app)
-    :dragging | :suggesting(_) => draft_keys(edit app)
+    :dragging | :suggesting(_) | :suggesting_pads => draft_keys(edit app)
     :searching(_) => if ui.is_pressed(:escape) { app.discard() }
   }
 
@@ -63,7 +63,7 @@ pub fn hints(app: App) -> Str {
     :browsing => "Tab select  Space drag  a add  s switchbacks  w hiker  p print  ? help  q quit"
     :dragging => "arrows drag  Shift-arrows nudge  Space drop  Esc put back"
     :searching(_) => "Esc stop"
-    :suggesting(_) => "Enter accept  Esc discard  w next hiker  + - zoom"
+    :suggesting(_) | :suggesting_pads => "Enter accept  Esc discard  w next hiker  + - zoom"
   }
 }
 
@@ -104,6 +104,7 @@ fn editing_keys(edit app: App) {
   if is_typed('x') or ui.is_pressed(:delete) { app.remove_waypoint() }
   if is_typed('r') { app.toggle_rest_pad() }
   if is_typed('R') { app.toggle_pad_along() }
+  if is_typed('f') { app.suggest_pads() }
   if is_typed('b') { app.toggle_bench() }
   if is_typed('s') { app.suggest_for_next_steep() }
   if is_typed('z') { app.start_search() }

@@ -270,3 +270,18 @@ test "a pad with no stretch, or over one cell from it, is refused by its row" {
   expect main() == 1 and Stdout.out.is_empty()
   expect Log.lines.any(line => line.contains("trail.csv: the pad in {reason}"))
 }
+
+test "the pads from f are saved only if they're accepted, and then they're printed" {
+  run_as_written()
+  is_accepted = each(false, true)
+  Fs.files["hill.asc"] = concat([header, "0 0.5 1 1.5 2 2.5\n".repeat(3)])
+  Fs.files["hikers.csv"] = copy "name,steepness,tilt,rest_every\nAna,8,3,25 m\n".bytes
+  Stdin.after(1s, "f")
+  Stdin.after(3s, if is_accepted { "\rq" } else { "q" })
+  expect main() == 0
+  expect Fs.files["trail.csv"]
+    == if is_accepted { trail_csv.replace("\n40", "\n20,10,along,\n40") } else { trail_csv }
+
+  Env.arguments.push("--print")
+  expect main() == 0 and Stdout.out.contains("Gets through.") == is_accepted
+}

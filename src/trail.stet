@@ -169,6 +169,10 @@ pub fn Trail.remove_pad(edit self, site: Site) {
 
 pub fn Trail.count_pads_along(self) -> Int { @waypoints.sum(waypoint => waypoint.pads_along.size) }
 
+pub fn Trail.count_pads(self) -> Int {
+  @waypoints.count(waypoint => waypoint.has_rest_pad) + @count_pads_along()
+}
+
 // A pad's coordinates aren't rounded, so that it's read back at the same millimeter.
 pub fn Trail.to_csv(self, land: Terrain) -> Text {
   survey: Survey? = if @count_pads_along() > 0 { Survey.new(land, self) } else { none }

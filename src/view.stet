@@ -6,6 +6,7 @@ import ./description { permission }
 import ./keys
 import ./map_view
 import ./palette
+import ./plan { lacks_pad }
 import ./profile_view
 import ./units { percent }
 import ./verdicts
@@ -44,29 +45,46 @@ fn show_sketch(edit app: App) {
     profile_view.show(app, rows)
   })
 
-  if announcement(app) is some(text) {
-    ui.label(text, style: palette.announcement)
-  } else {
-    ui.label(selection_line(app))
-  }
+  ui.with_size(height: :fixed(1), (columns, _) => {
+    if announcement(app, columns) is some(text) {
+      ui.label(text, style: palette.announcement)
+    } else {
+      ui.label(selection_line(app))
+    }
+  })
 
   ui.label(cursor_line(app))
   ui.label(keys.hints(app), style: palette.muted)
 }
 
-fn announcement(app: App) -> Text? {
+fn announcement(app: App, columns: Size) -> Text? {
   match app.mode {
     :browsing | :dragging => match try app.notice {
       :said(text) => text
       :pads_removed(count) =>
         "Removed {count.with_noun("pad", "pads")} along the trail. Press u to undo."
+      :no_pads_to_add => with_who_lacks_pads("No pads to add.", app, columns)
     }
     :searching(search) => "Searching for switchbacks within {percent(search.grade)}: {search.nodes_tried.with_commas()} places tried"
     :suggesting(_) => {
       added = app.trail.waypoints.size - app.history.current.waypoints.size
       "Suggested: {added.with_noun("bend", "bends")} within {percent(app.grade)}, benched where tilted, with pads at hairpins"
     }
+    :suggesting_pads => {
+      added = app.trail.count_pads() - app.history.current.count_pads()
+      with_who_lacks_pads("Suggested: {added.with_noun("pad", "pads")}.", app, columns)
+    }
   }
+}
+
+// Adds the names of the hikers who still lack a pad, or their number if the names don't fit.
+fn with_who_lacks_pads(opening: Str, app: App, columns: Size) -> Text {
+  lacking = app.hikers.filter(hiker => lacks_pad(app.assessment.survey, hiker))
+  if lacking.is_empty() { return opening }
+  start = "{opening} Still short of one:"
+  named = "{start} {lacking.map(hiker => hiker.name).join(", ")}."
+  if tui.display_width(named) <= columns { return named }
+  "{start} {lacking.size.with_noun("hiker", "hikers")}."
 }
 
 fn selection_line(app: App) -> Text {

@@ -202,7 +202,7 @@ fn Rig.send(edit self, event: tui.Event) {
   accepts = match @app.mode {
     :browsing | :searching(_) => false
     :dragging => is_accept_key or is_drop
-    :suggesting(_) => is_accept_key
+    :suggesting(_) | :suggesting_pads => is_accept_key
   }
 
   @session.send_event(event)
@@ -294,7 +294,7 @@ test "switchbacks are suggested for the steep stretch, and change the trail only
   expect not rig.press("u").contains("No stretch") and rig.app.trail == through(stops)
 }
 
-type Draft = drag | search | suggestion
+type Draft = drag | search | suggestion | pads
 
 fn Rig.in_the_middle_of(draft: Draft) -> Rig {
   // The pad gives undo something to take back.
@@ -304,6 +304,7 @@ fn Rig.in_the_middle_of(draft: Draft) -> Rig {
     :drag => expect rig.press(" L").contains("Space drop")
     :search => expect rig.press("z").contains("Searching")
     :suggestion => expect rig.search("z").contains("Suggested")
+    :pads => expect rig.press("f").contains("Suggested: 1 pad.")
   }
 
   rig
@@ -653,4 +654,68 @@ test "R needs a stretch, but not one with any length" {
   expect rig.app.assessment.survey.pads.is_empty()
   rig.press("aR")
   expect rig.app.assessment.survey.pads.size == 1
+}
+
+test "f shows its pads with their verdicts, and they're one step of undo once they're accepted" {
+  var rig = Rig.on(gentle_field(), straight)
+  expect rig.screen().contains("after 60.0 m") and rig.screen().contains("after 90.0 m")
+  screen = rig.press("f")
+  expect screen.contains("Suggested: 3 pads.\n") and screen.count("gets through") == 2
+  expect rig.map().count("R") == 3 and rig.waypoint_row().count("R") == 3
+  expect rig.app.history.current == straight
+  expect rig.press(escape).contains("after 60.0 m") and rig.app.trail == straight
+
+  expect rig.press("f\rf").contains("No pads to add.\n") and rig.pad_counts() == [3, 0]
+  expect rig.app.mode is :browsing and rig.app.history.current == rig.app.trail
+  rig.press("u")
+  expect rig.app.trail == straight
+}
+
+fn field_with_closed_strip() -> Terrain { fenced(gentle_field(), (x, _) => not (70 <= x <= 140)) }
+
+test "f names whoever would still lack a pad, even if it has none to add" {
+  var rig = Rig.on(field_with_closed_strip(), straight)
+  screen = rig.press("f")
+  expect screen.contains("Suggested: 3 pads. Still short of one: Ana.\n")
+  expect screen.contains("turns back after 119.1 m") and screen.contains("gets through")
+  expect rig.press("\rf").contains("No pads to add. Still short of one: Ana.\n")
+
+  crag = field((x, y) => if (x, y) == (31, 20) { 500 } else { 0 })
+  var turning = Rig.on(crag, route([(10, 20), (30, 20), (10, 21)]))
+  expect turning.press("f").contains("No pads to add. Still short of one: Ana, Dev.\n")
+}
+
+test "it counts them if their names don't fit" {
+  group = [Hiker { ..ana, name: "安".repeat(10) }, dev, Hiker { ..ana, name: "B".repeat(18) }]
+  var rig = Rig.on(field_with_closed_strip(), straight, group)
+  expect rig.press("f").contains(", {group[2].name}.\n")
+  rig.session.resize((79, 24))
+  expect rig.screen().contains("Suggested: 3 pads. Still short of one: 2 hikers.\n")
+}
+
+test "the help lists the keys for pads" {
+  var rig = Rig.new(hill())
+  screen = rig.press("?")
+  expect screen.contains("r, R  ") and screen.contains("f                 suggest the missing pads")
+}
+
+const demo_heights: [u8] = embed "../demo/hill.asc"
+const demo_land: [u8] = embed "../demo/land.asc"
+const demo_hikers: [u8] = embed "../demo/hikers.csv"
+const demo_trail: [u8] = embed "../demo/trail.csv"
+
+test "in the demo, two suggestions and three pads get everyone through" {
+  var land = Terrain.new(raster.parse(demo_heights.utf8_lossy()), :meters)
+  land.restrict_to(raster.parse(demo_land.utf8_lossy()))
+  trail = Trail.from_csv(demo_trail.utf8_lossy(), land)
+  var rig = Rig.on(land, trail, hiker.parse(demo_hikers.utf8_lossy()))
+  rig.search("s")
+  rig.search("\rs")
+  expect rig.press("\rf").contains("Suggested: 3 pads.\n")
+  rig.press("\r")
+  added = rig.app.description()
+    .filter_map(line => line.cut_text("rest pad at ").1?.words().first().map(mark => copy mark))
+  expect added == ["189.8", "280.0", "369.5"]
+  expect rig.app.assessment.obstacles == [none, none, none, none]
+  expect rig.app.description()[1].starts_with("484.3 m in 17 stretches.")
 }
