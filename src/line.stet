@@ -82,27 +82,57 @@ pub fn Line.facets_at(self, position: Int) -> List<Facet> {
   claim every facet: Facet { result.has(facet) == @is_on(facet, position) }
 
   last = @last_position()
+  (west, east) = bands_at(@from.column, @east(), position, last)
+  (north, south) = bands_at(@from.row, @south(), position, last)
+  (low, high) = bands_at(@from.column + @from.row, @east() + @south(), position, last)
+  prove every facet: Facet {
+    @is_on(facet, position)
+      == (west <= facet.column <= east
+        and north <= facet.row <= south
+        and low <= diagonal_of(facet) <= high)
+  } by {
+    if @is_on(facet, position) { in_bands(self, facet, position) }
+    if west <= facet.column <= east
+        and north <= facet.row <= south
+        and low <= diagonal_of(facet) <= high {
+      on_facet(self, facet.column, facet.row, diagonal_of(facet), position)
+    }
+  }
+
   var found = List<Facet>()
-  for column in bands_at(@from.column, @east(), position, last) {
-    for row in bands_at(@from.row, @south(), position, last) {
-      beyond_diagonal =
-        (@from.column + @from.row - column - row - 1) * last + (@east() + @south()) * position
-      if beyond_diagonal <= 0 { found.push(Facet { column, row, is_southeast: false }) }
-      if beyond_diagonal >= 0 { found.push(Facet { column, row, is_southeast: true }) }
+  for column in west..east + 1 {
+    invariant every facet: Facet {
+      found.has(facet) == (@is_on(facet, position) and facet.column < column)
+    }
+
+    for row in north..south + 1 {
+      invariant every facet: Facet {
+        found.has(facet)
+          == (@is_on(facet, position)
+            and (facet.column < column or (facet.column == column and facet.row < row)))
+      }
+
+      if low <= column + row <= high { found.push(Facet { column, row, is_southeast: false }) }
+      if low <= column + row + 1 <= high { found.push(Facet { column, row, is_southeast: true }) }
     }
   }
 
   found
 }
 
-fn bands_at(first: Int, change: Int, position: Int, last: Int) -> List<Int> {
+spec fn diagonal_of(facet: Facet) -> Int {
+  facet.column + facet.row + if facet.is_southeast { 1 } else { 0 }
+}
+
+// Returns the lower and the higher band that a position is in. They differ only on an edge.
+fn bands_at(first: Int, change: Int, position: Int, last: Int) -> (Int, Int) {
   require last > 0
-  claim every number: Int {
-    result.has(number) == is_in_band(number, first, change, position, last)
+  claim result.0 <= result.1 and every number: Int {
+    (result.0 <= number <= result.1) == is_in_band(number, first, change, position, last)
   }
 
-  number = first + (change * position).floor_div(last)
-  if (change * position).floor_mod(last) == 0 { [number - 1, number] } else { [number] }
+  high = first + (change * position).floor_div(last)
+  (if (change * position).floor_mod(last) == 0 { high - 1 } else { high }, high)
 }
 
 fn Line.crossing_from(self, start: Int) -> Crossing {

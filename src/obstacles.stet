@@ -458,6 +458,17 @@ spec fn way_to(survey: Survey, waypoint: Size, hiker: Hiker) -> Int {
   reached_after(survey, Span { start: mark, end: mark }, hiker)
 }
 
+proof fn unsafe_turn_is_listed(survey: Survey, land: Terrain, trail: Trail, hiker: Hiker) {
+  require are_turns_of(survey.turns, land, trail, survey.stretches)
+  claim every waypoint in 0..trail.waypoints.size {
+    if is_unsafe_turn(land, trail, waypoint, hiker) {
+      any turn in survey.turns {
+        not can_take(turn, hiker) and turn.distance == survey.distance_to(waypoint)
+      }
+    }
+  }
+}
+
 pub fn assess(land: Terrain, trail: Trail, hikers: [Hiker]) -> Assessment {
   claim result.survey.is_of(land, trail)
   claim are_turns_of(result.survey.turns, land, trail, result.survey.stretches)
@@ -503,6 +514,7 @@ pub fn assess(land: Terrain, trail: Trail, hikers: [Hiker]) -> Assessment {
   for hiker in hikers {
     obstacles.push(first_obstacle(survey, hiker))
     proof suitable_is_safe(survey, land, trail, hiker)
+    proof unsafe_turn_is_listed(survey, land, trail, hiker)
     proof range_is_kept(survey, land, trail, hiker, obstacles[obstacles.size - 1])
   }
 

@@ -1,7 +1,7 @@
 // Rest pads, and whether the ground under them can take them.
 import ./line { Crossing, Line }
 import ./slope { fall_of, is_fall_within }
-import ./survey { Piece, Stretch, is_chain }
+import ./survey { Piece, Stretch, is_chain, is_laid_out }
 import ./terrain { Facet, Point, Spot, Terrain }
 import ./trail { Site, Trail }
 import ./units { Slope }
@@ -45,45 +45,112 @@ spec fn holds_along(land: Terrain, line: Line, pieces: [Piece], distance: Int) -
 
 // Whether a pad is planned this far along the trail, and the ground there can take it.
 pub spec fn has_pad_at(distance: Int, land: Terrain, trail: Trail, stretches: [Stretch]) -> Bool {
-  stretches.size == trail.stretch_count() and any i in 0..trail.waypoints.size {
-    waypoint = trail.waypoints[i]
-    start = if i == 0 { 0 } else { stretches[i - 1].span.end }
-    (waypoint.has_rest_pad and distance == start and holds_at(land, waypoint.point))
-      or (i < stretches.size
-        and trail.line(i) is some(line)
-        and (any offset in waypoint.pads_along { distance == start + offset })
-        and holds_along(land, line, stretches[i].pieces, distance))
+  any index in 0..trail.waypoints.size { has_pad_from(index, distance, land, trail, stretches) }
+}
+
+// Whether such a pad is this waypoint's own, or lies along the stretch that starts there.
+spec fn has_pad_from(
+  index: Int,
+  distance: Int,
+  land: Terrain,
+  trail: Trail,
+  stretches: [Stretch],
+) -> Bool {
+  if stretches.size != trail.stretch_count() or not (0 <= index < trail.waypoints.size) {
+    return false
   }
+
+  waypoint = trail.waypoints[index]
+  start = if index == 0 { 0 } else { stretches[index - 1].span.end }
+  (waypoint.has_rest_pad and distance == start and holds_at(land, waypoint.point))
+    or (index < stretches.size
+      and trail.line(index) is some(line)
+      and (any offset in waypoint.pads_along { distance == start + offset })
+      and holds_along(land, line, stretches[index].pieces, distance))
+}
+
+pub spec fn one_holds_at(pads: [Pad], distance: Int) -> Bool {
+  any pad in pads { pad.distance == distance and pad.too_steep is none }
 }
 
 // Returns all of the trail's pads, in order.
 pub fn find_pads(land: Terrain, trail: Trail, stretches: [Stretch], length: Int) -> List<Pad> {
+  proved require is_laid_out(stretches, length) and stretches.size == trail.stretch_count()
+  claim every pad in result { 0 <= pad.distance <= length }
+  claim every distance: Int {
+    one_holds_at(result, distance) == has_pad_at(distance, land, trail, stretches)
+  }
+
   var found = List<Pad>()
-  for index, waypoint in trail.waypoints {
-    start = if index < stretches.size { stretches[index].span.start } else { length }
-    if waypoint.has_rest_pad {
-      found.push(Pad {
-        site: Site { waypoint: index, offset: 0 },
-        distance: start,
-        spot: waypoint.point.spot(),
-        too_steep: too_steep_for_pad(land, waypoint.point.facets()),
-      })
+  for index in 0..trail.waypoints.size {
+    invariant every pad in found { 0 <= pad.distance <= length }
+    invariant every distance: Int {
+      one_holds_at(found, distance)
+        == any i in 0..index { has_pad_from(i, distance, land, trail, stretches) }
     }
 
-    if waypoint.pads_along.is_empty() { continue }
-    line = trail.line(index) else panic("a stretch with no length has no pads along it")
-    stretch = stretches[index]
-    crossings = line.crossings()
-    for offset in waypoint.pads_along {
-      distance = start + offset
-      if not (start < distance < stretch.span.end) { panic("a pad is between its stretch's ends") }
-      found.push(Pad {
-        site: Site { waypoint: index, offset },
-        distance,
-        spot: stretch.piece_at(distance)?.spot_at(distance) else panic("it's on a piece"),
-        too_steep: too_steep_for_pad(land, facets_under(line, crossings, stretch.pieces, distance)),
-      })
-    }
+    found.append(pads_from(index, land, trail, stretches, length))
+  }
+
+  found
+}
+
+fn pads_from(
+  index: Size,
+  land: Terrain,
+  trail: Trail,
+  stretches: [Stretch],
+  length: Int,
+) -> List<Pad> {
+  proved require is_laid_out(stretches, length) and stretches.size == trail.stretch_count()
+  require index < trail.waypoints.size
+  claim every pad in result { 0 <= pad.distance <= length }
+  claim every distance: Int {
+    one_holds_at(result, distance) == has_pad_from(index, distance, land, trail, stretches)
+  }
+
+  waypoint = trail.waypoints[index]
+  var found = List<Pad>()
+  if waypoint.has_rest_pad {
+    found.push(Pad {
+      site: Site { waypoint: index, offset: 0 },
+      distance: if index < stretches.size { stretches[index].span.start } else { length },
+      spot: waypoint.point.spot(),
+      too_steep: too_steep_for_pad(land, waypoint.point.facets()),
+    })
+  }
+
+  if waypoint.pads_along.is_empty() { return found }
+  line = trail.line(index) else panic("a stretch with no length has no pads along it")
+  found + pads_along(land, line, stretches[index], index, waypoint.pads_along)
+}
+
+fn pads_along(
+  land: Terrain,
+  line: Line,
+  stretch: Stretch,
+  waypoint: Size,
+  offsets: [Size],
+) -> List<Pad> {
+  proved require is_chain(stretch.pieces, stretch.span.start, stretch.span.end)
+  claim result.size == offsets.size and every i in 0..offsets.size {
+    result[i].distance == stretch.span.start + offsets[i]
+      and result[i].distance < stretch.span.end
+      and (result[i].too_steep is none)
+        == holds_along(land, line, stretch.pieces, result[i].distance)
+  }
+
+  crossings = line.crossings()
+  var found = List<Pad>()
+  for offset in offsets {
+    if not (0 < offset < stretch.span.length()) { panic("a pad is between its stretch's ends") }
+    distance = stretch.span.start + offset
+    found.push(Pad {
+      site: Site { waypoint, offset },
+      distance,
+      spot: stretch.piece_at(distance)?.spot_at(distance) else panic("it's on a piece"),
+      too_steep: too_steep_for_pad(land, facets_under(line, crossings, stretch.pieces, distance)),
+    })
   }
 
   found
@@ -96,12 +163,30 @@ pub fn facets_under(
   pieces: [Piece],
   distance: Int,
 ) -> List<Facet> {
+  require pieces.size == crossings.size
+  spec is_measured = crossings == line.crossings()
+    and is_chain(pieces, pieces.first()?.span.start else 0, pieces.last()?.span.end else 0)
+  claim if is_measured {
+    every facet: Facet { result.has(facet) == is_under(facet, line, pieces, distance) }
+  }
+
+  first = pieces.partition_point(piece => piece.span.end < distance)
+  if first < pieces.size and pieces[first].span.start < distance < pieces[first].span.end {
+    return [crossings[first].facet, crossings[first].other_side]
+  }
+
   var found = List<Facet>()
-  for index in pieces.partition_point(piece => piece.span.end < distance)..pieces.size {
-    (span, crossing) = (pieces[index].span, crossings[index])
-    if span.start < distance < span.end { return [crossing.facet, crossing.other_side] }
-    if span.end > distance { break }
-    found.append(line.facets_at(crossing.end))
+  for index in first..pieces.size {
+    invariant if is_measured {
+      every i in first..index { pieces[i].span.end == distance }
+    }
+
+    invariant every facet: Facet {
+      found.has(facet) == any i in first..index { line.is_on(facet, crossings[i].end) }
+    }
+
+    if pieces[index].span.end > distance { break }
+    found.append(line.facets_at(crossings[index].end))
   }
 
   found

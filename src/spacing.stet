@@ -55,6 +55,14 @@ pub fn pads_for(gap: Span, barred: Barred, range: Size) -> List<Int> {
 
   var pads = List<Int>(), rested = gap.start
   for run in barred.runs[barred.runs.partition_point(each => each.end <= gap.start)..] {
+    invariant gap.start <= rested and every pad in pads { not barred.has(pad) }
+    invariant rested == gap.start or rested == gap.end or pads.has(rested)
+    invariant every part: Span {
+      if gap.start <= part.start and part.end <= rested {
+        is_served(part, pads, range) or any other in barred.runs { other.covers(part) }
+      }
+    }
+
     crossing = run.overlap(gap) else break
     if crossing.length() <= range { continue }
     pads.append(space_out(Span { start: rested, end: crossing.start }, barred, range))
@@ -83,6 +91,12 @@ fn space_out(gap: Span, barred: Barred, range: Size) -> List<Int> {
   earliest = earliest_pads(gap, barred, longest) else panic("that was found to be enough")
   var pads = List<Int>(), rested = gap.start
   for index, bound in earliest {
+    invariant every pad in pads { not barred.has(pad) }
+    invariant rested >= if index == 0 { gap.start } else { earliest[index - 1] }
+    invariant every part: Span {
+      if gap.start <= part.start < rested { is_served(part, pads, range) }
+    }
+
     even = gap.start + Int(i128(gap.length()) * (index + 1) / (count + 1))
     wanted = min(even, rested + longest)
     rested = max(barred.around(wanted)?.start else wanted, bound)
@@ -95,8 +109,19 @@ fn space_out(gap: Span, barred: Barred, range: Size) -> List<Int> {
 // Returns the fewest pads that leave no part of the gap longer than this, each as early as it can
 // be. It's none if a barred run is too long for that.
 fn earliest_pads(gap: Span, barred: Barred, longest: Int) -> List<Int>? {
+  claim if result is some(pads) {
+    gap.end - (pads.last() else gap.start) <= longest and every i in 0..pads.size {
+      not barred.has(pads[i])
+        and pads[i] - (if i == 0 { gap.start } else { pads[i - 1] }) <= longest
+    }
+  }
+
   var pads = List<Int>(), reached = gap.end
   while reached - gap.start > longest {
+    invariant reached == (pads.last() else gap.end) and every i in 0..pads.size {
+      not barred.has(pads[i]) and (if i == 0 { gap.end } else { pads[i - 1] }) - pads[i] <= longest
+    }
+
     pad = barred.around(reached - longest)?.end else (reached - longest)
     if pad >= reached { return none }
     pads.push(pad)

@@ -1,7 +1,7 @@
 // Measures a trail on the ground: the slopes of its pieces and turns, and how far apart its rests
 // are.
 import ./line { Crossing, Line }
-import ./pads { Pad, find_pads, has_pad_at }
+import ./pads { Pad, find_pads, has_pad_at, one_holds_at }
 import ./slope { Slopes, max_tilt_to_bench, slopes_at, steepest_around }
 import ./terrain { Spot, Terrain }
 import ./trail { Site, Trail }
@@ -181,12 +181,12 @@ pub spec fn are_turns_of(turns: [Turn], land: Terrain, trail: Trail, stretches: 
   stretches.size == trail.stretch_count()
     and (every turn in turns {
       turn.waypoint < stretches.size
-        and trail.has_bare_turn_at(land, turn.waypoint)
+        and (any last: Int { trail.is_bare_turn(land, turn.waypoint, last) })
         and turn.distance == stretches[turn.waypoint].span.start
         and turn.slope == steepest_around(land, trail.waypoints[turn.waypoint].point)
     })
     and every i in 0..stretches.size {
-      if trail.has_bare_turn_at(land, i) {
+      if (any last: Int { trail.is_bare_turn(land, i, last) }) {
         any turn in turns { turn.waypoint == i }
       }
     }
@@ -363,6 +363,19 @@ fn find_turns(land: Terrain, trail: Trail, stretches: [Stretch]) -> List<Turn> {
 
 fn find_rests(pads: [Pad], stretches: [Stretch], length: Int) -> List<Span> {
   proved require is_laid_out(stretches, length)
+  proved require every pad in pads { 0 <= pad.distance <= length }
+  claim are_in_order(result, length)
+  claim every rest in result {
+    (rest.start == rest.end and one_holds_at(pads, rest.start))
+      or is_level_rest(rest, stretches, length)
+  }
+
+  claim every span: Span {
+    if (span.start == span.end and one_holds_at(pads, span.start))
+        or is_level_rest(span, stretches, length) {
+      any rest in result { rest.covers(span) }
+    }
+  }
 
   on_pads = pads
     .filter(pad => pad.too_steep is none)
