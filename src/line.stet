@@ -92,19 +92,10 @@ pub fn Line.facets_at(self, position: Int) -> List<Facet> {
         and low <= diagonal_of(facet) <= high)
   } by {
     if @is_on(facet, position) { in_bands(self, facet, position) }
-    if west <= facet.column <= east
-        and north <= facet.row <= south
-        and low <= diagonal_of(facet) <= high {
-      on_facet(self, facet.column, facet.row, diagonal_of(facet), position)
-    }
   }
 
   var found = List<Facet>()
   for column in west..east + 1 {
-    invariant every facet: Facet {
-      found.has(facet) == (@is_on(facet, position) and facet.column < column)
-    }
-
     for row in north..south + 1 {
       invariant every facet: Facet {
         found.has(facet)

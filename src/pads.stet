@@ -83,7 +83,6 @@ pub fn find_pads(land: Terrain, trail: Trail, stretches: [Stretch], length: Int)
 
   var found = List<Pad>()
   for index in 0..trail.waypoints.size {
-    invariant every pad in found { 0 <= pad.distance <= length }
     invariant every distance: Int {
       one_holds_at(found, distance)
         == any i in 0..index { has_pad_from(i, distance, land, trail, stretches) }

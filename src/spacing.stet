@@ -91,7 +91,6 @@ fn space_out(gap: Span, barred: Barred, range: Size) -> List<Int> {
   earliest = earliest_pads(gap, barred, longest) else panic("that was found to be enough")
   var pads = List<Int>(), rested = gap.start
   for index, bound in earliest {
-    invariant every pad in pads { not barred.has(pad) }
     invariant rested >= if index == 0 { gap.start } else { earliest[index - 1] }
     invariant every part: Span {
       if gap.start <= part.start < rested { is_served(part, pads, range) }
