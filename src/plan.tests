@@ -91,6 +91,13 @@ test "a trail with no length needs no pads" {
   expect plan_pads(gentle_field(), trail, [ana]) == trail
 }
 
+test "a 10 km trail is planned for the shortest range" {
+  (land, trail) = (ground(3, 10_001, (column, _) => 50 * column), through([(1, 0), (1, 10_000)]))
+  hiker = Hiker { ..dev, max_haul: 2000 }
+  planned = plan_pads(land, trail, [hiker])
+  expect planned.count_pads() == 4999 and all_get_through(land, planned, [hiker])
+}
+
 // Whether every triangle that touches the spot has heights, is permitted and
 // falls 70% or less. The cells are 1 m wide.
 fn model_can_build(land: Terrain, spot: Spot) -> Bool {

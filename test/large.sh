@@ -30,3 +30,13 @@ printf 'easting,northing\n0,1\n32767,1\n' > trail.csv
 "$PROGRAM" hill.asc hikers.csv trail.csv --print > description.txt
 grep -q 'Turns back after 30000.0 m: too steep (9.0%)' description.txt
 grep -q 'Turns back after 2766.0 m: too steep (9.0%)' description.txt
+
+# The same line, with a pad in every cell. The last of them is past its end, on waypoint 2.
+awk 'BEGIN {
+  print "easting,northing,rest_pad,benched\n0,1,false,true"
+  for (i = 0; i <= 32767; i++) print i ".5,1.25,along,"
+  print "32767,1,false,false"
+}' > trail.csv
+"$PROGRAM" hill.asc hikers.csv trail.csv --print > description.txt
+grep -qx 'Pads: 32768. Bench: 32767.0 m.' description.txt
+test "$(grep -c 'Build a level rest pad at' description.txt)" = 32767
