@@ -49,7 +49,7 @@ The ground is taken to be flat triangles between the grid's points. The proofs s
 - **Slopes and gaps.** If a hiker has no obstacle, then every triangle under the trail has heights and is within their limits for steepness and tilt, however little of it the trail crosses. Along an edge, that's both triangles. On a benched stretch, the tilt is the bench's only on triangles that tilt 70% or less. On any other, it's the ground's own, for rests too.
 - **Turns.** Nobody is told that they get past a turn of 90° or more with no pad that holds, if a triangle that touches it has no heights, or is over either of their limits straight downhill. No other turn stops anyone.
 - **Rests.** As far as a hiker is told that they get, every part of the trail that's longer than their range has a rest in it: a planned pad that holds, or 1.5 m of trail that's level all along. Nobody is turned back for want of a rest that's in reach. Measuring the length of each piece of trail is only tested.
-- **Pads.** A pad counts as a rest, or serves its waypoint's turn, exactly when no triangle that touches it is known to be steeper than 70%. One with no heights doesn't count against it. A pad's coordinates, its lines in the description and the totals are only tested.
+- **Pads.** A pad counts as a rest, or serves its waypoint's turn, exactly when no triangle that touches it is known to be steeper than 70%. One with no heights doesn't count against it, and a place along a stretch is taken to the millimeter. A pad's coordinates, its lines in the description and the totals are only tested.
 - **The pads from `f`.** The plan that's shown moves no waypoint, changes no bench and removes no pad. Given a gap between rests, its barred places and a range, the pads that are spaced in it avoid those places, and leave no part longer than the range unless all of that part is barred. Finding the barred places, choosing the range, putting those pads on the trail and the pads at turns are only tested, as is that the pads are the fewest and the best spaced.
 - **The first obstacle.** The pieces of the trail are in order, with no gap. A hiker's obstacle is the first place in their direction that has no heights, is over one of their limits, is such a turn or is beyond their range. Its reason, slope, distance and mark are those of that place, and a turn is named before anything else there. Putting them into words, and finding the mark's coordinates, are only tested.
 - **Each stretch.** No trouble is found in a stretch exactly when all of it suits the hiker, and the list that the map and the profile are drawn from leaves out no unsuitable part. Drawing and printing those are only tested, as are a turn's mark and its lines in the description, and the list of what's too steep to bench.
