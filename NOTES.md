@@ -1,7 +1,7 @@
 # Notes
 
 ## Open questions about the spec
-- **Does a pad hold beside ground that has no heights?** `f` never plans one there. But one that we place by hand, or that switchbacks bring, is judged only by the triangles that do have heights. So it still clears a turn on the rim of the grid or beside a gap.
+- **Should the stake sheet flag ground that has no heights?** It has no column for that, and names only the hikers for whom the way is known to be too steep. So a gap that lies wholly between two stakes doesn't show on the sheet, and only the description says "no height data".
 
 ## Rules that must always hold
 1. A gentle average never hides a short stretch that's over my limit for steepness or sideways tilt.
@@ -15,6 +15,8 @@
 9. A pad that doesn't hold never gets me through.
 10. Once we accept the pads from `f`, and if my range is at least 2 m, I lack a rest or a pad to turn on only where barred ground leaves no way to give me one.
 11. Saving the trail and opening it again changes no pad and no verdict.
+12. Every stake is on the trail's line, and its mark means the same place as in the description.
+13. Printing the stake sheet changes none of our files.
 
 ## Other rules
 - A waypoint in a trail file goes to the nearest grid point, and one that's off the grid is refused. The trail that's printed and saved is the one that was judged, on grid points.
@@ -26,7 +28,7 @@
 - Distances are along the ground. A level rest is a pad that holds, or at least 1.5 m of trail whose grade and tilt are both 3% or less. Both ends of the trail count as rests.
 - A stretch is natural ground until it's marked as benched. A bench tilts 2%, and keeps the ground's grade.
 - A bench holds only where the ground tilts 70% or less. On any part that tilts more, the ground's own tilt counts, for hikers and for rests. The description lists those parts as "TOO STEEP TO BENCH", and the screen says so of the selected stretch.
-- A pad holds unless a triangle that touches its point is steeper than 70%, straight downhill. One that doesn't hold is no rest and serves no turn, and the description follows its line with "TOO STEEP FOR A PAD" and the steepest slope.
+- A pad holds unless a triangle that touches its point is steeper than 70%, straight downhill. Beside ground with no heights, it's judged by the triangles that have them. One that doesn't hold is no rest and serves no turn, and the description follows its line with "TOO STEEP FOR A PAD" and the steepest slope.
 - A pad can lie along a stretch, where it's a rest in both directions and serves no turn. Its place is rounded to a millimeter along the ground, so one that's that near an edge touches both sides. One that falls on a waypoint is that waypoint's pad.
 - `R` adds a pad at the selected stretch's nearest point to the cursor. If there's one there, `R` removes it. Failing that, it removes the nearest pad that's in the cursor's character on the map, of any stretch or waypoint.
 - Whatever moves, splits, joins, deletes or replaces a stretch removes the pads along it, and says how many once that's accepted. A waypoint that's dropped where it was picked up moves nothing.
@@ -48,6 +50,11 @@
 - A suggestion benches each leg that's too tilted for anyone, and has a rest pad at each new waypoint where it turns by 90° or more. It can cross the rest of the trail. It can also leave someone short of a rest, or a sharp turn with no pad at either of its ends, and its verdicts show those.
 - A suggestion crosses no ground that's too steep to bench, and adds no turn of 90° or more where a pad wouldn't hold. That includes its two ends, unless the trail already turned that sharply there.
 - The search prefers few hairpins. Its headings are at most 2.25° apart, and a leg on the finest of them takes up to 26 cells. So it can miss a narrow way, or one up a hillside that's over 25 times as steep as the grade. It has no time limit, and Escape stops it.
+- `--stakes` reads and refuses the same files as `--print`, and can't be given with it. Its spacing is written as a hiker's range is, and is at least 1 m. It's kept to a micrometer, so that one in feet doesn't drift, and each multiple is rounded to a millimeter.
+- There's a stake at waypoint 1, at every multiple of the spacing that's at least 0.5 m short of the end, and at the end. A trail with no length has none.
+- A stake's mark and height are in feet with `--feet`, and its easting and northing are always the grid's own. Numbers have one decimal place and no unit, and are never "-0.0".
+- A stake on a grid point needs only that point's height, and one on a triangle's edge needs only those of the edge's ends. A height that isn't known is blank, and so is the grade to it and from it. A grade is the rise to the next stake over the level distance along the trail.
+- The sheet names a hiker, in their file's order, if any piece of the way to the next stake is over their limit for steepness, whatever the `grade` is. A piece that rounds to no length at a stake counts on both sides of it. Where the description has "no height data", the slope from each known height on the way to the next one counts. Tilt, turns and rests don't.
 - A waypoint that's still being dragged, a suggestion or a plan of pads that isn't accepted, a reversed direction and the chosen grade aren't saved.
 - The trail file is rewritten whole, a quarter of a second after a change and at exit. If anything else has changed the file meanwhile, the save fails, until that file is moved away. A save that fails is tried again, even if the change is undone. If it can't be saved at exit, it's printed.
 - A grid is refused if it has a height below -500 m or above 9,000 m, which is taken for an undeclared mark for a gap. A mark that could be a height, such as 0, has to be declared as NODATA_value.
