@@ -28,7 +28,7 @@ To print the description without opening the map, here in feet:
 
     tmp/main demo/hill.asc demo/hikers.csv tmp/trail.csv --land demo/land.asc --feet --print
 
-A turn of 90° or more needs a pad wherever the ground around it is over either of a hiker's limits, and is marked `@` until it has one. Gentler bends aren't judged, even where several close together make a hairpin, so check those on the ground. A bench holds only where the ground tilts 70% or less, and a pad only where no triangle that touches it is steeper than 70%. Switchbacks keep to both limits.
+A turn of 90° or more needs a pad wherever the ground around it is over either of a hiker's limits, and is marked `@` until it has one. Gentler bends aren't judged, even where several close together make a hairpin, so check those on the ground. A bench holds only where the ground tilts 70% or less, and a pad only where no triangle that touches it is steeper than 70%. Switchbacks keep to both limits. A pad beside ground with no heights is judged only by the triangles that have them, so **check such a pad on foot**.
 
 A pad along a stretch is a rest, but serves no turn. Moving, splitting, joining or replacing the stretch removes it, so plan the pads last. `f` puts none on barred ground, which is closed, has no heights or is too steep, and it names anyone who's left short by that.
 
