@@ -204,6 +204,32 @@ pub fn Terrain.height_at(self, spot: Spot) -> F64? {
   @height_on(Facet { column, row, is_southeast }, spot)
 }
 
+// In cells. A spot that's this near to an edge is on it, since its place was worked out in floats.
+const edge_width = 1e-9
+
+// Unlike `height_at`, this needs only the corners that have a share in the spot's height. So it has
+// an answer on the rim of the grid, and on the rim of a gap.
+pub fn Terrain.known_height(self, spot: Spot) -> F64? {
+  (column, row) = (try spot.x.floor().to_int(), try spot.y.floor().to_int())
+  (east, south) = (spot.x - F64(column), spot.y - F64(row))
+  corner = if east + south > 1.0 { 1 } else { 0 }
+  shares = [
+    (@height(column + 1, row), min(east, 1.0 - south)),
+    (@height(column, row + 1), min(south, 1.0 - east)),
+    (@height(column + corner, row + corner), (1.0 - east - south).abs()),
+  ]
+
+  var sum = 0.0, total_share = 0.0
+  for (height, share) in shares {
+    if share < edge_width { continue }
+    sum += share * F64(try height)
+    total_share += share
+  }
+
+  // The last digits are noise, which could tip a height that's halfway between two that are shown.
+  (sum / total_share).round_to(4)
+}
+
 // A facet overlaps the cells around its three corners, so all of those have to be permitted.
 pub fn Terrain.permits(self, facet: Facet) -> Bool {
   claim facet.corners() is (a, b, c)
