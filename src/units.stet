@@ -13,8 +13,10 @@ pub table Unit | symbol: Str | millimeters: F64 {
 pub fn Unit.to_millimeters(self, amount: F64) -> Int? { (amount * @millimeters).round().to_int() }
 
 // Returns a length to one decimal place, without its unit.
-pub fn Unit.number(self, length: Int) -> Text {
-  digits = (F64(length) / @millimeters).to_fixed(1)
+pub fn Unit.number(self, length: Int) -> Text { one_decimal(F64(length) / @millimeters) }
+
+pub fn one_decimal(number: F64) -> Text {
+  digits = number.to_fixed(1)
   if digits == "-0.0" { "0.0" } else { digits }
 }
 
@@ -23,9 +25,14 @@ pub fn Unit.show(self, length: Int) -> Text { "{@number(length)} {@symbol}" }
 // Reads a length such as "60 m" or "200ft". A bare number is refused, since feet that were taken
 // for meters would triple someone's limit.
 pub fn parse_length(text: Str) -> Size? {
+  Size.of(try (try parse_millimeters(text)).round().to_int())
+}
+
+// The same, before it's rounded.
+pub fn parse_millimeters(text: Str) -> F64? {
   for unit in Unit.all {
     digits = text.strip_suffix(unit.symbol) else continue
-    return Size.of(try unit.to_millimeters(try digits.trim().to_float()))
+    return (try digits.trim().to_float()) * unit.millimeters
   }
 
   none
