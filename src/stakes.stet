@@ -1,5 +1,9 @@
 // The stakes that flag the trail's line, and the sheet that lists them.
-import ./units { parse_millimeters }
+import csv
+import ./survey { Piece, Span, Survey }
+import ./terrain { Spot, Terrain }
+import ./trail { Trail }
+import ./units { Unit, one_decimal, parse_millimeters }
 
 // In micrometers, since a foot isn't a whole number of millimeters and the error would add up.
 pub type Spacing = Int where 1_000_000 <= it
@@ -7,9 +11,44 @@ pub type Spacing = Int where 1_000_000 <= it
 // A multiple of the spacing gets no stake if it's fewer millimeters than this from the trail's end.
 const min_last_gap = 500
 
+// The height is in millimeters. The grade is a percentage, and is that of the way to the next
+// stake.
+data Stake { mark: Int, spot: Spot, height: F64?, grade: F64? = none }
+
 pub fn parse_spacing(text: Str) -> Spacing? {
   millimeters = try parse_millimeters(text.trim())
   Spacing.of(try (millimeters * 1000.0).round().to_int())
+}
+
+// Returns the sheet as CSV.
+pub fn sheet(land: Terrain, trail: Trail, spacing: Spacing, unit: Unit) -> Text {
+  var writer = csv.Writer.for_programs(',', line_ending: :lf)
+  writer.write_row(["mark", "easting", "northing", "height", "grade"])
+  for stake in set_stakes(land, Survey.new(land, trail), spacing) {
+    (easting, northing) = land.coordinates(stake.spot)
+    writer.write_row([
+      unit.number(stake.mark),
+      one_decimal(easting),
+      one_decimal(northing),
+      stake.height.map(height => one_decimal(height / unit.millimeters)) else "",
+      stake.grade.map(grade => one_decimal(grade)) else "",
+    ])
+  }
+
+  writer.take_text()
+}
+
+fn set_stakes(land: Terrain, survey: Survey, spacing: Spacing) -> List<Stake> {
+  pieces = survey.stretches.flat_map(stretch => stretch.pieces)
+  var stakes = marks(survey.length, spacing).map(mark => stake_at(land, survey, mark))
+  for next in 1..stakes.size {
+    (from, to) = (stakes[next - 1], stakes[next])
+    way = Span { start: from.mark, end: to.mark }
+    path = [from.spot] + joints_in(pieces_touching(pieces, way), way) + [to.spot]
+    stakes[next - 1].grade = grade_along(land, path)
+  }
+
+  stakes
 }
 
 // Returns where the stakes go, in millimeters along the ground from waypoint 1.
@@ -23,4 +62,27 @@ fn marks(length: Size, spacing: Spacing) -> List<Int> {
   }
 
   found + [length]
+}
+
+fn stake_at(land: Terrain, survey: Survey, mark: Int) -> Stake {
+  spot = survey.spot_at(mark) else panic("a stake is on the trail")
+  Stake { mark, spot, height: land.known_height(spot) }
+}
+
+// This includes a piece that shares only an end with the way.
+fn pieces_touching(pieces: [Piece], way: Span) -> [Piece] {
+  later = pieces[pieces.partition_point(piece => piece.span.end < way.start)..]
+  later[..later.partition_point(piece => piece.span.start <= way.end)]
+}
+
+// Returns the spots between the way's ends where one piece gives way to the next.
+fn joints_in(pieces: [Piece], way: Span) -> List<Spot> {
+  pieces.filter(piece => way.start < piece.span.end < way.end).map(piece => piece.to)
+}
+
+fn grade_along(land: Terrain, path: [Spot]) -> F64? {
+  rise = (try land.known_height(path[path.size - 1])) - (try land.known_height(path[0]))
+  var cells = 0.0
+  for index in 1..path.size { cells += path[index - 1].distance_to(path[index]) }
+  100.0 * rise / (cells * F64(land.cell_size))
 }

@@ -1,4 +1,17 @@
+import ./raster { Layout, Raster }
+import ./samples { field, grid_of, route, through }
+
 fn spacing_of(text: Str) -> Spacing { parse_spacing(text) else panic("{text} is no spacing") }
+
+// The sheet's rows, without its headings.
+fn rows(land: Terrain, trail: Trail, spacing: Str, unit: Unit = :meters) -> List<Text> {
+  sheet(land, trail, spacing_of(spacing), unit).lines()[1..].map(line => copy line)
+}
+
+// It's 2,400 m high at x = 0, and rises to the east by this many millimeters in each meter.
+fn incline(rise: Int) -> Terrain { field((x, _) => 2_400_000 + rise * x) }
+
+fn eastward() -> Trail { route([(10, 20), (110, 20)]) }
 
 test "a spacing is written as a range is, and is at least 1 m" {
   expect parse_spacing(each("25m", "25 m", " 25.0 m ")) == 25_000_000
@@ -21,4 +34,40 @@ test "both ends have a stake, however short the trail, unless it has no length" 
 
 test "a spacing in feet doesn't drift" {
   expect marks(2_000_000, spacing_of("4ft"))[1000] == 1_219_200
+}
+
+test "the grade goes by the level distance around a corner, which gets no stake" {
+  expect rows(incline(50), route([(10, 20), (40, 20), (40, 60)]), "20m") == [
+    "0.0,468010.0,4398020.0,2400.5,5.0",
+    "20.0,468030.0,4398020.0,2401.5,2.5",
+    "40.0,468040.0,4398030.0,2402.0,0.0",
+    "60.0,468040.0,4398050.0,2402.0,0.0",
+    "70.0,468040.0,4398060.0,2402.0,",
+  ]
+}
+
+test "waypoints that are repeated change nothing" {
+  repeated = route([(10, 20), (10, 20), (10, 60), (10, 60), (40, 60), (40, 60)])
+  expect rows(incline(50), repeated, "20m")
+    == rows(incline(50), route([(10, 20), (10, 60), (40, 60)]), "20m")
+  expect rows(incline(50), route([(10, 20), (10, 20)]), "20m").is_empty()
+}
+
+test "a height that isn't known is blank, and so are the grades to it and from it" {
+  holed = field((x, _) => if 55 <= x <= 65 { none } else { 50 * x })
+  expect rows(holed, eastward(), "25m") == [
+    "0.0,468010.0,4398020.0,0.5,5.0",
+    "25.0,468035.0,4398020.0,1.7,",
+    "50.0,468059.9,4398020.0,,",
+    "75.0,468084.9,4398020.0,4.2,5.0",
+    "100.1,468110.0,4398020.0,5.5,",
+  ]
+  expect rows(holed, eastward(), "500m")[0] == "0.0,468010.0,4398020.0,0.5,5.0"
+}
+
+test "no number is -0.0" {
+  grid = grid_of(5, 3, (column, _) => -0.01 - F64(column / 4) / 1000.0)
+  layout = Layout { ..grid.layout, west: -0.04, south: -1.04 }
+  land = Terrain.new(Raster { ..grid, layout }, :meters)
+  expect rows(land, through([(0, 1), (4, 1)]), "9m") == ["0.0,0.0,0.0,0.0,0.0", "4.0,4.0,0.0,0.0,"]
 }
