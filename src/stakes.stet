@@ -1,9 +1,10 @@
 // The stakes that flag the trail's line, and the sheet that lists them.
 import csv
+import ./hiker { Hiker }
 import ./survey { Piece, Span, Survey }
 import ./terrain { Spot, Terrain }
 import ./trail { Trail }
-import ./units { Unit, one_decimal, parse_millimeters }
+import ./units { Slope, Unit, one_decimal, parse_millimeters }
 
 // In micrometers, since a foot isn't a whole number of millimeters and the error would add up.
 pub type Spacing = Int where 1_000_000 <= it
@@ -11,9 +12,15 @@ pub type Spacing = Int where 1_000_000 <= it
 // A multiple of the spacing gets no stake if it's fewer millimeters than this from the trail's end.
 const min_last_gap = 500
 
-// The height is in millimeters. The grade is a percentage, and is that of the way to the next
-// stake.
-data Stake { mark: Int, spot: Spot, height: F64?, grade: F64? = none }
+data Stake {
+  mark: Int,
+  spot: Spot,
+  // In millimeters.
+  height: F64?,
+  // These are about the way to the next stake. The grade is its average, as a percentage.
+  grade: F64? = none,
+  too_steep_for: List<Text> = [],
+}
 
 pub fn parse_spacing(text: Str) -> Spacing? {
   millimeters = try parse_millimeters(text.trim())
@@ -21,10 +28,10 @@ pub fn parse_spacing(text: Str) -> Spacing? {
 }
 
 // Returns the sheet as CSV.
-pub fn sheet(land: Terrain, trail: Trail, spacing: Spacing, unit: Unit) -> Text {
+pub fn sheet(land: Terrain, trail: Trail, hikers: [Hiker], spacing: Spacing, unit: Unit) -> Text {
   var writer = csv.Writer.for_programs(',', line_ending: :lf)
-  writer.write_row(["mark", "easting", "northing", "height", "grade"])
-  for stake in set_stakes(land, Survey.new(land, trail), spacing) {
+  writer.write_row(["mark", "easting", "northing", "height", "grade", "too_steep_for"])
+  for stake in set_stakes(land, Survey.new(land, trail), hikers, spacing) {
     (easting, northing) = land.coordinates(stake.spot)
     writer.write_row([
       unit.number(stake.mark),
@@ -32,20 +39,25 @@ pub fn sheet(land: Terrain, trail: Trail, spacing: Spacing, unit: Unit) -> Text 
       one_decimal(northing),
       stake.height.map(height => one_decimal(height / unit.millimeters)) else "",
       stake.grade.map(grade => one_decimal(grade)) else "",
+      stake.too_steep_for.join("; "),
     ])
   }
 
   writer.take_text()
 }
 
-fn set_stakes(land: Terrain, survey: Survey, spacing: Spacing) -> List<Stake> {
+fn set_stakes(land: Terrain, survey: Survey, hikers: [Hiker], spacing: Spacing) -> List<Stake> {
   pieces = survey.stretches.flat_map(stretch => stretch.pieces)
   var stakes = marks(survey.length, spacing).map(mark => stake_at(land, survey, mark))
   for next in 1..stakes.size {
     (from, to) = (stakes[next - 1], stakes[next])
     way = Span { start: from.mark, end: to.mark }
-    path = [from.spot] + joints_in(pieces_touching(pieces, way), way) + [to.spot]
+    near = pieces_touching(pieces, way)
+    path = [from.spot] + joints_in(near, way) + [to.spot]
+    steepest = steepest_piece(near, way)
     stakes[next - 1].grade = grade_along(land, path)
+    stakes[next - 1].too_steep_for =
+      hikers.filter(hiker => steepest > hiker.max_grade).map(hiker => hiker.name)
   }
 
   stakes
@@ -85,4 +97,15 @@ fn grade_along(land: Terrain, path: [Spot]) -> F64? {
   var cells = 0.0
   for index in 1..path.size { cells += path[index - 1].distance_to(path[index]) }
   100.0 * rise / (cells * F64(land.cell_size))
+}
+
+// A sliver that rounds to no length at a stake could be on either side, so it counts on both.
+fn steepest_piece(pieces: [Piece], way: Span) -> Slope {
+  var steepest: Slope = 0
+  for piece in pieces {
+    is_in_way = piece.span.length() == 0 or piece.span.overlap(way) is not none
+    if is_in_way and piece.ground is some(slopes) { steepest = max(steepest, slopes.grade) }
+  }
+
+  steepest
 }
