@@ -12,6 +12,9 @@ pub type Spacing = Int where 1_000_000 <= it
 // A multiple of the spacing gets no stake if it's fewer millimeters than this from the trail's end.
 const min_last_gap = 500
 
+// In millimeters. It keeps the rounding of floats from taking a slope that equals a limit over it.
+const height_noise = 0.001
+
 data Stake {
   mark: Int,
   spot: Spot,
@@ -54,7 +57,11 @@ fn set_stakes(land: Terrain, survey: Survey, hikers: [Hiker], spacing: Spacing) 
     way = Span { start: from.mark, end: to.mark }
     near = pieces_touching(pieces, way)
     path = [from.spot] + joints_in(near, way) + [to.spot]
-    steepest = steepest_piece(near, way)
+    var steepest = steepest_piece(near, way)
+    if near.any(piece => piece.ground is none) {
+      steepest = max(steepest, steepest_climb(land, path))
+    }
+
     stakes[next - 1].grade = grade_along(land, path)
     stakes[next - 1].too_steep_for =
       hikers.filter(hiker => steepest > hiker.max_grade).map(hiker => hiker.name)
@@ -105,6 +112,25 @@ fn steepest_piece(pieces: [Piece], way: Span) -> Slope {
   for piece in pieces {
     is_in_way = piece.span.length() == 0 or piece.span.overlap(way) is not none
     if is_in_way and piece.ground is some(slopes) { steepest = max(steepest, slopes.grade) }
+  }
+
+  steepest
+}
+
+// Returns the steepest average from one known height on the path to the next. Some of the ground
+// between them is at least that steep, even if it has no heights.
+fn steepest_climb(land: Terrain, path: [Spot]) -> Slope {
+  var steepest: Slope = 0, last_height: F64? = none, cells = 0.0
+  for index, spot in path {
+    if index > 0 { cells += path[index - 1].distance_to(spot) }
+    height = land.known_height(spot) else continue
+    rise = (height - (last_height else height)).abs() - height_noise
+    if rise > 0.0 {
+      slope = (1000.0 * rise / (cells * F64(land.cell_size))).ceil()
+      steepest = max(steepest, slope.to_int(low: 0) else panic("the two spots are apart"))
+    }
+
+    (last_height, cells) = (height, 0.0)
   }
 
   steepest

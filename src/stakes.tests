@@ -124,3 +124,23 @@ test "a steep sliver that rounds to no length counts on both sides of a stake" {
   expect sliver.span.length() == 0 and sliver.ground is some(slopes) and slopes.grade > 100
   expect names(land, through([(0, 1), (4001, 2)]), "1m")[..3] == ["Ana; Dev", "Ana; Dev", ""]
 }
+
+test "a climb across a gap is named if the heights on its two sides are too far apart" {
+  // There are no heights between x = 44 and x = 46.
+  (step, expected) = each((160, ""), (161, "Ana"), (-201, "Ana; Dev"))
+  land = field((x, _) => if x < 45 { 0 } else if x > 45 { step } else { none })
+  expect names(land, eastward(), "25m") == ["", expected, "", "", ""]
+}
+
+test "a steep piece is named even if the grade is blank, but a way with no heights isn't" {
+  land = field((x, _) => if 30 < x < 90 { none } else { 90 * x })
+  expect names(land, eastward(), "25m") == ["Ana", "", "", "Ana", ""]
+  expect rows(land, eastward(), "25m")[0].ends_with(",0.9,,Ana")
+}
+
+test "the heights along the rim of the grid are known, and a bank there is named" {
+  y = each(0, 240)
+  land = field((x, _) => 80 * x + if x < 45 { 0 } else { 1 })
+  expect names(land, route([(10, y), (110, y)]), "25m") == ["", "Ana", "", "", ""]
+  expect rows(land, route([(10, y), (110, y)]), "25m")[..4].all(row => row.contains(",8.0,"))
+}
