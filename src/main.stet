@@ -10,6 +10,7 @@ import extra/term_ui as ui
 import ./app { App }
 import ./description { describe }
 import ./files { TrailFile }
+import ./stakes { parse_spacing }
 import ./units { Unit }
 import ./view
 
@@ -19,13 +20,19 @@ data Options {
   heights: cli.File,
   hikers: cli.File,
   trail: cli.File,
-  land: cli.File?,  // a grid like HEIGHTS, with 1 where the trail may go
-  grid_feet: Bool,  // the grid's heights and coordinates are in feet, not meters
-  feet: Bool,       // show lengths in feet
-  print: Bool,      // print the trail's description, and don't open the map
+  land: cli.File?,       // a grid like HEIGHTS, with 1 where the trail may go
+  grid_feet: Bool,       // the grid's heights and coordinates are in feet, not meters
+  feet: Bool,            // show lengths in feet
+  print: Bool,           // print the trail's description, and don't open the map
+  stakes: SpacingText?,  // print a stake sheet instead, with a spacing such as 25m or 100ft
+} where not (print and stakes is not none), "--stakes can't be used with --print"
+
+Options is cli.Cli {
+  heights as "HEIGHTS", hikers as "HIKERS", trail as "TRAIL", stakes as "--stakes SPACING"
 }
 
-Options is cli.Cli { heights as "HEIGHTS", hikers as "HIKERS", trail as "TRAIL" }
+type SpacingText = Text
+  where parse_spacing(it) is not none, "has to be like 25m or 100ft, and at least 1 m"
 
 // How long the program has to finish after a signal such as SIGTERM.
 const time_to_stop = 5s
@@ -87,6 +94,14 @@ fn run(options: Options) -> u8 {
   if options.print {
     trail = files.load_trail(options.trail.path(), land)
     print_lines(describe(land, trail, hikers, feet_if(options.feet)))
+    return 0
+  }
+
+  if options.stakes is some(text) {
+    spacing = parse_spacing(text) else panic("its type checked that")
+    trail = files.load_trail(options.trail.path(), land)
+    sheet = stakes.sheet(land, trail, hikers, spacing, feet_if(options.feet))
+    Console.print(sheet.trim_suffix("\n"))
     return 0
   }
 

@@ -84,8 +84,9 @@ test "a file that's wrong is named, and left alone" {
 test "a missing file is named" {
   name = each("hill.asc", "hikers.csv", "trail.csv")
   _ = Fs.files.swap_remove(name)
-  Env.arguments.push("--print")
+  Env.arguments.push(each("--print", "--stakes=25m"))
   expect main() == 1 and Log.lines.any(line => line.contains("{name}: no such file"))
+  expect Stdout.out.is_empty() and not Fs.files.has(name)
 }
 
 const with_pad = trail_csv.replace("\n0,10,false", "\n0,10,true")
@@ -284,4 +285,86 @@ test "the pads from f are saved only if they're accepted, and then they're print
 
   Env.arguments.push("--print")
   expect main() == 0 and Stdout.out.contains("Gets through.") == is_accepted
+}
+
+const stake_headings = "mark,easting,northing,height,grade,too_steep_for\n"
+
+// Lays a 100 m trail straight up a plane that rises 5% to the east, from 2,400 m.
+fn survey_a_plane() {
+  row = List.filled_by(241, x => (2400.0 + 0.05 * F64(x)).to_fixed(2)).join(" ")
+  Fs.files["hill.asc"] = concat([
+    "ncols 241 nrows 241 xllcenter 468000 yllcenter 4398000 cellsize 1\n",
+    "{row}\n".repeat(241),
+  ])
+  Fs.files["trail.csv"] = copy "easting,northing\n468010,4398020\n468110,4398020\n".bytes
+}
+
+test "--stakes prints the sheet with no terminal, and changes no file" {
+  Terminal.attached = false
+  survey_a_plane()
+  before = copy Fs.files
+  Env.arguments.extend(["--stakes", "25m"])
+  expect main() == 0 and Fs.files == before
+  expect Stdout.out == stake_headings + """
+    0.0,468010.0,4398020.0,2400.5,5.0,
+    25.0,468035.0,4398020.0,2401.7,5.0,
+    50.0,468059.9,4398020.0,2403.0,5.0,
+    75.0,468084.9,4398020.0,2404.2,5.0,
+    100.1,468110.0,4398020.0,2405.5,,
+
+    """
+}
+
+test "--feet changes a stake's mark and height, but not its coordinates" {
+  survey_a_plane()
+  Env.arguments.extend(["--stakes", "200ft", "--feet"])
+  expect main() == 0
+  expect Stdout.out == stake_headings + """
+    0.0,468010.0,4398020.0,7875.7,5.0,
+    200.0,468070.9,4398020.0,7885.6,5.0,
+    328.5,468110.0,4398020.0,7892.1,,
+
+    """
+}
+
+test "a spacing that's longer than the trail leaves a stake at each end" {
+  survey_a_plane()
+  Env.arguments.extend(["--stakes", "500m"])
+  expect main() == 0
+  expect Stdout.out
+    == "{stake_headings}0.0,468010.0,4398020.0,2400.5,5.0,\n100.1,468110.0,4398020.0,2405.5,,\n"
+}
+
+test "a grid in feet keeps its own coordinates on the sheet" {
+  Env.arguments.extend(["--stakes", "10 m", "--grid-feet"])
+  expect main() == 0
+  expect Stdout.out
+    == "{stake_headings}0.0,0.0,10.0,0.0,3.1,Ana\n10.0,32.8,10.0,0.3,0.0,\n12.2,40.0,10.0,0.3,,\n"
+}
+
+test "the sheet of a trail with no length has only the headings" {
+  Fs.files["trail.csv"] = concat(["easting,northing\n", "10,10\n".repeat(each(0..3))])
+  Env.arguments.extend(["--stakes", "25m"])
+  expect main() == 0 and Stdout.out == stake_headings
+}
+
+test "a bad spacing, or --print as well, is a bad command line whatever the files are" {
+  if each(false, true) { _ = Fs.files.swap_remove("hill.asc") }
+  for word in each("25", "0.9m", "3ft", "25m --print", "").words() { Env.arguments.push(word) }
+  Env.arguments.insert(3, "--stakes")
+  expect main() == 2 and Stdout.out.is_empty()
+  expect Log.lines.any(line => line.contains("--stakes"))
+}
+
+test "--stakes reads and refuses the same files as --print" {
+  (name, contents, code) = each(
+    ("trail.csv", "easting,northing,rest_pad,benched,notes\n0,10,no,no,gate\n40,10,no,no,\n", 0),
+    ("trail.csv", "easting,northing,notes\n0,10,gate\n40,10,\n", 1),
+    ("trail.csv", "easting,northing\n0,0\n900,0\n", 1),
+    ("hikers.csv", "name,steepness,tilt,rest_every\n", 1),
+    ("land.asc", "{header}{"2 ".repeat(18)}", 1),
+  )
+  Fs.files[name] = copy contents.bytes
+  Env.arguments.extend(["--land", "land.asc", each("--print", "--stakes=25m")])
+  expect Int(main()) == code and Stdout.out.is_empty() == (code == 1)
 }
