@@ -1,4 +1,4 @@
-import ./samples { ground, ramp, through }
+import ./samples { ground, model_height, ramp, through }
 
 const ana = Hiker { name: "Ana", max_grade: 80, max_tilt: 50, max_haul: 100_000 }
 
@@ -122,16 +122,6 @@ test "the first obstacle is where a hiker rolling along would stop" (
 }
 
 type Coordinate = Int where 0 <= it <= 5
-
-// The height anywhere, as a weighted mean of the three corners around it.
-fn model_height(heights: [u8; 36], x: F64, y: F64) -> F64 {
-  (column, row) = (x.floor().to_int_clamped(0, 4), y.floor().to_int_clamped(0, 4))
-  (east, south, first) = (x - F64(column), y - F64(row), row * 6 + column)
-  (nw, ne) = (F64(heights[first]), F64(heights[first + 1]))
-  (sw, se) = (F64(heights[first + 6]), F64(heights[first + 7]))
-  if east + south <= 1.0 { return nw * (1.0 - east - south) + ne * east + sw * south }
-  se * (east + south - 1.0) + ne * (1.0 - south) + sw * (1.0 - east)
-}
 
 test "a stretch is as long as a wheel would measure it" (
   heights: [u8; 36],

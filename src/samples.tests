@@ -77,3 +77,14 @@ pub fn in_field(x: Int, y: Int) -> Point { at(x, 240 - y) }
 pub fn route(stops: [(Int, Int)]) -> Trail {
   Trail { waypoints: stops.map(((x, y)) => Waypoint { point: in_field(x, y) }) }
 }
+
+// The height anywhere on a grid that's 6 points square, as a weighted mean of the three corners
+// around it.
+pub fn model_height(heights: [u8; 36], x: F64, y: F64) -> F64 {
+  (column, row) = (x.floor().to_int_clamped(0, 4), y.floor().to_int_clamped(0, 4))
+  (east, south, first) = (x - F64(column), y - F64(row), row * 6 + column)
+  (nw, ne) = (F64(heights[first]), F64(heights[first + 1]))
+  (sw, se) = (F64(heights[first + 6]), F64(heights[first + 7]))
+  if east + south <= 1.0 { return nw * (1.0 - east - south) + ne * east + sw * south }
+  se * (east + south - 1.0) + ne * (1.0 - south) + sw * (1.0 - east)
+}

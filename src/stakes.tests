@@ -1,5 +1,6 @@
+import ./description { describe }
 import ./raster { Layout, Raster }
-import ./samples { ana, dev, field, grid_of, ground, ramp, route, through }
+import ./samples { ana, dev, field, grid_of, ground, model_height, ramp, route, through }
 
 fn spacing_of(text: Str) -> Spacing { parse_spacing(text) else panic("{text} is no spacing") }
 
@@ -143,4 +144,139 @@ test "the heights along the rim of the grid are known, and a bank there is named
   land = field((x, _) => 80 * x + if x < 45 { 0 } else { 1 })
   expect names(land, route([(10, y), (110, y)]), "25m") == ["", "Ana", "", "", ""]
   expect rows(land, route([(10, y), (110, y)]), "25m")[..4].all(row => row.contains(",8.0,"))
+}
+
+test "a stake has the coordinates that the description gives a pad at its mark" {
+  land = field((x, y) => 37 * ((x * y) % 23))
+  var trail = route([(10, 20), (47, 31), (12, 58)])
+  survey = Survey.new(land, trail)
+  for multiple in 1..=survey.length / 7000 { trail.add_pad(survey.site_at(7000 * multiple)) }
+  unit = each(Unit.all)
+  page = describe(land, trail, [ana], unit).join("\n")
+  listed = rows(land, trail, "7m", unit)
+  expect listed.size > 10
+  for row in listed[1..listed.size - 1] {
+    cells = row.split(',').list()
+    expect page.contains("pad at {cells[0]} {unit.symbol}: E {cells[1]} N {cells[2]}")
+  }
+}
+
+type Inland = Int where 1 <= it <= 4
+type Stops = List<(Inland, Inland)> where it.size <= 4
+type Anywhere = Int where 0 <= it <= 5
+
+// Where a measuring wheel is, and how far it has come along the ground and on the level.
+data Reading { x: F64, y: F64, height: F64, rolled: F64, level: F64 }
+
+// Rolls a wheel along the trail. No line here meets an edge between two of its readings.
+fn roll(heights: [u8; 36], stops: Stops) -> List<Reading> {
+  var readings = List<Reading>()
+  for index in 1..stops.size {
+    (from, to) = (stops[index - 1], stops[index])
+    if from == to { continue }
+    for step in (if readings.is_empty() { 0 } else { 1 })..=60 {
+      x = F64(from.0) + F64((to.0 - from.0) * step) / 60.0
+      y = F64(from.1) + F64((to.1 - from.1) * step) / 60.0
+      height = model_height(heights, x, y)
+      last = readings.last() else Reading { x, y, height, rolled: 0.0, level: 0.0 }
+      run = 1000.0 * (x - last.x).hypot(y - last.y)
+      rolled = last.rolled + run.hypot(height - last.height)
+      readings.push(Reading { x, y, height, rolled, level: last.level + run })
+    }
+  }
+
+  readings
+}
+
+fn reading_at(readings: [Reading], mark: Int) -> Reading {
+  next = readings[1..].find_where(each => each.rolled >= F64(mark)) else readings.size - 2
+  (a, b) = (readings[next], readings[next + 1])
+  part = (F64(mark) - a.rolled) / (b.rolled - a.rolled)
+  Reading {
+    x: a.x + (b.x - a.x) * part,
+    y: a.y + (b.y - a.y) * part,
+    height: a.height + (b.height - a.height) * part,
+    rolled: F64(mark),
+    level: a.level + (b.level - a.level) * part,
+  }
+}
+
+fn steepest_between(readings: [Reading], start: F64, end: F64) -> F64 {
+  var steepest = 0.0
+  for index in 1..readings.size {
+    (a, b) = (readings[index - 1], readings[index])
+    if a.rolled < end and start < b.rolled {
+      steepest = max(steepest, 1000.0 * (b.height - a.height).abs() / (b.level - a.level))
+    }
+  }
+
+  steepest
+}
+
+// The survey rounds each stretch to a millimeter, so the wheel may differ by 2 mm over three.
+test "the stakes are where a wheel would put them, with the slopes that a level would show" (
+  heights: [u8; 36],
+  stops: Stops,
+  extra: u8,
+  limit: u8,
+) {
+  land = ground(6, 6, (column, row) => Int(heights[row * 6 + column]))
+  survey = Survey.new(land, through(stops.map(((x, y)) => (Int(x), Int(y)))))
+  hiker = Hiker { ..ana, max_grade: Int(limit) }
+  spacing = 1000 + 7 * Int(extra)
+  stakes = set_stakes(land, survey, [hiker], 1000 * spacing)
+  readings = roll(heights, stops)
+  expect stakes.is_empty() == readings.is_empty()
+  for index, stake in stakes {
+    here = reading_at(readings, stake.mark)
+    expect stake.spot.distance_to(Spot { x: here.x, y: here.y }) < 0.002
+    expect stake.height is some(height) and (height - here.height).abs() < 1.0
+    next = stakes.get(index + 1) else {
+      expect (F64(stake.mark) - readings[readings.size - 1].rolled).abs() < 2.0
+      expect stake.grade is none and stake.too_steep_for.is_empty()
+      continue
+    }
+
+    expect stake.mark == index * spacing and 500 <= next.mark - stake.mark < spacing + 500
+    there = reading_at(readings, next.mark)
+    grade = 100.0 * (there.height - here.height) / (there.level - here.level)
+    expect stake.grade is some(given) and (given - grade).abs() < 0.3
+    if stake.too_steep_for.is_empty() {
+      expect steepest_between(readings, here.rolled + 2.0, there.rolled - 2.0) < F64(limit) + 1e-6
+    } else {
+      expect steepest_between(readings, here.rolled - 2.0, there.rolled + 2.0) > F64(limit)
+    }
+  }
+}
+
+test "gaps never leave a hiker unnamed on a grade that's over their limit, nor name one wrongly" (
+  heights: [u8; 36],
+  gaps: List<(Anywhere, Anywhere)>,
+  stops: List<(Anywhere, Anywhere)>,
+  limit: u8,
+) {
+  land = ground(6, 6, (column, row) => {
+    if gaps.any(((x, y)) => x == column and y == row) {
+      none
+    } else {
+      Int(heights[row * 6 + column])
+    }
+  })
+
+  trail = through(stops.map(((x, y)) => (Int(x), Int(y))))
+  hiker = Hiker { ..ana, max_grade: Int(limit) }
+  for stake in set_stakes(land, Survey.new(land, trail), [hiker], 2_000_000) {
+    if stake.height is some(height) {
+      expect (height - model_height(heights, stake.spot.x, stake.spot.y)).abs() < 0.001
+    }
+
+    if stake.grade is some(grade) and 10.0 * grade.abs() > F64(limit) + 0.1 {
+      expect stake.too_steep_for == ["Ana"]
+    }
+  }
+
+  // No line on a plane is steeper than its fall line.
+  plane = ground(6, 6, (column, row) => land.height(column, row).map(_ => Int(limit) * column))
+  expect set_stakes(plane, Survey.new(plane, trail), [hiker], 1_000_000)
+    .all(stake => stake.too_steep_for.is_empty())
 }

@@ -25,11 +25,20 @@ test "$(grep -c 'Ana: too steep' description.txt)" = 50
 # Half of that trail's corners are on the rim of the grid.
 test "$(grep -cx '  Ana: no height data' description.txt)" = 50
 
+# It's 101 km long. The step is just over 1 m along the ground, so each crossing is in two rows.
+"$PROGRAM" hill.asc hikers.csv trail.csv --stakes 1m > stakes.csv
+test "$(grep -c ',Ana; Dev$' stakes.csv)" = 100
+
 grid 32768 3 30000
 printf 'easting,northing\n0,1\n32767,1\n' > trail.csv
 "$PROGRAM" hill.asc hikers.csv trail.csv --print > description.txt
 grep -q 'Turns back after 30000.0 m: too steep (9.0%)' description.txt
 grep -q 'Turns back after 2766.0 m: too steep (9.0%)' description.txt
+
+"$PROGRAM" hill.asc hikers.csv trail.csv --stakes 1m > stakes.csv
+test "$(grep -c '^[0-9]' stakes.csv)" = 32768
+grep -qx '30000.0,30000.0,1.0,2400.0,9.0,Ana; Dev' stakes.csv
+test "$(tail -n 1 stakes.csv)" = '32767.0,32767.0,1.0,2400.1,,'
 
 # The same line, with a pad in every cell. The last of them is past its end, on waypoint 2.
 awk 'BEGIN {
