@@ -1,7 +1,7 @@
 // The stakes that flag the trail's line, and the sheet that lists them.
 import csv
 import ./hiker { Hiker }
-import ./survey { Piece, Span, Survey }
+import ./survey { Piece, Span, Survey, is_chain }
 import ./terrain { Spot, Terrain }
 import ./trail { Trail }
 import ./units { Slope, Unit, one_decimal, parse_millimeters }
@@ -49,29 +49,151 @@ pub fn sheet(land: Terrain, trail: Trail, hikers: [Hiker], spacing: Spacing, uni
   writer.take_text()
 }
 
-fn set_stakes(land: Terrain, survey: Survey, hikers: [Hiker], spacing: Spacing) -> List<Stake> {
-  pieces = survey.stretches.flat_map(stretch => stretch.pieces)
-  var stakes = marks(survey.length, spacing).map(mark => stake_at(land, survey, mark))
-  for next in 1..stakes.size {
-    (from, to) = (stakes[next - 1], stakes[next])
-    way = Span { start: from.mark, end: to.mark }
-    near = pieces_touching(pieces, way)
-    path = [from.spot] + joints_in(near, way) + [to.spot]
-    var steepest = steepest_piece(near, way)
-    if near.any(piece => piece.ground is none) {
-      steepest = max(steepest, steepest_climb(land, path))
-    }
+// Whether any of the piece is between these two marks, or it has no length and is at one of them.
+spec fn is_between(piece: Piece, start: Int, end: Int) -> Bool {
+  (piece.span.start < end and start < piece.span.end)
+    or (piece.span.start == piece.span.end and start <= piece.span.start <= end)
+}
 
-    stakes[next - 1].grade = grade_along(land, path)
-    stakes[next - 1].too_steep_for =
-      hikers.filter(hiker => steepest > hiker.max_grade).map(hiker => hiker.name)
+spec fn is_too_steep(piece: Piece, hiker: Hiker) -> Bool {
+  piece.ground is some(slopes) and slopes.grade > hiker.max_grade
+}
+
+// Whether the names are those of everyone for whom a piece between the marks is too steep. There
+// may be others only if the way touches ground with no heights.
+spec fn are_right_names(
+  names: [Text],
+  hikers: [Hiker],
+  pieces: [Piece],
+  start: Int,
+  end: Int,
+) -> Bool {
+  (every hiker in hikers {
+    every piece in pieces {
+      if is_between(piece, start, end) and is_too_steep(piece, hiker) { names.has(hiker.name) }
+    }
+  })
+    and every name in names {
+      any hiker in hikers {
+        hiker.name == name and any piece in pieces {
+          (is_between(piece, start, end) and is_too_steep(piece, hiker))
+            or (piece.ground is none and piece.span.start <= end and start <= piece.span.end)
+        }
+      }
+    }
+}
+
+// Whether the hiker is named at the stake that comes just before the piece.
+spec fn warns_of(stakes: [Stake], piece: Piece, hiker: Hiker) -> Bool {
+  any i in 1..stakes.size {
+    stakes[i - 1].mark <= piece.span.start <= stakes[i].mark
+      and stakes[i - 1].too_steep_for.has(hiker.name)
+  }
+}
+
+fn set_stakes(land: Terrain, survey: Survey, hikers: [Hiker], spacing: Spacing) -> List<Stake> {
+  claim result.map(stake => stake.mark) == marks(survey.length, spacing)
+  claim every i in 1..result.size {
+    are_right_names(
+      result[i - 1].too_steep_for,
+      hikers,
+      survey.pieces(),
+      result[i - 1].mark,
+      result[i].mark,
+    )
   }
 
+  // The harm that must never happen: the trail is too steep for someone, and the sheet doesn't say
+  // so at the stake before that place.
+  claim every hiker in hikers {
+    every stretch in survey.stretches {
+      every piece in stretch.pieces {
+        if survey.length > 0 and is_too_steep(piece, hiker) { warns_of(result, piece, hiker) }
+      }
+    }
+  }
+
+  pieces = survey.pieces()
+  places = marks(survey.length, spacing)
+  var stakes = List<Stake>()
+  for index, mark in places {
+    invariant stakes.size == index and every i in 0..index { stakes[i].mark == places[i] }
+    invariant every i in 0..index {
+      if i + 1 < places.size {
+        are_right_names(stakes[i].too_steep_for, hikers, pieces, places[i], places[i + 1])
+      }
+    }
+
+    var stake = stake_at(land, survey, mark)
+    if places.get(index + 1) is some(next) {
+      way = Span { start: mark, end: next }
+      near = pieces_touching(pieces, way)
+      path = [stake.spot] + joints_in(near, way) + [stake_at(land, survey, next).spot]
+      stake.grade = grade_along(land, path)
+      stake.too_steep_for = too_steep_for(hikers, land, near, way, path)
+    }
+
+    stakes.push(stake)
+  }
+
+  proof nothing_is_hidden(stakes, hikers, pieces, survey.length)
   stakes
+}
+
+proof fn nothing_is_hidden(stakes: [Stake], hikers: [Hiker], pieces: [Piece], length: Int) {
+  require is_chain(pieces, 0, length)
+  require length == 0
+    or (stakes.size >= 2 and stakes[0].mark == 0 and stakes[stakes.size - 1].mark == length)
+  require every i in 1..stakes.size {
+    are_right_names(stakes[i - 1].too_steep_for, hikers, pieces, stakes[i - 1].mark, stakes[i].mark)
+  }
+
+  claim every hiker in hikers {
+    every piece in pieces {
+      if length > 0 and is_too_steep(piece, hiker) { warns_of(stakes, piece, hiker) }
+    }
+  }
+
+  prove every piece in pieces {
+    if length > 0 {
+      any i in 1..stakes.size {
+        stakes[i - 1].mark <= piece.span.start <= stakes[i].mark
+          and is_between(piece, stakes[i - 1].mark, stakes[i].mark)
+      }
+    }
+  } by {
+    if length > 0 { is_in_some_way(stakes, piece) }
+  }
+}
+
+proof fn is_in_some_way(stakes: [Stake], piece: Piece) {
+  require stakes.size >= 2
+    and stakes[0].mark <= piece.span.start <= piece.span.end <= stakes[stakes.size - 1].mark
+  claim any i in 1..stakes.size {
+    stakes[i - 1].mark <= piece.span.start <= stakes[i].mark
+      and is_between(piece, stakes[i - 1].mark, stakes[i].mark)
+  }
+
+  if stakes.size > 2 and stakes[1].mark <= piece.span.start { is_in_some_way(stakes[1..], piece) }
 }
 
 // Returns where the stakes go, in millimeters along the ground from waypoint 1.
 fn marks(length: Size, spacing: Spacing) -> List<Int> {
+  claim if length == 0 {
+    result.size == 0
+  } else {
+    result.size >= 2 and result[0] == 0 and result[result.size - 1] == length
+  }
+
+  claim every i in 1..result.size { result[i - 1] < result[i] }
+
+  // The others are the multiples, to the millimeter, for as long as those are 0.5 m from the end.
+  claim every i in 1..result.size - 1 {
+    (1000 * result[i] - i * spacing).abs() <= 500 and result[i] + 500 <= length
+  }
+
+  claim length == 0 or (result.size - 1) * spacing > 1000 * (length - 500)
+
   if length == 0 { return [] }
   var found: List<Int> = [0]
   loop {
@@ -88,8 +210,27 @@ fn stake_at(land: Terrain, survey: Survey, mark: Int) -> Stake {
   Stake { mark, spot, height: land.known_height(spot) }
 }
 
+spec fn touches(piece: Piece, way: Span) -> Bool {
+  piece.span.start <= piece.span.end and piece.span.start <= way.end and way.start <= piece.span.end
+}
+
 // This includes a piece that shares only an end with the way.
 fn pieces_touching(pieces: [Piece], way: Span) -> [Piece] {
+  spec is_in_order = is_chain(pieces, 0, pieces.last()?.span.end else 0)
+  claim if is_in_order {
+    every piece in result {
+      touches(piece, way) and any other in pieces { identical(piece, other) }
+    }
+  }
+
+  claim if is_in_order {
+    every piece in pieces {
+      if touches(piece, way) {
+        any other in result { identical(piece, other) }
+      }
+    }
+  }
+
   later = pieces[pieces.partition_point(piece => piece.span.end < way.start)..]
   later[..later.partition_point(piece => piece.span.start <= way.end)]
 }
@@ -106,8 +247,36 @@ fn grade_along(land: Terrain, path: [Spot]) -> F64? {
   100.0 * rise / (cells * F64(land.cell_size))
 }
 
+fn too_steep_for(
+  hikers: [Hiker],
+  land: Terrain,
+  near: [Piece],
+  way: Span,
+  path: [Spot],
+) -> List<Text> {
+  proved require way.start < way.end and every piece in near { touches(piece, way) }
+
+  claim are_right_names(result, hikers, near, way.start, way.end)
+
+  var steepest = steepest_piece(near, way)
+  if near.any(piece => piece.ground is none) {
+    steepest = max(steepest, steepest_climb(land, path))
+  }
+
+  hikers.filter(hiker => steepest > hiker.max_grade).map(hiker => hiker.name)
+}
+
 // A sliver that rounds to no length at a stake could be on either side, so it counts on both.
 fn steepest_piece(pieces: [Piece], way: Span) -> Slope {
+  proved require way.start < way.end and every piece in pieces { touches(piece, way) }
+  claim every limit: Slope {
+    (result > limit) == any piece in pieces {
+      is_between(piece, way.start, way.end)
+        and piece.ground is some(slopes)
+        and slopes.grade > limit
+    }
+  }
+
   var steepest: Slope = 0
   for piece in pieces {
     is_in_way = piece.span.length() == 0 or piece.span.overlap(way) is not none

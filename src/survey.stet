@@ -220,6 +220,14 @@ pub fn Survey.new(land: Terrain, trail: Trail) -> Survey {
 // Returns the place that's this far along the trail, or none if the trail doesn't reach it.
 pub fn Survey.spot_at(self, distance: Int) -> Spot? { @piece_at(distance)?.spot_at(distance) }
 
+// Returns the pieces of all the stretches, in order.
+pub fn Survey.pieces(self) -> List<Piece> {
+  claim is_chain(result, 0, @length)
+
+  proof pieces_are_chained(@stretches, @length)
+  @stretches.flat_map(stretch => stretch.pieces)
+}
+
 pub fn Survey.distance_to(self, waypoint: Size) -> Int {
   @stretches.get(waypoint)?.span.start else @length
 }
