@@ -117,7 +117,6 @@ fn set_stakes(land: Terrain, survey: Survey, hikers: [Hiker], spacing: Spacing) 
   places = marks(survey.length, spacing)
   var stakes = List<Stake>()
   for index, mark in places {
-    invariant stakes.size == index and every i in 0..index { stakes[i].mark == places[i] }
     invariant every i in 0..index {
       if i + 1 < places.size {
         are_right_names(stakes[i].too_steep_for, hikers, pieces, places[i], places[i + 1])

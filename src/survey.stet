@@ -223,6 +223,11 @@ pub fn Survey.spot_at(self, distance: Int) -> Spot? { @piece_at(distance)?.spot_
 // Returns the pieces of all the stretches, in order.
 pub fn Survey.pieces(self) -> List<Piece> {
   claim is_chain(result, 0, @length)
+  claim every stretch in @stretches {
+    every piece in stretch.pieces {
+      any other in result { identical(piece, other) }
+    }
+  }
 
   proof pieces_are_chained(@stretches, @length)
   @stretches.flat_map(stretch => stretch.pieces)
