@@ -57,19 +57,26 @@ Dev,10%,5%,300 ft,back
 ```
 
 ## What's proved
-The ground is taken to be flat triangles between the grid's points. The proofs start from the heights, limits and waypoints once they've been read, which rounds heights to a millimeter and moves waypoints to the nearest grid point. They're about the answers that the program gives, and don't show that it never crashes.
-- **Slopes and gaps.** If a hiker has no obstacle, then every triangle under the trail has heights and is within their limits for steepness and tilt, however little of it the trail crosses. Along an edge, that's both triangles. On a benched stretch, the tilt is the bench's only on triangles that tilt 70% or less. On any other, it's the ground's own, for rests too.
-- **Turns.** Nobody is told that they get past a turn of 90° or more with no pad that holds, if a triangle that touches it has no heights, or is over either of their limits straight downhill. No other turn stops anyone.
-- **Rests.** As far as a hiker is told that they get, every part of the trail that's longer than their range has a rest in it: a planned pad that holds, or 1.5 m of trail that's level all along. Nobody is turned back for want of a rest that's in reach. Measuring the length of each piece of trail is only tested.
-- **Pads.** A pad counts as a rest, or serves its waypoint's turn, exactly when no triangle that touches it is known to be steeper than 70%. One with no heights doesn't count against it, and a place along a stretch is taken to the millimeter. A pad's coordinates, its lines in the description and the totals are only tested.
-- **The pads from `f`.** The plan that's shown moves no waypoint, changes no bench and removes no pad. Given a gap between rests, its barred places and a range, the pads that are spaced in it avoid those places, and leave no part longer than the range unless all of that part is barred. Finding the barred places, choosing the range, putting those pads on the trail and the pads at turns are only tested, as is that the pads are the fewest and the best spaced.
-- **The first obstacle.** The pieces of the trail are in order, with no gap. A hiker's obstacle is the first place in their direction that has no heights, is over one of their limits, is such a turn or is beyond their range. Its reason, slope, distance and mark are those of that place, and a turn is named before anything else there. Putting them into words, and finding the mark's coordinates, are only tested.
-- **Each stretch.** No trouble is found in a stretch exactly when all of it suits the hiker, and the list that the map and the profile are drawn from leaves out no unsuitable part. Drawing and printing those are only tested, as are a turn's mark and its lines in the description, and the list of what's too steep to bench.
-- **Stakes.** A trail with any length has a stake at each end, and between those, at just the multiples of the spacing that are at least 0.5 m from the end, to the millimeter. Wherever a piece of it has heights and is too steep for a hiker, however short the piece, the stake before it names them. Nobody else is named, unless the way to the next stake touches ground with no heights. Who's named for that ground, the order of the names, a stake's coordinates, height and grade, and writing the sheet are only tested.
-- **Permission.** The words "All on permitted land" are chosen exactly when there's a land map, and it permits all three corners of every triangle under the trail.
-- **Suggestions.** The trail that's shown as a suggestion differs from the accepted one only in the selected stretch. Every triangle under its new legs is permitted, within the chosen grade and not too steep to bench, a pad would hold at every hairpin between them, and accepting it keeps that very trail. That rests on a check of the search's route, described below. A leg is marked as benched exactly when it's too tilted, though choosing the strictest hiker's limit for that is only tested. So is that it adds no hairpin at either end where a pad wouldn't hold.
-- **The accepted trail.** Starting, continuing or discarding a drag, a search or a suggestion of switchbacks or pads leaves the accepted trail and its undo history as they were. Only accepting changes them then. Which keys and clicks accept is only tested. A step of undo or redo loses no version.
-- **The verdicts** that the screen is drawn from are always those of the trail and the hikers that it shows. No message stays up once the trail has changed, other than that change's own count of the pads that it removed.
+The ground is taken to be flat triangles between the grid's points, and a *piece* is the part of a stretch that's on one triangle. A piece along an edge is judged by the triangles on both sides, so along the rim of the grid or of a gap it counts as having no heights.
+
+All of the rules below stop at the same places:
+- They start once the files are read. That rounds the heights and the cell size to a millimeter, and moves each waypoint to the nearest grid point. So **they're about the moved line, not a surveyed one**, even with `--print` or `--stakes`.
+- Each piece's length is only tested, and every distance and mark is a sum of those. A piece with no heights may be measured as if it were level.
+- They're about the answers that the program works out. Wording, drawing and printing those are only tested, as are all coordinates. Nor is it proved that the program never crashes.
+
+The rules are:
+- **Slopes and gaps.** If a hiker gets through, every piece has heights and is within their limits for steepness and tilt, however short it is. A bench changes the tilt only where the ground tilts 70% or less.
+- **Turns.** A turn of 90° or more with no pad that holds stops a hiker if a triangle that touches it has no heights, or is over either of their limits straight downhill. No other turn stops anyone.
+- **Rests.** Up to where a hiker turns back, they never go beyond their range without a rest. A rest is a pad that holds, or 1.5 m of trail whose grade and tilt are 3% or less. Nobody is turned back for want of a rest that's in reach.
+- **Pads.** A pad holds unless a triangle that touches it is known to be steeper than 70%. Only a pad that holds is a rest, or serves its waypoint's turn. A pad is taken to be a point, so the ground under the rest of a real one isn't checked.
+- **The pads from `f`.** The plan moves no waypoint, changes no bench and removes no pad. Between two rests, its spacing avoids the ground that was found to be barred, and leaves no gap over the range unless all of that gap is barred. The rest of `f` is only tested: finding barred ground, choosing the range, putting the pads on the trail and at turns, and using the fewest.
+- **The first obstacle.** A hiker's obstacle is the first place in their direction that has no heights, is over one of their limits, is a turn that stops them or is beyond their range. Its reason, slope, distance and mark are those of that place. If there are several reasons there, a turn comes first.
+- **Each stretch.** A stretch suits a hiker exactly when all of it has heights and is within their limits and their range. **That leaves out the turns at its ends**, so every stretch can suit someone who doesn't get through. The list of troubles behind the map and the profile misses nothing, turns included. The description's lists of what's wrong in a stretch or at a turn are only tested.
+- **Stakes.** A trail with any length has a stake at each end. The others are at just the multiples of the spacing that are at least 0.5 m short of the end. If a piece has heights and is too steep for a hiker, however short it is, the stake before it names them. Nobody else is named, unless the way to the next stake touches a piece with no heights. Who's named there, the order of the names, and a stake's height and grade are only tested.
+- **Permission.** The words "All on permitted land" are chosen exactly when there's a land map, and it permits all three corners of every triangle under the trail. Showing where a trail leaves that land is only tested.
+- **Suggested switchbacks** change only the selected stretch, and accepting them keeps the very trail that's shown. Every piece of them is permitted, within the chosen grade and not too steep to bench, and a pad would hold at every hairpin between their ends. That rests on a check of the search's route, described below. A leg is benched exactly when it's too tilted. Choosing the strictest hiker's tilt for that is only tested, and so are the turns at the two ends.
+- **The accepted trail.** During a drag, a search or a suggestion, nothing but accepting changes the accepted trail or its undo history. Which keys and clicks accept is only tested. Undo and redo lose no version.
+- **The verdicts** behind the screen are always those of the trail and the hikers that it shows. When the trail changes, the last message is cleared, or replaced by a count of the pads that the change removed.
 
 ## What's checked as it runs
 - The search itself isn't proved. Each route that it finds goes through a proved check that it joins the two waypoints and keeps to the land, the grade and the limits for benches and pads.
@@ -78,4 +85,4 @@ The ground is taken to be flat triangles between the grid's points. The proofs s
 If either check failed, the program would stop, and the file would keep the trail that was last saved.
 
 ## What's only tested
-Besides the jobs named above: reading the files, finding a route when there is one, the pads that switchbacks bring, what each edit does, the screen, the description's text and saving. Lengths, slopes and turns are compared with a separate model of the ground, and so are the stakes and the pads from `f`, whose spacing is also compared with trying every choice. Pads are saved and read back on generated grids. Saving is tested with a kill, a full disk, a failing one and two copies of the program on one file.
+Besides the jobs named above: reading the files, finding a route when there is one, the pads that switchbacks bring, what each edit does, the description's totals and saving. Lengths, slopes and turns are compared with a separate model of the ground, and so are the stakes and the pads from `f`, whose spacing is also compared with trying every choice. Pads are saved and read back on generated grids. Saving is tested with a kill, a full disk, a failing one and two copies of the program on one file.
