@@ -29,3 +29,31 @@ README.md or NOTES.md allows each of these, but each could hurt. The worst are f
 5. **A pad has no size.** With x = 40 to 105 closed, on a 5% plane, `f` puts pads on the trail (10, 20), (130, 20) at x = 38.999 and 106.001, a millimeter from the triangles that it bars. A real pad there would overlap them.
 6. **A trail file that's replaced or deleted after the last save isn't noticed.** Press `b`, copy another trail over the file, and press `q`. The program exits with 0 and no message, and the trail that was on the screen is gone. It's noticed only if there's another edit.
 7. **Two oddities in reading.** A grid that's cut inside its last number is accepted, so 2412.000 became a height of 24 m. A row that has only spaces isn't skipped as blank, so the hikers or trail file is refused, with that line's number.
+
+## 2027-01-07, at 6ebbca7
+A second look at the same code, mostly at the switchbacks, the mouse and the screen. One more small bug. I found no panic, and no wrong "gets through" by the rules in NOTES.md. The bug and the questions above are still open.
+
+The grid, Ana and Dev are as above, and the screen is 80 by 24.
+
+### What I tried
+- 1,600 searches in the built program, on 400 random hills with closed land, at 5%, 8% and 10%, and with the ends swapped. No route was lost by raising the grade or swapping the ends. Each of the 1,195 suggestions was accepted, given pads with `f`, saved and printed. Every hairpin had its pad, and the screen and the printout agreed on whether Ana gets through. She did on all but one, which crosses ground that's too steep for a pad, and `f` said so.
+- 20 easements, 4 to 20 m wide, each laid around a known route that's just within the grade. The search found a way up them all.
+- Grades of 0% and 100%, cells of 10 cm and 1 km, and a range of 0 m. Editing keys, Escape, SIGTERM and a kill during a search lost no edit.
+- 30 odd hikers and trail files, with a byte-order mark, repeated headings, ragged rows, TRUE in capitals or a pad at NaN. Each was read correctly or refused. Names with wide characters, a line break or an escape code didn't upset the screen.
+- A 10,000 by 10,000 grid with a land map. It opened in 7 s and 2.3 GB, and switchbacks for a 200 m stretch took 2 s.
+- Long searches, on open hillsides of 2,000 by 2,000 points. A 300 m stretch up 50% took 32 s, and one of 2 km up 15% took 99 s. Escape stopped that one within a second.
+
+### Bugs
+1. **A waypoint that the mouse drops where it picked it up is moved, and its stretch loses its pads.**
+   - Input: a plane that rises 5% to the east, and the trail (10, 20), (210, 20). Press `f` and Enter, which adds three pads. Press the mouse button on waypoint 1, drag one character to the right and back, and let go.
+   - Right answer: no change. NOTES.md says "A waypoint that's dropped where it was picked up moves nothing", and a click on that character with no drag moves nothing.
+   - What it did: it saved waypoint 1 at (8, 24), removed all three pads, and turned Ana and Dev back for want of a rest. The screen reports the pads but not the move, and the waypoint is drawn where it was. `u` undoes it, until the program is closed.
+   - On the demo trail, the same gesture moves four of the five waypoints, by 4 to 9 m, and there are no pads to report.
+
+### For the owner to decide
+No rule in README.md or NOTES.md forbids these, but each could hurt. The worst are first.
+1. **The switchbacks themselves make the bend that isn't judged** (item 2 above), so nobody has to draw it. On a plane that rises 11% to the north, press `s` on (120, 20), (120, 120). It suggests one bend of 88.9°, at (71, 71), with no pad, and `f` adds none there. Ana and Dev both get through, though each faces straight up or down 11% in that bend, which is over both of their limits.
+2. **Switchbacks put pads on ground that `f` calls barred.** On a plane that rises 20% to the north, permit only x = 100 to 140, and press `s` on (120, 20), (120, 120). Six hairpins get pads at x = 100 or 140, half a meter from closed land, under the title "All on permitted land". Given hairpins at two of those points, `f` refuses them pads and says "Still short of one: Ana, Dev". If the ground outside the strip has no heights instead, the same six pads are on the rim of the gap. README.md says to check such a pad on foot, but the description doesn't say which they are.
+3. **On a long trail, pads cover the map's marks.** Take a 4 km trail at 5%, with one step of 25% and one strip of closed land. The map shows a `^` and a `!`. After `f` and Enter the whole line is `R`, and only the color of one `R` shows each place until you zoom in. The profile still shows the step, and the title still counts the stretch that leaves permitted land.
+4. **The mouse can pick up a waypoint that's hidden under another.** On the loop (20, 20), (200, 20), (200, 200), (20, 20), press `N` to select waypoint 4, and drag its `◆`. Waypoint 1 moves instead.
+5. **Deleting a waypoint can drop a bench with no message.** Take (10, 20), (60, 20), (60, 20), (110, 20), with both long stretches benched and the empty one not. Press `x` on waypoint 2. The line is the same, but its first 50 m is no longer benched. The verdicts show that, but NOTES.md doesn't say what joining two stretches does to their benches.
