@@ -7,7 +7,7 @@ import ./samples {
   at, fenced, dev, field, gentle_field, grid_of, ground, in_field, plane, route, through,
 }
 import ./terrain { Point, Terrain }
-import ./trail { Trail }
+import ./trail { Trail, is_hairpin }
 import ./units { Unit }
 
 const up = "\x1b[A"
@@ -718,4 +718,41 @@ test "in the demo, two suggestions and three pads get everyone through" {
   expect added == ["189.8", "280.0", "369.5"]
   expect rig.app.assessment.obstacles == [none, none, none, none]
   expect rig.app.description()[1].starts_with("484.3 m in 17 stretches.")
+}
+
+test "a bend of under 90° gets a pad where it would face Ana straight up an 11% hillside" {
+  var rig = Rig.on(field((_, y) => 2_400_000 + 110 * y), route([(120, 20), (120, 120)]))
+  rig.search("s")
+  rig.press("\r")
+  waypoints = rig.app.history.current.waypoints
+  expect waypoints.size > 2
+  for index in 1..waypoints.size - 1 {
+    columns = waypoints[index - 1..index + 2].map(each => each.point.column)
+    is_reversal = (columns[1] - columns[0]) * (columns[2] - columns[1]) < 0
+    expect waypoints[index].has_rest_pad == is_reversal
+  }
+
+  expect rig.press("f\r").count("gets through") == 2
+}
+
+test "such a bend isn't judged if we drew it ourselves" {
+  var trail = route([(10, 10), (50, 51), (10, 92)])
+  for edit waypoint in trail.waypoints { waypoint.is_benched = true }
+  var rig =
+    Rig.on(field((_, y) => 2_400_000 + 110 * y), trail, [Hiker { ..ana, max_haul: 600_000 }])
+  expect rig.screen().contains("gets through")
+}
+
+test "a gentle bend gets no pad where no ground is over the grade" {
+  land = fenced(field((_, y) => 2_400_000 + 50 * y), (x, row) => {
+    not (110 <= x <= 130 and 60 <= 240 - row <= 80)
+  })
+
+  var rig = Rig.on(land, route([(120, 20), (120, 120)]))
+  expect rig.search("z").contains("Suggested")
+  waypoints = rig.app.trail.waypoints
+  for index in 1..waypoints.size - 1 {
+    points = waypoints[index - 1..index + 2].map(each => each.point)
+    expect waypoints[index].has_rest_pad == is_hairpin(points[0], points[1], points[2])
+  }
 }
