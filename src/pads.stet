@@ -1,9 +1,9 @@
 // Rest pads, and whether the ground under them can take them.
 import ./line { Crossing, Line }
-import ./slope { fall_of, is_fall_within }
+import ./slope { Grade, fall_of, is_fall_within }
 import ./survey { Piece, Stretch, is_chain, is_laid_out }
-import ./terrain { Facet, Point, Spot, Terrain }
-import ./trail { Site, Trail }
+import ./terrain { Facet, Gradient, Point, Spot, Terrain }
+import ./trail { Site, Trail, is_hairpin }
 import ./units { Slope }
 
 // A pad holds only where the ground falls this much or less, straight downhill.
@@ -22,6 +22,35 @@ spec fn takes_pad(land: Terrain, facet: Facet) -> Bool {
 pub spec fn holds_at(land: Terrain, point: Point) -> Bool {
   every facet: Facet {
     if facet.touches(point) { takes_pad(land, facet) }
+  }
+}
+
+// Whether a chair faces straight up or down ground with this gradient, on either leg or as it turns
+// from one to the other. Each heading that it turns through is a mix of the two legs'.
+spec fn faces_fall_line(rise: Gradient, before: Point, corner: Point, after: Point) -> Bool {
+  any first: Int {
+    any second: Int {
+      east = first * (corner.column - before.column) + second * (after.column - corner.column)
+      south = first * (corner.row - before.row) + second * (after.row - corner.row)
+      first >= 0 and second >= 0 and first + second > 0 and rise.east * south == rise.south * east
+    }
+  }
+}
+
+// Whether the bend is a hairpin, or faces straight up or down a facet that touches it and is known
+// to be steeper than the grade.
+pub spec fn calls_for_pad(
+  land: Terrain,
+  before: Point,
+  corner: Point,
+  after: Point,
+  grade: Grade,
+) -> Bool {
+  is_hairpin(before, corner, after) or any facet: Facet {
+    facet.touches(corner)
+      and land.gradient(facet) is some(rise)
+      and not is_fall_within(land, facet, grade)
+      and faces_fall_line(rise, before, corner, after)
   }
 }
 

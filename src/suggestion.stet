@@ -1,6 +1,6 @@
 // Turns a route that the search found into a trail that could be built.
 import ./line { Line }
-import ./pads { holds_at }
+import ./pads { calls_for_pad, holds_at }
 import ./slope { Grade, is_tilt_within, slopes_at }
 import ./survey { Stretch, Survey, describes }
 import ./terrain { Point, Terrain }
@@ -19,8 +19,8 @@ spec fn is_bent(before: Trail, after: Trail, stretch: Int) -> Bool {
     and after.waypoints[stretch + bends + 1..] == before.waypoints[stretch + 1..]
 }
 
-// Whether that's so, a pad would hold at every new hairpin, and every new leg is on permitted land,
-// within the grade and on ground that can be benched.
+// Whether that's so, just the new bends that call for a pad have one, each of those holds, and
+// every new leg is on permitted land, within the grade and on ground that can be benched.
 pub spec fn is_sound_suggestion(
   land: Terrain,
   before: Trail,
@@ -30,10 +30,10 @@ pub spec fn is_sound_suggestion(
 ) -> Bool {
   is_bent(before, after, stretch)
     and (every bend in stretch + 1..=stretch + after.waypoints.size - before.waypoints.size {
-      corner = after.waypoints[bend].point
-      if is_hairpin(after.waypoints[bend - 1].point, corner, after.waypoints[bend + 1].point) {
-        holds_at(land, corner)
-      }
+      (from, to) = (after.waypoints[bend - 1].point, after.waypoints[bend + 1].point)
+      corner = after.waypoints[bend]
+      corner.has_rest_pad == calls_for_pad(land, from, corner.point, to, grade)
+        and if corner.has_rest_pad { holds_at(land, corner.point) }
     })
     and every leg in stretch..=stretch + after.waypoints.size - before.waypoints.size {
       after.line(leg) is some(line) and keeps_the_rules(land, line, grade)

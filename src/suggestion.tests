@@ -1,4 +1,6 @@
 import ./samples { at, ground, through }
+import ./slope { steepest_around }
+import ./zigzag { Search }
 
 test "a suggestion replaces one stretch, with pads at its hairpins and benches on the hillside" {
   land = ground(30, 30, (_, row) => 200 * max(20 - row, 0))
@@ -24,4 +26,61 @@ test "a turn gets a pad from a right angle on, and a leg gets a bench only past 
   waypoints = reroute(land, trail, 0, route, max_tilt).waypoints
   expect waypoints[1].has_rest_pad == (lean <= 0)
   expect waypoints[0].is_benched == (max_tilt < 30) and not waypoints[1].is_benched
+}
+
+fn suggestion_for(land: Terrain, trail: Trail, grade: Grade) -> Trail? {
+  var search = Search.new(land, try trail.line(0), grade)
+  loop {
+    match search.advance(land, 1000) {
+      :searching => {}
+      :found(route) => return reroute(land, trail, 0, route, 30)
+      :no_route => return none
+    }
+  }
+}
+
+fn heading(from: Point, to: Point) -> F64 {
+  F64(to.row - from.row).atan2(F64(to.column - from.column))
+}
+
+fn angle_between(a: F64, b: F64) -> F64 { (a - b).sin().atan2((a - b).cos()).abs() }
+
+// Whether a compass would show straight up or down a triangle that's over the grade, at some time
+// between one leg and the next.
+fn faces_steep_ground(land: Terrain, points: [Point], grade: Grade) -> Bool {
+  (first, last) = (heading(points[0], points[1]), heading(points[1], points[2]))
+  points[1].facets().any(facet => {
+    rise = land.gradient(facet) else return false
+    rise.east * rise.east + rise.south * rise.south > grade * grade and [1, -1].any(sign => {
+      fall = F64(sign * rise.south).atan2(F64(sign * rise.east))
+      angle_between(first, fall) + angle_between(fall, last) < angle_between(first, last) + 1e-9
+    })
+  })
+}
+
+type Inland = Int where 2 <= it <= 17
+
+test "on a hillside with lumps and crags, a bend has a pad that holds just where one is needed" (
+  rise: (i8, i8),
+  lumps: [(Inland, Inland, i8); 12],
+  crags: [(Inland, Inland); 12],
+  ends: [(Inland, Inland); 2],
+  extra: u8,
+) {
+  land = ground(20, 20, (column, row) => {
+    Int(rise.0) * column
+      + Int(rise.1) * row
+      + lumps.sum(((x, y, height)) => if (x, y) == (column, row) { Int(height) } else { 0 })
+      + if crags.any(((x, y)) => x == column and y == row) { 900 } else { 0 }
+  })
+
+  grade = 40 + Int(extra) % 60
+  trail = suggestion_for(land, through(ends.map(((x, y)) => (Int(x), Int(y)))), grade) else return
+  for index in 1..trail.waypoints.size - 1 {
+    points = trail.waypoints[index - 1..index + 2].map(each => each.point)
+    is_needed =
+      is_hairpin(points[0], points[1], points[2]) or faces_steep_ground(land, points, grade)
+    expect trail.waypoints[index].has_rest_pad == is_needed
+    if is_needed { expect (steepest_around(land, points[1]) else 0) <= 700 }
+  }
 }
