@@ -40,7 +40,7 @@ mark,easting,northing,height,grade,too_steep_for
 
 The spacing is like `25m` or `100ft`, and at least 1 m. Marks and heights are in meters, or in feet with `--feet`. `grade` is the average to the next stake, in percent, but `too_steep_for` goes by the steepest part of that way, so the second row names two hikers for a short bank. A height that isn't known is blank, and so is a grade that needs it. **A row with no names may still not suit everyone**: tilt, turns, rests and gaps in the heights are in the description.
 
-A turn of 90° or more needs a pad wherever the ground around it is over either of a hiker's limits, and is marked `@` until it has one. Gentler bends aren't judged, even where several close together make a hairpin, so check those on the ground. A bench holds only where the ground tilts 70% or less, and a pad only where no triangle that touches it is steeper than 70%. Switchbacks keep to both limits. A pad beside ground with no heights is judged only by the triangles that have them, so **check such a pad on foot**.
+A turn of 90° or more needs a pad wherever the ground around it is over either of a hiker's limits, and is marked `@` until it has one. Gentler bends aren't judged, even where several close together make a hairpin. Switchbacks bring a pad for each hairpin that they add, and for each gentler bend in which you'd face straight up or down ground that's over their grade. But **a gentle bend that you draw, or one at either end of a suggestion, is yours to check** on the ground. A bench holds only where the ground tilts 70% or less, and a pad only where no triangle that touches it is steeper than 70%. Switchbacks keep to both limits. A pad beside ground with no heights is judged only by the triangles that have them, so **check such a pad on foot**.
 
 A pad along a stretch is a rest, but serves no turn. Moving, splitting, joining or replacing the stretch removes it, so plan the pads last. `f` puts none on barred ground, which is closed, has no heights or is too steep, and it names anyone who's left short by that.
 
@@ -74,7 +74,7 @@ The rules are:
 - **Each stretch.** A stretch suits a hiker exactly when all of it has heights and is within their limits and their range. **That leaves out the turns at its ends**, so every stretch can suit someone who doesn't get through. The list of troubles behind the map and the profile misses nothing, turns included. The description's lists of what's wrong in a stretch or at a turn are only tested.
 - **Stakes.** A trail with any length has a stake at each end. The others are at just the multiples of the spacing that are at least 0.5 m short of the end. If a piece has heights and is too steep for a hiker, however short it is, the stake before it names them. Nobody else is named, unless the way to the next stake touches a piece with no heights. Who's named there, the order of the names, and a stake's height and grade are only tested.
 - **Permission.** The words "All on permitted land" are chosen exactly when there's a land map, and it permits all three corners of every triangle under the trail. Showing where a trail leaves that land is only tested.
-- **Suggested switchbacks** change only the selected stretch, and accepting them keeps the very trail that's shown. Every piece of them is permitted, within the chosen grade and not too steep to bench, and a pad would hold at every hairpin between their ends. That rests on a check of the search's route, described below. A leg is benched exactly when it's too tilted. Choosing the strictest hiker's tilt for that is only tested, and so are the turns at the two ends.
+- **Suggested switchbacks** change only the selected stretch, and accepting them keeps the very trail that's shown. Every piece of them is permitted, within the chosen grade and not too steep to bench. A bend between their ends has a pad exactly when it's a hairpin, or when you'd face straight up or down a triangle that touches it and is known to be over that grade, on either leg or in turning. Each of those pads holds. That rests on a check of the search's route, described below. A leg is benched exactly when it's too tilted. Choosing the strictest hiker's tilt for that is only tested, and so are the turns at the two ends.
 - **The accepted trail.** During a drag, a search or a suggestion, nothing but accepting changes the accepted trail or its undo history. Which keys and clicks accept is only tested. Undo and redo lose no version.
 - **The verdicts** behind the screen are always those of the trail and the hikers that it shows. When the trail changes, the last message is cleared, or replaced by a count of the pads that the change removed.
 
@@ -85,4 +85,4 @@ The rules are:
 If either check failed, the program would stop, and the file would keep the trail that was last saved.
 
 ## What's only tested
-Besides the jobs named above: reading the files, finding a route when there is one, the pads that switchbacks bring, what each edit does, the description's totals and saving. Lengths, slopes and turns are compared with a separate model of the ground, and so are the stakes and the pads from `f`, whose spacing is also compared with trying every choice. Pads are saved and read back on generated grids. Saving is tested with a kill, a full disk, a failing one and two copies of the program on one file.
+Besides the jobs named above: reading the files, finding a route when there is one, what each edit does, the description's totals and saving. Lengths, slopes and turns are compared with a separate model of the ground, and so are the stakes and the pads from `f`, whose spacing is also compared with trying every choice. Pads are saved and read back on generated grids. Saving is tested with a kill, a full disk, a failing one and two copies of the program on one file.

@@ -356,7 +356,7 @@ pub fn App.continue_search(edit self) {
       @end_search("This stretch is already within {percent(@grade)}, on permitted land.")
     :found(route) => {
       max_tilt = strictest(@hikers, hiker => hiker.max_tilt)
-      @show(reroute(@land, @trail, @selected, route, max_tilt), :suggesting(ends))
+      @show(reroute(@land, @trail, @selected, route, @grade, max_tilt), :suggesting(ends))
     }
   }
 }

@@ -1,10 +1,10 @@
 // Turns a route that the search found into a trail that could be built.
 import ./line { Line }
-import ./pads { calls_for_pad, holds_at }
+import ./pads { calls_for_pad, holds_at, needs_pad }
 import ./slope { Grade, is_tilt_within, slopes_at }
 import ./survey { Stretch, Survey, describes }
 import ./terrain { Point, Terrain }
-import ./trail { Trail, Waypoint, is_hairpin }
+import ./trail { Trail, Waypoint }
 import ./units { Slope }
 import ./zigzag { is_good_route, keeps_the_rules }
 
@@ -52,13 +52,14 @@ spec fn is_flat_across(land: Terrain, line: Line, max_tilt: Slope) -> Bool {
   }
 }
 
-// Returns the trail with `route` in place of one stretch, whose ends it shares. Each hairpin gets a
-// rest pad to turn on, and each leg that tilts more than `max_tilt` gets a bench.
+// Returns the trail with `route` in place of one stretch, whose ends it shares. Each bend that
+// needs a pad to turn on gets one, and each leg that tilts more than `max_tilt` gets a bench.
 pub fn reroute(
   land: Terrain,
   trail: Trail,
   stretch: Size,
   route: [Point],
+  grade: Grade,
   max_tilt: Slope,
 ) -> Trail {
   require stretch < trail.stretch_count() and route.size >= 2
@@ -67,10 +68,8 @@ pub fn reroute(
   claim is_bent(trail, result, stretch)
   claim result.waypoints.size == trail.waypoints.size + route.size - 2
   claim every i in 0..route.size - 1 { result.waypoints[stretch + i].point == route[i] }
-  claim every grade: Grade {
-    if trail.line(stretch) is some(ends) and is_good_route(land, route, ends, grade) {
-      is_sound_suggestion(land, trail, result, stretch, grade)
-    }
+  claim if trail.line(stretch) is some(ends) and is_good_route(land, route, ends, grade) {
+    is_sound_suggestion(land, trail, result, stretch, grade)
   }
 
   // A leg on mapped ground is benched exactly when it's too tilted somewhere.
@@ -83,12 +82,23 @@ pub fn reroute(
   start = trail.waypoints[stretch]
   var waypoints = copy trail.waypoints[..stretch]
   for index in 0..route.size - 1 {
+    invariant every i in 1..index {
+      waypoints[stretch + i].has_rest_pad
+        == calls_for_pad(land, route[i - 1], route[i], route[i + 1], grade)
+    }
+
+    invariant every i in 0..index {
+      if Line.between(route[i], route[i + 1]) is some(line) and is_mapped(land, line) {
+        waypoints[stretch + i].is_benched == not is_flat_across(land, line, max_tilt)
+      }
+    }
+
     waypoints.push(Waypoint {
       point: route[index],
       has_rest_pad: if index == 0 {
         start.has_rest_pad
       } else {
-        is_hairpin(route[index - 1], route[index], route[index + 1])
+        needs_pad(land, route[index - 1], route[index], route[index + 1], grade)
       },
       is_benched: needs_bench(land, route[index], route[index + 1], max_tilt),
     })

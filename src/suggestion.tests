@@ -1,5 +1,6 @@
 import ./samples { at, ground, through }
 import ./slope { steepest_around }
+import ./trail { is_hairpin }
 import ./zigzag { Search }
 
 test "a suggestion replaces one stretch, with pads at its hairpins and benches on the hillside" {
@@ -8,7 +9,7 @@ test "a suggestion replaces one stretch, with pads at its hairpins and benches o
   trail.waypoints[1].has_rest_pad = true
   trail.waypoints[2].is_benched = true
   route = [at(5, 25), at(10, 21), at(25, 16), at(5, 12)]
-  expect reroute(land, trail, 1, route, 30).waypoints == [
+  expect reroute(land, trail, 1, route, 80, 30).waypoints == [
     Waypoint { point: at(1, 28) },
     Waypoint { point: at(5, 25), has_rest_pad: true },
     Waypoint { point: at(10, 21), is_benched: true },
@@ -23,7 +24,7 @@ test "a turn gets a pad from a right angle on, and a leg gets a bench only past 
   trail = through([(5, 5), (5, 20)])
   (lean, max_tilt) = (each(-1, 0, 1), each(29, 30))
   route = [at(5, 5), at(15, 5), at(15 + lean, 20), at(5, 20)]
-  waypoints = reroute(land, trail, 0, route, max_tilt).waypoints
+  waypoints = reroute(land, trail, 0, route, 80, max_tilt).waypoints
   expect waypoints[1].has_rest_pad == (lean <= 0)
   expect waypoints[0].is_benched == (max_tilt < 30) and not waypoints[1].is_benched
 }
@@ -33,7 +34,7 @@ fn suggestion_for(land: Terrain, trail: Trail, grade: Grade) -> Trail? {
   loop {
     match search.advance(land, 1000) {
       :searching => {}
-      :found(route) => return reroute(land, trail, 0, route, 30)
+      :found(route) => return reroute(land, trail, 0, route, grade, 30)
       :no_route => return none
     }
   }
@@ -83,4 +84,19 @@ test "on a hillside with lumps and crags, a bend has a pad that holds just where
     expect trail.waypoints[index].has_rest_pad == is_needed
     if is_needed { expect (steepest_around(land, points[1]) else 0) <= 700 }
   }
+}
+
+test "a gentle bend gets a pad only past the grade, even if just one leg faces a triangle" {
+  // One of the triangles at (10, 10) rises 6% to the east, and another 6% to the north.
+  land = ground(30, 30, (column, row) => if column > 10 and row < 10 { 60 } else { 0 })
+  (grade, last_row) = (each(59, 60), each(9, 10, 11))
+  route = if each(false, true) {
+    [at(2, 12), at(10, 10), at(20, last_row)]
+  } else {
+    [at(20, last_row), at(10, 10), at(2, 12)]
+  }
+
+  trail = Trail { waypoints: [Waypoint { point: route[0] }, Waypoint { point: route[2] }] }
+  expect reroute(land, trail, 0, route, grade, 30).waypoints[1].has_rest_pad
+    == (grade < 60 and last_row >= 10)
 }

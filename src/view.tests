@@ -715,7 +715,7 @@ test "in the demo, two suggestions and three pads get everyone through" {
   rig.press("\r")
   added = rig.app.description()
     .filter_map(line => line.cut_text("rest pad at ").1?.words().first().map(mark => copy mark))
-  expect added == ["189.8", "280.0", "369.5"]
+  expect added == ["189.8", "280.0", "362.8"]
   expect rig.app.assessment.obstacles == [none, none, none, none]
   expect rig.app.description()[1].starts_with("484.3 m in 17 stretches.")
 }

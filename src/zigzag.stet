@@ -2,7 +2,7 @@
 // decides whether it may be shown.
 import graph
 import ./line { Line }
-import ./pads { holds_at, would_hold }
+import ./pads { calls_for_pad, holds_at, needs_pad, would_hold }
 import ./slope { Grade, is_gentle, is_grade_within, is_tilt_within }
 import ./terrain { Facet, Point, Terrain }
 import ./trail { is_hairpin }
@@ -94,7 +94,9 @@ pub spec fn is_good_route(land: Terrain, route: [Point], ends: Line, grade: Grad
     and route[0] == ends.from
     and route[route.size - 1] == ends.to
     and (every i in 1..route.size - 1 {
-      if is_hairpin(route[i - 1], route[i], route[i + 1]) { holds_at(land, route[i]) }
+      if calls_for_pad(land, route[i - 1], route[i], route[i + 1], grade) {
+        holds_at(land, route[i])
+      }
     })
     and every i in 1..route.size {
       Line.between(route[i - 1], route[i]) is some(line) and keeps_the_rules(land, line, grade)
@@ -111,14 +113,19 @@ fn is_sound(land: Terrain, route: [Point], ends: Line, grade: Grade) -> Bool {
   }
 
   for i in 1..route.size - 1 {
-    if not can_turn(land, route[i - 1], route[i], route[i + 1]) { return false }
+    if not can_bend(land, route[i - 1], route[i], route[i + 1], grade) { return false }
   }
 
   true
 }
 
-// A hairpin needs ground that would hold a pad. With nothing on one side, there's no turn.
-fn can_turn(land: Terrain, from: Point?, corner: Point, to: Point?) -> Bool {
+fn can_bend(land: Terrain, before: Point, corner: Point, after: Point, grade: Grade) -> Bool {
+  not needs_pad(land, before, corner, after, grade) or would_hold(land, corner)
+}
+
+// Where a route joins the rest of the trail, only a hairpin needs ground that would hold a pad.
+// With nothing on one side, there's no turn.
+fn can_join(land: Terrain, from: Point?, corner: Point, to: Point?) -> Bool {
   (some(before), some(after)) = (from, to) else return true
   not is_hairpin(before, corner, after) or would_hold(land, corner)
 }
@@ -131,8 +138,8 @@ pub fn Search.new(
   beside: (Point?, Point?) = (none, none),
 ) -> Search {
   // If the trail has such a hairpin already, a route doesn't add it.
-  before = if can_turn(land, beside.0, ends.from, ends.to) { beside.0 } else { none }
-  after = if can_turn(land, ends.from, ends.to, beside.1) { beside.1 } else { none }
+  before = if can_join(land, beside.0, ends.from, ends.to) { beside.0 } else { none }
+  after = if can_join(land, ends.from, ends.to, beside.1) { beside.1 } else { none }
   var frontier = graph.Search.new(2 * land.columns() * land.rows())
 
   // allow(slow-guard): it loops over one start.
@@ -175,10 +182,17 @@ fn Search.explore(edit self, land: Terrain, budget: Size) -> Progress {
   :searching
 }
 
+// `from` is none at the route's start, and `to` is none at its end.
+fn Search.can_turn(self, land: Terrain, from: Point?, corner: Point, to: Point?) -> Bool {
+  (some(before), some(after)) =
+    (from, to) else return can_join(land, from else @before, corner, to else @after)
+  can_bend(land, before, corner, after, @grade)
+}
+
 fn Search.try_moves_from(edit self, land: Terrain, node: Size) {
   here = point_of(land, node)
   arrival = @frontier.paths.last_step(node)
-  came_from: Point? = if arrival is some((parent, _)) { point_of(land, parent) } else { @before }
+  came_from = arrival.map(((parent, _)) => point_of(land, parent))
   holds_pad = would_hold(land, here)
   if not holds_pad { _ = @pinned.add(node) }
   hairpin_cells = hairpin_cost / F64(land.cell_size)
@@ -187,8 +201,8 @@ fn Search.try_moves_from(edit self, land: Terrain, node: Size) {
     if clear_moves >= enough_moves and move.is_long { break }
     there = move.end_from(land, here, @grade) else continue
     if not move.is_long { clear_moves += 1 }
-    if not holds_pad and not can_turn(land, came_from, here, there) { continue }
-    if there == @ends.to and not can_turn(land, here, there, @after) { continue }
+    if not holds_pad and not @can_turn(land, came_from, here, there) { continue }
+    if there == @ends.to and not @can_turn(land, here, there, none) { continue }
     next = node_of(land, there, move.has_hill_on_left(land, here))
     if @pinned.has(next) { continue }
     turn = if arrival is some((_, previous)) { sharpness(moves[previous], move) } else { 0.0 }
@@ -267,16 +281,16 @@ fn point_of(land: Terrain, node: Size) -> Point {
 fn Search.straighten(self, land: Terrain, route: [Point]) -> List<Point> {
   var kept: List<Point> = [route[0]], start = 0
   while start < route.size - 1 {
-    came_from: Point? = if kept.size > 1 { kept[kept.size - 2] } else { @before }
+    came_from: Point? = kept.get(kept.size - 2)
     var end = start + 1, candidate = start + 2
     while candidate < route.size and candidate <= end + shortcut_patience {
       (from, to) = (route[start], route[candidate])
-      onward: Point? = route.get(candidate + 1) else @after
+      onward: Point? = route.get(candidate + 1)
       can_cut = if from == to {
-        can_turn(land, came_from, from, onward)
+        @can_turn(land, came_from, from, onward)
       } else {
-        can_turn(land, came_from, from, to)
-          and can_turn(land, from, to, onward)
+        @can_turn(land, came_from, from, to)
+          and @can_turn(land, from, to, onward)
           and is_clear(land, Line { from, to }, @grade)
       }
 

@@ -263,3 +263,11 @@ test "among crags, no route adds a hairpin where a pad wouldn't hold" (
   expect hairpins_on_cliffs(land, [before] + points + [after])
     .all(corner => hairpins_on_cliffs(land, drawn).has(corner))
 }
+
+test "the check rejects a gentle bend that faces a cliff, but not one that only passes it" {
+  // A triangle at (10, 10) rises 200% to the east, and neither route crosses it.
+  crag = ground(30, 30, (column, row) => if (column, row) == (11, 9) { 2000 } else { 0 })
+  (first, last, is_allowed) = each((at(2, 12), at(20, 13), false), (at(2, 9), at(20, 13), true))
+  expect is_buildable(crag, [first, at(10, 10), last], 80)
+  expect is_sound(crag, [first, at(10, 10), last], Line { from: first, to: last }, 80) == is_allowed
+}
