@@ -2,7 +2,7 @@
 import csv
 import sockets { FakeSignals }
 import system { FakeDisk, FakeEnv, FakeLog, FakeStdin, FakeStdout }
-import unix { FakeTerminal }
+import unix { FakeStderr, FakeTerminal }
 
 const header = "ncols 6\nnrows 3\nxllcenter 0\nyllcenter 0\ncellsize 10\n"
 const trail_csv = "easting,northing,rest_pad,benched\n0,10,false,false\n40,10,false,false\n"
@@ -20,6 +20,7 @@ with Env = FakeEnv { vars: Map(), arguments: ["hill.asc", "hikers.csv", "trail.c
   Fs, Disk = disk(),
   Log = FakeLog.new(),
   Signals = FakeSignals.new(),
+  Stderr = FakeStderr.new(),
   Stdin = FakeStdin { input: [], stays_open: true },
   Stdout, Console = FakeStdout.new(),
   Terminal = FakeTerminal.new()
@@ -367,4 +368,77 @@ test "--stakes reads and refuses the same files as --print" {
   Fs.files[name] = copy contents.bytes
   Env.arguments.extend(["--land", "land.asc", each("--print", "--stakes=25m")])
   expect Int(main()) == code and Stdout.out.is_empty() == (code == 1)
+}
+
+// A 10 m grid that's level but for one mound, and a surveyed line that crosses the mound's side.
+fn survey_a_mound() {
+  rows = List.filled_by(30, row => {
+    List.filled_by(30, column => if (column, row) == (3, 24) { "2403" } else { "2400" }).join(" ")
+  })
+
+  Fs.files["hill.asc"] =
+    concat(["ncols 30 nrows 30 xllcenter 468000 yllcenter 4398000 cellsize 10\n", rows.join("\n")])
+  Fs.files["trail.csv"] = copy "easting,northing\n468010,4398044.9\n468210,4398024.9\n".bytes
+}
+
+const moved_line = "Moved to grid points: 2 waypoints, by up to 4.9 m.\n"
+
+test "--print says that the line was moved, straight after the totals, and changes nothing else" {
+  survey_a_mound()
+  before = copy Fs.files
+  Env.arguments.push("--print")
+  expect main() == 0 and Fs.files == before
+  printed = copy Stdout.out
+  expect printed.contains("\nPads: 0. Bench: 0.0 m.\n{moved_line}Marks are")
+
+  Fs.files["trail.csv"] = copy "easting,northing\n468010,4398040\n468210,4398020\n".bytes
+  expect main() == 0 and Stdout.out == printed + printed.replace(moved_line, "")
+  survey_a_mound()
+  Env.arguments.push("--feet")
+  expect main() == 0 and Stdout.out.contains("2 waypoints, by up to 16.1 ft.\n")
+}
+
+test "--stakes says so on standard error, and prints only the sheet" {
+  survey_a_mound()
+  before = copy Fs.files
+  Env.arguments.extend(["--stakes", "50m"])
+  expect main() == 0 and Fs.files == before and Stderr.bytes == moved_line
+  expect Stdout.out.starts_with(stake_headings) and Stdout.out.count(byte => byte == '\n') == 6
+}
+
+test "the screen says so on opening, and the description does until the first edit" {
+  run_as_written()
+  survey_a_mound()
+  before = copy Fs.files
+  (typed, is_edited) = each(("", false), ("  uUdw", false), ("b", true), ("bu", true))
+  Stdin.after(1s, typed + "pp")
+  expect main() == 0 and (is_edited or Fs.files == before)
+  (screens, printed) = Stdout.out.cut_bytes("TRAIL DESCRIPTION\n")
+  expect screens.contains(moved_line.trim())
+  expect printed?.contains(moved_line) == not is_edited
+}
+
+test "a file that was saved has nothing left to move" {
+  run_as_written()
+  survey_a_mound()
+  Stdin.after(1s, "bq")
+  expect main() == 0
+  Env.arguments.push("--print")
+  expect main() == 0
+  expect Stdout.out.cut_bytes("TRAIL DESCRIPTION\n").1?.contains("Moved") == false
+}
+
+test "only a waypoint that moves more than 0.1 m counts, and a pad along a stretch never does" {
+  survey_a_plane()
+  (rows, warning) = each(
+    ("468010.05,4398020,no\n468110.3,4398020.4,no", "1 waypoint, by up to 0.5 m."),
+    ("468010.05,4398020,no\n468110,4398020,no", ""),
+    ("468010.1,4398020,no\n468110,4398020.1,no\n468110.06,4398029.92,no", ""),
+    ("468010,4398020.1001,no\n468110,4398020,no", "1 waypoint, by up to 0.1 m."),
+    ("468010,4398020,no\n468050,4398020.9,along\n468110,4398020,no", ""),
+  )
+  Fs.files["trail.csv"] = copy "easting,northing,rest_pad\n{rows}\n".bytes
+  Env.arguments.extend(["--stakes", "25m"])
+  expect main() == 0
+  expect Stderr.bytes == if warning == "" { "" } else { "Moved to grid points: {warning}\n" }
 }
