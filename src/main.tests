@@ -442,3 +442,46 @@ test "only a waypoint that moves more than 0.1 m counts, and a pad along a stret
   expect main() == 0
   expect Stderr.bytes == if warning == "" { "" } else { "Moved to grid points: {warning}\n" }
 }
+
+// In thousandths of the grid's unit, so that it's under half a cell.
+type Offset = Int where -4999 <= it <= 4999
+type Printout = description | sheet | from_the_screen
+
+test "every printout counts the waypoints that were moved, and gives the farthest move" (
+  stops: List<(u8, Offset, Offset)>,
+  printout: Printout,
+  is_grid_in_feet: Bool,
+  is_shown_in_feet: Bool,
+) {
+  run_as_written()
+  rows = stops.map(((place, east, north)) => {
+    "{10_000 * Int(place % 6) + east}e-3,{10_000 * Int(place / 6 % 3) + north}e-3\n"
+  })
+
+  Fs.files["trail.csv"] = concat(["easting,northing\n", rows.join("")])
+  if is_grid_in_feet { Env.arguments.push("--grid-feet") }
+  if is_shown_in_feet { Env.arguments.push("--feet") }
+  match printout {
+    :description => Env.arguments.push("--print")
+    :sheet => Env.arguments.push("--stakes=25m")
+    :from_the_screen => Stdin.after(1s, "pp")
+  }
+
+  expect main() == 0
+  output = if printout is :sheet { Stderr.bytes.utf8_lossy() } else { Stdout.out.utf8_lossy() }
+  warnings = output.lines().filter_map(line => line.strip_prefix("Moved to grid points: "))
+  moves = stops
+    .map(((_, east, north)) => F64(east * east + north * north).sqrt())
+    .map(move => if is_grid_in_feet { move * 0.3048 } else { move })
+    .filter(millimeters => millimeters > 100.0)
+  farthest = moves.max_by(move => move) else {
+    expect warnings.is_empty()
+    return
+  }
+
+  (symbol, millimeters) = if is_shown_in_feet { ("ft.", 304.8) } else { ("m.", 1000.0) }
+  [warning] = warnings else panic("it's said once, but the output is {output}")
+  [count, _, "by", "up", "to", distance, unit] = warning.words().list() else panic("{warning}")
+  expect count.to_int() == moves.size and unit == symbol
+  expect distance.to_float() is some(shown) and (shown - farthest / millimeters).abs() < 0.050001
+}
