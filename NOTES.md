@@ -18,9 +18,11 @@
 12. Every stake is on the trail's line, and its mark means the same place as in the description.
 13. Printing the stake sheet changes none of our files.
 14. A bend that the switchbacks add never faces me straight up or down ground that's over the chosen grade, unless it has a pad that holds.
+15. No printout passes a moved line without saying so.
 
 ## Other rules
 - A waypoint in a trail file goes to the nearest grid point, and one that's off the grid is refused. The trail that's printed and saved is the one that was judged, on grid points.
+- The line "Moved to grid points" counts no pad along a stretch. In the description it comes straight after the totals, or after the words for a trail with no length. It goes at the first accepted change to the trail, and an undo doesn't bring it back. The screen shows it until the first key or drag.
 - A heading in a CSV file has to be spelled exactly. So a trail file with a filled column of its own is refused unless it has both `rest_pad` and `benched`, and the message names that column. Blank rows are skipped.
 - Heights and the cell size are rounded to a millimeter. A slope is rounded up to 0.1%, a limit is rounded down, and a slope that equals a limit suits. There's no margin for the rounding of heights.
 - A hiker's one limit for steepness serves for up and down.

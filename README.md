@@ -48,7 +48,7 @@ A pad along a stretch is a rest, but serves no turn. Moving, splitting, joining 
 - **The heights** are an Esri ASCII grid, which QGIS and GDAL export. It has to be in meters, as UTM is, or wholly in feet with `--grid-feet`. Don't use Web Mercator, whose stretched meters make Colorado's slopes look a fifth gentler than they are. The program can't see a step or a rut that's smaller than the grid's cells.
 - **The land map** (`--land`) is a grid with the same cells, and 1 where the trail may go. Without one, all land counts as permitted, and the screen and the description say so.
 - **The hikers** are a CSV file like the one below. A `direction` of `back` starts at the last waypoint. That column can be left out, unless you add columns of your own.
-- **The trail** is a CSV file of eastings and northings. It's created if it's missing, and saved as you work. Saving moves every waypoint to the nearest grid point, up to 7 m away on a 10 m grid, so **keep a copy of a surveyed file before you edit it**. One with columns of your own can't be edited, since saving would erase them. It can be printed if it has both the `rest_pad` and the `benched` column. A pad along a stretch is a row between its waypoints, with `along` under `rest_pad` and a blank `benched`, and has to be within one cell of that stretch.
+- **The trail** is a CSV file of eastings and northings. It's created if it's missing, and saved as you work. Reading it moves every waypoint to the nearest grid point, up to 7 m away on a 10 m grid, and that's the line that's judged, staked and saved. So **keep a copy of a surveyed file before you edit it**. If any waypoint moves more than 0.1 m, measured level, you get a line like `Moved to grid points: 2 waypoints, by up to 4.9 m.` It's on the screen at opening, in the description until you edit the trail, and on standard error with `--stakes`. A file with columns of your own can't be edited, since saving would erase them. It can be printed if it has both the `rest_pad` and the `benched` column. A pad along a stretch is a row between its waypoints, with `along` under `rest_pad` and a blank `benched`, and has to be within one cell of that stretch.
 
 ```
 name,steepness,tilt,rest_every,direction
@@ -60,7 +60,7 @@ Dev,10%,5%,300 ft,back
 The ground is taken to be flat triangles between the grid's points, and a *piece* is the part of a stretch that's on one triangle. A piece along an edge is judged by the triangles on both sides, so along the rim of the grid or of a gap it counts as having no heights.
 
 All of the rules below stop at the same places:
-- They start once the files are read. That rounds the heights and the cell size to a millimeter, and moves each waypoint to the nearest grid point. So **they're about the moved line, not a surveyed one**, even with `--print` or `--stakes`.
+- They start once the files are read. That rounds the heights and the cell size to a millimeter, and moves each waypoint to the nearest grid point. So **they're about the moved line, not a surveyed one**, even with `--print` or `--stakes`. Saying that it was moved is only tested.
 - Each piece's length is only tested, and every distance and mark is a sum of those. A piece with no heights may be measured as if it were level.
 - They're about the answers that the program works out. Wording, drawing and printing those are only tested, as are all coordinates. Nor is it proved that the program never crashes.
 

@@ -1,6 +1,6 @@
 // The state of the interface, and what the user can do to it. There are no ports here.
 import ./contours { Backdrop, Relief }
-import ./description { describe }
+import ./description { describe, moved_warning }
 import ./hiker { Hiker }
 import ./history { History }
 import ./line { Line }
@@ -10,7 +10,7 @@ import ./plan { plan_pads }
 import ./slope { Grade, steepest_grade }
 import ./suggestion { is_sound_suggestion, reroute }
 import ./terrain { Point, Terrain }
-import ./trail { Trail, Waypoint }
+import ./trail { Moved, Trail, Waypoint }
 import ./units { Slope, Unit, percent }
 import ./viewport { Viewport }
 import ./zigzag { Search }
@@ -41,6 +41,8 @@ pub type App {
   pub readonly trail: Trail,
   pub readonly assessment: Assessment,
   pub readonly history: History,
+  // What reading the file did to the first trail in that history.
+  moved: Moved?,
   pub readonly mode: Mode = :browsing,
   // A waypoint, or 0 if there are none.
   pub readonly selected: Size = 0,
@@ -97,7 +99,13 @@ spec fn Mode.allows(
   }
 }
 
-pub fn App.new(take land: Terrain, take hikers: List<Hiker>, take trail: Trail, unit: Unit) -> App {
+pub fn App.new(
+  take land: Terrain,
+  take hikers: List<Hiker>,
+  take trail: Trail,
+  unit: Unit,
+  moved: Moved? = none,
+) -> App {
   require not hikers.is_empty()
 
   middle = Point { column: land.columns() / 2, row: land.rows() / 2 }
@@ -106,7 +114,21 @@ pub fn App.new(take land: Terrain, take hikers: List<Hiker>, take trail: Trail, 
   assessment = assess(land, trail, hikers)
   history = History.new(trail)
   grade = min(strictest(hikers, hiker => hiker.max_grade), steepest_grade)
-  App { land, relief, unit, viewport, cursor, hikers, trail, assessment, history, grade }
+  notice = moved.map(moves => Notice.said(moved_warning(moves, unit)))
+  App {
+    land,
+    relief,
+    unit,
+    viewport,
+    cursor,
+    hikers,
+    trail,
+    assessment,
+    history,
+    moved,
+    grade,
+    notice,
+  }
 }
 
 fn strictest(hikers: [Hiker], limit: fn(Hiker) -> Slope) -> Slope {
@@ -183,7 +205,9 @@ pub fn App.fit_map(edit self, columns: Size, rows: Size) {
   if @backdrop?.viewport != @viewport { @backdrop = Backdrop.new(@land, @relief, @viewport, @unit) }
 }
 
-pub fn App.description(self) -> List<Text> { describe(@land, @trail, @hikers, @unit) }
+pub fn App.description(self) -> List<Text> {
+  describe(@land, @trail, @hikers, @unit, if @history.has_edits() { none } else { @moved })
+}
 
 pub fn App.hiker(self) -> read Hiker { @hikers[@chosen_hiker] }
 

@@ -5,17 +5,26 @@ import ./obstacles { Assessment, Obstacle, assess, troubles_in, turn_trouble }
 import ./pads { Pad }
 import ./survey { Piece, Span, Stretch, Survey, Turn, bench_tilt, runs_where }
 import ./terrain { Spot, Terrain }
-import ./trail { Trail, Waypoint }
-import ./units { Unit, percent }
+import ./trail { Moved, Trail, Waypoint }
+import ./units { Unit, one_decimal, percent }
 
-pub fn describe(land: Terrain, trail: Trail, hikers: [Hiker], unit: Unit) -> List<Text> {
+// `moved` is for a trail that's as it was read from its file.
+pub fn describe(
+  land: Terrain,
+  trail: Trail,
+  hikers: [Hiker],
+  unit: Unit,
+  moved: Moved? = none,
+) -> List<Text> {
   Assessment { survey, obstacles } = assess(land, trail, hikers)
+  var page = Page { land, survey, unit }
   if survey.length == 0 {
-    return ["There's no trail yet. It needs two different waypoints."]
+    page.add("There's no trail yet. It needs two different waypoints.")
+    page.add_moved(moved)
+    return page.lines
   }
 
-  var page = Page { land, survey, unit }
-  page.add_summary(trail)
+  page.add_summary(trail, moved)
   page.add_heading("HIKERS")
   for index, hiker in hikers { page.add_verdict(hiker, obstacles[index]) }
 
@@ -60,21 +69,32 @@ pub fn permission(land: Terrain, survey: Survey) -> Text {
   "{outside.with_noun("stretch leaves", "stretches leave")} permitted land"
 }
 
+pub fn moved_warning(moved: Moved, unit: Unit) -> Text {
+  waypoints = moved.count.with_noun("waypoint", "waypoints")
+  distance = one_decimal(moved.farthest / unit.millimeters)
+  "Moved to grid points: {waypoints}, by up to {distance} {unit.symbol}."
+}
+
 type Page { land: read Terrain, survey: read Survey, unit: Unit, lines: List<Text> = [] }
 
 fn Page.add(edit self, line: Str) { @lines.push(line) }
 
 fn Page.add_heading(edit self, title: Str) { @lines.extend(["", title]) }
 
-fn Page.add_summary(edit self, trail: Trail) {
+fn Page.add_summary(edit self, trail: Trail, moved: Moved?) {
   stretches = @survey.stretches.size.with_noun("stretch", "stretches")
   @add("TRAIL DESCRIPTION")
   @add("{@unit.show(@survey.length)} in {stretches}. {permission(@land, @survey)}.")
   @add("Pads: {@survey.pads.size}. Bench: {@unit.show(benched_length(trail, @survey))}.")
+  @add_moved(moved)
   @add("Marks are distances along the ground from waypoint 1. Bearings are from grid north.")
   @add(
     "The grid has a height every {@unit.show(@land.cell_size)}. Look for smaller steps and ruts on foot."
   )
+}
+
+fn Page.add_moved(edit self, moved: Moved?) {
+  if moved is some(moves) { @add(moved_warning(moves, @unit)) }
 }
 
 fn benched_length(trail: Trail, survey: Survey) -> Int {

@@ -4,7 +4,7 @@ import io
 import ./hiker { Hiker }
 import ./raster
 import ./terrain { Terrain }
-import ./trail { Trail, require_no_other_columns, require_plan_columns }
+import ./trail { Moved, Trail, require_no_other_columns, require_plan_columns }
 import ./units { Unit }
 
 pub type BadFile { pub message: Text }
@@ -26,11 +26,11 @@ pub fn load_hikers(path: Path) -> List<Hiker> {
   hiker.parse(text) catch e { fail bad_file(path, e.message) }
 }
 
-pub fn load_trail(path: Path, land: Terrain) -> Trail {
+pub fn load_trail(path: Path, land: Terrain) -> (Trail, Moved?) {
   text = read(path)
-  trail = Trail.from_csv(text, land) catch e { fail bad_file(path, e.message) }
+  loaded = Trail.from_csv(text, land) catch e { fail bad_file(path, e.message) }
   require_plan_columns(text) catch e { fail bad_file(path, e.message) }
-  trail
+  loaded
 }
 
 fn read(path: Path) -> Text {
@@ -51,13 +51,13 @@ pub type TrailFile {
 }
 
 // Loads a trail that's to be edited. It starts empty if there's no such file.
-pub fn TrailFile.open(take path: Path, land: Terrain) -> (TrailFile, Trail) {
+pub fn TrailFile.open(take path: Path, land: Terrain) -> (TrailFile, Trail, Moved?) {
   found = file_changes.snapshot(path) catch e { fail BadFile { message: e.unquoted() } }
-  contents = found.bytes else return (TrailFile { path, saved: Trail {} }, Trail {})
+  contents = found.bytes else return (TrailFile { path, saved: Trail {} }, Trail {}, none)
   text = contents.utf8() else fail bad_file(path, "it isn't UTF-8 text")
-  trail = Trail.from_csv(text, land) catch e { fail bad_file(path, e.message) }
+  (trail, moved) = Trail.from_csv(text, land) catch e { fail bad_file(path, e.message) }
   require_no_other_columns(text) catch e { fail bad_file(path, e.message) }
-  (TrailFile { path, saved: trail, own_contents: [contents] }, trail)
+  (TrailFile { path, saved: trail, own_contents: [contents] }, trail, moved)
 }
 
 pub fn TrailFile.holds(self, trail: Trail) -> Bool { @saved == trail }

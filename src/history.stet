@@ -8,6 +8,9 @@ pub fn History.new(take first: Trail) -> History { History { current: first } }
 // Every version, from the oldest to the last that can be redone.
 pub spec fn History.versions(self) -> [Trail] { @past + [@current] + @future.reversed() }
 
+// This stays true even if every edit is undone.
+pub fn History.has_edits(self) -> Bool { not (@past.is_empty() and @future.is_empty()) }
+
 pub fn History.record(edit self, trail: Trail) {
   claim @current == trail
   claim if trail == old @current {

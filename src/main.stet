@@ -8,7 +8,7 @@ import system
 import terminal
 import extra/term_ui as ui
 import ./app { App }
-import ./description { describe }
+import ./description { describe, moved_warning }
 import ./files { TrailFile }
 import ./stakes { parse_spacing }
 import ./units { Unit }
@@ -91,22 +91,24 @@ fn run(options: Options) -> u8 {
   land =
     files.load_terrain(options.heights.path(), options.land?.path(), feet_if(options.grid_feet))
   hikers = files.load_hikers(options.hikers.path())
+  unit = feet_if(options.feet)
   if options.print {
-    trail = files.load_trail(options.trail.path(), land)
-    print_lines(describe(land, trail, hikers, feet_if(options.feet)))
+    (trail, moved) = files.load_trail(options.trail.path(), land)
+    print_lines(describe(land, trail, hikers, unit, moved))
     return 0
   }
 
   if options.stakes is some(text) {
     spacing = parse_spacing(text) else panic("its type checked that")
-    trail = files.load_trail(options.trail.path(), land)
-    sheet = stakes.sheet(land, trail, hikers, spacing, feet_if(options.feet))
+    (trail, moved) = files.load_trail(options.trail.path(), land)
+    if moved is some(moves) { io.print_error(moved_warning(moves, unit)) }
+    sheet = stakes.sheet(land, trail, hikers, spacing, unit)
     Console.print(sheet.trim_suffix("\n"))
     return 0
   }
 
-  var (file, trail) = TrailFile.open(options.trail.path(), land)
-  var app = App.new(land, hikers, trail, feet_if(options.feet))
+  var (file, trail, moved) = TrailFile.open(options.trail.path(), land)
+  var app = App.new(land, hikers, trail, unit, moved)
   sketch(edit app, edit file)
 }
 

@@ -403,7 +403,7 @@ test "--stakes says so on standard error, and prints only the sheet" {
   before = copy Fs.files
   Env.arguments.extend(["--stakes", "50m"])
   expect main() == 0 and Fs.files == before and Stderr.bytes == moved_line
-  expect Stdout.out.starts_with(stake_headings) and Stdout.out.count(byte => byte == '\n') == 6
+  expect Stdout.out.starts_with(stake_headings) and Stdout.out.count(byte => byte == '\n') == 7
 }
 
 test "the screen says so on opening, and the description does until the first edit" {

@@ -28,7 +28,7 @@ test "a gap of exactly twice the range takes one pad, which still serves once it
   land = gentle_field()
   planned = plan_pads(land, route([(20, 10), (20, 190)]), [dev])
   expect marks(land, planned) == "90.0"
-  expect all_get_through(land, Trail.from_csv(planned.to_csv(land), land), [dev])
+  expect all_get_through(land, Trail.from_csv(planned.to_csv(land), land).0, [dev])
 }
 
 test "a turn gets a pad only if it would stop someone, and that pad is a rest" {
@@ -159,5 +159,5 @@ test "whatever the ground, pads go only where they can, and leave a lack only wh
   }
 
   expect plan_pads(land, planned, [dev, hiker]) == planned
-  expect Trail.from_csv(planned.to_csv(land), land) == planned
+  expect Trail.from_csv(planned.to_csv(land), land) == (planned, none)
 }

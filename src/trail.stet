@@ -24,6 +24,13 @@ pub data Site { waypoint: Size, offset: Size }
 
 pub data Trail { waypoints: List<Waypoint> = [] }
 
+// How many waypoints went far enough to mention when a file was read, and the farthest that any
+// went, in millimeters on the level.
+pub data Moved { count: Size, farthest: F64 }
+
+// In millimeters.
+const max_unmentioned_move = 100.0
+
 pub type TrailError { pub message: Text }
 
 // The file has map coordinates, so that it still fits a grid that's been cropped or resampled.
@@ -195,19 +202,32 @@ pub fn Trail.to_csv(self, land: Terrain) -> Text {
 }
 
 // Each waypoint goes to the nearest point of the grid, and each pad to that of its stretch.
-pub fn Trail.from_csv(text: Str, land: Terrain) -> Trail {
+pub fn Trail.from_csv(text: Str, land: Terrain) -> (Trail, Moved?) {
   (rows, pads) = read_rows(text) catch e { fail TrailError { message: "{e}" } }
-  var trail = Trail {}
+  var trail = Trail {}, moves = List<F64>()
   for index, row in rows {
     point = land.point_at(row.easting, row.northing)
       else fail TrailError { message: "waypoint {index + 1} is off the height grid" }
     trail.waypoints.push(Waypoint { point, has_rest_pad: row.rest_pad, is_benched: row.benched })
+    moves.push(row.distance_to(point, land))
   }
 
-  if pads.is_empty() { return trail }
+  moved = far_moves(moves)
+  if pads.is_empty() { return (trail, moved) }
   survey = Survey.new(land, trail)
   for pad in pads { trail.add_pad(pad.site(land, trail, survey)) }
-  trail
+  (trail, moved)
+}
+
+// In millimeters. The last digits are noise, which could tip a move of just 0.1 m over that.
+fn Row.distance_to(self, point: Point, land: Terrain) -> F64 {
+  (easting, northing) = land.coordinates(point.spot())
+  ((easting - @easting).hypot(northing - @northing) * land.unit.millimeters).round_to(4)
+}
+
+fn far_moves(moves: [F64]) -> Moved? {
+  far = moves.filter(move => move > max_unmentioned_move)
+  Moved { count: far.size, farthest: try far.max_by(move => move) }
 }
 
 fn read_rows(text: Str) -> (List<Row>, List<UnplacedPad>) {

@@ -19,7 +19,7 @@ test "a saved trail reads back the same" (stops: List<(u8, u8, Bool, Bool)>) {
     Waypoint { point: at(column % 7, row % 5), has_rest_pad, is_benched }
   })
 
-  expect Trail.from_csv(Trail { waypoints }.to_csv(land), land) == Trail { waypoints }
+  expect Trail.from_csv(Trail { waypoints }.to_csv(land), land) == (Trail { waypoints }, none)
 }
 
 test "it reads back the same on a survey's grid, whose coordinates aren't round" (
@@ -38,12 +38,12 @@ test "it reads back the same on a survey's grid, whose coordinates aren't round"
 
   land = Terrain.new(Raster { ..grid_of(40, 30, (_, _) => 0.0), layout }, :meters)
   trail = through([(0, 0), (stop.0 % 40, stop.1 % 30), (39, 29)])
-  expect Trail.from_csv(trail.to_csv(land), land) == trail
+  expect Trail.from_csv(trail.to_csv(land), land) == (trail, none)
 }
 
 test "a file needs only coordinates, and they have to be on the grid" {
   land = ground(4, 3, (_, _) => 0)
-  expect Trail.from_csv("easting,northing\n1001.2, 2001.9\n", land) == through([(1, 0)])
+  expect Trail.from_csv("easting,northing\n1001.2, 2001.9\n", land).0 == through([(1, 0)])
   expect Trail.from_csv("easting,northing\n1001,2001\n5,5\n", land) fails TrailError {
     message: "waypoint 2 is off the height grid",
   }
@@ -63,7 +63,7 @@ fn read_with(rows: Str) -> Trail {
   Trail.from_csv(
     "easting,northing,rest_pad,benched\n468010,4398020,no,no\n{rows}\n468210,4398020,no,no\n",
     gentle_field(),
-  )
+  ).0
 }
 
 test "a pad along a stretch is a row between its waypoints, and goes to the nearest point" {
@@ -127,7 +127,7 @@ test "every pad reads back at the same millimeter, whatever the grid and the gro
     }
   }
 
-  expect Trail.from_csv(trail.to_csv(land), land) == trail
+  expect Trail.from_csv(trail.to_csv(land), land) == (trail, none)
 }
 
 test "so does one on a sliver of the longest line" {
@@ -139,5 +139,6 @@ test "so does one on a sliver of the longest line" {
     trail.add_pad(Site { waypoint: 0, offset: piece.span.end })
   }
 
-  expect trail.count_pads_along() > 100 and Trail.from_csv(trail.to_csv(land), land) == trail
+  expect trail.count_pads_along() > 100
+    and Trail.from_csv(trail.to_csv(land), land) == (trail, none)
 }

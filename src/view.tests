@@ -707,7 +707,7 @@ const demo_trail: [u8] = embed "../demo/trail.csv"
 test "in the demo, two suggestions and three pads get everyone through" {
   var land = Terrain.new(raster.parse(demo_heights.utf8_lossy()), :meters)
   land.restrict_to(raster.parse(demo_land.utf8_lossy()))
-  trail = Trail.from_csv(demo_trail.utf8_lossy(), land)
+  trail = Trail.from_csv(demo_trail.utf8_lossy(), land).0
   var rig = Rig.on(land, trail, hiker.parse(demo_hikers.utf8_lossy()))
   rig.search("s")
   rig.search("\rs")
