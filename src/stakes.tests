@@ -280,3 +280,26 @@ test "gaps never leave a hiker unnamed on a grade that's over their limit, nor n
   expect set_stakes(plane, Survey.new(plane, trail), [hiker], 1_000_000)
     .all(stake => stake.too_steep_for.is_empty())
 }
+
+test "a gap between two stakes is flagged on their row, and on no other" {
+  holed = field((x, _) => if 42 <= x <= 50 { none } else { 2_400_000 + 50 * x })
+  expect rows(holed, eastward(), "25m").filter(row => row.contains("yes"))
+    == ["25.0,468035.0,4398020.0,2401.7,5.0,,yes"]
+}
+
+test "a climb across a gap is named on every row that it passes through" {
+  land = field((x, _) => if x <= 54 { 2_400_000 } else if x >= 66 { 2_405_000 } else { none })
+  expect rows(land, eastward(), "25m") == [
+    "0.0,468010.0,4398020.0,2400.0,0.0,,",
+    "25.0,468035.0,4398020.0,2400.0,,Ana; Dev,yes",
+    "50.0,468060.0,4398020.0,,,Ana; Dev,yes",
+    "75.0,468085.0,4398020.0,2405.0,0.0,,",
+    "100.0,468110.0,4398020.0,2405.0,,,",
+  ]
+  expect rows(land, eastward(), "40m") == [
+    "0.0,468010.0,4398020.0,2400.0,0.0,,",
+    "40.0,468050.0,4398020.0,2400.0,12.5,Ana; Dev,yes",
+    "80.0,468090.0,4398020.0,2405.0,0.0,,",
+    "100.0,468110.0,4398020.0,2405.0,,,",
+  ]
+}
