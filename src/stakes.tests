@@ -1,4 +1,5 @@
 import ./description { describe }
+import ./obstacles { troubles_in }
 import ./raster { Layout, Raster }
 import ./samples { ana, dev, field, grid_of, ground, model_height, ramp, route, through }
 
@@ -302,4 +303,69 @@ test "a climb across a gap is named on every row that it passes through" {
     "80.0,468090.0,4398020.0,2405.0,0.0,,",
     "100.0,468110.0,4398020.0,2405.0,,,",
   ]
+}
+
+// The sheet's rows for one hiker, each with the way to the next stake, in millimeters.
+fn ways(land: Terrain, trail: Trail, hiker: Hiker, spacing: Spacing) -> List<(Span, List<Text>)> {
+  places = marks(Survey.new(land, trail).length, spacing)
+  text = sheet(land, trail, [hiker], spacing, :meters)
+  List.filled_by(max(places.size - 1, 0), index => {
+    cells = text.lines()[index + 1].split(',').map(cell => copy cell)
+    (Span { start: places[index], end: places[index + 1] }, cells)
+  })
+}
+
+test "wherever the stakes fall, a row is flagged just where the description has no height data" (
+  heights: [u8; 36],
+  gaps: [(Anywhere, Anywhere); 2],
+  stops: List<(Anywhere, Anywhere)>,
+  extra: u8,
+) {
+  land = ground(6, 6, (column, row) => {
+    if gaps.any(((x, y)) => x == column and y == row) {
+      none
+    } else {
+      Int(heights[row * 6 + column])
+    }
+  })
+
+  trail = through(stops.map(((x, y)) => (Int(x), Int(y))))
+  survey = Survey.new(land, trail)
+  unmapped = survey.stretches
+    .flat_map(stretch => troubles_in(survey, stretch, ana))
+    .filter(trouble => trouble.problem is :unmapped)
+  for (way, cells) in ways(land, trail, ana, 1_000_000 + 10_000 * Int(extra)) {
+    is_flagged = unmapped.any(trouble => trouble.span.overlap(way) is not none)
+    expect cells[6..] == [if is_flagged { "yes" } else { "" }]
+  }
+}
+
+test "wherever the stakes fall, a row names a hiker just where it's on a climb that's too steep" (
+  profile: [(Bool, u8); 16],
+  is_on_rim: Bool,
+  extra: u8,
+  limit: u8,
+) {
+  heights = profile.map(((is_known, height)) => if is_known { some(Int(height)) } else { none })
+  land = ground(16, 3, (column, _) => heights[column])
+  row = if is_on_rim { 0 } else { 1 }
+
+  // With a waypoint in each column, the stretches give each column's mark.
+  trail = through(List.filled_by(16, column => (column, row)))
+  survey = Survey.new(land, trail)
+  known = List.filled_by(16, column => column).filter(column => heights[column] is not none)
+  hiker = Hiker { ..ana, max_grade: Int(limit) / 2 }
+  for (way, cells) in ways(land, trail, hiker, 1_000_000 + 20_000 * Int(extra)) {
+    var is_too_steep_here = false
+    for index in 1..known.size {
+      (from, to) = (known[index - 1], known[index])
+      (some(first), some(last)) = (heights[from], heights[to]) else panic("they're known")
+      climb = Span { start: survey.distance_to(from), end: survey.distance_to(to) }
+      if (last - first).abs() > hiker.max_grade * (to - from) and climb.overlap(way) is not none {
+        is_too_steep_here = true
+      }
+    }
+
+    expect (cells[5] == "Ana") == is_too_steep_here
+  }
 }
