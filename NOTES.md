@@ -1,7 +1,7 @@
 # Notes
 
 ## Open questions about the spec
-- **Should the stake sheet flag ground that has no heights?** It has no column for that, and names only the hikers for whom the way is known to be too steep. So a gap that lies wholly between two stakes doesn't show on the sheet, and only the description says "no height data".
+- **Should `no_heights` count a turn?** It goes by the pieces of the way, as the sheet's names do. So a sharp turn with no pad, whose legs have heights but which touches a triangle with none, has "no height data" in the description and no `yes` on the sheet.
 
 ## Rules that must always hold
 1. A gentle average never hides a short stretch that's over my limit for steepness or sideways tilt.
@@ -18,7 +18,7 @@
 12. Every stake is on the trail's line, and its mark means the same place as in the description.
 13. Printing the stake sheet changes none of our files.
 14. A bend that the switchbacks add never faces me straight up or down ground that's over the chosen grade, unless it has a pad that holds.
-15. No printout passes a moved line without saying so.
+15. No printout passes a moved line, or ground with no heights, without saying so.
 
 ## Other rules
 - A waypoint in a trail file goes to the nearest grid point, and one that's off the grid is refused. The trail that's printed and saved is the one that was judged, on grid points.
@@ -57,7 +57,8 @@
 - There's a stake at waypoint 1, at every multiple of the spacing that's at least 0.5 m short of the end, and at the end. A trail with no length has none.
 - A stake's mark and height are in feet with `--feet`, and its easting and northing are always the grid's own. Numbers have one decimal place and no unit, and are never "-0.0".
 - A stake on a grid point needs only that point's height, and one on a triangle's edge needs only those of the edge's ends. A height that isn't known is blank, and so is the grade to it and from it. A grade is the rise to the next stake over the level distance along the trail.
-- The sheet names a hiker, in their file's order, if any piece of the way to the next stake is over their limit for steepness, whatever the `grade` is. A piece that rounds to no length at a stake counts on both sides of it. Where the description has "no height data", the slope from each known height on the way to the next one counts. Tilt, turns and rests don't.
+- The sheet names a hiker, in their file's order, if any piece of the way to the next stake is over their limit for steepness, whatever the `grade` is. A piece that rounds to no length at a stake counts on both sides of it. Where the description has "no height data", the slope from each known height to the next one counts, over the level distance along the trail, on every row that it passes through. Tilt, turns and rests don't.
+- `no_heights` is `yes` if any piece of the way to the next stake has no height data, as one along the rim of the grid or of a gap does even though its heights are printed. It's blank in the last row.
 - A waypoint that's still being dragged, a suggestion or a plan of pads that isn't accepted, a reversed direction and the chosen grade aren't saved.
 - The trail file is rewritten whole, a quarter of a second after a change and at exit. If anything else has changed the file meanwhile, the save fails, until that file is moved away. A save that fails is tried again, even if the change is undone. If it can't be saved at exit, it's printed.
 - A grid is refused if it has a height below -500 m or above 9,000 m, which is taken for an undeclared mark for a gap. A mark that could be a height, such as 0, has to be declared as NODATA_value.

@@ -33,12 +33,12 @@ To print a stake sheet as CSV, with a stake every 25 m along the ground and one 
     tmp/main demo/hill.asc demo/hikers.csv tmp/trail.csv --stakes 25m > tmp/stakes.csv
 
 ```
-mark,easting,northing,height,grade,too_steep_for
-0.0,468018.0,4398038.0,2410.4,1.3,
-25.0,468042.4,4398043.5,2410.7,2.2,Ana; Dev
+mark,easting,northing,height,grade,too_steep_for,no_heights
+0.0,468018.0,4398038.0,2410.4,1.3,,
+25.0,468042.4,4398043.5,2410.7,2.2,Ana; Dev,
 ```
 
-The spacing is like `25m` or `100ft`, and at least 1 m. Marks and heights are in meters, or in feet with `--feet`. `grade` is the average to the next stake, in percent, but `too_steep_for` goes by the steepest part of that way, so the second row names two hikers for a short bank. A height that isn't known is blank, and so is a grade that needs it. **A row with no names may still not suit everyone**: tilt, turns, rests and gaps in the heights are in the description.
+The spacing is like `25m` or `100ft`, and at least 1 m. Marks and heights are in meters, or in feet with `--feet`. `grade` is the average to the next stake, in percent, but `too_steep_for` goes by the steepest part of that way, so the second row names two hikers for a short bank. A height that isn't known is blank, and so is a grade that needs it. `no_heights` is `yes` if any of the way to the next stake has no height data. A climb across such a gap, from one known height to the next, names its hikers on every row that it passes through. **A row with no names and no `yes` may still not suit everyone**: tilt, turns and rests are in the description.
 
 A turn of 90° or more needs a pad wherever the ground around it is over either of a hiker's limits, and is marked `@` until it has one. Gentler bends aren't judged, even where several close together make a hairpin. Switchbacks bring a pad for each hairpin that they add, and for each gentler bend in which you'd face straight up or down ground that's over their grade. But **a gentle bend that you draw, or one at either end of a suggestion, is yours to check** on the ground. A bench holds only where the ground tilts 70% or less, and a pad only where no triangle that touches it is steeper than 70%. Switchbacks keep to both limits. A pad beside ground with no heights is judged only by the triangles that have them, so **check such a pad on foot**.
 
@@ -72,7 +72,7 @@ The rules are:
 - **The pads from `f`.** The plan moves no waypoint, changes no bench and removes no pad. Between two rests, its spacing avoids the ground that was found to be barred, and leaves no gap over the range unless all of that gap is barred. The rest of `f` is only tested: finding barred ground, choosing the range, putting the pads on the trail and at turns, and using the fewest.
 - **The first obstacle.** A hiker's obstacle is the first place in their direction that has no heights, is over one of their limits, is a turn that stops them or is beyond their range. Its reason, slope, distance and mark are those of that place. If there are several reasons there, a turn comes first.
 - **Each stretch.** A stretch suits a hiker exactly when all of it has heights and is within their limits and their range. **That leaves out the turns at its ends**, so every stretch can suit someone who doesn't get through. The list of troubles behind the map and the profile misses nothing, turns included. The description's lists of what's wrong in a stretch or at a turn are only tested.
-- **Stakes.** A trail with any length has a stake at each end. The others are at just the multiples of the spacing that are at least 0.5 m short of the end. If a piece has heights and is too steep for a hiker, however short it is, the stake before it names them. Nobody else is named, unless the way to the next stake touches a piece with no heights. Who's named there, the order of the names, and a stake's height and grade are only tested.
+- **Stakes.** A trail with any length has a stake at each end. The others are at just the multiples of the spacing that are at least 0.5 m short of the end. If a piece has heights and is too steep for a hiker, however short it is, the stake before it names them. A stake is flagged for `no_heights` exactly when a piece of the way to the next has none, and no such piece goes unflagged. Nobody else is named, except at a flagged stake. Who's named there for a climb across the gap, the order of the names, and a stake's height and grade are only tested.
 - **Permission.** The words "All on permitted land" are chosen exactly when there's a land map, and it permits all three corners of every triangle under the trail. Showing where a trail leaves that land is only tested.
 - **Suggested switchbacks** change only the selected stretch, and accepting them keeps the very trail that's shown. Every piece of them is permitted, within the chosen grade and not too steep to bench. A bend between their ends has a pad exactly when it's a hairpin, or when you'd face straight up or down a triangle that touches it and is known to be over that grade, on either leg or in turning. Each of those pads holds. That rests on a check of the search's route, described below. A leg is benched exactly when it's too tilted. Choosing the strictest hiker's tilt for that is only tested, and so are the turns at the two ends.
 - **The accepted trail.** During a drag, a search or a suggestion, nothing but accepting changes the accepted trail or its undo history. Which keys and clicks accept is only tested. Undo and redo lose no version.

@@ -288,7 +288,7 @@ test "the pads from f are saved only if they're accepted, and then they're print
   expect main() == 0 and Stdout.out.contains("Gets through.") == is_accepted
 }
 
-const stake_headings = "mark,easting,northing,height,grade,too_steep_for\n"
+const stake_headings = "mark,easting,northing,height,grade,too_steep_for,no_heights\n"
 
 // Lays a 100 m trail straight up a plane that rises 5% to the east, from 2,400 m.
 fn survey_a_plane() {
@@ -307,11 +307,11 @@ test "--stakes prints the sheet with no terminal, and changes no file" {
   Env.arguments.extend(["--stakes", "25m"])
   expect main() == 0 and Fs.files == before
   expect Stdout.out == stake_headings + """
-    0.0,468010.0,4398020.0,2400.5,5.0,
-    25.0,468035.0,4398020.0,2401.7,5.0,
-    50.0,468059.9,4398020.0,2403.0,5.0,
-    75.0,468084.9,4398020.0,2404.2,5.0,
-    100.1,468110.0,4398020.0,2405.5,,
+    0.0,468010.0,4398020.0,2400.5,5.0,,
+    25.0,468035.0,4398020.0,2401.7,5.0,,
+    50.0,468059.9,4398020.0,2403.0,5.0,,
+    75.0,468084.9,4398020.0,2404.2,5.0,,
+    100.1,468110.0,4398020.0,2405.5,,,
 
     """
 }
@@ -321,9 +321,9 @@ test "--feet changes a stake's mark and height, but not its coordinates" {
   Env.arguments.extend(["--stakes", "200ft", "--feet"])
   expect main() == 0
   expect Stdout.out == stake_headings + """
-    0.0,468010.0,4398020.0,7875.7,5.0,
-    200.0,468070.9,4398020.0,7885.6,5.0,
-    328.5,468110.0,4398020.0,7892.1,,
+    0.0,468010.0,4398020.0,7875.7,5.0,,
+    200.0,468070.9,4398020.0,7885.6,5.0,,
+    328.5,468110.0,4398020.0,7892.1,,,
 
     """
 }
@@ -333,14 +333,14 @@ test "a spacing that's longer than the trail leaves a stake at each end" {
   Env.arguments.extend(["--stakes", "500m"])
   expect main() == 0
   expect Stdout.out
-    == "{stake_headings}0.0,468010.0,4398020.0,2400.5,5.0,\n100.1,468110.0,4398020.0,2405.5,,\n"
+    == "{stake_headings}0.0,468010.0,4398020.0,2400.5,5.0,,\n100.1,468110.0,4398020.0,2405.5,,,\n"
 }
 
 test "a grid in feet keeps its own coordinates on the sheet" {
   Env.arguments.extend(["--stakes", "10 m", "--grid-feet"])
   expect main() == 0
   expect Stdout.out
-    == "{stake_headings}0.0,0.0,10.0,0.0,3.1,Ana\n10.0,32.8,10.0,0.3,0.0,\n12.2,40.0,10.0,0.3,,\n"
+    == "{stake_headings}0.0,0.0,10.0,0.0,3.1,Ana,\n10.0,32.8,10.0,0.3,0.0,,\n12.2,40.0,10.0,0.3,,,\n"
 }
 
 test "the sheet of a trail with no length has only the headings" {

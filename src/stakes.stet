@@ -23,7 +23,12 @@ data Stake {
   // These are about the way to the next stake. The grade is its average, as a percentage.
   grade: F64? = none,
   too_steep_for: List<Text> = [],
+  lacks_heights: Bool = false,
 }
+
+// The way up or down from one known height to the next, over pieces that have none. Some of that
+// ground is at least as steep as its average grade.
+data Climb { span: Span, grade: Slope }
 
 pub fn parse_spacing(text: Str) -> Spacing? {
   millimeters = try parse_millimeters(text.trim())
@@ -33,7 +38,9 @@ pub fn parse_spacing(text: Str) -> Spacing? {
 // Returns the sheet as CSV.
 pub fn sheet(land: Terrain, trail: Trail, hikers: [Hiker], spacing: Spacing, unit: Unit) -> Text {
   var writer = csv.Writer.for_programs(',', line_ending: :lf)
-  writer.write_row(["mark", "easting", "northing", "height", "grade", "too_steep_for"])
+  writer.write_row([
+    "mark", "easting", "northing", "height", "grade", "too_steep_for", "no_heights",
+  ])
   for stake in set_stakes(land, Survey.new(land, trail), hikers, spacing) {
     (easting, northing) = land.coordinates(stake.spot)
     writer.write_row([
@@ -43,6 +50,7 @@ pub fn sheet(land: Terrain, trail: Trail, hikers: [Hiker], spacing: Spacing, uni
       stake.height.map(height => one_decimal(height / unit.millimeters)) else "",
       stake.grade.map(grade => one_decimal(grade)) else "",
       stake.too_steep_for.join("; "),
+      if stake.lacks_heights { "yes" } else { "" },
     ])
   }
 
@@ -59,8 +67,12 @@ spec fn is_too_steep(piece: Piece, hiker: Hiker) -> Bool {
   piece.ground is some(slopes) and slopes.grade > hiker.max_grade
 }
 
+spec fn has_gap(pieces: [Piece], start: Int, end: Int) -> Bool {
+  any piece in pieces { is_between(piece, start, end) and piece.ground is none }
+}
+
 // Whether the names are those of everyone for whom a piece between the marks is too steep. There
-// may be others only if the way touches ground with no heights.
+// may be others only if one of those pieces has no heights.
 spec fn are_right_names(
   names: [Text],
   hikers: [Hiker],
@@ -76,8 +88,7 @@ spec fn are_right_names(
     and every name in names {
       any hiker in hikers {
         hiker.name == name and any piece in pieces {
-          (is_between(piece, start, end) and is_too_steep(piece, hiker))
-            or (piece.ground is none and piece.span.start <= end and start <= piece.span.end)
+          is_between(piece, start, end) and (is_too_steep(piece, hiker) or piece.ground is none)
         }
       }
     }
@@ -88,6 +99,19 @@ spec fn warns_of(stakes: [Stake], piece: Piece, hiker: Hiker) -> Bool {
   any i in 1..stakes.size {
     stakes[i - 1].mark <= piece.span.start <= stakes[i].mark
       and stakes[i - 1].too_steep_for.has(hiker.name)
+  }
+}
+
+// Whether the stake that comes just before the piece says that there are no heights.
+spec fn flags(stakes: [Stake], piece: Piece) -> Bool {
+  any i in 1..stakes.size {
+    stakes[i - 1].mark <= piece.span.start <= stakes[i].mark and stakes[i - 1].lacks_heights
+  }
+}
+
+spec fn are_right_flags(stakes: [Stake], pieces: [Piece]) -> Bool {
+  every i in 1..stakes.size {
+    stakes[i - 1].lacks_heights == has_gap(pieces, stakes[i - 1].mark, stakes[i].mark)
   }
 }
 
@@ -103,6 +127,8 @@ fn set_stakes(land: Terrain, survey: Survey, hikers: [Hiker], spacing: Spacing) 
     )
   }
 
+  claim are_right_flags(result, survey.pieces())
+
   // The harm that must never happen: the trail is too steep for someone, and the sheet doesn't say
   // so at the stake before that place.
   claim every hiker in hikers {
@@ -113,13 +139,22 @@ fn set_stakes(land: Terrain, survey: Survey, hikers: [Hiker], spacing: Spacing) 
     }
   }
 
+  // Nor does it pass ground with no heights in silence.
+  claim every stretch in survey.stretches {
+    every piece in stretch.pieces {
+      if survey.length > 0 and piece.ground is none { flags(result, piece) }
+    }
+  }
+
   pieces = survey.pieces()
+  climbs = find_climbs(land, pieces)
   places = marks(survey.length, spacing)
   var stakes = List<Stake>()
   for index, mark in places {
     invariant every i in 0..index {
       if i + 1 < places.size {
         are_right_names(stakes[i].too_steep_for, hikers, pieces, places[i], places[i + 1])
+          and stakes[i].lacks_heights == has_gap(pieces, places[i], places[i + 1])
       }
     }
 
@@ -129,7 +164,8 @@ fn set_stakes(land: Terrain, survey: Survey, hikers: [Hiker], spacing: Spacing) 
       near = pieces_touching(pieces, way)
       path = [stake.spot] + joints_in(near, way) + [stake_at(land, survey, next).spot]
       stake.grade = grade_along(land, path)
-      stake.too_steep_for = too_steep_for(hikers, land, near, way, path)
+      stake.too_steep_for = too_steep_for(hikers, near, climbs, way)
+      stake.lacks_heights = lacks_heights(near, way)
     }
 
     stakes.push(stake)
@@ -145,6 +181,11 @@ proof fn nothing_is_hidden(stakes: [Stake], hikers: [Hiker], pieces: [Piece], le
     or (stakes.size >= 2 and stakes[0].mark == 0 and stakes[stakes.size - 1].mark == length)
   require every i in 1..stakes.size {
     are_right_names(stakes[i - 1].too_steep_for, hikers, pieces, stakes[i - 1].mark, stakes[i].mark)
+  }
+
+  require are_right_flags(stakes, pieces)
+  claim every piece in pieces {
+    if length > 0 and piece.ground is none { flags(stakes, piece) }
   }
 
   claim every hiker in hikers {
@@ -246,26 +287,28 @@ fn grade_along(land: Terrain, path: [Spot]) -> F64? {
   100.0 * rise / (cells * F64(land.cell_size))
 }
 
-fn too_steep_for(
-  hikers: [Hiker],
-  land: Terrain,
-  near: [Piece],
-  way: Span,
-  path: [Spot],
-) -> List<Text> {
+// A sliver that rounds to no length at a stake could be on either side, so it counts on both.
+fn is_in_way(span: Span, way: Span) -> Bool {
+  span.overlap(way) is not none or (span.start == span.end and way.start <= span.start <= way.end)
+}
+
+fn lacks_heights(near: [Piece], way: Span) -> Bool {
+  proved require way.start < way.end and every piece in near { touches(piece, way) }
+  claim result == has_gap(near, way.start, way.end)
+
+  near.any(piece => piece.ground is none and is_in_way(piece.span, way))
+}
+
+fn too_steep_for(hikers: [Hiker], near: [Piece], climbs: [Climb], way: Span) -> List<Text> {
   proved require way.start < way.end and every piece in near { touches(piece, way) }
 
   claim are_right_names(result, hikers, near, way.start, way.end)
 
   var steepest = steepest_piece(near, way)
-  if near.any(piece => piece.ground is none) {
-    steepest = max(steepest, steepest_climb(land, path))
-  }
-
+  if lacks_heights(near, way) { steepest = max(steepest, steepest_climb(climbs, way)) }
   hikers.filter(hiker => steepest > hiker.max_grade).map(hiker => hiker.name)
 }
 
-// A sliver that rounds to no length at a stake could be on either side, so it counts on both.
 fn steepest_piece(pieces: [Piece], way: Span) -> Slope {
   proved require way.start < way.end and every piece in pieces { touches(piece, way) }
   claim every limit: Slope {
@@ -278,28 +321,42 @@ fn steepest_piece(pieces: [Piece], way: Span) -> Slope {
 
   var steepest: Slope = 0
   for piece in pieces {
-    is_in_way = piece.span.length() == 0 or piece.span.overlap(way) is not none
-    if is_in_way and piece.ground is some(slopes) { steepest = max(steepest, slopes.grade) }
+    if is_in_way(piece.span, way) and piece.ground is some(slopes) {
+      steepest = max(steepest, slopes.grade)
+    }
   }
 
   steepest
 }
 
-// Returns the steepest average from one known height on the path to the next. Some of the ground
-// between them is at least that steep, even if it has no heights.
-fn steepest_climb(land: Terrain, path: [Spot]) -> Slope {
-  var steepest: Slope = 0, last_height: F64? = none, cells = 0.0
-  for index, spot in path {
-    if index > 0 { cells += path[index - 1].distance_to(spot) }
-    height = land.known_height(spot) else continue
-    rise = (height - (last_height else height)).abs() - height_noise
-    if rise > 0.0 {
-      slope = (1000.0 * rise / (cells * F64(land.cell_size))).ceil()
-      steepest = max(steepest, slope.to_int(low: 0) else panic("the two spots are apart"))
-    }
-
-    (last_height, cells) = (height, 0.0)
+fn steepest_climb(climbs: [Climb], way: Span) -> Slope {
+  var steepest: Slope = 0
+  for climb in climbs[climbs.partition_point(each => each.span.end < way.start)..] {
+    if climb.span.start > way.end { break }
+    if is_in_way(climb.span, way) { steepest = max(steepest, climb.grade) }
   }
 
   steepest
+}
+
+// Returns them in order. They're found for the whole trail, so that no stake cuts one short.
+fn find_climbs(land: Terrain, pieces: [Piece]) -> List<Climb> {
+  var climbs = List<Climb>(), last_known: (Int, F64)? = none, cells = 0.0
+  for piece in pieces {
+    if piece.ground is not none { continue }
+    if land.known_height(piece.from) is some(height) {
+      (last_known, cells) = ((piece.span.start, height), 0.0)
+    }
+
+    cells += piece.from.distance_to(piece.to)
+    (some((start, first)), some(last)) = (last_known, land.known_height(piece.to)) else continue
+    rise = (last - first).abs() - height_noise
+    if rise > 0.0 {
+      slope = (1000.0 * rise / (cells * F64(land.cell_size))).ceil()
+      grade = slope.to_int(low: 0) else panic("the two spots are apart")
+      climbs.push(Climb { span: Span { start, end: piece.span.end }, grade })
+    }
+  }
+
+  climbs
 }

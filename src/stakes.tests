@@ -14,7 +14,7 @@ fn rows(land: Terrain, trail: Trail, spacing: Str, unit: Unit = :meters) -> List
 fn incline(rise: Int) -> Terrain { field((x, _) => 2_400_000 + rise * x) }
 
 fn names(land: Terrain, trail: Trail, spacing: Str) -> List<Text> {
-  rows(land, trail, spacing).map(row => copy (row.cut_last(',').1 else panic("it has columns")))
+  rows(land, trail, spacing).map(row => copy (row.split(',').get(5) else panic("it has columns")))
 }
 
 fn eastward() -> Trail { route([(10, 20), (110, 20)]) }
@@ -44,11 +44,11 @@ test "a spacing in feet doesn't drift" {
 
 test "the grade goes by the level distance around a corner, which gets no stake" {
   expect rows(incline(50), route([(10, 20), (40, 20), (40, 60)]), "20m") == [
-    "0.0,468010.0,4398020.0,2400.5,5.0,",
-    "20.0,468030.0,4398020.0,2401.5,2.5,",
-    "40.0,468040.0,4398030.0,2402.0,0.0,",
-    "60.0,468040.0,4398050.0,2402.0,0.0,",
-    "70.0,468040.0,4398060.0,2402.0,,",
+    "0.0,468010.0,4398020.0,2400.5,5.0,,",
+    "20.0,468030.0,4398020.0,2401.5,2.5,,",
+    "40.0,468040.0,4398030.0,2402.0,0.0,,",
+    "60.0,468040.0,4398050.0,2402.0,0.0,,",
+    "70.0,468040.0,4398060.0,2402.0,,,",
   ]
 }
 
@@ -62,13 +62,13 @@ test "waypoints that are repeated change nothing" {
 test "a height that isn't known is blank, and so are the grades to it and from it" {
   holed = field((x, _) => if 55 <= x <= 65 { none } else { 50 * x })
   expect rows(holed, eastward(), "25m") == [
-    "0.0,468010.0,4398020.0,0.5,5.0,",
-    "25.0,468035.0,4398020.0,1.7,,",
-    "50.0,468059.9,4398020.0,,,",
-    "75.0,468084.9,4398020.0,4.2,5.0,",
-    "100.1,468110.0,4398020.0,5.5,,",
+    "0.0,468010.0,4398020.0,0.5,5.0,,",
+    "25.0,468035.0,4398020.0,1.7,,,yes",
+    "50.0,468059.9,4398020.0,,,,yes",
+    "75.0,468084.9,4398020.0,4.2,5.0,,",
+    "100.1,468110.0,4398020.0,5.5,,,",
   ]
-  expect rows(holed, eastward(), "500m")[0] == "0.0,468010.0,4398020.0,0.5,5.0,"
+  expect rows(holed, eastward(), "500m")[0] == "0.0,468010.0,4398020.0,0.5,5.0,,yes"
 }
 
 test "no number is -0.0" {
@@ -76,27 +76,27 @@ test "no number is -0.0" {
   layout = Layout { ..grid.layout, west: -0.04, south: -1.04 }
   land = Terrain.new(Raster { ..grid, layout }, :meters)
   expect rows(land, through([(0, 1), (4, 1)]), "9m")
-    == ["0.0,0.0,0.0,0.0,0.0,", "4.0,4.0,0.0,0.0,,"]
+    == ["0.0,0.0,0.0,0.0,0.0,,", "4.0,4.0,0.0,0.0,,,"]
 }
 
 test "a way that's too steep downhill names the hiker, unless it only equals their limit" {
   westward = route([(110, 20), (10, 20)])
   expect rows(incline(90), westward, "40 m") == [
-    "0.0,468110.0,4398020.0,2409.9,-9.0,Ana",
-    "40.0,468070.2,4398020.0,2406.3,-9.0,Ana",
-    "80.0,468030.3,4398020.0,2402.7,-9.0,Ana",
-    "100.4,468010.0,4398020.0,2400.9,,",
+    "0.0,468110.0,4398020.0,2409.9,-9.0,Ana,",
+    "40.0,468070.2,4398020.0,2406.3,-9.0,Ana,",
+    "80.0,468030.3,4398020.0,2402.7,-9.0,Ana,",
+    "100.4,468010.0,4398020.0,2400.9,,,",
   ]
-  expect rows(incline(80), westward, "40 m").map(row => row.ends_with(",-8.0,"))
+  expect rows(incline(80), westward, "40 m").map(row => row.ends_with(",-8.0,,"))
     == [true, true, true, false]
 }
 
 test "tilt and turns name nobody, and nor does a steep piece that starts at the next stake" {
   trail = route([(10, 20), (10, 60), (40, 60)])
   expect rows(incline(120), trail, "40m") == [
-    "0.0,468010.0,4398020.0,2401.2,0.0,",
-    "40.0,468010.0,4398060.0,2401.2,12.0,Ana; Dev",
-    "70.2,468040.0,4398060.0,2404.8,,",
+    "0.0,468010.0,4398020.0,2401.2,0.0,,",
+    "40.0,468010.0,4398060.0,2401.2,12.0,Ana; Dev,",
+    "70.2,468040.0,4398060.0,2404.8,,,",
   ]
   expect names(ramp([750, 0, 0]), through([(0, 1), (3, 1)]), "1.25m") == ["Ana; Dev", "", "", ""]
 }
@@ -105,16 +105,16 @@ test "the names are in their file's order, and are quoted if they need it" {
   trail = route([(10, 20), (10, 60), (40, 60)])
   ruiz = Hiker { ..ana, name: "Ruiz, Ana" }
   expect sheet(incline(120), trail, [ruiz, dev], spacing_of("40m"), :meters)
-    .contains(`,12.0,"Ruiz, Ana; Dev"` + "\n")
+    .contains(`,12.0,"Ruiz, Ana; Dev",` + "\n")
   expect sheet(incline(120), trail, [dev, ana], spacing_of("40m"), :meters)
-    .contains(",12.0,Dev; Ana\n")
+    .contains(",12.0,Dev; Ana,\n")
 }
 
 test "a gentle grade doesn't hide a short bank, even one that a stake stands on" {
   (top, expected) = each((45, ",Ana,,,"), (60, ",Ana,Ana,,"))
   land = field((x, _) => if x < top { 0 } else { 90 })
   expect names(land, eastward(), "25m").join(",") == expected
-  expect rows(land, eastward(), "25m")[1].ends_with(",0.4,Ana")
+  expect rows(land, eastward(), "25m")[1].ends_with(",0.4,Ana,")
 }
 
 test "a steep sliver that rounds to no length counts on both sides of a stake" {
@@ -134,10 +134,11 @@ test "a climb across a gap is named if the heights on its two sides are too far 
   expect names(land, eastward(), "25m") == ["", expected, "", "", ""]
 }
 
-test "a steep piece is named even if the grade is blank, but a way with no heights isn't" {
-  land = field((x, _) => if 30 < x < 90 { none } else { 90 * x })
-  expect names(land, eastward(), "25m") == ["Ana", "", "", "Ana", ""]
-  expect rows(land, eastward(), "25m")[0].ends_with(",0.9,,Ana")
+test "a steep piece is named even if the grade is blank, and a gap only if its climb is steep" {
+  (drop, in_gap) = each((0, "Ana"), (600, ""))
+  land = field((x, _) => if x <= 30 { 90 * x } else if x >= 90 { 90 * x - drop } else { none })
+  expect names(land, eastward(), "25m") == ["Ana", in_gap, in_gap, "Ana", ""]
+  expect rows(land, eastward(), "25m")[0].ends_with(",0.9,,Ana,yes")
 }
 
 test "the heights along the rim of the grid are known, and a bank there is named" {
@@ -368,4 +369,12 @@ test "wherever the stakes fall, a row names a hiker just where it's on a climb t
 
     expect (cells[5] == "Ana") == is_too_steep_here
   }
+}
+
+test "a climb across a gap is measured around its corners, and a gap at either end has none" {
+  (step, named) = each((2400, ""), (2401, "Ana"))
+  land = field((x, y) => if x <= 20 { 0 } else if y >= 40 { step } else { none })
+  expect names(land, route([(10, 20), (30, 20), (30, 50)]), "10m")
+    == ["", named, named, named, "", ""]
+  expect names(land, route([(40, 20), (10, 20), (30, 30)]), "10m").all(name => name == "")
 }

@@ -27,7 +27,7 @@ test "$(grep -cx '  Ana: no height data' description.txt)" = 50
 
 # It's 101 km long. The step is just over 1 m along the ground, so each crossing is in two rows.
 "$PROGRAM" hill.asc hikers.csv trail.csv --stakes 1m > stakes.csv
-test "$(grep -c ',Ana; Dev$' stakes.csv)" = 100
+test "$(grep -c ',Ana; Dev,$' stakes.csv)" = 100
 
 grid 32768 3 30000
 printf 'easting,northing\n0,1\n32767,1\n' > trail.csv
@@ -37,8 +37,8 @@ grep -q 'Turns back after 2766.0 m: too steep (9.0%)' description.txt
 
 "$PROGRAM" hill.asc hikers.csv trail.csv --stakes 1m > stakes.csv
 test "$(grep -c '^[0-9]' stakes.csv)" = 32768
-grep -qx '30000.0,30000.0,1.0,2400.0,9.0,Ana; Dev' stakes.csv
-test "$(tail -n 1 stakes.csv)" = '32767.0,32767.0,1.0,2400.1,,'
+grep -qx '30000.0,30000.0,1.0,2400.0,9.0,Ana; Dev,' stakes.csv
+test "$(tail -n 1 stakes.csv)" = '32767.0,32767.0,1.0,2400.1,,,'
 
 # The same line, with a pad in every cell. The last of them is past its end, on waypoint 2.
 awk 'BEGIN {
@@ -49,3 +49,9 @@ awk 'BEGIN {
 "$PROGRAM" hill.asc hikers.csv trail.csv --print > description.txt
 grep -qx 'Pads: 32768. Bench: 32767.0 m.' description.txt
 test "$(grep -c 'Build a level rest pad at' description.txt)" = 32767
+
+# Along the rim of the grid, no piece has height data, and the step is a climb between two heights.
+printf 'easting,northing\n0,2\n32767,2\n' > trail.csv
+"$PROGRAM" hill.asc hikers.csv trail.csv --stakes 1m > stakes.csv
+test "$(grep -c ',yes$' stakes.csv)" = 32767
+test "$(grep 'Ana' stakes.csv)" = '30000.0,30000.0,2.0,2400.0,9.0,Ana; Dev,yes'
