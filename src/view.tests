@@ -756,3 +756,29 @@ test "a gentle bend gets no pad where no ground is over the grade" {
     expect waypoints[index].has_rest_pad == is_hairpin(points[0], points[1], points[2])
   }
 }
+
+// Does something with the mouse this many characters east and south of where a point is drawn.
+fn Rig.mouse_beside(edit self, act: tui.MouseAction, point: Point, across: Int, down: Int = 0) {
+  (column, row) = @app.viewport.character_at(point.spot())
+  @send(:mouse(tui.MouseEvent { act, column: column + across, row: row + down + 1, mods: :plain }))
+}
+
+test "a waypoint that the mouse puts back keeps its place and its pads, with nothing to undo" {
+  var rig = Rig.on(gentle_field(), straight)
+  rig.press("f\r")
+  (padded, home) = (rig.app.trail, in_field(10, 20))
+  rig.mouse(:press(:left), home)
+  rig.mouse_beside(:drag(:left), home, 1)
+  rig.mouse(:drag(:left), home)
+  rig.mouse(:release(:left), home)
+  expect rig.app.trail == padded and rig.pad_counts() == [3, 0]
+  expect rig.screen().count("gets through") == 2
+  rig.press("u")
+  expect rig.app.trail == straight
+
+  rig.press("U")
+  rig.mouse(:press(:left), home)
+  rig.mouse_beside(:drag(:left), home, 1)
+  rig.mouse_beside(:release(:left), home, 1)
+  expect rig.app.trail.waypoints[0].point != home and rig.screen().contains("Removed 3 pads")
+}
