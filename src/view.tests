@@ -2,6 +2,7 @@
 import extra/tui
 import ./hiker { Hiker }
 import ./obstacles { assess }
+import ./plan { plan_pads }
 import ./raster { Layout, Raster }
 import ./samples {
   at, fenced, dev, field, gentle_field, grid_of, ground, in_field, plane, route, through,
@@ -781,4 +782,30 @@ test "a waypoint that the mouse puts back keeps its place and its pads, with not
   rig.mouse_beside(:drag(:left), home, 1)
   rig.mouse_beside(:release(:left), home, 1)
   expect rig.app.trail.waypoints[0].point != home and rig.screen().contains("Removed 3 pads")
+}
+
+type Stray = Int where -3 <= it <= 3
+
+test "wherever a waypoint is dragged, letting go where it was changes nothing, at any zoom" (
+  stops: [(u8, u8); 3],
+  zooms: u8,
+  strays: [(Stray, Stray); 2],
+  is_dragged_back: Bool,
+) {
+  trail = through(stops.map(((column, row)) => (Int(column) % 100, Int(row) % 48)))
+  var rig = Rig.on(hill(), plan_pads(hill(), trail, [Hiker { ..ana, max_haul: 10_000 }]))
+
+  // That leaves something to redo.
+  rig.press("\tru" + "+".repeat(zooms % 4))
+  (history, home) = (rig.app.history, trail.waypoints[1].point)
+  rig.mouse(:press(:left), home)
+  expect rig.app.mode is :dragging
+  for (across, down) in strays { rig.mouse_beside(:drag(:left), home, across, down) }
+  if is_dragged_back {
+    rig.mouse(:drag(:left), home)
+    expect rig.app.trail == history.current
+  }
+
+  rig.mouse(:release(:left), home)
+  expect rig.app.mode is :browsing and rig.app.history == history
 }
