@@ -19,6 +19,7 @@
 13. Printing the stake sheet changes none of our files.
 14. A bend that the switchbacks add never faces me straight up or down ground that's over the chosen grade, unless it has a pad that holds.
 15. No printout passes a moved line, or ground with no heights, without saying so.
+16. Putting a waypoint back changes nothing.
 
 ## Other rules
 - A waypoint in a trail file goes to the nearest grid point, and one that's off the grid is refused. The trail that's printed and saved is the one that was judged, on grid points.
@@ -34,7 +35,8 @@
 - A pad holds unless a triangle that touches its point is steeper than 70%, straight downhill. Beside ground with no heights, it's judged by the triangles that have them. One that doesn't hold is no rest and serves no turn, and the description follows its line with "TOO STEEP FOR A PAD" and the steepest slope.
 - A pad can lie along a stretch, where it's a rest in both directions and serves no turn. Its place is rounded to a millimeter along the ground, so one that's that near an edge touches both sides. One that falls on a waypoint is that waypoint's pad.
 - `R` adds a pad at the selected stretch's nearest point to the cursor. If there's one there, `R` removes it. Failing that, it removes the nearest pad that's in the cursor's character on the map, of any stretch or waypoint.
-- Whatever moves, splits, joins, deletes or replaces a stretch removes the pads along it, and says how many once that's accepted. A waypoint that's dropped where it was picked up moves nothing.
+- Whatever moves, splits, joins, deletes or replaces a stretch removes the pads along it, and says how many once that's accepted.
+- A waypoint that's dropped where it was picked up changes nothing, and leaves nothing to undo. For the mouse, that's anywhere in the character where it was, even if keys nudged it meanwhile.
 - In the trail file, a pad along a stretch is a row between its waypoints, with `along` under `rest_pad` and a blank `benched`. It goes to the stretch's nearest point. Such rows are put in order, and two at one place are one pad. The file is refused if one has no stretch, is over one cell from it or is marked as benched. The message names the row, counting the headings as row 1.
 - The description's totals count every pad that it lists and the whole length of every benched stretch, whether or not they hold.
 - `f` plans pads for the whole trail, whatever other obstacles it has. It moves no waypoint, changes no bench and removes no pad. A place is barred unless every triangle that touches it has heights, is permitted and would hold a pad. It plans for the shortest of the hikers' ranges, or 2 m if that's longer, in this order:

@@ -15,7 +15,7 @@ The first stretch averages 2%, but Ana turns back at a short bank in it. Press `
 |-|-|
 | arrows, Shift-arrows | Move the cursor by a character, or by one grid point |
 | `a`, `x`, Tab | Add a waypoint after the selected one, delete it, select the next |
-| Space, or the mouse | Pick up a waypoint, drag it and drop it |
+| Space, or the mouse | Pick up a waypoint, drag it and drop it. Putting it back changes nothing |
 | `r`, `b` | Plan a level rest pad at the waypoint, or a bench that levels its stretch from side to side |
 | `R` | Add a pad along the selected stretch, at its nearest point to the cursor, or remove the one that's there or under the cursor |
 | `f` | Suggest the missing pads for the whole trail |
@@ -85,4 +85,4 @@ The rules are:
 If either check failed, the program would stop, and the file would keep the trail that was last saved.
 
 ## What's only tested
-Besides the jobs named above: reading the files, finding a route when there is one, what each edit does, the description's totals and saving. Lengths, slopes and turns are compared with a separate model of the ground, and so are the stakes and the pads from `f`, whose spacing is also compared with trying every choice. Pads are saved and read back on generated grids. Saving is tested with a kill, a full disk, a failing one and two copies of the program on one file.
+Besides the jobs named above: reading the files, finding a route when there is one, what each edit does, putting a waypoint back, the description's totals and saving. Lengths, slopes and turns are compared with a separate model of the ground, and so are the stakes and the pads from `f`, whose spacing is also compared with trying every choice. Pads are saved and read back on generated grids. Saving is tested with a kill, a full disk, a failing one and two copies of the program on one file.

@@ -6,6 +6,7 @@ import ./line { Line }
 import ./obstacles { Problem, troubles, turn_trouble }
 import ./palette
 import ./survey { Span, runs_where }
+import ./terrain { Point }
 
 const cursor_style = Style { color: palette.bright, background: :black, bold: true, reverse: true }
 
@@ -29,20 +30,32 @@ pub fn show(edit app: App) {
 
 // Returns whether the event was used.
 fn handle_mouse(edit app: App, mouse: MouseEvent) -> Bool {
+  character = (mouse.column, mouse.row)
   point = app.land.nearest_point(app.viewport.middle_of(mouse.column, mouse.row))
   match (mouse.act, app.mode) {
     (:press(:left), :browsing) => {
       app.put_cursor(point)
-      if waypoint_in(app, (mouse.column, mouse.row)) is some(index) { app.pick_up(index) }
+      if waypoint_in(app, character) is some(index) { app.pick_up(index) }
     }
-    (:press(:left) | :drag(:left), :dragging) => app.put_cursor(point)
-    (:release(_), :dragging) => app.keep()
+    (:press(:left) | :drag(:left), :dragging) =>
+      app.put_cursor(origin_in(app, character) else point)
+    (:release(_), :dragging) => {
+      if origin_in(app, character) is some(origin) { app.put_cursor(origin) }
+      app.keep()
+    }
     (:scroll_up, _) => app.viewport.zoom_in(app.cursor.spot())
     (:scroll_down, _) => app.viewport.zoom_out(app.cursor.spot())
     else => return false
   }
 
   true
+}
+
+// Returns where the dragged waypoint came from, if that's in this character. A character may cover
+// many points of the grid, and its middle would be a different one.
+fn origin_in(app: App, character: (Int, Int)) -> Point? {
+  origin = app.history.current.waypoints[app.selected].point
+  if app.viewport.character_at(origin.spot()) == character { origin } else { none }
 }
 
 fn waypoint_in(app: App, character: (Int, Int)) -> Size? {

@@ -194,7 +194,7 @@ fn Rig.releases_on_map(edit self, mouse: tui.MouseEvent) -> Bool {
 }
 
 // Sends an event. During a drag, a search or a suggestion, it may change the accepted trail only by
-// accepting what's on the screen.
+// accepting what's on the screen. Letting go of a waypoint where it was accepts nothing.
 fn Rig.send(edit self, event: tui.Event) {
   (history, shown) = (@app.history, @app.trail)
   was_browsing = @app.mode is :browsing
@@ -206,9 +206,16 @@ fn Rig.send(edit self, event: tui.Event) {
     :suggesting(_) | :suggesting_pads => is_accept_key
   }
 
+  is_put_back = is_drop
+    and @app.mode is :dragging
+    and event is :mouse(release)
+    and @app.viewport.character_at(history.current.waypoints[@app.selected].point.spot())
+      == (release.column, release.row - 1)
   @session.send_event(event)
   _ = @screen()
-  if accepts {
+  if is_put_back {
+    expect @app.mode is :browsing and @app.history == history
+  } else if accepts {
     expect @app.mode is :browsing and @app.history.current == shown
   } else if not was_browsing or @app.mode is not :browsing {
     expect @app.history == history
