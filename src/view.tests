@@ -816,3 +816,19 @@ test "wherever a waypoint is dragged, letting go where it was changes nothing, a
   rig.mouse(:release(:left), home)
   expect rig.app.mode is :browsing and rig.app.history == history
 }
+
+test "switchbacks climb a plain bank of up to 70% between level ground, and none that's steeper" {
+  (step, has_way) = each((500, true), (700, true), (710, false))
+  faces_north = each(false, true)
+  land = ground(101, 101, (x, row) => {
+    2_400_000 + if (if faces_north { 100 - row } else { x }) > 20 { step } else { 0 }
+  })
+
+  ends: List<(Int, Int)> = if faces_north { [(30, 85), (30, 65)] } else { [(15, 70), (35, 70)] }
+  var rig = Rig.on(land, through(if each(false, true) { ends.reversed() } else { ends }))
+  screen = rig.search("s")
+  expect screen.contains(if has_way { "Suggested" } else { "Found no way within 8.0%" })
+  if has_way {
+    expect rig.press("\rs").contains("No stretch is steeper than 8.0%")
+  }
+}
