@@ -271,3 +271,26 @@ test "the check rejects a gentle bend that faces a cliff, but not one that only 
   expect is_buildable(crag, [first, at(10, 10), last], 80)
   expect is_sound(crag, [first, at(10, 10), last], Line { from: first, to: last }, 80) == is_allowed
 }
+
+// The ways that a bank with straight edges can face: along the rows, the columns or the diagonals
+// that the triangles' edges run in.
+const bank_aspects = [(1, 0), (-1, 0), (0, 1), (0, -1), (1, 1), (-1, -1)]
+
+test "any plain bank of up to 70% is climbed, if it's at most 25 times as steep as the grade" (
+  aspect: u8,
+  steepness: u8,
+  width: u8,
+  extra: u8,
+  goal: u8,
+) {
+  (east, south) = bank_aspects[aspect % 6]
+  rise = (700 - 2 * Int(steepness)) * 1000 / if east == south { 1415 } else { 1000 }
+  land = ground(71, 71, (column, row) => {
+    rise * (east * (column - 35) + south * (row - 35)).clamp(0, 1 + Int(width) % 3)
+  })
+
+  grade = 29 + Int(extra) % 72
+  (from, to) = (at(35 - 5 * east, 35 - 5 * south), at(33 + 9 * east + goal % 5, 35 + 9 * south))
+  points = route(land, from, to, grade) else panic("there's a route")
+  expect is_buildable(land, points, grade)
+}
