@@ -42,6 +42,13 @@ The spacing is like `25m` or `100ft`, and at least 1 m. Marks and heights are in
 
 A turn of 90° or more needs a pad wherever the ground around it is over either of a hiker's limits, and is marked `@` until it has one. Gentler bends aren't judged, even where several close together make a hairpin. Switchbacks bring a pad for each hairpin that they add, and for each gentler bend in which you'd face straight up or down ground that's over their grade. But **a gentle bend that you draw, or one at either end of a suggestion, is yours to check** on the ground. A bench holds only where the ground tilts 70% or less, and a pad only where no triangle that touches it is steeper than 70%. Switchbacks keep to both limits. A pad beside ground with no heights is judged only by the triangles that have them, so **check such a pad on foot**.
 
+The search climbs an open hillside or a plain bank of up to 70%, but **"Found no way" doesn't prove that there's none**. It can miss:
+- a way up ground that's over 25 times as steep as the grade.
+- a narrow way, or one that needs an exact heading. Its headings are up to 2.25° apart, and it tries the finest of them only where few others are clear, or from a point that touches a bank.
+- a way that has to come to a point from just one direction, because a pad wouldn't hold there.
+
+A narrow bank that runs aslant of the grid can become a row of steps on it, with no way up that the heights allow. Check such a bank on foot.
+
 A pad along a stretch is a rest, but serves no turn. Moving, splitting, joining or replacing the stretch removes it, so plan the pads last. `f` puts none on barred ground, which is closed, has no heights or is too steep, and it names anyone who's left short by that.
 
 ## The files

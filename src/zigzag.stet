@@ -3,7 +3,7 @@
 import graph
 import ./line { Line }
 import ./pads { calls_for_pad, holds_at, needs_pad, would_hold }
-import ./slope { Grade, is_gentle, is_grade_within, is_tilt_within }
+import ./slope { Grade, fall_of, is_gentle, is_grade_within, is_tilt_within, max_tilt_to_bench }
 import ./terrain { Facet, Point, Terrain }
 import ./trail { is_hairpin }
 
@@ -15,8 +15,8 @@ const short_reach = 6
 // headings can reach any point.
 const max_gap = 2.25
 
-// Long moves are slow to check, so they're left out where this many short ones are clear. That's
-// three headings, each in both directions.
+// Long moves are slow to check, so they're left out where this many short ones are clear, and would
+// do for any bank at that point too. That's three headings, each in both directions.
 const enough_moves = 6
 
 // The column and row that each move's line starts at, so that it stays on the map.
@@ -39,6 +39,7 @@ data Move { line: Line, facets: List<Facet>, cells: F64, is_long: Bool }
 
 // The short moves come first.
 const moves: List<Move> = all_moves()
+const first_long_move = moves.count(move => not move.is_long)
 
 pub type Progress = searching | found(List<Point>) | no_route
 
@@ -196,11 +197,11 @@ fn Search.try_moves_from(edit self, land: Terrain, node: Size) {
   holds_pad = would_hold(land, here)
   if not holds_pad { _ = @pinned.add(node) }
   hairpin_cells = hairpin_cost / F64(land.cell_size)
-  var clear_moves = 0
+  var clear = List<Line>()
   for index, move in moves {
-    if clear_moves >= enough_moves and move.is_long { break }
+    if index == first_long_move and not needs_long_moves(land, here, clear, @grade) { break }
     there = move.end_from(land, here, @grade) else continue
-    if not move.is_long { clear_moves += 1 }
+    if not move.is_long { clear.push(move.line) }
     if not holds_pad and not @can_turn(land, came_from, here, there) { continue }
     if there == @ends.to and not @can_turn(land, here, there, none) { continue }
     next = node_of(land, there, move.has_hill_on_left(land, here))
@@ -213,6 +214,20 @@ fn Search.try_moves_from(edit self, land: Terrain, node: Size) {
       heuristic: to_cost(least_cells_between(land, there, @ends.to, @grade)),
     })
   }
+}
+
+// `clear` has the short moves that are clear from this point. At the foot of a bank there are many,
+// but they may all keep to the level ground.
+fn needs_long_moves(land: Terrain, point: Point, clear: [Line], grade: Grade) -> Bool {
+  clear.size < enough_moves or point.facets().any(facet => {
+    is_bank(land, facet, grade)
+      and clear.count(heading => is_gentle(land, facet, heading, grade)) < enough_moves
+  })
+}
+
+// A short move could climb a gentler facet, and no move could cross a steeper one.
+fn is_bank(land: Terrain, facet: Facet, grade: Grade) -> Bool {
+  fall_of(land, facet) is some(fall) and short_reach * grade < fall <= max_tilt_to_bench + grade
 }
 
 fn Flood.new(goal: Point) -> Flood {

@@ -63,7 +63,7 @@ test "it doesn't jump a thin fence, a gap in the data or a ledge, but finds the 
   blocked = ground(20, 20, (column, row) => {
     in_gate = gate and column >= 15
     if barrier is :gap and row == 10 and not in_gate { return none }
-    if barrier is :ledge and row == 10 and not in_gate { 400 } else { 0 }
+    if barrier is :ledge and row == 10 and not in_gate { 800 } else { 0 }
   })
 
   land =
@@ -71,6 +71,12 @@ test "it doesn't jump a thin fence, a gap in the data or a ledge, but finds the 
   found = route(land, at(3, 3), at(3, 17), 30)
   expect (found is not none) == gate
   if found is some(points) { expect is_buildable(land, points, 30) }
+}
+
+test "a ledge that's gentle enough to bench is crossed at a slant" {
+  land = ground(20, 20, (_, row) => if row == 10 { 400 } else { 0 })
+  points = route(land, at(3, 3), at(3, 17), 30) else panic("there's a route")
+  expect is_buildable(land, points, 30)
 }
 
 test "a fence of cells that touch only at their corners still holds" {
