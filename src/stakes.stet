@@ -202,6 +202,7 @@ proof fn nothing_is_hidden(stakes: [Stake], hikers: [Hiker], pieces: [Piece], le
       }
     }
   } by {
+    // The stakes run from end to end, so the piece starts between some two of them.
     if length > 0 { is_in_some_way(stakes, piece) }
   }
 }

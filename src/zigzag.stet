@@ -114,6 +114,13 @@ fn is_sound(land: Terrain, route: [Point], ends: Line, grade: Grade) -> Bool {
   }
 
   for i in 1..route.size - 1 {
+    // Without this, the proof needs a long search.
+    invariant every bend in 1..i {
+      if calls_for_pad(land, route[bend - 1], route[bend], route[bend + 1], grade) {
+        holds_at(land, route[bend])
+      }
+    }
+
     if not can_bend(land, route[i - 1], route[i], route[i + 1], grade) { return false }
   }
 
@@ -121,6 +128,8 @@ fn is_sound(land: Terrain, route: [Point], ends: Line, grade: Grade) -> Bool {
 }
 
 fn can_bend(land: Terrain, before: Point, corner: Point, after: Point, grade: Grade) -> Bool {
+  claim result == (not calls_for_pad(land, before, corner, after, grade) or holds_at(land, corner))
+
   not needs_pad(land, before, corner, after, grade) or would_hold(land, corner)
 }
 
