@@ -52,9 +52,9 @@
 - The panel shows a hiker's whole distance and its unit, up to 999999.9 of either unit.
 - Hikers who don't fit on the screen are counted below the others, with how many of them turn back. Where flags crowd the map, the chosen hiker's is placed first.
 - The switchbacks' grade starts at the strictest hiker's limit, and can be 0% to 100%.
-- A suggestion benches each leg that's too tilted for anyone, and has a rest pad at each new waypoint where it turns by 90° or more. A gentler one gets a pad only if a heading that it turns through, or that of either leg, is straight up or down a triangle that touches it and is known to be over the chosen grade. It can cross the rest of the trail. It can also leave someone short of a rest, or a sharp turn with no pad at either of its ends, and its verdicts show those.
+- A suggestion benches each leg that's too tilted for anyone, and has a rest pad at each new waypoint where it turns by 90° or more. A gentler one gets a pad only if a heading that it turns through, or that of either leg, is straight up or down a triangle that touches it and is known to be over the chosen grade. The suggestion can cross the rest of the trail. It can also leave someone short of a rest, or a sharp turn with no pad at either of its ends, and its verdicts show those.
 - A suggestion crosses no ground that's too steep to bench, and adds no bend that needs a pad where one wouldn't hold. At its two ends, that goes only for a turn of 90° or more, and not if the trail already turned that sharply there.
-- The search prefers few hairpins. Its headings are at most 2.25° apart, and a leg on the finest of them takes up to 26 cells. It climbs a plain bank of up to 70%, whichever way that faces, and README.md says what it can miss. It has no time limit, and Escape stops it.
+- The search prefers few hairpins. Its headings are at most 2.25° apart, and a leg on the finest of them takes up to 26 cells. It climbs a plain bank of up to 70%, whichever way that faces, if the grid's triangles leave a way up. README.md says what it can miss. It has no time limit, and Escape stops it.
 - `--stakes` reads and refuses the same files as `--print`, and can't be given with it. Its spacing is written as a hiker's range is, and is at least 1 m. It's kept to a micrometer, so that one in feet doesn't drift, and each multiple is rounded to a millimeter.
 - There's a stake at waypoint 1, at every multiple of the spacing that's at least 0.5 m short of the end, and at the end. A trail with no length has none.
 - A stake's mark and height are in feet with `--feet`, and its easting and northing are always the grid's own. Numbers have one decimal place and no unit, and are never "-0.0".

@@ -79,7 +79,7 @@ The rules are:
 - **The pads from `f`.** The plan moves no waypoint, changes no bench and removes no pad. Between two rests, its spacing avoids the ground that was found to be barred, and leaves no gap over the range unless all of that gap is barred. The rest of `f` is only tested: finding barred ground, choosing the range, putting the pads on the trail and at turns, and using the fewest.
 - **The first obstacle.** A hiker's obstacle is the first place in their direction that has no heights, is over one of their limits, is a turn that stops them or is beyond their range. Its reason, slope, distance and mark are those of that place. If there are several reasons there, a turn comes first.
 - **Each stretch.** A stretch suits a hiker exactly when all of it has heights and is within their limits and their range. **That leaves out the turns at its ends**, so every stretch can suit someone who doesn't get through. The list of troubles behind the map and the profile misses nothing, turns included. The description's lists of what's wrong in a stretch or at a turn are only tested.
-- **Stakes.** A trail with any length has a stake at each end. The others are at just the multiples of the spacing that are at least 0.5 m short of the end. If a piece has heights and is too steep for a hiker, however short it is, the stake before it names them. A stake is flagged for `no_heights` exactly when a piece of the way to the next has none, and no such piece goes unflagged. Nobody else is named, except at a flagged stake. Who's named there for a climb across the gap, the order of the names, and a stake's height and grade are only tested.
+- **Stakes.** A trail with any length has a stake at each end. The others are at just the multiples of the spacing that are at least 0.5 m short of the end. If a piece has heights and is too steep for a hiker, however short it is, the stake before it names them. A stake is flagged for `no_heights` exactly when a piece of the way to the next has none, and no such piece goes unflagged. A stake that isn't flagged names only those for whom a piece is too steep. Who's named for a climb across a gap, the order of the names, and a stake's height and grade are only tested.
 - **Permission.** The words "All on permitted land" are chosen exactly when there's a land map, and it permits all three corners of every triangle under the trail. Showing where a trail leaves that land is only tested.
 - **Suggested switchbacks** change only the selected stretch, and accepting them keeps the very trail that's shown. Every piece of them is permitted, within the chosen grade and not too steep to bench. A bend between their ends has a pad exactly when it's a hairpin, or when you'd face straight up or down a triangle that touches it and is known to be over that grade, on either leg or in turning. Each of those pads holds. That rests on a check of the search's route, described below. A leg is benched exactly when it's too tilted. Choosing the strictest hiker's tilt for that is only tested, and so are the turns at the two ends.
 - **The accepted trail.** During a drag, a search or a suggestion, nothing but accepting changes the accepted trail or its undo history. Which keys and clicks accept is only tested. Undo and redo lose no version.
