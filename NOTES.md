@@ -1,8 +1,5 @@
 # Notes
 
-## Open questions about the spec
-- **Should `no_heights` count a turn?** It goes by the pieces of the way, as the sheet's names do. So a sharp turn with no pad, whose legs have heights but which touches a triangle with none, has "no height data" in the description and no `yes` on the sheet.
-
 ## Rules that must always hold
 1. A gentle average never hides a short stretch that's over my limit for steepness or sideways tilt.
 2. My report names the first obstacle in my direction of travel, turns included, and says that I get through only if there's none.
@@ -22,7 +19,7 @@
 16. Putting a waypoint back changes nothing.
 
 ## Other rules
-- A waypoint in a trail file goes to the nearest grid point, and one that's off the grid is refused. The trail that's printed and saved is the one that was judged, on grid points.
+- A waypoint in a trail file goes to the nearest grid point, or north and east if it's halfway, and one that's off the grid is refused. The trail that's printed and saved is the one that was judged, on grid points.
 - The line "Moved to grid points" counts no pad along a stretch. In the description it comes straight after the totals, or after the words for a trail with no length. It goes at the first accepted change to the trail, and an undo doesn't bring it back. The screen shows it until the first key or drag.
 - A heading in a CSV file has to be spelled exactly. So a trail file with a filled column of its own is refused unless it has both `rest_pad` and `benched`, and the message names that column. Blank rows are skipped.
 - Heights and the cell size are rounded to a millimeter. A slope is rounded up to 0.1%, a limit is rounded down, and a slope that equals a limit suits. There's no margin for the rounding of heights.
@@ -31,6 +28,7 @@
 - A triangle is permitted only if all three of its corners are. Closed land is reported for the whole trail, and doesn't stop a hiker.
 - Distances are along the ground. A level rest is a pad that holds, or at least 1.5 m of trail whose grade and tilt are both 3% or less. Both ends of the trail count as rests.
 - A stretch is natural ground until it's marked as benched. A bench tilts 2%, and keeps the ground's grade.
+- Deleting a waypoint joins two stretches, and the new one is benched only if both were.
 - A bench holds only where the ground tilts 70% or less. On any part that tilts more, the ground's own tilt counts, for hikers and for rests. The description lists those parts as "TOO STEEP TO BENCH", and the screen says so of the selected stretch.
 - A pad holds unless a triangle that touches its point is steeper than 70%, straight downhill. Beside ground with no heights, it's judged by the triangles that have them. One that doesn't hold is no rest and serves no turn, and the description follows its line with "TOO STEEP FOR A PAD" and the steepest slope.
 - A pad can lie along a stretch, where it's a rest in both directions and serves no turn. Its place is rounded to a millimeter along the ground, so one that's that near an edge touches both sides. One that falls on a waypoint is that waypoint's pad.
@@ -60,7 +58,7 @@
 - A stake's mark and height are in feet with `--feet`, and its easting and northing are always the grid's own. Numbers have one decimal place and no unit, and are never "-0.0".
 - A stake on a grid point needs only that point's height, and one on a triangle's edge needs only those of the edge's ends. A height that isn't known is blank, and so is the grade to it and from it. A grade is the rise to the next stake over the level distance along the trail.
 - The sheet names a hiker, in their file's order, if any piece of the way to the next stake is over their limit for steepness, whatever the `grade` is. A piece that rounds to no length at a stake counts on both sides of it. Where the description has "no height data", the slope from each known height to the next one counts, over the level distance along the trail, on every row that it passes through. Tilt, turns and rests don't.
-- `no_heights` is `yes` if any piece of the way to the next stake has no height data, as one along the rim of the grid or of a gap does even though its heights are printed. It's blank in the last row.
+- `no_heights` is `yes` if any piece of the way to the next stake has no height data, as one along the rim of the grid or of a gap does even though its heights are printed. It's blank in the last row. It goes by pieces, and turns belong to the description: a sharp turn that only touches a triangle with no heights gets no `yes`.
 - A waypoint that's still being dragged, a suggestion or a plan of pads that isn't accepted, a reversed direction and the chosen grade aren't saved.
 - The trail file is rewritten whole, a quarter of a second after a change and at exit. If anything else has changed the file meanwhile, the save fails, until that file is moved away. A save that fails is tried again, even if the change is undone. If it can't be saved at exit, it's printed.
 - A grid is refused if it has a height below -500 m or above 9,000 m, which is taken for an undeclared mark for a gap. A mark that could be a height, such as 0, has to be declared as NODATA_value.
