@@ -435,6 +435,7 @@ test "only a waypoint that moves more than 0.1 m counts, and a pad along a stret
     ("468010.05,4398020,no\n468110,4398020,no", ""),
     ("468010.1,4398020,no\n468110,4398020.1,no\n468110.06,4398029.92,no", ""),
     ("468010,4398020.1001,no\n468110,4398020,no", "1 waypoint, by up to 0.1 m."),
+    ("468010,4398020.4496,no\n468110,4398020,no", "1 waypoint, by up to 0.4 m."),
     ("468010,4398020,no\n468050,4398020.9,along\n468110,4398020,no", ""),
   )
   Fs.files["trail.csv"] = copy "easting,northing,rest_pad\n{rows}\n".bytes
@@ -484,4 +485,21 @@ test "every printout counts the waypoints that were moved, and gives the farthes
   [count, _, "by", "up", "to", distance, unit] = warning.words().list() else panic("{warning}")
   expect count.to_int() == moves.size and unit == symbol
   expect distance.to_float() is some(shown) and (shown - farthest / millimeters).abs() < 0.050001
+}
+
+test "a waypoint that's halfway between grid points goes north-east" {
+  survey_a_plane()
+  Fs.files["trail.csv"] = copy "easting,northing\n468010.5,4398020.5\n468110.5,4398020.5\n".bytes
+  Env.arguments.extend(["--stakes", "500m"])
+  expect main() == 0 and Stderr.bytes == "Moved to grid points: 2 waypoints, by up to 0.7 m.\n"
+  expect Stdout.out
+    == "{stake_headings}0.0,468011.0,4398021.0,2400.6,5.0,,\n100.1,468111.0,4398021.0,2405.6,,,\n"
+}
+
+test "a trail file that isn't UTF-8 is refused, and left alone" {
+  Fs.files["trail.csv"].push(0xff)
+  before = copy Fs.files
+  if each(false, true) { Env.arguments.push("--print") }
+  expect main() == 1 and Stdout.out.is_empty() and Fs.files == before
+  expect Log.lines.any(line => line.ends_with("trail.csv: it isn't UTF-8 text"))
 }

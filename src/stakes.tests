@@ -378,3 +378,18 @@ test "a climb across a gap is measured around its corners, and a gap at either e
     == ["", named, named, named, "", ""]
   expect names(land, route([(40, 20), (10, 20), (30, 30)]), "10m").all(name => name == "")
 }
+
+test "a turn that only touches a gap is in the description, and gets no yes on the sheet" {
+  land = field((x, y) => if (x, y) == (31, 20) { none } else { 2_400_000 })
+  trail = route([(10, 20), (30, 20), (10, 21)])
+  expect describe(land, trail, [ana, dev], :meters).join("\n").contains("""
+    Waypoint 2: E 468030.0 N 4398020.0, height 2400.0 m
+      Ana: no height data
+      Dev: no height data
+    """)
+  expect rows(land, trail, "25m") == [
+    "0.0,468010.0,4398020.0,2400.0,0.0,,",
+    "25.0,468025.0,4398020.2,2400.0,0.0,,",
+    "40.0,468010.0,4398021.0,2400.0,,,",
+  ]
+}

@@ -832,3 +832,91 @@ test "switchbacks climb a plain bank of up to 70% between level ground, and none
     expect rig.press("\rs").contains("No stretch is steeper than 8.0%")
   }
 }
+
+fn ticket_plane() -> Terrain { field((x, _) => 2_400_000 + 50 * x) }
+
+test "the profile is blank over a gap, and each hiker's strip stops at their own side of it" {
+  land = field((x, _) => if 42 <= x <= 50 { none } else { 2_400_000 + 50 * x })
+  var rig = Rig.on(land, route([(10, 20), (110, 20)]))
+  screen = rig.screen()
+  expect screen.contains("turns back after 31.0 m") and screen.contains("turns back after 59.1 m")
+  expect screen.count("no height data") == 2
+  expect rig.strip("Ana").char_list()[21..28] == "X??????".char_list()
+  expect rig.strip("Dev").char_list()[21..28] == "??????X".char_list()
+
+  // The chart's rows are above the waypoints, and its last has something wherever there's a height.
+  lines = screen.lines()
+  end = lines.find_last_where(line => line.contains("────")) else panic("it isn't shown")
+  chart =
+    lines[end - 2..end].map(line => line.pad_end(80).char_list()[12..].map(char => char == ' '))
+  expect chart.all(is_blank => is_blank[21..28].all(each => each))
+  expect chart[1] == List.filled_by(68, column => 21 <= column < 28)
+}
+
+test "letting go of the mouse where it was pressed puts back a waypoint that keys have nudged" {
+  var rig = Rig.on(ticket_plane(), straight)
+  rig.press("f\r")
+  (padded, home) = (rig.app.trail, in_field(10, 20))
+  rig.mouse(:press(:left), home)
+  rig.press("K".repeat(10))
+  expect rig.app.trail.waypoints[0].point == in_field(10, 30)
+  rig.mouse(:release(:left), home)
+  expect rig.app.trail == padded and rig.pad_counts() == [3, 0]
+  rig.press("u")
+  expect rig.app.trail == straight
+}
+
+test "the mouse wheel zooms as + and = do, and no farther out than the whole grid" {
+  var (rig, typed) = (Rig.on(ticket_plane(), straight), Rig.on(ticket_plane(), straight))
+  (first, over_map) = (rig.screen(), in_field(10, 20))
+  expect first.contains("Contours 2 m")
+  rig.mouse(:scroll_up, over_map)
+  expect rig.screen() == typed.press(each("+", "=")) and rig.screen().contains("Contours 1 m")
+  for _ in 0..2 {
+    rig.mouse(:scroll_down, over_map)
+    expect rig.screen() == first
+  }
+}
+
+test "the grade of the switchbacks stops at 0% and at 100%" {
+  var rig = Rig.on(ticket_plane(), straight)
+  expect rig.press("[".repeat(17)).contains("Zigzag [0.0%]")
+  expect rig.press("]").contains("Zigzag [0.5%]")
+  var steepest = Rig.on(ticket_plane(), straight, [Hiker { ..ana, max_grade: 1500 }])
+  expect steepest.screen().contains("Zigzag [100.0%]")
+  expect steepest.press("]").contains("Zigzag [100.0%]")
+  expect steepest.press("[").contains("Zigzag [99.5%]")
+}
+
+test "Delete joins two stretches, and the new one is benched only if both were" {
+  var trail = route([(10, 20), (60, 20), (110, 20), (160, 20), (210, 20)])
+  for stretch in [0, 1, 3] { trail.waypoints[stretch].is_benched = true }
+  var rig = Rig.on(ticket_plane(), trail)
+  rig.press("n\x1b[3~")
+  expect rig.app.trail.waypoints[1].point == in_field(110, 20)
+  expect rig.app.trail.waypoints[0].is_benched
+  rig.press("nn\x1b[3~")
+  var joined = route([(10, 20), (110, 20), (210, 20)])
+  joined.waypoints[0].is_benched = true
+  expect rig.app.trail == joined
+}
+
+test "the screen says that the line was moved until the first key, and the description goes on" {
+  land = ticket_plane()
+  (trail, moved) =
+    Trail.from_csv("easting,northing\n468010.5,4398020.5\n468110.5,4398020.5\n", land)
+  var rig = Rig {
+    app: App.new(land, [ana, dev], trail, :meters, moved),
+    session: ui.Session.new((80, 24)),
+  }
+
+  warning = "Moved to grid points: 2 waypoints, by up to 0.7 m."
+  expect rig.screen().contains(warning)
+  expect not rig.press("w").contains("Moved") and rig.press("p").contains(warning)
+}
+
+test "where a point has no height, the cursor's line and the description each say so" {
+  var rig = Rig.on(field((x, _) => if x == 10 { none } else { 0 }), straight)
+  expect rig.screen().contains("\nE 468010.0 N 4398020.0, no height. Contours")
+  expect rig.app.description().has("Waypoint 1: E 468010.0 N 4398020.0, height unknown")
+}
