@@ -1,11 +1,10 @@
 // Ground that's too steep to bench, as a hiker reads of it.
 import ./description { describe }
 import ./hiker { Hiker }
-import ./samples { at, ground, plane, plotted }
+import ./samples { ana, at, ground, plane, plotted }
 import ./terrain { Terrain }
 import ./trail { Trail, Waypoint }
 
-const ana = Hiker { name: "Ana", max_grade: 80, max_tilt: 30, max_haul: 60_000 }
 const northward = plotted([(20, 5), (20, 35)], is_benched: true)
 
 fn page(land: Terrain, trail: Trail, hiker: Hiker) -> Text {

@@ -1,15 +1,16 @@
-import ./samples { at, fenced, ground, ramp, through }
+import ./samples { ana, at, fenced, ground, ramp, through }
 
-const ana = Hiker { name: "Ana", max_grade: 80, max_tilt: 30, max_haul: 3000 }
-const ben = Hiker { name: "Ben", max_grade: 150, max_tilt: 50, max_haul: 60_000, direction: :back }
-const cy = Hiker { ..ana, name: "Cy", direction: :back }
+// These trails are a few meters long, and so is Ida's range.
+const ida = Hiker { ..ana, name: "Ida", max_haul: 3000 }
+const eli = Hiker { ..ana, name: "Eli", max_grade: 150, max_tilt: 50, direction: :back }
+const cy = Hiker { ..ida, name: "Cy", direction: :back }
 
 test "the description gives each hiker's first obstacle, and then each stretch" {
   land = fenced(ramp([0, 0, 90, 120, 0, -40, -40, -40]), (column, _) => column < 8)
   var trail = through([(0, 1), (5, 1), (8, 1)])
   trail.waypoints[1].is_benched = true
   trail.waypoints[2].has_rest_pad = true
-  expect describe(land, trail, [ana, ben, cy], :meters).join("\n") == """
+  expect describe(land, trail, [ida, eli, cy], :meters).join("\n") == """
     TRAIL DESCRIPTION
     8.0 m in 2 stretches. 1 stretch leaves permitted land.
     Pads: 1. Bench: 3.0 m.
@@ -17,10 +18,10 @@ test "the description gives each hiker's first obstacle, and then each stretch" 
     The grid has a height every 1.0 m. Look for smaller steps and ruts on foot.
 
     HIKERS
-    Ana, from waypoint 1 (grade 8.0%, tilt 3.0%, a rest every 3.0 m)
+    Ida, from waypoint 1 (grade 8.0%, tilt 3.0%, a rest every 3.0 m)
       Turns back after 2.0 m: too steep (9.0%).
       That's at the 2.0 m mark, E 1002.0 N 2001.0.
-    Ben, from waypoint 3 (grade 15.0%, tilt 5.0%, a rest every 60.0 m)
+    Eli, from waypoint 3 (grade 15.0%, tilt 5.0%, a rest every 60.0 m)
       Gets through.
     Cy, from waypoint 3 (grade 8.0%, tilt 3.0%, a rest every 3.0 m)
       Turns back after 3.0 m: needs a rest.
@@ -33,9 +34,9 @@ test "the description gives each hiker's first obstacle, and then each stretch" 
         Steepest grade: 12.0%, 3.0 to 4.0 m
         Worst tilt of the ground: 0.0%, 0.0 to 5.0 m
         Level rests: 0.0 to 2.0 m
-        Suits: Ben
-        Ana: too steep (up to 12.0%), 2.0 to 4.0 m
-        Ana: needs a rest, at 5.0 m
+        Suits: Eli
+        Ida: too steep (up to 12.0%), 2.0 to 4.0 m
+        Ida: needs a rest, at 5.0 m
         Cy: too steep (up to 12.0%), 2.0 to 4.0 m
         Cy: needs a rest, 2.0 to 5.0 m
 
@@ -46,8 +47,8 @@ test "the description gives each hiker's first obstacle, and then each stretch" 
         Worst tilt of the ground: 0.0%, 5.0 to 8.0 m
         Cut a bench, so that the tread tilts 2.0%.
         OFF PERMITTED LAND: 7.0 to 8.0 m
-        Suits: Ben
-        Ana: needs a rest, 5.0 to 8.0 m
+        Suits: Eli
+        Ida: needs a rest, 5.0 to 8.0 m
         Cy: needs a rest, at 5.0 m
 
     Waypoint 3: E 1008.0 N 2001.0, height 0.1 m
@@ -66,7 +67,7 @@ test "the printed reason, mark and place are the obstacle's, wherever the waypoi
     ground(10, 3, (column, row) => if column != 4 { 0 } else if row != 1 { beside } else { middle })
   stop = (each(0..10), 1)
   trail = through([(0, 1), stop, stop, (9, 1)])
-  hiker = Hiker { ..ana, direction: each(:out, :back) }
+  hiker = Hiker { ..ida, direction: each(:out, :back) }
   (distance, mark) = if hiker.direction is :out { (3, 3) } else { (4, 5) }
   expect describe(land, trail, [hiker], :meters)[8..10] == [
     "  Turns back after {distance}.0 m: {reason}.",
@@ -76,14 +77,14 @@ test "the printed reason, mark and place are the obstacle's, wherever the waypoi
 
 test "it says what isn't known" {
   holed = ground(5, 3, (column, _) => if column > 1 { none } else { 0 })
-  text = describe(holed, through([(0, 1), (3, 1), (3, 1), (4, 1)]), [ana], :feet).join("\n")
+  text = describe(holed, through([(0, 1), (3, 1), (3, 1), (4, 1)]), [ida], :feet).join("\n")
   expect text.contains("No land map, so permission isn't checked.")
   expect text.contains("Turns back after 3.3 ft: no height data.")
-  expect text.contains("height unknown") and not text.contains("Suits: Ana")
+  expect text.contains("height unknown") and not text.contains("Suits: Ida")
 }
 
 test "nobody is said to get through a trail that isn't there" {
-  expect describe(ramp([0, 0]), through([(1, 1), (1, 1)]), [ana], :meters)
+  expect describe(ramp([0, 0]), through([(1, 1), (1, 1)]), [ida], :meters)
     == ["There's no trail yet. It needs two different waypoints."]
 }
 
@@ -100,6 +101,6 @@ test "the totals have all that's planned, whether or not it holds" {
   trail.waypoints[1].pads_along = [1000, 2000]
   rise = each(0, 900)
   land = ground(3, 10, (column, _) => rise * column)
-  expect describe(land, trail, [ana], :meters)[2] == "Pads: 3. Bench: 4.0 m."
-  expect describe(land, trail, [ana], :feet)[2] == "Pads: 3. Bench: 13.1 ft."
+  expect describe(land, trail, [ida], :meters)[2] == "Pads: 3. Bench: 4.0 m."
+  expect describe(land, trail, [ida], :feet)[2] == "Pads: 3. Bench: 13.1 ft."
 }

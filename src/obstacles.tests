@@ -1,6 +1,6 @@
-import ./samples { ground, model_height, ramp, through }
+import ./samples { ana, ground, model_height, ramp, through }
 
-const ana = Hiker { name: "Ana", max_grade: 80, max_tilt: 50, max_haul: 100_000 }
+const rider = Hiker { ..ana, name: "Rider", max_tilt: 50, max_haul: 100_000 }
 
 fn stop(land: Terrain, trail: Trail, hiker: Hiker) -> (Problem, Int)? {
   first = try first_obstacle(Survey.new(land, trail), hiker)
@@ -14,20 +14,20 @@ fn stop_on_ramp(steps: [Int], hiker: Hiker) -> (Problem, Int)? {
 test "one steep meter in a level kilometer stops a hiker" {
   var steps = List.filled(1000, 0)
   steps[700] = 81
-  expect stop_on_ramp(steps, ana) == (:steep, 700_000)
-  expect stop_on_ramp(steps, Hiker { ..ana, direction: :back }) == (:steep, 299_000)
+  expect stop_on_ramp(steps, rider) == (:steep, 700_000)
+  expect stop_on_ramp(steps, Hiker { ..rider, direction: :back }) == (:steep, 299_000)
 }
 
 test "a slope that's exactly at the limit suits" {
-  expect stop_on_ramp([80, -80], ana) is none
-  expect stop(ground(4, 3, (_, row) => 50 * row), through([(0, 1), (3, 1)]), ana) is none
+  expect stop_on_ramp([80, -80], rider) is none
+  expect stop(ground(4, 3, (_, row) => 50 * row), through([(0, 1), (3, 1)]), rider) is none
 }
 
 test "a sliver of a steep facet is an obstacle" {
   land = ground(102, 4, (column, row) => if (column, row) == (1, 2) { 9000 } else { 0 })
-  expect stop(land, through([(1, 1), (1, 0)]), ana) is none
-  expect stop(land, through([(0, 1), (101, 0)]), ana) is none
-  expect stop(land, through([(0, 1), (101, 2)]), ana) == (:steep, 990)
+  expect stop(land, through([(1, 1), (1, 0)]), rider) is none
+  expect stop(land, through([(0, 1), (101, 0)]), rider) is none
+  expect stop(land, through([(0, 1), (101, 2)]), rider) == (:steep, 990)
 }
 
 test "each direction meets its own obstacle first" {
@@ -40,29 +40,30 @@ test "each direction meets its own obstacle first" {
   })
 
   trail = through([(0, 1), (8, 1)])
-  expect stop(land, trail, ana) == (:steep, 1000)
-  expect stop(land, trail, Hiker { ..ana, direction: :back }) == (:tilted, 1000)
+  expect stop(land, trail, rider) == (:steep, 1000)
+  expect stop(land, trail, Hiker { ..rider, direction: :back }) == (:tilted, 1000)
 }
 
 test "a sliver that rounds to no length is still met in its turn" {
   // The first meter is tilted, except for its last third of a millimeter, which is steep.
   land = ground(3001, 4, (column, row) => if (column, row) == (0, 2) { 200 } else { 0 })
   (there, back_again) = (through([(0, 1), (3000, 2)]), through([(3000, 2), (0, 1)]))
-  expect stop(land, there, ana) == (:tilted, 0)
-  expect stop(land, back_again, ana) == (:steep, 2_999_000)
-  expect stop(land, there, Hiker { ..ana, direction: :back }) == (:steep, 2_999_000)
+  expect stop(land, there, rider) == (:tilted, 0)
+  expect stop(land, back_again, rider) == (:steep, 2_999_000)
+  expect stop(land, there, Hiker { ..rider, direction: :back }) == (:steep, 2_999_000)
 }
 
 test "range runs out a set distance after the last rest, in the direction of travel" {
   steps = [40, 0, 0, 40, 40, 40, 0, 0, 0]
-  expect stop_on_ramp(steps, Hiker { ..ana, max_haul: 2500 }) == (:no_rest, 5501)
-  expect stop_on_ramp(steps, Hiker { ..ana, max_haul: 2500, direction: :back }) == (:no_rest, 5500)
-  expect stop_on_ramp(steps, Hiker { ..ana, max_haul: 3002 }) is none
+  expect stop_on_ramp(steps, Hiker { ..rider, max_haul: 2500 }) == (:no_rest, 5501)
+  expect stop_on_ramp(steps, Hiker { ..rider, max_haul: 2500, direction: :back })
+    == (:no_rest, 5500)
+  expect stop_on_ramp(steps, Hiker { ..rider, max_haul: 3002 }) is none
 }
 
 test "at one place, steepness is named before tilt, and either before a missing rest" {
   trail = through([(0, 1), (3, 1)])
-  tired = Hiker { ..ana, max_haul: 0, direction: each(:out, :back) }
+  tired = Hiker { ..rider, max_haul: 0, direction: each(:out, :back) }
   expect stop(ground(4, 3, (column, row) => 90 * (column + row)), trail, tired) == (:steep, 0)
   expect stop(ground(4, 3, (_, row) => 90 * row), trail, tired) == (:tilted, 0)
 }
@@ -70,23 +71,23 @@ test "at one place, steepness is named before tilt, and either before a missing 
 test "a bench takes away the tilt, but not the grade" {
   hill = ground(9, 9, (column, _) => 300 * column)
   var across = through([(1, 1), (1, 7)]), up = through([(1, 1), (7, 1)])
-  expect stop(hill, across, ana) == (:tilted, 0)
+  expect stop(hill, across, rider) == (:tilted, 0)
   across.waypoints[0].is_benched = true
   up.waypoints[0].is_benched = true
-  expect stop(hill, across, ana) is none and stop(hill, up, ana) == (:steep, 0)
+  expect stop(hill, across, rider) is none and stop(hill, up, rider) == (:steep, 0)
 }
 
 test "a bench's own tilt counts" {
   var trail = through([(0, 1), (2, 1)])
   trail.waypoints[0].is_benched = true
-  expect stop(ramp([0, 0]), trail, Hiker { ..ana, max_tilt: 19 }) == (:tilted, 0)
+  expect stop(ramp([0, 0]), trail, Hiker { ..rider, max_tilt: 19 }) == (:tilted, 0)
 }
 
 test "nobody gets through a gap in the data, even on a bench" {
   var trail = through([(0, 1), (4, 1)])
   trail.waypoints[0].is_benched = each(false, true)
   holed = ground(5, 3, (column, _) => if column == 2 { none } else { 0 })
-  expect stop(holed, trail, ana) == (:unmapped, 1000)
+  expect stop(holed, trail, rider) == (:unmapped, 1000)
 }
 
 type Step = level | gentle | steep
@@ -115,7 +116,7 @@ test "the first obstacle is where a hiker rolling along would stop" (
     :steep => 90
   })
 
-  hiker = Hiker { ..ana, max_haul: 1000 * (Int(range) % 6) + 100, direction }
+  hiker = Hiker { ..rider, max_haul: 1000 * (Int(range) % 6) + 100, direction }
   found = stop_on_ramp(rises, hiker).map(((_, distance)) => (distance + 10) / 1000)
   in_order = if direction is :out { steps } else { steps.reversed() }
   expect found == meters_until_stopped(in_order, range % 6)
@@ -157,7 +158,7 @@ test "the slopes that stop a hiker are those that a level would show" (
   trail = through([from, to])
   is_on_rim = (from.0 == to.0 and from.0 is 0 | 5) or (from.1 == to.1 and from.1 is 0 | 5)
   if is_on_rim {
-    expect stop(land, trail, ana) == (:unmapped, 0)
+    expect stop(land, trail, rider) == (:unmapped, 0)
     return
   }
 
@@ -176,7 +177,7 @@ test "the slopes that stop a hiker are those that a level would show" (
 
   max_grade = (grade - 1e-5).ceil().to_int_clamped(0, 1000)
   max_tilt = (tilt - 1e-5).ceil().to_int_clamped(0, 1000)
-  just_able = Hiker { ..ana, max_grade, max_tilt }
+  just_able = Hiker { ..rider, max_grade, max_tilt }
   expect stop(land, trail, just_able) is none
   if max_grade > 0 {
     expect stop(land, trail, Hiker { ..just_able, max_grade: max_grade - 1 }) is some((:steep, _))

@@ -1,8 +1,21 @@
-// Ground for the other tests to stand on.
+// The hikers, ground and trails that the other tests share.
 import ./hiker { Hiker }
 import ./raster { Layout, Raster }
 import ./terrain { Point, Terrain }
 import ./trail { Trail, Waypoint }
+
+// A name has the same limits in every test. To try others, start from one of these.
+pub const ana = Hiker { name: "Ana", max_grade: 80, max_tilt: 30, max_haul: 60_000 }
+pub const ben = Hiker { name: "Ben", max_grade: 250, max_tilt: 250, max_haul: 200_000 }
+pub const cam = Hiker { name: "Cam", max_grade: 200, max_tilt: 80, max_haul: 250_000 }
+
+pub const dev = Hiker {
+  name: "Dev",
+  max_grade: 100,
+  max_tilt: 50,
+  max_haul: 90_000,
+  direction: :back,
+}
 
 pub fn at(column: Int, row: Int) -> Point { Point { column, row } }
 
@@ -48,16 +61,6 @@ pub fn plane(rise: Int) -> Terrain { ground(41, 41, (column, _) => rise * column
 // A trail on a grid of the plane's size, whose stops are east and north of its southwest point.
 pub fn plotted(stops: [(Int, Int)], is_benched: Bool = false) -> Trail {
   Trail { waypoints: stops.map(((x, y)) => Waypoint { point: at(x, 40 - y), is_benched }) }
-}
-
-pub const ana = Hiker { name: "Ana", max_grade: 80, max_tilt: 30, max_haul: 60_000 }
-
-pub const dev = Hiker {
-  name: "Dev",
-  max_grade: 100,
-  max_tilt: 50,
-  max_haul: 90_000,
-  direction: :back,
 }
 
 // 241 points square, from E 468000 N 4398000. `height` gives the millimeters at a point that's this

@@ -2,13 +2,10 @@
 import ./description { describe }
 import ./hiker { Direction, Hiker }
 import ./obstacles { assess }
-import ./samples { at, ground, plane, plotted }
+import ./samples { ana, at, cam, ground, plane, plotted }
 import ./terrain { Point, Terrain }
 import ./trail { Trail, Waypoint }
 import ./units { percent }
-
-const ana = Hiker { name: "Ana", max_grade: 80, max_tilt: 30, max_haul: 60_000 }
-const ben = Hiker { name: "Ben", max_grade: 200, max_tilt: 80, max_haul: 250_000 }
 
 fn verdict(land: Terrain, trail: Trail, hiker: Hiker) -> Text {
   describe(land, trail, [hiker], :meters)[8].trim()
@@ -35,7 +32,7 @@ test "a hairpin on a hillside needs a pad, from either side, even on a bench" {
 test "a turn is held to both limits, and a slope that equals the lower one suits" {
   trail = plotted([(10, 20), (30, 20), (10, 20)])
   expect verdict(plane(80), trail, ana) == "Turns back after 20.1 m: turn needs a pad (8.0%)."
-  expect verdict(plane(80), trail, ben) == "Gets through."
+  expect verdict(plane(80), trail, cam) == "Gets through."
   expect verdict(plane(350), hairpin, Hiker { ..ana, max_tilt: 400 })
     == "Turns back after 20.4 m: turn needs a pad (35.0%)."
 }
@@ -43,8 +40,8 @@ test "a turn is held to both limits, and a slope that equals the lower one suits
 test "waypoints at one point make one turn, and a pad on any of them serves" {
   trail = plotted([(10, 20), (30, 20), (30, 20), (10, 20)])
   expect verdict(plane(80), trail, ana) == "Turns back after 20.1 m: turn needs a pad (8.0%)."
-  expect verdict(plane(80), trail, ben) == "Gets through."
-  expect verdict(plane(80), padded(trail, each(1, 2)), each(ana, ben)) == "Gets through."
+  expect verdict(plane(80), trail, cam) == "Gets through."
+  expect verdict(plane(80), padded(trail, each(1, 2)), each(ana, cam)) == "Gets through."
 }
 
 test "a right angle is judged, and named before the stretch after it, but a gentler bend isn't" {
@@ -75,13 +72,13 @@ fn flat_but(height: Int?) -> Terrain {
 const spur = plotted([(10, 20), (30, 20), (10, 21)])
 
 test "a turn's slope is that of the steepest triangle that touches it, crossed or not" {
-  expect verdict(flat_but(100), spur, each(ana, ben))
+  expect verdict(flat_but(100), spur, each(ana, cam))
     == "Turns back after 20.0 m: turn needs a pad (14.2%)."
 }
 
 test "a turn beside a gap in the data, or on the rim of the grid, needs a pad" {
   (land, trail) = each((flat_but(none), spur), (plane(0), plotted([(20, 20), (40, 20), (20, 21)])))
-  hiker = each(ana, ben)
+  hiker = each(ana, cam)
   expect verdict(land, trail, hiker) == "Turns back after 20.0 m: no height data."
   expect verdict(land, padded(trail, 1), hiker) == "Gets through."
 }
@@ -99,13 +96,13 @@ test "a turn has a line under its waypoint, and the stretches on both sides stil
   expect lines_under(page, 2) == ["  Ana: turn needs a pad (35.0%)"]
   expect page.count(line => line == "    Suits: Ana") == 2
   expect page.count(line => line.contains("Ana: ")) == 1
-  expect lines_under(describe(flat_but(none), spur, [ana, ben], :meters), 2)
-    == ["  Ana: no height data", "  Ben: no height data"]
+  expect lines_under(describe(flat_but(none), spur, [ana, cam], :meters), 2)
+    == ["  Ana: no height data", "  Cam: no height data"]
 }
 
 test "each turn is listed once for whoever it would stop, even past their first obstacle" {
   trail = padded(plotted([(10, 20), (30, 20), (30, 20), (10, 20), (20, 20), (15, 20)]), 3)
-  page = describe(plane(80), trail, [ben, Hiker { ..ana, direction: each(:out, :back) }], :meters)
+  page = describe(plane(80), trail, [cam, Hiker { ..ana, direction: each(:out, :back) }], :meters)
   stops_ana: List<Text> = ["  Ana: turn needs a pad (8.0%)"]
   expect List.filled_by(6, index => lines_under(page, index + 1))
     == [[], stops_ana, [], ["  Build a level rest pad here."], stops_ana, []]
@@ -189,8 +186,8 @@ test "whatever the ground and the trail, a hiker is stopped where one riding it 
   for direction in Direction.all {
     for limit in 0..60 by 4 {
       for hiker in [
-        Hiker { ..ben, max_grade: limit, direction },
-        Hiker { ..ben, max_tilt: limit, direction },
+        Hiker { ..cam, max_grade: limit, direction },
+        Hiker { ..cam, max_tilt: limit, direction },
       ] {
         found = assess(land, trail, [hiker]).obstacles[0]
         expect found.map(first => (first.distance, first.reason()))

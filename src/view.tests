@@ -5,7 +5,8 @@ import ./obstacles { assess }
 import ./plan { plan_pads }
 import ./raster { Layout, Raster }
 import ./samples {
-  at, fenced, dev, field, gentle_field, grid_of, ground, in_field, plane, route, through,
+  ana, at, ben, cam, dev, fenced, field, gentle_field, grid_of, ground, in_field, plane, route,
+  through,
 }
 import ./terrain { Point, Terrain }
 import ./trail { Trail, is_hairpin }
@@ -15,9 +16,6 @@ const up = "\x1b[A"
 const shift_left = "\x1b[1;2D"
 
 type Rig { app: App, session: ui.Session, map_has_button: Bool = false }
-
-const ana = Hiker { name: "Ana", max_grade: 80, max_tilt: 30, max_haul: 60_000 }
-const ben = Hiker { name: "Ben", max_grade: 250, max_tilt: 250, max_haul: 200_000 }
 
 fn Rig.new(
   land: Terrain,
@@ -550,8 +548,7 @@ test "switchbacks climb a hillside of 70%, but none that's too steep to bench" {
 test "switchbacks go around a step that's too steep to bench" {
   land =
     field((x, y) => 200 * x + (if y <= 60 { 600 * (x - 20) } else { 60 * (x - 20) }).clamp(0, 600))
-  rider = Hiker { ..ben, max_grade: 200, max_tilt: 80, max_haul: 250_000 }
-  var rig = Rig.on(land, route([(15, 10), (35, 10)]), [rider])
+  var rig = Rig.on(land, route([(15, 10), (35, 10)]), [cam])
   screen = rig.search("s")
   expect screen.contains("Suggested") and screen.contains("gets through")
   expect rig.app.trail.waypoints.any(waypoint => waypoint.point.row < 240 - 60)
