@@ -1,4 +1,4 @@
-import ./samples { ana, at, fenced, ground, ramp, through }
+import ./samples { ana, at, column_row_trail, fenced, ground, ramp }
 
 // These trails are a few meters long, and so is Ida's range.
 const ida = Hiker { ..ana, name: "Ida", max_haul: 3000 }
@@ -7,7 +7,7 @@ const cy = Hiker { ..ida, name: "Cy", direction: :back }
 
 test "the description gives each hiker's first obstacle, and then each stretch" {
   land = fenced(ramp([0, 0, 90, 120, 0, -40, -40, -40]), (column, _) => column < 8)
-  var trail = through([(0, 1), (5, 1), (8, 1)])
+  var trail = column_row_trail([(0, 1), (5, 1), (8, 1)])
   trail.waypoints[1].is_benched = true
   trail.waypoints[2].has_rest_pad = true
   expect describe(land, trail, [ida, eli, cy], :meters).join("\n") == """
@@ -66,7 +66,7 @@ test "the printed reason, mark and place are the obstacle's, wherever the waypoi
   land =
     ground(10, 3, (column, row) => if column != 4 { 0 } else if row != 1 { beside } else { middle })
   stop = (each(0..10), 1)
-  trail = through([(0, 1), stop, stop, (9, 1)])
+  trail = column_row_trail([(0, 1), stop, stop, (9, 1)])
   hiker = Hiker { ..ida, direction: each(:out, :back) }
   (distance, mark) = if hiker.direction is :out { (3, 3) } else { (4, 5) }
   expect describe(land, trail, [hiker], :meters)[8..10] == [
@@ -77,14 +77,15 @@ test "the printed reason, mark and place are the obstacle's, wherever the waypoi
 
 test "it says what isn't known" {
   holed = ground(5, 3, (column, _) => if column > 1 { none } else { 0 })
-  text = describe(holed, through([(0, 1), (3, 1), (3, 1), (4, 1)]), [ida], :feet).join("\n")
+  text =
+    describe(holed, column_row_trail([(0, 1), (3, 1), (3, 1), (4, 1)]), [ida], :feet).join("\n")
   expect text.contains("No land map, so permission isn't checked.")
   expect text.contains("Turns back after 3.3 ft: no height data.")
   expect text.contains("height unknown") and not text.contains("Suits: Ida")
 }
 
 test "nobody is said to get through a trail that isn't there" {
-  expect describe(ramp([0, 0]), through([(1, 1), (1, 1)]), [ida], :meters)
+  expect describe(ramp([0, 0]), column_row_trail([(1, 1), (1, 1)]), [ida], :meters)
     == ["There's no trail yet. It needs two different waypoints."]
 }
 
@@ -95,7 +96,7 @@ test "bearings go clockwise from north" {
 }
 
 test "the totals have all that's planned, whether or not it holds" {
-  var trail = through([(1, 1), (1, 4), (1, 8), (1, 9)])
+  var trail = column_row_trail([(1, 1), (1, 4), (1, 8), (1, 9)])
   for index in [0, 2, 3] { trail.waypoints[index].is_benched = true }
   trail.waypoints[1].has_rest_pad = true
   trail.waypoints[1].pads_along = [1000, 2000]

@@ -1,11 +1,11 @@
 import system { FakeDisk }
-import ./samples { ground, through }
+import ./samples { column_row_trail, ground }
 
 with Fs, Disk = FakeDisk.new()
 
 test "after a save that failed, the next one that succeeds leaves its own trail in the file" {
   land = ground(4, 4, (_, _) => 0)
-  (first, second) = (through([(0, 0), (3, 3)]), through([(0, 0), (1, 2), (3, 3)]))
+  (first, second) = (column_row_trail([(0, 0), (3, 3)]), column_row_trail([(0, 0), (1, 2), (3, 3)]))
   Fs.files["trail.csv"] = copy first.to_csv(land).bytes
   var file = TrailFile.open("trail.csv", land).0
   simulate(() => file.save(second, land) catch _ {})
@@ -30,7 +30,7 @@ test "a save goes through unless it would replace something that this copy hasn'
       :open => (copies[who], seen[who]) = (TrailFile.open("trail.csv", land).0, before)
       :delete => _ = Fs.files.swap_remove("trail.csv")
       :save(choice) => {
-        trail = through([(0, 0), (choice % 4, 3)])
+        trail = column_row_trail([(0, 0), (choice % 4, 3)])
         if copies[who].holds(trail) { continue }
         if before is none or before == seen[who] or before == trail.to_csv(land) {
           copies[who].save(trail, land)

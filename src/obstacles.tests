@@ -1,4 +1,4 @@
-import ./samples { ana, ground, model_height, ramp, through }
+import ./samples { ana, column_row_trail, ground, model_height, ramp }
 
 const rider = Hiker { ..ana, name: "Rider", max_tilt: 50, max_haul: 100_000 }
 
@@ -8,7 +8,7 @@ fn stop(land: Terrain, trail: Trail, hiker: Hiker) -> (Problem, Int)? {
 }
 
 fn stop_on_ramp(steps: [Int], hiker: Hiker) -> (Problem, Int)? {
-  stop(ramp(steps), through([(0, 1), (steps.size, 1)]), hiker)
+  stop(ramp(steps), column_row_trail([(0, 1), (steps.size, 1)]), hiker)
 }
 
 test "one steep meter in a level kilometer stops a hiker" {
@@ -20,14 +20,14 @@ test "one steep meter in a level kilometer stops a hiker" {
 
 test "a slope that's exactly at the limit suits" {
   expect stop_on_ramp([80, -80], rider) is none
-  expect stop(ground(4, 3, (_, row) => 50 * row), through([(0, 1), (3, 1)]), rider) is none
+  expect stop(ground(4, 3, (_, row) => 50 * row), column_row_trail([(0, 1), (3, 1)]), rider) is none
 }
 
 test "a sliver of a steep facet is an obstacle" {
   land = ground(102, 4, (column, row) => if (column, row) == (1, 2) { 9000 } else { 0 })
-  expect stop(land, through([(1, 1), (1, 0)]), rider) is none
-  expect stop(land, through([(0, 1), (101, 0)]), rider) is none
-  expect stop(land, through([(0, 1), (101, 2)]), rider) == (:steep, 990)
+  expect stop(land, column_row_trail([(1, 1), (1, 0)]), rider) is none
+  expect stop(land, column_row_trail([(0, 1), (101, 0)]), rider) is none
+  expect stop(land, column_row_trail([(0, 1), (101, 2)]), rider) == (:steep, 990)
 }
 
 test "each direction meets its own obstacle first" {
@@ -39,7 +39,7 @@ test "each direction meets its own obstacle first" {
     300
   })
 
-  trail = through([(0, 1), (8, 1)])
+  trail = column_row_trail([(0, 1), (8, 1)])
   expect stop(land, trail, rider) == (:steep, 1000)
   expect stop(land, trail, Hiker { ..rider, direction: :back }) == (:tilted, 1000)
 }
@@ -47,7 +47,8 @@ test "each direction meets its own obstacle first" {
 test "a sliver that rounds to no length is still met in its turn" {
   // The first meter is tilted, except for its last third of a millimeter, which is steep.
   land = ground(3001, 4, (column, row) => if (column, row) == (0, 2) { 200 } else { 0 })
-  (there, back_again) = (through([(0, 1), (3000, 2)]), through([(3000, 2), (0, 1)]))
+  (there, back_again) =
+    (column_row_trail([(0, 1), (3000, 2)]), column_row_trail([(3000, 2), (0, 1)]))
   expect stop(land, there, rider) == (:tilted, 0)
   expect stop(land, back_again, rider) == (:steep, 2_999_000)
   expect stop(land, there, Hiker { ..rider, direction: :back }) == (:steep, 2_999_000)
@@ -62,7 +63,7 @@ test "range runs out a set distance after the last rest, in the direction of tra
 }
 
 test "at one place, steepness is named before tilt, and either before a missing rest" {
-  trail = through([(0, 1), (3, 1)])
+  trail = column_row_trail([(0, 1), (3, 1)])
   tired = Hiker { ..rider, max_haul: 0, direction: each(:out, :back) }
   expect stop(ground(4, 3, (column, row) => 90 * (column + row)), trail, tired) == (:steep, 0)
   expect stop(ground(4, 3, (_, row) => 90 * row), trail, tired) == (:tilted, 0)
@@ -70,7 +71,7 @@ test "at one place, steepness is named before tilt, and either before a missing 
 
 test "a bench takes away the tilt, but not the grade" {
   hill = ground(9, 9, (column, _) => 300 * column)
-  var across = through([(1, 1), (1, 7)]), up = through([(1, 1), (7, 1)])
+  var across = column_row_trail([(1, 1), (1, 7)]), up = column_row_trail([(1, 1), (7, 1)])
   expect stop(hill, across, rider) == (:tilted, 0)
   across.waypoints[0].is_benched = true
   up.waypoints[0].is_benched = true
@@ -78,13 +79,13 @@ test "a bench takes away the tilt, but not the grade" {
 }
 
 test "a bench's own tilt counts" {
-  var trail = through([(0, 1), (2, 1)])
+  var trail = column_row_trail([(0, 1), (2, 1)])
   trail.waypoints[0].is_benched = true
   expect stop(ramp([0, 0]), trail, Hiker { ..rider, max_tilt: 19 }) == (:tilted, 0)
 }
 
 test "nobody gets through a gap in the data, even on a bench" {
-  var trail = through([(0, 1), (4, 1)])
+  var trail = column_row_trail([(0, 1), (4, 1)])
   trail.waypoints[0].is_benched = each(false, true)
   holed = ground(5, 3, (column, _) => if column == 2 { none } else { 0 })
   expect stop(holed, trail, rider) == (:unmapped, 1000)
@@ -145,7 +146,7 @@ test "a stretch is as long as a wheel would measure it" (
     rolled += (1000.0 * east.hypot(south)).hypot(profile[step + 1] - profile[step])
   }
 
-  expect (F64(Survey.new(land, through([from, to])).length) - rolled).abs() <= 0.501
+  expect (F64(Survey.new(land, column_row_trail([from, to])).length) - rolled).abs() <= 0.501
 }
 
 test "the slopes that stop a hiker are those that a level would show" (
@@ -155,7 +156,7 @@ test "the slopes that stop a hiker are those that a level would show" (
 ) {
   if from == to { return }
   land = ground(6, 6, (column, row) => Int(heights[row * 6 + column]))
-  trail = through([from, to])
+  trail = column_row_trail([from, to])
   is_on_rim = (from.0 == to.0 and from.0 is 0 | 5) or (from.1 == to.1 and from.1 is 0 | 5)
   if is_on_rim {
     expect stop(land, trail, rider) == (:unmapped, 0)

@@ -1,7 +1,7 @@
 // Rest pads, from the ground to the words that a hiker reads.
 import ./description { describe }
 import ./hiker { Hiker }
-import ./samples { ana, dev, field, gentle_field, route }
+import ./samples { ana, dev, east_north_trail, field, incline }
 import ./trail { Trail }
 
 fn page(land: Terrain, trail: Trail, hikers: [Hiker] = [ana, dev]) -> Text {
@@ -9,7 +9,7 @@ fn page(land: Terrain, trail: Trail, hikers: [Hiker] = [ana, dev]) -> Text {
 }
 
 fn padded(stops: [(Int, Int)], waypoint: Size) -> Trail {
-  var trail = route(stops)
+  var trail = east_north_trail(stops)
   trail.waypoints[waypoint].has_rest_pad = true
   trail
 }
@@ -48,13 +48,13 @@ test "a gap in the data doesn't hide a cliff beside a pad" {
 }
 
 fn with_pads_along(stops: [(Int, Int)], offsets: [Size]) -> Trail {
-  var trail = route(stops)
+  var trail = east_north_trail(stops)
   trail.waypoints[0].pads_along = offsets
   trail
 }
 
 test "a pad along a stretch is a rest in both directions, and is listed under it" {
-  text = page(gentle_field(), with_pads_along([(10, 20), (210, 20)], [59_074, 130_000]))
+  text = page(incline(50), with_pads_along([(10, 20), (210, 20)], [59_074, 130_000]))
   expect text.contains(" m in 1 stretch.")
   expect text.contains("after 119.1 m: needs a rest.") and text.count("Gets through.") == 1
   expect text.contains("""
@@ -65,7 +65,7 @@ test "a pad along a stretch is a rest in both directions, and is listed under it
 }
 
 test "a pad along a stretch serves no turn, however near it is" {
-  text = page(gentle_field(), with_pads_along([(10, 20), (30, 20), (10, 21)], [20_024]))
+  text = page(incline(50), with_pads_along([(10, 20), (30, 20), (10, 21)], [20_024]))
   expect text.contains("Turns back after 20.0 m: turn needs a pad (5.0%).")
 }
 

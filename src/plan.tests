@@ -1,9 +1,11 @@
 import ./description { describe }
 import ./obstacles { Problem, assess }
-import ./samples { ana, at, dev, fenced, field, gentle_field, ground, route, through }
+import ./samples {
+  ana, at, column_row_trail, dev, east_north_trail, fenced, field, ground, incline,
+}
 import ./terrain { Spot }
 
-const straight = route([(10, 20), (210, 20)])
+const straight = east_north_trail([(10, 20), (210, 20)])
 
 // Where the pads are, in meters.
 fn marks(land: Terrain, trail: Trail) -> Text {
@@ -15,7 +17,7 @@ fn all_get_through(land: Terrain, trail: Trail, hikers: [Hiker]) -> Bool {
 }
 
 test "a long climb gets the fewest pads, evenly spaced, and needs no more" {
-  land = gentle_field()
+  land = incline(50)
   planned = plan_pads(land, straight, [dev, ana])
   expect marks(land, planned) == "50.1 100.1 150.2" and all_get_through(land, planned, [ana, dev])
   expect planned.to_csv(land).lines()[2..5]
@@ -25,14 +27,14 @@ test "a long climb gets the fewest pads, evenly spaced, and needs no more" {
 }
 
 test "a gap of exactly twice the range takes one pad, which still serves once it's saved" {
-  land = gentle_field()
-  planned = plan_pads(land, route([(20, 10), (20, 190)]), [dev])
+  land = incline(50)
+  planned = plan_pads(land, east_north_trail([(20, 10), (20, 190)]), [dev])
   expect marks(land, planned) == "90.0"
   expect all_get_through(land, Trail.from_csv(planned.to_csv(land), land).0, [dev])
 }
 
 test "a turn gets a pad only if it would stop someone, and that pad is a rest" {
-  (land, trail) = (gentle_field(), route([(10, 10), (110, 10), (10, 20)]))
+  (land, trail) = (incline(50), east_north_trail([(10, 10), (110, 10), (10, 20)]))
   planned = plan_pads(land, trail, [dev, ana])
   expect marks(land, planned) == "50.1 100.1 150.4" and planned.waypoints[1].has_rest_pad
   expect all_get_through(land, planned, [ana, dev])
@@ -40,20 +42,21 @@ test "a turn gets a pad only if it would stop someone, and that pad is a rest" {
 }
 
 test "a pad that falls on a waypoint is that waypoint's" {
-  planned = plan_pads(gentle_field(), route([(20, 10), (20, 100), (20, 100), (20, 190)]), [dev])
+  planned =
+    plan_pads(incline(50), east_north_trail([(20, 10), (20, 100), (20, 100), (20, 190)]), [dev])
   expect planned.waypoints.map(waypoint => waypoint.has_rest_pad) == [false, true, false, false]
   expect planned.count_pads_along() == 0
 }
 
 test "pads keep off closed land" {
-  land = fenced(gentle_field(), (x, _) => not (100 <= x <= 120))
+  land = fenced(incline(50), (x, _) => not (100 <= x <= 120))
   survey = Survey.new(land, plan_pads(land, straight, [ana, dev]))
   expect survey.pads.size == 3 and not survey.pads.any(pad => 89_111 <= pad.distance <= 111_139)
   expect survey.hauls.map(haul => haul.length()).max() == 55_570
 }
 
 test "closed land that's too long to cross gets a pad at each end, once" {
-  land = fenced(gentle_field(), (x, _) => not (70 <= x <= 140))
+  land = fenced(incline(50), (x, _) => not (70 <= x <= 140))
   planned = plan_pads(land, straight, [ana, dev])
   expect marks(land, planned) == "59.1 131.2 165.7"
   after = assess(land, planned, [ana, dev])
@@ -64,7 +67,7 @@ test "closed land that's too long to cross gets a pad at each end, once" {
 }
 
 test "a rest on closed land cuts its run in two" {
-  land = fenced(gentle_field(), (x, _) => not (70 <= x <= 140))
+  land = fenced(incline(50), (x, _) => not (70 <= x <= 140))
   var trail = straight
   trail.waypoints[0].pads_along = [100_000]
   planned = plan_pads(land, trail, [ana])
@@ -74,25 +77,26 @@ test "a rest on closed land cuts its run in two" {
 test "a turn gets no pad where one wouldn't hold, or beside a gap in the data" {
   (height, pads) = each((some(490), "20.0"), (some(500), ""), (none, ""))
   land = field((x, y) => if (x, y) == (31, 20) { height } else { 0 })
-  planned = plan_pads(land, route([(10, 20), (30, 20), (10, 21)]), [ana, dev])
+  planned = plan_pads(land, east_north_trail([(10, 20), (30, 20), (10, 21)]), [ana, dev])
   expect marks(land, planned) == pads
   expect lacks_pad(Survey.new(land, planned), each(ana, dev)) == pads.is_empty()
 }
 
 test "no plan is for a range of under 2 m" {
-  planned = plan_pads(gentle_field(), route([(20, 10), (20, 16)]), [
+  planned = plan_pads(incline(50), east_north_trail([(20, 10), (20, 16)]), [
     Hiker { ..ana, max_haul: each(0, 1999) },
   ])
-  expect marks(gentle_field(), planned) == "2.0 4.0"
+  expect marks(incline(50), planned) == "2.0 4.0"
 }
 
 test "a trail with no length needs no pads" {
-  trail = route([(5, 5), (5, 5)][..each(0..3)])
-  expect plan_pads(gentle_field(), trail, [ana]) == trail
+  trail = east_north_trail([(5, 5), (5, 5)][..each(0..3)])
+  expect plan_pads(incline(50), trail, [ana]) == trail
 }
 
 test "a 10 km trail is planned for the shortest range" {
-  (land, trail) = (ground(3, 10_001, (column, _) => 50 * column), through([(1, 0), (1, 10_000)]))
+  (land, trail) =
+    (ground(3, 10_001, (column, _) => 50 * column), column_row_trail([(1, 0), (1, 10_000)]))
   hiker = Hiker { ..dev, max_haul: 2000 }
   planned = plan_pads(land, trail, [hiker])
   expect planned.count_pads() == 4999 and all_get_through(land, planned, [hiker])
@@ -137,7 +141,7 @@ test "whatever the ground, pads go only where they can, and leave a lack only wh
   })
 
   land = fenced(hill, (column, row) => kinds.get(at(column, row)) != :closed)
-  var trail = through(stops.map(((column, row)) => (Int(column), Int(row))))
+  var trail = column_row_trail(stops.map(((column, row)) => (Int(column), Int(row))))
   trail.waypoints[1].is_benched = is_benched
   bare = Survey.new(land, trail)
   for place in own_pads { trail.add_pad(bare.site_at(Int(place) % (bare.length + 1))) }

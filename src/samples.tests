@@ -46,7 +46,8 @@ pub fn fenced(take land: Terrain, is_permitted: fn(Int, Int) -> Bool) -> Terrain
   restricted
 }
 
-pub fn through(stops: [(Int, Int)]) -> Trail {
+// Its stops are columns and rows, which run east and south from the northwest point of any grid.
+pub fn column_row_trail(stops: [(Int, Int)]) -> Trail {
   Trail { waypoints: stops.map(((column, row)) => Waypoint { point: at(column, row) }) }
 }
 
@@ -58,11 +59,6 @@ pub fn ramp(steps: [Int]) -> Terrain {
 // 41 points square, and rising to the east by this many millimeters in each meter.
 pub fn plane(rise: Int) -> Terrain { ground(41, 41, (column, _) => rise * column) }
 
-// A trail on a grid of the plane's size, whose stops are east and north of its southwest point.
-pub fn plotted(stops: [(Int, Int)], is_benched: Bool = false) -> Trail {
-  Trail { waypoints: stops.map(((x, y)) => Waypoint { point: at(x, 40 - y), is_benched }) }
-}
-
 // 241 points square, from E 468000 N 4398000. `height` gives the millimeters at a point that's this
 // far east and north of there.
 pub fn field(height: fn(Int, Int) -> Int?) -> Terrain {
@@ -71,14 +67,18 @@ pub fn field(height: fn(Int, Int) -> Int?) -> Terrain {
   Terrain.new(Raster { ..grid, layout }, :meters) catch e { panic("{e.message}") }
 }
 
-// It rises 5% to the east.
-pub fn gentle_field() -> Terrain { field((x, _) => 50 * x) }
+// It's 2,400 m high at x = 0, and rises to the east by this many millimeters in each meter.
+pub fn incline(rise: Int) -> Terrain { field((x, _) => 2_400_000 + rise * x) }
 
 pub fn in_field(x: Int, y: Int) -> Point { at(x, 240 - y) }
 
-// A trail in the field.
-pub fn route(stops: [(Int, Int)]) -> Trail {
+// Its stops are meters east and north of the southwest point of a `field`.
+pub fn east_north_trail(stops: [(Int, Int)]) -> Trail {
   Trail { waypoints: stops.map(((x, y)) => Waypoint { point: in_field(x, y) }) }
+}
+
+pub fn benched(take trail: Trail) -> Trail {
+  Trail { waypoints: trail.waypoints.map(waypoint => Waypoint { ..waypoint, is_benched: true }) }
 }
 
 // The height anywhere on a grid that's 6 points square, as a weighted mean of the three corners

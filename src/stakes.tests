@@ -1,7 +1,9 @@
 import ./description { describe }
 import ./obstacles { troubles_in }
 import ./raster { Layout, Raster }
-import ./samples { ana, dev, field, grid_of, ground, model_height, ramp, route, through }
+import ./samples {
+  ana, column_row_trail, dev, east_north_trail, field, grid_of, ground, incline, model_height, ramp,
+}
 
 fn spacing_of(text: Str) -> Spacing { parse_spacing(text) else panic("{text} is no spacing") }
 
@@ -10,14 +12,11 @@ fn rows(land: Terrain, trail: Trail, spacing: Str, unit: Unit = :meters) -> List
   sheet(land, trail, [ana, dev], spacing_of(spacing), unit).lines()[1..].map(line => copy line)
 }
 
-// It's 2,400 m high at x = 0, and rises to the east by this many millimeters in each meter.
-fn incline(rise: Int) -> Terrain { field((x, _) => 2_400_000 + rise * x) }
-
 fn names(land: Terrain, trail: Trail, spacing: Str) -> List<Text> {
   rows(land, trail, spacing).map(row => copy (row.split(',').get(5) else panic("it has columns")))
 }
 
-fn eastward() -> Trail { route([(10, 20), (110, 20)]) }
+fn eastward() -> Trail { east_north_trail([(10, 20), (110, 20)]) }
 
 test "a spacing is written as a range is, and is at least 1 m" {
   expect parse_spacing(each("25m", "25 m", " 25.0 m ")) == 25_000_000
@@ -43,7 +42,7 @@ test "a spacing in feet doesn't drift" {
 }
 
 test "the grade goes by the level distance around a corner, which gets no stake" {
-  expect rows(incline(50), route([(10, 20), (40, 20), (40, 60)]), "20m") == [
+  expect rows(incline(50), east_north_trail([(10, 20), (40, 20), (40, 60)]), "20m") == [
     "0.0,468010.0,4398020.0,2400.5,5.0,,",
     "20.0,468030.0,4398020.0,2401.5,2.5,,",
     "40.0,468040.0,4398030.0,2402.0,0.0,,",
@@ -53,10 +52,10 @@ test "the grade goes by the level distance around a corner, which gets no stake"
 }
 
 test "waypoints that are repeated change nothing" {
-  repeated = route([(10, 20), (10, 20), (10, 60), (10, 60), (40, 60), (40, 60)])
+  repeated = east_north_trail([(10, 20), (10, 20), (10, 60), (10, 60), (40, 60), (40, 60)])
   expect rows(incline(50), repeated, "20m")
-    == rows(incline(50), route([(10, 20), (10, 60), (40, 60)]), "20m")
-  expect rows(incline(50), route([(10, 20), (10, 20)]), "20m").is_empty()
+    == rows(incline(50), east_north_trail([(10, 20), (10, 60), (40, 60)]), "20m")
+  expect rows(incline(50), east_north_trail([(10, 20), (10, 20)]), "20m").is_empty()
 }
 
 test "a height that isn't known is blank, and so are the grades to it and from it" {
@@ -75,12 +74,12 @@ test "no number is -0.0" {
   grid = grid_of(5, 3, (column, _) => -0.01 - F64(column / 4) / 1000.0)
   layout = Layout { ..grid.layout, west: -0.04, south: -1.04 }
   land = Terrain.new(Raster { ..grid, layout }, :meters)
-  expect rows(land, through([(0, 1), (4, 1)]), "9m")
+  expect rows(land, column_row_trail([(0, 1), (4, 1)]), "9m")
     == ["0.0,0.0,0.0,0.0,0.0,,", "4.0,4.0,0.0,0.0,,,"]
 }
 
 test "a way that's too steep downhill names the hiker, unless it only equals their limit" {
-  westward = route([(110, 20), (10, 20)])
+  westward = east_north_trail([(110, 20), (10, 20)])
   expect rows(incline(90), westward, "40 m") == [
     "0.0,468110.0,4398020.0,2409.9,-9.0,Ana,",
     "40.0,468070.2,4398020.0,2406.3,-9.0,Ana,",
@@ -92,17 +91,18 @@ test "a way that's too steep downhill names the hiker, unless it only equals the
 }
 
 test "tilt and turns name nobody, and nor does a steep piece that starts at the next stake" {
-  trail = route([(10, 20), (10, 60), (40, 60)])
+  trail = east_north_trail([(10, 20), (10, 60), (40, 60)])
   expect rows(incline(120), trail, "40m") == [
     "0.0,468010.0,4398020.0,2401.2,0.0,,",
     "40.0,468010.0,4398060.0,2401.2,12.0,Ana; Dev,",
     "70.2,468040.0,4398060.0,2404.8,,,",
   ]
-  expect names(ramp([750, 0, 0]), through([(0, 1), (3, 1)]), "1.25m") == ["Ana; Dev", "", "", ""]
+  expect names(ramp([750, 0, 0]), column_row_trail([(0, 1), (3, 1)]), "1.25m")
+    == ["Ana; Dev", "", "", ""]
 }
 
 test "the names are in their file's order, and are quoted if they need it" {
-  trail = route([(10, 20), (10, 60), (40, 60)])
+  trail = east_north_trail([(10, 20), (10, 60), (40, 60)])
   ruiz = Hiker { ..ana, name: "Ruiz, Ana" }
   expect sheet(incline(120), trail, [ruiz, dev], spacing_of("40m"), :meters)
     .contains(`,12.0,"Ruiz, Ana; Dev",` + "\n")
@@ -121,10 +121,11 @@ test "a steep sliver that rounds to no length counts on both sides of a stake" {
   // The line passes (1, 1) at the 1 m mark, and cuts the very corner off the triangle that rises
   // from there to (0, 2). The rest of it is level.
   land = ground(4002, 4, (column, row) => if (column, row) == (0, 2) { 500 } else { 0 })
-  survey = Survey.new(land, through([(0, 1), (4001, 2)]))
+  survey = Survey.new(land, column_row_trail([(0, 1), (4001, 2)]))
   sliver = survey.stretches[0].pieces[1]
   expect sliver.span.length() == 0 and sliver.ground is some(slopes) and slopes.grade > 100
-  expect names(land, through([(0, 1), (4001, 2)]), "1m")[..3] == ["Ana; Dev", "Ana; Dev", ""]
+  expect names(land, column_row_trail([(0, 1), (4001, 2)]), "1m")[..3]
+    == ["Ana; Dev", "Ana; Dev", ""]
 }
 
 test "a climb across a gap is named if the heights on its two sides are too far apart" {
@@ -144,13 +145,14 @@ test "a steep piece is named even if the grade is blank, and a gap only if its c
 test "the heights along the rim of the grid are known, and a bank there is named" {
   y = each(0, 240)
   land = field((x, _) => 80 * x + if x < 45 { 0 } else { 1 })
-  expect names(land, route([(10, y), (110, y)]), "25m") == ["", "Ana", "", "", ""]
-  expect rows(land, route([(10, y), (110, y)]), "25m")[..4].all(row => row.contains(",8.0,"))
+  expect names(land, east_north_trail([(10, y), (110, y)]), "25m") == ["", "Ana", "", "", ""]
+  expect rows(land, east_north_trail([(10, y), (110, y)]), "25m")[..4]
+    .all(row => row.contains(",8.0,"))
 }
 
 test "a stake has the coordinates that the description gives a pad at its mark" {
   land = field((x, y) => 37 * ((x * y) % 23))
-  var trail = route([(10, 20), (47, 31), (12, 58)])
+  var trail = east_north_trail([(10, 20), (47, 31), (12, 58)])
   survey = Survey.new(land, trail)
   for multiple in 1..=survey.length / 7000 { trail.add_pad(survey.site_at(7000 * multiple)) }
   unit = each(Unit.all)
@@ -223,7 +225,7 @@ test "the stakes are where a wheel would put them, with the slopes that a level 
   limit: u8,
 ) {
   land = ground(6, 6, (column, row) => Int(heights[row * 6 + column]))
-  survey = Survey.new(land, through(stops.map(((x, y)) => (Int(x), Int(y)))))
+  survey = Survey.new(land, column_row_trail(stops.map(((x, y)) => (Int(x), Int(y)))))
   hiker = Hiker { ..ana, max_grade: Int(limit) }
   spacing = 1000 + 7 * Int(extra)
   stakes = set_stakes(land, survey, [hiker], 1000 * spacing)
@@ -265,7 +267,7 @@ test "gaps never leave a hiker unnamed on a grade that's over their limit, nor n
     }
   })
 
-  trail = through(stops.map(((x, y)) => (Int(x), Int(y))))
+  trail = column_row_trail(stops.map(((x, y)) => (Int(x), Int(y))))
   hiker = Hiker { ..ana, max_grade: Int(limit) }
   for stake in set_stakes(land, Survey.new(land, trail), [hiker], 2_000_000) {
     if stake.height is some(height) {
@@ -330,7 +332,7 @@ test "wherever the stakes fall, a row is flagged just where the description has 
     }
   })
 
-  trail = through(stops.map(((x, y)) => (Int(x), Int(y))))
+  trail = column_row_trail(stops.map(((x, y)) => (Int(x), Int(y))))
   survey = Survey.new(land, trail)
   unmapped = survey.stretches
     .flat_map(stretch => troubles_in(survey, stretch, ana))
@@ -352,7 +354,7 @@ test "wherever the stakes fall, a row names a hiker just where it's on a climb t
   row = if is_on_rim { 0 } else { 1 }
 
   // With a waypoint in each column, the stretches give each column's mark.
-  trail = through(List.filled_by(16, column => (column, row)))
+  trail = column_row_trail(List.filled_by(16, column => (column, row)))
   survey = Survey.new(land, trail)
   known = List.filled_by(16, column => column).filter(column => heights[column] is not none)
   hiker = Hiker { ..ana, max_grade: Int(limit) / 2 }
@@ -374,14 +376,15 @@ test "wherever the stakes fall, a row names a hiker just where it's on a climb t
 test "a climb across a gap is measured around its corners, and a gap at either end has none" {
   (step, named) = each((2400, ""), (2401, "Ana"))
   land = field((x, y) => if x <= 20 { 0 } else if y >= 40 { step } else { none })
-  expect names(land, route([(10, 20), (30, 20), (30, 50)]), "10m")
+  expect names(land, east_north_trail([(10, 20), (30, 20), (30, 50)]), "10m")
     == ["", named, named, named, "", ""]
-  expect names(land, route([(40, 20), (10, 20), (30, 30)]), "10m").all(name => name == "")
+  expect names(land, east_north_trail([(40, 20), (10, 20), (30, 30)]), "10m")
+    .all(name => name == "")
 }
 
 test "a turn that only touches a gap is in the description, and gets no yes on the sheet" {
   land = field((x, y) => if (x, y) == (31, 20) { none } else { 2_400_000 })
-  trail = route([(10, 20), (30, 20), (10, 21)])
+  trail = east_north_trail([(10, 20), (30, 20), (10, 21)])
   expect describe(land, trail, [ana, dev], :meters).join("\n").contains("""
     Waypoint 2: E 468030.0 N 4398020.0, height 2400.0 m
       Ana: no height data

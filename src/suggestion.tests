@@ -1,11 +1,11 @@
-import ./samples { at, ground, through }
+import ./samples { at, column_row_trail, ground }
 import ./slope { steepest_around }
 import ./trail { is_hairpin }
 import ./zigzag { Search }
 
 test "a suggestion replaces one stretch, with pads at its hairpins and benches on the hillside" {
   land = ground(30, 30, (_, row) => 200 * max(20 - row, 0))
-  var trail = through([(1, 28), (5, 25), (5, 12), (1, 1)])
+  var trail = column_row_trail([(1, 28), (5, 25), (5, 12), (1, 1)])
   trail.waypoints[1].has_rest_pad = true
   trail.waypoints[2].is_benched = true
   route = [at(5, 25), at(10, 21), at(25, 16), at(5, 12)]
@@ -21,7 +21,7 @@ test "a suggestion replaces one stretch, with pads at its hairpins and benches o
 
 test "a turn gets a pad from a right angle on, and a leg gets a bench only past the limit" {
   land = ground(30, 30, (_, row) => 30 * row)
-  trail = through([(5, 5), (5, 20)])
+  trail = column_row_trail([(5, 5), (5, 20)])
   (lean, max_tilt) = (each(-1, 0, 1), each(29, 30))
   route = [at(5, 5), at(15, 5), at(15 + lean, 20), at(5, 20)]
   waypoints = reroute(land, trail, 0, route, 80, max_tilt).waypoints
@@ -76,7 +76,8 @@ test "on a hillside with lumps and crags, a bend has a pad that holds just where
   })
 
   grade = 40 + Int(extra) % 60
-  trail = suggestion_for(land, through(ends.map(((x, y)) => (Int(x), Int(y)))), grade) else return
+  trail = suggestion_for(land, column_row_trail(ends.map(((x, y)) => (Int(x), Int(y)))), grade)
+    else return
   for index in 1..trail.waypoints.size - 1 {
     points = trail.waypoints[index - 1..index + 2].map(each => each.point)
     is_needed =

@@ -1,4 +1,4 @@
-import ./samples { fenced, ground, ramp, through }
+import ./samples { column_row_trail, fenced, ground, ramp }
 
 fn Survey.grades(self) -> List<Slope?> {
   @stretches.flat_map(stretch => stretch.pieces.map(piece => piece.ground?.grade))
@@ -7,16 +7,16 @@ fn Survey.grades(self) -> List<Slope?> {
 fn spans(ends: [(Int, Int)]) -> List<Span> { ends.map(((start, end)) => Span { start, end }) }
 
 test "each cell of a stretch keeps its own grade" {
-  survey = Survey.new(ramp([0, 10, 300, -20]), through([(0, 1), (4, 1)]))
+  survey = Survey.new(ramp([0, 10, 300, -20]), column_row_trail([(0, 1), (4, 1)]))
   expect survey.grades() == [0, 10, 300, 20]
 }
 
 test "distance is measured along the ground, as a wheel would" {
-  expect Survey.new(ramp([750, 750]), through([(0, 1), (2, 1), (1, 1)])).length == 3750
+  expect Survey.new(ramp([750, 750]), column_row_trail([(0, 1), (2, 1), (1, 1)])).length == 3750
 }
 
 test "many small pieces don't drift, and the longest stretch can be measured" {
-  long = through([(0, 1), (32_767, 1)])
+  long = column_row_trail([(0, 1), (32_767, 1)])
   gentle = ground(32_768, 3, (column, _) => 25 * column)
   expect Survey.new(gentle, long).length == 32_777_238  // 32,767 times 1000.31245 mm
   cliffs = ground(32_768, 3, (column, _) => if column % 2 == 0 { -500_000 } else { 9_000_000 })
@@ -25,26 +25,26 @@ test "many small pieces don't drift, and the longest stretch can be measured" {
 
 test "a trail with no length has nothing to measure" {
   stops: List<(Int, Int)> = [(1, 1), (1, 1)]
-  survey = Survey.new(ramp([50, 50]), through(stops[..each(0..3)]))
+  survey = Survey.new(ramp([50, 50]), column_row_trail(stops[..each(0..3)]))
   expect survey.length == 0 and survey.grades().is_empty() and survey.hauls.is_empty()
 }
 
 test "level ground is a rest only if there's enough of it, even across a waypoint" {
-  survey = Survey.new(ramp([40, 0, 40, 30, 0, 31]), through([(0, 1), (4, 1), (6, 1)]))
+  survey = Survey.new(ramp([40, 0, 40, 30, 0, 31]), column_row_trail([(0, 1), (4, 1), (6, 1)]))
   expect survey.rests == spans([(3002, 5002)])
   expect survey.hauls == spans([(0, 3002), (5002, 6002)])
 }
 
 test "a level line across a hillside is no rest until it's benched" {
   hillside = ground(9, 3, (_, row) => 100 * row)
-  var trail = through([(0, 1), (8, 1)])
+  var trail = column_row_trail([(0, 1), (8, 1)])
   expect Survey.new(hillside, trail).hauls == spans([(0, 8000)])
   trail.waypoints[0].is_benched = true
   expect Survey.new(hillside, trail).hauls.is_empty()
 }
 
 test "a pad ends a haul, and one inside a rest doesn't shorten that" {
-  var trail = through([(0, 1), (1, 1), (3, 1), (5, 1)])
+  var trail = column_row_trail([(0, 1), (1, 1), (3, 1), (5, 1)])
   trail.waypoints[1].has_rest_pad = true
   trail.waypoints[2].has_rest_pad = true
   expect Survey.new(ramp([225, 225, 0, 0, 225]), trail).hauls
@@ -53,13 +53,13 @@ test "a pad ends a haul, and one inside a rest doesn't shorten that" {
 
 test "ground with no heights has no slopes, and is no rest" {
   holed = ground(5, 3, (column, _) => if column == 2 { none } else { 0 })
-  survey = Survey.new(holed, through([(0, 1), (4, 1)]))
+  survey = Survey.new(holed, column_row_trail([(0, 1), (4, 1)]))
   expect survey.grades() == [0, none, none, 0] and survey.rests.is_empty()
 }
 
 test "a piece is permitted only if the ground on both sides is" {
   closed = each((2, 0), (1, 2))
   land = fenced(ramp([0, 0, 0]), (column, row) => (column, row) != closed)
-  pieces = Survey.new(land, through([(0, 1), (3, 1)])).stretches[0].pieces
+  pieces = Survey.new(land, column_row_trail([(0, 1), (3, 1)])).stretches[0].pieces
   expect pieces.map(piece => piece.is_permitted) == [true, false, true]
 }

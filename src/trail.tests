@@ -1,12 +1,12 @@
 import ./raster { Layout, Raster }
-import ./samples { at, gentle_field, grid_of, ground, route, through }
+import ./samples { at, column_row_trail, grid_of, ground, incline }
 
 fn Trail.benches(self) -> List<Bool> {
   @waypoints[..@stretch_count()].map(waypoint => waypoint.is_benched)
 }
 
 test "a trail is saved in the grid's coordinates" {
-  var trail = through([(1, 0), (3, 2)])
+  var trail = column_row_trail([(1, 0), (3, 2)])
   trail.waypoints[0].is_benched = true
   trail.waypoints[1].has_rest_pad = true
   expect trail.to_csv(ground(4, 3, (_, _) => 0))
@@ -37,20 +37,20 @@ test "it reads back the same on a survey's grid, whose coordinates aren't round"
   }
 
   land = Terrain.new(Raster { ..grid_of(40, 30, (_, _) => 0.0), layout }, :meters)
-  trail = through([(0, 0), (stop.0 % 40, stop.1 % 30), (39, 29)])
+  trail = column_row_trail([(0, 0), (stop.0 % 40, stop.1 % 30), (39, 29)])
   expect Trail.from_csv(trail.to_csv(land), land) == (trail, none)
 }
 
 test "a file needs only coordinates, and they have to be on the grid" {
   land = ground(4, 3, (_, _) => 0)
-  expect Trail.from_csv("easting,northing\n1001.2, 2001.9\n", land).0 == through([(1, 0)])
+  expect Trail.from_csv("easting,northing\n1001.2, 2001.9\n", land).0 == column_row_trail([(1, 0)])
   expect Trail.from_csv("easting,northing\n1001,2001\n5,5\n", land) fails TrailError {
     message: "waypoint 2 is off the height grid",
   }
 }
 
 test "splitting a benched stretch keeps its bench, but extending or joining doesn't spread it" {
-  var trail = through([(1, 1), (5, 1)])
+  var trail = column_row_trail([(1, 1), (5, 1)])
   trail.waypoints[0].is_benched = true
   trail.insert(1, at(3, 2))
   trail.insert(3, at(7, 1))
@@ -62,14 +62,14 @@ test "splitting a benched stretch keeps its bench, but extending or joining does
 fn read_with(rows: Str) -> Trail {
   Trail.from_csv(
     "easting,northing,rest_pad,benched\n468010,4398020,no,no\n{rows}\n468210,4398020,no,no\n",
-    gentle_field(),
+    incline(50),
   ).0
 }
 
 test "a pad along a stretch is a row between its waypoints, and goes to the nearest point" {
   trail = read_with(each("468069,4398020.5,along,", "468069,4398019, Along ,false"))
   expect trail.waypoints.map(waypoint => waypoint.pads_along) == [[59_074], []]
-  expect trail.to_csv(gentle_field()).lines()[1..]
+  expect trail.to_csv(incline(50)).lines()[1..]
     == ["468010,4398020,false,false", "468069,4398020,along,", "468210,4398020,false,false"]
 }
 
@@ -116,7 +116,7 @@ test "every pad reads back at the same millimeter, whatever the grid and the gro
   (west, south) = (F64(corner.0) / 97.0, F64(corner.1) / 97.0)
   layout = Layout { ..grid.layout, west, south, cell_size: 0.1 + F64(cell) / 997.0 }
   land = Terrain.new(Raster { ..grid, layout }, :meters)
-  var trail = through(stops.map(((column, row)) => (Int(column) % 5, Int(row) % 5)))
+  var trail = column_row_trail(stops.map(((column, row)) => (Int(column) % 5, Int(row) % 5)))
   for waypoint, stretch in Survey.new(land, trail).stretches {
     length = stretch.span.length()
     edges =
@@ -132,7 +132,7 @@ test "every pad reads back at the same millimeter, whatever the grid and the gro
 
 test "so does one on a sliver of the longest line" {
   land = ground(32_768, 3, (column, row) => 37 * (column % 5) + 211 * row)
-  var trail = through([(0, 0), (32_767, 2)])
+  var trail = column_row_trail([(0, 0), (32_767, 2)])
   pieces = Survey.new(land, trail).stretches[0].pieces
   for piece in pieces.filter(each => each.span.length() < 3) {
     trail.add_pad(Site { waypoint: 0, offset: piece.span.start })

@@ -2,7 +2,7 @@
 import ./description { describe }
 import ./hiker { Direction, Hiker }
 import ./obstacles { assess }
-import ./samples { ana, at, cam, ground, plane, plotted }
+import ./samples { ana, at, benched, cam, east_north_trail, field, ground, incline }
 import ./terrain { Point, Terrain }
 import ./trail { Trail, Waypoint }
 import ./units { percent }
@@ -17,59 +17,61 @@ fn padded(take trail: Trail, waypoint: Size) -> Trail {
   changed
 }
 
-const hairpin = plotted([(10, 10), (14, 30), (16, 20)], is_benched: true)
+const hairpin = benched(east_north_trail([(10, 10), (14, 30), (16, 20)]))
 
 test "a hairpin on a hillside needs a pad, from either side, even on a bench" {
-  expect verdict(plane(350), hairpin, ana) == "Turns back after 20.4 m: turn needs a pad (35.0%)."
-  expect describe(plane(350), hairpin, [Hiker { ..ana, direction: :back }], :meters)[8..10] == [
+  expect verdict(incline(350), hairpin, ana) == "Turns back after 20.4 m: turn needs a pad (35.0%)."
+  expect describe(incline(350), hairpin, [Hiker { ..ana, direction: :back }], :meters)[8..10] == [
     "  Turns back after 10.2 m: turn needs a pad (35.0%).",
-    "  That's at the 20.4 m mark, E 1014.0 N 2030.0.",
+    "  That's at the 20.4 m mark, E 468014.0 N 4398030.0.",
   ]
 
-  expect verdict(plane(350), padded(hairpin, 1), ana) == "Gets through."
+  expect verdict(incline(350), padded(hairpin, 1), ana) == "Gets through."
 }
 
 test "a turn is held to both limits, and a slope that equals the lower one suits" {
-  trail = plotted([(10, 20), (30, 20), (10, 20)])
-  expect verdict(plane(80), trail, ana) == "Turns back after 20.1 m: turn needs a pad (8.0%)."
-  expect verdict(plane(80), trail, cam) == "Gets through."
-  expect verdict(plane(350), hairpin, Hiker { ..ana, max_tilt: 400 })
+  trail = east_north_trail([(10, 20), (30, 20), (10, 20)])
+  expect verdict(incline(80), trail, ana) == "Turns back after 20.1 m: turn needs a pad (8.0%)."
+  expect verdict(incline(80), trail, cam) == "Gets through."
+  expect verdict(incline(350), hairpin, Hiker { ..ana, max_tilt: 400 })
     == "Turns back after 20.4 m: turn needs a pad (35.0%)."
 }
 
 test "waypoints at one point make one turn, and a pad on any of them serves" {
-  trail = plotted([(10, 20), (30, 20), (30, 20), (10, 20)])
-  expect verdict(plane(80), trail, ana) == "Turns back after 20.1 m: turn needs a pad (8.0%)."
-  expect verdict(plane(80), trail, cam) == "Gets through."
-  expect verdict(plane(80), padded(trail, each(1, 2)), each(ana, cam)) == "Gets through."
+  trail = east_north_trail([(10, 20), (30, 20), (30, 20), (10, 20)])
+  expect verdict(incline(80), trail, ana) == "Turns back after 20.1 m: turn needs a pad (8.0%)."
+  expect verdict(incline(80), trail, cam) == "Gets through."
+  expect verdict(incline(80), padded(trail, each(1, 2)), each(ana, cam)) == "Gets through."
 }
 
 test "a right angle is judged, and named before the stretch after it, but a gentler bend isn't" {
-  square = plotted([(10, 10), (30, 10), (30, 30)], is_benched: each(true, false))
-  expect verdict(plane(50), square, ana) == "Turns back after 20.0 m: turn needs a pad (5.0%)."
-  expect verdict(plane(50), plotted([(10, 10), (30, 10), (31, 30)], is_benched: true), ana)
+  square = east_north_trail([(10, 10), (30, 10), (30, 30)])
+  expect verdict(incline(50), each(benched(square), square), ana)
+    == "Turns back after 20.0 m: turn needs a pad (5.0%)."
+  expect verdict(incline(50), benched(east_north_trail([(10, 10), (30, 10), (31, 30)])), ana)
     == "Gets through."
 }
 
 test "a turn is named before a range that runs out at it, but not before one that ran out sooner" {
-  trail = plotted([(10, 20), (30, 20), (10, 20)])
+  trail = east_north_trail([(10, 20), (30, 20), (10, 20)])
   direction = each(Direction.all)
-  expect verdict(plane(80), trail, Hiker { ..ana, max_haul: 20_064, direction }).contains("a pad")
-  expect verdict(plane(80), trail, Hiker { ..ana, max_haul: 20_063, direction }).contains("a rest")
+  expect verdict(incline(80), trail, Hiker { ..ana, max_haul: 20_064, direction }).contains("a pad")
+  expect verdict(incline(80), trail, Hiker { ..ana, max_haul: 20_063, direction })
+    .contains("a rest")
 }
 
 test "the ends of the trail aren't turns, even if they're repeated or meet" {
-  ends_twice = plotted([(10, 20), (10, 20), (30, 20), (30, 20)])
-  circuit = padded(plotted([(10, 20), (30, 20), (10, 20)]), 1)
-  expect verdict(plane(80), each(ends_twice, circuit), ana) == "Gets through."
+  ends_twice = east_north_trail([(10, 20), (10, 20), (30, 20), (30, 20)])
+  circuit = padded(east_north_trail([(10, 20), (30, 20), (10, 20)]), 1)
+  expect verdict(incline(80), each(ends_twice, circuit), ana) == "Gets through."
 }
 
 // Flat, but for the point just beyond the tip of `spur`.
 fn flat_but(height: Int?) -> Terrain {
-  ground(41, 41, (column, row) => if (column, row) == (31, 20) { height } else { 0 })
+  field((x, y) => if (x, y) == (31, 20) { height } else { 0 })
 }
 
-const spur = plotted([(10, 20), (30, 20), (10, 21)])
+const spur = east_north_trail([(10, 20), (30, 20), (10, 21)])
 
 test "a turn's slope is that of the steepest triangle that touches it, crossed or not" {
   expect verdict(flat_but(100), spur, each(ana, cam))
@@ -77,7 +79,8 @@ test "a turn's slope is that of the steepest triangle that touches it, crossed o
 }
 
 test "a turn beside a gap in the data, or on the rim of the grid, needs a pad" {
-  (land, trail) = each((flat_but(none), spur), (plane(0), plotted([(20, 20), (40, 20), (20, 21)])))
+  (land, trail) =
+    each((flat_but(none), spur), (incline(0), east_north_trail([(220, 20), (240, 20), (220, 21)])))
   hiker = each(ana, cam)
   expect verdict(land, trail, hiker) == "Turns back after 20.0 m: no height data."
   expect verdict(land, padded(trail, 1), hiker) == "Gets through."
@@ -92,7 +95,7 @@ fn lines_under(page: [Text], waypoint: Int) -> List<Text> {
 }
 
 test "a turn has a line under its waypoint, and the stretches on both sides still suit" {
-  page = describe(plane(350), hairpin, [ana], :meters)
+  page = describe(incline(350), hairpin, [ana], :meters)
   expect lines_under(page, 2) == ["  Ana: turn needs a pad (35.0%)"]
   expect page.count(line => line == "    Suits: Ana") == 2
   expect page.count(line => line.contains("Ana: ")) == 1
@@ -101,8 +104,8 @@ test "a turn has a line under its waypoint, and the stretches on both sides stil
 }
 
 test "each turn is listed once for whoever it would stop, even past their first obstacle" {
-  trail = padded(plotted([(10, 20), (30, 20), (30, 20), (10, 20), (20, 20), (15, 20)]), 3)
-  page = describe(plane(80), trail, [cam, Hiker { ..ana, direction: each(:out, :back) }], :meters)
+  trail = padded(east_north_trail([(10, 20), (30, 20), (30, 20), (10, 20), (20, 20), (15, 20)]), 3)
+  page = describe(incline(80), trail, [cam, Hiker { ..ana, direction: each(:out, :back) }], :meters)
   stops_ana: List<Text> = ["  Ana: turn needs a pad (8.0%)"]
   expect List.filled_by(6, index => lines_under(page, index + 1))
     == [[], stops_ana, [], ["  Build a level rest pad here."], stops_ana, []]

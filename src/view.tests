@@ -5,8 +5,8 @@ import ./obstacles { assess }
 import ./plan { plan_pads }
 import ./raster { Layout, Raster }
 import ./samples {
-  ana, at, ben, cam, dev, fenced, field, gentle_field, grid_of, ground, in_field, plane, route,
-  through,
+  ana, at, ben, benched, cam, column_row_trail, dev, east_north_trail, fenced, field, grid_of,
+  ground, in_field, incline, plane,
 }
 import ./terrain { Point, Terrain }
 import ./trail { Trail, is_hairpin }
@@ -23,7 +23,7 @@ fn Rig.new(
   hikers: [Hiker] = [ana, ben],
   unit: Unit = :meters,
 ) -> Rig {
-  Rig.on(land, through(stops), hikers, unit)
+  Rig.on(land, column_row_trail(stops), hikers, unit)
 }
 
 fn Rig.on(land: Terrain, trail: Trail, hikers: [Hiker] = [ana, dev], unit: Unit = :meters) -> Rig {
@@ -144,25 +144,25 @@ test "a trail is drawn from nothing, a waypoint at a time" {
   var rig = Rig.new(hill())
   expect not rig.press("xrb \tuU").contains("gets through")
   expect rig.press("aLLLaLLa").contains("Stretch 2: 2.0 m, grade up to 0.0%, tilt up to 20.0%")
-  expect rig.app.trail == through([(50, 24), (53, 24), (55, 24)])
+  expect rig.app.trail == column_row_trail([(50, 24), (53, 24), (55, 24)])
   rig.press("\x1b[ZJa\tx")
-  expect rig.app.trail == through([(50, 24), (53, 24), (53, 25)])
+  expect rig.app.trail == column_row_trail([(50, 24), (53, 24), (53, 25)])
 }
 
 test "the verdicts follow a waypoint as it's dragged, and Escape puts it back" {
   var rig = Rig.new(hill(), [(50, 45), (50, 30)])
   expect not rig.press("\t ").contains("turns back")
   expect rig.press("K").contains("turns back after 15.0 m")
-  expect rig.app.history.current == through([(50, 45), (50, 30)])
+  expect rig.app.history.current == column_row_trail([(50, 45), (50, 30)])
   expect not rig.press(escape).contains("turns back") and rig.app.cursor == at(50, 30)
 }
 
 test "a whole drag is one step to undo and redo" {
   var rig = Rig.new(hill(), [(50, 45), (50, 30)])
   rig.press("\t KKK u")
-  expect rig.app.trail == through([(50, 45), (50, 30)])
+  expect rig.app.trail == column_row_trail([(50, 45), (50, 30)])
   rig.press("U")
-  expect rig.app.trail == through([(50, 45), (50, 27)])
+  expect rig.app.trail == column_row_trail([(50, 45), (50, 27)])
 }
 
 test "a bench and a rest pad each clear their own obstacle" {
@@ -247,7 +247,7 @@ test "whatever is pressed, the screen's verdicts are current and undo gets the f
 
   rig.app.discard()
   for _ in steps { rig.app.undo() }
-  expect rig.app.trail == through(stops)
+  expect rig.app.trail == column_row_trail(stops)
 }
 
 // Does something with the mouse over a point of the grid.
@@ -263,7 +263,7 @@ test "the mouse drags a waypoint, and a click alone moves none" {
     rig.mouse(:release(:left), point)
   }
 
-  expect rig.app.trail == through([(50, 45), (50, 35)]) and rig.app.selected == 1
+  expect rig.app.trail == column_row_trail([(50, 45), (50, 35)]) and rig.app.selected == 1
   rig.mouse(:press(:left), at(50, 35))
   rig.mouse(:drag(:left), at(20, 10))
   expect rig.screen().contains("turns back")
@@ -291,13 +291,13 @@ test "switchbacks are suggested for the steep stretch, and change the trail only
   expect screen.contains("Suggested:") and not screen.contains("turns back")
   expect screen.contains("All on permitted land")
   suggested = rig.app.trail
-  expect rig.app.history.current == through(stops)
-  expect rig.press(escape).contains("turns back") and rig.app.trail == through(stops)
+  expect rig.app.history.current == column_row_trail(stops)
+  expect rig.press(escape).contains("turns back") and rig.app.trail == column_row_trail(stops)
 
   rig.search("s")
   expect rig.press("\rs").contains("No stretch is steeper than 8.0%.")
   expect rig.app.history.current == suggested
-  expect not rig.press("u").contains("No stretch") and rig.app.trail == through(stops)
+  expect not rig.press("u").contains("No stretch") and rig.app.trail == column_row_trail(stops)
 }
 
 type Draft = drag | search | suggestion | pads
@@ -388,7 +388,7 @@ test "it says when there's nothing to suggest" {
 test "a search can be stopped" {
   var rig = Rig.new(hill(), [(50, 35), (50, 10)])
   expect rig.press("z").contains("Searching") and not rig.press(escape).contains("Searching")
-  expect rig.app.trail == through([(50, 35), (50, 10)])
+  expect rig.app.trail == column_row_trail([(50, 35), (50, 10)])
 }
 
 test "the description and the help cover the map until Escape" {
@@ -536,10 +536,10 @@ test "a suggestion's verdicts show a turn that it leaves without a pad" {
 }
 
 test "switchbacks climb a hillside of 70%, but none that's too steep to bench" {
-  var steep = Rig.on(field((x, _) => 700 * x), route([(20, 5), (24, 35)]), [ana])
+  var steep = Rig.on(field((x, _) => 700 * x), east_north_trail([(20, 5), (24, 35)]), [ana])
   screen = steep.search("s")
   expect screen.contains("Suggested") and screen.contains("gets through")
-  var steeper = Rig.on(field((x, _) => 800 * x), route([(20, 5), (24, 35)]), [ana])
+  var steeper = Rig.on(field((x, _) => 800 * x), east_north_trail([(20, 5), (24, 35)]), [ana])
   expect steeper.search("s").contains("Found no way")
   var short = Rig.new(plane(800), [(20, 35), (22, 35)], [ana])
   expect short.search("z").contains("Found no way")
@@ -548,7 +548,7 @@ test "switchbacks climb a hillside of 70%, but none that's too steep to bench" {
 test "switchbacks go around a step that's too steep to bench" {
   land =
     field((x, y) => 200 * x + (if y <= 60 { 600 * (x - 20) } else { 60 * (x - 20) }).clamp(0, 600))
-  var rig = Rig.on(land, route([(15, 10), (35, 10)]), [cam])
+  var rig = Rig.on(land, east_north_trail([(15, 10), (35, 10)]), [cam])
   screen = rig.search("s")
   expect screen.contains("Suggested") and screen.contains("gets through")
   expect rig.app.trail.waypoints.any(waypoint => waypoint.point.row < 240 - 60)
@@ -559,7 +559,7 @@ fn Rig.pad_counts(self) -> List<Size> { @app.trail.waypoints.map(each => each.pa
 
 // Three stretches, with one, two and three pads along them.
 fn trail_with_pads() -> Trail {
-  var trail = route([(10, 20), (60, 20), (110, 20), (160, 20)])
+  var trail = east_north_trail([(10, 20), (60, 20), (110, 20), (160, 20)])
   for index in 0..3 {
     trail.waypoints[index].pads_along = List.filled_by(index + 1, each => 10_000 * (each + 1))
   }
@@ -578,19 +578,19 @@ test "whatever changes a stretch removes its pads and says how many, and undo br
   ]
 
   (typed, left, count) = cases[each(0..6)]
-  var rig = Rig.on(gentle_field(), trail_with_pads())
+  var rig = Rig.on(incline(50), trail_with_pads())
   expect rig.press(typed).contains("Removed {count}") and rig.pad_counts() == left
   expect not rig.press("u").contains("Removed") and rig.app.trail == trail_with_pads()
 }
 
 test "pads stay through whatever leaves their stretch where it was" {
-  var rig = Rig.on(gentle_field(), trail_with_pads())
+  var rig = Rig.on(incline(50), trail_with_pads())
   typed = each("b", "\tr", "\t KK{escape}", "\t KJ ", "\t  ", "NLa")
   expect not rig.press(typed).contains("Removed") and rig.pad_counts()[..4] == [1, 2, 3, 0]
 }
 
 test "dropping a waypoint with the mouse says how many pads went" {
-  var rig = Rig.on(gentle_field(), trail_with_pads())
+  var rig = Rig.on(incline(50), trail_with_pads())
   rig.mouse(:press(:left), in_field(160, 20))
   rig.mouse(:drag(:left), in_field(160, 80))
   rig.mouse(:release(:left), in_field(160, 80))
@@ -607,7 +607,7 @@ test "switchbacks take the place of their stretch's pads, once they're accepted"
   expect rig.app.trail == trail_with_pads()
 }
 
-const straight = route([(10, 20), (210, 20)])
+const straight = east_north_trail([(10, 20), (210, 20)])
 
 fn Rig.press_at(edit self, x: Int, y: Int, typed: Str) -> ignorable Text {
   @app.put_cursor(in_field(x, y))
@@ -615,7 +615,7 @@ fn Rig.press_at(edit self, x: Int, y: Int, typed: Str) -> ignorable Text {
 }
 
 test "R adds a pad at the stretch's nearest point to the cursor, or takes it away" {
-  var rig = Rig.on(gentle_field(), straight)
+  var rig = Rig.on(incline(50), straight)
   expect rig.press_at(69, 25, "R").contains("turns back after 119.1 m")
   expect rig.app.description().has("    Build a level rest pad at 59.1 m: E 468069.0 N 4398020.0")
   expect rig.map().count("R") == 1 and rig.waypoint_row().char_list().find('R') == 12 + 20
@@ -635,7 +635,7 @@ test "R adds a pad at the stretch's nearest point to the cursor, or takes it awa
 }
 
 test "R removes the pad that's drawn under the cursor, whichever stretch is selected" {
-  var rig = Rig.on(gentle_field(), trail_with_pads())
+  var rig = Rig.on(incline(50), trail_with_pads())
   character = rig.app.viewport.character_at(in_field(120, 20).spot())
   beside =
     [119, 121].first_where(x => rig.app.viewport.character_at(in_field(x, 20).spot()) == character)
@@ -645,7 +645,7 @@ test "R removes the pad that's drawn under the cursor, whichever stretch is sele
 }
 
 test "from beyond the end of a stretch, R works on that waypoint's pad" {
-  var rig = Rig.on(gentle_field(), straight)
+  var rig = Rig.on(incline(50), straight)
   (x, waypoint) = each((2, 0), (210, 1), (230, 1))
   rig.press_at(x, 90, "R")
   expect rig.app.trail.waypoints[waypoint].has_rest_pad and rig.pad_counts() == [0, 0]
@@ -662,7 +662,7 @@ test "R needs a stretch, but not one with any length" {
 }
 
 test "f shows its pads with their verdicts, and they're one step of undo once they're accepted" {
-  var rig = Rig.on(gentle_field(), straight)
+  var rig = Rig.on(incline(50), straight)
   expect rig.screen().contains("after 60.0 m") and rig.screen().contains("after 90.0 m")
   screen = rig.press("f")
   expect screen.contains("Suggested: 3 pads.\n") and screen.count("gets through") == 2
@@ -676,7 +676,7 @@ test "f shows its pads with their verdicts, and they're one step of undo once th
   expect rig.app.trail == straight
 }
 
-fn field_with_closed_strip() -> Terrain { fenced(gentle_field(), (x, _) => not (70 <= x <= 140)) }
+fn field_with_closed_strip() -> Terrain { fenced(incline(50), (x, _) => not (70 <= x <= 140)) }
 
 test "f names whoever would still lack a pad, even if it has none to add" {
   var rig = Rig.on(field_with_closed_strip(), straight)
@@ -686,7 +686,7 @@ test "f names whoever would still lack a pad, even if it has none to add" {
   expect rig.press("\rf").contains("No pads to add. Still short of one: Ana.\n")
 
   crag = field((x, y) => if (x, y) == (31, 20) { 500 } else { 0 })
-  var turning = Rig.on(crag, route([(10, 20), (30, 20), (10, 21)]))
+  var turning = Rig.on(crag, east_north_trail([(10, 20), (30, 20), (10, 21)]))
   expect turning.press("f").contains("No pads to add. Still short of one: Ana, Dev.\n")
 }
 
@@ -726,7 +726,7 @@ test "in the demo, two suggestions and three pads get everyone through" {
 }
 
 test "a bend of under 90° gets a pad where it would face Ana straight up an 11% hillside" {
-  var rig = Rig.on(field((_, y) => 2_400_000 + 110 * y), route([(120, 20), (120, 120)]))
+  var rig = Rig.on(field((_, y) => 2_400_000 + 110 * y), east_north_trail([(120, 20), (120, 120)]))
   rig.search("s")
   rig.press("\r")
   waypoints = rig.app.history.current.waypoints
@@ -741,8 +741,7 @@ test "a bend of under 90° gets a pad where it would face Ana straight up an 11%
 }
 
 test "such a bend isn't judged if we drew it ourselves" {
-  var trail = route([(10, 10), (50, 51), (10, 92)])
-  for edit waypoint in trail.waypoints { waypoint.is_benched = true }
+  trail = benched(east_north_trail([(10, 10), (50, 51), (10, 92)]))
   var rig =
     Rig.on(field((_, y) => 2_400_000 + 110 * y), trail, [Hiker { ..ana, max_haul: 600_000 }])
   expect rig.screen().contains("gets through")
@@ -753,7 +752,7 @@ test "a gentle bend gets no pad where no ground is over the grade" {
     not (110 <= x <= 130 and 60 <= 240 - row <= 80)
   })
 
-  var rig = Rig.on(land, route([(120, 20), (120, 120)]))
+  var rig = Rig.on(land, east_north_trail([(120, 20), (120, 120)]))
   expect rig.search("z").contains("Suggested")
   waypoints = rig.app.trail.waypoints
   for index in 1..waypoints.size - 1 {
@@ -769,7 +768,7 @@ fn Rig.mouse_beside(edit self, act: tui.MouseAction, point: Point, across: Int, 
 }
 
 test "a waypoint that the mouse puts back keeps its place and its pads, with nothing to undo" {
-  var rig = Rig.on(gentle_field(), straight)
+  var rig = Rig.on(incline(50), straight)
   rig.press("f\r")
   (padded, home) = (rig.app.trail, in_field(10, 20))
   rig.mouse(:press(:left), home)
@@ -796,7 +795,7 @@ test "wherever a waypoint is dragged, letting go where it was changes nothing, a
   strays: [(Stray, Stray); 2],
   is_dragged_back: Bool,
 ) {
-  trail = through(stops.map(((column, row)) => (Int(column) % 100, Int(row) % 48)))
+  trail = column_row_trail(stops.map(((column, row)) => (Int(column) % 100, Int(row) % 48)))
   var rig = Rig.on(hill(), plan_pads(hill(), trail, [Hiker { ..ana, max_haul: 10_000 }]))
 
   // That leaves something to redo.
@@ -822,7 +821,7 @@ test "switchbacks climb a plain bank of up to 70% between level ground, and none
   })
 
   ends: List<(Int, Int)> = if faces_north { [(30, 85), (30, 65)] } else { [(15, 70), (35, 70)] }
-  var rig = Rig.on(land, through(if each(false, true) { ends.reversed() } else { ends }))
+  var rig = Rig.on(land, column_row_trail(if each(false, true) { ends.reversed() } else { ends }))
   screen = rig.search("s")
   expect screen.contains(if has_way { "Suggested" } else { "Found no way within 8.0%" })
   if has_way {
@@ -830,11 +829,9 @@ test "switchbacks climb a plain bank of up to 70% between level ground, and none
   }
 }
 
-fn ticket_plane() -> Terrain { field((x, _) => 2_400_000 + 50 * x) }
-
 test "the profile is blank over a gap, and each hiker's strip stops at their own side of it" {
   land = field((x, _) => if 42 <= x <= 50 { none } else { 2_400_000 + 50 * x })
-  var rig = Rig.on(land, route([(10, 20), (110, 20)]))
+  var rig = Rig.on(land, east_north_trail([(10, 20), (110, 20)]))
   screen = rig.screen()
   expect screen.contains("turns back after 31.0 m") and screen.contains("turns back after 59.1 m")
   expect screen.count("no height data") == 2
@@ -851,7 +848,7 @@ test "the profile is blank over a gap, and each hiker's strip stops at their own
 }
 
 test "letting go of the mouse where it was pressed puts back a waypoint that keys have nudged" {
-  var rig = Rig.on(ticket_plane(), straight)
+  var rig = Rig.on(incline(50), straight)
   rig.press("f\r")
   (padded, home) = (rig.app.trail, in_field(10, 20))
   rig.mouse(:press(:left), home)
@@ -864,7 +861,7 @@ test "letting go of the mouse where it was pressed puts back a waypoint that key
 }
 
 test "the mouse wheel zooms as + and = do, and no farther out than the whole grid" {
-  var (rig, typed) = (Rig.on(ticket_plane(), straight), Rig.on(ticket_plane(), straight))
+  var (rig, typed) = (Rig.on(incline(50), straight), Rig.on(incline(50), straight))
   (first, over_map) = (rig.screen(), in_field(10, 20))
   expect first.contains("Contours 2 m")
   rig.mouse(:scroll_up, over_map)
@@ -876,30 +873,30 @@ test "the mouse wheel zooms as + and = do, and no farther out than the whole gri
 }
 
 test "the grade of the switchbacks stops at 0% and at 100%" {
-  var rig = Rig.on(ticket_plane(), straight)
+  var rig = Rig.on(incline(50), straight)
   expect rig.press("[".repeat(17)).contains("Zigzag [0.0%]")
   expect rig.press("]").contains("Zigzag [0.5%]")
-  var steepest = Rig.on(ticket_plane(), straight, [Hiker { ..ana, max_grade: 1500 }])
+  var steepest = Rig.on(incline(50), straight, [Hiker { ..ana, max_grade: 1500 }])
   expect steepest.screen().contains("Zigzag [100.0%]")
   expect steepest.press("]").contains("Zigzag [100.0%]")
   expect steepest.press("[").contains("Zigzag [99.5%]")
 }
 
 test "Delete joins two stretches, and the new one is benched only if both were" {
-  var trail = route([(10, 20), (60, 20), (110, 20), (160, 20), (210, 20)])
+  var trail = east_north_trail([(10, 20), (60, 20), (110, 20), (160, 20), (210, 20)])
   for stretch in [0, 1, 3] { trail.waypoints[stretch].is_benched = true }
-  var rig = Rig.on(ticket_plane(), trail)
+  var rig = Rig.on(incline(50), trail)
   rig.press("n\x1b[3~")
   expect rig.app.trail.waypoints[1].point == in_field(110, 20)
   expect rig.app.trail.waypoints[0].is_benched
   rig.press("nn\x1b[3~")
-  var joined = route([(10, 20), (110, 20), (210, 20)])
+  var joined = east_north_trail([(10, 20), (110, 20), (210, 20)])
   joined.waypoints[0].is_benched = true
   expect rig.app.trail == joined
 }
 
 test "the screen says that the line was moved until the first key, and the description goes on" {
-  land = ticket_plane()
+  land = incline(50)
   (trail, moved) =
     Trail.from_csv("easting,northing\n468010.5,4398020.5\n468110.5,4398020.5\n", land)
   var rig = Rig {

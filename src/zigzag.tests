@@ -1,4 +1,4 @@
-import ./samples { at, fenced, ground, through }
+import ./samples { at, column_row_trail, fenced, ground }
 import ./slope { steepest_around }
 import ./survey { Survey }
 
@@ -20,7 +20,7 @@ fn route(
 }
 
 fn survey_of(land: Terrain, points: [Point]) -> Survey {
-  Survey.new(land, through(points.map(point => (Int(point.column), Int(point.row)))))
+  Survey.new(land, column_row_trail(points.map(point => (Int(point.column), Int(point.row)))))
 }
 
 fn is_buildable(land: Terrain, points: [Point], grade: Grade) -> Bool {
