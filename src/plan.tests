@@ -1,11 +1,10 @@
 import ./description { describe }
 import ./obstacles { Problem, assess }
 import ./samples {
-  ana, at, column_row_trail, dev, east_north_trail, fenced, field, ground, incline,
+  ana, at, column_row_trail, dev, east_north_trail, fenced, ground, incline, level_but_beyond_spur,
+  spur, straight,
 }
 import ./terrain { Spot }
-
-const straight = east_north_trail([(10, 20), (210, 20)])
 
 // Where the pads are, in meters.
 fn marks(land: Terrain, trail: Trail) -> Text {
@@ -76,8 +75,8 @@ test "a rest on closed land cuts its run in two" {
 
 test "a turn gets no pad where one wouldn't hold, or beside a gap in the data" {
   (height, pads) = each((some(490), "20.0"), (some(500), ""), (none, ""))
-  land = field((x, y) => if (x, y) == (31, 20) { height } else { 0 })
-  planned = plan_pads(land, east_north_trail([(10, 20), (30, 20), (10, 21)]), [ana, dev])
+  land = level_but_beyond_spur(height)
+  planned = plan_pads(land, spur, [ana, dev])
   expect marks(land, planned) == pads
   expect lacks_pad(Survey.new(land, planned), each(ana, dev)) == pads.is_empty()
 }

@@ -1,8 +1,10 @@
-// The hikers, ground and trails that the other tests share.
+// The hikers, ground, trails and helpers that the other tests share.
+import ./description { describe }
 import ./hiker { Hiker }
 import ./raster { Layout, Raster }
 import ./terrain { Point, Terrain }
 import ./trail { Trail, Waypoint }
+import ./zigzag { Search }
 
 // A name has the same limits in every test. To try others, start from one of these.
 pub const ana = Hiker { name: "Ana", max_grade: 80, max_tilt: 30, max_haul: 60_000 }
@@ -79,6 +81,39 @@ pub fn east_north_trail(stops: [(Int, Int)]) -> Trail {
 
 pub fn benched(take trail: Trail) -> Trail {
   Trail { waypoints: trail.waypoints.map(waypoint => Waypoint { ..waypoint, is_benched: true }) }
+}
+
+pub fn with_pad_at(take trail: Trail, waypoint: Size) -> Trail {
+  var changed = trail
+  changed.waypoints[waypoint].has_rest_pad = true
+  changed
+}
+
+// 200 m due east.
+pub const straight = east_north_trail([(10, 20), (210, 20)])
+
+// 20 m east to a sharp turn, and back.
+pub const spur = east_north_trail([(10, 20), (30, 20), (10, 21)])
+
+// A level field, but for the point just beyond the tip of `spur`.
+pub fn level_but_beyond_spur(height: Int?) -> Terrain {
+  field((x, y) => if (x, y) == (31, 20) { height } else { 0 })
+}
+
+// The whole description, in meters.
+pub fn described(land: Terrain, trail: Trail, hikers: [Hiker] = [ana, dev]) -> Text {
+  describe(land, trail, hikers, :meters).join("\n")
+}
+
+// Returns the route that the search finds, if any. The steps are small, so that it's often resumed.
+pub fn run_to_end(edit search: Search, land: Terrain) -> List<Point>? {
+  loop {
+    match search.advance(land, 10) {
+      :searching => {}
+      :found(route) => return route
+      :no_route => return none
+    }
+  }
 }
 
 // The height anywhere on a grid that's 6 points square, as a weighted mean of the three corners

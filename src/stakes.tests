@@ -2,7 +2,8 @@ import ./description { describe }
 import ./obstacles { troubles_in }
 import ./raster { Layout, Raster }
 import ./samples {
-  ana, column_row_trail, dev, east_north_trail, field, grid_of, ground, incline, model_height, ramp,
+  ana, column_row_trail, described, dev, east_north_trail, field, grid_of, ground, incline,
+  model_height, ramp, spur,
 }
 
 fn spacing_of(text: Str) -> Spacing { parse_spacing(text) else panic("{text} is no spacing") }
@@ -169,6 +170,13 @@ type Inland = Int where 1 <= it <= 4
 type Stops = List<(Inland, Inland)> where it.size <= 4
 type Anywhere = Int where 0 <= it <= 5
 
+fn ground_with_gaps(heights: [u8; 36], gaps: [(Anywhere, Anywhere)]) -> Terrain {
+  ground(6, 6, (column, row) => {
+    is_gap = gaps.any(((x, y)) => x == column and y == row)
+    if is_gap { none } else { Int(heights[row * 6 + column]) }
+  })
+}
+
 // Where a measuring wheel is, and how far it has come along the ground and on the level.
 data Reading { x: F64, y: F64, height: F64, rolled: F64, level: F64 }
 
@@ -259,14 +267,7 @@ test "gaps never leave a hiker unnamed on a grade that's over their limit, nor n
   stops: List<(Anywhere, Anywhere)>,
   limit: u8,
 ) {
-  land = ground(6, 6, (column, row) => {
-    if gaps.any(((x, y)) => x == column and y == row) {
-      none
-    } else {
-      Int(heights[row * 6 + column])
-    }
-  })
-
+  land = ground_with_gaps(heights, gaps)
   trail = column_row_trail(stops.map(((x, y)) => (Int(x), Int(y))))
   hiker = Hiker { ..ana, max_grade: Int(limit) }
   for stake in set_stakes(land, Survey.new(land, trail), [hiker], 2_000_000) {
@@ -324,14 +325,7 @@ test "wherever the stakes fall, a row is flagged just where the description has 
   stops: List<(Anywhere, Anywhere)>,
   extra: u8,
 ) {
-  land = ground(6, 6, (column, row) => {
-    if gaps.any(((x, y)) => x == column and y == row) {
-      none
-    } else {
-      Int(heights[row * 6 + column])
-    }
-  })
-
+  land = ground_with_gaps(heights, gaps)
   trail = column_row_trail(stops.map(((x, y)) => (Int(x), Int(y))))
   survey = Survey.new(land, trail)
   unmapped = survey.stretches
@@ -384,13 +378,12 @@ test "a climb across a gap is measured around its corners, and a gap at either e
 
 test "a turn that only touches a gap is in the description, and gets no yes on the sheet" {
   land = field((x, y) => if (x, y) == (31, 20) { none } else { 2_400_000 })
-  trail = east_north_trail([(10, 20), (30, 20), (10, 21)])
-  expect describe(land, trail, [ana, dev], :meters).join("\n").contains("""
+  expect described(land, spur).contains("""
     Waypoint 2: E 468030.0 N 4398020.0, height 2400.0 m
       Ana: no height data
       Dev: no height data
     """)
-  expect rows(land, trail, "25m") == [
+  expect rows(land, spur, "25m") == [
     "0.0,468010.0,4398020.0,2400.0,0.0,,",
     "25.0,468025.0,4398020.2,2400.0,0.0,,",
     "40.0,468010.0,4398021.0,2400.0,,,",

@@ -1,4 +1,4 @@
-import ./samples { at, column_row_trail, ground }
+import ./samples { at, column_row_trail, ground, run_to_end }
 import ./slope { steepest_around }
 import ./trail { is_hairpin }
 import ./zigzag { Search }
@@ -31,13 +31,7 @@ test "a turn gets a pad from a right angle on, and a leg gets a bench only past 
 
 fn suggestion_for(land: Terrain, trail: Trail, grade: Grade) -> Trail? {
   var search = Search.new(land, try trail.line(0), grade)
-  loop {
-    match search.advance(land, 1000) {
-      :searching => {}
-      :found(route) => return reroute(land, trail, 0, route, grade, 30)
-      :no_route => return none
-    }
-  }
+  reroute(land, trail, 0, try run_to_end(edit search, land), grade, 30)
 }
 
 fn heading(from: Point, to: Point) -> F64 {

@@ -2,19 +2,16 @@
 import ./description { describe }
 import ./hiker { Direction, Hiker }
 import ./obstacles { assess }
-import ./samples { ana, at, benched, cam, east_north_trail, field, ground, incline }
+import ./samples {
+  ana, at, benched, cam, east_north_trail, ground, incline, level_but_beyond_spur, spur,
+  with_pad_at,
+}
 import ./terrain { Point, Terrain }
 import ./trail { Trail, Waypoint }
 import ./units { percent }
 
 fn verdict(land: Terrain, trail: Trail, hiker: Hiker) -> Text {
   describe(land, trail, [hiker], :meters)[8].trim()
-}
-
-fn padded(take trail: Trail, waypoint: Size) -> Trail {
-  var changed = trail
-  changed.waypoints[waypoint].has_rest_pad = true
-  changed
 }
 
 const hairpin = benched(east_north_trail([(10, 10), (14, 30), (16, 20)]))
@@ -26,7 +23,7 @@ test "a hairpin on a hillside needs a pad, from either side, even on a bench" {
     "  That's at the 20.4 m mark, E 468014.0 N 4398030.0.",
   ]
 
-  expect verdict(incline(350), padded(hairpin, 1), ana) == "Gets through."
+  expect verdict(incline(350), with_pad_at(hairpin, 1), ana) == "Gets through."
 }
 
 test "a turn is held to both limits, and a slope that equals the lower one suits" {
@@ -41,7 +38,7 @@ test "waypoints at one point make one turn, and a pad on any of them serves" {
   trail = east_north_trail([(10, 20), (30, 20), (30, 20), (10, 20)])
   expect verdict(incline(80), trail, ana) == "Turns back after 20.1 m: turn needs a pad (8.0%)."
   expect verdict(incline(80), trail, cam) == "Gets through."
-  expect verdict(incline(80), padded(trail, each(1, 2)), each(ana, cam)) == "Gets through."
+  expect verdict(incline(80), with_pad_at(trail, each(1, 2)), each(ana, cam)) == "Gets through."
 }
 
 test "a right angle is judged, and named before the stretch after it, but a gentler bend isn't" {
@@ -62,28 +59,23 @@ test "a turn is named before a range that runs out at it, but not before one tha
 
 test "the ends of the trail aren't turns, even if they're repeated or meet" {
   ends_twice = east_north_trail([(10, 20), (10, 20), (30, 20), (30, 20)])
-  circuit = padded(east_north_trail([(10, 20), (30, 20), (10, 20)]), 1)
+  circuit = with_pad_at(east_north_trail([(10, 20), (30, 20), (10, 20)]), 1)
   expect verdict(incline(80), each(ends_twice, circuit), ana) == "Gets through."
 }
 
-// Flat, but for the point just beyond the tip of `spur`.
-fn flat_but(height: Int?) -> Terrain {
-  field((x, y) => if (x, y) == (31, 20) { height } else { 0 })
-}
-
-const spur = east_north_trail([(10, 20), (30, 20), (10, 21)])
-
 test "a turn's slope is that of the steepest triangle that touches it, crossed or not" {
-  expect verdict(flat_but(100), spur, each(ana, cam))
+  expect verdict(level_but_beyond_spur(100), spur, each(ana, cam))
     == "Turns back after 20.0 m: turn needs a pad (14.2%)."
 }
 
 test "a turn beside a gap in the data, or on the rim of the grid, needs a pad" {
-  (land, trail) =
-    each((flat_but(none), spur), (incline(0), east_north_trail([(220, 20), (240, 20), (220, 21)])))
+  (land, trail) = each(
+    (level_but_beyond_spur(none), spur),
+    (incline(0), east_north_trail([(220, 20), (240, 20), (220, 21)])),
+  )
   hiker = each(ana, cam)
   expect verdict(land, trail, hiker) == "Turns back after 20.0 m: no height data."
-  expect verdict(land, padded(trail, 1), hiker) == "Gets through."
+  expect verdict(land, with_pad_at(trail, 1), hiker) == "Gets through."
 }
 
 // The lines of the description between this waypoint's own and the next stretch or waypoint.
@@ -99,12 +91,13 @@ test "a turn has a line under its waypoint, and the stretches on both sides stil
   expect lines_under(page, 2) == ["  Ana: turn needs a pad (35.0%)"]
   expect page.count(line => line == "    Suits: Ana") == 2
   expect page.count(line => line.contains("Ana: ")) == 1
-  expect lines_under(describe(flat_but(none), spur, [ana, cam], :meters), 2)
+  expect lines_under(describe(level_but_beyond_spur(none), spur, [ana, cam], :meters), 2)
     == ["  Ana: no height data", "  Cam: no height data"]
 }
 
 test "each turn is listed once for whoever it would stop, even past their first obstacle" {
-  trail = padded(east_north_trail([(10, 20), (30, 20), (30, 20), (10, 20), (20, 20), (15, 20)]), 3)
+  trail =
+    with_pad_at(east_north_trail([(10, 20), (30, 20), (30, 20), (10, 20), (20, 20), (15, 20)]), 3)
   page = describe(incline(80), trail, [cam, Hiker { ..ana, direction: each(:out, :back) }], :meters)
   stops_ana: List<Text> = ["  Ana: turn needs a pad (8.0%)"]
   expect List.filled_by(6, index => lines_under(page, index + 1))

@@ -6,7 +6,7 @@ import ./plan { plan_pads }
 import ./raster { Layout, Raster }
 import ./samples {
   ana, at, ben, benched, cam, column_row_trail, dev, east_north_trail, fenced, field, grid_of,
-  ground, in_field, incline, plane,
+  ground, in_field, incline, level_but_beyond_spur, plane, spur, straight,
 }
 import ./terrain { Point, Terrain }
 import ./trail { Trail, is_hairpin }
@@ -607,8 +607,6 @@ test "switchbacks take the place of their stretch's pads, once they're accepted"
   expect rig.app.trail == trail_with_pads()
 }
 
-const straight = east_north_trail([(10, 20), (210, 20)])
-
 fn Rig.press_at(edit self, x: Int, y: Int, typed: Str) -> ignorable Text {
   @app.put_cursor(in_field(x, y))
   @press(typed)
@@ -685,8 +683,8 @@ test "f names whoever would still lack a pad, even if it has none to add" {
   expect screen.contains("turns back after 119.1 m") and screen.contains("gets through")
   expect rig.press("\rf").contains("No pads to add. Still short of one: Ana.\n")
 
-  crag = field((x, y) => if (x, y) == (31, 20) { 500 } else { 0 })
-  var turning = Rig.on(crag, east_north_trail([(10, 20), (30, 20), (10, 21)]))
+  crag = level_but_beyond_spur(500)
+  var turning = Rig.on(crag, spur)
   expect turning.press("f").contains("No pads to add. Still short of one: Ana, Dev.\n")
 }
 

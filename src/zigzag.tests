@@ -1,8 +1,8 @@
-import ./samples { at, column_row_trail, fenced, ground }
+import ./samples { at, column_row_trail, fenced, ground, run_to_end }
 import ./slope { steepest_around }
 import ./survey { Survey }
 
-fn route(
+fn find_route(
   land: Terrain,
   from: Point,
   to: Point,
@@ -10,13 +10,7 @@ fn route(
   beside: (Point?, Point?) = (none, none),
 ) -> List<Point>? {
   var search = Search.new(land, Line { from, to }, grade, beside)
-  loop {
-    match search.advance(land, 50) {
-      :searching => {}
-      :found(points) => return points
-      :no_route => return none
-    }
-  }
+  run_to_end(edit search, land)
 }
 
 fn survey_of(land: Terrain, points: [Point]) -> Survey {
@@ -36,7 +30,7 @@ fn is_buildable(land: Terrain, points: [Point], grade: Grade) -> Bool {
 fn hillside() -> Terrain { ground(60, 30, (_, row) => -250 * row) }
 
 test "a hillside is climbed in a few long legs" {
-  points = route(hillside(), at(30, 27), at(30, 2), 80) else panic("there's a route")
+  points = find_route(hillside(), at(30, 27), at(30, 2), 80) else panic("there's a route")
   expect is_buildable(hillside(), points, 80)
   expect points.size <= 6
 
@@ -46,13 +40,13 @@ test "a hillside is climbed in a few long legs" {
 
 test "a narrow easement takes more turns" {
   strip = fenced(hillside(), (column, _) => 24 <= column <= 36)
-  points = route(strip, at(30, 27), at(30, 2), 80) else panic("there's a route")
+  points = find_route(strip, at(30, 27), at(30, 2), 80) else panic("there's a route")
   expect is_buildable(strip, points, 80) and points.size >= 8
   expect points.all(point => 24 <= point.column <= 36)
 }
 
 test "a line that's already clear is left straight" {
-  expect route(hillside(), at(2, 9), at(55, 3), 80) == [at(2, 9), at(55, 3)]
+  expect find_route(hillside(), at(2, 9), at(55, 3), 80) == [at(2, 9), at(55, 3)]
 }
 
 type Barrier = fence | gap | ledge
@@ -68,14 +62,14 @@ test "it doesn't jump a thin fence, a gap in the data or a ledge, but finds the 
 
   land =
     fenced(blocked, (column, row) => barrier is not :fence or row != 10 or (gate and column >= 15))
-  found = route(land, at(3, 3), at(3, 17), 30)
+  found = find_route(land, at(3, 3), at(3, 17), 30)
   expect (found is not none) == gate
   if found is some(points) { expect is_buildable(land, points, 30) }
 }
 
 test "a ledge that's gentle enough to bench is crossed at a slant" {
   land = ground(20, 20, (_, row) => if row == 10 { 400 } else { 0 })
-  points = route(land, at(3, 3), at(3, 17), 30) else panic("there's a route")
+  points = find_route(land, at(3, 3), at(3, 17), 30) else panic("there's a route")
   expect is_buildable(land, points, 30)
 }
 
@@ -85,14 +79,14 @@ test "a fence of cells that touch only at their corners still holds" {
     if rising { column + row != 11 } else { column != row }
   })
 
-  expect route(land, at(2, 6), at(9, 5), 80) is none
+  expect find_route(land, at(2, 6), at(9, 5), 80) is none
 }
 
 test "an end that's off limits is refused at once" {
   land = fenced(hillside(), (_, row) => row > 5)
   var search = Search.new(land, Line { from: at(30, 27), to: at(30, 2) }, 80)
   expect search.advance(land, 1) is :no_route
-  expect route(land, at(30, 2), at(30, 27), 80) is none
+  expect find_route(land, at(30, 2), at(30, 27), 80) is none
 }
 
 test "the check rejects a route that's steep, off limits or doesn't join the ends" {
@@ -117,7 +111,7 @@ test "on rough ground, a route keeps the rules and is found if one turn would do
   rough = ground(8, 8, (column, row) => Int(heights[row * 8 + column]))
   land = fenced(rough, (column, row) => (column, row) != closed)
   (start, end) = (at(from.0, from.1), at(to.0, to.1))
-  if route(land, start, end, grade) is some(points) {
+  if find_route(land, start, end, grade) is some(points) {
     expect is_buildable(land, points, grade) and points.first() == start and points.last() == end
     return
   }
@@ -133,7 +127,7 @@ test "on rough ground, a route keeps the rules and is found if one turn would do
 test "an open hillside of 35% is climbed at 5%" {
   steep = ground(100, 30, (_, row) => -350 * row)
   expect is_buildable(steep, [at(50, 20), at(90, 15), at(50, 10)], 50)
-  points = route(steep, at(50, 20), at(50, 10), 50) else panic("there's a route")
+  points = find_route(steep, at(50, 20), at(50, 10), 50) else panic("there's a route")
   expect is_buildable(steep, points, 50)
 }
 
@@ -151,20 +145,15 @@ test "any open hillside of up to 70% is climbed, if it's at most 25 times as ste
   )
   land = ground(81, 81, (column, row) => east * column + south * row)
   end = at(41 + goal.0 % 3, 38 + goal.1 % 5)
-  points = route(land, at(40, 40), end, 29) else panic("there's a route")
+  points = find_route(land, at(40, 40), end, 29) else panic("there's a route")
   expect is_buildable(land, points, 29)
 }
 
 // Returns how many nodes it takes to find that there's no route.
 fn nodes_to_give_up(land: Terrain, from: Point, to: Point) -> Int {
   var search = Search.new(land, Line { from, to }, 80)
-  loop {
-    match search.advance(land, 10) {
-      :searching => {}
-      :found(_) => panic("there's no route")
-      :no_route => return search.nodes_tried
-    }
-  }
+  expect run_to_end(edit search, land) is none
+  search.nodes_tried
 }
 
 test "it doesn't search the whole map for a goal that's fenced in" {
@@ -213,7 +202,7 @@ fn hairpins_on_cliffs(land: Terrain, points: [Point]) -> List<Point> {
 
 test "hairpins keep away from the walls of a gully" {
   gully = ground(60, 30, (column, row) => -250 * row + if 24 <= column <= 36 { 0 } else { 5000 })
-  points = route(gully, at(30, 27), at(30, 2), 80) else panic("there's a route")
+  points = find_route(gully, at(30, 27), at(30, 2), 80) else panic("there's a route")
   expect is_buildable(gully, points, 80) and hairpins_on_cliffs(gully, points).is_empty()
   expect not is_sound(
     gully,
@@ -232,7 +221,7 @@ test "hairpins keep away from the walls of a gully" {
 test "a hillside that's too steep for a pad gets no hairpin, even where its legs could be benched" {
   (rise, has_route) = each((700, true), (701, false))
   land = ground(20, 20, (_, row) => -rise * row)
-  expect (route(land, at(10, 15), at(10, 5), 300) is not none) == has_route
+  expect (find_route(land, at(10, 15), at(10, 5), 300) is not none) == has_route
 }
 
 test "a route makes no hairpin beside a cliff at either end, unless the trail had one there" {
@@ -242,9 +231,9 @@ test "a route makes no hairpin beside a cliff at either end, unless the trail ha
   (near, far, is_reversed) = (at(10, 10), at(20, 10), each(false, true))
   (neighbor, was_sharp) = each((at(9, 5), false), (at(11, 5), true))
   found = if is_reversed {
-    route(land, far, near, 80, (none, neighbor))?.reversed()
+    find_route(land, far, near, 80, (none, neighbor))?.reversed()
   } else {
-    route(land, near, far, 80, (neighbor, none))
+    find_route(land, near, far, 80, (neighbor, none))
   }
 
   points = found else panic("there's a route")
@@ -264,7 +253,7 @@ test "among crags, no route adds a hairpin where a pad wouldn't hold" (
   drawn = stops.map(((column, row)) => at(column, row))
   [before, from, to, after] = drawn else panic("there are four")
   if before == from or from == to or to == after { return }
-  points = route(land, from, to, 40 + Int(grade), (before, after)) else return
+  points = find_route(land, from, to, 40 + Int(grade), (before, after)) else return
   expect is_buildable(land, points, 40 + Int(grade))
   expect hairpins_on_cliffs(land, [before] + points + [after])
     .all(corner => hairpins_on_cliffs(land, drawn).has(corner))
@@ -297,6 +286,6 @@ test "any plain bank of up to 70% is climbed, if it's at most 25 times as steep 
 
   grade = 29 + Int(extra) % 72
   (from, to) = (at(35 - 5 * east, 35 - 5 * south), at(33 + 9 * east + goal % 5, 35 + 9 * south))
-  points = route(land, from, to, grade) else panic("there's a route")
+  points = find_route(land, from, to, grade) else panic("there's a route")
   expect is_buildable(land, points, grade)
 }
