@@ -1,9 +1,9 @@
-// A Session runs the view with no terminal.
 import extra/tui
 import ./hiker { Hiker }
 import ./obstacles { assess }
 import ./plan { plan_pads }
 import ./raster { Layout, Raster }
+import ./rig { Rig, delete, escape, shift_left, shift_tab, up }
 import ./samples {
   ana, at, ben, benched, cam, column_row_trail, dev, east_north_trail, fenced, field, grid_of,
   ground, in_field, incline, level_but_beyond_spur, plane, spur, straight,
@@ -12,38 +12,11 @@ import ./terrain { Point, Terrain }
 import ./trail { Trail, is_hairpin }
 import ./units { Unit }
 
-const up = "\x1b[A"
-const shift_left = "\x1b[1;2D"
-
-type Rig { app: App, session: ui.Session, map_has_button: Bool = false }
-
-fn Rig.new(
-  land: Terrain,
-  stops: [(Int, Int)] = [],
-  hikers: [Hiker] = [ana, ben],
-  unit: Unit = :meters,
-) -> Rig {
-  Rig.on(land, column_row_trail(stops), hikers, unit)
-}
-
-fn Rig.on(land: Terrain, trail: Trail, hikers: [Hiker] = [ana, dev], unit: Unit = :meters) -> Rig {
-  var rig = Rig { app: App.new(land, hikers, trail, unit), session: ui.Session.new((80, 24)) }
-  _ = rig.screen()
-  rig
-}
-
-fn Rig.screen(edit self) -> Text {
-  @session.render((edit provider) => with ui.View = edit provider { show(edit @app) }).text()
-}
-
-// Returns the screen after these keys.
-fn Rig.press(edit self, typed: Str) -> ignorable Text {
-  @session.send_keys(typed)
-  @screen()
-}
-
 // A meadow in the south, and then a slope that rises to the north at 20%.
 fn hill() -> Terrain { ground(100, 48, (_, row) => 200 * max(30 - row, 0)) }
+
+// From the meadow straight up the slope, which starts after 15 m.
+const up_the_hill = column_row_trail([(50, 45), (50, 5)])
 
 fn is_braille(char: Char) -> Bool { char is '\u{2801}'..='\u{28ff}' }
 
@@ -73,15 +46,8 @@ test "a strip of closed land shows, however narrow" {
   expect closed.screen().count("░") > open.screen().count("░")
 }
 
-// The part of the screen that's left of the hikers' panel.
-fn Rig.map(edit self) -> Text {
-  lines = @screen().lines()[1..1 + @app.viewport.rows].map(line => copy line)
-  rows = lines.map(line => line.pad_end(@app.viewport.columns).char_list())
-  rows.flat_map(row => row.first_items(@app.viewport.columns).map(char => "{char}")).join("")
-}
-
 test "each hiker's verdict is listed, and flagged on the map" {
-  var rig = Rig.new(hill(), [(50, 45), (50, 5)])
+  var rig = Rig.new(hill(), up_the_hill, [ana, ben])
   screen = rig.screen()
   expect screen.contains("turns back after 15.0 m") and screen.contains("too steep (20.0%)")
   expect screen.contains("gets through")
@@ -89,7 +55,7 @@ test "each hiker's verdict is listed, and flagged on the map" {
 }
 
 test "the line is marked for the chosen hiker, who can be turned around" {
-  var rig = Rig.new(hill(), [(50, 45), (50, 5)])
+  var rig = Rig.new(hill(), up_the_hill, [ana, ben])
   expect rig.map().contains("^")
   expect rig.press("d").contains("turns back after 0.0 m")
   rig.press(each("2", "w", "29"))
@@ -99,32 +65,28 @@ test "the line is marked for the chosen hiker, who can be turned around" {
 test "one steep meter shows on the map of a long trail" {
   step = each(300, 450, 451, 777)
   long = ground(900, 9, (column, _) => if column > step { 90 } else { 0 })
-  var rig = Rig.new(long, [(1, 4), (898, 4)])
+  var rig = Rig.new(long, column_row_trail([(1, 4), (898, 4)]), [ana, ben])
   expect rig.map().contains("^") and rig.strip("Ana").contains("X")
 }
 
 test "a trail on closed land is marked" {
-  var rig = Rig.new(fenced(hill(), (column, _) => column != 50), [(10, 40), (90, 40)])
+  var rig = Rig.new(
+    fenced(hill(), (column, _) => column != 50),
+    column_row_trail([(10, 40), (90, 40)]),
+    [ana, ben],
+  )
   expect rig.screen().contains("1 stretch leaves permitted land") and rig.map().contains("!")
 }
 
 test "the chosen hiker is in view in a large group" {
-  var rig =
-    Rig.new(hill(), [(50, 45), (50, 5)], List.filled_by(30, i => Hiker { ..ana, name: "H{i}." }))
+  var rig = Rig.new(hill(), up_the_hill, List.filled_by(30, i => Hiker { ..ana, name: "H{i}." }))
   expect rig.press("w".repeat(25)).contains("26 H25.")
-}
-
-// The hiker's strip under the profile, without their name.
-fn Rig.strip(edit self, name: Str) -> Text {
-  screen = @screen()
-  line = screen.lines().last_where(each => each.contains(name)) else panic("it isn't shown")
-  (line.cut_text(name).1 else "").trim()
 }
 
 test "a hiker's strip is solid until they turn back, from their own end" {
   // Each side of the bump is a little longer than a column, and reaches into both of its neighbors.
   bump = ground(69, 9, (column, _) => if column is 11..=40 { 200 } else { 0 })
-  var rig = Rig.new(bump, [(0, 4), (68, 4)])
+  var rig = Rig.new(bump, column_row_trail([(0, 4), (68, 4)]), [ana, ben])
   expect rig.strip("Ana") == "{"━".repeat(9)}X^^{"┄".repeat(27)}^^^{"┄".repeat(26)}"
   expect rig.strip("Ben") == "━".repeat(68)
   rig.press("d")
@@ -132,25 +94,23 @@ test "a hiker's strip is solid until they turn back, from their own end" {
 }
 
 test "the profile rises with the trail" {
-  var rig = Rig.new(hill(), [(50, 45), (50, 5)])
+  var rig = Rig.new(hill(), up_the_hill, [ana, ben])
   expect rig.screen()
     .lines()
     .any(line => line.starts_with("0.0 m       ▁▁▁") and line.ends_with("██"))
 }
-
-const escape = "\x1b"
 
 test "a trail is drawn from nothing, a waypoint at a time" {
   var rig = Rig.new(hill())
   expect not rig.press("xrb \tuU").contains("gets through")
   expect rig.press("aLLLaLLa").contains("Stretch 2: 2.0 m, grade up to 0.0%, tilt up to 20.0%")
   expect rig.app.trail == column_row_trail([(50, 24), (53, 24), (55, 24)])
-  rig.press("\x1b[ZJa\tx")
+  rig.press("{shift_tab}Ja\tx")
   expect rig.app.trail == column_row_trail([(50, 24), (53, 24), (53, 25)])
 }
 
 test "the verdicts follow a waypoint as it's dragged, and Escape puts it back" {
-  var rig = Rig.new(hill(), [(50, 45), (50, 30)])
+  var rig = Rig.new(hill(), column_row_trail([(50, 45), (50, 30)]), [ana, ben])
   expect not rig.press("\t ").contains("turns back")
   expect rig.press("K").contains("turns back after 15.0 m")
   expect rig.app.history.current == column_row_trail([(50, 45), (50, 30)])
@@ -158,7 +118,7 @@ test "the verdicts follow a waypoint as it's dragged, and Escape puts it back" {
 }
 
 test "a whole drag is one step to undo and redo" {
-  var rig = Rig.new(hill(), [(50, 45), (50, 30)])
+  var rig = Rig.new(hill(), column_row_trail([(50, 45), (50, 30)]), [ana, ben])
   rig.press("\t KKK u")
   expect rig.app.trail == column_row_trail([(50, 45), (50, 30)])
   rig.press("U")
@@ -166,8 +126,11 @@ test "a whole drag is one step to undo and redo" {
 }
 
 test "a bench and a rest pad each clear their own obstacle" {
-  var rig =
-    Rig.new(ground(100, 9, (column, row) => 50 * column + 100 * row), [(1, 4), (50, 4), (98, 4)])
+  var rig = Rig.new(
+    ground(100, 9, (column, row) => 50 * column + 100 * row),
+    column_row_trail([(1, 4), (50, 4), (98, 4)]),
+    [ana, ben],
+  )
   expect rig.screen().contains("too tilted (10.0%)")
   expect rig.press("b\tb").contains("needs a rest")
   expect not rig.press("r").contains("turns back")
@@ -181,60 +144,13 @@ fn knoll() -> Terrain {
   )
 }
 
-// The map hears of a release that's over it, or that follows a press which it took.
-fn Rig.releases_on_map(edit self, mouse: tui.MouseEvent) -> Bool {
-  is_over = 0 <= mouse.column < @app.viewport.columns and 1 <= mouse.row <= @app.viewport.rows
-  if mouse.act is :press(_) {
-    @map_has_button = is_over and @app.mode is :browsing | :dragging
-  }
-
-  mouse.act is :release(_) and (replace(edit @map_has_button, false) or is_over)
-}
-
-// Sends an event. During a drag, a search or a suggestion, it may change the accepted trail only by
-// accepting what's on the screen. Letting go of a waypoint where it was accepts nothing.
-fn Rig.send(edit self, event: tui.Event) {
-  (history, shown) = (@app.history, @app.trail)
-  was_browsing = @app.mode is :browsing
-  is_accept_key = event is :key(:enter | :char(' '), _)
-  is_drop = event is :mouse(mouse) and @releases_on_map(mouse)
-  accepts = match @app.mode {
-    :browsing | :searching(_) => false
-    :dragging => is_accept_key or is_drop
-    :suggesting(_) | :suggesting_pads => is_accept_key
-  }
-
-  is_put_back = is_drop
-    and @app.mode is :dragging
-    and event is :mouse(release)
-    and @app.viewport.character_at(history.current.waypoints[@app.selected].point.spot())
-      == (release.column, release.row - 1)
-  @session.send_event(event)
-  _ = @screen()
-  if is_put_back {
-    expect @app.mode is :browsing and @app.history == history
-  } else if accepts {
-    expect @app.mode is :browsing and @app.history.current == shown
-  } else if not was_browsing or @app.mode is not :browsing {
-    expect @app.history == history
-  }
-}
-
-// Lets a search go on, which never changes the accepted trail.
-fn Rig.wait(edit self) {
-  history = @app.history
-  @session.advance(1ms)
-  _ = @screen()
-  expect @app.history == history
-}
-
 test "whatever is pressed, the screen's verdicts are current and undo gets the first trail back" (
   choices: List<u8>,
   size: (u8, u8),
 ) {
   stops = [(2, 10), (6, 1), (9, 9)]
   land = knoll()
-  var rig = Rig.new(land, stops)
+  var rig = Rig.new(land, column_row_trail(stops), [ana, ben])
   rig.session.resize((size.0 % 50, size.1 % 20))
   steps = choices.first_items(25)
   for choice in steps {
@@ -250,14 +166,8 @@ test "whatever is pressed, the screen's verdicts are current and undo gets the f
   expect rig.app.trail == column_row_trail(stops)
 }
 
-// Does something with the mouse over a point of the grid.
-fn Rig.mouse(edit self, act: tui.MouseAction, point: Point) {
-  (column, row) = @app.viewport.character_at(point.spot())
-  @send(:mouse(tui.MouseEvent { act, column, row: row + 1, mods: :plain }))
-}
-
 test "the mouse drags a waypoint, and a click alone moves none" {
-  var rig = Rig.new(hill(), [(50, 45), (50, 35)])
+  var rig = Rig.new(hill(), column_row_trail([(50, 45), (50, 35)]), [ana, ben])
   for point in [at(10, 10), at(50, 35)] {
     rig.mouse(:press(:left), point)
     rig.mouse(:release(:left), point)
@@ -273,20 +183,9 @@ test "the mouse drags a waypoint, and a click alone moves none" {
     == rig.app.viewport.character_at(at(20, 10).spot())
 }
 
-// Presses the keys, and returns the screen once the search that they start has ended.
-fn Rig.search(edit self, typed: Str) -> ignorable Text {
-  @press(typed)
-  while @app.mode is :searching(_) {
-    @session.advance(1ms)
-    _ = @screen()
-  }
-
-  @screen()
-}
-
 test "switchbacks are suggested for the steep stretch, and change the trail only if accepted" {
   stops = [(20, 45), (50, 35), (50, 10)]
-  var rig = Rig.new(fenced(hill(), (column, _) => column < 62), stops)
+  var rig = Rig.new(fenced(hill(), (column, _) => column < 62), column_row_trail(stops), [ana, ben])
   screen = rig.search("s")
   expect screen.contains("Suggested:") and not screen.contains("turns back")
   expect screen.contains("All on permitted land")
@@ -302,9 +201,9 @@ test "switchbacks are suggested for the steep stretch, and change the trail only
 
 type Draft = drag | search | suggestion | pads
 
-fn Rig.in_the_middle_of(draft: Draft) -> Rig {
+fn in_the_middle_of(draft: Draft) -> Rig {
   // The pad gives undo something to take back.
-  var rig = Rig.new(knoll(), [(2, 10), (6, 1), (9, 9)])
+  var rig = Rig.new(knoll(), column_row_trail([(2, 10), (6, 1), (9, 9)]), [ana, ben])
   rig.press("r")
   match draft {
     :drag => expect rig.press(" L").contains("Space drop")
@@ -333,13 +232,13 @@ const mouse_actions: List<tui.MouseAction> = [
 test "no key or click changes the accepted trail during a draft, unless it accepts that" {
   draft = each(Draft.all)
   for event in all_keys() {
-    var rig = Rig.in_the_middle_of(draft)
+    var rig = in_the_middle_of(draft)
     rig.send(event)
     rig.wait()
   }
 
   for act in mouse_actions {
-    var rig = Rig.in_the_middle_of(draft)
+    var rig = in_the_middle_of(draft)
     rig.mouse(act, at(6, 1))
     rig.wait()
   }
@@ -348,7 +247,7 @@ test "no key or click changes the accepted trail during a draft, unless it accep
 type Input = key(u8) | mouse(act: u8, column: u8, row: u8) | wait
 
 test "nor does any run of keys, clicks and waits" (draft: Draft, inputs: List<Input>) {
-  var rig = Rig.in_the_middle_of(draft)
+  var rig = in_the_middle_of(draft)
   for input in inputs.first_items(25) {
     match input {
       :key(choice) => {
@@ -363,14 +262,17 @@ test "nor does any run of keys, clicks and waits" (draft: Draft, inputs: List<In
 }
 
 test "a suggestion is benched for the strictest hiker, wherever they're listed" {
-  var rig =
-    Rig.new(hill(), [(50, 28), (50, 10)], if each(false, true) { [ana, ben] } else { [ben, ana] })
+  var rig = Rig.new(
+    hill(),
+    column_row_trail([(50, 28), (50, 10)]),
+    if each(false, true) { [ana, ben] } else { [ben, ana] },
+  )
   expect rig.search("z").contains("Suggested")
   expect rig.app.trail.waypoints[..rig.app.trail.stretch_count()].all(each => each.is_benched)
 }
 
 test "the grade of the switchbacks can be chosen" {
-  var rig = Rig.new(hill(), [(50, 35), (50, 10)])
+  var rig = Rig.new(hill(), column_row_trail([(50, 35), (50, 10)]), [ana, ben])
   expect rig.search("[[[[[[[]z").contains("within 5.0%")
   expect rig.app.assessment.survey.stretches.all(
     each => each.worst_slopes() is some(worst) and worst.grade <= 50
@@ -378,7 +280,11 @@ test "the grade of the switchbacks can be chosen" {
 }
 
 test "it says when there's nothing to suggest" {
-  var fenced_in = Rig.new(fenced(hill(), (_, row) => row != 20), [(50, 45), (50, 35), (50, 10)])
+  var fenced_in = Rig.new(
+    fenced(hill(), (_, row) => row != 20),
+    column_row_trail([(50, 45), (50, 35), (50, 10)]),
+    [ana, ben],
+  )
   expect fenced_in.search("z").contains("already within 8.0%")
   expect fenced_in.search("s").contains("Found no way within 8.0%")
   var empty = Rig.new(hill())
@@ -386,13 +292,13 @@ test "it says when there's nothing to suggest" {
 }
 
 test "a search can be stopped" {
-  var rig = Rig.new(hill(), [(50, 35), (50, 10)])
+  var rig = Rig.new(hill(), column_row_trail([(50, 35), (50, 10)]), [ana, ben])
   expect rig.press("z").contains("Searching") and not rig.press(escape).contains("Searching")
   expect rig.app.trail == column_row_trail([(50, 35), (50, 10)])
 }
 
 test "the description and the help cover the map until Escape" {
-  var rig = Rig.new(hill(), [(50, 45), (50, 5)])
+  var rig = Rig.new(hill(), up_the_hill, [ana, ben])
   expect rig.press("dp").contains("Ana, from waypoint 2")
   expect rig.press("x\x1b[F").contains("Waypoint 2: E 1050.0")
   expect rig.press(escape).contains("turns back after") and rig.app.trail.waypoints.size == 2
@@ -401,14 +307,14 @@ test "the description and the help cover the map until Escape" {
 }
 
 test "the flags of hikers who turn back together don't run into one number" {
-  var rig = Rig.new(hill(), [(50, 45), (50, 5)], [ana, ana, ana])
+  var rig = Rig.new(hill(), up_the_hill, [ana, ana, ana])
   map = rig.map()
   expect ["1", "2", "3"].all(flag => map.count(flag) == 1)
   expect not ["12", "21", "13", "31", "23", "32"].any(pair => map.contains(pair))
 }
 
 test "a stretch isn't still called gentle once the mouse has dragged it up the hill" {
-  var rig = Rig.new(hill(), [(20, 45), (50, 45), (50, 35)])
+  var rig = Rig.new(hill(), column_row_trail([(20, 45), (50, 45), (50, 35)]), [ana, ben])
   expect rig.search("z").contains("already within 8.0%")
   rig.mouse(:press(:left), at(50, 45))
   expect not rig.screen().contains("already within")
@@ -418,12 +324,12 @@ test "a stretch isn't still called gentle once the mouse has dragged it up the h
 }
 
 test "the panel doesn't say only that people get through when a fifth hiker turns back" {
-  var rig = Rig.new(hill(), [(50, 45), (50, 5)], [ben, ben, ben, ben, ana])
+  var rig = Rig.new(hill(), up_the_hill, [ben, ben, ben, ben, ana])
   expect rig.screen().contains("1 more: 1 turns back")
 }
 
 test "the chosen hiker has a flag when a large group turns back together" {
-  var rig = Rig.new(hill(), [(50, 45), (50, 5)], List.filled(12, ana))
+  var rig = Rig.new(hill(), up_the_hill, List.filled(12, ana))
   rig.press("w".repeat(11))
   expect rig.map().contains("12")
 }
@@ -436,7 +342,7 @@ test "whatever the group and the screen, everyone who turns back is listed or co
 ) {
   group = are_stopped.first_items(5).map(is_stopped => if is_stopped { ana } else { ben }) + [ana]
   hikers = List.filled(1 + copies % 4, group).flat_map(each => each)
-  var rig = Rig.new(hill(), [(50, 45), (50, 5)], hikers)
+  var rig = Rig.new(hill(), up_the_hill, hikers)
   rig.session.resize((80, 16 + rows % 40))
   rig.app.choose_hiker(chosen % hikers.size)
   screen = rig.screen()
@@ -451,21 +357,18 @@ test "whatever the group and the screen, everyone who turns back is listed or co
 test "a flag covers none of the trail" (stops: [(u8, u8); 3], crowd: u8) {
   points = stops.map(((column, row)) => (Int(column) % 100, Int(row) % 48))
   hikers = List.filled(10, ben) + List.filled(1 + crowd % 8, ana)
-  var (alone, flagged) = (Rig.new(hill(), points, hikers[..10]), Rig.new(hill(), points, hikers))
+  var (alone, flagged) = (
+    Rig.new(hill(), column_row_trail(points), hikers[..10]),
+    Rig.new(hill(), column_row_trail(points), hikers),
+  )
   (bare, marked) = (alone.map().char_list(), flagged.map().char_list())
   for index, char in bare {
     if char != ' ' and not is_braille(char) and not char.is_digit() { expect marked[index] == char }
   }
 }
 
-// The row of the profile that has the waypoints.
-fn Rig.waypoint_row(edit self) -> Text {
-  screen = @screen()
-  screen.lines().last_where(line => line.contains("────")) else panic("it isn't shown")
-}
-
 test "a turn that needs a pad is marked until it has one, and undo brings the mark back" {
-  var rig = Rig.new(plane(350), [(10, 30), (14, 10), (16, 20)], [ana])
+  var rig = Rig.new(plane(350), column_row_trail([(10, 30), (14, 10), (16, 20)]), [ana])
   screen = rig.press("b\tb")
   expect screen.contains("turns back after 20.4 m") and screen.contains("turn needs a pad (35.0%)")
   expect screen.contains("@ turn needs pad  ? no data")
@@ -478,7 +381,8 @@ test "a turn that needs a pad is marked until it has one, and undo brings the ma
 }
 
 test "turns are marked for the chosen hiker, past their first obstacle too" {
-  var rig = Rig.new(plane(80), [(10, 10), (30, 10), (10, 12), (30, 30)])
+  var rig =
+    Rig.new(plane(80), column_row_trail([(10, 10), (30, 10), (10, 12), (30, 30)]), [ana, ben])
   expect rig.map().count("@") == 2 and rig.waypoint_row().count("@") == 2
   expect rig.strip("Ana").count("@") == 1 and not rig.strip("Ben").contains("@")
   rig.press("w")
@@ -488,14 +392,14 @@ test "turns are marked for the chosen hiker, past their first obstacle too" {
 test "a turn's mark isn't hidden by a pad that shares its character" {
   (beyond, mark) = each((some(100), "@"), (none, "?"))
   land = ground(900, 9, (column, row) => if (column, row) == (801, 4) { beyond } else { 0 })
-  var rig = Rig.new(land, [(1, 4), (800, 4), (799, 4), (1, 5)])
+  var rig = Rig.new(land, column_row_trail([(1, 4), (800, 4), (799, 4), (1, 5)]), [ana, ben])
   rig.press("\t\tr")
   expect rig.map().count(mark) == 1 and rig.waypoint_row().count(mark) == 1
 }
 
 test "the selected stretch isn't called benched where it's too steep for that" {
   (rise, ending) = each((700, "0.0%, benched\n"), (701, "0.0%, too steep to bench\n"))
-  var rig = Rig.new(plane(rise), [(20, 35), (20, 5)])
+  var rig = Rig.new(plane(rise), column_row_trail([(20, 35), (20, 5)]), [ana, ben])
   expect rig.press("b").contains(ending)
 }
 
@@ -509,7 +413,7 @@ fn wide_ground(columns: Int, cell_size: F64, height: fn(Int) -> F64) -> Terrain 
 
 test "the panel shows a distance of over 10,000 ft with its unit" {
   land = wide_ground(420, 10.0, column => 2.0 * F64(max(column - 400, 0)))
-  var rig = Rig.new(land, [(1, 2), (410, 2)], [ana], :feet)
+  var rig = Rig.new(land, column_row_trail([(1, 2), (410, 2)]), [ana], :feet)
   screen = rig.screen()
   expect screen.contains("turns back after 13090.6 ft") and screen.contains("too steep (20.0%)")
 }
@@ -521,7 +425,7 @@ test "the panel shows the whole verdict, at a distance of any width up to 999999
   (cells, cell_units) = (10.pow(max(digits - 2, 1)) - 1, 10.pow(min(digits - 1, 2)))
   cell_size = F64(cell_units) * unit.millimeters / 1000.0
   land = wide_ground(cells + 2, cell_size, column => if column > cells { cell_size } else { 0.0 })
-  var rig = Rig.new(land, [(0, 2), (cells + 1, 2)], [ana], unit)
+  var rig = Rig.new(land, column_row_trail([(0, 2), (cells + 1, 2)]), [ana], unit)
   (distance, screen) = (unit.show(cells * land.cell_size), rig.screen())
   expect distance.find('.') == digits
   expect screen.contains("turns back after {distance}\n")
@@ -530,32 +434,32 @@ test "the panel shows the whole verdict, at a distance of any width up to 999999
 
 test "a suggestion's verdicts show a turn that it leaves without a pad" {
   // The trail comes south to the second waypoint, so any way up from there turns sharply.
-  var rig = Rig.new(hill(), [(50, 20), (50, 28), (50, 10)], [Hiker { ..ana, max_grade: 200 }])
+  var rig = Rig.new(hill(), column_row_trail([(50, 20), (50, 28), (50, 10)]), [
+    Hiker { ..ana, max_grade: 200 },
+  ])
   screen = rig.search("\t[[[[[[[[[[z")
   expect screen.contains("Suggested") and screen.contains("turn needs a pad (20.0%)")
 }
 
 test "switchbacks climb a hillside of 70%, but none that's too steep to bench" {
-  var steep = Rig.on(field((x, _) => 700 * x), east_north_trail([(20, 5), (24, 35)]), [ana])
+  var steep = Rig.new(field((x, _) => 700 * x), east_north_trail([(20, 5), (24, 35)]), [ana])
   screen = steep.search("s")
   expect screen.contains("Suggested") and screen.contains("gets through")
-  var steeper = Rig.on(field((x, _) => 800 * x), east_north_trail([(20, 5), (24, 35)]), [ana])
+  var steeper = Rig.new(field((x, _) => 800 * x), east_north_trail([(20, 5), (24, 35)]), [ana])
   expect steeper.search("s").contains("Found no way")
-  var short = Rig.new(plane(800), [(20, 35), (22, 35)], [ana])
+  var short = Rig.new(plane(800), column_row_trail([(20, 35), (22, 35)]), [ana])
   expect short.search("z").contains("Found no way")
 }
 
 test "switchbacks go around a step that's too steep to bench" {
   land =
     field((x, y) => 200 * x + (if y <= 60 { 600 * (x - 20) } else { 60 * (x - 20) }).clamp(0, 600))
-  var rig = Rig.on(land, east_north_trail([(15, 10), (35, 10)]), [cam])
+  var rig = Rig.new(land, east_north_trail([(15, 10), (35, 10)]), [cam])
   screen = rig.search("s")
   expect screen.contains("Suggested") and screen.contains("gets through")
   expect rig.app.trail.waypoints.any(waypoint => waypoint.point.row < 240 - 60)
   expect not rig.app.description().any(line => line.contains("TOO STEEP"))
 }
-
-fn Rig.pad_counts(self) -> List<Size> { @app.trail.waypoints.map(each => each.pads_along.size) }
 
 // Three stretches, with one, two and three pads along them.
 fn trail_with_pads() -> Trail {
@@ -578,19 +482,19 @@ test "whatever changes a stretch removes its pads and says how many, and undo br
   ]
 
   (typed, left, count) = cases[each(0..6)]
-  var rig = Rig.on(incline(50), trail_with_pads())
+  var rig = Rig.new(incline(50), trail_with_pads())
   expect rig.press(typed).contains("Removed {count}") and rig.pad_counts() == left
   expect not rig.press("u").contains("Removed") and rig.app.trail == trail_with_pads()
 }
 
 test "pads stay through whatever leaves their stretch where it was" {
-  var rig = Rig.on(incline(50), trail_with_pads())
+  var rig = Rig.new(incline(50), trail_with_pads())
   typed = each("b", "\tr", "\t KK{escape}", "\t KJ ", "\t  ", "NLa")
   expect not rig.press(typed).contains("Removed") and rig.pad_counts()[..4] == [1, 2, 3, 0]
 }
 
 test "dropping a waypoint with the mouse says how many pads went" {
-  var rig = Rig.on(incline(50), trail_with_pads())
+  var rig = Rig.new(incline(50), trail_with_pads())
   rig.mouse(:press(:left), in_field(160, 20))
   rig.mouse(:drag(:left), in_field(160, 80))
   rig.mouse(:release(:left), in_field(160, 80))
@@ -598,7 +502,7 @@ test "dropping a waypoint with the mouse says how many pads went" {
 }
 
 test "switchbacks take the place of their stretch's pads, once they're accepted" {
-  var rig = Rig.on(field((x, _) => 100 * x), trail_with_pads())
+  var rig = Rig.new(field((x, _) => 100 * x), trail_with_pads())
   rig.search("\tz")
   expect not rig.press(escape).contains("Removed") and rig.app.trail == trail_with_pads()
   rig.search("z")
@@ -607,13 +511,8 @@ test "switchbacks take the place of their stretch's pads, once they're accepted"
   expect rig.app.trail == trail_with_pads()
 }
 
-fn Rig.press_at(edit self, x: Int, y: Int, typed: Str) -> ignorable Text {
-  @app.put_cursor(in_field(x, y))
-  @press(typed)
-}
-
 test "R adds a pad at the stretch's nearest point to the cursor, or takes it away" {
-  var rig = Rig.on(incline(50), straight)
+  var rig = Rig.new(incline(50), straight)
   expect rig.press_at(69, 25, "R").contains("turns back after 119.1 m")
   expect rig.app.description().has("    Build a level rest pad at 59.1 m: E 468069.0 N 4398020.0")
   expect rig.map().count("R") == 1 and rig.waypoint_row().char_list().find('R') == 12 + 20
@@ -633,7 +532,7 @@ test "R adds a pad at the stretch's nearest point to the cursor, or takes it awa
 }
 
 test "R removes the pad that's drawn under the cursor, whichever stretch is selected" {
-  var rig = Rig.on(incline(50), trail_with_pads())
+  var rig = Rig.new(incline(50), trail_with_pads())
   character = rig.app.viewport.character_at(in_field(120, 20).spot())
   beside =
     [119, 121].first_where(x => rig.app.viewport.character_at(in_field(x, 20).spot()) == character)
@@ -643,7 +542,7 @@ test "R removes the pad that's drawn under the cursor, whichever stretch is sele
 }
 
 test "from beyond the end of a stretch, R works on that waypoint's pad" {
-  var rig = Rig.on(incline(50), straight)
+  var rig = Rig.new(incline(50), straight)
   (x, waypoint) = each((2, 0), (210, 1), (230, 1))
   rig.press_at(x, 90, "R")
   expect rig.app.trail.waypoints[waypoint].has_rest_pad and rig.pad_counts() == [0, 0]
@@ -660,7 +559,7 @@ test "R needs a stretch, but not one with any length" {
 }
 
 test "f shows its pads with their verdicts, and they're one step of undo once they're accepted" {
-  var rig = Rig.on(incline(50), straight)
+  var rig = Rig.new(incline(50), straight)
   expect rig.screen().contains("after 60.0 m") and rig.screen().contains("after 90.0 m")
   screen = rig.press("f")
   expect screen.contains("Suggested: 3 pads.\n") and screen.count("gets through") == 2
@@ -677,20 +576,20 @@ test "f shows its pads with their verdicts, and they're one step of undo once th
 fn field_with_closed_strip() -> Terrain { fenced(incline(50), (x, _) => not (70 <= x <= 140)) }
 
 test "f names whoever would still lack a pad, even if it has none to add" {
-  var rig = Rig.on(field_with_closed_strip(), straight)
+  var rig = Rig.new(field_with_closed_strip(), straight)
   screen = rig.press("f")
   expect screen.contains("Suggested: 3 pads. Still short of one: Ana.\n")
   expect screen.contains("turns back after 119.1 m") and screen.contains("gets through")
   expect rig.press("\rf").contains("No pads to add. Still short of one: Ana.\n")
 
   crag = level_but_beyond_spur(500)
-  var turning = Rig.on(crag, spur)
+  var turning = Rig.new(crag, spur)
   expect turning.press("f").contains("No pads to add. Still short of one: Ana, Dev.\n")
 }
 
 test "it counts them if their names don't fit" {
   group = [Hiker { ..ana, name: "安".repeat(10) }, dev, Hiker { ..ana, name: "B".repeat(18) }]
-  var rig = Rig.on(field_with_closed_strip(), straight, group)
+  var rig = Rig.new(field_with_closed_strip(), straight, group)
   expect rig.press("f").contains(", {group[2].name}.\n")
   rig.session.resize((79, 24))
   expect rig.screen().contains("Suggested: 3 pads. Still short of one: 2 hikers.\n")
@@ -711,7 +610,7 @@ test "in the demo, two suggestions and three pads get everyone through" {
   var land = Terrain.new(raster.parse(demo_heights.utf8_lossy()), :meters)
   land.restrict_to(raster.parse(demo_land.utf8_lossy()))
   trail = Trail.from_csv(demo_trail.utf8_lossy(), land).0
-  var rig = Rig.on(land, trail, hiker.parse(demo_hikers.utf8_lossy()))
+  var rig = Rig.new(land, trail, hiker.parse(demo_hikers.utf8_lossy()))
   rig.search("s")
   rig.search("\rs")
   expect rig.press("\rf").contains("Suggested: 3 pads.\n")
@@ -724,7 +623,7 @@ test "in the demo, two suggestions and three pads get everyone through" {
 }
 
 test "a bend of under 90° gets a pad where it would face Ana straight up an 11% hillside" {
-  var rig = Rig.on(field((_, y) => 2_400_000 + 110 * y), east_north_trail([(120, 20), (120, 120)]))
+  var rig = Rig.new(field((_, y) => 2_400_000 + 110 * y), east_north_trail([(120, 20), (120, 120)]))
   rig.search("s")
   rig.press("\r")
   waypoints = rig.app.history.current.waypoints
@@ -741,7 +640,7 @@ test "a bend of under 90° gets a pad where it would face Ana straight up an 11%
 test "such a bend isn't judged if we drew it ourselves" {
   trail = benched(east_north_trail([(10, 10), (50, 51), (10, 92)]))
   var rig =
-    Rig.on(field((_, y) => 2_400_000 + 110 * y), trail, [Hiker { ..ana, max_haul: 600_000 }])
+    Rig.new(field((_, y) => 2_400_000 + 110 * y), trail, [Hiker { ..ana, max_haul: 600_000 }])
   expect rig.screen().contains("gets through")
 }
 
@@ -750,7 +649,7 @@ test "a gentle bend gets no pad where no ground is over the grade" {
     not (110 <= x <= 130 and 60 <= 240 - row <= 80)
   })
 
-  var rig = Rig.on(land, east_north_trail([(120, 20), (120, 120)]))
+  var rig = Rig.new(land, east_north_trail([(120, 20), (120, 120)]))
   expect rig.search("z").contains("Suggested")
   waypoints = rig.app.trail.waypoints
   for index in 1..waypoints.size - 1 {
@@ -759,18 +658,12 @@ test "a gentle bend gets no pad where no ground is over the grade" {
   }
 }
 
-// Does something with the mouse this many characters east and south of where a point is drawn.
-fn Rig.mouse_beside(edit self, act: tui.MouseAction, point: Point, across: Int, down: Int = 0) {
-  (column, row) = @app.viewport.character_at(point.spot())
-  @send(:mouse(tui.MouseEvent { act, column: column + across, row: row + down + 1, mods: :plain }))
-}
-
 test "a waypoint that the mouse puts back keeps its place and its pads, with nothing to undo" {
-  var rig = Rig.on(incline(50), straight)
+  var rig = Rig.new(incline(50), straight)
   rig.press("f\r")
   (padded, home) = (rig.app.trail, in_field(10, 20))
   rig.mouse(:press(:left), home)
-  rig.mouse_beside(:drag(:left), home, 1)
+  rig.mouse(:drag(:left), home, 1)
   rig.mouse(:drag(:left), home)
   rig.mouse(:release(:left), home)
   expect rig.app.trail == padded and rig.pad_counts() == [3, 0]
@@ -780,8 +673,8 @@ test "a waypoint that the mouse puts back keeps its place and its pads, with not
 
   rig.press("U")
   rig.mouse(:press(:left), home)
-  rig.mouse_beside(:drag(:left), home, 1)
-  rig.mouse_beside(:release(:left), home, 1)
+  rig.mouse(:drag(:left), home, 1)
+  rig.mouse(:release(:left), home, 1)
   expect rig.app.trail.waypoints[0].point != home and rig.screen().contains("Removed 3 pads")
 }
 
@@ -794,14 +687,14 @@ test "wherever a waypoint is dragged, letting go where it was changes nothing, a
   is_dragged_back: Bool,
 ) {
   trail = column_row_trail(stops.map(((column, row)) => (Int(column) % 100, Int(row) % 48)))
-  var rig = Rig.on(hill(), plan_pads(hill(), trail, [Hiker { ..ana, max_haul: 10_000 }]))
+  var rig = Rig.new(hill(), plan_pads(hill(), trail, [Hiker { ..ana, max_haul: 10_000 }]))
 
   // That leaves something to redo.
   rig.press("\tru" + "+".repeat(zooms % 4))
   (history, home) = (rig.app.history, trail.waypoints[1].point)
   rig.mouse(:press(:left), home)
   expect rig.app.mode is :dragging
-  for (across, down) in strays { rig.mouse_beside(:drag(:left), home, across, down) }
+  for (across, down) in strays { rig.mouse(:drag(:left), home, across, down) }
   if is_dragged_back {
     rig.mouse(:drag(:left), home)
     expect rig.app.trail == history.current
@@ -819,7 +712,7 @@ test "switchbacks climb a plain bank of up to 70% between level ground, and none
   })
 
   ends: List<(Int, Int)> = if faces_north { [(30, 85), (30, 65)] } else { [(15, 70), (35, 70)] }
-  var rig = Rig.on(land, column_row_trail(if each(false, true) { ends.reversed() } else { ends }))
+  var rig = Rig.new(land, column_row_trail(if each(false, true) { ends.reversed() } else { ends }))
   screen = rig.search("s")
   expect screen.contains(if has_way { "Suggested" } else { "Found no way within 8.0%" })
   if has_way {
@@ -829,7 +722,7 @@ test "switchbacks climb a plain bank of up to 70% between level ground, and none
 
 test "the profile is blank over a gap, and each hiker's strip stops at their own side of it" {
   land = field((x, _) => if 42 <= x <= 50 { none } else { 2_400_000 + 50 * x })
-  var rig = Rig.on(land, east_north_trail([(10, 20), (110, 20)]))
+  var rig = Rig.new(land, east_north_trail([(10, 20), (110, 20)]))
   screen = rig.screen()
   expect screen.contains("turns back after 31.0 m") and screen.contains("turns back after 59.1 m")
   expect screen.count("no height data") == 2
@@ -846,7 +739,7 @@ test "the profile is blank over a gap, and each hiker's strip stops at their own
 }
 
 test "letting go of the mouse where it was pressed puts back a waypoint that keys have nudged" {
-  var rig = Rig.on(incline(50), straight)
+  var rig = Rig.new(incline(50), straight)
   rig.press("f\r")
   (padded, home) = (rig.app.trail, in_field(10, 20))
   rig.mouse(:press(:left), home)
@@ -859,7 +752,7 @@ test "letting go of the mouse where it was pressed puts back a waypoint that key
 }
 
 test "the mouse wheel zooms as + and = do, and no farther out than the whole grid" {
-  var (rig, typed) = (Rig.on(incline(50), straight), Rig.on(incline(50), straight))
+  var (rig, typed) = (Rig.new(incline(50), straight), Rig.new(incline(50), straight))
   (first, over_map) = (rig.screen(), in_field(10, 20))
   expect first.contains("Contours 2 m")
   rig.mouse(:scroll_up, over_map)
@@ -871,10 +764,10 @@ test "the mouse wheel zooms as + and = do, and no farther out than the whole gri
 }
 
 test "the grade of the switchbacks stops at 0% and at 100%" {
-  var rig = Rig.on(incline(50), straight)
+  var rig = Rig.new(incline(50), straight)
   expect rig.press("[".repeat(17)).contains("Zigzag [0.0%]")
   expect rig.press("]").contains("Zigzag [0.5%]")
-  var steepest = Rig.on(incline(50), straight, [Hiker { ..ana, max_grade: 1500 }])
+  var steepest = Rig.new(incline(50), straight, [Hiker { ..ana, max_grade: 1500 }])
   expect steepest.screen().contains("Zigzag [100.0%]")
   expect steepest.press("]").contains("Zigzag [100.0%]")
   expect steepest.press("[").contains("Zigzag [99.5%]")
@@ -883,11 +776,11 @@ test "the grade of the switchbacks stops at 0% and at 100%" {
 test "Delete joins two stretches, and the new one is benched only if both were" {
   var trail = east_north_trail([(10, 20), (60, 20), (110, 20), (160, 20), (210, 20)])
   for stretch in [0, 1, 3] { trail.waypoints[stretch].is_benched = true }
-  var rig = Rig.on(incline(50), trail)
-  rig.press("n\x1b[3~")
+  var rig = Rig.new(incline(50), trail)
+  rig.press("n{delete}")
   expect rig.app.trail.waypoints[1].point == in_field(110, 20)
   expect rig.app.trail.waypoints[0].is_benched
-  rig.press("nn\x1b[3~")
+  rig.press("nn{delete}")
   var joined = east_north_trail([(10, 20), (110, 20), (210, 20)])
   joined.waypoints[0].is_benched = true
   expect rig.app.trail == joined
@@ -897,10 +790,7 @@ test "the screen says that the line was moved until the first key, and the descr
   land = incline(50)
   (trail, moved) =
     Trail.from_csv("easting,northing\n468010.5,4398020.5\n468110.5,4398020.5\n", land)
-  var rig = Rig {
-    app: App.new(land, [ana, dev], trail, :meters, moved),
-    session: ui.Session.new((80, 24)),
-  }
+  var rig = Rig.showing(App.new(land, [ana, dev], trail, :meters, moved))
 
   warning = "Moved to grid points: 2 waypoints, by up to 0.7 m."
   expect rig.screen().contains(warning)
@@ -908,7 +798,7 @@ test "the screen says that the line was moved until the first key, and the descr
 }
 
 test "where a point has no height, the cursor's line and the description each say so" {
-  var rig = Rig.on(field((x, _) => if x == 10 { none } else { 0 }), straight)
+  var rig = Rig.new(field((x, _) => if x == 10 { none } else { 0 }), straight)
   expect rig.screen().contains("\nE 468010.0 N 4398020.0, no height. Contours")
   expect rig.app.description().has("Waypoint 1: E 468010.0 N 4398020.0, height unknown")
 }
