@@ -61,6 +61,12 @@ pub fn ramp(steps: [Int]) -> Terrain {
 // 41 points square, and rising to the east by this many millimeters in each meter.
 pub fn plane(rise: Int) -> Terrain { ground(41, 41, (column, _) => rise * column) }
 
+// A meadow in the south, and then a slope that rises to the north at 20%.
+pub fn hill() -> Terrain { ground(100, 48, (_, row) => 200 * max(30 - row, 0)) }
+
+// From the meadow straight up the slope, which starts after 15 m.
+pub const up_the_hill = column_row_trail([(50, 45), (50, 5)])
+
 // 241 points square, from E 468000 N 4398000. `height` gives the millimeters at a point that's this
 // far east and north of there.
 pub fn field(height: fn(Int, Int) -> Int?) -> Terrain {
@@ -91,6 +97,16 @@ pub fn with_pad_at(take trail: Trail, waypoint: Size) -> Trail {
 
 // 200 m due east.
 pub const straight = east_north_trail([(10, 20), (210, 20)])
+
+// Three stretches, with one, two and three pads along them.
+pub fn trail_with_pads() -> Trail {
+  var trail = east_north_trail([(10, 20), (60, 20), (110, 20), (160, 20)])
+  for index in 0..3 {
+    trail.waypoints[index].pads_along = List.filled_by(index + 1, each => 10_000 * (each + 1))
+  }
+
+  trail
+}
 
 // 20 m east to a sharp turn, and back.
 pub const spur = east_north_trail([(10, 20), (30, 20), (10, 21)])
