@@ -75,7 +75,7 @@ test "the printed reason, mark and place are the obstacle's, wherever the waypoi
   ]
 }
 
-test "it says what isn't known" {
+test "the description says what isn't known" {
   holed = ground(5, 3, (column, _) => if column > 1 { none } else { 0 })
   text =
     describe(holed, column_row_trail([(0, 1), (3, 1), (3, 1), (4, 1)]), [ida], :feet).join("\n")

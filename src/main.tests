@@ -7,6 +7,10 @@ import unix { FakeStderr, FakeTerminal }
 const header = "ncols 6\nnrows 3\nxllcenter 0\nyllcenter 0\ncellsize 10\n"
 const trail_csv = "easting,northing,rest_pad,benched\n0,10,false,false\n40,10,false,false\n"
 
+const with_pad = trail_csv.replace("\n0,10,false", "\n0,10,true")
+
+const stake_headings = "mark,easting,northing,height,grade,too_steep_for,no_heights\n"
+
 fn disk() -> FakeDisk {
   var made = FakeDisk.new()
   made.files["hill.asc"] = concat([header, "0 0 1 1 1 1\n".repeat(3)])
@@ -24,6 +28,18 @@ with Env = FakeEnv { vars: Map(), arguments: ["hill.asc", "hikers.csv", "trail.c
   Stdin = FakeStdin { input: [], stays_open: true },
   Stdout, Console = FakeStdout.new(),
   Terminal = FakeTerminal.new()
+
+// Lays a 100 m trail straight up a plane that rises 5% to the east, from 2,400 m.
+fn survey_a_plane() {
+  row = List.filled_by(241, x => (2400.0 + 0.05 * F64(x)).to_fixed(2)).join(" ")
+  Fs.files["hill.asc"] = concat([
+    "ncols 241 nrows 241 xllcenter 468000 yllcenter 4398000 cellsize 1\n",
+    "{row}\n".repeat(241),
+  ])
+  Fs.files["trail.csv"] = copy "easting,northing\n468010,4398020\n468110,4398020\n".bytes
+}
+
+// The terminal
 
 test "q quits, and the terminal is put back" {
   // If the q were lost, the program would rightly keep running.
@@ -47,23 +63,35 @@ test "the terminal is put back after SIGTERM" {
   expect Terminal.mode is :normal and Signals.exit_signal == :term
 }
 
-test "it says so if there's no terminal" {
+test "without a terminal, the program says so and exits with 1" {
   Terminal.attached = false
   expect main() == 1 and Log.lines.any(line => line.contains("can't use the terminal"))
 }
 
-test "--print describes the trail, with no terminal" {
-  Terminal.attached = false
-  Env.arguments.extend(["--print", "--land", "land.asc"])
-  expect main() == 0
-  expect Stdout.out.contains("Turns back after 10.0 m: too steep (10.0%).")
-  expect Stdout.out.contains("OFF PERMITTED LAND: 30.1 to 40.0 m")
-}
+// The command line
 
 test "the grid's unit and the one that's shown are chosen apart" {
   (flag, expected) = each(("--feet", "after 32.8 ft"), ("--grid-feet", "after 3.0 m"))
   Env.arguments.extend(["--print", flag])
   expect main() == 0 and Stdout.out.contains(expected)
+}
+
+test "a bad spacing, or --print as well, is a bad command line whatever the files are" {
+  if each(false, true) { _ = Fs.files.swap_remove("hill.asc") }
+  for word in each("25", "0.9m", "3ft", "25m --print", "").words() { Env.arguments.push(word) }
+  Env.arguments.insert(3, "--stakes")
+  expect main() == 2 and Stdout.out.is_empty()
+  expect Log.lines.any(line => line.contains("--stakes"))
+}
+
+// Reading the files
+
+test "a missing file is named" {
+  name = each("hill.asc", "hikers.csv", "trail.csv")
+  _ = Fs.files.swap_remove(name)
+  Env.arguments.push(each("--print", "--stakes=25m"))
+  expect main() == 1 and Log.lines.any(line => line.contains("{name}: no such file"))
+  expect Stdout.out.is_empty() and not Fs.files.has(name)
 }
 
 test "a file that's wrong is named, and left alone" {
@@ -82,83 +110,12 @@ test "a file that's wrong is named, and left alone" {
   expect Fs.files[name] == contents
 }
 
-test "a missing file is named" {
-  name = each("hill.asc", "hikers.csv", "trail.csv")
-  _ = Fs.files.swap_remove(name)
-  Env.arguments.push(each("--print", "--stakes=25m"))
-  expect main() == 1 and Log.lines.any(line => line.contains("{name}: no such file"))
-  expect Stdout.out.is_empty() and not Fs.files.has(name)
-}
-
-const with_pad = trail_csv.replace("\n0,10,false", "\n0,10,true")
-
-test "a change is saved however the program ends" {
-  run_as_written()
-  Stdin.after(1s, "r")
-  match each(0..3) {
-    0 => Stdin.after(1001ms, "q")
-    1 => Stdin.after(1001ms, "\x03")
-    else => Signals.after(1001ms, :term)
-  }
-
-  _ = main()
-  expect Fs.files["trail.csv"] == with_pad
-}
-
-test "a waypoint that was never dropped isn't saved" {
-  run_as_written()
-  Fs.files["trail.csv"] = copy "easting,northing\n1,11\n39,9\n".bytes
-  Stdin.after(1s, " LL")
-  Stdin.after(3s, "q")
-  expect main() == 0 and Fs.files["trail.csv"] == "easting,northing\n1,11\n39,9\n"
-}
-
-test "a suggestion is saved only if it's accepted" {
-  run_as_written()
-  is_accepted = each(false, true)
-  rows = List.filled_by(9, row => "{"{row} ".repeat(30)}\n")
-  Fs.files["hill.asc"] =
-    concat(["ncols 30 nrows 9 xllcenter 0 yllcenter 0 cellsize 5\n", rows.join("")])
-  drawn = "easting,northing\n70,5\n70,35\n"
-  Fs.files["trail.csv"] = copy drawn.bytes
-  Stdin.after(1s, "s")
-  Stdin.after(3s, if is_accepted { "\rq" } else { "q" })
-  expect main() == 0 and Stdout.out.contains("bend within 8.0%")
-  expect (Fs.files["trail.csv"] != drawn) == is_accepted
-}
-
-test "a new trail gets a new file" {
-  run_as_written()
-  _ = Fs.files.swap_remove("trail.csv")
-  Stdin.after(1s, "HHHaLLLLaq")
-  expect main() == 0 and Fs.files["trail.csv"] == trail_csv
-}
-
-test "a trail that can't be saved is reported, and printed at the end" {
-  run_as_written()
-  Fs.free_bytes = 0
-  Stdin.after(1s, "r")
-  Stdin.after(3s, "q")
-  expect main() == 1 and Fs.files["trail.csv"] == trail_csv
-  expect Stdout.out.contains("NOT SAVED") and Stdout.out.contains(with_pad)
-}
-
-test "a save that failed is still owed after an undo" {
-  run_as_written()
-  Fs.free_bytes = 0
-  Stdin.after(1s, "r")
-  Stdin.after(2s, "u")
-  Stdin.after(3s, "q")
-
-  // It can't tell what a failed save left in the file, so an undo doesn't end the trouble.
-  expect main() == 1 and Stdout.out.contains(trail_csv)
-}
-
-test "p and p again leave the description on the terminal" {
-  run_as_written()
-  Stdin.after(1s, "pp")
-  expect main() == 0
-  expect Stdout.out.ends_with("\n\nWaypoint 2: E 40.0 N 10.0, height 1.0 m\n")
+test "a trail file that isn't UTF-8 is refused, and left alone" {
+  Fs.files["trail.csv"].push(0xff)
+  before = copy Fs.files
+  if each(false, true) { Env.arguments.push("--print") }
+  expect main() == 1 and Stdout.out.is_empty() and Fs.files == before
+  expect Log.lines.any(line => line.ends_with("trail.csv: it isn't UTF-8 text"))
 }
 
 test "nobody gets through a gap whose mark the header doesn't declare" {
@@ -169,6 +126,43 @@ test "nobody gets through a gap whose mark the header doesn't declare" {
   expect main() == 1 and not Stdout.out.contains("Gets through")
   expect Log.lines.any(line => line.contains("set NODATA_value"))
 }
+
+test "files that a spreadsheet saved can be opened and edited" {
+  run_as_written()
+  for name in ["hikers.csv", "trail.csv"] {
+    Fs.files[name] = concat(["\u{feff}", Fs.files[name].replace("\n", "\r\n"), ",,,\r\n"])
+  }
+
+  Stdin.after(1s, "rq")
+  expect main() == 0 and Fs.files["trail.csv"] == with_pad
+}
+
+test "a pad with no stretch, or over one cell from it, is refused by its row" {
+  (rows, reason) = each(
+    ("20,10,along,\n0,10,no,no\n40,10,no,no", "row 2, at 20,10, isn't between two waypoints"),
+    ("0,10,no,no\n40,10,no,no\n20,10,along,", "row 4, at 20,10, isn't between two waypoints"),
+    ("0,10,no,no\n20,21,along,\n40,10,no,no", "row 3, at 20,21, is over one cell from its stretch"),
+  )
+  Fs.files["trail.csv"] = copy "easting,northing,rest_pad,benched\n{rows}\n".bytes
+  if each(true, false) { Env.arguments.push("--print") }
+  expect main() == 1 and Stdout.out.is_empty()
+  expect Log.lines.any(line => line.contains("trail.csv: the pad in {reason}"))
+}
+
+test "--stakes reads and refuses the same files as --print" {
+  (name, contents, code) = each(
+    ("trail.csv", "easting,northing,rest_pad,benched,notes\n0,10,no,no,gate\n40,10,no,no,\n", 0),
+    ("trail.csv", "easting,northing,notes\n0,10,gate\n40,10,\n", 1),
+    ("trail.csv", "easting,northing\n0,0\n900,0\n", 1),
+    ("hikers.csv", "name,steepness,tilt,rest_every\n", 1),
+    ("land.asc", "{header}{"2 ".repeat(18)}", 1),
+  )
+  Fs.files[name] = copy contents.bytes
+  Env.arguments.extend(["--land", "land.asc", each("--print", "--stakes=25m")])
+  expect Int(main()) == code and Stdout.out.is_empty() == (code == 1)
+}
+
+// A trail file's other columns
 
 test "the notes in a trail file aren't erased by an edit" {
   run_as_written()
@@ -207,16 +201,6 @@ test "no edit loses a trail file's other column, and it prints only beside rest_
   } else {
     expect main() == 1 and Log.lines.any(line => line.contains("not both rest_pad and benched"))
   }
-}
-
-test "files that a spreadsheet saved can be opened and edited" {
-  run_as_written()
-  for name in ["hikers.csv", "trail.csv"] {
-    Fs.files[name] = concat(["\u{feff}", Fs.files[name].replace("\n", "\r\n"), ",,,\r\n"])
-  }
-
-  Stdin.after(1s, "rq")
-  expect main() == 0 and Fs.files["trail.csv"] == with_pad
 }
 
 test "--print doesn't leave out the pads and benches because their headings are misspelled" {
@@ -261,16 +245,48 @@ test "whatever the pads' and benches' columns are called, both are printed or th
   }
 }
 
-test "a pad with no stretch, or over one cell from it, is refused by its row" {
-  (rows, reason) = each(
-    ("20,10,along,\n0,10,no,no\n40,10,no,no", "row 2, at 20,10, isn't between two waypoints"),
-    ("0,10,no,no\n40,10,no,no\n20,10,along,", "row 4, at 20,10, isn't between two waypoints"),
-    ("0,10,no,no\n20,21,along,\n40,10,no,no", "row 3, at 20,21, is over one cell from its stretch"),
-  )
-  Fs.files["trail.csv"] = copy "easting,northing,rest_pad,benched\n{rows}\n".bytes
-  if each(true, false) { Env.arguments.push("--print") }
-  expect main() == 1 and Stdout.out.is_empty()
-  expect Log.lines.any(line => line.contains("trail.csv: the pad in {reason}"))
+// Saving
+
+test "a change is saved however the program ends" {
+  run_as_written()
+  Stdin.after(1s, "r")
+  match each(0..3) {
+    0 => Stdin.after(1001ms, "q")
+    1 => Stdin.after(1001ms, "\x03")
+    else => Signals.after(1001ms, :term)
+  }
+
+  _ = main()
+  expect Fs.files["trail.csv"] == with_pad
+}
+
+test "a new trail gets a new file" {
+  run_as_written()
+  _ = Fs.files.swap_remove("trail.csv")
+  Stdin.after(1s, "HHHaLLLLaq")
+  expect main() == 0 and Fs.files["trail.csv"] == trail_csv
+}
+
+test "a waypoint that was never dropped isn't saved" {
+  run_as_written()
+  Fs.files["trail.csv"] = copy "easting,northing\n1,11\n39,9\n".bytes
+  Stdin.after(1s, " LL")
+  Stdin.after(3s, "q")
+  expect main() == 0 and Fs.files["trail.csv"] == "easting,northing\n1,11\n39,9\n"
+}
+
+test "a suggestion is saved only if it's accepted" {
+  run_as_written()
+  is_accepted = each(false, true)
+  rows = List.filled_by(9, row => "{"{row} ".repeat(30)}\n")
+  Fs.files["hill.asc"] =
+    concat(["ncols 30 nrows 9 xllcenter 0 yllcenter 0 cellsize 5\n", rows.join("")])
+  drawn = "easting,northing\n70,5\n70,35\n"
+  Fs.files["trail.csv"] = copy drawn.bytes
+  Stdin.after(1s, "s")
+  Stdin.after(3s, if is_accepted { "\rq" } else { "q" })
+  expect main() == 0 and Stdout.out.contains("bend within 8.0%")
+  expect (Fs.files["trail.csv"] != drawn) == is_accepted
 }
 
 test "the pads from f are saved only if they're accepted, and then they're printed" {
@@ -288,17 +304,44 @@ test "the pads from f are saved only if they're accepted, and then they're print
   expect main() == 0 and Stdout.out.contains("Gets through.") == is_accepted
 }
 
-const stake_headings = "mark,easting,northing,height,grade,too_steep_for,no_heights\n"
-
-// Lays a 100 m trail straight up a plane that rises 5% to the east, from 2,400 m.
-fn survey_a_plane() {
-  row = List.filled_by(241, x => (2400.0 + 0.05 * F64(x)).to_fixed(2)).join(" ")
-  Fs.files["hill.asc"] = concat([
-    "ncols 241 nrows 241 xllcenter 468000 yllcenter 4398000 cellsize 1\n",
-    "{row}\n".repeat(241),
-  ])
-  Fs.files["trail.csv"] = copy "easting,northing\n468010,4398020\n468110,4398020\n".bytes
+test "a trail that can't be saved is reported, and printed at the end" {
+  run_as_written()
+  Fs.free_bytes = 0
+  Stdin.after(1s, "r")
+  Stdin.after(3s, "q")
+  expect main() == 1 and Fs.files["trail.csv"] == trail_csv
+  expect Stdout.out.contains("NOT SAVED") and Stdout.out.contains(with_pad)
 }
+
+test "a save that failed is still owed after an undo" {
+  run_as_written()
+  Fs.free_bytes = 0
+  Stdin.after(1s, "r")
+  Stdin.after(2s, "u")
+  Stdin.after(3s, "q")
+
+  // It can't tell what a failed save left in the file, so an undo doesn't end the trouble.
+  expect main() == 1 and Stdout.out.contains(trail_csv)
+}
+
+// The description
+
+test "--print describes the trail, with no terminal" {
+  Terminal.attached = false
+  Env.arguments.extend(["--print", "--land", "land.asc"])
+  expect main() == 0
+  expect Stdout.out.contains("Turns back after 10.0 m: too steep (10.0%).")
+  expect Stdout.out.contains("OFF PERMITTED LAND: 30.1 to 40.0 m")
+}
+
+test "p and p again leave the description on the terminal" {
+  run_as_written()
+  Stdin.after(1s, "pp")
+  expect main() == 0
+  expect Stdout.out.ends_with("\n\nWaypoint 2: E 40.0 N 10.0, height 1.0 m\n")
+}
+
+// The stake sheet
 
 test "--stakes prints the sheet with no terminal, and changes no file" {
   Terminal.attached = false
@@ -349,26 +392,7 @@ test "the sheet of a trail with no length has only the headings" {
   expect main() == 0 and Stdout.out == stake_headings
 }
 
-test "a bad spacing, or --print as well, is a bad command line whatever the files are" {
-  if each(false, true) { _ = Fs.files.swap_remove("hill.asc") }
-  for word in each("25", "0.9m", "3ft", "25m --print", "").words() { Env.arguments.push(word) }
-  Env.arguments.insert(3, "--stakes")
-  expect main() == 2 and Stdout.out.is_empty()
-  expect Log.lines.any(line => line.contains("--stakes"))
-}
-
-test "--stakes reads and refuses the same files as --print" {
-  (name, contents, code) = each(
-    ("trail.csv", "easting,northing,rest_pad,benched,notes\n0,10,no,no,gate\n40,10,no,no,\n", 0),
-    ("trail.csv", "easting,northing,notes\n0,10,gate\n40,10,\n", 1),
-    ("trail.csv", "easting,northing\n0,0\n900,0\n", 1),
-    ("hikers.csv", "name,steepness,tilt,rest_every\n", 1),
-    ("land.asc", "{header}{"2 ".repeat(18)}", 1),
-  )
-  Fs.files[name] = copy contents.bytes
-  Env.arguments.extend(["--land", "land.asc", each("--print", "--stakes=25m")])
-  expect Int(main()) == code and Stdout.out.is_empty() == (code == 1)
-}
+// Waypoints that move to grid points as they are read
 
 // A 10 m grid that's level but for one mound, and a surveyed line that crosses the mound's side.
 fn survey_a_mound() {
@@ -398,7 +422,7 @@ test "--print says that the line was moved, straight after the totals, and chang
   expect main() == 0 and Stdout.out.contains("2 waypoints, by up to 16.1 ft.\n")
 }
 
-test "--stakes says so on standard error, and prints only the sheet" {
+test "--stakes says on standard error that the line was moved, and prints only the sheet" {
   survey_a_mound()
   before = copy Fs.files
   Env.arguments.extend(["--stakes", "50m"])
@@ -406,7 +430,7 @@ test "--stakes says so on standard error, and prints only the sheet" {
   expect Stdout.out.starts_with(stake_headings) and Stdout.out.count(byte => byte == '\n') == 7
 }
 
-test "the screen says so on opening, and the description does until the first edit" {
+test "the screen says on opening that the line was moved, and the description does until an edit" {
   run_as_written()
   survey_a_mound()
   before = copy Fs.files
@@ -426,6 +450,15 @@ test "a file that was saved has nothing left to move" {
   Env.arguments.push("--print")
   expect main() == 0
   expect Stdout.out.cut_bytes("TRAIL DESCRIPTION\n").1?.contains("Moved") == false
+}
+
+test "a waypoint that's halfway between grid points goes north-east" {
+  survey_a_plane()
+  Fs.files["trail.csv"] = copy "easting,northing\n468010.5,4398020.5\n468110.5,4398020.5\n".bytes
+  Env.arguments.extend(["--stakes", "500m"])
+  expect main() == 0 and Stderr.bytes == "Moved to grid points: 2 waypoints, by up to 0.7 m.\n"
+  expect Stdout.out
+    == "{stake_headings}0.0,468011.0,4398021.0,2400.6,5.0,,\n100.1,468111.0,4398021.0,2405.6,,,\n"
 }
 
 test "only a waypoint that moves more than 0.1 m counts, and a pad along a stretch never does" {
@@ -485,21 +518,4 @@ test "every printout counts the waypoints that were moved, and gives the farthes
   [count, _, "by", "up", "to", distance, unit] = warning.words().list() else panic("{warning}")
   expect count.to_int() == moves.size and unit == symbol
   expect distance.to_float() is some(shown) and (shown - farthest / millimeters).abs() < 0.050001
-}
-
-test "a waypoint that's halfway between grid points goes north-east" {
-  survey_a_plane()
-  Fs.files["trail.csv"] = copy "easting,northing\n468010.5,4398020.5\n468110.5,4398020.5\n".bytes
-  Env.arguments.extend(["--stakes", "500m"])
-  expect main() == 0 and Stderr.bytes == "Moved to grid points: 2 waypoints, by up to 0.7 m.\n"
-  expect Stdout.out
-    == "{stake_headings}0.0,468011.0,4398021.0,2400.6,5.0,,\n100.1,468111.0,4398021.0,2405.6,,,\n"
-}
-
-test "a trail file that isn't UTF-8 is refused, and left alone" {
-  Fs.files["trail.csv"].push(0xff)
-  before = copy Fs.files
-  if each(false, true) { Env.arguments.push("--print") }
-  expect main() == 1 and Stdout.out.is_empty() and Fs.files == before
-  expect Log.lines.any(line => line.ends_with("trail.csv: it isn't UTF-8 text"))
 }

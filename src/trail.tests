@@ -22,7 +22,7 @@ test "a saved trail reads back the same" (stops: List<(u8, u8, Bool, Bool)>) {
   expect Trail.from_csv(Trail { waypoints }.to_csv(land), land) == (Trail { waypoints }, none)
 }
 
-test "it reads back the same on a survey's grid, whose coordinates aren't round" (
+test "a saved trail reads back the same on a survey's grid, whose coordinates aren't round" (
   west: i32,
   south: i32,
   cell: u16,
@@ -130,7 +130,7 @@ test "every pad reads back at the same millimeter, whatever the grid and the gro
   expect Trail.from_csv(trail.to_csv(land), land) == (trail, none)
 }
 
-test "so does one on a sliver of the longest line" {
+test "a pad on a sliver of the longest line reads back at the same millimeter" {
   land = ground(32_768, 3, (column, row) => 37 * (column % 5) + 211 * row)
   var trail = column_row_trail([(0, 0), (32_767, 2)])
   pieces = Survey.new(land, trail).stretches[0].pieces

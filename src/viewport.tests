@@ -1,6 +1,6 @@
 import ./samples { at, ground }
 
-test "the point that it follows is always on the screen" (
+test "the point that the viewport follows is always on the screen" (
   size: (u8, u8),
   steps: List<(u8, u8, Bool?)>,
 ) {
@@ -19,7 +19,7 @@ test "the point that it follows is always on the screen" (
   }
 }
 
-test "it starts with the whole grid, and can zoom in to single points" {
+test "the viewport starts with the whole grid, and can zoom in to single points" {
   var viewport = Viewport.new(ground(400, 200, (_, _) => 0))
   viewport.resize(50, 20, at(7, 7).spot())
   expect viewport.character_at(at(0, 0).spot()) == (0, 3)

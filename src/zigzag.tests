@@ -51,7 +51,7 @@ test "a line that's already clear is left straight" {
 
 type Barrier = fence | gap | ledge
 
-test "it doesn't jump a thin fence, a gap in the data or a ledge, but finds the way through" {
+test "the search jumps no thin fence, gap in the data or ledge, but finds the way through" {
   gate = each(false, true)
   barrier = each(Barrier.all)
   blocked = ground(20, 20, (column, row) => {
@@ -156,7 +156,7 @@ fn nodes_to_give_up(land: Terrain, from: Point, to: Point) -> Int {
   search.nodes_tried
 }
 
-test "it doesn't search the whole map for a goal that's fenced in" {
+test "the search doesn't try the whole map for a goal that's fenced in" {
   land = fenced(ground(100, 100, (_, _) => 0), (column, row) => {
     max((column - 80).abs(), (row - 80).abs()) != 4
   })
