@@ -10,7 +10,8 @@ import ./plan { plan_pads }
 import ./slope { Grade, steepest_grade }
 import ./suggestion { is_sound_suggestion, reroute }
 import ./terrain { Point, Terrain }
-import ./trail { Moved, Trail, Waypoint }
+import ./trail { Trail, Waypoint }
+import ./trail_csv { Moved }
 import ./units { Slope, Unit, percent }
 import ./viewport { Viewport }
 import ./zigzag { Search }

@@ -3,7 +3,7 @@ import ./hiker
 import ./raster
 import ./rig { Rig }
 import ./terrain { Terrain }
-import ./trail { Trail }
+import ./trail_csv
 
 const demo_heights: [u8] = embed "../demo/hill.asc"
 const demo_land: [u8] = embed "../demo/land.asc"
@@ -13,7 +13,7 @@ const demo_trail: [u8] = embed "../demo/trail.csv"
 test "in the demo, two suggestions and three pads get everyone through" {
   var land = Terrain.new(raster.parse(demo_heights.utf8_lossy()), :meters)
   land.restrict_to(raster.parse(demo_land.utf8_lossy()))
-  trail = Trail.from_csv(demo_trail.utf8_lossy(), land).0
+  trail = trail_csv.parse(demo_trail.utf8_lossy(), land, :editing).0
   var rig = Rig.new(land, trail, hiker.parse(demo_hikers.utf8_lossy()))
   rig.search("s")
   rig.search("\rs")

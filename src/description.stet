@@ -5,7 +5,8 @@ import ./obstacles { Assessment, Obstacle, assess, troubles_in, turn_trouble }
 import ./pads { Pad }
 import ./survey { Piece, Span, Stretch, Survey, Turn, bench_tilt, runs_where }
 import ./terrain { Spot, Terrain }
-import ./trail { Moved, Trail, Waypoint }
+import ./trail { Trail, Waypoint }
+import ./trail_csv { Moved }
 import ./units { Unit, one_decimal, percent }
 
 // `moved` is for a trail that's as it was read from its file.

@@ -4,7 +4,8 @@ import io
 import ./hiker { Hiker }
 import ./raster
 import ./terrain { Terrain }
-import ./trail { Moved, Trail, require_no_other_columns, require_plan_columns }
+import ./trail { Trail }
+import ./trail_csv { Moved, Purpose }
 import ./units { Unit }
 
 pub type BadFile { pub message: Text }
@@ -26,11 +27,13 @@ pub fn load_hikers(path: Path) -> List<Hiker> {
   hiker.parse(text) catch e { fail bad_file(path, e.message) }
 }
 
+// Loads a trail that's only to be printed.
 pub fn load_trail(path: Path, land: Terrain) -> (Trail, Moved?) {
-  text = read(path)
-  loaded = Trail.from_csv(text, land) catch e { fail bad_file(path, e.message) }
-  require_plan_columns(text) catch e { fail bad_file(path, e.message) }
-  loaded
+  parse_trail(path, read(path), land, :printing)
+}
+
+fn parse_trail(path: Path, text: Str, land: Terrain, purpose: Purpose) -> (Trail, Moved?) {
+  trail_csv.parse(text, land, purpose) catch e { fail bad_file(path, e.message) }
 }
 
 fn read(path: Path) -> Text {
@@ -55,8 +58,7 @@ pub fn TrailFile.open(take path: Path, land: Terrain) -> (TrailFile, Trail, Move
   found = file_changes.snapshot(path) catch e { fail BadFile { message: e.unquoted() } }
   contents = found.bytes else return (TrailFile { path, saved: Trail {} }, Trail {}, none)
   text = contents.utf8() else fail bad_file(path, "it isn't UTF-8 text")
-  (trail, moved) = Trail.from_csv(text, land) catch e { fail bad_file(path, e.message) }
-  require_no_other_columns(text) catch e { fail bad_file(path, e.message) }
+  (trail, moved) = parse_trail(path, text, land, :editing)
   (TrailFile { path, saved: trail, own_contents: [contents] }, trail, moved)
 }
 
@@ -68,7 +70,7 @@ pub fn TrailFile.save(edit self, trail: Trail, land: Terrain) {
   if @holds(trail) { return }
 
   @saved = none
-  contents = trail.to_csv(land).into_bytes()
+  contents = trail_csv.format(trail, land).into_bytes()
   found = file_changes.snapshot(@path)
   if found.bytes is some(other) and other != contents and not @own_contents.has(other) {
     fail io.error(@path, :changed)

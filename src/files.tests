@@ -6,13 +6,13 @@ with Fs, Disk = FakeDisk.new()
 test "after a save that failed, the next one that succeeds leaves its own trail in the file" {
   land = ground(4, 4, (_, _) => 0)
   (first, second) = (column_row_trail([(0, 0), (3, 3)]), column_row_trail([(0, 0), (1, 2), (3, 3)]))
-  Fs.files["trail.csv"] = copy first.to_csv(land).bytes
+  Fs.files["trail.csv"] = copy trail_csv.format(first, land).bytes
   var file = TrailFile.open("trail.csv", land).0
   simulate(() => file.save(second, land) catch _ {})
 
   // The user undoes the change.
   file.save(first, land)
-  expect file.holds(first) and Fs.files["trail.csv"] == first.to_csv(land)
+  expect file.holds(first) and Fs.files["trail.csv"] == trail_csv.format(first, land)
 }
 
 type Action = open | save(u8) | delete
@@ -32,9 +32,9 @@ test "a save goes through unless it would replace something that this copy hasn'
       :save(choice) => {
         trail = column_row_trail([(0, 0), (choice % 4, 3)])
         if copies[who].holds(trail) { continue }
-        if before is none or before == seen[who] or before == trail.to_csv(land) {
+        if before is none or before == seen[who] or before == trail_csv.format(trail, land) {
           copies[who].save(trail, land)
-          expect Fs.files["trail.csv"] == trail.to_csv(land)
+          expect Fs.files["trail.csv"] == trail_csv.format(trail, land)
           seen[who] = Fs.files["trail.csv"]
         } else {
           expect copies[who].save(trail, land) fails io.Error { reason: :changed, .. }

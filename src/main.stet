@@ -11,6 +11,7 @@ import ./app { App }
 import ./description { describe, moved_warning }
 import ./files { TrailFile }
 import ./stakes { parse_spacing }
+import ./trail_csv
 import ./units { Unit }
 import ./view
 
@@ -69,7 +70,7 @@ fn sketch(edit app: App, edit file: TrailFile) -> u8 {
 
   if app.prints_on_exit { print_lines(app.description()) }
   file.save(app.history.current, app.land) catch e {
-    Console.print(app.history.current.to_csv(app.land))
+    Console.print(trail_csv.format(app.history.current, app.land))
     return io.report(1, "trailgrade: can't save the trail, so it's printed above: {e}")
   }
 

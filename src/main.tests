@@ -5,9 +5,9 @@ import system { FakeDisk, FakeEnv, FakeLog, FakeStdin, FakeStdout }
 import unix { FakeStderr, FakeTerminal }
 
 const header = "ncols 6\nnrows 3\nxllcenter 0\nyllcenter 0\ncellsize 10\n"
-const trail_csv = "easting,northing,rest_pad,benched\n0,10,false,false\n40,10,false,false\n"
+const trail_text = "easting,northing,rest_pad,benched\n0,10,false,false\n40,10,false,false\n"
 
-const with_pad = trail_csv.replace("\n0,10,false", "\n0,10,true")
+const with_pad = trail_text.replace("\n0,10,false", "\n0,10,true")
 
 const stake_headings = "mark,easting,northing,height,grade,too_steep_for,no_heights\n"
 
@@ -16,7 +16,7 @@ fn disk() -> FakeDisk {
   made.files["hill.asc"] = concat([header, "0 0 1 1 1 1\n".repeat(3)])
   made.files["land.asc"] = concat([header, "1 1 1 1 0 0\n".repeat(3)])
   made.files["hikers.csv"] = copy "name,steepness,tilt,rest_every\nAna,8,3,60 m\n".bytes
-  made.files["trail.csv"] = copy trail_csv.bytes
+  made.files["trail.csv"] = copy trail_text.bytes
   made
 }
 
@@ -264,7 +264,7 @@ test "a new trail gets a new file" {
   run_as_written()
   _ = Fs.files.swap_remove("trail.csv")
   Stdin.after(1s, "HHHaLLLLaq")
-  expect main() == 0 and Fs.files["trail.csv"] == trail_csv
+  expect main() == 0 and Fs.files["trail.csv"] == trail_text
 }
 
 test "a waypoint that was never dropped isn't saved" {
@@ -298,7 +298,7 @@ test "the pads from f are saved only if they're accepted, and then they're print
   Stdin.after(3s, if is_accepted { "\rq" } else { "q" })
   expect main() == 0
   expect Fs.files["trail.csv"]
-    == if is_accepted { trail_csv.replace("\n40", "\n20,10,along,\n40") } else { trail_csv }
+    == if is_accepted { trail_text.replace("\n40", "\n20,10,along,\n40") } else { trail_text }
 
   Env.arguments.push("--print")
   expect main() == 0 and Stdout.out.contains("Gets through.") == is_accepted
@@ -309,7 +309,7 @@ test "a trail that can't be saved is reported, and printed at the end" {
   Fs.free_bytes = 0
   Stdin.after(1s, "r")
   Stdin.after(3s, "q")
-  expect main() == 1 and Fs.files["trail.csv"] == trail_csv
+  expect main() == 1 and Fs.files["trail.csv"] == trail_text
   expect Stdout.out.contains("NOT SAVED") and Stdout.out.contains(with_pad)
 }
 
@@ -321,7 +321,7 @@ test "a save that failed is still owed after an undo" {
   Stdin.after(3s, "q")
 
   // It can't tell what a failed save left in the file, so an undo doesn't end the trouble.
-  expect main() == 1 and Stdout.out.contains(trail_csv)
+  expect main() == 1 and Stdout.out.contains(trail_text)
 }
 
 // The description

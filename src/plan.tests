@@ -5,6 +5,7 @@ import ./samples {
   spur, straight,
 }
 import ./terrain { Spot }
+import ./trail_csv
 
 // Where the pads are, in meters.
 fn marks(land: Terrain, trail: Trail) -> Text {
@@ -19,7 +20,7 @@ test "a long climb gets the fewest pads, evenly spaced, and needs no more" {
   land = incline(50)
   planned = plan_pads(land, straight, [dev, ana])
   expect marks(land, planned) == "50.1 100.1 150.2" and all_get_through(land, planned, [ana, dev])
-  expect planned.to_csv(land).lines()[2..5]
+  expect trail_csv.format(planned, land).lines()[2..5]
     == ["468060,4398020,along,", "468110,4398020,along,", "468160,4398020,along,"]
   expect describe(land, planned, [ana], :meters)[2] == "Pads: 3. Bench: 0.0 m."
   expect plan_pads(land, planned, [ana, dev]) == planned
@@ -29,7 +30,9 @@ test "a gap of exactly twice the range takes one pad, which still serves once it
   land = incline(50)
   planned = plan_pads(land, east_north_trail([(20, 10), (20, 190)]), [dev])
   expect marks(land, planned) == "90.0"
-  expect all_get_through(land, Trail.from_csv(planned.to_csv(land), land).0, [dev])
+  expect all_get_through(land, trail_csv.parse(trail_csv.format(planned, land), land, :editing).0, [
+    dev,
+  ])
 }
 
 test "a turn gets a pad only if it would stop someone, and that pad is a rest" {
@@ -162,5 +165,5 @@ test "whatever the ground, pads go only where they can, and leave a lack only wh
   }
 
   expect plan_pads(land, planned, [dev, hiker]) == planned
-  expect Trail.from_csv(planned.to_csv(land), land) == (planned, none)
+  expect trail_csv.parse(trail_csv.format(planned, land), land, :editing) == (planned, none)
 }

@@ -2,7 +2,7 @@ import ./rig { Rig, escape }
 import ./samples {
   ana, ben, column_row_trail, dev, field, hill, incline, plane, straight, up_the_hill,
 }
-import ./trail { Trail }
+import ./trail_csv
 
 test "the selected stretch isn't called benched where it's too steep for that" {
   (rise, ending) = each((700, "0.0%, benched\n"), (701, "0.0%, too steep to bench\n"))
@@ -19,7 +19,7 @@ test "where a point has no height, the cursor's line and the description each sa
 test "the screen says that the line was moved until the first key, and the description still does" {
   land = incline(50)
   (trail, moved) =
-    Trail.from_csv("easting,northing\n468010.5,4398020.5\n468110.5,4398020.5\n", land)
+    trail_csv.parse("easting,northing\n468010.5,4398020.5\n468110.5,4398020.5\n", land, :editing)
   var rig = Rig.showing(App.new(land, [ana, dev], trail, :meters, moved))
 
   warning = "Moved to grid points: 2 waypoints, by up to 0.7 m."
