@@ -11,7 +11,7 @@ import ./slope { Grade, steepest_grade }
 import ./suggestion { is_sound_suggestion, reroute }
 import ./terrain { Point, Terrain }
 import ./trail { Trail, Waypoint }
-import ./trail_csv { Moved }
+import ./trail_csv { LoadedTrail, Moved }
 import ./units { Slope, Unit, percent }
 import ./viewport { Viewport }
 import ./zigzag { Search }
@@ -103,12 +103,12 @@ spec fn Mode.allows(
 pub fn App.new(
   take land: Terrain,
   take hikers: List<Hiker>,
-  take trail: Trail,
+  take loaded: LoadedTrail,
   unit: Unit,
-  moved: Moved? = none,
 ) -> App {
   require not hikers.is_empty()
 
+  LoadedTrail { trail, moved } = take loaded
   middle = Point { column: land.columns() / 2, row: land.rows() / 2 }
   cursor = trail.waypoints.first()?.point else middle
   (relief, viewport) = (Relief.new(land), Viewport.new(land))

@@ -13,7 +13,7 @@ const demo_trail: [u8] = embed "../demo/trail.csv"
 test "in the demo, two suggestions and three pads get everyone through" {
   var land = Terrain.new(raster.parse(demo_heights.utf8_lossy()), :meters)
   land.restrict_to(raster.parse(demo_land.utf8_lossy()))
-  trail = trail_csv.parse(demo_trail.utf8_lossy(), land, :editing).0
+  trail = trail_csv.parse(demo_trail.utf8_lossy(), land, :editing).trail
   var rig = Rig.new(land, trail, hiker.parse(demo_hikers.utf8_lossy()))
   rig.search("s")
   rig.search("\rs")

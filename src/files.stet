@@ -5,7 +5,7 @@ import ./hiker { Hiker }
 import ./raster
 import ./terrain { Terrain }
 import ./trail { Trail }
-import ./trail_csv { Moved, Purpose }
+import ./trail_csv { LoadedTrail, Purpose }
 import ./units { Unit }
 
 pub type BadFile { pub message: Text }
@@ -28,11 +28,11 @@ pub fn load_hikers(path: Path) -> List<Hiker> {
 }
 
 // Loads a trail that's only to be printed.
-pub fn load_trail(path: Path, land: Terrain) -> (Trail, Moved?) {
+pub fn load_trail(path: Path, land: Terrain) -> LoadedTrail {
   parse_trail(path, read(path), land, :printing)
 }
 
-fn parse_trail(path: Path, text: Str, land: Terrain, purpose: Purpose) -> (Trail, Moved?) {
+fn parse_trail(path: Path, text: Str, land: Terrain, purpose: Purpose) -> LoadedTrail {
   trail_csv.parse(text, land, purpose) catch e { fail bad_file(path, e.message) }
 }
 
@@ -47,6 +47,8 @@ fn bad_file(path: Path, reason: Str) -> BadFile {
 // The file that the trail is kept in.
 pub type TrailFile {
   path: Path,
+  // What it held when it was opened.
+  pub readonly loaded: LoadedTrail = LoadedTrail {},
   // The trail that it's known to hold, if any.
   saved: Trail?,
   // What it may hold if nobody else has written to it.
@@ -54,12 +56,12 @@ pub type TrailFile {
 }
 
 // Loads a trail that's to be edited. It starts empty if there's no such file.
-pub fn TrailFile.open(take path: Path, land: Terrain) -> (TrailFile, Trail, Moved?) {
+pub fn TrailFile.open(take path: Path, land: Terrain) -> TrailFile {
   found = file_changes.snapshot(path) catch e { fail BadFile { message: e.unquoted() } }
-  contents = found.bytes else return (TrailFile { path, saved: Trail {} }, Trail {}, none)
+  contents = found.bytes else return TrailFile { path, saved: Trail {} }
   text = contents.utf8() else fail bad_file(path, "it isn't UTF-8 text")
-  (trail, moved) = parse_trail(path, text, land, :editing)
-  (TrailFile { path, saved: trail, own_contents: [contents] }, trail, moved)
+  loaded = parse_trail(path, text, land, :editing)
+  TrailFile { path, loaded, saved: loaded.trail, own_contents: [contents] }
 }
 
 pub fn TrailFile.holds(self, trail: Trail) -> Bool { @saved == trail }

@@ -7,7 +7,7 @@ test "after a save that failed, the next one that succeeds leaves its own trail 
   land = ground(4, 4, (_, _) => 0)
   (first, second) = (column_row_trail([(0, 0), (3, 3)]), column_row_trail([(0, 0), (1, 2), (3, 3)]))
   Fs.files["trail.csv"] = copy trail_csv.format(first, land).bytes
-  var file = TrailFile.open("trail.csv", land).0
+  var file = TrailFile.open("trail.csv", land)
   simulate(() => file.save(second, land) catch _ {})
 
   // The user undoes the change.
@@ -21,13 +21,13 @@ test "a save goes through unless it would replace something that this copy hasn'
   actions: List<(Bool, Action)>,
 ) {
   land = ground(4, 4, (_, _) => 0)
-  var copies = List.filled_by(2, _ => TrailFile.open("trail.csv", land).0)
+  var copies = List.filled_by(2, _ => TrailFile.open("trail.csv", land))
   var seen: List<List<u8>?> = [none, none]
   for (is_second, action) in actions {
     who = if is_second { 1 } else { 0 }
     before: List<u8>? = copy Fs.files.get("trail.csv")
     match action {
-      :open => (copies[who], seen[who]) = (TrailFile.open("trail.csv", land).0, before)
+      :open => (copies[who], seen[who]) = (TrailFile.open("trail.csv", land), before)
       :delete => _ = Fs.files.swap_remove("trail.csv")
       :save(choice) => {
         trail = column_row_trail([(0, 0), (choice % 4, 3)])

@@ -10,8 +10,8 @@ import extra/term_ui as ui
 import ./app { App }
 import ./description { describe, moved_warning }
 import ./files { TrailFile }
-import ./stakes { parse_spacing }
-import ./trail_csv
+import ./stakes { Spacing, parse_spacing }
+import ./trail_csv { LoadedTrail }
 import ./units { Unit }
 import ./view
 
@@ -21,19 +21,30 @@ data Options {
   heights: cli.File,
   hikers: cli.File,
   trail: cli.File,
-  land: cli.File?,       // a grid like HEIGHTS, with 1 where the trail may go
-  grid_feet: Bool,       // the grid's heights and coordinates are in feet, not meters
-  feet: Bool,            // show lengths in feet
-  print: Bool,           // print the trail's description, and don't open the map
-  stakes: SpacingText?,  // print a stake sheet instead, with a spacing such as 25m or 100ft
-} where not (print and stakes is not none), "--stakes can't be used with --print"
+  land: cli.File?,  // a grid like HEIGHTS, with 1 where the trail may go
+  grid_feet: Bool,  // the grid's heights and coordinates are in feet, not meters
+  feet: Bool,       // show lengths in feet
+  print: Bool,      // print the trail's description, and don't open the map
+  stakes: Text?,    // print a stake sheet instead, with a spacing such as 25m or 100ft
+}
 
 Options is cli.Cli {
   heights as "HEIGHTS", hikers as "HIKERS", trail as "TRAIL", stakes as "--stakes SPACING"
 }
 
-type SpacingText = Text
-  where parse_spacing(it) is not none, "has to be like 25m or 100ft, and at least 1 m"
+type Printout = description | stake_sheet(Spacing)
+
+// Returns what to print, or none to open the map.
+fn Options.printout(self) -> Printout? {
+  text = @stakes else return if @print { :description } else { none }
+  spacing = parse_spacing(text)
+    else fail cli.invalid("trailgrade", "--stakes: has to be like 25m or 100ft, and at least 1 m")
+  if @print {
+    fail cli.invalid("trailgrade", "--stakes can't be used with --print")
+  }
+
+  :stake_sheet(spacing)
+}
 
 // How long the program has to finish after a signal such as SIGTERM.
 const time_to_stop = 5s
@@ -88,34 +99,33 @@ fn feet_if(is_feet: Bool) -> Unit {
   if is_feet { :feet } else { :meters }
 }
 
-fn run(options: Options) -> u8 {
+fn run(options: Options, printout: Printout?) -> u8 {
   land =
     files.load_terrain(options.heights.path(), options.land?.path(), feet_if(options.grid_feet))
   hikers = files.load_hikers(options.hikers.path())
   unit = feet_if(options.feet)
-  if options.print {
-    (trail, moved) = files.load_trail(options.trail.path(), land)
-    print_lines(describe(land, trail, hikers, unit, moved))
-    return 0
+  wanted = printout else {
+    var file = TrailFile.open(options.trail.path(), land)
+    var app = App.new(land, hikers, file.loaded, unit)
+    return sketch(edit app, edit file)
   }
 
-  if options.stakes is some(text) {
-    spacing = parse_spacing(text) else panic("its type checked that")
-    (trail, moved) = files.load_trail(options.trail.path(), land)
-    if moved is some(moves) { io.print_error(moved_warning(moves, unit)) }
-    sheet = stakes.sheet(land, trail, hikers, spacing, unit)
-    Console.print(sheet.trim_suffix("\n"))
-    return 0
+  LoadedTrail { trail, moved } = files.load_trail(options.trail.path(), land)
+  match wanted {
+    :description => print_lines(describe(land, trail, hikers, unit, moved))
+    :stake_sheet(spacing) => {
+      if moved is some(moves) { io.print_error(moved_warning(moves, unit)) }
+      Console.print(stakes.sheet(land, trail, hikers, spacing, unit).trim_suffix("\n"))
+    }
   }
 
-  var (file, trail, moved) = TrailFile.open(options.trail.path(), land)
-  var app = App.new(land, hikers, trail, unit, moved)
-  sketch(edit app, edit file)
+  0
 }
 
 fn main() -> u8 {
   options = cli.read<Options>("trailgrade") catch e { return cli.report(e) }
-  run(options) catch e {
+  printout = options.printout() catch e { return cli.report(e) }
+  run(options, printout) catch e {
     io.report(1, "trailgrade: {system.unquoted_line(e.message)}")
   }
 }

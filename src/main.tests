@@ -84,6 +84,15 @@ test "a bad spacing, or --print as well, is a bad command line whatever the file
   expect Log.lines.any(line => line.contains("--stakes"))
 }
 
+test "a bad spacing is reported before a clash with --print" {
+  (spacing, message) = each(
+    ("25", "--stakes: has to be like 25m or 100ft, and at least 1 m"),
+    ("25m", "--stakes can't be used with --print"),
+  )
+  Env.arguments.extend(["--print", "--stakes", spacing])
+  expect main() == 2 and Log.lines.any(line => line == "trailgrade: {message} (see --help)")
+}
+
 // Reading the files
 
 test "a missing file is named" {
@@ -479,11 +488,11 @@ test "only a waypoint that moves more than 0.1 m counts, and a pad along a stret
 
 // In thousandths of the grid's unit, so that it's under half a cell.
 type Offset = Int where -4999 <= it <= 4999
-type Printout = description | sheet | from_the_screen
+type WayToPrint = description | sheet | from_the_screen
 
 test "every printout counts the waypoints that were moved, and gives the farthest move" (
   stops: List<(u8, Offset, Offset)>,
-  printout: Printout,
+  printout: WayToPrint,
   is_grid_in_feet: Bool,
   is_shown_in_feet: Bool,
 ) {

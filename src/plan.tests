@@ -5,7 +5,7 @@ import ./samples {
   spur, straight,
 }
 import ./terrain { Spot }
-import ./trail_csv
+import ./trail_csv { LoadedTrail }
 
 // Where the pads are, in meters.
 fn marks(land: Terrain, trail: Trail) -> Text {
@@ -30,9 +30,11 @@ test "a gap of exactly twice the range takes one pad, which still serves once it
   land = incline(50)
   planned = plan_pads(land, east_north_trail([(20, 10), (20, 190)]), [dev])
   expect marks(land, planned) == "90.0"
-  expect all_get_through(land, trail_csv.parse(trail_csv.format(planned, land), land, :editing).0, [
-    dev,
-  ])
+  expect all_get_through(
+    land,
+    trail_csv.parse(trail_csv.format(planned, land), land, :editing).trail,
+    [dev],
+  )
 }
 
 test "a turn gets a pad only if it would stop someone, and that pad is a rest" {
@@ -165,5 +167,6 @@ test "whatever the ground, pads go only where they can, and leave a lack only wh
   }
 
   expect plan_pads(land, planned, [dev, hiker]) == planned
-  expect trail_csv.parse(trail_csv.format(planned, land), land, :editing) == (planned, none)
+  expect trail_csv.parse(trail_csv.format(planned, land), land, :editing)
+    == LoadedTrail { trail: planned }
 }

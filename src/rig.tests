@@ -6,6 +6,7 @@ import ./hiker { Hiker }
 import ./samples { ana, dev, in_field }
 import ./terrain { Point, Terrain }
 import ./trail { Trail }
+import ./trail_csv { LoadedTrail }
 import ./units { Unit }
 import ./view
 
@@ -23,7 +24,7 @@ pub fn Rig.new(
   hikers: [Hiker] = [ana, dev],
   unit: Unit = :meters,
 ) -> Rig {
-  Rig.showing(App.new(land, hikers, trail, unit))
+  Rig.showing(App.new(land, hikers, LoadedTrail { trail }, unit))
 }
 
 pub fn Rig.showing(take app: App) -> Rig {

@@ -8,6 +8,9 @@ import ./trail { Site, Trail, Waypoint }
 // What a file is read for. One that's edited will be written back.
 pub type Purpose = printing | editing
 
+// A file's trail, once it's on the grid's points. `moved` is none if nothing went far to get there.
+pub data LoadedTrail { trail: Trail = Trail {}, moved: Moved? = none }
+
 // How many waypoints went far enough to mention when a file was read, and the farthest that any
 // went, in millimeters on the level.
 pub data Moved { count: Size, farthest: F64 }
@@ -55,7 +58,7 @@ pub fn format(trail: Trail, land: Terrain) -> Text {
 }
 
 // Each waypoint goes to the nearest point of the grid, and each pad to that of its stretch.
-pub fn parse(text: Str, land: Terrain, purpose: Purpose) -> (Trail, Moved?) {
+pub fn parse(text: Str, land: Terrain, purpose: Purpose) -> LoadedTrail {
   (rows, pads) = read_rows(text) catch e { fail TrailError { message: "{e}" } }
   var trail = Trail {}, moves = List<F64>()
   for index, row in rows {
@@ -71,7 +74,7 @@ pub fn parse(text: Str, land: Terrain, purpose: Purpose) -> (Trail, Moved?) {
   }
 
   check_other_columns(text, purpose)
-  (trail, far_moves(moves))
+  LoadedTrail { trail, moved: far_moves(moves) }
 }
 
 // In millimeters. The last digits are noise, which could tip a move of just 0.1 m over that.

@@ -15,7 +15,8 @@ test "a saved trail reads back the same" (stops: List<(u8, u8, Bool, Bool)>) {
     Waypoint { point: at(column % 7, row % 5), has_rest_pad, is_benched }
   })
 
-  expect parse(format(Trail { waypoints }, land), land, :editing) == (Trail { waypoints }, none)
+  expect parse(format(Trail { waypoints }, land), land, :editing)
+    == LoadedTrail { trail: Trail { waypoints } }
 }
 
 test "a saved trail reads back the same on a survey's grid, whose coordinates aren't round" (
@@ -34,12 +35,13 @@ test "a saved trail reads back the same on a survey's grid, whose coordinates ar
 
   land = Terrain.new(Raster { ..grid_of(40, 30, (_, _) => 0.0), layout }, :meters)
   trail = column_row_trail([(0, 0), (stop.0 % 40, stop.1 % 30), (39, 29)])
-  expect parse(format(trail, land), land, :editing) == (trail, none)
+  expect parse(format(trail, land), land, :editing) == LoadedTrail { trail }
 }
 
 test "a file needs only coordinates, and they have to be on the grid" {
   land = ground(4, 3, (_, _) => 0)
-  expect parse("easting,northing\n1001.2, 2001.9\n", land, :editing).0 == column_row_trail([(1, 0)])
+  expect parse("easting,northing\n1001.2, 2001.9\n", land, :editing).trail
+    == column_row_trail([(1, 0)])
   expect parse("easting,northing\n1001,2001\n5,5\n", land, :editing) fails TrailError {
     message: "waypoint 2 is off the height grid",
   }
@@ -50,7 +52,7 @@ fn read_with(rows: Str) -> Trail {
     "easting,northing,rest_pad,benched\n468010,4398020,no,no\n{rows}\n468210,4398020,no,no\n",
     incline(50),
     :editing,
-  ).0
+  ).trail
 }
 
 test "a pad along a stretch is a row between its waypoints, and goes to the nearest point" {
@@ -114,7 +116,7 @@ test "every pad reads back at the same millimeter, whatever the grid and the gro
     }
   }
 
-  expect parse(format(trail, land), land, :editing) == (trail, none)
+  expect parse(format(trail, land), land, :editing) == LoadedTrail { trail }
 }
 
 test "a pad on a sliver of the longest line reads back at the same millimeter" {
@@ -127,5 +129,5 @@ test "a pad on a sliver of the longest line reads back at the same millimeter" {
   }
 
   expect trail.count_pads_along() > 100
-    and parse(format(trail, land), land, :editing) == (trail, none)
+    and parse(format(trail, land), land, :editing) == LoadedTrail { trail }
 }

@@ -18,9 +18,9 @@ test "where a point has no height, the cursor's line and the description each sa
 
 test "the screen says that the line was moved until the first key, and the description still does" {
   land = incline(50)
-  (trail, moved) =
+  loaded =
     trail_csv.parse("easting,northing\n468010.5,4398020.5\n468110.5,4398020.5\n", land, :editing)
-  var rig = Rig.showing(App.new(land, [ana, dev], trail, :meters, moved))
+  var rig = Rig.showing(App.new(land, [ana, dev], loaded, :meters))
 
   warning = "Moved to grid points: 2 waypoints, by up to 0.7 m."
   expect rig.screen().contains(warning)
