@@ -3,10 +3,11 @@ import ./hiker { Hiker }
 import ./line { Line }
 import ./obstacles { Assessment, Obstacle, assess, troubles_in, turn_trouble }
 import ./pads { Pad }
-import ./survey { Piece, Span, Stretch, Survey, Turn, bench_tilt, runs_where }
+import ./survey { Piece, Span, Stretch, Survey, bench_tilt, runs_where }
 import ./terrain { Spot, Terrain }
 import ./trail { Trail, Waypoint }
 import ./trail_csv { Moved }
+import ./turns { Turn }
 import ./units { Unit, one_decimal, percent }
 
 // `moved` is for a trail that's as it was read from its file.

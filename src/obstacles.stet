@@ -2,9 +2,10 @@
 import ./hiker { Direction, Hiker }
 import ./line { Line }
 import ./slope { is_all_around_within, is_grade_within, is_tilt_within }
-import ./survey { Piece, Span, Stretch, Survey, Turn, are_turns_of, bench_tilt, describes }
+import ./survey { Piece, Span, Stretch, Survey, bench_tilt, describes }
 import ./terrain { Facet, Terrain }
 import ./trail { Trail }
+import ./turns { Turn, are_turns_of, is_unpadded_sharp_turn }
 import ./units { Slope, percent }
 
 // Where several apply, the earliest of these is the one that's drawn.
@@ -48,11 +49,10 @@ pub fn piece_troubles(piece: Piece, hiker: Hiker) -> List<Trouble> {
   found
 }
 
-// A chair may face any way in a turn, so its slope is held to both limits.
 pub fn turn_trouble(turn: Turn, hiker: Hiker) -> Trouble? {
-  slope = turn.slope else return Trouble { problem: :unmapped, span: turn.span() }
-  if slope <= min(hiker.max_grade, hiker.max_tilt) { return none }
-  Trouble { problem: :no_pad, span: turn.span(), slope }
+  if not turn.stops(hiker) { return none }
+  problem: Problem = if turn.slope is none { :unmapped } else { :no_pad }
+  Trouble { problem, span: turn.span(), slope: turn.slope }
 }
 
 // Returns the part of a haul that's beyond the hiker's range.
@@ -447,7 +447,7 @@ proof fn range_is_kept(
 // of the hiker's limits or has no heights.
 spec fn is_unsafe_turn(land: Terrain, trail: Trail, waypoint: Int, hiker: Hiker) -> Bool {
   0 <= waypoint < trail.waypoints.size
-    and (any last: Int { trail.is_bare_turn(land, waypoint, last) })
+    and (any last: Int { is_unpadded_sharp_turn(land, trail, waypoint, last) })
     and not (is_all_around_within(land, trail.waypoints[waypoint].point, hiker.max_grade)
       and is_all_around_within(land, trail.waypoints[waypoint].point, hiker.max_tilt))
 }

@@ -1,9 +1,9 @@
 // Rest pads, and whether the ground under them can take them.
 import ./line { Crossing, Line }
-import ./slope { Grade, fall_of, is_fall_within }
+import ./slope { fall_of, is_fall_within }
 import ./survey { Piece, Stretch, is_chain, is_laid_out }
-import ./terrain { Facet, Gradient, Point, Spot, Terrain }
-import ./trail { Site, Trail, is_hairpin }
+import ./terrain { Facet, Point, Spot, Terrain }
+import ./trail { Site, Trail }
 import ./units { Slope }
 
 // A pad holds only where the ground falls this much or less, straight downhill.
@@ -22,38 +22,6 @@ spec fn takes_pad(land: Terrain, facet: Facet) -> Bool {
 pub spec fn holds_at(land: Terrain, point: Point) -> Bool {
   every facet: Facet {
     if facet.touches(point) { takes_pad(land, facet) }
-  }
-}
-
-// Each heading that a chair turns through in a bend, with those of its legs, is so many parts of
-// the first leg and so many of the second.
-spec data Mix { first: Int, second: Int }
-
-// Whether that heading is straight up or down ground with this gradient.
-spec fn Mix.is_fall_line(self, rise: Gradient, before: Point, corner: Point, after: Point) -> Bool {
-  east = @first * (corner.column - before.column) + @second * (after.column - corner.column)
-  south = @first * (corner.row - before.row) + @second * (after.row - corner.row)
-  @first >= 0 and @second >= 0 and @first + @second > 0 and rise.east * south == rise.south * east
-}
-
-spec fn faces_fall_line(rise: Gradient, before: Point, corner: Point, after: Point) -> Bool {
-  any mix: Mix { mix.is_fall_line(rise, before, corner, after) }
-}
-
-// Whether the bend is a hairpin, or faces straight up or down a facet that touches it and is known
-// to be steeper than the grade.
-pub spec fn calls_for_pad(
-  land: Terrain,
-  before: Point,
-  corner: Point,
-  after: Point,
-  grade: Grade,
-) -> Bool {
-  is_hairpin(before, corner, after) or any facet: Facet {
-    facet.touches(corner)
-      and land.gradient(facet) is some(rise)
-      and not is_fall_within(land, facet, grade)
-      and faces_fall_line(rise, before, corner, after)
   }
 }
 
@@ -221,30 +189,6 @@ pub fn facets_under(
   }
 
   found
-}
-
-// Whether a bend that's added for a route within this grade has to have a pad.
-pub fn needs_pad(land: Terrain, before: Point, corner: Point, after: Point, grade: Grade) -> Bool {
-  claim result == calls_for_pad(land, before, corner, after, grade)
-
-  is_hairpin(before, corner, after) or corner.facets().any(facet => {
-    land.gradient(facet) is some(rise)
-      and turns_through_fall_line(rise, before, corner, after)
-      and fall_of(land, facet) is some(fall)
-      and fall > grade
-  })
-}
-
-// It does unless the hill is on the same hand along both legs.
-fn turns_through_fall_line(rise: Gradient, before: Point, corner: Point, after: Point) -> Bool {
-  claim result == faces_fall_line(rise, before, corner, after)
-
-  coming = rise.east * (corner.row - before.row) - rise.south * (corner.column - before.column)
-  going = rise.east * (after.row - corner.row) - rise.south * (after.column - corner.column)
-  keeps_hand = (coming > 0 and going > 0) or (coming < 0 and going < 0)
-  spec mix = Mix { first: if coming == 0 { 1 } else { going.abs() }, second: coming.abs() }
-  prove keeps_hand or mix.is_fall_line(rise, before, corner, after)
-  not keeps_hand
 }
 
 pub fn would_hold(land: Terrain, point: Point) -> Bool {

@@ -1,6 +1,6 @@
 // Plans the pads that a trail is missing.
 import ./hiker { Hiker }
-import ./obstacles { haul_trouble, turn_trouble }
+import ./obstacles { haul_trouble }
 import ./pads { facets_under, too_steep_for_pad }
 import ./spacing { Barred, pads_for }
 import ./survey { Survey }
@@ -16,7 +16,7 @@ pub fn plan_pads(land: Terrain, trail: Trail, hikers: [Hiker]) -> Trail {
 
   var planned = copy trail
   for turn in Survey.new(land, trail).turns {
-    if hikers.any(hiker => turn_trouble(turn, hiker) is not none)
+    if hikers.any(hiker => turn.stops(hiker))
         and can_build_on(land, trail.waypoints[turn.waypoint].point.facets()) {
       planned.add_pad(Site { waypoint: turn.waypoint, offset: 0 })
     }
@@ -38,7 +38,7 @@ pub fn plan_pads(land: Terrain, trail: Trail, hikers: [Hiker]) -> Trail {
 // Whether the hiker lacks a rest or a pad to turn on, even past their first obstacle.
 pub fn lacks_pad(survey: Survey, hiker: Hiker) -> Bool {
   survey.hauls.any(haul => haul_trouble(haul, hiker) is not none)
-    or survey.turns.any(turn => turn_trouble(turn, hiker) is not none)
+    or survey.turns.any(turn => turn.stops(hiker))
 }
 
 fn can_build_on(land: Terrain, facets: [Facet]) -> Bool {

@@ -155,7 +155,7 @@ test "whatever the ground, pads go only where they can, and leave a lack only wh
 
   expect had.all(pad => survey.pads.has(pad))
   expect survey.pads.all(pad => had.has(pad) or model_can_build(land, pad.spot))
-  for turn in survey.turns.filter(each => turn_trouble(each, hiker) is not none) {
+  for turn in survey.turns.filter(each => each.stops(hiker)) {
     expect not model_can_build(land, planned.waypoints[turn.waypoint].point.spot())
   }
 

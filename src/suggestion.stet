@@ -1,10 +1,11 @@
 // Turns a route that the search found into a trail that could be built.
 import ./line { Line }
-import ./pads { calls_for_pad, holds_at, needs_pad }
+import ./pads { holds_at }
 import ./slope { Grade, is_tilt_within, slopes_at }
 import ./survey { Stretch, Survey, describes }
 import ./terrain { Point, Terrain }
 import ./trail { Trail, Waypoint }
+import ./turns { added_bend_calls_for_pad, added_bend_gets_pad }
 import ./units { Slope }
 import ./zigzag { is_good_route, keeps_the_rules }
 
@@ -32,7 +33,7 @@ pub spec fn is_sound_suggestion(
     and (every bend in stretch + 1..=stretch + after.waypoints.size - before.waypoints.size {
       (from, to) = (after.waypoints[bend - 1].point, after.waypoints[bend + 1].point)
       corner = after.waypoints[bend]
-      corner.has_rest_pad == calls_for_pad(land, from, corner.point, to, grade)
+      corner.has_rest_pad == added_bend_calls_for_pad(land, from, corner.point, to, grade)
         and if corner.has_rest_pad { holds_at(land, corner.point) }
     })
     and every leg in stretch..=stretch + after.waypoints.size - before.waypoints.size {
@@ -84,7 +85,7 @@ pub fn reroute(
   for index in 0..route.size - 1 {
     invariant every i in 1..index {
       waypoints[stretch + i].has_rest_pad
-        == calls_for_pad(land, route[i - 1], route[i], route[i + 1], grade)
+        == added_bend_calls_for_pad(land, route[i - 1], route[i], route[i + 1], grade)
     }
 
     invariant every i in 0..index {
@@ -98,7 +99,7 @@ pub fn reroute(
       has_rest_pad: if index == 0 {
         start.has_rest_pad
       } else {
-        needs_pad(land, route[index - 1], route[index], route[index + 1], grade)
+        added_bend_gets_pad(land, route[index - 1], route[index], route[index + 1], grade)
       },
       is_benched: needs_bench(land, route[index], route[index + 1], max_tilt),
     })

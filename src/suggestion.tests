@@ -1,6 +1,6 @@
 import ./samples { at, column_row_trail, ground, run_to_end }
 import ./slope { steepest_around }
-import ./trail { is_hairpin }
+import ./turns { is_sharp }
 import ./zigzag { Search }
 
 test "a suggestion replaces one stretch, with pads at its hairpins and benches on the hillside" {
@@ -74,8 +74,7 @@ test "on a hillside with lumps and crags, a bend has a pad that holds just where
     else return
   for index in 1..trail.waypoints.size - 1 {
     points = trail.waypoints[index - 1..index + 2].map(each => each.point)
-    is_needed =
-      is_hairpin(points[0], points[1], points[2]) or faces_steep_ground(land, points, grade)
+    is_needed = is_sharp(points[0], points[1], points[2]) or faces_steep_ground(land, points, grade)
     expect trail.waypoints[index].has_rest_pad == is_needed
     if is_needed { expect (steepest_around(land, points[1]) else 0) <= 700 }
   }

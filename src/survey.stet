@@ -2,9 +2,10 @@
 // are.
 import ./line { Crossing, Line }
 import ./pads { Pad, find_pads, has_pad_at, one_holds_at }
-import ./slope { Slopes, max_tilt_to_bench, slopes_at, steepest_around }
+import ./slope { Slopes, max_tilt_to_bench, slopes_at }
 import ./terrain { Spot, Terrain }
 import ./trail { Site, Trail }
+import ./turns { Turn, are_turns_of, find_turns }
 import ./units { Slope }
 
 // A level rest is at least this many millimeters long, and slopes no more than this in either way.
@@ -30,10 +31,6 @@ pub data Piece {
 }
 
 pub data Stretch { span: Span, pieces: List<Piece> }
-
-// A turn of 90° or more with no pad that holds. `slope` is none if the ground around it isn't all
-// mapped.
-pub data Turn { waypoint: Size, distance: Int, slope: Slope? }
 
 pub type Survey {
   pub readonly stretches: List<Stretch>,
@@ -83,8 +80,6 @@ pub fn Span.overlap(self, other: Span) -> Span? {
   common = Span { start: max(@start, other.start), end: min(@end, other.end) }
   if common.start < common.end { common } else { none }
 }
-
-pub fn Turn.span(self) -> Span { Span { start: @distance, end: @distance } }
 
 // How far along the piece a distance is, from 0 to 1.
 pub fn Piece.fraction_at(self, distance: Int) -> F64 {
@@ -173,23 +168,6 @@ pub spec fn Survey.has_true_hauls(self, land: Terrain, trail: Trail) -> Bool {
       (any haul in @hauls { haul.covers(part) }) == not @has_rest_in(part, land, trail)
     }
   }
-}
-
-// Whether these are the trail's sharp turns with no pad that holds, each with its own place and
-// slope.
-pub spec fn are_turns_of(turns: [Turn], land: Terrain, trail: Trail, stretches: [Stretch]) -> Bool {
-  stretches.size == trail.stretch_count()
-    and (every turn in turns {
-      turn.waypoint < stretches.size
-        and (any last: Int { trail.is_bare_turn(land, turn.waypoint, last) })
-        and turn.distance == stretches[turn.waypoint].span.start
-        and turn.slope == steepest_around(land, trail.waypoints[turn.waypoint].point)
-    })
-    and every i in 0..stretches.size {
-      if (any last: Int { trail.is_bare_turn(land, i, last) }) {
-        any turn in turns { turn.waypoint == i }
-      }
-    }
 }
 
 pub fn Survey.new(land: Terrain, trail: Trail) -> Survey {
@@ -359,20 +337,6 @@ fn to_nanometers(millimeters: F64) -> Int {
 }
 
 fn to_millimeters(nanometers: Int) -> Int { (nanometers + 500_000) / 1_000_000 }
-
-fn find_turns(land: Terrain, trail: Trail, stretches: [Stretch]) -> List<Turn> {
-  proved require stretches.size == trail.stretch_count()
-  claim are_turns_of(result, land, trail, stretches)
-
-  var turns = List<Turn>()
-  for waypoint, stretch in stretches {
-    if not trail.has_bare_turn_at(land, waypoint) { continue }
-    slope = steepest_around(land, trail.waypoints[waypoint].point)
-    turns.push(Turn { waypoint, distance: stretch.span.start, slope })
-  }
-
-  turns
-}
 
 fn find_rests(pads: [Pad], stretches: [Stretch], length: Int) -> List<Span> {
   proved require is_laid_out(stretches, length)

@@ -5,7 +5,7 @@ import ./samples {
   ana, ben, benched, cam, column_row_trail, east_north_trail, fenced, field, ground, hill, incline,
   plane, straight,
 }
-import ./trail { is_hairpin }
+import ./turns { is_sharp }
 
 test "switchbacks are suggested for the steep stretch, and change the trail only if accepted" {
   stops = [(20, 45), (50, 35), (50, 10)]
@@ -110,7 +110,7 @@ test "a gentle bend gets no pad where no ground is over the grade" {
   waypoints = rig.app.trail.waypoints
   for index in 1..waypoints.size - 1 {
     points = waypoints[index - 1..index + 2].map(each => each.point)
-    expect waypoints[index].has_rest_pad == is_hairpin(points[0], points[1], points[2])
+    expect waypoints[index].has_rest_pad == is_sharp(points[0], points[1], points[2])
   }
 }
 

@@ -1,7 +1,6 @@
 // The trail that the user draws. Stretch n is the straight line from waypoint n to the next.
 import ./line { Line }
-import ./pads { holds_at, would_hold }
-import ./terrain { Point, Terrain }
+import ./terrain { Point }
 
 pub data Waypoint {
   point: Point,
@@ -34,48 +33,6 @@ pub fn Trail.line(self, stretch: Size) -> Line? {
   claim if result is some(line) { line.from == from and line.to == to } else { from == to }
 
   Line.between(@waypoints[stretch].point, @waypoints[stretch + 1].point)
-}
-
-// Whether the trail comes to waypoint `first` from elsewhere, stays at that point until `last`, and
-// leaves it by a turn of 90° or more, with no pad that holds on any of those waypoints.
-pub spec fn Trail.is_bare_turn(self, land: Terrain, first: Int, last: Int) -> Bool {
-  if not (0 < first <= last < @waypoints.size - 1) { return false }
-  (from, corner, to) =
-    (@waypoints[first - 1].point, @waypoints[first].point, @waypoints[last + 1].point)
-  from != corner
-    and to != corner
-    and (every i in first..=last {
-      @waypoints[i].point == corner and not (@waypoints[i].has_rest_pad and holds_at(land, corner))
-    })
-    and (from.column - corner.column) * (to.column - corner.column)
-        + (from.row - corner.row) * (to.row - corner.row)
-      >= 0
-}
-
-// Consecutive waypoints at one point make one turn, which is at the first of them.
-pub fn Trail.has_bare_turn_at(self, land: Terrain, first: Size) -> Bool {
-  require first < @waypoints.size
-  claim result == any last: Int { @is_bare_turn(land, first, last) }
-
-  corner = @waypoints[first].point
-  if first == 0 or @waypoints[first - 1].point == corner { return false }
-  for index in first..@waypoints.size {
-    next = @waypoints[index]
-    if next.point != corner {
-      return is_hairpin(@waypoints[first - 1].point, corner, next.point)
-    }
-
-    if next.has_rest_pad and would_hold(land, corner) { return false }
-  }
-
-  false
-}
-
-// Whether the trail turns by a right angle or more.
-pub fn is_hairpin(before: Point, corner: Point, after: Point) -> Bool {
-  (corner.column - before.column) * (after.column - corner.column)
-      + (corner.row - before.row) * (after.row - corner.row)
-    <= 0
 }
 
 // Returns the points that the trail comes from before this stretch and goes to after it.

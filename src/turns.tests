@@ -1,13 +1,12 @@
 // Sharp turns, from the ground to the words that a hiker reads.
 import ./description { describe }
-import ./hiker { Direction, Hiker }
+import ./hiker { Direction }
 import ./obstacles { assess }
 import ./samples {
   ana, at, benched, cam, east_north_trail, ground, incline, level_but_beyond_spur, spur,
   with_pad_at,
 }
-import ./terrain { Point, Terrain }
-import ./trail { Trail, Waypoint }
+import ./trail { Waypoint }
 import ./units { percent }
 
 fn verdict(land: Terrain, trail: Trail, hiker: Hiker) -> Text {

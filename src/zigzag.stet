@@ -2,10 +2,10 @@
 // decides whether it may be shown.
 import graph
 import ./line { Line }
-import ./pads { calls_for_pad, holds_at, needs_pad, would_hold }
+import ./pads { holds_at, would_hold }
 import ./slope { Grade, fall_of, is_gentle, is_grade_within, is_tilt_within, max_tilt_to_bench }
 import ./terrain { Facet, Point, Terrain }
-import ./trail { is_hairpin }
+import ./turns { RouteCorners, added_bend_calls_for_pad, can_add_bend }
 
 // A short move goes at most this many cells each way, which gives 96 headings.
 const short_reach = 6
@@ -50,10 +50,7 @@ pub type Search {
   pub readonly ends: Line,
   pub readonly grade: Grade,
   pub readonly nodes_tried: Int = 0,
-  // Where the rest of the trail comes from and goes to. Each is none if a route may meet it at any
-  // angle.
-  before: Point?,
-  after: Point?,
+  corners: RouteCorners,
   frontier: graph.Search,
   flood: Flood,
   // The nodes that have been tried where a pad wouldn't hold. The moves from one depend on how it
@@ -95,7 +92,7 @@ pub spec fn is_good_route(land: Terrain, route: [Point], ends: Line, grade: Grad
     and route[0] == ends.from
     and route[route.size - 1] == ends.to
     and (every i in 1..route.size - 1 {
-      if calls_for_pad(land, route[i - 1], route[i], route[i + 1], grade) {
+      if added_bend_calls_for_pad(land, route[i - 1], route[i], route[i + 1], grade) {
         holds_at(land, route[i])
       }
     })
@@ -116,28 +113,15 @@ fn is_sound(land: Terrain, route: [Point], ends: Line, grade: Grade) -> Bool {
   for i in 1..route.size - 1 {
     // Without this, the proof needs a long search.
     invariant every bend in 1..i {
-      if calls_for_pad(land, route[bend - 1], route[bend], route[bend + 1], grade) {
+      if added_bend_calls_for_pad(land, route[bend - 1], route[bend], route[bend + 1], grade) {
         holds_at(land, route[bend])
       }
     }
 
-    if not can_bend(land, route[i - 1], route[i], route[i + 1], grade) { return false }
+    if not can_add_bend(land, route[i - 1], route[i], route[i + 1], grade) { return false }
   }
 
   true
-}
-
-fn can_bend(land: Terrain, before: Point, corner: Point, after: Point, grade: Grade) -> Bool {
-  claim result == (not calls_for_pad(land, before, corner, after, grade) or holds_at(land, corner))
-
-  not needs_pad(land, before, corner, after, grade) or would_hold(land, corner)
-}
-
-// Where a route joins the rest of the trail, only a hairpin needs ground that would hold a pad.
-// With nothing on one side, there's no turn.
-fn can_join(land: Terrain, from: Point?, corner: Point, to: Point?) -> Bool {
-  (some(before), some(after)) = (from, to) else return true
-  not is_hairpin(before, corner, after) or would_hold(land, corner)
 }
 
 // Both ends have to be on the grid. `beside` has the trail's points before and after them.
@@ -147,14 +131,12 @@ pub fn Search.new(
   grade: Grade,
   beside: (Point?, Point?) = (none, none),
 ) -> Search {
-  // If the trail has such a hairpin already, a route doesn't add it.
-  before = if can_join(land, beside.0, ends.from, ends.to) { beside.0 } else { none }
-  after = if can_join(land, ends.from, ends.to, beside.1) { beside.1 } else { none }
+  corners = RouteCorners.new(land, ends, grade, beside)
   var frontier = graph.Search.new(2 * land.columns() * land.rows())
 
   // allow(slow-guard): it loops over one start.
   frontier.start([graph.Step { to: node_of(land, ends.from, false), cost: 0 }])
-  Search { ends, grade, before, after, frontier, flood: Flood.new(ends.to) }
+  Search { ends, grade, corners, frontier, flood: Flood.new(ends.to) }
 }
 
 // Tries up to `budget` more nodes.
@@ -192,13 +174,6 @@ fn Search.explore(edit self, land: Terrain, budget: Size) -> Progress {
   :searching
 }
 
-// `from` is none at the route's start, and `to` is none at its end.
-fn Search.can_turn(self, land: Terrain, from: Point?, corner: Point, to: Point?) -> Bool {
-  (some(before), some(after)) =
-    (from, to) else return can_join(land, from else @before, corner, to else @after)
-  can_bend(land, before, corner, after, @grade)
-}
-
 fn Search.try_moves_from(edit self, land: Terrain, node: Size) {
   here = point_of(land, node)
   arrival = @frontier.paths.last_step(node)
@@ -211,8 +186,8 @@ fn Search.try_moves_from(edit self, land: Terrain, node: Size) {
     if index == first_long_move and not needs_long_moves(land, here, clear, @grade) { break }
     there = move.end_from(land, here, @grade) else continue
     if not move.is_long { clear.push(move.line) }
-    if not holds_pad and not @can_turn(land, came_from, here, there) { continue }
-    if there == @ends.to and not @can_turn(land, here, there, none) { continue }
+    if not holds_pad and not @corners.allows(land, came_from, here, there) { continue }
+    if there == @ends.to and not @corners.allows(land, here, there, none) { continue }
     next = node_of(land, there, move.has_hill_on_left(land, here))
     if @pinned.has(next) { continue }
     turn = if arrival is some((_, previous)) { sharpness(moves[previous], move) } else { 0.0 }
@@ -311,10 +286,10 @@ fn Search.straighten(self, land: Terrain, route: [Point]) -> List<Point> {
       (from, to) = (route[start], route[candidate])
       onward: Point? = route.get(candidate + 1)
       can_cut = if from == to {
-        @can_turn(land, came_from, from, onward)
+        @corners.allows(land, came_from, from, onward)
       } else {
-        @can_turn(land, came_from, from, to)
-          and @can_turn(land, from, to, onward)
+        @corners.allows(land, came_from, from, to)
+          and @corners.allows(land, from, to, onward)
           and is_clear(land, Line { from, to }, @grade)
       }
 

@@ -1,6 +1,7 @@
 import ./samples { at, column_row_trail, fenced, ground, run_to_end }
 import ./slope { steepest_around }
 import ./survey { Survey }
+import ./turns { is_sharp }
 
 fn find_route(
   land: Terrain,
@@ -194,7 +195,7 @@ fn hairpins_on_cliffs(land: Terrain, points: [Point]) -> List<Point> {
   for index in 1..points.size - 1 {
     corner = points[index]
     is_cliff = steepest_around(land, corner) is some(slope) and slope > 700
-    if is_cliff and is_hairpin(points[index - 1], corner, points[index + 1]) { found.push(corner) }
+    if is_cliff and is_sharp(points[index - 1], corner, points[index + 1]) { found.push(corner) }
   }
 
   found
@@ -237,7 +238,7 @@ test "a route makes no hairpin beside a cliff at either end, unless the trail ha
   }
 
   points = found else panic("there's a route")
-  expect is_hairpin(neighbor, near, points[1]) == was_sharp
+  expect is_sharp(neighbor, near, points[1]) == was_sharp
 }
 
 type Inland = Int where 1 <= it <= 10
