@@ -94,9 +94,9 @@ pub fn fall_of(land: Terrain, facet: Facet) -> Slope? {
   root_rounded_up(quotient_rounded_up(1_000_000 * fall_squared, land.cell_size * land.cell_size))
 }
 
-// Whether the facet is within the grade, and could be benched. It's a quicker test than
-// `slopes_at`, for a search, since it takes no root.
-pub fn is_gentle(land: Terrain, facet: Facet, line: Line, limit: Grade) -> Bool {
+// Whether the facet is within the grade along the line, and a bench across it would hold. The
+// search asks this of every facet under every move, so it tests both at once and takes no root.
+pub fn is_in_grade_and_benchable(land: Terrain, facet: Facet, line: Line, limit: Grade) -> Bool {
   claim result
     == (is_grade_within(land, facet, line, limit) and is_tilt_within(land, facet, line, 700))
 

@@ -1,13 +1,13 @@
 // Turns a route that the search found into a trail that could be built.
 import ./line { Line }
 import ./pads { holds_at }
+import ./route_check { is_good_route, keeps_the_rules }
 import ./slope { Grade, is_tilt_within, slopes_at }
 import ./survey { Stretch, Survey, describes }
 import ./terrain { Point, Terrain }
 import ./trail { Trail, Waypoint }
 import ./turns { added_bend_calls_for_pad, added_bend_gets_pad }
 import ./units { Slope }
-import ./zigzag { is_good_route, keeps_the_rules }
 
 // Whether `after` is `before` with bends in one stretch, and no other change.
 spec fn is_bent(before: Trail, after: Trail, stretch: Int) -> Bool {

@@ -1,26 +1,18 @@
-// Searches for switchbacks between two points. The search only proposes a route, and `is_sound`
-// decides whether it may be shown.
+// Searches for switchbacks between two points. The search only proposes a route, and
+// route_check.stet decides whether it may be shown.
 import graph
+import ./flood { Flood }
 import ./line { Line }
-import ./pads { holds_at, would_hold }
-import ./slope { Grade, fall_of, is_gentle, is_grade_within, is_tilt_within, max_tilt_to_bench }
+import ./moves { all_moves, first_long_move, sharpness, short_reach }
+import ./pads { would_hold }
+import ./route_check { is_clear, is_good_route, is_sound }
+import ./slope { Grade, fall_of, is_in_grade_and_benchable, max_tilt_to_bench }
 import ./terrain { Facet, Point, Terrain }
-import ./turns { RouteCorners, added_bend_calls_for_pad, can_add_bend }
-
-// A short move goes at most this many cells each way, which gives 96 headings.
-const short_reach = 6
-
-// Long moves fill in between those, until no two headings are more than this many degrees apart.
-// That leaves two within the grade on a hillside that's 25 times as steep, and two neighboring
-// headings can reach any point.
-const max_gap = 2.25
+import ./turns { RouteCorners }
 
 // Long moves are slow to check, so they're left out where this many short ones are clear, and would
 // do for any bank at that point too. That's three headings, each in both directions.
 const enough_moves = 6
-
-// The column and row that each move's line starts at, so that it stays on the map.
-const origin = 100
 
 // A hairpin is avoided if that takes no more than this many millimeters of extra trail.
 const hairpin_cost = 30_000.0
@@ -33,13 +25,6 @@ const nodes_per_flood_step = 16
 
 // How many more corners to try cutting, after one that can't be cut.
 const shortcut_patience = 12
-
-// `facets` are those under the line, relative to its start.
-data Move { line: Line, facets: List<Facet>, cells: F64, is_long: Bool }
-
-// The short moves come first.
-const moves: List<Move> = all_moves()
-const first_long_move = moves.count(move => not move.is_long)
 
 pub type Progress = searching | found(List<Point>) | no_route
 
@@ -56,72 +41,6 @@ pub type Search {
   // The nodes that have been tried where a pad wouldn't hold. The moves from one depend on how it
   // was reached, so a cheaper way there mustn't replace that.
   pinned: Set<Size> = Set(),
-}
-
-// Spreads out from the goal. Every move can be made in reverse, so if this runs out before it gets
-// to the start there's no route, and the search needn't try the rest of the grid.
-type Flood { reached: Set<Point>, unvisited: Deque<Point> }
-
-// Whether all of the ground under the line is permitted, mapped, within the grade and not too
-// steep to bench.
-pub spec fn keeps_the_rules(land: Terrain, line: Line, grade: Grade) -> Bool {
-  every crossing in line.crossings() {
-    land.permits(crossing.facet)
-      and land.permits(crossing.other_side)
-      and is_grade_within(land, crossing.facet, line, grade)
-      and is_grade_within(land, crossing.other_side, line, grade)
-      and is_tilt_within(land, crossing.facet, line, 700)
-      and is_tilt_within(land, crossing.other_side, line, 700)
-  }
-}
-
-pub fn is_clear(land: Terrain, line: Line, grade: Grade) -> Bool {
-  claim result == keeps_the_rules(land, line, grade)
-
-  line.crossings().all(crossing => {
-    is_open(land, crossing.facet, line, grade) and is_open(land, crossing.other_side, line, grade)
-  })
-}
-
-fn is_open(land: Terrain, facet: Facet, heading: Line, grade: Grade) -> Bool {
-  is_gentle(land, facet, heading, grade) and land.permits(facet)
-}
-
-pub spec fn is_good_route(land: Terrain, route: [Point], ends: Line, grade: Grade) -> Bool {
-  route.size >= 2
-    and route[0] == ends.from
-    and route[route.size - 1] == ends.to
-    and (every i in 1..route.size - 1 {
-      if added_bend_calls_for_pad(land, route[i - 1], route[i], route[i + 1], grade) {
-        holds_at(land, route[i])
-      }
-    })
-    and every i in 1..route.size {
-      Line.between(route[i - 1], route[i]) is some(line) and keeps_the_rules(land, line, grade)
-    }
-}
-
-fn is_sound(land: Terrain, route: [Point], ends: Line, grade: Grade) -> Bool {
-  claim if result { is_good_route(land, route, ends, grade) }
-
-  if route.size < 2 or route[0] != ends.from or route[route.size - 1] != ends.to { return false }
-  for i in 1..route.size {
-    line = Line.between(route[i - 1], route[i]) else return false
-    if not is_clear(land, line, grade) { return false }
-  }
-
-  for i in 1..route.size - 1 {
-    // Without this, the proof needs a long search.
-    invariant every bend in 1..i {
-      if added_bend_calls_for_pad(land, route[bend - 1], route[bend], route[bend + 1], grade) {
-        holds_at(land, route[bend])
-      }
-    }
-
-    if not can_add_bend(land, route[i - 1], route[i], route[i + 1], grade) { return false }
-  }
-
-  true
 }
 
 // Both ends have to be on the grid. `beside` has the trail's points before and after them.
@@ -182,7 +101,7 @@ fn Search.try_moves_from(edit self, land: Terrain, node: Size) {
   if not holds_pad { _ = @pinned.add(node) }
   hairpin_cells = hairpin_cost / F64(land.cell_size)
   var clear = List<Line>()
-  for index, move in moves {
+  for index, move in all_moves {
     if index == first_long_move and not needs_long_moves(land, here, clear, @grade) { break }
     there = move.end_from(land, here, @grade) else continue
     if not move.is_long { clear.push(move.line) }
@@ -190,7 +109,7 @@ fn Search.try_moves_from(edit self, land: Terrain, node: Size) {
     if there == @ends.to and not @corners.allows(land, here, there, none) { continue }
     next = node_of(land, there, move.has_hill_on_left(land, here))
     if @pinned.has(next) { continue }
-    turn = if arrival is some((_, previous)) { sharpness(moves[previous], move) } else { 0.0 }
+    turn = if arrival is some((_, previous)) { sharpness(all_moves[previous], move) } else { 0.0 }
     _ = @frontier.relax(graph.Step {
       to: next,
       cost: to_cost(move.cells + turn * hairpin_cells),
@@ -205,53 +124,14 @@ fn Search.try_moves_from(edit self, land: Terrain, node: Size) {
 fn needs_long_moves(land: Terrain, point: Point, clear: [Line], grade: Grade) -> Bool {
   clear.size < enough_moves or point.facets().any(facet => {
     is_bank(land, facet, grade)
-      and clear.count(heading => is_gentle(land, facet, heading, grade)) < enough_moves
+      and clear.count(heading => is_in_grade_and_benchable(land, facet, heading, grade))
+        < enough_moves
   })
 }
 
 // A short move could climb a gentler facet, and no move could cross a steeper one.
 fn is_bank(land: Terrain, facet: Facet, grade: Grade) -> Bool {
   fall_of(land, facet) is some(fall) and short_reach * grade < fall <= max_tilt_to_bench + grade
-}
-
-fn Flood.new(goal: Point) -> Flood {
-  var flood = Flood { reached: Set.of([goal]), unvisited: Deque() }
-  flood.unvisited.push_back(goal)
-  flood
-}
-
-// Visits one more point, and returns whether there are any left.
-fn Flood.spread(edit self, land: Terrain, grade: Grade) -> Bool {
-  here = @unvisited.pop_front() else return false
-  for move in moves {
-    there = move.end_from(land, here, grade) else continue
-    if @reached.add(there) { @unvisited.push_back(there) }
-  }
-
-  not @unvisited.is_empty()
-}
-
-// Returns where the move ends, if it's clear.
-fn Move.end_from(self, land: Terrain, start: Point, grade: Grade) -> Point? {
-  for facet in @facets {
-    if not is_open(land, shifted(facet, start.column, start.row), @line, grade) { return none }
-  }
-
-  Point { column: start.column + @line.east(), row: start.row + @line.south() }
-}
-
-fn Move.has_hill_on_left(self, land: Terrain, start: Point) -> Bool {
-  rise = land.gradient(shifted(@facets[0], start.column, start.row))
-    else panic("a move that's clear is on mapped ground")
-  rise.east * @line.south() > rise.south * @line.east()
-}
-
-// From 0 for going straight on, to 1 for turning right back.
-fn sharpness(before: Move, after: Move) -> F64 { (1.0 - cosine(before, after)) / 2.0 }
-
-// The cosine of the angle between two headings.
-fn cosine(a: Move, b: Move) -> F64 {
-  F64(a.line.east() * b.line.east() + a.line.south() * b.line.south()) / (a.cells * b.cells)
 }
 
 // No route is shorter than the straight line, or than what it takes to climb at the full grade.
@@ -302,42 +182,4 @@ fn Search.straighten(self, land: Terrain, route: [Point]) -> List<Point> {
   }
 
   kept
-}
-
-fn all_moves() -> List<Move> {
-  var found = List<Move>()
-  for (east, south) in [(1, 0), (0, 1), (-1, 0), (0, -1)] {
-    found.push(Move.new(east, south))
-    add_moves_between(edit found, Move.new(east, south), Move.new(-south, east))
-  }
-
-  found.sorted_by(move => move.is_long)
-}
-
-// The sum of two neighboring moves is the shortest move whose heading is between theirs.
-fn add_moves_between(edit found: List<Move>, left: Move, right: Move) {
-  middle = Move.new(left.line.east() + right.line.east(), left.line.south() + right.line.south())
-  if middle.is_long and cosine(left, right) >= max_gap.to_radians().cos() { return }
-  add_moves_between(edit found, left, middle)
-  add_moves_between(edit found, middle, right)
-  found.push(middle)
-}
-
-fn Move.new(east: Int, south: Int) -> Move {
-  line = Line {
-    from: Point { column: origin, row: origin },
-    to: Point { column: origin + east, row: origin + south },
-  }
-
-  var facets = List<Facet>()
-  for crossing in line.crossings() {
-    facets.push_unique(shifted(crossing.facet, -origin, -origin))
-    facets.push_unique(shifted(crossing.other_side, -origin, -origin))
-  }
-
-  Move { line, facets, cells: line.cells(), is_long: max(east.abs(), south.abs()) > short_reach }
-}
-
-fn shifted(facet: Facet, east: Int, south: Int) -> Facet {
-  Facet { ..facet, column: facet.column + east, row: facet.row + south }
 }
