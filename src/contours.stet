@@ -5,7 +5,7 @@ import ./units { Unit }
 import ./viewport { Viewport }
 
 // On ground of average steepness, contours are at least this many dots apart.
-const contour_spacing = 6.0
+const dots_between_contours = 6.0
 
 const braille_bits = [[0x01, 0x08], [0x02, 0x10], [0x04, 0x20], [0x40, 0x80]]
 
@@ -35,7 +35,7 @@ pub fn Relief.new(land: Terrain) -> Relief {
 
 // Returns the height between contours, in `unit`. It's a round number.
 pub fn Relief.interval(self, viewport: Viewport, unit: Unit) -> F64 {
-  least = @mean_rise_per_cell * viewport.cells_per_dot() * contour_spacing / unit.millimeters
+  least = @mean_rise_per_cell * viewport.cells_per_dot() * dots_between_contours / unit.millimeters
   var power = 1.0
   loop {
     for tenths in [1.0, 2.0, 5.0] {

@@ -19,29 +19,29 @@ pub fn describe(
   moved: Moved? = none,
 ) -> List<Text> {
   Assessment { survey, obstacles } = assess(land, trail, hikers)
-  var page = Page { land, survey, unit }
+  var text = Description { land, survey, unit }
   if survey.length == 0 {
-    page.add("There's no trail yet. It needs two different waypoints.")
-    page.add_moved(moved)
-    return page.lines
+    text.add("There's no trail yet. It needs two different waypoints.")
+    text.add_moved(moved)
+    return text.lines
   }
 
-  page.add_summary(trail, moved)
-  page.add_heading("HIKERS")
-  for index, hiker in hikers { page.add_verdict(hiker, obstacles[index]) }
+  text.add_summary(trail, moved)
+  text.add_heading("HIKERS")
+  for index, hiker in hikers { text.add_verdict(hiker, obstacles[index]) }
 
-  page.add_heading("STRETCH BY STRETCH")
+  text.add_heading("STRETCH BY STRETCH")
   for index, waypoint in trail.waypoints {
-    page.add_waypoint(index, waypoint)
-    if survey.turn_at(index) is some(turn) { page.add_who_it_stops(turn, hikers) }
+    text.add_waypoint(index, waypoint)
+    if survey.turn_at(index) is some(turn) { text.add_who_it_stops(turn, hikers) }
     if index < trail.stretch_count() and trail.line(index) is some(line) {
-      page.add_ground(index, line, waypoint.is_benched)
-      page.add_who_it_suits(survey.stretches[index], hikers)
-      page.add("")
+      text.add_ground(index, line, waypoint.is_benched)
+      text.add_who_it_suits(survey.stretches[index], hikers)
+      text.add("")
     }
   }
 
-  page.lines
+  text.lines
 }
 
 // Whether every facet under the trail is permitted.
@@ -77,13 +77,13 @@ pub fn moved_warning(moved: Moved, unit: Unit) -> Text {
   "Moved to grid points: {waypoints}, by up to {distance} {unit.symbol}."
 }
 
-type Page { land: read Terrain, survey: read Survey, unit: Unit, lines: List<Text> = [] }
+type Description { land: read Terrain, survey: read Survey, unit: Unit, lines: List<Text> = [] }
 
-fn Page.add(edit self, line: Str) { @lines.push(line) }
+fn Description.add(edit self, line: Str) { @lines.push(line) }
 
-fn Page.add_heading(edit self, title: Str) { @lines.extend(["", title]) }
+fn Description.add_heading(edit self, title: Str) { @lines.extend(["", title]) }
 
-fn Page.add_summary(edit self, trail: Trail, moved: Moved?) {
+fn Description.add_summary(edit self, trail: Trail, moved: Moved?) {
   stretches = @survey.stretches.size.with_noun("stretch", "stretches")
   @add("TRAIL DESCRIPTION")
   @add("{@unit.show(@survey.length)} in {stretches}. {permission(@land, @survey)}.")
@@ -95,7 +95,7 @@ fn Page.add_summary(edit self, trail: Trail, moved: Moved?) {
   )
 }
 
-fn Page.add_moved(edit self, moved: Moved?) {
+fn Description.add_moved(edit self, moved: Moved?) {
   if moved is some(moves) { @add(moved_warning(moves, @unit)) }
 }
 
@@ -108,7 +108,7 @@ fn benched_length(trail: Trail, survey: Survey) -> Int {
   total
 }
 
-fn Page.add_verdict(edit self, hiker: Hiker, obstacle: Obstacle?) {
+fn Description.add_verdict(edit self, hiker: Hiker, obstacle: Obstacle?) {
   start = if hiker.direction is :out { 1 } else { @survey.stretches.size + 1 }
   slopes = "grade {percent(hiker.max_grade)}, tilt {percent(hiker.max_tilt)}"
   @add("{hiker.name}, from waypoint {start} ({slopes}, a rest every {@unit.show(hiker.max_haul)})")
@@ -119,25 +119,25 @@ fn Page.add_verdict(edit self, hiker: Hiker, obstacle: Obstacle?) {
   @add("  That's at the {@unit.show(mark)} mark, {@place(spot)}.")
 }
 
-fn Page.add_waypoint(edit self, index: Size, waypoint: Waypoint) {
+fn Description.add_waypoint(edit self, index: Size, waypoint: Waypoint) {
   height = @land.height(waypoint.point.column, waypoint.point.row)
   height_text = if height is some(known) { @unit.show(known) } else { "unknown" }
   @add("Waypoint {index + 1}: {@place(waypoint.point.spot())}, height {height_text}")
   if waypoint.has_rest_pad { @add_pad(@survey.pads_from(index)[0], "  ", "here.") }
 }
 
-fn Page.add_pad(edit self, pad: Pad, indent: Str, location: Str) {
+fn Description.add_pad(edit self, pad: Pad, indent: Str, location: Str) {
   @add("{indent}Build a level rest pad {location}")
   if pad.too_steep is some(slope) { @add("{indent}TOO STEEP FOR A PAD ({percent(slope)})") }
 }
 
-fn Page.add_who_it_stops(edit self, turn: Turn, hikers: [Hiker]) {
+fn Description.add_who_it_stops(edit self, turn: Turn, hikers: [Hiker]) {
   for hiker in hikers {
     if turn_trouble(turn, hiker) is some(trouble) { @add("  {hiker.name}: {trouble.reason()}") }
   }
 }
 
-fn Page.add_ground(edit self, index: Size, line: Line, is_benched: Bool) {
+fn Description.add_ground(edit self, index: Size, line: Line, is_benched: Bool) {
   stretch = @survey.stretches[index]
   length = @unit.show(stretch.span.length())
   @add("  Stretch {index + 1}, {@marks(stretch.span)}: go {length} on bearing {bearing(line)}")
@@ -167,7 +167,7 @@ fn Page.add_ground(edit self, index: Size, line: Line, is_benched: Bool) {
   }
 }
 
-fn Page.add_rise(edit self, line: Line) {
+fn Description.add_rise(edit self, line: Line) {
   from = @land.height(line.from.column, line.from.row) else return
   to = @land.height(line.to.column, line.to.row) else return
   rise = Int(to - from).abs()
@@ -176,7 +176,7 @@ fn Page.add_rise(edit self, line: Line) {
   @add("    {verb} {@unit.show(rise)} overall, an average of {average.to_fixed(1)}%")
 }
 
-fn Page.add_who_it_suits(edit self, stretch: Stretch, hikers: [Hiker]) {
+fn Description.add_who_it_suits(edit self, stretch: Stretch, hikers: [Hiker]) {
   troubles = hikers.map(hiker => troubles_in(@survey, stretch, hiker))
   var suited = List<Text>()
   for index, hiker in hikers {
@@ -192,21 +192,21 @@ fn Page.add_who_it_suits(edit self, stretch: Stretch, hikers: [Hiker]) {
   }
 }
 
-fn Page.add_list(edit self, title: Str, items: [Text]) {
+fn Description.add_list(edit self, title: Str, items: [Text]) {
   if not items.is_empty() { @add("    {title}: {items.join(", ")}") }
 }
 
 // Returns the marks of each run of pieces that pass the test.
-fn Page.marks_where(self, stretch: Stretch, is_wanted: fn(Piece) -> Bool) -> List<Text> {
+fn Description.marks_where(self, stretch: Stretch, is_wanted: fn(Piece) -> Bool) -> List<Text> {
   runs_where(stretch.pieces, is_wanted).map(run => @marks(run))
 }
 
-fn Page.marks(self, span: Span) -> Text {
+fn Description.marks(self, span: Span) -> Text {
   (start, end) = (@unit.number(span.start), @unit.number(span.end))
   if start == end { "at {end} {@unit.symbol}" } else { "{start} to {end} {@unit.symbol}" }
 }
 
-fn Page.place(self, spot: Spot) -> Text {
+fn Description.place(self, spot: Spot) -> Text {
   (easting, northing) = @land.coordinates(spot)
   "E {easting.to_fixed(1)} N {northing.to_fixed(1)}"
 }

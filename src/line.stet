@@ -59,7 +59,7 @@ pub spec fn Line.misses_no_facet(self, crossing: Crossing) -> Bool {
 }
 
 pub fn Line.crossings(self) -> List<Crossing> {
-  // The crossings run from one end to the other with no gap, and each names the ground under it.
+  // The crossings run from one end to the other with no break, and each names the ground under it.
   claim result.size > 0 and result[0].start == 0 and result[result.size - 1].end == @last_position()
   claim every i in 1..result.size { result[i].start == result[i - 1].end }
   claim every crossing in result { crossing.start < crossing.end and @passes_over(crossing) }

@@ -10,7 +10,7 @@ import extra/term_ui as ui
 import ./app { App }
 import ./description { describe, moved_warning }
 import ./files { TrailFile }
-import ./stakes { Spacing, parse_spacing }
+import ./stakes { StakeSpacing, parse_spacing }
 import ./trail_csv { LoadedTrail }
 import ./units { Unit }
 import ./view
@@ -32,7 +32,7 @@ Options is cli.Cli {
   heights as "HEIGHTS", hikers as "HIKERS", trail as "TRAIL", stakes as "--stakes SPACING"
 }
 
-type Printout = description | stake_sheet(Spacing)
+type Printout = description | stake_sheet(StakeSpacing)
 
 // Returns what to print, or none to open the map.
 fn Options.printout(self) -> Printout? {

@@ -11,7 +11,7 @@ pub const short_reach = 6
 // Long moves fill in between those, until no two headings are more than this many degrees apart.
 // That leaves two within the grade on a hillside that's 25 times as steep, and two neighboring
 // headings can reach any point.
-const max_gap = 2.25
+const max_degrees_apart = 2.25
 
 // The column and row that each move's line starts at, so that it stays on the map.
 const origin = 100
@@ -59,7 +59,7 @@ fn make_moves() -> List<Move> {
 // The sum of two neighboring moves is the shortest move whose heading is between theirs.
 fn add_moves_between(edit found: List<Move>, left: Move, right: Move) {
   middle = Move.new(left.line.east() + right.line.east(), left.line.south() + right.line.south())
-  if middle.is_long and cosine(left, right) >= max_gap.to_radians().cos() { return }
+  if middle.is_long and cosine(left, right) >= max_degrees_apart.to_radians().cos() { return }
   add_moves_between(edit found, left, middle)
   add_moves_between(edit found, middle, right)
   found.push(middle)

@@ -1,8 +1,8 @@
 // Plans the pads that a trail is missing.
 import ./hiker { Hiker }
 import ./obstacles { haul_trouble }
+import ./pad_spacing { Barred, pads_for }
 import ./pads { facets_under, too_steep_for_pad }
-import ./spacing { Barred, pads_for }
 import ./survey { Survey }
 import ./terrain { Facet, Terrain }
 import ./trail { Site, Trail }

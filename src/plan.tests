@@ -26,7 +26,7 @@ test "a long climb gets the fewest pads, evenly spaced, and needs no more" {
   expect plan_pads(land, planned, [ana, dev]) == planned
 }
 
-test "a gap of exactly twice the range takes one pad, which still serves once it's saved" {
+test "a haul of exactly twice the range takes one pad, which still serves once it's saved" {
   land = incline(50)
   planned = plan_pads(land, east_north_trail([(20, 10), (20, 190)]), [dev])
   expect marks(land, planned) == "90.0"

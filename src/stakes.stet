@@ -7,10 +7,10 @@ import ./trail { Trail }
 import ./units { Slope, Unit, one_decimal, parse_millimeters }
 
 // In micrometers, since a foot isn't a whole number of millimeters and the error would add up.
-pub type Spacing = Int where 1_000_000 <= it
+pub type StakeSpacing = Int where 1_000_000 <= it
 
 // A multiple of the spacing gets no stake if it's fewer millimeters than this from the trail's end.
-const min_last_gap = 500
+const min_last_way = 500
 
 // In millimeters. It keeps the rounding of floats from taking a slope that equals a limit over it.
 const height_noise = 0.001
@@ -30,13 +30,19 @@ data Stake {
 // ground is at least as steep as its average grade.
 data Climb { span: Span, grade: Slope }
 
-pub fn parse_spacing(text: Str) -> Spacing? {
+pub fn parse_spacing(text: Str) -> StakeSpacing? {
   millimeters = try parse_millimeters(text.trim())
-  Spacing.of(try (millimeters * 1000.0).round().to_int())
+  StakeSpacing.of(try (millimeters * 1000.0).round().to_int())
 }
 
 // Returns the sheet as CSV.
-pub fn sheet(land: Terrain, trail: Trail, hikers: [Hiker], spacing: Spacing, unit: Unit) -> Text {
+pub fn sheet(
+  land: Terrain,
+  trail: Trail,
+  hikers: [Hiker],
+  spacing: StakeSpacing,
+  unit: Unit,
+) -> Text {
   var writer = csv.Writer.for_programs(',', line_ending: :lf)
   writer.write_row([
     "mark", "easting", "northing", "height", "grade", "too_steep_for", "no_heights",
@@ -115,7 +121,12 @@ spec fn are_right_flags(stakes: [Stake], pieces: [Piece]) -> Bool {
   }
 }
 
-fn set_stakes(land: Terrain, survey: Survey, hikers: [Hiker], spacing: Spacing) -> List<Stake> {
+fn set_stakes(
+  land: Terrain,
+  survey: Survey,
+  hikers: [Hiker],
+  spacing: StakeSpacing,
+) -> List<Stake> {
   claim result.map(stake => stake.mark) == marks(survey.length, spacing)
   claim every i in 1..result.size {
     are_right_names(
@@ -219,7 +230,7 @@ proof fn is_in_some_way(stakes: [Stake], piece: Piece) {
 }
 
 // Returns where the stakes go, in millimeters along the ground from waypoint 1.
-fn marks(length: Size, spacing: Spacing) -> List<Int> {
+fn marks(length: Size, spacing: StakeSpacing) -> List<Int> {
   claim if length == 0 {
     result.size == 0
   } else {
@@ -239,7 +250,7 @@ fn marks(length: Size, spacing: Spacing) -> List<Int> {
   var found: List<Int> = [0]
   loop {
     mark = (found.size * spacing + 500) / 1000
-    if length - mark < min_last_gap { break }
+    if length - mark < min_last_way { break }
     found.push(mark)
   }
 

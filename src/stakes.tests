@@ -6,7 +6,7 @@ import ./samples {
   model_height, ramp, spur,
 }
 
-fn spacing_of(text: Str) -> Spacing { parse_spacing(text) else panic("{text} is no spacing") }
+fn spacing_of(text: Str) -> StakeSpacing { parse_spacing(text) else panic("{text} is no spacing") }
 
 // The sheet's rows, without its headings.
 fn rows(land: Terrain, trail: Trail, spacing: Str, unit: Unit = :meters) -> List<Text> {
@@ -310,7 +310,12 @@ test "a climb across a gap is named on every row that it passes through" {
 }
 
 // The sheet's rows for one hiker, each with the way to the next stake, in millimeters.
-fn ways(land: Terrain, trail: Trail, hiker: Hiker, spacing: Spacing) -> List<(Span, List<Text>)> {
+fn ways(
+  land: Terrain,
+  trail: Trail,
+  hiker: Hiker,
+  spacing: StakeSpacing,
+) -> List<(Span, List<Text>)> {
   places = marks(Survey.new(land, trail).length, spacing)
   text = sheet(land, trail, [hiker], spacing, :meters)
   List.filled_by(max(places.size - 1, 0), index => {

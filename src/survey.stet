@@ -46,8 +46,8 @@ pub type Survey {
 }
   claim is_laid_out(@stretches, @length)
 
-// Whether the pieces follow one another from `start` to `end`, with no gap and no overlap. A sliver
-// may round to no length.
+// Whether the pieces follow one another from `start` to `end`, with no break and no overlap. A
+// sliver may round to no length.
 pub spec fn is_chain(pieces: [Piece], start: Int, end: Int) -> Bool {
   end == (if pieces.size == 0 { start } else { pieces[pieces.size - 1].span.end })
     and every i in 0..pieces.size {

@@ -51,11 +51,11 @@ test "wherever the barred ground is, the pads are as few and as close as any cou
 ) {
   barred =
     barred_where(50, place => runs.any(((first, size)) => 0 <= place - Int(first) % 50 < size % 12))
-  gap = Span { start: Int(ends.0) % 10, end: 50 - Int(ends.1) % 10 }
+  haul = Span { start: Int(ends.0) % 10, end: 50 - Int(ends.1) % 10 }
   range = 1 + Int(reach) % 15
-  inside = List.filled_by(gap.length() - 1, index => gap.start + 1 + index)
-  places = [gap.start] + inside.filter(place => barred.around(place) is none) + [gap.end]
-  rests = [gap.start] + pads_for(gap, barred, range) + [gap.end]
+  inside = List.filled_by(haul.length() - 1, index => haul.start + 1 + index)
+  places = [haul.start] + inside.filter(place => barred.around(place) is none) + [haul.end]
+  rests = [haul.start] + pads_for(haul, barred, range) + [haul.end]
   expect rests.all(rest => places.has(rest))
     and rests.is_sorted()
     and Set.of(rests).size == rests.size
