@@ -68,7 +68,7 @@ fn draw(edit frame: Frame, land: Terrain, relief: Relief, viewport: Viewport, un
   width = 2 * viewport.columns + 1
   bands = List.filled_by(width * (4 * viewport.rows + 1), index => {
     spot = viewport.spot_at(F64(index % width), F64(index / width))
-    land.height_at(spot).map(height => (height / interval).floor())
+    land.height_inside_rims(spot).map(height => (height / interval).floor())
   })
 
   for row in 0..viewport.rows {
@@ -80,7 +80,7 @@ fn draw(edit frame: Frame, land: Terrain, relief: Relief, viewport: Viewport, un
 
       (glyph, is_major) = contour_dots(bands, width, column, row)
       color: Color = if is_major { :rgb(205, 175, 125) } else { :rgb(130, 122, 90) }
-      background = relief.tint(land.height_at(viewport.middle_of(column, row)))
+      background = relief.tint(land.height_inside_rims(viewport.middle_of(column, row)))
       frame.put(column, row, "{glyph}", Style { color, background })
     }
   }

@@ -95,7 +95,7 @@ fn draw(edit frame: Frame, app: App) {
   }
 
   for (column, row), (glyph, color) in glyphs {
-    background = app.relief.tint(app.land.height_at(app.viewport.middle_of(column, row)))
+    background = app.relief.tint(app.land.height_inside_rims(app.viewport.middle_of(column, row)))
     frame.put(column, row, glyph, Style { color, background, bold: true })
   }
 

@@ -175,8 +175,12 @@ fn set_stakes(
       near = pieces_touching(pieces, way)
       path = [stake.spot] + joints_in(near, way) + [stake_at(land, survey, next).spot]
       stake.grade = grade_along(land, path)
-      stake.too_steep_for = too_steep_for(hikers, near, climbs, way)
       stake.lacks_heights = lacks_heights(near, way)
+
+      // A way with heights has no climbs in it, but finding them isn't proved. Looking only where
+      // the stake is flagged proves that no other stake names anyone for one.
+      climb = if stake.lacks_heights { steepest_climb(climbs, way) } else { 0 }
+      stake.too_steep_for = too_steep_for(hikers, near, climb, way)
     }
 
     stakes.push(stake)
@@ -259,7 +263,7 @@ fn marks(length: Size, spacing: StakeSpacing) -> List<Int> {
 
 fn stake_at(land: Terrain, survey: Survey, mark: Int) -> Stake {
   spot = survey.spot_at(mark) else panic("a stake is on the trail")
-  Stake { mark, spot, height: land.known_height(spot) }
+  Stake { mark, spot, height: land.height_including_rims(spot) }
 }
 
 spec fn touches(piece: Piece, way: Span) -> Bool {
@@ -293,7 +297,8 @@ fn joints_in(pieces: [Piece], way: Span) -> List<Spot> {
 }
 
 fn grade_along(land: Terrain, path: [Spot]) -> F64? {
-  rise = (try land.known_height(path[path.size - 1])) - (try land.known_height(path[0]))
+  rise = (try land.height_including_rims(path[path.size - 1]))
+    - (try land.height_including_rims(path[0]))
   var cells = 0.0
   for index in 1..path.size { cells += path[index - 1].distance_to(path[index]) }
   100.0 * rise / (cells * F64(land.cell_size))
@@ -311,13 +316,13 @@ fn lacks_heights(near: [Piece], way: Span) -> Bool {
   near.any(piece => piece.ground is none and is_in_way(piece.span, way))
 }
 
-fn too_steep_for(hikers: [Hiker], near: [Piece], climbs: [Climb], way: Span) -> List<Text> {
+// `climb` is the grade of the steepest climb across a gap in this way.
+fn too_steep_for(hikers: [Hiker], near: [Piece], climb: Slope, way: Span) -> List<Text> {
   proved require way.start < way.end and every piece in near { touches(piece, way) }
-
+  proved require climb == 0 or has_gap(near, way.start, way.end)
   claim are_right_names(result, hikers, near, way.start, way.end)
 
-  var steepest = steepest_piece(near, way)
-  if lacks_heights(near, way) { steepest = max(steepest, steepest_climb(climbs, way)) }
+  steepest = max(steepest_piece(near, way), climb)
   hikers.filter(hiker => steepest > hiker.max_grade).map(hiker => hiker.name)
 }
 
@@ -356,12 +361,13 @@ fn find_climbs(land: Terrain, pieces: [Piece]) -> List<Climb> {
   var climbs = List<Climb>(), last_known: (Int, F64)? = none, cells = 0.0
   for piece in pieces {
     if piece.ground is not none { continue }
-    if land.known_height(piece.from) is some(height) {
+    if land.height_including_rims(piece.from) is some(height) {
       (last_known, cells) = ((piece.span.start, height), 0.0)
     }
 
     cells += piece.from.distance_to(piece.to)
-    (some((start, first)), some(last)) = (last_known, land.known_height(piece.to)) else continue
+    (some((start, first)), some(last)) =
+      (last_known, land.height_including_rims(piece.to)) else continue
     rise = (last - first).abs() - height_noise
     if rise > 0.0 {
       slope = (1000.0 * rise / (cells * F64(land.cell_size))).ceil()

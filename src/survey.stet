@@ -23,8 +23,9 @@ pub data Piece {
   span: Span,
   from: Spot,
   to: Spot,
-  // The natural ground's slopes, and its heights at both ends. They're none if it isn't mapped.
+  // The natural ground's slopes. They're none if it isn't mapped.
   ground: Slopes?,
+  // Its heights at both ends. Along some rims it has these and no slopes: see `end_heights`.
   heights: (F64, F64)?,
   is_benched: Bool,
   is_permitted: Bool,
@@ -326,8 +327,11 @@ fn spot_at(line: Line, position: Int) -> Spot {
   line.from.spot().toward(line.to.spot(), F64(position) / F64(line.last_position()))
 }
 
+// Along an edge this reads only `facet`, which is the north or west side. So it's none along the
+// north or west rim of the grid, or just south or east of a gap, and `measure` takes those pieces
+// to be level. Along the opposite rims it has the heights, and they're measured along the ground.
 fn end_heights(land: Terrain, crossing: Crossing, from: Spot, to: Spot) -> (F64, F64)? {
-  (try land.height_on(crossing.facet, from), try land.height_on(crossing.facet, to))
+  (try land.height_on_facet(crossing.facet, from), try land.height_on_facet(crossing.facet, to))
 }
 
 fn to_nanometers(millimeters: F64) -> Int {

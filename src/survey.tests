@@ -57,6 +57,14 @@ test "ground with no heights has no slopes, and is no rest" {
   expect survey.grades() == [0, none, none, 0] and survey.rests.is_empty()
 }
 
+test "a line along the north or west rim is measured level, and along the others on the ground" {
+  land = ground(3, 3, (column, row) => 750 * (column + row))
+  (north, west) = (column_row_trail([(0, 0), (2, 0)]), column_row_trail([(0, 0), (0, 2)]))
+  (south, east) = (column_row_trail([(0, 2), (2, 2)]), column_row_trail([(2, 0), (2, 2)]))
+  expect Survey.new(land, each(north, west)).length == 2000
+  expect Survey.new(land, each(south, east)).length == 2500
+}
+
 test "a piece is permitted only if the ground on both sides is" {
   closed = each((2, 0), (1, 2))
   land = fenced(ramp([0, 0, 0]), (column, row) => (column, row) != closed)

@@ -187,8 +187,8 @@ pub fn Terrain.gradient(self, facet: Facet) -> Gradient? {
   }
 }
 
-// Returns the height at a spot that's on this facet.
-pub fn Terrain.height_on(self, facet: Facet, spot: Spot) -> F64? {
+// Returns the height at a spot that's on this facet, if all three of its corners have heights.
+pub fn Terrain.height_on_facet(self, facet: Facet, spot: Spot) -> F64? {
   rise = try @gradient(facet)
   northeast = try @height(facet.column + 1, facet.row)
   F64(northeast)
@@ -196,20 +196,21 @@ pub fn Terrain.height_on(self, facet: Facet, spot: Spot) -> F64? {
     + F64(rise.south) * (spot.y - F64(facet.row))
 }
 
-// This is none off the grid, and on a facet with no data.
-pub fn Terrain.height_at(self, spot: Spot) -> F64? {
+// The quick lookup, for drawing the map. It reads just one facet, so a spot that's on the rim of
+// the grid or of a gap may get none, even though its height is known.
+pub fn Terrain.height_inside_rims(self, spot: Spot) -> F64? {
   column = try spot.x.floor().to_int(0, @columns() - 1)
   row = try spot.y.floor().to_int(0, @rows() - 1)
   is_southeast = spot.x - F64(column) + spot.y - F64(row) > 1.0
-  @height_on(Facet { column, row, is_southeast }, spot)
+  @height_on_facet(Facet { column, row, is_southeast }, spot)
 }
 
 // In cells. A spot that's this near to an edge is on it, since its place was worked out in floats.
 const edge_width = 1e-9
 
-// Unlike `height_at`, this needs only the corners that have a share in the spot's height. So it has
-// an answer on the rim of the grid, and on the rim of a gap.
-pub fn Terrain.known_height(self, spot: Spot) -> F64? {
+// The full lookup, for stakes. It needs only the corners that have a share in the spot's height, so
+// it has an answer on the rim of the grid, and on the rim of a gap.
+pub fn Terrain.height_including_rims(self, spot: Spot) -> F64? {
   (column, row) = (try spot.x.floor().to_int(), try spot.y.floor().to_int())
   (east, south) = (spot.x - F64(column), spot.y - F64(row))
   corner = if east + south > 1.0 { 1 } else { 0 }

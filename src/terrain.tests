@@ -26,17 +26,17 @@ test "a height is known all over the grid, up to its rim" {
     (0.5, 0.25, 55.0),
     (0.75, 0.5, 805.0),
   )
-  expect land.known_height(Spot { x, y }) == height
-  expect land.known_height(Spot { x: each(-0.001, 1.001), y }) is none
+  expect land.height_including_rims(Spot { x, y }) == height
+  expect land.height_including_rims(Spot { x: each(-0.001, 1.001), y }) is none
 }
 
 test "a height is known on the rim of a gap, but not inside it" {
   land = ground(3, 3, (column, row) => if (column, row) == (1, 1) { none } else { 100 * column })
   noise = each(-1e-12, 0.0, 1e-12)
-  expect land.known_height(Spot { x: 0.5 + noise, y: 0.5 }) == 50.0
-  expect land.known_height(Spot { x: 2.0 + noise, y: 1.0 + noise }) == 200.0
-  expect land.known_height(Spot { x: 0.501, y: 0.5 }) is none
-  expect land.known_height(Spot { x: 1.0, y: each(0.001, 1.0, 1.999) }) is none
+  expect land.height_including_rims(Spot { x: 0.5 + noise, y: 0.5 }) == 50.0
+  expect land.height_including_rims(Spot { x: 2.0 + noise, y: 1.0 + noise }) == 200.0
+  expect land.height_including_rims(Spot { x: 0.501, y: 0.5 }) is none
+  expect land.height_including_rims(Spot { x: 1.0, y: each(0.001, 1.0, 1.999) }) is none
 }
 
 test "a facet is permitted only if all of its corners are" {
