@@ -23,6 +23,9 @@ const nodes_per_step = 20_000
 // Escape throws away. A search and its switchbacks are for the selected stretch.
 pub type Mode = browsing | dragging | searching(Search) | suggesting(Line) | suggesting_pads
 
+// A draft is only shown. The others take their step in the history, and show the accepted trail.
+type Change = draft(Trail, Mode) | discard | record(Trail) | undo | redo
+
 // Text that covers the map until it's closed.
 pub type Page = help | description(List<Text>)
 
@@ -136,12 +139,27 @@ fn strictest(hikers: [Hiker], limit: fn(Hiker) -> Slope) -> Slope {
   hikers.map(limit).min() else panic("there's always a hiker")
 }
 
-fn App.show(edit self, take trail: Trail, take mode: Mode) {
-  proved require mode.allows(trail, @history.current, @land, @selected, @grade)
+// This is the only place where the trail on the screen changes, so that its verdicts, the message
+// and the selection always change with it.
+fn App.change_trail(edit self, take change: Change) {
+  require change is :draft(_, _) | :discard or @mode is :browsing
+  proved require if change is :draft(trail, mode) {
+    mode.allows(trail, @history.current, @land, @selected, @grade)
+  }
 
-  @assessment = assess(@land, trail, @hikers)
-  @trail = trail
-  @mode = mode
+  match change {
+    :record(trail) => @history.record(trail)
+    :undo => @history.undo()
+    :redo => @history.redo()
+    :draft(_, _) | :discard => {}
+  }
+
+  (@trail, @mode) = match take change {
+    :draft(trail, mode) => (trail, mode)
+    :discard | :record(_) | :undo | :redo => (@history.current, Mode.browsing)
+  }
+
+  @assessment = assess(@land, @trail, @hikers)
   @notice = none
   @selected = min(@selected, @trail.stretch_count())
 }
@@ -167,36 +185,25 @@ fn App.report_lost_pads(edit self, had: Int) {
 pub fn App.discard(edit self) {
   claim @trail == old @history.current and @history == old @history
 
-  @show(@history.current, :browsing)
+  @change_trail(:discard)
   @select(@selected)
 }
 
-// Every edit, undo and redo goes through here.
-fn App.change_history(edit self, change: fn(edit History)) {
-  require @mode is :browsing
-
-  change(edit @history)
-  @trail = @history.current
-  @notice = none
-  @assessment = assess(@land, @trail, @hikers)
-  @selected = min(@selected, @trail.stretch_count())
-}
-
-fn App.change_trail(edit self, change: fn(edit Trail)) {
+fn App.edit_trail(edit self, change: fn(edit Trail)) {
   had = @trail.count_pads_along()
   var changed = copy @trail
   change(edit changed)
-  @change_history((edit history) => history.record(changed))
+  @change_trail(:record(changed))
   @report_lost_pads(had)
 }
 
 pub fn App.undo(edit self) {
-  @change_history((edit history) => history.undo())
+  @change_trail(:undo)
   @select(@selected)
 }
 
 pub fn App.redo(edit self) {
-  @change_history((edit history) => history.redo())
+  @change_trail(:redo)
   @select(@selected)
 }
 
@@ -244,7 +251,7 @@ pub fn App.put_cursor(edit self, point: Point) {
     // Starting from the accepted trail brings its pads back if the waypoint comes back.
     var draft = @history.current
     draft.move(@selected, point)
-    @show(draft, :dragging)
+    @change_trail(:draft(draft, :dragging))
   }
 }
 
@@ -284,21 +291,21 @@ pub fn App.pick_up(edit self, index: Size) {
 
 pub fn App.add_waypoint(edit self) {
   (index, point) = (min(@selected + 1, @trail.waypoints.size), @cursor)
-  @change_trail((edit trail) => trail.insert(index, point))
+  @edit_trail((edit trail) => trail.insert(index, point))
   @selected = index
 }
 
 pub fn App.remove_waypoint(edit self) {
   if @trail.waypoints.is_empty() { return }
   index = @selected
-  @change_trail((edit trail) => trail.remove(index))
+  @edit_trail((edit trail) => trail.remove(index))
   @select(max(index - 1, 0))
 }
 
 pub fn App.toggle_rest_pad(edit self) {
   if @trail.waypoints.is_empty() { return }
   index = @selected
-  @change_trail((edit trail) => {
+  @edit_trail((edit trail) => {
     trail.waypoints[index].has_rest_pad = not trail.waypoints[index].has_rest_pad
   })
 }
@@ -311,7 +318,7 @@ pub fn App.toggle_pad_along(edit self) {
   distance = @assessment.survey.distance_to(site.waypoint) + site.offset
   there: Pad? = @assessment.survey.pads.first_where(pad => pad.distance == distance)
   unwanted = (there else @pad_under_cursor())?.site
-  @change_trail((edit trail) => {
+  @edit_trail((edit trail) => {
     if unwanted is some(taken) { trail.remove_pad(taken) } else { trail.add_pad(site) }
   })
 }
@@ -325,7 +332,7 @@ fn App.pad_under_cursor(self) -> Pad? {
 
 pub fn App.toggle_bench(edit self) {
   stretch = @selected_stretch() else return
-  @change_trail((edit trail) => {
+  @edit_trail((edit trail) => {
     trail.waypoints[stretch].is_benched = not trail.waypoints[stretch].is_benched
   })
 }
@@ -334,7 +341,11 @@ pub fn App.suggest_pads(edit self) {
   require @mode is :browsing
 
   planned = plan_pads(@land, @trail, @hikers)
-  if planned == @trail { @notice = :no_pads_to_add } else { @show(planned, :suggesting_pads) }
+  if planned == @trail {
+    @notice = :no_pads_to_add
+  } else {
+    @change_trail(:draft(planned, :suggesting_pads))
+  }
 }
 
 pub fn App.adjust_grade(edit self, change: Int) {
@@ -381,7 +392,8 @@ pub fn App.continue_search(edit self) {
       @end_search("This stretch is already within {percent(@grade)}, on permitted land.")
     :found(route) => {
       max_tilt = strictest(@hikers, hiker => hiker.max_tilt)
-      @show(reroute(@land, @trail, @selected, route, @grade, max_tilt), :suggesting(ends))
+      suggested = reroute(@land, @trail, @selected, route, @grade, max_tilt)
+      @change_trail(:draft(suggested, :suggesting(ends)))
     }
   }
 }
