@@ -3,7 +3,8 @@ import extra/term_ui as ui
 import extra/tui { Color, Frame, MouseEvent, Style }
 import ./app { App }
 import ./line { Line }
-import ./obstacles { Problem, troubles, turn_trouble }
+import ./marks { each_mark }
+import ./obstacles { Problem, troubles }
 import ./palette
 import ./survey { Span, runs_where }
 import ./terrain { Point }
@@ -76,23 +77,10 @@ fn draw(edit frame: Frame, app: App) {
     glyphs[place] = (ink.glyph(), ink.color() else palette.suits)
   }
 
-  for index, waypoint in app.trail.waypoints {
-    place = app.viewport.character_at(waypoint.point.spot())
-    color = inks.get(place)?.color() else palette.bright
-    glyphs[place] = (palette.waypoint_mark(waypoint.has_rest_pad, index == app.selected), color)
-  }
-
-  for pad in app.assessment.survey.pads {
-    place = app.viewport.character_at(pad.spot)
-    glyphs[place] = (palette.pad_mark, inks.get(place)?.color() else palette.bright)
-  }
-
-  // These come last, so that no waypoint in the same character hides one.
-  for turn in app.assessment.survey.turns {
-    trouble = turn_trouble(turn, app.hiker()) else continue
-    place = app.viewport.character_at(app.trail.waypoints[turn.waypoint].point.spot())
-    glyphs[place].0 = trouble.problem.mark
-  }
+  each_mark(app, mark => {
+    place = app.viewport.character_at(mark.spot)
+    glyphs[place] = (mark.glyph(), inks.get(place)?.color() else palette.bright)
+  })
 
   for (column, row), (glyph, color) in glyphs {
     background = app.relief.tint(app.land.height_inside_rims(app.viewport.middle_of(column, row)))

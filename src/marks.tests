@@ -1,4 +1,3 @@
-// The marks for waypoints, pads and turns, on both the map and the profile.
 import ./rig { Rig }
 import ./samples { ana, ben, column_row_trail, ground, plane }
 
@@ -30,4 +29,13 @@ test "a turn's mark isn't hidden by a pad that shares its character" {
   var rig = Rig.new(land, column_row_trail([(1, 4), (800, 4), (799, 4), (1, 5)]), [ana, ben])
   rig.press("\t\tr")
   expect rig.map().count(mark) == 1 and rig.waypoint_row().count(mark) == 1
+}
+
+test "a pad's mark covers a waypoint that shares its character" {
+  var trail = column_row_trail([(1, 4), (800, 4), (898, 4)])
+  trail.waypoints[0].pads_along = [798_999]
+  var rig = Rig.new(ground(900, 9, (_, _) => 0), trail)
+  for drawn in [rig.map(), rig.waypoint_row()] {
+    expect drawn.count("R") == 1 and drawn.count("◆") == 1 and drawn.count("●") == 1
+  }
 }

@@ -17,11 +17,3 @@ pub table color_of(problem: Problem) -> Color {
   :tilted   => :rgb(255, 185, 60)
   :no_rest  => :rgb(110, 180, 255)
 }
-
-pub const pad_mark = "R"
-
-pub table waypoint_mark(has_rest_pad: Bool, is_selected: Bool) -> Str {
-  true  | _     => pad_mark
-  false | true  => "◆"
-  false | false => "●"
-}

@@ -2,7 +2,8 @@
 import extra/term_ui as ui
 import extra/tui { Frame, Style }
 import ./app { App }
-import ./obstacles { Problem, troubles, turn_trouble }
+import ./marks { each_mark }
+import ./obstacles { Problem, troubles }
 import ./palette
 import ./survey { Survey }
 import ./verdicts
@@ -26,7 +27,7 @@ pub fn show(app: App, screen_rows: Size) {
     if app.assessment.survey.length == 0 or frame.columns <= margin { return }
     scale = Scale { length: app.assessment.survey.length, columns: frame.columns - margin }
     draw_chart(edit frame, app, scale, chart_rows)
-    draw_waypoints(edit frame, app, scale, chart_rows)
+    draw_marks(edit frame, app, scale, chart_rows)
     for index in first..end {
       draw_strip(edit frame, app, scale, index, chart_rows + 1 + index - first)
     }
@@ -73,28 +74,22 @@ fn draw_chart(edit frame: Frame, app: App, scale: Scale, rows: Size) {
   }
 }
 
-fn draw_waypoints(edit frame: Frame, app: App, scale: Scale, row: Size) {
+fn draw_marks(edit frame: Frame, app: App, scale: Scale, row: Size) {
   frame.put(margin, row, "─".repeat(scale.columns), palette.muted)
-  for index, waypoint in app.trail.waypoints {
-    column = margin + scale.column(app.assessment.survey.distance_to(index))
-    is_selected = index == app.selected
-    mark = palette.waypoint_mark(waypoint.has_rest_pad, is_selected)
-    frame.put(column, row, mark, Style { reverse: is_selected })
-  }
-
   selected_column = scale.column(app.assessment.survey.distance_to(app.selected))
-  for pad in app.assessment.survey.pads {
-    column = scale.column(pad.distance)
-    frame.put(margin + column, row, palette.pad_mark, Style { reverse: column == selected_column })
-  }
+  each_mark(app, mark => {
+    column = scale.column(mark.distance)
+    style = match mark.kind {
+      :waypoint(_, is_selected) => Style { reverse: is_selected }
+      :pad => Style { reverse: column == selected_column }
+      :turn(problem) => Style {
+        color: palette.color_of(problem),
+        reverse: column == selected_column,
+      }
+    }
 
-  // These come last, so that no waypoint in the same column hides one.
-  for turn in app.assessment.survey.turns {
-    problem = turn_trouble(turn, app.hiker())?.problem else continue
-    column = scale.column(turn.distance)
-    style = Style { color: palette.color_of(problem), reverse: column == selected_column }
-    frame.put(margin + column, row, problem.mark, style)
-  }
+    frame.put(margin + column, row, mark.glyph(), style)
+  })
 }
 
 // What suits the hiker is a heavy line as far as they get, and a dotted one after that.
