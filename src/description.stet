@@ -4,11 +4,11 @@ import ./line { Line }
 import ./obstacles { Assessment, Obstacle, assess, troubles_in, turn_trouble }
 import ./pads { Pad }
 import ./survey { Piece, Span, Stretch, Survey, bench_tilt, runs_where }
-import ./terrain { Spot, Terrain }
+import ./terrain { Point, Spot, Terrain }
 import ./trail { Trail, Waypoint }
 import ./trail_csv { Moved }
 import ./turns { Turn }
-import ./units { Unit, one_decimal, percent }
+import ./units { Unit, percent }
 
 // `moved` is for a trail that's as it was read from its file.
 pub fn describe(
@@ -73,8 +73,18 @@ pub fn permission(land: Terrain, survey: Survey) -> Text {
 
 pub fn moved_warning(moved: Moved, unit: Unit) -> Text {
   waypoints = moved.count.with_noun("waypoint", "waypoints")
-  distance = one_decimal(moved.farthest / unit.millimeters)
-  "Moved to grid points: {waypoints}, by up to {distance} {unit.symbol}."
+  "Moved to grid points: {waypoints}, by up to {unit.show_fractional(moved.farthest)}."
+}
+
+fn place(land: Terrain, spot: Spot) -> Text {
+  (easting, northing) = land.coordinates(spot)
+  "E {easting.to_fixed(1)} N {northing.to_fixed(1)}"
+}
+
+// `if_unknown` has the words for a point with no height.
+pub fn place_and_height(land: Terrain, point: Point, unit: Unit, if_unknown: Str) -> Text {
+  height = land.height(point.column, point.row).map(known => "height {unit.show(known)}")
+  "{place(land, point.spot())}, {height else if_unknown}"
 }
 
 type Description { land: read Terrain, survey: read Survey, unit: Unit, lines: List<Text> = [] }
@@ -116,13 +126,12 @@ fn Description.add_verdict(edit self, hiker: Hiker, obstacle: Obstacle?) {
   mark = first.mark(hiker.direction)
   spot = @survey.spot_at(mark) else panic("an obstacle is on the trail")
   @add("  Turns back after {@unit.show(first.distance)}: {first.reason()}.")
-  @add("  That's at the {@unit.show(mark)} mark, {@place(spot)}.")
+  @add("  That's at the {@unit.show(mark)} mark, {place(@land, spot)}.")
 }
 
 fn Description.add_waypoint(edit self, index: Size, waypoint: Waypoint) {
-  height = @land.height(waypoint.point.column, waypoint.point.row)
-  height_text = if height is some(known) { @unit.show(known) } else { "unknown" }
-  @add("Waypoint {index + 1}: {@place(waypoint.point.spot())}, height {height_text}")
+  location = place_and_height(@land, waypoint.point, @unit, if_unknown: "height unknown")
+  @add("Waypoint {index + 1}: {location}")
   if waypoint.has_rest_pad { @add_pad(@survey.pads_from(index)[0], "  ", "here.") }
 }
 
@@ -155,7 +164,7 @@ fn Description.add_ground(edit self, index: Size, line: Line, is_benched: Bool) 
   }
 
   for pad in @survey.pads_along(index) {
-    @add_pad(pad, "    ", "at {@unit.show(pad.distance)}: {@place(pad.spot)}")
+    @add_pad(pad, "    ", "at {@unit.show(pad.distance)}: {place(@land, pad.spot)}")
   }
 
   @add_list(
@@ -204,11 +213,6 @@ fn Description.marks_where(self, stretch: Stretch, is_wanted: fn(Piece) -> Bool)
 fn Description.marks(self, span: Span) -> Text {
   (start, end) = (@unit.number(span.start), @unit.number(span.end))
   if start == end { "at {end} {@unit.symbol}" } else { "{start} to {end} {@unit.symbol}" }
-}
-
-fn Description.place(self, spot: Spot) -> Text {
-  (easting, northing) = @land.coordinates(spot)
-  "E {easting.to_fixed(1)} N {northing.to_fixed(1)}"
 }
 
 fn bearing(line: Line) -> Text {

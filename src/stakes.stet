@@ -53,7 +53,7 @@ pub fn sheet(
       unit.number(stake.mark),
       one_decimal(easting),
       one_decimal(northing),
-      stake.height.map(height => one_decimal(height / unit.millimeters)) else "",
+      stake.height.map(height => unit.fractional_number(height)) else "",
       stake.grade.map(grade => one_decimal(grade)) else "",
       stake.too_steep_for.join("; "),
       if stake.lacks_heights { "yes" } else { "" },

@@ -13,14 +13,18 @@ pub table Unit | symbol: Str | millimeters: F64 {
 pub fn Unit.to_millimeters(self, amount: F64) -> Int? { (amount * @millimeters).round().to_int() }
 
 // Returns a length to one decimal place, without its unit.
-pub fn Unit.number(self, length: Int) -> Text { one_decimal(F64(length) / @millimeters) }
+pub fn Unit.number(self, length: Int) -> Text { @fractional_number(F64(length)) }
+
+pub fn Unit.show(self, length: Int) -> Text { @show_fractional(F64(length)) }
+
+// These take a length that isn't whole millimeters. Rounding it first could change the last digit.
+pub fn Unit.fractional_number(self, length: F64) -> Text { one_decimal(length / @millimeters) }
+pub fn Unit.show_fractional(self, length: F64) -> Text { "{@fractional_number(length)} {@symbol}" }
 
 pub fn one_decimal(number: F64) -> Text {
   digits = number.to_fixed(1)
   if digits == "-0.0" { "0.0" } else { digits }
 }
-
-pub fn Unit.show(self, length: Int) -> Text { "{@number(length)} {@symbol}" }
 
 // Reads a length such as "60 m" or "200ft". A bare number is refused, since feet that were taken
 // for meters would triple someone's limit.

@@ -2,7 +2,7 @@
 import extra/term_ui as ui
 import extra/tui { Style }
 import ./app { App, Page }
-import ./description { permission }
+import ./description { permission, place_and_height }
 import ./keys
 import ./map_view
 import ./palette
@@ -115,10 +115,7 @@ fn title_line(app: App) -> Text {
 }
 
 fn cursor_line(app: App) -> Text {
-  (easting, northing) = app.land.coordinates(app.cursor.spot())
-  height = app.land.height(app.cursor.column, app.cursor.row)
-  height_text = if height is some(known) { "height {app.unit.show(known)}" } else { "no height" }
+  place = place_and_height(app.land, app.cursor, app.unit, if_unknown: "no height")
   interval = app.relief.interval(app.viewport, app.unit)
-  place = "E {easting.to_fixed(1)} N {northing.to_fixed(1)}, {height_text}"
   "{place}. Contours {interval} {app.unit.symbol}. Zigzag [{percent(app.grade)}]"
 }
