@@ -2,6 +2,7 @@
 import ./hiker
 import ./raster
 import ./rig { Rig }
+import ./stakes
 import ./terrain { Terrain }
 import ./trail_csv
 
@@ -24,4 +25,14 @@ test "in the demo, two suggestions and three pads get everyone through" {
   expect added == ["189.8", "280.0", "362.8"]
   expect rig.app.assessment.obstacles == [none, none, none, none]
   expect rig.app.description()[1].starts_with("484.3 m in 17 stretches.")
+}
+
+const readme: [u8] = embed "../README.md"
+
+test "README.md shows the first rows of the original demo trail's stake sheet" {
+  land = Terrain.new(raster.parse(demo_heights.utf8_lossy()), :meters)
+  trail = trail_csv.parse(demo_trail.utf8_lossy(), land, :printing).trail
+  sheet = stakes.sheet(land, trail, hiker.parse(demo_hikers.utf8_lossy()), 25_000_000, :meters)
+  expect readme.contains("demo/hikers.csv demo/trail.csv --stakes 25m\n")
+  expect readme.contains("```\n{sheet.lines()[..3].join("\n")}\n```")
 }
