@@ -338,7 +338,7 @@ spec fn is_line_safe(land: Terrain, line: Line, is_benched: Bool, hiker: Hiker) 
 }
 
 // A bench holds only where the ground tilts 70% or less. The claims repeat that number from
-// NOTES.md, so that a slip in the code's constant is caught.
+// README.md, so that a slip in the code's constant is caught.
 spec fn is_facet_safe(
   land: Terrain,
   facet: Facet,

@@ -13,7 +13,7 @@ const max_fall_for_pad: Slope = 700
 // hold.
 pub data Pad { site: Site, distance: Int, spot: Spot, too_steep: Slope? }
 
-// Whether the facet isn't known to be too steep for a pad. The number is the one in NOTES.md, and
+// Whether the facet isn't known to be too steep for a pad. The number is the one in README.md, and
 // is repeated here so that a slip in the code's constant is caught.
 spec fn takes_pad(land: Terrain, facet: Facet) -> Bool {
   land.gradient(facet) is none or is_fall_within(land, facet, 700)

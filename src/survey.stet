@@ -142,7 +142,7 @@ pub spec fn is_rest(
 }
 
 // Whether the span is at least 1.5 m of trail that's level all along. The numbers are those in
-// NOTES.md, and are repeated here so that a slip in the code's constants is caught.
+// README.md, and are repeated here so that a slip in the code's constants is caught.
 spec fn is_level_rest(span: Span, stretches: [Stretch], length: Int) -> Bool {
   0 <= span.start and span.start + 1500 <= span.end <= length and every stretch in stretches {
     every piece in stretch.pieces {
